@@ -1,0 +1,52 @@
+# Notes
+
+## Open questions
+- **Are two people still strangers after one roll?** We say no, so they're never paired again, even if that roll was called off. A small lab may run out of new pairs.
+- **What if someone posts a roll and forgets to say so?** Only the holder can mark it sent, so it can't be marked arrived until they do. The lab can write to them, or call the roll off.
+- **May the lab read the notes?** We say never, even after development.
+- **May staff shoot a roll too?** We say yes. They get no early look at the notes, but they handle the scans, and can mark their own roll developed once it's at the lab.
+
+## Rules that must always hold
+Who may see and do what:
+- A **visitor** can only read the welcome page, join and sign in.
+- A **photographer** is anyone who is signed in. They keep their own cameras and postal address, ask for a partner, and see only the rolls that they're on.
+- The **lab** is the staff and the admins. They see the queue and where every roll is, check rolls in, add scans, mark rolls developed and call them off.
+
+Pairing:
+- A roll's film has a size and a speed that both cameras accept.
+- A roll has two different people, one willing to go first and one willing to go second.
+- Nobody is paired unless they asked, or given a turn or a camera that they didn't offer. One request gets one roll.
+- Nobody waits while a stranger who suits them is waiting too. Of several, the one who has waited longest is chosen.
+- The same two people are never paired twice.
+- A roll's people and cameras never change, and no roll is erased.
+
+The journey:
+- A roll goes from the first photographer to the second and then to the lab. It skips no step, and never goes back.
+- Only the person who holds a roll can mark it as sent on. While it's in the post, nobody holds it.
+- Only whoever it was sent to can mark it as arrived.
+- Only the lab marks a roll developed, and only once it's there.
+- A roll that's developed or called off stays that way.
+
+Secrets:
+- Neither photographer sees the other's notes before development, or even which frames have one. If a roll is called off, they never do.
+- Nobody else ever sees a roll's notes.
+- Only its author writes, changes or erases a note, and nobody does after development.
+- A postal address is shown only to its owner, and to a partner who has a roll to post to them.
+- Only the lab adds scans. The two photographers see them once the roll is developed, and no other customer does.
+
+## Other rules
+- A camera has one film size. One that takes two is listed twice.
+- Speeds are those that film is sold in, from ISO 25 to 3200. A range includes both its ends.
+- A person lists up to 20 cameras, and has one request in the queue at a time.
+- A camera can't be changed or removed while it's offered in the queue. A roll keeps its cameras as they were when it was paired.
+- Anyone who may go second needs a postal address, and can't erase it while a partner may still need it.
+- If both would take either turn, the one who waited goes first.
+- A person starts at most three rolls in seven days, so that one account can't empty the queue or collect its addresses.
+- A new roll gets the shared speed that's nearest ISO 400. The first photographer supplies the film, and until they post it they can set its name, its number of frames and any shared speed.
+- A photographer can write notes from when the roll reaches them until it's developed, so paper notes can be typed up after posting.
+- The message that goes with a parcel, and the reason for calling a roll off, are shown at once to both photographers and the lab.
+- Either photographer can call a roll off before it's first posted. After that only its holder or the lab can.
+- Disabling an account takes it out of the queue. Its rolls stay, for the lab to call off.
+- The lab's desk flags an unfinished roll that hasn't moved for 14 days.
+- A scan's frame is the last number in its file's name. A second scan of a frame replaces the first.
+- A photographer is emailed when someone else pairs with them, posts them the roll, develops it or calls it off. No email has a note or an address in it.
