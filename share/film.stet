@@ -1,0 +1,28 @@
+// Film sizes, film speeds, and the cameras that accept them.
+
+// `most_frames` is what a half-frame camera gets from a roll.
+pub table FilmSize | label: Str | usual_frames: Int | most_frames: Int {
+  size_135         | "35mm"     | 36                | 72
+  size_120         | "120"      | 12                | 16
+  size_127         | "127"      | 12                | 16
+  size_110         | "110"      | 24                | 24
+}
+
+// The ISO speeds that film is sold in.
+pub const speeds = [25, 50, 80, 100, 125, 160, 200, 400, 800, 1600, 3200]
+
+pub type Speed = Int where speeds.has(it), "Choose one of the listed speeds."
+
+pub type CameraName = Text
+  where not it.is_blank() and it.char_count() <= 60, "Name the camera, in up to 60 characters."
+
+pub data Camera { name: CameraName, size: FilmSize, slowest: Speed, fastest: Speed }
+  where slowest <= fastest, "The slowest speed can't be above the fastest."
+
+pub fn Camera.accepts(self, size: FilmSize, speed: Int) -> Bool {
+  @size == size and @slowest <= speed <= @fastest
+}
+
+pub fn Camera.speed_range(self) -> Text {
+  if @slowest == @fastest { "ISO {@slowest}" } else { "ISO {@slowest}–{@fastest}" }
+}

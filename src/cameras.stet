@@ -1,0 +1,36 @@
+// A photographer's own cameras.
+import calls { Edit, Seen }
+import server/backend { Tx, User }
+import ../share/film { Camera }
+import ./access
+import ./state { KitItem, State }
+
+const most_cameras = 20
+
+pub data OwnCamera { key id: Text, camera: Camera }
+
+export query mine(user: User, db: State) -> List<OwnCamera> {
+  access.own_cameras(db, user).map(((id, camera)) => OwnCamera { id, camera })
+}
+
+export mutation add(user: User, edit db: State, edit tx: Tx, camera: Camera) -> Text {
+  if access.own_cameras(db, user).size >= most_cameras {
+    fail calls.invalid("You can list up to {most_cameras} cameras. Remove one to make room.")
+  }
+
+  id = tx.new_id()
+  db.cameras.insert((user.id, id), KitItem { camera })
+  id
+}
+
+export mutation change(user: User, edit db: State, id: Text, camera: Edit<Camera>) -> Camera {
+  changed = camera.over(access.own_camera(db, user, id))
+  db.cameras.put((user.id, id), KitItem { camera: changed })
+  changed
+}
+
+export mutation remove(user: User, edit db: State, seen: Seen<OwnCamera>) {
+  id = seen.value.id
+  seen.check_unchanged(OwnCamera { id, camera: access.own_camera(db, user, id) })
+  db.cameras.remove((user.id, id))
+}
