@@ -1,6 +1,7 @@
 // What the screens share.
 import avatar { Avatar }
 import icons { Icon }
+import router
 import widgets/dialog
 import ../../src/account
 import ./sign_in { SignInAgain }
@@ -11,9 +12,7 @@ pub view Layout(children: view()) {
   if Server.session_ended { <SignInAgain/> }
 
   // An invisible screen keeps its typing and its scroll position.
-  <div class.signed-out={Server.session_ended}>
-    <main class="flow narrow">children()</main>
-  </div>
+  <div class.signed-out={Server.session_ended}>children()</div>
 
   // The last title wins, and the screen's may be private.
   if Server.session_ended { <title>"Sign in again"</title> }
@@ -22,17 +21,51 @@ pub view Layout(children: view()) {
 // Goes around the screens that need an account.
 pub view Shell(children: view()) in Layout {
   live name = await Server.account.my_name()
+  live is_staff = await Server.account.is_staff()
+  live section = Text(router.segments().first() else "")
 
+  // Shows what a partner or the lab has done meanwhile.
   task live { await Server.follow_changes() }
 
-  <div class="row">
-    <a href="/account" aria-label="Your account"><Avatar name={@name}/></a>
-    <button class="ghost" on.click={Server.sign_out("/")}>
-      <Icon name={icons.log_out}/>"Sign out"
-    </button>
+  <div class="shell">
+    <header>
+      <Brand/>
+      <nav>
+        <a href="/" aria-current={if @section == "" { "page" }}>
+          <Icon name={icons.camera}/>"Kit"
+        </a>
+        if @is_staff {
+          <a href="/people" aria-current={if @section == "people" { "page" }}>
+            <Icon name={icons.users}/>"People"
+          </a>
+        }
+      </nav>
+      <div class="row">
+        <a class="account-link" href="/account" aria-label="Your account"><Avatar name={@name}/></a>
+        <button class="ghost small" on.click={Server.sign_out("/")}>"Sign out"</button>
+      </div>
+    </header>
+    <main class="flow">children()</main>
   </div>
-  children()
   <dialog.ConfirmDialog/>
+}
+
+// Goes around a lone form or message that needs no account.
+pub view Notice(children: view()) {
+  <main class="flow narrow">
+    <Brand/>
+    children()
+  </main>
+}
+
+pub view Brand() {
+  <a class="brand" href="/">
+    <svg viewBox="0 0 32 20" width="32" height="20" aria-hidden="true">
+      <circle class="first" cx="10" cy="10" r="10"/>
+      <circle class="second" cx="22" cy="10" r="10"/>
+    </svg>
+    <span><span class="wide-only">"Two Photographers, "</span>"One Roll"</span>
+  </a>
 }
 
 // An input and its label. If what's typed is refused, Stet puts the reason after the label, inside
