@@ -1,0 +1,16 @@
+// The two turns at a roll, and which of them someone would take.
+
+pub type Turn = first | second
+
+pub table Wish | label: Str    | hint: Str {
+  first        | "Go first"    | "You supply the film, and post it to your partner."
+  second       | "Go second"   | "You shoot over their frames, and send it to the lab."
+  either       | "Either turn" | "This usually finds a partner soonest."
+}
+
+pub table Wish.allows(self, turn: Turn) -> Bool {
+  :either | _       => true
+  :first  | :first  => true
+  :second | :second => true
+  _       | _       => false
+}

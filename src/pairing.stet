@@ -1,0 +1,98 @@
+// Deciding who shares a roll, with which cameras and on what film. Nothing here reads the store.
+import ../share/film { Camera, FilmSize, Speed }
+import ../share/turns { Wish }
+
+// What someone brings to the exchange when they ask for a partner.
+pub data Offer { user_id: Text, wish: Wish, cameras: List<Camera> }
+
+// One photographer's place on a roll.
+pub data Seat { user_id: Text, wish: Wish, camera: Camera }
+
+// No pairing can be made or saved unless it meets this condition.
+pub data Pairing { first: Seat, second: Seat, size: FilmSize, speed: Speed }
+  where first.user_id != second.user_id
+    and first.wish.allows(:first)
+    and second.wish.allows(:second)
+    and first.camera.accepts(size, speed)
+    and second.camera.accepts(size, speed)
+
+// This speed is easy to buy, and forgives being exposed twice.
+const favorite_speed = 400
+
+pub fn Offer.includes(self, seat: Seat) -> Bool {
+  seat.user_id == @user_id and seat.wish == @wish and @cameras.has(seat.camera)
+}
+
+// Pairs the newcomer with the first in `queue` who suits them.
+pub fn find_pairing(queue: [Offer], newcomer: Offer) -> Pairing? {
+  // Nobody is left waiting beside someone who suits them, and nobody is passed over.
+  claim (result is none) == (every waiting in queue { not are_compatible(waiting, newcomer) })
+  claim if result is some(found) {
+    any i in 0..queue.size {
+      joins(found, queue[i], newcomer)
+        and every j in 0..i { not are_compatible(queue[j], newcomer) }
+    }
+  }
+
+  for waiting in queue {
+    if pair(waiting, newcomer) is some(pairing) { return pairing }
+  }
+
+  none
+}
+
+// If both would take either turn, the one who waited goes first.
+fn pair(waiting: Offer, newcomer: Offer) -> Pairing? {
+  if pair_in_order(waiting, newcomer) is some(pairing) { return pairing }
+  pair_in_order(newcomer, waiting)
+}
+
+fn pair_in_order(first: Offer, second: Offer) -> Pairing? {
+  if first.user_id == second.user_id { return none }
+  if not (first.wish.allows(:first) and second.wish.allows(:second)) { return none }
+
+  camera = try first.cameras.first_where(own => second.cameras.any(other => share_film(own, other)))
+  other_camera = try second.cameras.first_where(other => share_film(camera, other))
+  Pairing {
+    first: Seat { user_id: first.user_id, wish: first.wish, camera },
+    second: Seat { user_id: second.user_id, wish: second.wish, camera: other_camera },
+    size: camera.size,
+    speed: best_speed(camera, other_camera),
+  }
+}
+
+fn share_film(a: Camera, b: Camera) -> Bool {
+  a.size == b.size and a.slowest <= b.fastest and b.slowest <= a.fastest
+}
+
+fn best_speed(a: Camera, b: Camera) -> Speed {
+  favorite_speed.clamp(max(a.slowest, b.slowest), min(a.fastest, b.fastest))
+}
+
+// ## The brief's own words, for the claims
+
+spec fn are_compatible(a: Offer, b: Offer) -> Bool {
+  a.user_id != b.user_id and (a.wish != b.wish or a.wish == :either) and any x in a.cameras {
+    any y in b.cameras { some_film_fits(x, y) }
+  }
+}
+
+spec fn some_film_fits(a: Camera, b: Camera) -> Bool {
+  a.size == b.size and any speed: Int {
+    a.slowest <= speed <= a.fastest and b.slowest <= speed <= b.fastest
+  }
+}
+
+spec fn joins(pairing: Pairing, a: Offer, b: Offer) -> Bool {
+  (a.includes(pairing.first) and b.includes(pairing.second))
+    or (b.includes(pairing.first) and a.includes(pairing.second))
+}
+
+// Nobody is sent film that they can't load, or given the turn that they ruled out. This is written
+// without the helpers that `Pairing` uses, so that it would notice a mistake in them.
+pub proof fn no_pairing_lets_anyone_down(pairing: Pairing) {
+  claim pairing.first.camera.size == pairing.size and pairing.second.camera.size == pairing.size
+  claim pairing.first.camera.slowest <= pairing.speed <= pairing.first.camera.fastest
+  claim pairing.second.camera.slowest <= pairing.speed <= pairing.second.camera.fastest
+  claim pairing.first.wish != :second and pairing.second.wish != :first
+}
