@@ -13,7 +13,8 @@
 }
 
 h1 { font-size: 2.1rem }
-h2 { font-size: 1.35rem }
+h2, h3 { font-family: var(--font-heading) }
+h2 { font-size: 1.45rem }
 h3 { font-size: 1.2rem }
 main.flow:not(.narrow) { max-width: 72rem }
 

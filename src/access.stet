@@ -2,8 +2,9 @@
 // test the user themselves.
 import calls
 import server/backend { User }
+import server/private_rows
 import ../share/film { Camera }
-import ./state { State }
+import ./state { Address, State }
 
 // ## Cameras
 
@@ -15,4 +16,12 @@ pub fn own_cameras(db: State, user: User) -> List<(Text, Camera)> {
 pub fn own_camera(db: State, user: User, id: Str) -> Camera {
   db.cameras.get((user.id, id))?.camera
     else fail calls.not_found("That camera is no longer in your kit.")
+}
+
+// ## Addresses
+
+// It's blank if they haven't given one.
+pub fn own_address(db: State, user: User) -> Address {
+  stored = db.addresses.get(user.id) else return ""
+  stored.read(private_rows.read_as(user.id)) else ""
 }

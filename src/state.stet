@@ -1,6 +1,7 @@
 // What the server saves, and the rules that it follows. Rows are held in memory, and each change is
 // synced to a log on disk before the reply is sent.
 import server/members
+import server/private_rows { Private }
 import server/saved_state
 import server/store
 import ../share/film { Camera }
@@ -10,13 +11,16 @@ import ./roles { Role }
 pub type UserName = Text
   where not it.is_blank() and it.char_count() <= 100, "Enter a name of up to 100 characters."
 
+pub type Address = Text where it.char_count() <= 300, "Keep the address to 300 characters."
+
 pub data KitItem { camera: Camera }
 
 // access.stet says who may see which of these rows.
 pub type State {
   // By user id. Show these to others, and not email addresses.
   pub names: store.Table<Text, UserName> = store.Table(),
-  pub cameras: store.Table<(Text, Text), KitItem> = store.Table(),  // by owner and id
+  pub cameras: store.Table<(Text, Text), KitItem> = store.Table(),     // by owner and id
+  pub addresses: store.Table<Text, Private<Address>> = store.Table(),  // by user id
 }
 
 pub State is store.Tables
@@ -43,7 +47,7 @@ pub State is saved_state.Stored {
   // nothing is saved.
   fn rules(before: State, after: State, edit tx: saved_state.Tx) {
     // A new table won't compile until it's listed here.
-    State { names, cameras } = after
+    State { names, cameras, addresses } = after
 
     only_own_name = names.all_changes(before.names, (member_id, _, _) => member_id == tx.user_id)
     tx.guard_rule(
@@ -54,5 +58,9 @@ pub State is saved_state.Stored {
     own_cameras = cameras.all_changes(before.cameras, (key, _, _) => key.0 == tx.user_id)
     kept_cameras = tx.keeps_rule("only its owner lists or changes a camera", own_cameras)
     proved require kept_cameras
+
+    own_address = addresses.all_changes(before.addresses, (user_id, _, _) => user_id == tx.user_id)
+    kept_addresses = tx.keeps_rule("only its owner changes an address", own_address)
+    proved require kept_addresses
   }
 }

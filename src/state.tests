@@ -26,3 +26,7 @@ test "only its owner lists or changes a camera" {
   expect who_may(before, db => db.cameras.put(("ann", "2"), KitItem { camera: pentax })) == "ann"
   expect who_may(before, db => db.cameras.remove(("ann", "1"))) == "ann"
 }
+
+test "only its owner changes an address" {
+  expect who_may(State {}, db => db.addresses.put("ann", Private("ann", "1 Quay Street"))) == "ann"
+}

@@ -1,14 +1,17 @@
-// A photographer's cameras.
+// A photographer's cameras and postal address.
 import calls
 import icons { Icon }
 import widgets/dialog
 import ../../share/film { speeds }
 import ../../src/cameras { OwnCamera }
+import ./address_form { AddressForm }
 import ./camera_forms { CameraEditor, NewCameraDialog }
 import ./layout { Shell }
+import ../../src/addresses
 
 view KitScreen() at "/" in Shell {
   live kit = await Server.cameras.mine()
+  live address = await Server.addresses.mine()
   var is_adding = false
 
   <title>"Your kit"</title>
@@ -25,6 +28,10 @@ view KitScreen() at "/" in Shell {
   <ul class="tiles">
     for own in @kit { <CameraCard own={own}/> }
   </ul>
+  <section>
+    <h2>"Where to send you a roll"</h2>
+    <AddressForm address={@address}/>
+  </section>
   if @is_adding { <NewCameraDialog on.close={@is_adding = false}/> }
 }
 

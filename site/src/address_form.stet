@@ -1,0 +1,27 @@
+// A photographer's own postal address.
+import editing { Draft }
+import widgets/toasts
+import ../../src/addresses { Address }
+
+pub view AddressForm(address: Address) {
+  var draft = Draft.of(address)
+
+  <form
+    class="short-form"
+    edits={edit @draft}
+    key={1}
+    on.submit={
+      await Server.addresses.change(form)
+      toasts.show("Your address has been saved.", kind: :success)
+    }
+  >
+    <label>
+      "Postal address"
+      <textarea value={edit @draft} rows="4" autocomplete="street-address"></textarea>
+    </label>
+    <small class="muted">
+      "You only need this to go second. Your partner sees it until they've posted you the roll."
+    </small>
+    <button>"Save address"</button>
+  </form>
+}

@@ -1,0 +1,16 @@
+// Where a roll should be posted to a photographer.
+import calls { Edit }
+import server/backend { User }
+import server/private_rows { Private }
+import ./access
+import ./state { State }
+
+pub type Address = state.Address
+
+export query mine(user: User, db: State) -> Address { access.own_address(db, user) }
+
+export mutation change(user: User, edit db: State, address: Edit<Address>) -> Address {
+  changed = address.over(access.own_address(db, user))
+  db.addresses.put(user.id, Private(user.id, changed))
+  changed
+}
