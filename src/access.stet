@@ -4,7 +4,8 @@ import calls
 import server/backend { User }
 import server/private_rows
 import ../share/film { Camera }
-import ./state { Address, State }
+import ./roll { Roll }
+import ./state { Address, Request, State }
 
 // ## Cameras
 
@@ -24,4 +25,20 @@ pub fn own_camera(db: State, user: User, id: Str) -> Camera {
 pub fn own_address(db: State, user: User) -> Address {
   stored = db.addresses.get(user.id) else return ""
   stored.read(private_rows.read_as(user.id)) else ""
+}
+
+// ## The queue
+
+pub fn own_request(db: State, user: User) -> Request? { db.requests.get(user.id) }
+
+// ## Rolls
+
+// Each comes with its id, newest first.
+pub fn own_rolls(db: State, user: User) -> List<(Text, Roll)> {
+  db.rolls.all_with_key(it => it.photographer, user.id).reversed().to_list()
+}
+
+pub fn may_be_sent_a_roll(db: State, user: User) -> Bool {
+  if own_request(db, user) is some(request) and request.wish.allows(:second) { return true }
+  own_rolls(db, user).any(((_, roll)) => roll.second_id() == user.id and roll.stage is :with_first)
 }

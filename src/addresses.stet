@@ -11,6 +11,10 @@ export query mine(user: User, db: State) -> Address { access.own_address(db, use
 
 export mutation change(user: User, edit db: State, address: Edit<Address>) -> Address {
   changed = address.over(access.own_address(db, user))
+  if changed.is_blank() and access.may_be_sent_a_roll(db, user) {
+    fail calls.invalid("A partner may still need your address, to post you a roll.")
+  }
+
   db.addresses.put(user.id, Private(user.id, changed))
   changed
 }

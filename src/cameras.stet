@@ -24,13 +24,23 @@ export mutation add(user: User, edit db: State, edit tx: Tx, camera: Camera) -> 
 }
 
 export mutation change(user: User, edit db: State, id: Text, camera: Edit<Camera>) -> Camera {
-  changed = camera.over(access.own_camera(db, user, id))
+  changed = camera.over(camera_to_change(db, user, id))
   db.cameras.put((user.id, id), KitItem { camera: changed })
   changed
 }
 
 export mutation remove(user: User, edit db: State, seen: Seen<OwnCamera>) {
   id = seen.value.id
-  seen.check_unchanged(OwnCamera { id, camera: access.own_camera(db, user, id) })
+  seen.check_unchanged(OwnCamera { id, camera: camera_to_change(db, user, id) })
   db.cameras.remove((user.id, id))
+}
+
+// A request holds copies of its cameras, which mustn't go out of date.
+fn camera_to_change(db: State, user: User, id: Str) -> Camera {
+  camera = access.own_camera(db, user, id)
+  if access.own_request(db, user) is some(request) and request.cameras.has(camera) {
+    fail calls.invalid("You've offered this camera for a swap. Leave the queue first.")
+  }
+
+  camera
 }

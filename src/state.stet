@@ -6,6 +6,9 @@ import server/saved_state
 import server/store
 import ../share/film { Camera }
 import ./roles { Role }
+import ../share/turns { Wish }
+import ./roll { Roll, RollIndexes }
+import ./roll_rules
 
 // A form shows the message that follows each `where`.
 pub type UserName = Text
@@ -15,12 +18,23 @@ pub type Address = Text where it.char_count() <= 300, "Keep the address to 300 c
 
 pub data KitItem { camera: Camera }
 
+// A place in the queue. Tickets sort in the order that people asked, even within one instant.
+pub data Request { wish: Wish, cameras: List<Camera>, since: Moment, ticket: Text }
+
+pub data RequestIndexes { ticket: store.Index<Text> }
+
+pub RequestIndexes is store.Indexes<Text, Request> {
+  fn add_keys(edit self, _user_id: Text, request: Request) { @ticket.add(request.ticket) }
+}
+
 // access.stet says who may see which of these rows.
 pub type State {
   // By user id. Show these to others, and not email addresses.
   pub names: store.Table<Text, UserName> = store.Table(),
-  pub cameras: store.Table<(Text, Text), KitItem> = store.Table(),     // by owner and id
+  pub cameras: store.Table<(Text, Text), KitItem> = store.Table(),  // by owner and id
   pub addresses: store.Table<Text, Private<Address>> = store.Table(),  // by user id
+  pub requests: store.Table<Text, Request, store.InMemory, RequestIndexes> = store.Table(),  // same
+  pub rolls: store.Table<Text, Roll, store.InMemory, RollIndexes> = store.Table(),  // by id
 }
 
 pub State is store.Tables
@@ -47,7 +61,7 @@ pub State is saved_state.Stored {
   // nothing is saved.
   fn rules(before: State, after: State, edit tx: saved_state.Tx) {
     // A new table won't compile until it's listed here.
-    State { names, cameras, addresses } = after
+    State { names, cameras, addresses, requests, rolls: _ } = after
 
     only_own_name = names.all_changes(before.names, (member_id, _, _) => member_id == tx.user_id)
     tx.guard_rule(
@@ -62,5 +76,20 @@ pub State is saved_state.Stored {
     own_address = addresses.all_changes(before.addresses, (user_id, _, _) => user_id == tx.user_id)
     kept_addresses = tx.keeps_rule("only its owner changes an address", own_address)
     proved require kept_addresses
+
+    own_request = requests.all_changes(
+      before.requests,
+      (user_id, _, request) => request is none or user_id == tx.user_id,
+    )
+    kept_requests = tx.keeps_rule("nobody asks in someone else's name", own_request)
+    proved require kept_requests
+
+    only_volunteers = roll_rules.pairs_only_volunteers(before, after, tx.user_id)
+    kept_volunteers = tx.keeps_rule("a request gets one roll, on its own terms", only_volunteers)
+    proved require kept_volunteers
+
+    kept_seats =
+      tx.keeps_rule("a roll keeps its people and cameras", roll_rules.keeps_seats(before, after))
+    proved require kept_seats
   }
 }

@@ -1,6 +1,8 @@
 // These tests break each rule in `State.rules` on purpose. The mutations never do, so nothing else
 // would notice if a rule were weakened or removed.
-import ./cameras { pentax }
+import ../share/stages { Stage }
+import ./cameras { olympus, pentax }
+import ./pairing { Pairing, Seat }
 
 // Returns whether the rules let `user_id` make this edit. The user "lab" is staff.
 fn is_allowed(before: State, user_id: Str, make_edit: fn(edit State)) -> Bool {
@@ -29,4 +31,49 @@ test "only its owner lists or changes a camera" {
 
 test "only its owner changes an address" {
   expect who_may(State {}, db => db.addresses.put("ann", Private("ann", "1 Quay Street"))) == "ann"
+}
+
+fn request(wish: Wish, camera: Camera = pentax) -> Request {
+  Request { wish, cameras: [camera], since: Moment.epoch(), ticket: "1" }
+}
+
+// Ann goes first, on a roll of 24 frames.
+fn sample_roll(stage: Stage, second_id: Str = "bo") -> Roll {
+  first = Seat { user_id: "ann", wish: :first, camera: pentax }
+  second = Seat { user_id: second_id, wish: :second, camera: pentax }
+  pairing = Pairing { first, second, size: :size_135, speed: 400 }
+  Roll { number: 1, pairing, paired_at: Moment.epoch(), frames: 24, stage }
+}
+
+fn with_roll(stage: Stage) -> State {
+  var db = State {}
+  db.rolls.put("roll", sample_roll(stage))
+  db
+}
+
+test "nobody asks in someone else's name" {
+  expect who_may(State {}, db => db.requests.put("ann", request(:first))) == "ann"
+}
+
+fn who_may_pair(anns_request: Request?, removes_it: Bool = true) -> Text {
+  var before = State {}
+  if anns_request is some(waiting) { before.requests.put("ann", waiting) }
+  who_may(before, db => {
+    db.rolls.put("roll", sample_roll(:with_first))
+    if removes_it { db.requests.remove("ann") }
+  })
+}
+
+test "a request gets one roll, on its own terms" {
+  expect who_may_pair(request(:first)) == "bo"
+  expect who_may_pair(request(:first), removes_it: false) == ""
+  expect who_may_pair(request(:second)) == ""
+  expect who_may_pair(request(:first, olympus)) == ""
+  expect who_may_pair(none) == ""
+}
+
+test "a roll keeps its people and cameras" {
+  before = with_roll(:with_first)
+  expect who_may(before, db => db.rolls.put("roll", sample_roll(:with_first, "cy"))) == ""
+  expect who_may(before, db => db.rolls.remove("roll")) == ""
 }

@@ -1,0 +1,95 @@
+// Asking for a partner, and waiting for one.
+import calls
+import server/backend { Tx, User }
+import ../share/film { Camera }
+import ../share/turns { Wish }
+import ./access
+import ./pairing { Offer, Pairing, find_pairing }
+import ./roll { Roll, partners_key }
+import ./state { Request, State }
+
+const most_rolls_a_week = 3
+
+pub data OwnRequest { wish: Wish, cameras: List<Camera>, since: Moment }
+
+export query mine(user: User, db: State) -> OwnRequest? {
+  request = try access.own_request(db, user)
+  OwnRequest { wish: request.wish, cameras: request.cameras, since: request.since }
+}
+
+// Returns the new roll's id, or none if the caller has to wait.
+export mutation ask(
+  user: User,
+  edit db: State,
+  edit tx: Tx,
+  wish: Wish,
+  camera_ids: List<Text>,
+) -> Text? {
+  check_may_ask(db, user, wish, tx.now)
+  cameras = chosen_cameras(db, user, camera_ids)
+  offer = Offer { user_id: user.id, wish, cameras }
+  if find_pairing(waiting_strangers(db, user.id), offer) is some(found) {
+    return start_roll(edit db, edit tx, found)
+  }
+
+  db.requests.insert(user.id, Request { wish, cameras, since: tx.now, ticket: tx.new_id() })
+  none
+}
+
+export mutation leave(user: User, edit db: State) {
+  if access.own_request(db, user) is none {
+    fail calls.invalid("You're no longer in the queue. You may have just been paired.")
+  }
+
+  db.requests.remove(user.id)
+}
+
+fn check_may_ask(db: State, user: User, wish: Wish, now: Moment) {
+  if access.own_request(db, user) is not none { fail calls.invalid("You're already in the queue.") }
+
+  if wish.allows(:second) and access.own_address(db, user).is_blank() {
+    fail calls.invalid("To go second, add your postal address to your kit.", field: "wish")
+  }
+
+  this_week = access.own_rolls(db, user).count(((_, roll)) => now - roll.paired_at < 24h * 7)
+  if this_week >= most_rolls_a_week {
+    fail calls.invalid(
+      "You've started {most_rolls_a_week} rolls in a week. Ask again in a few days."
+    )
+  }
+}
+
+fn chosen_cameras(db: State, user: User, ids: [Text]) -> List<Camera> {
+  chosen = access.own_cameras(db, user).filter(((id, _)) => ids.has(id))
+  if chosen.is_empty() {
+    fail calls.invalid("Choose at least one of your cameras.", field: "camera_ids")
+  }
+
+  chosen.map(((_, camera)) => camera)
+}
+
+// Those who haven't shared a roll with this user, in the order that they asked.
+fn waiting_strangers(db: State, user_id: Str) -> List<Offer> {
+  var offers = List<Offer>()
+  for other_id in db.requests.all_by(it => it.ticket).keys() {
+    request = db.requests.get(other_id) else panic("it has just been listed")
+    if db.rolls.count_by(it => it.partners, partners_key(user_id, other_id)) > 0 { continue }
+    offers.push(Offer { user_id: other_id, wish: request.wish, cameras: request.cameras })
+  }
+
+  offers
+}
+
+fn start_roll(edit db: State, edit tx: Tx, pairing: Pairing) -> Text {
+  (id, number) = (tx.new_id(), db.rolls.size() + 1)
+  db.rolls.insert(id, Roll {
+    number,
+    pairing,
+    paired_at: tx.now,
+    frames: pairing.size.usual_frames,
+  })
+
+  db.requests.remove(pairing.first.user_id)
+  db.requests.remove(pairing.second.user_id)
+  id
+}

@@ -1,0 +1,108 @@
+import calls { Edit, Seen }
+import tasks
+import server/scenarios { TestClient, wait }
+import ./account { joined, signed_in }
+import ./addresses
+import ./cameras { holga, olympus, pentax }
+import ./main { play }
+import ./people { invited }
+
+with scenarios
+
+// Someone who has joined, and has listed a camera and an address.
+pub fn photographer(name: Str, camera: Camera = pentax) -> TestClient {
+  person = joined(name)
+  _ = person.send(Server.cameras.add(camera))
+  _ = person.send(Server.addresses.change(Edit.of("", "1 {name} Street")))
+  person
+}
+
+// Asks for a partner, offering every camera that they have.
+pub fn ask_as(person: TestClient, wish: Wish) -> Text? {
+  person.send(Server.queue.ask(wish, person.send(Server.cameras.mine()).map(own => own.id)))
+}
+
+fn is_waiting(person: TestClient) -> Bool { person.send(Server.queue.mine()) is not none }
+
+test "whoever has waited longest is paired, and the others keep their places" {
+  play(() => {
+    (ann, bo, cy) = (photographer("ann"), photographer("bo"), photographer("cy", holga))
+    for person in [copy cy, copy bo, copy ann] { expect ask_as(person, :first) is none }
+    expect ask_as(photographer("di"), :either) is not none
+    expect is_waiting(cy) and not is_waiting(bo) and is_waiting(ann)
+    expect bo.send(Server.queue.leave()) fails e and e.message.contains("just been paired")
+    expect ask_as(ann, :second) fails e and e.message == "You're already in the queue."
+  })
+}
+
+test "of four people who ask at once, only one gets the person who was waiting" {
+  play(() => {
+    _ = ask_as(photographer("ann"), :first)
+    rivals = ["bo", "cy", "di", "ed"].map(name => photographer(name))
+    rolls = simulate(only: [], () => tasks.map_index(rivals.size, i => ask_as(rivals[i], :second)))
+    expect rolls.count(id => id is not none) == 1
+    expect rivals.count(rival => is_waiting(rival)) == 3
+  })
+}
+
+test "two people aren't paired twice, even with their turns swapped" {
+  play(() => {
+    (ann, bo) = (photographer("ann"), photographer("bo"))
+    expect ask_as(ann, :first) is none and ask_as(bo, :second) is not none
+    expect ask_as(ann, :second) is none and ask_as(bo, :first) is none
+  })
+}
+
+test "nobody is paired after leaving the queue or being disabled" {
+  play(() => {
+    (ann, (bo, bo_id)) = (photographer("ann"), invited("bo"))
+    _ = bo.send(Server.cameras.add(pentax))
+    _ = (ask_as(ann, :first), ask_as(bo, :first))
+    ann.send(Server.queue.leave())
+    signed_in("admin").send(Server.people.set_disabled(bo_id, true))
+    expect ask_as(photographer("cy"), :second) is none
+  })
+}
+
+test "asking takes a camera of your own, and going second takes an address" {
+  play(() => {
+    ann = joined("ann")
+    id = ann.send(Server.cameras.add(pentax))
+    expect photographer("bo").send(Server.queue.ask(:first, [id])) fails e
+      and e.message == "Choose at least one of your cameras."
+    expect ask_as(ann, :second) fails e and e.message.contains("postal address")
+    expect ask_as(ann, :either) fails e and e.message.contains("postal address")
+  })
+}
+
+test "what a request relies on can't be taken away" {
+  play(() => {
+    ann = photographer("ann")
+    _ = ask_as(ann, :second)
+    own = copy ann.send(Server.cameras.mine())[0]
+    erasing = Server.addresses.change(Edit.of("1 ann Street", " "))
+    expect ann.send(Server.cameras.remove(Seen.of(own))) fails e and e.message.contains("queue")
+    expect ann.send(Server.cameras.change(own.id, Edit.of(pentax, olympus))) fails e
+      and e.message.contains("queue")
+    expect ann.send(erasing) fails e and e.message.contains("still need")
+
+    _ = ask_as(photographer("bo"), :first)
+    ann.send(Server.cameras.remove(Seen.of(own)))
+    expect ann.send(erasing) fails e and e.message.contains("still need")
+  })
+}
+
+test "a fourth roll has to wait until a week has passed" {
+  set_time_limit(120s)
+  play(() => {
+    ann = photographer("ann")
+    for name in ["bo", "cy", "di"] {
+      _ = (ask_as(ann, :first), ask_as(photographer(name), :second))
+    }
+
+    wait(167h)
+    expect ask_as(signed_in("ann"), :first) fails e and e.message.contains("3 rolls in a week")
+    wait(1h)
+    expect ask_as(signed_in("ann"), :first) is none
+  })
+}

@@ -1,0 +1,32 @@
+// A roll of film that two people share, as it's saved.
+import server/store
+import ../share/stages { Stage }
+import ./pairing { Pairing }
+
+pub data Roll {
+  number: Int,  // The photographers write this on the film.
+  pairing: Pairing,
+  paired_at: Moment,
+  frames: Int,
+  stage: Stage = :with_first,
+} where 1 <= frames <= pairing.size.most_frames
+
+pub fn Roll.first_id(self) -> Str { @pairing.first.user_id }
+pub fn Roll.second_id(self) -> Str { @pairing.second.user_id }
+
+pub data RollIndexes { photographer: store.Index<Text>, partners: store.Index<(Text, Text)> }
+
+pub RollIndexes is store.Indexes<Text, Roll> {
+  fn add_keys(edit self, _id: Text, roll: Roll) {
+    @photographer.add(roll.first_id())
+    @photographer.add(roll.second_id())
+
+    // This makes the store refuse a second roll for the same two people.
+    @partners.add_unique(partners_key(roll.first_id(), roll.second_id()))
+  }
+}
+
+// It's the same whichever of them goes first.
+pub fn partners_key(a: Str, b: Str) -> (Text, Text) {
+  if a < b { (a, b) } else { (b, a) }
+}

@@ -1,0 +1,29 @@
+// The longer tests behind `State.rules`. Each compares the State before a change with the one after
+// it. They don't call access.stet, so that one mistake can't get past both.
+import ./pairing { Seat }
+import ./state { State }
+
+// The caller's own request is the one that's being answered, so it was never in the queue.
+pub fn pairs_only_volunteers(before: State, after: State, caller_id: Str) -> Bool {
+  after.rolls.all_changes(before.rolls, (_, old_roll, new_roll) => {
+    if old_roll is not none { return true }
+    roll = new_roll else return true
+    (roll.first_id() == caller_id and uses_up_request(before, after, roll.pairing.second))
+      or (roll.second_id() == caller_id and uses_up_request(before, after, roll.pairing.first))
+  })
+}
+
+fn uses_up_request(before: State, after: State, seat: Seat) -> Bool {
+  request = before.requests.get(seat.user_id) else return false
+  request.wish == seat.wish
+    and request.cameras.has(seat.camera)
+    and not after.requests.has(seat.user_id)
+}
+
+pub fn keeps_seats(before: State, after: State) -> Bool {
+  after.rolls.all_changes(before.rolls, (_, old_roll, new_roll) => {
+    was = old_roll else return true
+    roll = new_roll else return false
+    roll.pairing.first == was.pairing.first and roll.pairing.second == was.pairing.second
+  })
+}
