@@ -60,24 +60,35 @@ fn check_may_ask(db: State, user: User, wish: Wish, now: Moment) {
 }
 
 fn chosen_cameras(db: State, user: User, ids: [Text]) -> List<Camera> {
-  chosen = access.own_cameras(db, user).filter(((id, _)) => ids.has(id))
-  if chosen.is_empty() {
+  if ids.is_empty() {
     fail calls.invalid("Choose at least one of your cameras.", field: "camera_ids")
   }
 
-  chosen.map(((_, camera)) => camera)
+  var chosen = List<Camera>()
+  for id in Set.of(ids) { chosen.push(access.own_camera(db, user, id)) }
+  chosen
 }
 
 // Those who haven't shared a roll with this user, in the order that they asked.
 fn waiting_strangers(db: State, user_id: Str) -> List<Offer> {
+  claim every offer in result { is_in_queue(db, offer) }
+
   var offers = List<Offer>()
   for other_id in db.requests.all_by(it => it.ticket).keys() {
+    invariant every offer in offers { is_in_queue(db, offer) }
+
     request = db.requests.get(other_id) else panic("it has just been listed")
     if db.rolls.count_by(it => it.partners, partners_key(user_id, other_id)) > 0 { continue }
     offers.push(Offer { user_id: other_id, wish: request.wish, cameras: request.cameras })
   }
 
   offers
+}
+
+spec fn is_in_queue(db: State, offer: Offer) -> Bool {
+  db.requests.row(offer.user_id) is some(request)
+    and request.wish == offer.wish
+    and identical(request.cameras, offer.cameras)
 }
 
 fn start_roll(edit db: State, edit tx: Tx, pairing: Pairing) -> Text {

@@ -68,7 +68,8 @@ test "asking takes a camera of your own, and going second takes an address" {
   play(() => {
     ann = joined("ann")
     id = ann.send(Server.cameras.add(pentax))
-    expect photographer("bo").send(Server.queue.ask(:first, [id])) fails e
+    expect photographer("bo").send(Server.queue.ask(:first, [id])) fails e and e.kind is :not_found
+    expect ann.send(Server.queue.ask(:first, [])) fails e
       and e.message == "Choose at least one of your cameras."
     expect ask_as(ann, :second) fails e and e.message.contains("postal address")
     expect ask_as(ann, :either) fails e and e.message.contains("postal address")
