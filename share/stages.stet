@@ -11,3 +11,18 @@ pub table Stage | label: Str {
 }
 
 pub fn Stage.is_finished(self) -> Bool { self is :developed | :called_off }
+
+// `receive` is the second photographer's, and `check_in` is the lab's.
+pub type Move = send_on | receive | check_in | develop | call_off
+
+// Returns none if nobody can make this move at this stage.
+pub table Stage.after(self, move: Move) -> Stage? {
+  :with_first               | :send_on  => :to_second
+  :to_second                | :receive  => :with_second
+  :with_second              | :send_on  => :to_lab
+  :to_lab                   | :check_in => :at_lab
+  :at_lab                   | :develop  => :developed
+  :developed or :called_off | _         => none
+  _                         | :call_off => :called_off
+  _                         | _         => none
+}

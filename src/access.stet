@@ -4,6 +4,9 @@ import calls
 import server/backend { User }
 import server/private_rows
 import ../share/film { Camera }
+import ../share/stages { Move, Stage }
+import ../share/turns { Turn }
+import ./roles { Role }
 import ./roll { Roll }
 import ./state { Address, Request, State }
 
@@ -41,4 +44,56 @@ pub fn own_rolls(db: State, user: User) -> List<(Text, Roll)> {
 pub fn may_be_sent_a_roll(db: State, user: User) -> Bool {
   if own_request(db, user) is some(request) and request.wish.allows(:second) { return true }
   own_rolls(db, user).any(((_, roll)) => roll.second_id() == user.id and roll.stage is :with_first)
+}
+
+pub fn is_lab(user: User) -> Bool { user.role >= Role.staff.rank() }
+
+// A stranger can't tell someone else's roll from one that doesn't exist.
+pub fn visible_roll(db: State, user: User, id: Str) -> Roll {
+  if db.rolls.get(id) is some(roll) and (is_lab(user) or roll.turn_of(user.id) is not none) {
+    return roll
+  }
+
+  fail calls.not_found("We can't find that roll among yours.")
+}
+
+// ## The journey
+
+// The page asks this too, so it offers only what the server would allow.
+pub fn may_move(user: User, roll: Roll, move: Move) -> Bool {
+  // Whoever holds a roll can always send it on, and nobody else ever can.
+  claim if move is :send_on {
+    result
+      == ((roll.stage is :with_first and user.id == roll.pairing.first.user_id)
+        or (roll.stage is :with_second and user.id == roll.pairing.second.user_id))
+  }
+
+  roll.stage.after(move) is not none
+    and is_theirs(move, roll.stage, roll.turn_of(user.id), is_lab(user))
+}
+
+// The first row that matches wins.
+table is_theirs(move: Move, stage: Stage, turn: Turn?, is_staff: Bool) -> Bool {
+  :send_on                           | :with_first  | some(:first)  | _    => true
+  :call_off                          | :with_first  | some(_)       | _    => true
+  :receive                           | :to_second   | some(:second) | _    => true
+  :send_on or :call_off              | :with_second | some(:second) | _    => true
+  :check_in or :develop or :call_off | _            | _             | true => true
+  _                                  | _            | _             | _    => false
+}
+
+table refusal(stage: Stage, move: Move) -> Str {
+  :called_off | _         => "This roll has been called off."
+  :developed  | _         => "This roll has already been developed."
+  _           | :send_on  => "Only the person who has the roll now can send it on."
+  _           | :receive  => "This roll isn't in the post to you."
+  _           | :check_in => "Only the lab can check a roll in, while it's in the post to them."
+  _           | :develop  => "Only the lab can mark a roll developed, once it's checked in."
+  _           | :call_off => "The roll has been posted, so only its holder or the lab can call it off."
+}
+
+pub fn roll_to_move(db: State, user: User, id: Str, move: Move) -> Roll {
+  roll = visible_roll(db, user, id)
+  if not may_move(user, roll, move) { fail calls.forbidden(refusal(roll.stage, move)) }
+  roll
 }

@@ -1,7 +1,13 @@
 // A roll of film that two people share, as it's saved.
 import server/store
 import ../share/stages { Stage }
+import ../share/turns { Turn }
 import ./pairing { Pairing }
+
+pub type Message = Text where it.char_count() <= 500, "Keep the message to 500 characters."
+
+// Who moved a roll to a stage, and what they said.
+pub data Step { stage: Stage, at: Moment, user_id: Text, message: Message }
 
 pub data Roll {
   number: Int,  // The photographers write this on the film.
@@ -9,10 +15,15 @@ pub data Roll {
   paired_at: Moment,
   frames: Int,
   stage: Stage = :with_first,
+  steps: List<Step> = [],
 } where 1 <= frames <= pairing.size.most_frames
 
 pub fn Roll.first_id(self) -> Str { @pairing.first.user_id }
 pub fn Roll.second_id(self) -> Str { @pairing.second.user_id }
+
+pub fn Roll.turn_of(self, user_id: Str) -> Turn? {
+  if user_id == @first_id() { :first } else if user_id == @second_id() { :second } else { none }
+}
 
 pub data RollIndexes { photographer: store.Index<Text>, partners: store.Index<(Text, Text)> }
 

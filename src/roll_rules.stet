@@ -1,6 +1,7 @@
 // The longer tests behind `State.rules`. Each compares the State before a change with the one after
 // it. They don't call access.stet, so that one mistake can't get past both.
 import ./pairing { Seat }
+import ./roll { Roll }
 import ./state { State }
 
 // The caller's own request is the one that's being answered, so it was never in the queue.
@@ -26,4 +27,27 @@ pub fn keeps_seats(before: State, after: State) -> Bool {
     roll = new_roll else return false
     roll.pairing.first == was.pairing.first and roll.pairing.second == was.pairing.second
   })
+}
+
+pub fn moves_in_order(before: State, after: State, caller_id: Str, is_lab: Bool) -> Bool {
+  after.rolls.all_changes(before.rolls, (_, old_roll, new_roll) => {
+    roll = new_roll else return true
+    was = old_roll else return roll.stage is :with_first
+    roll.stage == was.stage or is_rightful_move(was, roll, caller_id, is_lab)
+  })
+}
+
+fn is_rightful_move(was: Roll, roll: Roll, caller_id: Str, is_lab: Bool) -> Bool {
+  is_first = caller_id == was.pairing.first.user_id
+  is_second = caller_id == was.pairing.second.user_id
+  match (was.stage, roll.stage) {
+    (:developed | :called_off, _) => false
+    (:with_first, :to_second) => is_first
+    (:to_second, :with_second) | (:with_second, :to_lab) => is_second
+    (:to_lab, :at_lab) | (:at_lab, :developed) => is_lab
+    (:with_first, :called_off) => is_first or is_second or is_lab
+    (:with_second, :called_off) => is_second or is_lab
+    (_, :called_off) => is_lab
+    else => false
+  }
 }

@@ -5,6 +5,7 @@ import ./account
 import ./account_mail
 import ./addresses
 import ./cameras
+import ./journey
 import ./people
 import ./queue
 import ./reset
@@ -22,6 +23,7 @@ pub fn add(edit router: backend.Router) {
   account.add_routes(edit router)
   addresses.add_routes(edit router)
   cameras.add_routes(edit router)
+  journey.add_routes(edit router)
   people.add_routes(edit router)
   queue.add_routes(edit router)
   reset.add_routes(edit router)

@@ -62,12 +62,10 @@ pub State is saved_state.Stored {
   fn rules(before: State, after: State, edit tx: saved_state.Tx) {
     // A new table won't compile until it's listed here.
     State { names, cameras, addresses, requests, rolls: _ } = after
+    is_lab = tx.role >= Role.staff.rank()
 
     only_own_name = names.all_changes(before.names, (member_id, _, _) => member_id == tx.user_id)
-    tx.guard_rule(
-      "only staff can set someone else's name",
-      only_own_name or tx.role >= Role.staff.rank(),
-    )
+    tx.guard_rule("only staff can set someone else's name", only_own_name or is_lab)
 
     own_cameras = cameras.all_changes(before.cameras, (key, _, _) => key.0 == tx.user_id)
     kept_cameras = tx.keeps_rule("only its owner lists or changes a camera", own_cameras)
@@ -91,5 +89,9 @@ pub State is saved_state.Stored {
     kept_seats =
       tx.keeps_rule("a roll keeps its people and cameras", roll_rules.keeps_seats(before, after))
     proved require kept_seats
+
+    in_order = roll_rules.moves_in_order(before, after, tx.user_id, is_lab)
+    kept_order = tx.keeps_rule("a roll moves one step at a time, by the right hands", in_order)
+    proved require kept_order
   }
 }

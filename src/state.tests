@@ -77,3 +77,24 @@ test "a roll keeps its people and cameras" {
   expect who_may(before, db => db.rolls.put("roll", sample_roll(:with_first, "cy"))) == ""
   expect who_may(before, db => db.rolls.remove("roll")) == ""
 }
+
+table movers(from: Stage, to: Stage) -> Str {
+  :with_first                      | :to_second   => "ann"
+  :to_second                       | :with_second => "bo"
+  :with_second                     | :to_lab      => "bo"
+  :to_lab                          | :at_lab      => "lab"
+  :at_lab                          | :developed   => "lab"
+  :with_first                      | :called_off  => "ann bo lab"
+  :with_second                     | :called_off  => "bo lab"
+  :to_second or :to_lab or :at_lab | :called_off  => "lab"
+  _                                | _            => ""
+}
+
+test "a roll moves one step at a time, by the right hands" {
+  for from in Stage.all {
+    for to in Stage.all.filter(it => it != from) {
+      expect who_may(with_roll(from), db => db.rolls.put("roll", sample_roll(to)))
+        == movers(from, to)
+    }
+  }
+}

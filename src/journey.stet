@@ -1,0 +1,32 @@
+// Moving a roll from one holder to the next.
+import calls { Seen }
+import server/backend { Tx, User }
+import ../share/stages { Move, Stage }
+import ./access
+import ./roll { Step }
+import ./state { State }
+
+pub type Message = roll.Message
+
+// Where a roll was when someone chose to move it.
+pub data Position { id: Text, stage: Stage }
+
+export mutation advance(
+  user: User,
+  edit db: State,
+  edit tx: Tx,
+  seen: Seen<Position>,
+  move: Move,
+  message: Message = "",
+) {
+  id = seen.value.id
+  var moved = access.roll_to_move(db, user, id, move)
+  seen.check_unchanged(Position { id, stage: moved.stage })
+  if move is :call_off and message.is_blank() {
+    fail calls.invalid("Say why, so that nobody is left wondering.", field: "message")
+  }
+
+  moved.stage = moved.stage.after(move) else panic("roll_to_move has allowed this move")
+  moved.steps.push(Step { stage: moved.stage, at: tx.now, user_id: user.id, message })
+  db.rolls.put(id, moved)
+}

@@ -1,0 +1,106 @@
+import tasks
+import server/scenarios { TestClient, kill, start }
+import ./account { joined, signed_in }
+import ./main { play }
+import ./queue { ask_as, photographer }
+
+with scenarios
+
+// A roll that Ann shoots first and Bo second.
+pub data Swap { ann: TestClient, bo: TestClient, lab: TestClient, id: Text }
+
+pub fn swap_at(stage: Stage) -> Swap {
+  (ann, bo) = (photographer("Ann"), photographer("Bo"))
+  _ = ask_as(ann, :first)
+  id = ask_as(bo, :second) else panic("they suit each other")
+  swap = Swap { ann, bo, lab: signed_in("admin"), id }
+  for earlier in Stage.all[..Int(stage)] { swap.move_on_from(earlier) }
+  swap
+}
+
+pub fn Swap.move_on_from(self, stage: Stage) {
+  match stage {
+    :with_first => @move_as(@ann, stage, :send_on)
+    :to_second => @move_as(@bo, stage, :receive)
+    :with_second => @move_as(@bo, stage, :send_on)
+    :to_lab => @move_as(@lab, stage, :check_in)
+    else => @move_as(@lab, stage, :develop)
+  }
+}
+
+pub fn Swap.move_as(self, person: TestClient, stage: Stage, move: Move, message: Str = "") {
+  person.send(Server.journey.advance(Seen.of(Position { id: @id, stage }), move, message))
+}
+
+// This is worked out by hand from NOTES.md.
+table allowed_at(stage: Stage) -> Str {
+  :with_first  => "ann send_on, ann call_off, bo call_off, lab call_off"
+  :to_second   => "bo receive, lab call_off"
+  :with_second => "bo send_on, bo call_off, lab call_off"
+  :to_lab      => "lab check_in, lab call_off"
+  :at_lab      => "lab develop, lab call_off"
+  else         => ""
+}
+
+test "at each stage, the server refuses every move that isn't that person's to make" {
+  play(() => {
+    swap = swap_at(:with_first)
+    people = [("ann", swap.ann), ("bo", swap.bo), ("lab", swap.lab), ("cy", joined("cy"))]
+    for stage in Stage.all[..6] {
+      for (name, person) in people {
+        for move in Move.all.filter(it => not allowed_at(stage).contains("{name} {it.name}")) {
+          expect swap.move_as(person, stage, move, "Why not?") fails e
+            and if name == "cy" { e.kind is :not_found } else { e.kind is :forbidden }
+        }
+      }
+
+      if not stage.is_finished() { swap.move_on_from(stage) }
+    }
+  })
+}
+
+test "calling a roll off takes a reason, and is final" {
+  play(() => {
+    swap = swap_at(:with_first)
+    expect swap.move_as(swap.bo, :with_first, :call_off, " ") fails e
+      and e.message.contains("Say why")
+    swap.move_as(swap.bo, :with_first, :call_off, "My shutter has jammed.")
+    expect swap.move_on_from(:with_first) fails e and e.message == "This roll has been called off."
+  })
+}
+
+test "the lab can't write off a roll that has arrived since its screen was drawn" {
+  play(() => {
+    swap = swap_at(:with_second)
+    expect swap.move_as(swap.lab, :to_second, :call_off, "Lost.") fails e
+      and e.code == "changed_elsewhere"
+  })
+}
+
+test "if one posts the roll as the other calls it off, just one of them succeeds" {
+  play(() => {
+    swap = swap_at(:with_first)
+    moves = [(swap.ann, Move.send_on), (swap.bo, Move.call_off)]
+    seen = Seen.of(Position { id: swap.id, stage: :with_first })
+    replies = simulate(
+      only: [],
+      () => tasks.map_index(
+        2,
+        i => moves[i].0.post_call(Server.journey.advance(seen, moves[i].1, "Now.")),
+      ),
+    )
+    expect replies.count(reply => reply.status() == 200) == 1
+  })
+}
+
+test "a move survives a restart, and its retry isn't refused" {
+  play(() => {
+    swap = swap_at(:with_first)
+    same_call = swap.ann.with_header("idempotency-key", "posting")
+    swap.move_as(same_call, :with_first, :send_on)
+    kill()
+    start([])
+    swap.move_as(same_call, :with_first, :send_on)
+    swap.move_on_from(:to_second)
+  })
+}
