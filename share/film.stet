@@ -23,6 +23,7 @@ pub fn Camera.accepts(self, size: FilmSize, speed: Int) -> Bool {
   @size == size and @slowest <= speed <= @fastest
 }
 
-pub fn Camera.speed_range(self) -> Text {
-  if @slowest == @fastest { "ISO {@slowest}" } else { "ISO {@slowest}–{@fastest}" }
+pub fn Camera.film_text(self) -> Text {
+  range = if @slowest == @fastest { "{@slowest}" } else { "{@slowest}–{@fastest}" }
+  "{@size.label} film · ISO {range}"
 }

@@ -42,6 +42,16 @@ main.flow:not(.narrow) { max-width: 72rem }
 .short-form { max-width: 32rem }
 .field-row { display: grid; grid-auto-flow: column; grid-auto-columns: 1fr; gap: .75rem; align-items: start }
 
+.with-aside { display: grid; grid-template-columns: minmax(0, 1fr) 23rem; gap: 1.5rem; align-items: start; overflow-wrap: anywhere }
+@media (width < 56rem) { .with-aside { grid-template-columns: minmax(0, 1fr) } }
+.roll-card { color: inherit; text-decoration: none }
+.roll-card:hover { border-color: var(--primary) }
+
+.choices { display: grid; gap: .4rem }
+.choices label { width: 100%; padding: .55rem .75rem; border: 1px solid var(--border); border-radius: var(--radius) }
+.choices label:has(:checked) { border-color: var(--primary); background: color-mix(in srgb, var(--primary) 5%, transparent) }
+.choices label small { display: block; color: var(--muted-foreground) }
+
 .speed-scale { display: flex; overflow: hidden; border-radius: 4px; font: .7rem var(--font-edge); white-space: nowrap }
 .speed-scale span { flex: auto; padding-block: .45rem; text-align: center; color: var(--muted-foreground); background: var(--muted) }
 .speed-scale .accepted { color: var(--edge-print); background: #0b0908 }

@@ -5,7 +5,7 @@ import ./main { play }
 
 test "a photographer saves an address, which is theirs alone" with scenarios, test_tabs {
   play(() => {
-    tab = joined("ann").open_tab("/")
+    tab = joined("ann").open_tab("/kit")
     tab.type("Postal address", "1 Quay Street")
     tab.click("Save address")
     expect tab.is_visible("Your address has been saved.")

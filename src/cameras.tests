@@ -9,7 +9,7 @@ pub const holga = Camera { name: "Holga 120N", size: :size_120, slowest: 100, fa
 
 test "a photographer adds, edits and removes a camera" with scenarios, test_tabs {
   play(() => {
-    tab = joined("ann").open_tab("/")
+    tab = joined("ann").open_tab("/kit")
     expect tab.is_visible("You haven't listed a camera yet.")
     tab.click("Add a camera")
     tab.type("Make and model", "Holga")
@@ -33,7 +33,7 @@ test "a photographer adds, edits and removes a camera" with scenarios, test_tabs
 
 test "a camera's mistakes are explained, and a lost reply adds it once" with scenarios, test_tabs {
   play(() => {
-    tab = joined("ann").open_tab("/")
+    tab = joined("ann").open_tab("/kit")
     tab.click("Add a camera")
     tab.type("Make and model", " ")
     tab.click("Add to my kit")

@@ -25,6 +25,8 @@ pub fn Roll.turn_of(self, user_id: Str) -> Turn? {
   if user_id == @first_id() { :first } else if user_id == @second_id() { :second } else { none }
 }
 
+pub fn Roll.last_moved(self) -> Moment { @steps.last()?.at else @paired_at }
+
 pub data RollIndexes { photographer: store.Index<Text>, partners: store.Index<(Text, Text)> }
 
 pub RollIndexes is store.Indexes<Text, Roll> {

@@ -4,6 +4,7 @@ import calls { CallError }
 import site
 import ./layout { Layout, Notice }
 import ./account_screen
+import ./home_screen
 import ./kit_screen
 import ./people_screen
 import ./reset_screens

@@ -9,7 +9,7 @@ import ./camera_forms { CameraEditor, NewCameraDialog }
 import ./layout { Shell }
 import ../../src/addresses
 
-view KitScreen() at "/" in Shell {
+view KitScreen() at "/kit" in Shell {
   live kit = await Server.cameras.mine()
   live address = await Server.addresses.mine()
   var is_adding = false
@@ -43,7 +43,7 @@ view CameraCard(own: OwnCamera) {
   <li class="card stack camera">
     <hgroup>
       <h2>{@camera.name}</h2>
-      <p>"{@camera.size.label} film · {@camera.speed_range()}"</p>
+      <p>{@camera.film_text()}</p>
     </hgroup>
     <div class="speed-scale" aria-hidden="true">
       for speed in speeds {

@@ -32,7 +32,10 @@ pub view Shell(children: view()) in Layout {
     <header>
       <Brand/>
       <nav>
-        <a href="/" aria-current={if @section == "" { "page" }}>
+        <a href="/" aria-current={if @section is "" | "rolls" { "page" }}>
+          <Icon name={icons.film}/>"Rolls"
+        </a>
+        <a href="/kit" aria-current={if @section == "kit" { "page" }}>
           <Icon name={icons.camera}/>"Kit"
         </a>
         if @is_staff {

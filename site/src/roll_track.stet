@@ -1,0 +1,51 @@
+// Where a roll is, as a drawing and in words.
+import icons { Icon }
+import ../../share/stages { Stage }
+import ../../src/rolls { Summary }
+
+pub fn whereabouts(roll: Summary) -> Text {
+  match (roll.stage, roll.my_turn) {
+    (:with_first, some(:first)) | (:with_second, some(:second)) => "Your turn to shoot"
+    (:with_first, _) => "{roll.first.name} is shooting"
+    (:to_second, some(:second)) => "In the post to you"
+    (:to_second, _) => "In the post to {roll.second.name}"
+    (:with_second, _) => "{roll.second.name} is shooting"
+    (:to_lab, _) => "In the post to the lab"
+    else => Text(roll.stage.label)
+  }
+}
+
+pub view StageBadge(roll: Summary) {
+  live needs_me = (roll.stage, roll.my_turn) is (:with_first, some(:first))
+    | (:to_second | :with_second, some(:second))
+
+  <span class="badge" class.primary={@needs_me} class.success={roll.stage is :developed}>
+    {whereabouts(roll)}
+  </span>
+}
+
+pub view Track(roll: Summary) {
+  <ol class="track" aria-label="The roll's progress">
+    <Stop stage={:with_first} now={roll.stage} label={roll.first.name} class="first">
+      <Icon name={icons.camera}/>
+    </Stop>
+    <Stop stage={:to_second} now={roll.stage} label="Post"><Icon name={icons.mail}/></Stop>
+    <Stop stage={:with_second} now={roll.stage} label={roll.second.name} class="second">
+      <Icon name={icons.camera}/>
+    </Stop>
+    <Stop stage={:to_lab} now={roll.stage} label="Post"><Icon name={icons.mail}/></Stop>
+    <Stop stage={:at_lab} now={roll.stage} label="Lab"><Icon name={icons.flask_conical}/></Stop>
+    <Stop stage={:developed} now={roll.stage} label="Reveal"><Icon name={icons.sparkles}/></Stop>
+  </ol>
+}
+
+view Stop(stage: Stage, now: Stage, label: Str, children: view(), ...li) {
+  <li
+    class.reached={now != :called_off and Int(stage) <= Int(now)}
+    aria-current={if stage == now { "step" }}
+    ...
+  >
+    <span class="dot">children()</span>
+    <span class="label">{label}</span>
+  </li>
+}
