@@ -47,6 +47,15 @@ main.flow:not(.narrow) { max-width: 72rem }
 .roll-card { color: inherit; text-decoration: none }
 .roll-card:hover { border-color: var(--primary) }
 
+.name { color: var(--turn); overflow-wrap: anywhere }
+.next-step { --gap: 1.25rem }
+.advice { font-size: 1.05rem }
+.parcel-label { display: grid; padding: .8rem 1.1rem; border: 2px dashed var(--border); border-radius: var(--radius); background: var(--background) }
+.parcel-label address { font: .95rem/1.5 var(--font-edge); white-space: pre-line }
+.history { display: grid; gap: .5rem; padding: 0; list-style: none }
+.history li { display: grid; grid-template-columns: 1fr auto; column-gap: 1rem; align-items: baseline; margin: 0 }
+.history q { grid-column: 1 / -1; font-style: italic; color: var(--muted-foreground); white-space: pre-line }
+
 .choices { display: grid; gap: .4rem }
 .choices label { width: 100%; padding: .55rem .75rem; border: 1px solid var(--border); border-radius: var(--radius) }
 .choices label:has(:checked) { border-color: var(--primary); background: color-mix(in srgb, var(--primary) 5%, transparent) }

@@ -30,6 +30,17 @@ pub fn own_address(db: State, user: User) -> Address {
   stored.read(private_rows.read_as(user.id)) else ""
 }
 
+// Returns none unless the user has a roll to post to their partner.
+pub fn partners_address(db: State, user: User, roll: Roll) -> Address? {
+  claim if result is not none {
+    roll.stage is :with_first and user.id == roll.pairing.first.user_id
+  }
+
+  if roll.turn_of(user.id) != some(:first) or not may_move(user, roll, :send_on) { return none }
+  stored = try db.addresses.get(roll.second_id())
+  try stored.read(private_rows.read_as(roll.second_id()))
+}
+
 // ## The queue
 
 pub fn own_request(db: State, user: User) -> Request? { db.requests.get(user.id) }

@@ -1,12 +1,12 @@
 // What a roll's photographers and the lab are shown of it.
 import server/backend { User }
 import ../share/film { FilmSize }
-import ../share/stages { Stage }
+import ../share/stages { Move, Stage }
 import ../share/turns { Turn }
 import ./access
 import ./account
 import ./pairing { Seat }
-import ./roll { Roll }
+import ./roll { Roll, Step }
 import ./state { State }
 
 pub data Photographer { name: Text, camera: Text }
@@ -23,10 +23,39 @@ pub data Summary {
   my_turn: Turn?,  // It's none for staff who aren't on the roll.
 }
 
+pub data Event { key stage: Stage, at: Moment, name: Text = "", message: Text = "" }
+pub data Parcel { name: Text, address: Text }
+
+pub data Details { summary: Summary, events: List<Event>, moves: List<Move>, send_to: Parcel? }
+
 // Unfinished rolls come first.
 export query mine(user: User, db: State) -> List<Summary> {
   rolls = access.own_rolls(db, user).map(((id, roll)) => summarize(db, user, id, roll))
   rolls.sorted_by(roll => roll.stage.is_finished())
+}
+
+export query one(user: User, db: State, id: Text) -> Details {
+  roll = access.visible_roll(db, user, id)
+  Details {
+    summary: summarize(db, user, id, roll),
+    events: history(db, roll),
+    moves: Move.all.filter(move => access.may_move(user, roll, move)),
+    send_to: parcel(db, user, roll),
+  }
+}
+
+fn history(db: State, roll: Roll) -> List<Event> {
+  var events: List<Event> = [Event { stage: :with_first, at: roll.paired_at }]
+  for Step { stage, at, user_id, message } in roll.steps {
+    events.push(Event { stage, at, name: account.name_of(db, user_id), message })
+  }
+
+  events
+}
+
+fn parcel(db: State, user: User, roll: Roll) -> Parcel? {
+  address = try access.partners_address(db, user, roll)
+  Parcel { name: account.name_of(db, roll.second_id()), address }
 }
 
 fn summarize(db: State, user: User, id: Str, roll: Roll) -> Summary {

@@ -1,4 +1,4 @@
-import test_tabs { css }
+import test_tabs { BrowserTab, css }
 import server/scenarios { becomes_true, wait }
 import ./account { joined }
 import ./cameras { holga, olympus }
@@ -57,5 +57,65 @@ test "both photographers follow the roll to the lab" with test_tabs {
       "5 Lab: At the lab / At the lab",
       "0 : Developed / Developed",  // A finished roll's card has no track.
     ]
+  })
+}
+
+pub fn confirm(tab: BrowserTab, button: Str) {
+  expect becomes_true(15s, () => tab.is_visible(button))
+  tab.click(button)
+  tab.click("Confirm")
+}
+
+test "each holder marks their step on the page, and the journey lists them" with test_tabs {
+  play(() => {
+    swap = swap_at(:with_first)
+    path = "/rolls/{swap.id}"
+    (ann, bo, lab) = (swap.ann.open_tab(path), swap.bo.open_tab(path), swap.lab.open_tab(path))
+    expect ann.texts(css("address")) == ["1 Bo Street"]
+    expect bo.texts(css(".moves button")) == ["Call it off"]
+    ann.click("Mark as sent")
+    ann.type("Message (optional)", "Tracking RM123")
+    ann.click("Confirm")
+    expect ann.count(css("address")) == 0 and ann.count(css(".moves button")) == 0
+
+    confirm(bo, "It's arrived")
+    confirm(bo, "Mark as sent")
+    confirm(lab, "Check it in")
+    confirm(lab, "Mark developed")
+    expect bo.texts(css(".history q")) == ["Tracking RM123"]
+    expect lab.texts(css(".history span")) == [
+      "Paired",
+      "Ann posted it on",
+      "It reached Bo",
+      "Bo sent it to the lab",
+      "The lab checked it in",
+      "The lab developed it",
+    ]
+  })
+}
+
+test "someone whose roll is called off as they post it is told why" with test_tabs {
+  play(() => {
+    swap = swap_at(:with_first)
+    (ann, bo) = (swap.ann.open_tab("/rolls/{swap.id}"), swap.bo.open_tab("/rolls/{swap.id}"))
+    ann.set_network(:late_request(2s))
+    confirm(ann, "Mark as sent")
+    bo.click("Call it off")
+    bo.type("Reason", "My shutter has jammed.")
+    bo.click("Confirm")
+    expect becomes_true(10s, () => ann.has_text(css("body"), "This roll has been called off."))
+    expect becomes_true(15s, () => ann.is_visible("My shutter has jammed."))
+  })
+}
+
+test "an address is only shown to the one who has to post to it" {
+  play(() => {
+    swap = swap_at(:with_first)
+    reading = Server.rolls.one(swap.id)
+    expect swap.ann.send(reading).send_to == some(Parcel { name: "Bo", address: "1 Bo Street" })
+    expect swap.bo.send(reading).send_to is none and swap.lab.send(reading).send_to is none
+    expect joined("cy").send(reading) fails e and e.kind is :not_found
+    swap.move_as(swap.bo, :with_first, :call_off, "Sorry.")
+    expect swap.ann.send(reading).send_to is none
   })
 }

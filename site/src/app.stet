@@ -8,6 +8,7 @@ import ./home_screen
 import ./kit_screen
 import ./people_screen
 import ./reset_screens
+import ./roll_screen
 import ./welcome { Welcome }
 
 // The page's settings, which an ordinary app leaves as they are.

@@ -1,0 +1,90 @@
+// What happens to a roll next, with a button for each move that this person may make.
+import calls
+import widgets/dialog { Dialog }
+import ../../share/stages { Move }
+import ../../src/journey { Position }
+import ../../src/rolls { Details, Summary }
+import ./layout { DialogButtons }
+
+pub view NextStep(details: Details) {
+  <p class="advice">{advice(details.summary)}</p>
+  if details.send_to is some(parcel) {
+    <div class="parcel-label">
+      <small class="muted">"Send it to"</small>
+      <strong>{parcel.name}</strong>
+      <address>{parcel.address}</address>
+    </div>
+  }
+  if not details.moves.is_empty() {
+    <div class="row moves">
+      for move in details.moves key move { <MoveButton roll={details.summary} move={move}/> }
+    </div>
+  }
+}
+
+fn advice(roll: Summary) -> Text {
+  (first, second) = (roll.first.name, roll.second.name)
+  match (roll.stage, roll.my_turn) {
+    (:with_first, some(:first)) => "Load a fresh roll, and mark where the first frame starts so that {second} can line up with it. Underexpose by one stop, since every frame gets light twice. Then wind it back to the start, leave the leader out, and write “Roll {roll.number}” on it."
+    (:with_first, _) => "{first} has the roll, and will post it when it's shot."
+    (:to_second, some(:second)) => "{first} has posted the roll. Tell us when it reaches you."
+    (:to_second, _) => "The roll is on its way to {second}, who will say when it arrives."
+    (:with_second, some(:second)) => "Line the film up with {first}'s mark, and shoot over every frame. Underexpose by one stop, since the film has already seen light once."
+    (:with_second, _) =>
+      "{second} is shooting over the frames, and will then send the roll to the lab."
+    (:to_lab, _) => "Both exposures are done, and the roll is on its way to the lab."
+    (:at_lab, _) => "The roll is at the lab, waiting to be developed."
+    (:developed, _) => "The roll is out of the tank, and the secret is out with it."
+    (:called_off, _) => "This roll was called off, so its notes stay secret for good."
+  }
+}
+
+table label(move: Move) -> Str {
+  :send_on  => "Mark as sent"
+  :receive  => "It's arrived"
+  :check_in => "Check it in"
+  :develop  => "Mark developed"
+  :call_off => "Call it off"
+}
+
+table consequence(move: Move) -> Str {
+  :send_on  => "Confirm once the roll has left your hands. This can't be undone."
+  :receive  => "Confirm once the roll is in your hands. It's then your turn to shoot."
+  :check_in => "Check that the number on the film matches this roll."
+  :develop  => "Both photographers will see each other's notes at once. This can't be undone."
+  :call_off => "This ends the swap for both photographers, and can't be undone."
+}
+
+view MoveButton(roll: Summary, move: Move) {
+  live decision = calls.deciding_on(Position { id: roll.id, stage: roll.stage })
+  var is_asking = false
+
+  <button
+    class={if move is :call_off { "ghost end" } else { "primary" }}
+    on.click={@is_asking = true}
+  >
+    {label(move)}
+  </button>
+  if @is_asking {
+    <Dialog aria-label="Roll {roll.number}" on.close={@is_asking = false}>
+      <form
+        on.submit={
+          await Server.journey.advance(@decision.seen, move, form)
+          @is_asking = false
+        }
+      >
+        <h2>"Roll {roll.number}: {label(move).lower_ascii()}?"</h2>
+        <p>{consequence(move)}</p>
+        if move is :send_on {
+          <label>"Message (optional)" <textarea name="message" rows="3"></textarea></label>
+          <small class="muted">
+            "Add a tracking number, or how you loaded the film. Your partner and the lab see this at once, so no spoilers."
+          </small>
+        } else if move is :call_off {
+          <label>"Reason" <textarea name="message" rows="3"></textarea></label>
+        }
+        <DialogButtons accept="Confirm" on.cancel={@is_asking = false}/>
+      </form>
+    </Dialog>
+  }
+}

@@ -1,0 +1,57 @@
+// One roll, as its photographers and the lab see it.
+import locale
+import ../../src/rolls { Details, Event }
+import ./layout { Shell }
+import ./next_step { NextStep }
+import ./roll_track { StageBadge, Track }
+
+view RollScreen(id: Text) at "/rolls/{id}" in Shell {
+  live details = await Server.rolls.one(id)
+  live roll = @details.summary
+
+  <title>"Roll {@roll.number}"</title>
+  <header>
+    <hgroup>
+      <h1>"Roll {@roll.number}"</h1>
+      <p>
+        <strong class="first name">{@roll.first.name}</strong>" ({@roll.first.camera}), then "
+        <strong class="second name">{@roll.second.name}</strong>" ({@roll.second.camera})"
+      </p>
+    </hgroup>
+    <StageBadge roll={@roll}/>
+  </header>
+  <div class="with-aside">
+    <div class="card stack next-step">
+      if @roll.stage != :called_off { <Track roll={@roll}/> }
+      <NextStep details={@details}/>
+    </div>
+    <aside class="card stack">
+      <History events={@details.events}/>
+    </aside>
+  </div>
+}
+
+view History(events: List<Event>) {
+  <h2>"The journey"</h2>
+  <ol class="history">
+    for entry in events {
+      <li>
+        <span>{describe(entry)}</span>
+        <small class="muted">{locale.moment_date(entry.at)}</small>
+        if not entry.message.is_blank() { <q>{entry.message}</q> }
+      </li>
+    }
+  </ol>
+}
+
+fn describe(entry: Event) -> Text {
+  match entry.stage {
+    :with_first => "Paired"
+    :to_second => "{entry.name} posted it on"
+    :with_second => "It reached {entry.name}"
+    :to_lab => "{entry.name} sent it to the lab"
+    :at_lab => "The lab checked it in"
+    :developed => "The lab developed it"
+    :called_off => "{entry.name} called it off"
+  }
+}
