@@ -8,7 +8,7 @@ import ../share/stages { Move, Stage }
 import ../share/turns { Turn }
 import ./roles { Role }
 import ./roll { Roll }
-import ./state { Address, Request, State }
+import ./state { Address, Note, Request, State }
 
 // ## Cameras
 
@@ -106,5 +106,37 @@ table refusal(stage: Stage, move: Move) -> Str {
 pub fn roll_to_move(db: State, user: User, id: Str, move: Move) -> Roll {
   roll = visible_roll(db, user, id)
   if not may_move(user, roll, move) { fail calls.forbidden(refusal(roll.stage, move)) }
+  roll
+}
+
+// ## Notes
+
+// This is the only way to read a note. It's blank if there's none, or if the user may not see it.
+pub fn note(db: State, user: User, roll_id: Str, author_id: Str, number: Int) -> Note {
+  roll = db.rolls.get(roll_id) else return ""
+  if author_id != user.id and not is_revealed_to(user, roll) { return "" }
+  stored = db.notes.get((roll_id, author_id, number)) else return ""
+  stored.read(private_rows.read_as(author_id)) else ""
+}
+
+fn is_revealed_to(user: User, roll: Roll) -> Bool {
+  roll.stage is :developed and roll.turn_of(user.id) is not none
+}
+
+// Returns why the user may not write notes on this roll, or none if they may.
+pub fn writing_refusal(user: User, roll: Roll) -> Str? {
+  writing_rules(roll.turn_of(user.id), roll.stage)
+}
+
+table writing_rules(turn: Turn?, stage: Stage) -> Str? {
+  none          | _                         => "Only a roll's two photographers write notes on it."
+  _             | :developed or :called_off => "This roll is finished, so its notes can't change."
+  some(:second) | :with_first or :to_second => "You can write notes once the roll has reached you."
+  _             | _                         => none
+}
+
+pub fn roll_to_write_on(db: State, user: User, id: Str) -> Roll {
+  roll = visible_roll(db, user, id)
+  if writing_refusal(user, roll) is some(reason) { fail calls.forbidden(reason) }
   roll
 }

@@ -15,10 +15,15 @@ import server/saved_state
 import ./access
 import ./people
 import ./routes
+import ./secrecy  // so that it's proved
 import ./state { database }
 
 // Only these functions can look inside a private row.
-claim never uses private_rows.read_as except [access.own_address, access.partners_address]
+claim never uses private_rows.read_as except [
+  access.own_address,
+  access.partners_address,
+  access.note,
+]
 
 fn main() {
   system.private_file_modes()  // so that this machine's other users can't read what it saves

@@ -1,4 +1,5 @@
 // A roll of film that two people share, as it's saved.
+import calls
 import server/store
 import ../share/stages { Stage }
 import ../share/turns { Turn }
@@ -26,6 +27,14 @@ pub fn Roll.turn_of(self, user_id: Str) -> Turn? {
 }
 
 pub fn Roll.last_moved(self) -> Moment { @steps.last()?.at else @paired_at }
+
+pub fn Roll.frame_numbers(self) -> List<Int> { List.filled_by(@frames, i => i + 1) }
+
+pub fn Roll.check_has_frame(self, number: Int) {
+  if number < 1 or number > @frames {
+    fail calls.invalid("There's no frame {number}. This roll's frames run from 1 to {@frames}.")
+  }
+}
 
 pub data RollIndexes { photographer: store.Index<Text>, partners: store.Index<(Text, Text)> }
 

@@ -51,3 +51,14 @@ fn is_rightful_move(was: Roll, roll: Roll, caller_id: Str, is_lab: Bool) -> Bool
     else => false
   }
 }
+
+pub fn may_change_note(before: State, key: (Text, Text, Int), caller_id: Str) -> Bool {
+  (roll_id, author_id, number) = key
+  roll = before.rolls.get(roll_id) else return false
+  has_reached_them = author_id == roll.first_id()
+    or (author_id == roll.second_id() and roll.stage is not :with_first | :to_second)
+  author_id == caller_id
+    and has_reached_them
+    and roll.stage is not :developed | :called_off
+    and 1 <= number <= roll.frames
+}

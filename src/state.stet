@@ -16,6 +16,8 @@ pub type UserName = Text
 
 pub type Address = Text where it.char_count() <= 300, "Keep the address to 300 characters."
 
+pub type Note = Text where it.char_count() <= 500, "Keep the note to 500 characters."
+
 pub data KitItem { camera: Camera }
 
 // A place in the queue. Tickets sort in the order that people asked, even within one instant.
@@ -35,6 +37,9 @@ pub type State {
   pub addresses: store.Table<Text, Private<Address>> = store.Table(),  // by user id
   pub requests: store.Table<Text, Request, store.InMemory, RequestIndexes> = store.Table(),  // same
   pub rolls: store.Table<Text, Roll, store.InMemory, RollIndexes> = store.Table(),  // by id
+
+  // By roll, author and frame.
+  pub notes: store.Table<(Text, Text, Int), Private<Note>> = store.Table(),
 }
 
 pub State is store.Tables
@@ -61,7 +66,7 @@ pub State is saved_state.Stored {
   // nothing is saved.
   fn rules(before: State, after: State, edit tx: saved_state.Tx) {
     // A new table won't compile until it's listed here.
-    State { names, cameras, addresses, requests, rolls: _ } = after
+    State { names, cameras, addresses, requests, rolls: _, notes } = after
     is_lab = tx.role >= Role.staff.rank()
 
     only_own_name = names.all_changes(before.names, (member_id, _, _) => member_id == tx.user_id)
@@ -93,5 +98,12 @@ pub State is saved_state.Stored {
     in_order = roll_rules.moves_in_order(before, after, tx.user_id, is_lab)
     kept_order = tx.keeps_rule("a roll moves one step at a time, by the right hands", in_order)
     proved require kept_order
+
+    in_time = notes.all_changes(
+      before.notes,
+      (key, _, _) => roll_rules.may_change_note(before, key, tx.user_id),
+    )
+    kept_notes = tx.keeps_rule("only its author changes a note, and only in time", in_time)
+    proved require kept_notes
   }
 }

@@ -98,3 +98,20 @@ test "a roll moves one step at a time, by the right hands" {
     }
   }
 }
+
+fn who_may_write(stage: Stage, author_id: Str, number: Int = 24) -> Text {
+  who_may(
+    with_roll(stage),
+    db => db.notes.put(("roll", author_id, number), Private(author_id, "Gulls")),
+  )
+}
+
+test "only its author changes a note, and only in time" {
+  for stage in [Stage.with_first, :to_second] {
+    expect who_may_write(stage, "ann") == "ann" and who_may_write(stage, "bo") == ""
+  }
+
+  expect who_may_write(:at_lab, "bo") == "bo" and who_may_write(:at_lab, "cy") == ""
+  expect who_may_write(each(:developed, :called_off), "ann") == ""
+  expect who_may_write(:with_first, "ann", each(0, 25)) == ""
+}

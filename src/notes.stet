@@ -1,0 +1,42 @@
+// What each photographer wrote about each frame.
+import calls { Edit }
+import server/backend { User }
+import server/private_rows { Private }
+import ./access
+import ./roll { Roll }
+import ./state { State }
+
+pub type Note = state.Note
+
+// A note that's missing and one that's still secret are both blank.
+pub data Frame { key number: Int, first: Note, second: Note }
+
+pub data Sheet { frames: List<Frame>, may_write: Bool }
+
+export query sheet(user: User, db: State, id: Text) -> Sheet {
+  roll = access.visible_roll(db, user, id)
+  frames = roll.frame_numbers().map(number => frame(db, user, id, roll, number))
+  Sheet { frames, may_write: access.writing_refusal(user, roll) is none }
+}
+
+fn frame(db: State, user: User, id: Str, roll: Roll, number: Int) -> Frame {
+  Frame {
+    number,
+    first: access.note(db, user, id, roll.first_id(), number),
+    second: access.note(db, user, id, roll.second_id(), number),
+  }
+}
+
+// A blank note erases the old one.
+export mutation write(user: User, edit db: State, id: Text, number: Int, note: Edit<Note>) -> Note {
+  roll = access.roll_to_write_on(db, user, id)
+  roll.check_has_frame(number)
+  written = note.over(access.note(db, user, id, user.id, number))
+  if written.is_blank() {
+    db.notes.remove((id, user.id, number))
+    return ""
+  }
+
+  db.notes.put((id, user.id, number), Private(user.id, written))
+  written
+}

@@ -1,0 +1,89 @@
+import calls { ExportCall }
+import server/scenarios { TestClient, anonymous, kill, start }
+import server/two_worlds
+import ../share/stages { Stage }
+import ./account { joined }
+import ./journey { Swap, swap_at }
+import ./main { play }
+
+with scenarios
+
+pub fn new_note(swap: Swap, number: Int, text: Note) -> ExportCall<Note> {
+  Server.notes.write(swap.id, number, Edit.of("", text))
+}
+
+fn notes_seen_by(person: TestClient, swap: Swap) -> List<Text> {
+  frames = person.send(Server.notes.sheet(swap.id)).frames
+  frames
+    .filter(it => it.first != "" or it.second != "")
+    .map(it => "{it.number}: {it.first}/{it.second}")
+}
+
+test "each sees only their own notes until development, and the lab sees none" {
+  play(() => {
+    swap = swap_at(:with_second)
+    _ = swap.ann.send(new_note(swap, 1, "Gulls"))
+    _ = swap.bo.send(new_note(swap, 1, "Neon"))
+    _ = swap.bo.send(new_note(swap, 36, "Ferns"))
+    for stage in [Stage.with_second, :to_lab, :at_lab] {
+      expect notes_seen_by(swap.ann, swap) == ["1: Gulls/"]
+      expect notes_seen_by(swap.bo, swap) == ["1: /Neon", "36: /Ferns"]
+      swap.move_on_from(stage)
+    }
+
+    kill()
+    start([])
+    expect notes_seen_by(swap.ann, swap) == ["1: Gulls/Neon", "36: /Ferns"]
+    expect notes_seen_by(swap.bo, swap) == ["1: Gulls/Neon", "36: /Ferns"]
+    expect notes_seen_by(swap.lab, swap).is_empty()
+    expect notes_seen_by(joined("cy"), swap) fails e and e.kind is :not_found
+  })
+}
+
+test "calling a roll off reveals nothing" {
+  play(() => {
+    swap = swap_at(:with_second)
+    _ = swap.ann.send(new_note(swap, 1, "Gulls"))
+    swap.move_as(swap.bo, :with_second, :call_off, "I only wanted a look.")
+    expect notes_seen_by(swap.bo, swap).is_empty()
+    expect notes_seen_by(swap.ann, swap) == ["1: Gulls/"]
+  })
+}
+
+test "a note needs a real frame, on a roll that has reached its author and isn't finished" {
+  play(() => {
+    swap = swap_at(:to_second)
+    expect swap.bo.send(new_note(swap, 1, "Neon")) fails e and e.message.contains("reached you")
+    expect swap.lab.send(new_note(swap, 1, "Dust")) fails e and e.kind is :forbidden
+    for number in [-1, 0, 37] {
+      expect swap.ann.send(new_note(swap, number, "Gulls")) fails e
+        and e.message.contains("1 to 36")
+    }
+
+    for stage in Stage.all[1..5] { swap.move_on_from(stage) }
+    expect swap.ann.send(new_note(swap, 1, "I meant that")) fails e
+      and e.message.contains("finished")
+  })
+}
+
+test "nothing that the partner, the lab or a visitor calls shows that a note exists" {
+  set_time_limit(5m)
+  is_anns = each(true, false)
+  two_worlds.run(
+    play,
+    worlds => {
+      swap = swap_at(:with_second)
+      (author, partner) = if is_anns { (swap.ann, swap.bo) } else { (swap.bo, swap.ann) }
+      _ = worlds.secretly(
+        owner: author,
+        outsiders: [partner, swap.lab, anonymous()],
+        () => author.post_call(new_note(swap, 3, "Gulls")),
+      )
+      _ = partner.send(new_note(swap, 3, "Neon"))
+      swap.move_on_from(:with_second)
+      swap.move_on_from(:to_lab)
+      _ = partner.send(Server.notes.sheet(swap.id))
+    },
+    except: ["POST /_calls/journey/advance"],
+  )  // Developing the roll is meant to tell.
+}
