@@ -35,6 +35,11 @@ main.flow:not(.narrow) { max-width: 72rem }
   color: #f5ece0;
   background: var(--holes) 0 7px / 18px 10px round no-repeat, var(--holes) 0 calc(100% - 7px) / 18px 10px round no-repeat, var(--film);
 }
+.edge-print { font: 600 .75rem var(--font-edge); color: var(--edge-print) }
+
+.contact-sheet { display: grid; grid-template-columns: repeat(6, minmax(0, 1fr)); row-gap: .6rem; padding: 0; list-style: none }
+.contact-sheet > .film { margin: 0; padding-inline: 4px; border-radius: 0 }
+@media (width < 56rem) { .contact-sheet { grid-template-columns: repeat(3, minmax(0, 1fr)) } }
 
 .tiles { display: grid; grid-template-columns: repeat(auto-fill, minmax(min(24rem, 100%), 1fr)); gap: 1rem; padding: 0; list-style: none }
 .tiles > li { margin: 0; overflow-wrap: anywhere }

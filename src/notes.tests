@@ -1,5 +1,6 @@
 import calls { ExportCall }
-import server/scenarios { TestClient, anonymous, kill, start }
+import test_tabs { css }
+import server/scenarios { TestClient, anonymous, becomes_true, kill, start }
 import server/two_worlds
 import ../share/stages { Stage }
 import ./account { joined }
@@ -86,4 +87,57 @@ test "nothing that the partner, the lab or a visitor calls shows that a note exi
     },
     except: ["POST /_calls/journey/advance"],
   )  // Developing the roll is meant to tell.
+}
+
+// ## Through the page
+
+test "a photographer writes notes frame after frame, and erases one" with test_tabs {
+  play(() => {
+    swap = swap_at(:with_second)
+    tab = swap.bo.open_tab("/rolls/{swap.id}")
+    tab.click("Frame 35")
+    tab.type("What did you shoot?", "Neon")
+    tab.click("Save and wind on")
+    expect tab.value("What did you shoot?") == "" and not tab.is_visible("Save and wind on")
+    expect tab.is_focused("What did you shoot?")
+    tab.type("What did you shoot?", "Ferns")
+    tab.click("Save")
+    expect tab.texts(css(".noted span")) == ["▸ 35", "Neon", "▸ 36", "Ferns"]
+    expect tab.has_text(css("main"), "2 of 36 frames noted.")
+
+    tab.click("Frame 35")
+    tab.type("What did you shoot?", " ")
+    tab.click("Save")
+    expect tab.texts(css(".noted span")) == ["▸ 36", "Ferns"]
+  })
+}
+
+test "a note from one device doesn't overwrite one from another" {
+  play(() => {
+    swap = swap_at(:with_first)
+    _ = swap.ann.send(new_note(swap, 1, "Gulls"))
+    expect swap.ann.send(new_note(swap, 1, "Terns")) fails e and e.code == "changed_elsewhere"
+  })
+}
+
+test "the notes appear side by side as the lab marks the roll developed" with test_tabs {
+  play(() => {
+    swap = swap_at(:at_lab)
+    for (number, text) in [(2, "Gulls"), (10, "Rain")] {
+      _ = swap.ann.send(new_note(swap, number, text))
+    }
+
+    for (number, text) in [(2, "Neon"), (3, "Ferns")] {
+      _ = swap.bo.send(new_note(swap, number, text))
+    }
+
+    tab = swap.bo.open_tab("/rolls/{swap.id}")
+    expect not tab.screen().contains("Gulls")
+
+    swap.move_on_from(:at_lab)
+    expect becomes_true(15s, () => tab.is_visible("You both wrote about 1 of the 36 frames."))
+    expect tab.texts(css(".pairs .edge-print")) == ["▸ 2", "▸ 3", "▸ 10"]
+    expect tab.texts(css(".note.first > *")) == ["Ann", "Gulls", "Ann", "No note", "Ann", "Rain"]
+    expect tab.texts(css(".note.second > *")) == ["Bo", "Neon", "Bo", "Ferns", "Bo", "No note"]
+  })
 }

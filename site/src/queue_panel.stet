@@ -22,6 +22,7 @@ pub view QueuePanel(request: OwnRequest?, kit: List<OwnCamera>) {
 }
 
 view AskForm(kit: List<OwnCamera>) {
+  // allow(unchecked-edit): this makes a new request, and replaces nothing.
   <form
     on.submit={
       roll_id = await Server.queue.ask(form)

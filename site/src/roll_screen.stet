@@ -3,10 +3,14 @@ import locale
 import ../../src/rolls { Details, Event }
 import ./layout { Shell }
 import ./next_step { NextStep }
+import ./notebook { Notebook }
 import ./roll_track { StageBadge, Track }
+import ./side_by_side { SideBySide }
+import ../../src/notes
 
 view RollScreen(id: Text) at "/rolls/{id}" in Shell {
   live details = await Server.rolls.one(id)
+  live sheet = await Server.notes.sheet(id)
   live roll = @details.summary
 
   <title>"Roll {@roll.number}"</title>
@@ -20,6 +24,9 @@ view RollScreen(id: Text) at "/rolls/{id}" in Shell {
     </hgroup>
     <StageBadge roll={@roll}/>
   </header>
+  if @roll.stage is :developed and @roll.my_turn is not none {
+    <SideBySide roll={@roll} frames={@sheet.frames}/>
+  }
   <div class="with-aside">
     <div class="card stack next-step">
       if @roll.stage != :called_off { <Track roll={@roll}/> }
@@ -29,6 +36,12 @@ view RollScreen(id: Text) at "/rolls/{id}" in Shell {
       <History events={@details.events}/>
     </aside>
   </div>
+
+  has_notes = @sheet.frames.any(frame => frame.first != "" or frame.second != "")
+
+  if @roll.my_turn is some(turn) and @roll.stage != :developed and (@sheet.may_write or has_notes) {
+    <Notebook roll_id={id} sheet={@sheet} turn={turn}/>
+  }
 }
 
 view History(events: List<Event>) {
