@@ -68,6 +68,16 @@ pub fn visible_roll(db: State, user: User, id: Str) -> Roll {
   fail calls.not_found("We can't find that roll among yours.")
 }
 
+pub fn may_load(user: User, roll: Roll) -> Bool {
+  roll.stage is :with_first and roll.first_id() == user.id
+}
+
+pub fn roll_to_load(db: State, user: User, id: Str) -> Roll {
+  roll = visible_roll(db, user, id)
+  if may_load(user, roll) { return roll }
+  fail calls.forbidden("Only the first photographer can change the film, while they have the roll.")
+}
+
 // ## The journey
 
 // The page asks this too, so it offers only what the server would allow.

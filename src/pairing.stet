@@ -1,5 +1,5 @@
 // Deciding who shares a roll, with which cameras and on what film. Nothing here reads the store.
-import ../share/film { Camera, FilmSize, Speed }
+import ../share/film { Camera, FilmSize, Speed, speeds }
 import ../share/turns { Wish }
 
 // What someone brings to the exchange when they ask for a partner.
@@ -15,6 +15,12 @@ pub data Pairing { first: Seat, second: Seat, size: FilmSize, speed: Speed }
     and second.wish.allows(:second)
     and first.camera.accepts(size, speed)
     and second.camera.accepts(size, speed)
+
+pub fn Pairing.shared_speeds(self) -> List<Int> {
+  speeds.filter(
+    speed => @first.camera.accepts(@size, speed) and @second.camera.accepts(@size, speed)
+  )
+}
 
 // This speed is easy to buy, and forgives being exposed twice.
 const favorite_speed = 400

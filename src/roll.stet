@@ -7,6 +7,8 @@ import ./pairing { Pairing }
 
 pub type Message = Text where it.char_count() <= 500, "Keep the message to 500 characters."
 
+pub type Stock = Text where it.char_count() <= 60, "Keep the name to 60 characters."
+
 // Who moved a roll to a stage, and what they said.
 pub data Step { stage: Stage, at: Moment, user_id: Text, message: Message }
 
@@ -15,6 +17,7 @@ pub data Roll {
   pairing: Pairing,
   paired_at: Moment,
   frames: Int,
+  stock: Stock = "",
   stage: Stage = :with_first,
   steps: List<Step> = [],
 } where 1 <= frames <= pairing.size.most_frames

@@ -29,6 +29,17 @@ pub fn keeps_seats(before: State, after: State) -> Bool {
   })
 }
 
+pub fn only_first_loads(before: State, after: State, caller_id: Str) -> Bool {
+  after.rolls.all_changes(before.rolls, (_, old_roll, new_roll) => {
+    was = old_roll else return true
+    roll = new_roll else return true
+    is_same_film = roll.stock == was.stock
+      and roll.frames == was.frames
+      and roll.pairing.speed == was.pairing.speed
+    is_same_film or (was.stage is :with_first and was.first_id() == caller_id)
+  })
+}
+
 pub fn moves_in_order(before: State, after: State, caller_id: Str, is_lab: Bool) -> Bool {
   after.rolls.all_changes(before.rolls, (_, old_roll, new_roll) => {
     roll = new_roll else return true

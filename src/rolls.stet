@@ -5,6 +5,7 @@ import ../share/stages { Move, Stage }
 import ../share/turns { Turn }
 import ./access
 import ./account
+import ./loading { Film, film_of }
 import ./pairing { Seat }
 import ./roll { Roll, Step }
 import ./state { State }
@@ -26,7 +27,15 @@ pub data Summary {
 pub data Event { key stage: Stage, at: Moment, name: Text = "", message: Text = "" }
 pub data Parcel { name: Text, address: Text }
 
-pub data Details { summary: Summary, events: List<Event>, moves: List<Move>, send_to: Parcel? }
+pub data Details {
+  summary: Summary,
+  events: List<Event>,
+  moves: List<Move>,
+  send_to: Parcel?,
+  film: Film,
+  shared_speeds: List<Int>,
+  may_load: Bool,
+}
 
 // Unfinished rolls come first.
 export query mine(user: User, db: State) -> List<Summary> {
@@ -41,6 +50,9 @@ export query one(user: User, db: State, id: Text) -> Details {
     events: history(db, roll),
     moves: Move.all.filter(move => access.may_move(user, roll, move)),
     send_to: parcel(db, user, roll),
+    film: film_of(roll),
+    shared_speeds: roll.pairing.shared_speeds(),
+    may_load: access.may_load(user, roll),
   }
 }
 

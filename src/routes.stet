@@ -6,6 +6,7 @@ import ./account_mail
 import ./addresses
 import ./cameras
 import ./journey
+import ./loading
 import ./notes
 import ./people
 import ./queue
@@ -26,6 +27,7 @@ pub fn add(edit router: backend.Router) {
   addresses.add_routes(edit router)
   cameras.add_routes(edit router)
   journey.add_routes(edit router)
+  loading.add_routes(edit router)
   notes.add_routes(edit router)
   people.add_routes(edit router)
   queue.add_routes(edit router)

@@ -95,6 +95,10 @@ pub State is saved_state.Stored {
       tx.keeps_rule("a roll keeps its people and cameras", roll_rules.keeps_seats(before, after))
     proved require kept_seats
 
+    only_first = roll_rules.only_first_loads(before, after, tx.user_id)
+    kept_film = tx.keeps_rule("the first photographer chooses the film before posting", only_first)
+    proved require kept_film
+
     in_order = roll_rules.moves_in_order(before, after, tx.user_id, is_lab)
     kept_order = tx.keeps_rule("a roll moves one step at a time, by the right hands", in_order)
     proved require kept_order

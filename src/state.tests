@@ -115,3 +115,14 @@ test "only its author changes a note, and only in time" {
   expect who_may_write(each(:developed, :called_off), "ann") == ""
   expect who_may_write(:with_first, "ann", each(0, 25)) == ""
 }
+
+test "the first photographer chooses the film before posting" {
+  for stage in Stage.all {
+    allowed = who_may(with_roll(stage), db => db.rolls.put("roll", Roll {
+      ..sample_roll(stage),
+      frames: 12,
+    }))
+
+    expect allowed == if stage is :with_first { "ann" } else { "" }
+  }
+}

@@ -1,6 +1,7 @@
 // One roll, as its photographers and the lab see it.
 import locale
 import ../../src/rolls { Details, Event }
+import ./film_panel { FilmPanel }
 import ./layout { Shell }
 import ./next_step { NextStep }
 import ./notebook { Notebook }
@@ -33,6 +34,7 @@ view RollScreen(id: Text) at "/rolls/{id}" in Shell {
       <NextStep details={@details}/>
     </div>
     <aside class="card stack">
+      <FilmPanel details={@details}/>
       <History events={@details.events}/>
     </aside>
   </div>

@@ -1,0 +1,43 @@
+// The film that the first photographer loads.
+import calls { Edit }
+import server/backend { User }
+import ../share/film { Speed }
+import ./access
+import ./pairing { Pairing }
+import ./roll { Roll, Stock }
+import ./state { State }
+
+pub data Film { stock: Stock, speed: Speed, frames: Int }
+
+pub fn film_of(roll: Roll) -> Film {
+  Film { stock: roll.stock, speed: roll.pairing.speed, frames: roll.frames }
+}
+
+export mutation change(user: User, edit db: State, id: Text, film: Edit<Film>) -> Film {
+  saved = access.roll_to_load(db, user, id)
+  loaded = film.over(film_of(saved))
+  check_fits(saved, loaded)
+  for number in (loaded.frames + 1)..=saved.frames {
+    if access.note(db, user, id, user.id, number) != "" {
+      fail calls.invalid("You have a note on frame {number}. Erase that first.", field: "frames")
+    }
+  }
+
+  pairing = Pairing { ..saved.pairing, speed: loaded.speed }
+  db.rolls.put(id, Roll { ..saved, pairing, stock: loaded.stock, frames: loaded.frames })
+  loaded
+}
+
+fn check_fits(roll: Roll, film: Film) {
+  if not roll.pairing.shared_speeds().has(film.speed) {
+    fail calls.invalid("One of your two cameras can't take ISO {film.speed}.", field: "speed")
+  }
+
+  size = roll.pairing.size
+  if film.frames < 1 or film.frames > size.most_frames {
+    fail calls.invalid(
+      "A roll of {size.label} has 1 to {size.most_frames} frames.",
+      field: "frames",
+    )
+  }
+}
