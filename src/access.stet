@@ -1,7 +1,7 @@
 // Who may see and do what. Queries and mutations get their rows from these functions, and don't
 // test the user themselves.
 import calls
-import server/backend { User }
+import server/backend { Staff, User }
 import server/private_rows
 import ../share/film { Camera }
 import ../share/stages { Move, Stage }
@@ -45,7 +45,14 @@ pub fn partners_address(db: State, user: User, roll: Roll) -> Address? {
 
 pub fn own_request(db: State, user: User) -> Request? { db.requests.get(user.id) }
 
+// Each comes with its user's id, longest wait first.
+pub fn whole_queue(db: State, _staff: Staff) -> List<(Text, Request)> {
+  db.requests.all_by(it => it.ticket).to_list()
+}
+
 // ## Rolls
+
+pub fn all_rolls(db: State, _staff: Staff) -> List<(Text, Roll)> { db.rolls.all().to_list() }
 
 // Each comes with its id, newest first.
 pub fn own_rolls(db: State, user: User) -> List<(Text, Roll)> {

@@ -66,6 +66,8 @@ fn history(db: State, roll: Roll) -> List<Event> {
 }
 
 fn parcel(db: State, user: User, roll: Roll) -> Parcel? {
+  if not access.may_move(user, roll, :send_on) { return none }
+  if roll.stage is :with_second { return Parcel { name: "The lab", address: db.lab_address } }
   address = try access.partners_address(db, user, roll)
   Parcel { name: account.name_of(db, roll.second_id()), address }
 }

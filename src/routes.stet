@@ -6,6 +6,7 @@ import ./account_mail
 import ./addresses
 import ./cameras
 import ./journey
+import ./lab
 import ./loading
 import ./notes
 import ./people
@@ -27,6 +28,7 @@ pub fn add(edit router: backend.Router) {
   addresses.add_routes(edit router)
   cameras.add_routes(edit router)
   journey.add_routes(edit router)
+  lab.add_routes(edit router)
   loading.add_routes(edit router)
   notes.add_routes(edit router)
   people.add_routes(edit router)

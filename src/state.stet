@@ -40,6 +40,7 @@ pub type State {
 
   // By roll, author and frame.
   pub notes: store.Table<(Text, Text, Int), Private<Note>> = store.Table(),
+  pub lab_address: Address = "",
 }
 
 pub State is store.Tables
@@ -66,7 +67,7 @@ pub State is saved_state.Stored {
   // nothing is saved.
   fn rules(before: State, after: State, edit tx: saved_state.Tx) {
     // A new table won't compile until it's listed here.
-    State { names, cameras, addresses, requests, rolls: _, notes } = after
+    State { names, cameras, addresses, requests, rolls: _, notes, lab_address } = after
     is_lab = tx.role >= Role.staff.rank()
 
     only_own_name = names.all_changes(before.names, (member_id, _, _) => member_id == tx.user_id)
@@ -79,6 +80,8 @@ pub State is saved_state.Stored {
     own_address = addresses.all_changes(before.addresses, (user_id, _, _) => user_id == tx.user_id)
     kept_addresses = tx.keeps_rule("only its owner changes an address", own_address)
     proved require kept_addresses
+
+    tx.guard_rule("only the lab changes its address", is_lab or lab_address == before.lab_address)
 
     own_request = requests.all_changes(
       before.requests,

@@ -126,3 +126,7 @@ test "the first photographer chooses the film before posting" {
     expect allowed == if stage is :with_first { "ann" } else { "" }
   }
 }
+
+test "only the lab changes its address" {
+  expect who_may(State {}, db => { db.lab_address = "My house" }) == "lab"
+}

@@ -1,7 +1,8 @@
-// A photographer's own postal address.
+// A photographer's own postal address, and the lab's.
 import editing { Draft }
 import widgets/toasts
 import ../../src/addresses { Address }
+import ../../src/lab
 
 pub view AddressForm(address: Address) {
   var draft = Draft.of(address)
@@ -23,5 +24,24 @@ pub view AddressForm(address: Address) {
       "You only need this to go second. Your partner sees it until they've posted you the roll."
     </small>
     <button>"Save address"</button>
+  </form>
+}
+
+pub view LabAddressForm(address: Address) {
+  var draft = Draft.of(address)
+
+  <form
+    class="short-form"
+    edits={edit @draft}
+    key={1}
+    on.submit={
+      await Server.lab.change_address(form)
+      toasts.show("The lab's address has been saved.", kind: :success)
+    }
+  >
+    <label>
+      "Where should finished rolls be sent?" <textarea value={edit @draft} rows="4"></textarea>
+    </label>
+    <button class="primary">"Save address"</button>
   </form>
 }

@@ -6,6 +6,7 @@ import ./layout { Layout, Notice }
 import ./account_screen
 import ./home_screen
 import ./kit_screen
+import ./lab_screen
 import ./people_screen
 import ./reset_screens
 import ./roll_screen

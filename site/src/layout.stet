@@ -39,6 +39,9 @@ pub view Shell(children: view()) in Layout {
           <Icon name={icons.camera}/>"Kit"
         </a>
         if @is_staff {
+          <a href="/lab" aria-current={if @section == "lab" { "page" }}>
+            <Icon name={icons.flask_conical}/>"Lab desk"
+          </a>
           <a href="/people" aria-current={if @section == "people" { "page" }}>
             <Icon name={icons.users}/>"People"
           </a>

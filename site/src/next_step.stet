@@ -12,7 +12,11 @@ pub view NextStep(details: Details) {
     <div class="parcel-label">
       <small class="muted">"Send it to"</small>
       <strong>{parcel.name}</strong>
-      <address>{parcel.address}</address>
+      if parcel.address.is_blank() {
+        <p>"Hand it in, or ask the lab for its address."</p>
+      } else {
+        <address>{parcel.address}</address>
+      }
     </div>
   }
   if not details.moves.is_empty() {

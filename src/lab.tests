@@ -1,0 +1,76 @@
+import test_tabs { BrowserTab, css }
+import server/scenarios { wait }
+import ./account { joined, signed_in }
+import ./cameras { holga }
+import ./journey { swap_at }
+import ./main { play }
+import ./queue { ask_as, photographer }
+import ./rolls
+
+with scenarios
+
+fn open_desk() -> BrowserTab { signed_in("admin").open_tab("/lab") }
+
+// To develop, on the way, stalled and waiting.
+fn figures() -> Text {
+  tab = open_desk()
+  shown = tab.texts(css(".stats dd")).join(" ")
+  tab.close()
+  shown
+}
+
+test "the desk counts what's coming, what's here and what has stalled" with test_tabs {
+  set_time_limit(3m)
+  play(() => {
+    expect figures() == "0 0 0 0"
+    swap = swap_at(:to_lab)
+    _ = ask_as(swap.ann, :first)
+    wait(24h * 14 - 1h)
+    expect figures() == "0 1 0 1"
+    wait(1h)
+    expect figures() == "0 1 1 1"
+    swap.move_on_from(:to_lab)
+    expect figures() == "1 0 0 1"
+    swap.move_on_from(:at_lab)
+    wait(24h * 14)
+    expect figures() == "0 0 0 1"
+  })
+}
+
+test "the desk lists the rolls, newest first, and the queue in order" with test_tabs {
+  play(() => {
+    swap = swap_at(:to_lab)
+    _ = (ask_as(photographer("Cy", holga), :second), ask_as(photographer("Di", holga), :first))
+    _ = (ask_as(swap.bo, :either), ask_as(swap.ann, :second))
+    tab = open_desk()
+    cells = tab.texts(css("tbody td"))
+    expect cells[..5] == ["Roll 2", "Di", "Cy", "120 · ISO 400", "First exposure"]
+    expect cells[6..11] == ["Roll 1", "Ann", "Bo", "35mm · ISO 400", "Posted to the lab"]
+
+    tab.click("Queue")
+    waiting = tab.texts(css("tbody td"))
+    expect waiting[..3] == ["Bo", "Either turn", "35mm film · ISO 25–3200"]
+    expect waiting[4..7] == ["1", "Ann", "Go second"]
+  })
+}
+
+test "the lab's address is on the second photographer's label" with test_tabs {
+  play(() => {
+    tab = open_desk()
+    tab.click("Add the lab's address.")
+    tab.type("Where should finished rolls be sent?", "9 Silver Lane")
+    tab.click("Save address")
+    swap = swap_at(:with_second)
+    expect swap.bo.send(Server.rolls.one(swap.id)).send_to?.address == "9 Silver Lane"
+    expect swap.ann.send(Server.rolls.one(swap.id)).send_to is none
+  })
+}
+
+test "a customer can't use the desk" {
+  play(() => {
+    ann = joined("ann")
+    expect ann.send(Server.lab.desk()) fails e and e.kind is :forbidden
+    expect ann.send(Server.lab.change_address(Edit.of("", "My house"))) fails e
+      and e.kind is :forbidden
+  })
+}
