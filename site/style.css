@@ -36,6 +36,9 @@ main.flow:not(.narrow) { max-width: 72rem }
   background: var(--holes) 0 7px / 18px 10px round no-repeat, var(--holes) 0 calc(100% - 7px) / 18px 10px round no-repeat, var(--film);
 }
 .edge-print { font: 600 .75rem var(--font-edge); color: var(--edge-print) }
+.scan { display: block; width: 100%; border-radius: 3px }
+dialog.loupe { width: min(52rem, 94vw); max-width: none }
+.loupe .scan { max-height: 66vh; object-fit: contain }
 
 .contact-sheet { display: grid; grid-template-columns: repeat(6, minmax(0, 1fr)); row-gap: .6rem; padding: 0; list-style: none }
 .contact-sheet > .film { margin: 0; padding-inline: 4px; border-radius: 0 }

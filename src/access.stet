@@ -8,7 +8,7 @@ import ../share/stages { Move, Stage }
 import ../share/turns { Turn }
 import ./roles { Role }
 import ./roll { Roll }
-import ./state { Address, Note, Request, State }
+import ./state { Address, Note, Request, Scan, State }
 
 // ## Cameras
 
@@ -156,4 +156,21 @@ pub fn roll_to_write_on(db: State, user: User, id: Str) -> Roll {
   roll = visible_roll(db, user, id)
   if writing_refusal(user, roll) is some(reason) { fail calls.forbidden(reason) }
   roll
+}
+
+// ## Scans
+
+// Returns none if there's no scan, or if the user may not see it yet.
+pub fn scan(db: State, user: User, id: Str, roll: Roll, number: Int) -> Scan? {
+  if is_lab(user) or is_revealed_to(user, roll) { db.scans.get((id, number)) } else { none }
+}
+
+pub fn may_scan(user: User, roll: Roll) -> Bool {
+  is_lab(user) and roll.stage is :at_lab | :developed
+}
+
+pub fn roll_to_scan(db: State, user: User, id: Str) -> Roll {
+  roll = visible_roll(db, user, id)
+  if may_scan(user, roll) { return roll }
+  fail calls.forbidden("Only the lab handles scans, once it has checked the roll in.")
 }

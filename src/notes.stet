@@ -8,15 +8,20 @@ import ./state { State }
 
 pub type Note = state.Note
 
-// A note that's missing and one that's still secret are both blank.
-pub data Frame { key number: Int, first: Note, second: Note }
+// A note that's missing and one that's still secret are both blank. `scan` is the version of the
+// frame's scan, if there's one that the user may see.
+pub data Frame { key number: Int, first: Note, second: Note, scan: Text? }
 
-pub data Sheet { frames: List<Frame>, may_write: Bool }
+pub data Sheet { frames: List<Frame>, may_write: Bool, may_scan: Bool }
 
 export query sheet(user: User, db: State, id: Text) -> Sheet {
   roll = access.visible_roll(db, user, id)
   frames = roll.frame_numbers().map(number => frame(db, user, id, roll, number))
-  Sheet { frames, may_write: access.writing_refusal(user, roll) is none }
+  Sheet {
+    frames,
+    may_write: access.writing_refusal(user, roll) is none,
+    may_scan: access.may_scan(user, roll),
+  }
 }
 
 fn frame(db: State, user: User, id: Str, roll: Roll, number: Int) -> Frame {
@@ -24,6 +29,7 @@ fn frame(db: State, user: User, id: Str, roll: Roll, number: Int) -> Frame {
     number,
     first: access.note(db, user, id, roll.first_id(), number),
     second: access.note(db, user, id, roll.second_id(), number),
+    scan: access.scan(db, user, id, roll, number)?.version,
   }
 }
 

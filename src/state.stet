@@ -1,5 +1,6 @@
 // What the server saves, and the rules that it follows. Rows are held in memory, and each change is
 // synced to a log on disk before the reply is sent.
+import server/backend_uploads { SavedFile }
 import server/members
 import server/private_rows { Private }
 import server/saved_state
@@ -18,6 +19,7 @@ pub type Address = Text where it.char_count() <= 300, "Keep the address to 300 c
 
 pub type Note = Text where it.char_count() <= 500, "Keep the note to 500 characters."
 
+pub data Scan { file: SavedFile, version: Text }
 pub data KitItem { camera: Camera }
 
 // A place in the queue. Tickets sort in the order that people asked, even within one instant.
@@ -40,6 +42,7 @@ pub type State {
 
   // By roll, author and frame.
   pub notes: store.Table<(Text, Text, Int), Private<Note>> = store.Table(),
+  pub scans: store.Table<(Text, Int), Scan> = store.Table(),  // by roll and frame
   pub lab_address: Address = "",
 }
 
@@ -61,13 +64,14 @@ pub const store_options: saved_state.Options = saved_state.Options {
 pub State is saved_state.Stored {
   keeps_members = true
   keeps_jobs = true
+  keeps_files = true
   staff_role = Role.staff.rank()  // The lowest rank for an export that takes `Staff`.
 
   // This runs after every change, whichever mutation, job or sign-up made it. If a rule is broken,
   // nothing is saved.
   fn rules(before: State, after: State, edit tx: saved_state.Tx) {
     // A new table won't compile until it's listed here.
-    State { names, cameras, addresses, requests, rolls: _, notes, lab_address } = after
+    State { names, cameras, addresses, requests, rolls: _, notes, scans, lab_address } = after
     is_lab = tx.role >= Role.staff.rank()
 
     only_own_name = names.all_changes(before.names, (member_id, _, _) => member_id == tx.user_id)
@@ -112,5 +116,11 @@ pub State is saved_state.Stored {
     )
     kept_notes = tx.keeps_rule("only its author changes a note, and only in time", in_time)
     proved require kept_notes
+
+    lab_scans = scans.all_changes(
+      before.scans,
+      (key, _, _) => is_lab and before.rolls.get(key.0)?.stage is some(:at_lab | :developed),
+    )
+    tx.guard_rule("only the lab scans a roll, once it's there", lab_scans)
   }
 }

@@ -3,6 +3,7 @@ import locale
 import ../../src/rolls { Details, Event }
 import ./film_panel { FilmPanel }
 import ./layout { Shell }
+import ./light_table { LightTable }
 import ./next_step { NextStep }
 import ./notebook { Notebook }
 import ./roll_track { StageBadge, Track }
@@ -38,6 +39,8 @@ view RollScreen(id: Text) at "/rolls/{id}" in Shell {
       <History events={@details.events}/>
     </aside>
   </div>
+
+  if @sheet.may_scan { <LightTable roll_id={id} frames={@sheet.frames}/> }
 
   has_notes = @sheet.frames.any(frame => frame.first != "" or frame.second != "")
 

@@ -1,0 +1,90 @@
+import calls { ExportCall }
+import codec
+import test_tabs { css }
+import server/scenarios { TestClient, anonymous }
+import ./account { joined }
+import ./journey { swap_at }
+import ./main { play }
+import ./notes
+import ./rolls { confirm }
+
+expect frame_named_in("12.jpg") == some(12)
+expect frame_named_in("R1-04522-007A.jpg") == some(7)
+expect frame_named_in("été.png") is none
+expect frame_named_in("99999999999999999999.jpg") is none
+
+fn tiny_gif() -> List<u8> {
+  codec.from_base64("R0lGODlhAQABAIAAAAAAAP///yH5BAEAAAAALAAAAAABAAEAAAIBRAA7")
+    else panic("it's base64")
+}
+
+pub fn new_scan(id: Str, name: Str, bytes: List<u8>? = none) -> ExportCall<()> {
+  Server.scans.add(id, calls.Upload {
+    client_file_name: name,
+    client_content_type: "image/gif",
+    bytes: bytes else tiny_gif(),
+  })
+}
+
+pub fn scan_version(person: TestClient, id: Str, number: Int) -> Text {
+  person.send(Server.notes.sheet(id)).frames[number - 1].scan else ""
+}
+
+test "the photographers get a scan once the roll is developed, and no other customer does"
+    with scenarios {
+  play(() => {
+    swap = swap_at(:at_lab)
+    swap.lab.send(new_scan(swap.id, "roll1-02.gif"))
+    path: Text = "/scans/{swap.id}/2?version=any"
+    expect swap.lab.get(path).status() == 200
+    expect swap.ann.get(path).status() == 404 and scan_version(swap.ann, swap.id, 2) == ""
+
+    swap.move_on_from(:at_lab)
+    expect swap.ann.get(path).status() == 200 and swap.bo.get(path).status() == 200
+    expect joined("cy").get(path).status() == 404 and anonymous().get(path).status() == 401
+  })
+}
+
+test "a scan is the lab's picture of a real frame, on a roll that it has" with scenarios {
+  play(() => {
+    swap = swap_at(:to_lab)
+    (lab, id) = (swap.lab, swap.id)
+    expect lab.send(new_scan(id, "1.gif")) fails e and e.kind is :forbidden
+    swap.move_on_from(:to_lab)
+    expect swap.bo.send(new_scan(id, "1.gif")) fails e and e.kind is :forbidden
+    expect lab.send(new_scan(id, "37.gif")) fails e and e.message.contains("no frame 37")
+    expect lab.send(new_scan(id, "scan.gif")) fails e and e.message.contains("frame number")
+    expect lab.send(new_scan(id, "1.gif", concat(["<html>"]))) fails e
+      and e.message.contains("JPEG")
+  })
+}
+
+test "a scan can't be removed by a photographer, or from a screen that's behind" with scenarios {
+  play(() => {
+    swap = swap_at(:developed)
+    swap.lab.send(new_scan(swap.id, "1.gif"))
+    removing = Server.scans.remove(swap.id, 1, scan_version(swap.lab, swap.id, 1))
+    expect swap.ann.send(removing) fails e and e.kind is :forbidden
+    swap.lab.send(new_scan(swap.id, "1.gif"))
+    expect swap.lab.send(removing) fails e and e.message.contains("replaced")
+  })
+}
+
+test "the lab adds and removes scans, and a photographer enlarges one" with scenarios, test_tabs {
+  play(() => {
+    swap = swap_at(:at_lab)
+    for name in ["2.gif", "9.gif"] { swap.lab.send(new_scan(swap.id, name)) }
+    lab = swap.lab.open_tab("/rolls/{swap.id}")
+    lab.add_file("roll1-12.gif", "image/gif", tiny_gif())
+    lab.type(css("input[type=file]"), "roll1-12.gif")
+    lab.click("Remove scan 9")
+    lab.click("Remove it")
+    expect lab.has_text(css("main"), "2 of 36 frames scanned.")
+    confirm(lab, "Mark developed")
+
+    ann = swap.ann.open_tab("/rolls/{swap.id}")
+    expect ann.texts(css(".pairs .edge-print")) == ["▸ 2", "▸ 12"]
+    ann.click("Enlarge frame 12")
+    expect (ann.attribute(css("dialog img"), "src") else "").starts_with("/scans/{swap.id}/12?")
+  })
+}
