@@ -4,6 +4,7 @@ import server/backend { Tx, User }
 import ../share/stages { Move, Stage }
 import ./access
 import ./roll { Step }
+import ./roll_mail
 import ./state { State }
 
 pub type Message = roll.Message
@@ -28,5 +29,6 @@ export mutation advance(
 
   moved.stage = moved.stage.after(move) else panic("roll_to_move has allowed this move")
   moved.steps.push(Step { stage: moved.stage, at: tx.now, user_id: user.id, message })
+  roll_mail.announce(edit tx, id, moved)
   db.rolls.put(id, moved)
 }

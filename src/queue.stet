@@ -6,6 +6,7 @@ import ../share/turns { Wish }
 import ./access
 import ./pairing { Offer, Pairing, find_pairing }
 import ./roll { Roll, partners_key }
+import ./roll_mail
 import ./state { Request, State }
 
 const most_rolls_a_week = 3
@@ -93,13 +94,9 @@ spec fn is_in_queue(db: State, offer: Offer) -> Bool {
 
 fn start_roll(edit db: State, edit tx: Tx, pairing: Pairing) -> Text {
   (id, number) = (tx.new_id(), db.rolls.size() + 1)
-  db.rolls.insert(id, Roll {
-    number,
-    pairing,
-    paired_at: tx.now,
-    frames: pairing.size.usual_frames,
-  })
-
+  started = Roll { number, pairing, paired_at: tx.now, frames: pairing.size.usual_frames }
+  roll_mail.announce(edit tx, id, started)
+  db.rolls.insert(id, started)
   db.requests.remove(pairing.first.user_id)
   db.requests.remove(pairing.second.user_id)
   id

@@ -14,6 +14,7 @@ import ./people
 import ./queue
 import ./reset
 import ./rolls
+import ./roll_mail
 import ./scans
 import ./state { database }
 
@@ -42,6 +43,7 @@ pub fn add(edit router: backend.Router) {
   backend.add_sign_out(edit router, database)
   router.background(() => account_mail.send_codes(database))
   router.background(() => account_mail.send_links(database))
+  router.background(() => roll_mail.send_updates())
 }
 
 // Says who sent each request.

@@ -69,7 +69,7 @@ view Waiting(request: OwnRequest) {
   <p>
     "You asked "
     <RelativeTime at={request.since} is_past={true}/>
-    ". We'll pair you with the next person who fits and hasn't shared a roll with you."
+    ". We'll pair you with the next person who fits and hasn't shared a roll with you, and email you when we do."
   </p>
   <ul class="list">
     <li><div>{request.wish.label}</div></li>

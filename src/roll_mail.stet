@@ -1,0 +1,69 @@
+// Weeks can pass between a roll's steps, so photographers are emailed about those that concern
+// them.
+import json { Json }
+import smtp
+import server/jobs
+import server/mail
+import server/saved_state { Tx }
+import ../share/stages { Stage }
+import ./mail_settings
+import ./mail_settings { Mailer }
+import ./roll { Roll }
+import ./state { database }
+
+// This holds nothing that a person typed, so an email can't give a secret away.
+data Update { user_id: Text, roll_id: Text, subject: Text }
+Update is Json { is_saved = true }
+
+data Updates {}
+
+Updates is jobs.Queue {
+  name = "roll_updates"
+  Value = Update
+}
+
+table headline(stage: Stage) -> Str? {
+  :with_first => "we've found you a partner"
+  :to_second  => "it's in the post to you"
+  :developed  => "it's developed, and your notes are open"
+  :called_off => "it has been called off"
+  else        => none
+}
+
+// Call this in the change that brings a roll to its stage. Whoever made that change isn't told.
+pub fn announce(edit tx: Tx, roll_id: Str, roll: Roll) {
+  news = headline(roll.stage) else return
+  for user_id in [roll.first_id(), roll.second_id()] {
+    if user_id == tx.user_id { continue }
+    Updates {}.add(edit tx, user_id, Update {
+      user_id,
+      roll_id,
+      subject: "Roll {roll.number}: {news}",
+    })
+  }
+}
+
+// Runs until the server stops. `account_mail.send_links` logs what's wrong with the settings.
+pub fn send_updates() {
+  mailer = mail_settings.mailer() catch _ { return }
+  site_url = mail_settings.site_url() catch _ { return }
+  Updates {}.run_calls(database, :one_peer, job => send(mailer, site_url, job))
+}
+
+fn send(mailer: Mailer, site_url: Href, job: jobs.Job<Update>) {
+  Update { user_id, roll_id, subject } = job.value
+  member = database.members().get(user_id) else return
+  if member.disabled { return }
+  address = smtp.Address.parse_international(member.name) else return
+  link: Href = "{site_url}/rolls/{roll_id}"
+  message = smtp.Mail {
+    sender: smtp.Mailbox { name: "Two Photographers, One Roll", address: mailer.sender },
+    to: [smtp.Mailbox { name: "", address }],
+    subject,
+    text: "{subject}.\n\n{link}\n",
+  }
+
+  with mail.Transport = mailer.relay {
+    jobs.require_sent(mail.try_send(job.idempotency_key, message))
+  }
+}
