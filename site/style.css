@@ -52,6 +52,7 @@ dialog.loupe { width: min(52rem, 94vw); max-width: none }
 
 .with-aside { display: grid; grid-template-columns: minmax(0, 1fr) 23rem; gap: 1.5rem; align-items: start; overflow-wrap: anywhere }
 @media (width < 56rem) { .with-aside { grid-template-columns: minmax(0, 1fr) } }
+main > section + .with-aside { margin-top: 3rem }
 .roll-card { color: inherit; text-decoration: none }
 .roll-card:hover { border-color: var(--primary) }
 
@@ -60,6 +61,7 @@ dialog.loupe { width: min(52rem, 94vw); max-width: none }
 .advice { font-size: 1.05rem }
 .parcel-label { display: grid; padding: .8rem 1.1rem; border: 2px dashed var(--border); border-radius: var(--radius); background: var(--background) }
 .parcel-label address { font: .95rem/1.5 var(--font-edge); white-space: pre-line }
+.film-facts { display: grid; text-align: center }
 .history { display: grid; gap: .5rem; padding: 0; list-style: none }
 .history li { display: grid; grid-template-columns: 1fr auto; column-gap: 1rem; align-items: baseline; margin: 0 }
 .history q { grid-column: 1 / -1; font-style: italic; color: var(--muted-foreground); white-space: pre-line }

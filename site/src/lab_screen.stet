@@ -17,7 +17,7 @@ view LabScreen(edit show: Part = :rolls) at "/lab" in Shell {
   live desk = await Server.lab.desk()
 
   <title>"Lab desk"</title>
-  <h1>"Lab desk"</h1>
+  <header><h1>"Lab desk"</h1></header>
   if @desk.address.is_blank() {
     <p class="alert warning">
       <span>

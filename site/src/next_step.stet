@@ -1,6 +1,7 @@
 // What happens to a roll next, with a button for each move that this person may make.
 import calls
 import widgets/dialog { Dialog }
+import ../../share/film { FilmSize }
 import ../../share/stages { Move }
 import ../../src/journey { Position }
 import ../../src/rolls { Details, Summary }
@@ -29,7 +30,7 @@ pub view NextStep(details: Details) {
 fn advice(roll: Summary) -> Text {
   (first, second) = (roll.first.name, roll.second.name)
   match (roll.stage, roll.my_turn) {
-    (:with_first, some(:first)) => "Load a fresh roll, and mark where the first frame starts so that {second} can line up with it. Underexpose by one stop, since every frame gets light twice. Then wind it back to the start, leave the leader out, and write “Roll {roll.number}” on it."
+    (:with_first, some(:first)) => "Load a fresh roll, and mark where the first frame starts so that {second} can line up with it. Underexpose by one stop, since every frame gets light twice. Then {rewinding(roll.size)}, and write “Roll {roll.number}” on it."
     (:with_first, _) => "{first} has the roll, and will post it when it's shot."
     (:to_second, some(:second)) => "{first} has posted the roll. Tell us when it reaches you."
     (:to_second, _) => "The roll is on its way to {second}, who will say when it arrives."
@@ -41,6 +42,11 @@ fn advice(roll: Summary) -> Text {
     (:developed, _) => "The roll is out of the tank, and the secret is out with it."
     (:called_off, _) => "This roll was called off, so its notes stay secret for good."
   }
+}
+
+table rewinding(size: FilmSize) -> Str {
+  :size_135 => "rewind it with the leader left out"
+  else      => "respool it to the start in total darkness"
 }
 
 table label(move: Move) -> Str {
