@@ -52,7 +52,7 @@ dialog.loupe { width: min(52rem, 94vw); max-width: none }
 
 .with-aside { display: grid; grid-template-columns: minmax(0, 1fr) 23rem; gap: 1.5rem; align-items: start; overflow-wrap: anywhere }
 @media (width < 56rem) { .with-aside { grid-template-columns: minmax(0, 1fr) } }
-main > section + .with-aside { margin-top: 3rem }
+main > section ~ .with-aside { margin-top: 3rem }
 .roll-card { color: inherit; text-decoration: none }
 .roll-card:hover { border-color: var(--primary) }
 
