@@ -1,11 +1,19 @@
+import calls { Edit }
 import server/access_test { Customer }
-import server/scenarios { anonymous }
+import server/scenarios { TestClient, anonymous }
 import server/two_worlds
+import ../share/film { Camera, FilmSize }
+import ../share/stages { Stage }
 import ./account { joined, signed_in }
+import ./cameras
+import ./journey { Swap }
+import ./loading { Film }
 import ./main { play }
+import ./notes { new_note }
 import ./people { invited }
-import ./cameras { pentax }
-import ../share/film { Camera }
+import ./queue { ask_as, photographer }
+import ./rolls
+import ./scans { new_scan, scan_version }
 
 // This fails if a user can see or change what's another's, or use what's only for staff. It finds
 // each export by itself. What the app is meant to share is listed here.
@@ -14,6 +22,7 @@ test "each route keeps users apart" with scenarios {
   access_test.run(play, set_up_users, [
     :shared("/_calls/account/join"),
     :shared("/_calls/reset/*"),
+    :shared_input("/_calls/cameras/*", "size"),  // Anyone may use any film size.
   ])
 }
 
@@ -41,16 +50,45 @@ const only_for_admins = """
 // This is called for each of two users, on one server. If the test can't make an export work, it
 // prints a line to add here, and a release waits for that.
 fn set_up_users(name: Str) -> Customer {
-  (user, signed_out, admin) = (joined(name), joined("old-{name}"), signed_in("admin"))
+  (user, signed_out, admin) =
+    (photographer(name, camera_for(name)), joined("old-{name}"), signed_in("admin"))
   expect signed_out.post("/_calls/sign_out", "").status() == 204
   ((clerk, _), (leaver, leaver_id)) =
     (invited("clerk-{name}", :staff), invited("left-{name}", :staff))
-  _ = user.send(Server.cameras.add(Camera { ..pentax, name: "{name}'s spare" }))
+  _ = user.send(Server.cameras.add(Camera { ..camera_for(name), name: "{name}'s spare" }))
+  partners = [share_roll(name, user, :developed), share_roll(name, user, :with_first)]
+  _ = ask_as(user, :first)
+  user.send(Server.queue.leave())
+  _ = ask_as(user, :first)
   Customer {
-    people: [user],
-    staff: [copy admin, copy clerk],  // They may see every user's data.
-    staff_only: ["/_calls/people/*"],
+    people: [user, partners[0], partners[1]],
+    staff: [copy admin, copy clerk],  // notes.tests checks what's hidden from them.
+    staff_only: ["/_calls/people/*", "/_calls/lab/*", "/_calls/scans/*"],
     refused: [(signed_out, "/_calls/account/my_name"), (clerk, only_for_admins)],
     leavers: [(leaver, admin.new_call(Server.people.set_disabled(leaver_id, true)))],
   }
+}
+
+// Takes a roll with a note on it as far as `stage`, and returns the new partner.
+fn share_roll(name: Str, first: TestClient, stage: Stage) -> TestClient {
+  second = photographer("partner{Int(stage)}-{name}", camera_for(name))
+  _ = ask_as(first, :either)
+  id = ask_as(second, :second) else panic("they suit each other")
+  swap = Swap { ann: first, bo: second, lab: signed_in("admin"), id }
+  film = first.send(Server.rolls.one(id)).film
+  _ = first.send(Server.loading.change(id, Edit.of(film, Film { ..film, stock: "{name}'s film" })))
+  _ = first.send(new_note(swap, 1, "{name}'s subject"))
+  for earlier in Stage.all[..Int(stage)] { swap.move_on_from(earlier) }
+  if stage is :developed {
+    for number in [1, 2] { swap.lab.send(new_scan(id, "{name}-{number}.gif")) }
+    swap.lab.send(Server.scans.remove(id, 2, scan_version(swap.lab, id, 2)))
+  }
+
+  second
+}
+
+// The two customers' cameras don't match, or the queue would rightly put them on one roll.
+fn camera_for(name: Str) -> Camera {
+  size = if name == access_test.names[0] { FilmSize.size_127 } else { FilmSize.size_110 }
+  Camera { name: "{name}'s Kodak", size, slowest: 100, fastest: 400 }
 }
