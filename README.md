@@ -15,7 +15,7 @@ Staff and admins are the lab. Staff can invite members and disable them. Admins 
 - A new roll has the caller and someone from the queue on it. That person gets a turn and a camera that they offered, and leaves the queue.
 - No mutation skips or undoes a step, or changes a roll's people or cameras. Only the holder sends a roll on, only its addressee marks it arrived, and only the lab marks it developed.
 - Only its author changes a note, and never once the roll is finished. Only its owner changes a camera or a photographer's address.
-- The query that returns a roll's notes gives the same answer whatever anyone else has written, except on a developed roll of the caller's own. That no other call gives a note away is only tested, by comparing replies with the note and without it.
+- The query that returns a roll's notes gives the same answer whatever anyone else has written, except on a developed roll of the caller's own. That no other call gives a note away is only tested, by comparing replies with the note and without it. That comparison leaves out the calls that change the film, add a scan and set a password.
 - The one function that reads a partner's address answers only the first photographer, while they hold the roll.
 
 ## What's only tested

@@ -1,11 +1,11 @@
-import calls { Edit }
+import calls { Edit, Seen }
 import server/access_test { Customer }
 import server/scenarios { TestClient, anonymous }
 import server/two_worlds
 import ../share/film { Camera, FilmSize }
 import ../share/stages { Stage }
 import ./account { joined, signed_in }
-import ./cameras
+import ./cameras { OwnCamera }
 import ./journey { Swap }
 import ./loading { Film }
 import ./main { play }
@@ -55,11 +55,11 @@ fn set_up_users(name: Str) -> Customer {
   expect signed_out.post("/_calls/sign_out", "").status() == 204
   ((clerk, _), (leaver, leaver_id)) =
     (invited("clerk-{name}", :staff), invited("left-{name}", :staff))
-  _ = user.send(Server.cameras.add(Camera { ..camera_for(name), name: "{name}'s spare" }))
-  partners = [share_roll(name, user, :developed), share_roll(name, user, :with_first)]
+  partners = [share_roll(name, user, :with_first), share_roll(name, user, :developed)]
   _ = ask_as(user, :first)
   user.send(Server.queue.leave())
   _ = ask_as(user, :first)
+  add_spare_cameras(name, user)
   Customer {
     people: [user, partners[0], partners[1]],
     staff: [copy admin, copy clerk],  // notes.tests checks what's hidden from them.
@@ -91,4 +91,12 @@ fn share_roll(name: Str, first: TestClient, stage: Stage) -> TestClient {
 fn camera_for(name: Str) -> Camera {
   size = if name == access_test.names[0] { FilmSize.size_127 } else { FilmSize.size_110 }
   Camera { name: "{name}'s Kodak", size, slowest: 100, fastest: 400 }
+}
+
+// These aren't offered in the queue, so they can still be changed and removed.
+fn add_spare_cameras(name: Str, user: TestClient) {
+  camera = Camera { ..camera_for(name), name: "{name}'s spare" }
+  (kept, sold) = (user.send(Server.cameras.add(camera)), user.send(Server.cameras.add(camera)))
+  _ = user.send(Server.cameras.change(kept, Edit.of(camera, camera)))
+  user.send(Server.cameras.remove(Seen.of(OwnCamera { id: sold, camera })))
 }
