@@ -85,7 +85,9 @@ pub State is saved_state.Stored {
     kept_addresses = tx.keeps_rule("only its owner changes an address", own_address)
     proved require kept_addresses
 
-    tx.guard_rule("only the lab changes its address", is_lab or lab_address == before.lab_address)
+    kept_lab_address =
+      tx.keeps_rule("only the lab changes its address", is_lab or lab_address == before.lab_address)
+    proved require kept_lab_address
 
     own_request = requests.all_changes(
       before.requests,
@@ -121,6 +123,7 @@ pub State is saved_state.Stored {
       before.scans,
       (key, _, _) => is_lab and before.rolls.get(key.0)?.stage is some(:at_lab | :developed),
     )
-    tx.guard_rule("only the lab scans a roll, once it's there", lab_scans)
+    kept_scans = tx.keeps_rule("only the lab scans a roll, once it's there", lab_scans)
+    proved require kept_scans
   }
 }

@@ -1,5 +1,8 @@
 // These tests break each rule in `State.rules` on purpose. The mutations never do, so nothing else
 // would notice if a rule were weakened or removed.
+import system { FakeDisk }
+import server/attachments
+import server/rules
 import ../share/stages { Stage }
 import ./cameras { olympus, pentax }
 import ./pairing { Pairing, Seat }
@@ -38,8 +41,8 @@ fn request(wish: Wish, camera: Camera = pentax) -> Request {
 }
 
 // Ann goes first, on a roll of 24 frames.
-fn sample_roll(stage: Stage, second_id: Str = "bo") -> Roll {
-  first = Seat { user_id: "ann", wish: :first, camera: pentax }
+fn sample_roll(stage: Stage, second_id: Str = "bo", first_id: Str = "ann") -> Roll {
+  first = Seat { user_id: first_id, wish: :first, camera: pentax }
   second = Seat { user_id: second_id, wish: :second, camera: pentax }
   pairing = Pairing { first, second, size: :size_135, speed: 400 }
   Roll { number: 1, pairing, paired_at: Moment.epoch(), frames: 24, stage }
@@ -129,4 +132,50 @@ test "the first photographer chooses the film before posting" {
 
 test "only the lab changes its address" {
   expect who_may(State {}, db => { db.lab_address = "My house" }) == "lab"
+}
+
+fn scan(version: Text) -> Scan {
+  file = SavedFile { file: attachments.fake_file(), name: "1.gif", media_type: "image/gif" }
+  Scan { file, version }
+}
+
+test "only the lab scans a roll, once it's there" {
+  for stage in Stage.all {
+    var before = with_roll(stage)
+    before.scans.put(("roll", 1), scan("old"))
+    allowed = if stage is :at_lab | :developed { "lab" } else { "" }
+    expect who_may(before, db => db.scans.put(("roll", 2), scan("new"))) == allowed
+    expect who_may(before, db => db.scans.put(("roll", 1), scan("new"))) == allowed
+    expect who_may(before, db => db.scans.remove(("roll", 1))) == allowed
+    expect who_may(before, db => db.scans.put(("no such roll", 1), scan("new"))) == ""
+  }
+}
+
+// ## In a real store, since it's an index and not a rule that refuses a second roll
+
+// Saves a roll as `queue.ask` would, but without asking whether the two have met.
+fn force_pairing(first_id: Str, second_id: Str) {
+  database.change(rules.no_caller(), (db, tx) => {
+    tx.skip_proof()
+    saved_state.act_as(edit tx, first_id)
+    db.requests.put(first_id, request(:first))
+  })
+
+  database.change(rules.no_caller(), (db, tx) => {
+    tx.skip_proof()
+    saved_state.act_as(edit tx, second_id)
+    db.requests.remove(first_id)
+    db.rolls.insert(tx.new_id(), sample_roll(:with_first, second_id, first_id))
+  })
+}
+
+test "the store refuses a second roll for the same two people, in either order"
+    with Fs, Disk, FileInfo, FileControl = FakeDisk.new() {
+  (first_id, second_id) = each(("ann", "bo"), ("bo", "ann"))
+  with saved_state.Store = database.open_in("data", store_options) {
+    force_pairing("ann", "bo")
+    force_pairing("ann", "cy")
+    expect force_pairing(first_id, second_id) fails e and e.status == 409
+    expect database.state().rolls.size() == 2
+  }
 }
