@@ -29,6 +29,30 @@ pub fn keeps_seats(before: State, after: State) -> Bool {
   })
 }
 
+// A change adds at most one roll, so no two get the same number.
+pub fn keeps_numbers(before: State, after: State, now: Moment) -> Bool {
+  next_number = before.rolls.size() + 1
+  after.rolls.size() <= next_number
+    and after.rolls.all_changes(before.rolls, (_, old_roll, new_roll) => {
+      roll = new_roll else return true
+      was = old_roll else return roll.number == next_number and roll.paired_at == now
+      roll.number == was.number and roll.paired_at == was.paired_at
+    })
+}
+
+pub fn keeps_history(before: State, after: State, caller_id: Str, now: Moment) -> Bool {
+  after.rolls.all_changes(before.rolls, (_, old_roll, new_roll) => {
+    roll = new_roll else return true
+    was = old_roll else return roll.steps.is_empty()
+    if roll.stage == was.stage { return roll.steps == was.steps }
+    step = roll.steps.last() else return false
+    roll.steps[..roll.steps.size - 1] == was.steps
+      and step.stage == roll.stage
+      and step.user_id == caller_id
+      and step.at == now
+  })
+}
+
 pub fn only_first_loads(before: State, after: State, caller_id: Str) -> Bool {
   after.rolls.all_changes(before.rolls, (_, old_roll, new_roll) => {
     was = old_roll else return true

@@ -104,6 +104,14 @@ pub State is saved_state.Stored {
       tx.keeps_rule("a roll keeps its people and cameras", roll_rules.keeps_seats(before, after))
     proved require kept_seats
 
+    numbered = roll_rules.keeps_numbers(before, after, tx.now)
+    kept_numbers = tx.keeps_rule("a roll gets the next number and the date, for good", numbered)
+    proved require kept_numbers
+
+    recorded = roll_rules.keeps_history(before, after, tx.user_id, tx.now)
+    kept_history = tx.keeps_rule("each move adds one true step, and none is rewritten", recorded)
+    proved require kept_history
+
     only_first = roll_rules.only_first_loads(before, after, tx.user_id)
     kept_film = tx.keeps_rule("the first photographer chooses the film before posting", only_first)
     proved require kept_film

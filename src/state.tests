@@ -6,19 +6,24 @@ import server/rules
 import ../share/stages { Stage }
 import ./cameras { olympus, pentax }
 import ./pairing { Pairing, Seat }
+import ./roll { Step }
 
 // Returns whether the rules let `user_id` make this edit. The user "lab" is staff.
-fn is_allowed(before: State, user_id: Str, make_edit: fn(edit State)) -> Bool {
+fn is_allowed(before: State, user_id: Str, make_edit: fn(edit State, Str)) -> Bool {
   role = if user_id == "lab" { Role.staff } else { Role.member }
   var after = copy before, tx = saved_state.fake_tx(user_id, Moment.epoch(), role.rank())
-  make_edit(edit after)
+  make_edit(edit after, user_id)
   saved_state.run_rules(before, after, edit tx)
   tx.broken_rule is none
 }
 
-// Returns which of three photographers and the lab may make this edit.
-fn who_may(before: State, make_edit: fn(edit State)) -> Text {
+// Returns which of three photographers and the lab may make this edit, which is told who is trying.
+fn who_may_in_own_name(before: State, make_edit: fn(edit State, Str)) -> Text {
   ["ann", "bo", "cy", "lab"].filter(user_id => is_allowed(before, user_id, make_edit)).join(" ")
+}
+
+fn who_may(before: State, make_edit: fn(edit State)) -> Text {
+  who_may_in_own_name(before, (db, _) => make_edit(edit db))
 }
 
 test "only staff can set someone else's name" {
@@ -75,9 +80,44 @@ test "a request gets one roll, on its own terms" {
   expect who_may_pair(none) == ""
 }
 
+// Ann is waiting to go first.
+fn who_may_start(roll: Roll) -> Text {
+  var before = State {}
+  before.requests.put("ann", request(:first))
+  who_may(before, db => {
+    db.rolls.put("roll", roll)
+    db.requests.remove("ann")
+  })
+}
+
+const another_day = Moment.epoch() + 24h
+
+test "a roll gets the next number and the date, for good" {
+  roll = sample_roll(:with_first)
+  expect who_may_start(roll) == "bo"
+  for wrong in [Roll { ..roll, number: 2 }, Roll { ..roll, paired_at: another_day }] {
+    expect who_may_start(wrong) == ""
+    expect who_may(with_roll(:with_first), db => db.rolls.put("roll", wrong)) == ""
+  }
+}
+
+test "one change can't start two rolls, which would share a number and a request" {
+  var before = State {}
+  for user_id in ["ann", "cy"] { before.requests.put(user_id, request(:first)) }
+  allowed = who_may(before, db => {
+    for user_id in ["ann", "cy"] {
+      db.rolls.put(user_id, sample_roll(:with_first, "bo", user_id))
+      db.requests.remove(user_id)
+    }
+  })
+
+  expect allowed == ""
+}
+
 test "a roll keeps its people and cameras" {
   before = with_roll(:with_first)
   expect who_may(before, db => db.rolls.put("roll", sample_roll(:with_first, "cy"))) == ""
+  expect who_may(before, db => db.rolls.put("roll", sample_roll(:with_first, "bo", "cy"))) == ""
   expect who_may(before, db => db.rolls.remove("roll")) == ""
 }
 
@@ -96,10 +136,45 @@ table movers(from: Stage, to: Stage) -> Str {
 test "a roll moves one step at a time, by the right hands" {
   for from in Stage.all {
     for to in Stage.all.filter(it => it != from) {
-      expect who_may(with_roll(from), db => db.rolls.put("roll", sample_roll(to)))
-        == movers(from, to)
+      allowed = who_may_in_own_name(with_roll(from), (db, user_id) => {
+        db.rolls.put("roll", Roll { ..sample_roll(to), steps: [step(to, user_id)] })
+      })
+
+      expect allowed == movers(from, to)
     }
+
+    expect who_may_start(sample_roll(from)) == if from is :with_first { "bo" } else { "" }
   }
+}
+
+fn step(stage: Stage, user_id: Str) -> Step {
+  Step { stage, at: Moment.epoch(), user_id, message: "" }
+}
+
+test "each move adds one true step, and none is rewritten" {
+  (posted, arrived) = (step(:to_second, "ann"), step(:with_second, "bo"))
+  var before = State {}
+  before.rolls.put("roll", Roll { ..sample_roll(:to_second), steps: [posted] })
+  reworded = Step { ..posted, message: "I never posted it." }
+
+  expect who_may_record(before, :with_second, [posted, arrived]) == "bo"
+  expect who_may_record(before, :with_second, [posted]) == ""
+  expect who_may_record(before, :with_second, []) == ""
+  expect who_may_record(before, :with_second, [arrived]) == ""
+  expect who_may_record(before, :with_second, [reworded, arrived]) == ""
+  expect who_may_record(before, :with_second, [posted, arrived, arrived]) == ""
+  expect who_may_record(before, :with_second, [posted, step(:with_second, "ann")]) == ""
+  expect who_may_record(before, :with_second, [posted, step(:to_lab, "bo")]) == ""
+  expect who_may_record(before, :with_second, [posted, Step { ..arrived, at: another_day }]) == ""
+
+  expect who_may_record(before, :to_second, [reworded]) == ""
+  expect who_may_record(before, :to_second, []) == ""
+  expect who_may_record(before, :to_second, [posted, arrived]) == ""
+  expect who_may_start(Roll { ..sample_roll(:with_first), steps: [posted] }) == ""
+}
+
+fn who_may_record(before: State, stage: Stage, steps: List<Step>) -> Text {
+  who_may(before, db => db.rolls.put("roll", Roll { ..sample_roll(stage), steps }))
 }
 
 fn who_may_write(stage: Stage, author_id: Str, number: Int = 24) -> Text {
@@ -165,7 +240,8 @@ fn force_pairing(first_id: Str, second_id: Str) {
     tx.skip_proof()
     saved_state.act_as(edit tx, second_id)
     db.requests.remove(first_id)
-    db.rolls.insert(tx.new_id(), sample_roll(:with_first, second_id, first_id))
+    roll = sample_roll(:with_first, second_id, first_id)
+    db.rolls.insert(tx.new_id(), Roll { ..roll, number: db.rolls.size() + 1, paired_at: tx.now })
   })
 }
 
