@@ -136,6 +136,20 @@ pub fn note(db: State, user: User, roll_id: Str, author_id: Str, number: Int) ->
   stored.read(private_rows.read_as(author_id)) else ""
 }
 
+// Returns the first frame in `start..end` on which the user has written a note.
+pub fn first_own_note(db: State, user: User, roll_id: Str, start: Int, end: Int) -> Int? {
+  claim every n in start..(result else end) { db.notes.row((roll_id, user.id, n)) is none }
+  claim if result is some(n) {
+    start <= n < end and db.notes.row((roll_id, user.id, n)) is not none
+  }
+
+  for number in start..end {
+    if db.notes.has((roll_id, user.id, number)) { return number }
+  }
+
+  none
+}
+
 fn is_revealed_to(user: User, roll: Roll) -> Bool {
   roll.stage is :developed and roll.turn_of(user.id) is not none
 }

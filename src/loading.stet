@@ -17,10 +17,8 @@ export mutation change(user: User, edit db: State, id: Text, film: Edit<Film>) -
   saved = access.roll_to_load(db, user, id)
   loaded = film.over(film_of(saved))
   check_fits(saved, loaded)
-  for number in (loaded.frames + 1)..=saved.frames {
-    if access.note(db, user, id, user.id, number) != "" {
-      fail calls.invalid("You have a note on frame {number}. Erase that first.", field: "frames")
-    }
+  if access.first_own_note(db, user, id, loaded.frames + 1, saved.frames + 1) is some(number) {
+    fail calls.invalid("You have a note on frame {number}. Erase that first.", field: "frames")
   }
 
   pairing = Pairing { ..saved.pairing, speed: loaded.speed }

@@ -97,3 +97,14 @@ pub fn may_change_note(before: State, key: (Text, Text, Int), caller_id: Str) ->
     and roll.stage is not :developed | :called_off
     and 1 <= number <= roll.frames
 }
+
+// A roll can only be shortened while it's with the first photographer, so the second has no notes.
+pub fn strands_no_note(before: State, after: State) -> Bool {
+  after.rolls.all_changes(before.rolls, (id, old_roll, new_roll) => {
+    was = old_roll else return true
+    roll = new_roll else return true
+    roll.frames >= was.frames
+      or was.frame_numbers()
+        .all(number => number <= roll.frames or not after.notes.has((id, roll.first_id(), number)))
+  })
+}

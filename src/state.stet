@@ -6,6 +6,7 @@ import server/private_rows { Private }
 import server/saved_state
 import server/store
 import ../share/film { Camera }
+import ./always
 import ./roles { Role }
 import ../share/turns { Wish }
 import ./roll { Roll, RollIndexes }
@@ -81,7 +82,10 @@ pub State is saved_state.Stored {
     kept_cameras = tx.keeps_rule("only its owner lists or changes a camera", own_cameras)
     proved require kept_cameras
 
-    own_address = addresses.all_changes(before.addresses, (user_id, _, _) => user_id == tx.user_id)
+    own_address = addresses.all_changes(
+      before.addresses,
+      (user_id, _, address) => user_id == tx.user_id and is_own(address, user_id),
+    )
     kept_addresses = tx.keeps_rule("only its owner changes an address", own_address)
     proved require kept_addresses
 
@@ -122,10 +126,15 @@ pub State is saved_state.Stored {
 
     in_time = notes.all_changes(
       before.notes,
-      (key, _, _) => roll_rules.may_change_note(before, key, tx.user_id),
+      (key, _, note) => roll_rules.may_change_note(before, key, tx.user_id)
+        and is_own(note, tx.user_id),
     )
     kept_notes = tx.keeps_rule("only its author changes a note, and only in time", in_time)
     proved require kept_notes
+
+    kept_frames =
+      tx.keeps_rule("a roll isn't shortened past a note", roll_rules.strands_no_note(before, after))
+    proved require kept_frames
 
     lab_scans = scans.all_changes(
       before.scans,
@@ -133,5 +142,12 @@ pub State is saved_state.Stored {
     )
     kept_scans = tx.keeps_rule("only the lab scans a roll, once it's there", lab_scans)
     proved require kept_scans
+
+    if not tx.skips_proof {
+      proved require if always.notes_are_on_frames(before) { always.notes_are_on_frames(after) }
+    }
   }
 }
+
+// A private row that's saved under another owner would read as blank.
+fn is_own<T>(row: Private<T>?, user_id: Str) -> Bool { row is none or row?.owner == user_id }

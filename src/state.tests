@@ -39,6 +39,7 @@ test "only its owner lists or changes a camera" {
 
 test "only its owner changes an address" {
   expect who_may(State {}, db => db.addresses.put("ann", Private("ann", "1 Quay Street"))) == "ann"
+  expect who_may(State {}, db => db.addresses.put("ann", Private("bo", "1 Quay Street"))) == ""
 }
 
 fn request(wish: Wish, camera: Camera = pentax) -> Request {
@@ -192,6 +193,37 @@ test "only its author changes a note, and only in time" {
   expect who_may_write(:at_lab, "bo") == "bo" and who_may_write(:at_lab, "cy") == ""
   expect who_may_write(each(:developed, :called_off), "ann") == ""
   expect who_may_write(:with_first, "ann", each(0, 25)) == ""
+}
+
+test "only its author erases a note, and it can't be saved as someone else's" {
+  for stage in Stage.all {
+    expect who_may(with_note(stage, 1), db => db.notes.remove(("roll", "ann", 1)))
+      == if stage.is_finished() { "" } else { "ann" }
+  }
+
+  misfiled = Private<Note>("bo", "Gulls")
+  expect who_may(with_roll(:at_lab), db => db.notes.put(("roll", "ann", 1), misfiled)) == ""
+}
+
+fn with_note(stage: Stage, number: Int) -> State {
+  var db = with_roll(stage)
+  db.notes.put(("roll", "ann", number), Private("ann", "Gulls"))
+  db
+}
+
+test "a roll isn't shortened past a note" {
+  shortened = Roll { ..sample_roll(:with_first), frames: 12 }
+  expect who_may(with_note(:with_first, 12), db => db.rolls.put("roll", shortened)) == "ann"
+  for number in [13, 24] {
+    expect who_may(with_note(:with_first, number), db => db.rolls.put("roll", shortened)) == ""
+  }
+
+  both_at_once = who_may(with_roll(:with_first), db => {
+    db.notes.put(("roll", "ann", 13), Private("ann", "Gulls"))
+    db.rolls.put("roll", shortened)
+  })
+
+  expect both_at_once == ""
 }
 
 test "the first photographer chooses the film before posting" {
