@@ -7,6 +7,7 @@ import server/saved_state
 import server/store
 import ../share/film { Camera }
 import ./always
+import ./queue_rules
 import ./roles { Role }
 import ../share/turns { Wish }
 import ./roll { Roll, RollIndexes }
@@ -72,7 +73,7 @@ pub State is saved_state.Stored {
   // nothing is saved.
   fn rules(before: State, after: State, edit tx: saved_state.Tx) {
     // A new table won't compile until it's listed here.
-    State { names, cameras, addresses, requests, rolls: _, notes, scans, lab_address } = after
+    State { names, cameras, addresses, requests: _, rolls: _, notes, scans, lab_address } = after
     is_lab = tx.role >= Role.staff.rank()
 
     only_own_name = names.all_changes(before.names, (member_id, _, _) => member_id == tx.user_id)
@@ -93,12 +94,24 @@ pub State is saved_state.Stored {
       tx.keeps_rule("only the lab changes its address", is_lab or lab_address == before.lab_address)
     proved require kept_lab_address
 
-    own_request = requests.all_changes(
-      before.requests,
-      (user_id, _, request) => request is none or user_id == tx.user_id,
-    )
-    kept_requests = tx.keeps_rule("nobody asks in someone else's name", own_request)
+    own_request = queue_rules.asks_in_own_name(before, after, tx.user_id, tx.now)
+    kept_requests = tx.keeps_rule("a request is its owner's, and is never rewritten", own_request)
     proved require kept_requests
+
+    // A proof doesn't know that each new id sorts after the last.
+    tx.guard_rule(
+      "a request joins the back of the queue",
+      queue_rules.joins_at_the_back(before, after),
+    )
+
+    not_dropped = queue_rules.drops_only(before, after, tx.user_id, _ => is_lab)
+    kept_places = tx.keeps_rule("only its owner, a roll or the lab ends a request", not_dropped)
+    proved require kept_places
+
+    // A proof doesn't know what `members.disable` does.
+    only_disabled =
+      queue_rules.drops_only(before, after, tx.user_id, id => tx.members.get(id)?.disabled == true)
+    tx.guard_rule("the lab only ends a disabled account's request", only_disabled)
 
     only_volunteers = roll_rules.pairs_only_volunteers(before, after, tx.user_id)
     kept_volunteers = tx.keeps_rule("a request gets one roll, on its own terms", only_volunteers)

@@ -60,8 +60,64 @@ fn with_roll(stage: Stage) -> State {
   db
 }
 
-test "nobody asks in someone else's name" {
+// Each of them is waiting to go first.
+fn with_queue(user_ids: [Str]) -> State {
+  var db = State {}
+  for i, user_id in user_ids {
+    db.requests.put(user_id, Request { ..request(:first), ticket: "{i + 1}" })
+  }
+
+  db
+}
+
+test "a request is its owner's, and is never rewritten" {
   expect who_may(State {}, db => db.requests.put("ann", request(:first))) == "ann"
+  misdated = Request { ..request(:first), since: another_day }
+  expect who_may(State {}, db => db.requests.put("ann", misdated)) == ""
+  expect who_may(with_queue(["ann"]), db => db.requests.put("ann", request(:second))) == ""
+}
+
+test "a request joins the back of the queue" {
+  for (ticket, allowed) in [("0", ""), ("2", ""), ("3", "cy")] {
+    joining = Request { ..request(:first), ticket }
+    expect who_may(with_queue(["ann", "bo"]), db => db.requests.put("cy", joining)) == allowed
+  }
+}
+
+test "nobody is taken out of the queue with no roll to show for it" {
+  expect who_may(with_queue(["ann"]), db => db.requests.remove("ann")) == "ann"
+
+  // Neither someone else's new roll nor an old one of their own will do.
+  with_a_bystander = who_may(with_queue(["ann", "cy"]), db => {
+    db.rolls.put("roll", sample_roll(:with_first))
+    for user_id in ["ann", "cy"] { db.requests.remove(user_id) }
+  })
+
+  expect with_a_bystander == ""
+
+  var before = with_roll(:with_first)
+  before.requests.put("bo", request(:first))
+  with_an_old_roll = who_may(before, db => {
+    db.rolls.put("roll", Roll { ..sample_roll(:with_first), stock: "Portra" })
+    db.requests.remove("bo")
+  })
+
+  expect with_an_old_roll == ""
+}
+
+test "the lab, and nobody else, ends a request by disabling its account" {
+  (role, is_disabled) = (each(Role.member, Role.staff), each(true, false))
+  var tx = saved_state.fake_tx("someone", Moment.epoch(), role.rank())
+  id = copy members.add_account(edit tx, "ann@example.com", members.no_password(), database).id
+  if is_disabled {
+    members.disable(edit tx, id, members.allowed_by_app(), database)
+  }
+
+  before = with_queue([id])
+  var after = copy before
+  after.requests.remove(id)
+  saved_state.run_rules(before, after, edit tx)
+  expect (tx.broken_rule is none) == (role is :staff and is_disabled)
 }
 
 fn who_may_pair(anns_request: Request?, removes_it: Bool = true) -> Text {
@@ -83,9 +139,7 @@ test "a request gets one roll, on its own terms" {
 
 // Ann is waiting to go first.
 fn who_may_start(roll: Roll) -> Text {
-  var before = State {}
-  before.requests.put("ann", request(:first))
-  who_may(before, db => {
+  who_may(with_queue(["ann"]), db => {
     db.rolls.put("roll", roll)
     db.requests.remove("ann")
   })
@@ -103,9 +157,7 @@ test "a roll gets the next number and the date, for good" {
 }
 
 test "one change can't start two rolls, which would share a number and a request" {
-  var before = State {}
-  for user_id in ["ann", "cy"] { before.requests.put(user_id, request(:first)) }
-  allowed = who_may(before, db => {
+  allowed = who_may(with_queue(["ann", "cy"]), db => {
     for user_id in ["ann", "cy"] {
       db.rolls.put(user_id, sample_roll(:with_first, "bo", user_id))
       db.requests.remove(user_id)
@@ -265,7 +317,7 @@ fn force_pairing(first_id: Str, second_id: Str) {
   database.change(rules.no_caller(), (db, tx) => {
     tx.skip_proof()
     saved_state.act_as(edit tx, first_id)
-    db.requests.put(first_id, request(:first))
+    db.requests.put(first_id, Request { ..request(:first), since: tx.now })
   })
 
   database.change(rules.no_caller(), (db, tx) => {

@@ -1,0 +1,35 @@
+// The tests behind the rules for the queue in `State.rules`. Like those in roll_rules.stet, they
+// don't call access.stet.
+import ./state { State }
+
+pub fn asks_in_own_name(before: State, after: State, caller_id: Str, now: Moment) -> Bool {
+  after.requests.all_changes(before.requests, (user_id, old_request, new_request) => {
+    request = new_request else return true
+    old_request is none and user_id == caller_id and request.since == now
+  })
+}
+
+pub fn joins_at_the_back(before: State, after: State) -> Bool {
+  after.requests.all_new_values(
+    before.requests,
+    request => request.ticket,
+    ticket => after.requests.all_by(it => it.ticket).from(ticket).count() == 1,
+  )
+}
+
+// Whoever leaves the queue has chosen to, has been given a roll, or passes `may_drop`.
+pub fn drops_only(before: State, after: State, caller_id: Str, may_drop: fn(Str) -> Bool) -> Bool {
+  after.requests.all_changes(before.requests, (user_id, _, request) => {
+    request is not none
+      or user_id == caller_id
+      or gets_a_roll(before, after, user_id)
+      or may_drop(user_id)
+  })
+}
+
+fn gets_a_roll(before: State, after: State, user_id: Str) -> Bool {
+  not after.rolls.all_changes(before.rolls, (_, old_roll, new_roll) => {
+    roll = new_roll else return true
+    old_roll is not none or (roll.first_id() != user_id and roll.second_id() != user_id)
+  })
+}
