@@ -4,7 +4,7 @@ import server/backend { Tx, User }
 import ../share/film { Camera }
 import ../share/turns { Wish }
 import ./access
-import ./pairing { Offer, Pairing, find_pairing }
+import ./pairing { Offer, Pairing, Seat, find_pairing }
 import ./roll { Roll, partners_key }
 import ./roll_mail
 import ./state { Request, State }
@@ -26,6 +26,21 @@ export mutation ask(
   wish: Wish,
   camera_ids: List<Text>,
 ) -> Text? {
+  // The caller gets a turn that they asked for and a camera that they chose, or waits on those
+  // terms.
+  claim if succeeds and result is some(id) {
+    db.rolls.row(id) is some(roll)
+      and (is_as_asked(old db, user.id, wish, camera_ids, roll.pairing.first)
+        or is_as_asked(old db, user.id, wish, camera_ids, roll.pairing.second))
+      and db.requests.row(user.id) is none
+  }
+
+  claim if succeeds and result is none {
+    db.requests.row(user.id) is some(request)
+      and request.wish == wish
+      and are_just_those_chosen(old db, user.id, camera_ids, request.cameras)
+  }
+
   check_may_ask(db, user, wish, tx.now)
   cameras = chosen_cameras(db, user, camera_ids)
   offer = Offer { user_id: user.id, wish, cameras }
@@ -61,12 +76,19 @@ fn check_may_ask(db: State, user: User, wish: Wish, now: Moment) {
 }
 
 fn chosen_cameras(db: State, user: User, ids: [Text]) -> List<Camera> {
+  claim if succeeds { are_just_those_chosen(db, user.id, ids, result) }
+
   if ids.is_empty() {
     fail calls.invalid("Choose at least one of your cameras.", field: "camera_ids")
   }
 
   var chosen = List<Camera>()
-  for id in Set.of(ids) { chosen.push(access.own_camera(db, user, id)) }
+  for id in Set.of(ids) {
+    invariant every camera in chosen { is_chosen(db, user.id, ids, camera) }
+
+    chosen.push(access.own_camera(db, user, id))
+  }
+
   chosen
 }
 
@@ -100,4 +122,26 @@ fn start_roll(edit db: State, edit tx: Tx, pairing: Pairing) -> Text {
   db.requests.remove(pairing.first.user_id)
   db.requests.remove(pairing.second.user_id)
   id
+}
+
+// ## For the claims
+
+spec fn is_as_asked(db: State, user_id: Str, wish: Wish, camera_ids: [Text], seat: Seat) -> Bool {
+  seat.user_id == user_id and seat.wish == wish and is_chosen(db, user_id, camera_ids, seat.camera)
+}
+
+spec fn is_chosen(db: State, user_id: Str, camera_ids: [Text], camera: Camera) -> Bool {
+  any id in camera_ids { db.cameras.row((user_id, id))?.camera == camera }
+}
+
+spec fn are_just_those_chosen(
+  db: State,
+  user_id: Str,
+  camera_ids: [Text],
+  cameras: [Camera],
+) -> Bool {
+  (every camera in cameras { is_chosen(db, user_id, camera_ids, camera) })
+    and every id in camera_ids {
+      db.cameras.row((user_id, id)) is some(item) and cameras.has(item.camera)
+    }
 }

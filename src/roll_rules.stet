@@ -9,9 +9,17 @@ pub fn pairs_only_volunteers(before: State, after: State, caller_id: Str) -> Boo
   after.rolls.all_changes(before.rolls, (_, old_roll, new_roll) => {
     if old_roll is not none { return true }
     roll = new_roll else return true
-    (roll.first_id() == caller_id and uses_up_request(before, after, roll.pairing.second))
-      or (roll.second_id() == caller_id and uses_up_request(before, after, roll.pairing.first))
+    (first, second) = (roll.pairing.first, roll.pairing.second)
+    (is_asking(before, after, first, caller_id) and uses_up_request(before, after, second))
+      or (is_asking(before, after, second, caller_id) and uses_up_request(before, after, first))
   })
+}
+
+// The store can't see which turn and cameras the caller asked for, so `queue.ask` has a claim.
+fn is_asking(before: State, after: State, seat: Seat, caller_id: Str) -> Bool {
+  seat.user_id == caller_id
+    and before.cameras.all().under(caller_id).values().any(item => item.camera == seat.camera)
+    and not after.requests.has(caller_id)
 }
 
 fn uses_up_request(before: State, after: State, seat: Seat) -> Bool {

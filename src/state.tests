@@ -60,9 +60,10 @@ fn with_roll(stage: Stage) -> State {
   db
 }
 
-// Each of them is waiting to go first.
+// Each of them is waiting to go first. All the photographers own a Pentax.
 fn with_queue(user_ids: [Str]) -> State {
   var db = State {}
+  for user_id in ["ann", "bo", "cy"] { db.cameras.put((user_id, "1"), KitItem { camera: pentax }) }
   for i, user_id in user_ids {
     db.requests.put(user_id, Request { ..request(:first), ticket: "{i + 1}" })
   }
@@ -121,7 +122,7 @@ test "the lab, and nobody else, ends a request by disabling its account" {
 }
 
 fn who_may_pair(anns_request: Request?, removes_it: Bool = true) -> Text {
-  var before = State {}
+  var before = with_queue([])
   if anns_request is some(waiting) { before.requests.put("ann", waiting) }
   who_may(before, db => {
     db.rolls.put("roll", sample_roll(:with_first))
@@ -143,6 +144,20 @@ fn who_may_start(roll: Roll) -> Text {
     db.rolls.put("roll", roll)
     db.requests.remove("ann")
   })
+}
+
+test "the one who asks brings a camera of their own, and doesn't wait as well" {
+  roll = sample_roll(:with_first)
+  borrowed = Seat { ..roll.pairing.second, camera: Camera { ..pentax, name: "Someone else's" } }
+  expect who_may_start(Roll { ..roll, pairing: Pairing { ..roll.pairing, second: borrowed } }) == ""
+
+  also_waiting = who_may(with_queue(["ann"]), db => {
+    db.rolls.put("roll", roll)
+    db.requests.remove("ann")
+    db.requests.put("bo", request(:second))
+  })
+
+  expect also_waiting == ""
 }
 
 const another_day = Moment.epoch() + 24h
@@ -312,20 +327,26 @@ test "only the lab scans a roll, once it's there" {
 
 // ## In a real store, since it's an index and not a rule that refuses a second roll
 
+fn change_as(user_id: Str, make_edit: pure fn(edit State, Moment)) {
+  database.change(rules.no_caller(), (db, tx) => {
+    tx.skip_proof()
+    saved_state.act_as(edit tx, user_id)
+    make_edit(edit db, tx.now)
+  })
+}
+
 // Saves a roll as `queue.ask` would, but without asking whether the two have met.
 fn force_pairing(first_id: Str, second_id: Str) {
-  database.change(rules.no_caller(), (db, tx) => {
-    tx.skip_proof()
-    saved_state.act_as(edit tx, first_id)
-    db.requests.put(first_id, Request { ..request(:first), since: tx.now })
-  })
+  change_as(first_id, (db, now) => db.requests.put(first_id, Request {
+    ..request(:first),
+    since: now,
+  }))
 
-  database.change(rules.no_caller(), (db, tx) => {
-    tx.skip_proof()
-    saved_state.act_as(edit tx, second_id)
+  change_as(second_id, (db, _) => db.cameras.put((second_id, "1"), KitItem { camera: pentax }))
+  change_as(second_id, (db, now) => {
+    (roll, number) = (sample_roll(:with_first, second_id, first_id), db.rolls.size() + 1)
+    db.rolls.insert("{number}", Roll { ..roll, number, paired_at: now })
     db.requests.remove(first_id)
-    roll = sample_roll(:with_first, second_id, first_id)
-    db.rolls.insert(tx.new_id(), Roll { ..roll, number: db.rolls.size() + 1, paired_at: tx.now })
   })
 }
 
