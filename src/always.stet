@@ -1,6 +1,36 @@
 // What's always true of the saved rows taken together. None of this runs. A new server starts out
 // this way, and `State.rules` proves that every change keeps it so.
+import ./pairing { Offer, are_compatible }
 import ./state { State }
+
+// No two people in the queue are strangers who suit each other.
+pub spec fn nobody_waits_in_vain(db: State) -> Bool {
+  every a: Text {
+    every b: Text { not (offer_of(db, a) is some(offer) and suits(db, b, offer)) }
+  }
+}
+
+// Whether this person is in the queue, and could be given a roll with whoever makes the offer.
+pub spec fn suits(db: State, waiting_id: Str, offer: Offer) -> Bool {
+  offer_of(db, waiting_id) is some(waiting)
+    and are_compatible(waiting, offer)
+    and are_strangers(db, waiting_id, offer.user_id)
+}
+
+pub spec fn offer_of(db: State, user_id: Str) -> Offer? {
+  request = try db.requests.row(user_id)
+  Offer { user_id, wish: request.wish, cameras: request.cameras }
+}
+
+// This looks at every roll, so it would notice a mistake in the index that the code asks.
+pub spec fn are_strangers(db: State, a: Str, b: Str) -> Bool {
+  every id: Text {
+    if db.rolls.row(id) is some(roll) {
+      (first, second) = (roll.pairing.first.user_id, roll.pairing.second.user_id)
+      not (first == a and second == b) and not (first == b and second == a)
+    }
+  }
+}
 
 // Every note is by one of its roll's photographers, whom the roll has reached, and is on a frame
 // that the roll still has.
@@ -16,4 +46,6 @@ spec fn is_on_a_frame(db: State, key: (Text, Text, Int)) -> Bool {
       or (author_id == roll.pairing.second.user_id and roll.stage is not :with_first | :to_second))
 }
 
-pub proof fn a_new_server_is_in_order() { claim notes_are_on_frames(State {}) }
+pub proof fn a_new_server_is_in_order() {
+  claim nobody_waits_in_vain(State {}) and notes_are_on_frames(State {})
+}

@@ -77,7 +77,7 @@ fn best_speed(a: Camera, b: Camera) -> Speed {
 
 // ## The brief's own words, for the claims
 
-spec fn are_compatible(a: Offer, b: Offer) -> Bool {
+pub spec fn are_compatible(a: Offer, b: Offer) -> Bool {
   a.user_id != b.user_id and (a.wish != b.wish or a.wish == :either) and any x in a.cameras {
     any y in b.cameras { some_film_fits(x, y) }
   }
@@ -89,7 +89,7 @@ spec fn some_film_fits(a: Camera, b: Camera) -> Bool {
   }
 }
 
-spec fn joins(pairing: Pairing, a: Offer, b: Offer) -> Bool {
+pub spec fn joins(pairing: Pairing, a: Offer, b: Offer) -> Bool {
   (a.includes(pairing.first) and b.includes(pairing.second))
     or (b.includes(pairing.first) and a.includes(pairing.second))
 }

@@ -4,8 +4,10 @@ import server/backend { Tx, User }
 import ../share/film { Camera }
 import ../share/turns { Wish }
 import ./access
-import ./pairing { Offer, Pairing, Seat, find_pairing }
-import ./roll { Roll, partners_key }
+import ./always { suits }
+import ./pairing { Offer, Pairing, Seat }
+import ./partners { find_partner, is_no_later, partner_in }
+import ./roll { Roll }
 import ./roll_mail
 import ./state { Request, State }
 
@@ -41,10 +43,22 @@ export mutation ask(
       and are_just_those_chosen(old db, user.id, camera_ids, request.cameras)
   }
 
+  // Nobody who suits them is passed over for someone who asked later.
+  claim if succeeds and result is some(id) and db.rolls.row(id) is some(roll) {
+    every other_id: Text {
+      if suits_choice(old db, other_id, user.id, wish, camera_ids) {
+        is_no_later(old db, partner_in(roll.pairing, user.id), other_id)
+      }
+    }
+  }
+
   check_may_ask(db, user, wish, tx.now)
   cameras = chosen_cameras(db, user, camera_ids)
   offer = Offer { user_id: user.id, wish, cameras }
-  if find_pairing(waiting_strangers(db, user.id), offer) is some(found) {
+  if find_partner(db, offer) is some(found) {
+    spec own_seat = if found.first.user_id == user.id { found.first } else { found.second }
+    prove is_as_asked(db, user.id, wish, camera_ids, own_seat)
+    prove db.cameras.all().under(user.id).values().any(item => item.camera == own_seat.camera)
     return start_roll(edit db, edit tx, found)
   }
 
@@ -92,29 +106,16 @@ fn chosen_cameras(db: State, user: User, ids: [Text]) -> List<Camera> {
   chosen
 }
 
-// Those who haven't shared a roll with this user, in the order that they asked.
-fn waiting_strangers(db: State, user_id: Str) -> List<Offer> {
-  claim every offer in result { is_in_queue(db, offer) }
-
-  var offers = List<Offer>()
-  for other_id in db.requests.all_by(it => it.ticket).keys() {
-    invariant every offer in offers { is_in_queue(db, offer) }
-
-    request = db.requests.get(other_id) else panic("it has just been listed")
-    if db.rolls.count_by(it => it.partners, partners_key(user_id, other_id)) > 0 { continue }
-    offers.push(Offer { user_id: other_id, wish: request.wish, cameras: request.cameras })
+fn start_roll(edit db: State, edit tx: Tx, pairing: Pairing) -> Text {
+  claim if succeeds {
+    db.rolls.row(result) is some(roll) and identical(roll.pairing, pairing)
   }
 
-  offers
-}
+  claim if succeeds {
+    db.requests.row(pairing.first.user_id) is none
+      and db.requests.row(pairing.second.user_id) is none
+  }
 
-spec fn is_in_queue(db: State, offer: Offer) -> Bool {
-  db.requests.row(offer.user_id) is some(request)
-    and request.wish == offer.wish
-    and identical(request.cameras, offer.cameras)
-}
-
-fn start_roll(edit db: State, edit tx: Tx, pairing: Pairing) -> Text {
   (id, number) = (tx.new_id(), db.rolls.size() + 1)
   started = Roll { number, pairing, paired_at: tx.now, frames: pairing.size.usual_frames }
   roll_mail.announce(edit tx, id, started)
@@ -144,4 +145,19 @@ spec fn are_just_those_chosen(
     and every id in camera_ids {
       db.cameras.row((user_id, id)) is some(item) and cameras.has(item.camera)
     }
+}
+
+spec fn suits_choice(
+  db: State,
+  waiting_id: Str,
+  user_id: Str,
+  wish: Wish,
+  camera_ids: [Text],
+) -> Bool {
+  any offer: Offer {
+    offer.user_id == user_id
+      and offer.wish == wish
+      and are_just_those_chosen(db, user_id, camera_ids, offer.cameras)
+      and suits(db, waiting_id, offer)
+  }
 }

@@ -157,6 +157,7 @@ pub State is saved_state.Stored {
     proved require kept_scans
 
     if not tx.skips_proof {
+      proved require if always.nobody_waits_in_vain(before) { always.nobody_waits_in_vain(after) }
       proved require if always.notes_are_on_frames(before) { always.notes_are_on_frames(after) }
     }
   }
