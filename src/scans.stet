@@ -49,10 +49,19 @@ pub fn send(
   number: Int,
 ) {
   folder = database.upload_folder()
-  backend_uploads.send(request, caller, database.state(), folder, edit out, (db, user) => {
-    roll = access.visible_roll(db, user, id)
-    access.scan(db, user, id, roll, number)?.file else fail calls.not_found()
-  })
+  backend_uploads.send(
+    request,
+    caller,
+    database.state(),
+    folder,
+    edit out,
+    (db, user) => file_of(db, user, id, number),
+  )
+}
+
+pub fn file_of(db: State, user: User, id: Str, number: Int) -> SavedFile {
+  roll = access.visible_roll(db, user, id)
+  access.scan(db, user, id, roll, number)?.file else fail calls.not_found()
 }
 
 // Scanners end a file's name with the frame's number.
