@@ -35,6 +35,10 @@ fn frame(db: State, user: User, id: Str, roll: Roll, number: Int) -> Frame {
 
 // A blank note erases the old one.
 export mutation write(user: User, edit db: State, id: Text, number: Int, note: Edit<Note>) -> Note {
+  // No other row shows that a note was written.
+  claim identical(db, State { ..old db, notes: db.notes })
+  claim db.notes.differs_only_at(old db.notes, (id, user.id, number))
+
   roll = access.roll_to_write_on(db, user, id)
   roll.check_has_frame(number)
   written = note.over(access.note(db, user, id, user.id, number))

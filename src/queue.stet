@@ -53,14 +53,16 @@ export mutation ask(
   }
 
   check_may_ask(db, user, wish, tx.now)
+  id = try pair_or_wait(edit db, edit tx, user, wish, camera_ids)
+  roll_mail.announce(edit tx, id, db.rolls.get(id) else panic("it has just been started"))
+  id
+}
+
+// This leaves the mail to its caller, since secrecy.stet's proof can't follow a job being added.
+fn pair_or_wait(edit db: State, edit tx: Tx, user: User, wish: Wish, camera_ids: [Text]) -> Text? {
   cameras = chosen_cameras(db, user, camera_ids)
   offer = Offer { user_id: user.id, wish, cameras }
-  if find_partner(db, offer) is some(found) {
-    spec own_seat = if found.first.user_id == user.id { found.first } else { found.second }
-    prove is_as_asked(db, user.id, wish, camera_ids, own_seat)
-    prove db.cameras.all().under(user.id).values().any(item => item.camera == own_seat.camera)
-    return start_roll(edit db, edit tx, found)
-  }
+  if find_partner(db, offer) is some(found) { return start_roll(edit db, edit tx, found) }
 
   db.requests.insert(user.id, Request { wish, cameras, since: tx.now, ticket: tx.new_id() })
   none
@@ -118,7 +120,6 @@ fn start_roll(edit db: State, edit tx: Tx, pairing: Pairing) -> Text {
 
   (id, number) = (tx.new_id(), db.rolls.size() + 1)
   started = Roll { number, pairing, paired_at: tx.now, frames: pairing.size.usual_frames }
-  roll_mail.announce(edit tx, id, started)
   db.rolls.insert(id, started)
   db.requests.remove(pairing.first.user_id)
   db.requests.remove(pairing.second.user_id)

@@ -1,5 +1,6 @@
 // The longer tests behind `State.rules`. Each compares the State before a change with the one after
 // it. They don't call access.stet, so that one mistake can't get past both.
+import ../share/film { Camera }
 import ./pairing { Seat }
 import ./roll { Roll }
 import ./state { State }
@@ -18,8 +19,14 @@ pub fn pairs_only_volunteers(before: State, after: State, caller_id: Str) -> Boo
 // The store can't see which turn and cameras the caller asked for, so `queue.ask` has a claim.
 fn is_asking(before: State, after: State, seat: Seat, caller_id: Str) -> Bool {
   seat.user_id == caller_id
-    and before.cameras.all().under(caller_id).values().any(item => item.camera == seat.camera)
+    and owns(before, caller_id, seat.camera)
     and not after.requests.has(caller_id)
+}
+
+fn owns(db: State, user_id: Str, camera: Camera) -> Bool {
+  claim every id: Text { result or db.cameras.row((user_id, id))?.camera != camera }
+
+  db.cameras.all().under(user_id).values().any(item => item.camera == camera)
 }
 
 fn uses_up_request(before: State, after: State, seat: Seat) -> Bool {

@@ -6,10 +6,14 @@ import server/http
 import ./access
 import ./state { database, Scan, State }
 
-data NewScan { id: Text, number: Int, picture: calls.Upload<10_000_000> }
+pub data NewScan { id: Text, number: Int, picture: calls.Upload<10_000_000> }
 
-NewScan is backend_uploads.Change {
+pub NewScan is backend_uploads.Change {
   fn save(self, user: User, edit db: State, edit tx: Tx, file: SavedFile) {
+    // No other row shows that a scan was added.
+    claim identical(db, State { ..old db, scans: db.scans })
+    claim db.scans.differs_only_at(old db.scans, (@id, @number))
+
     access.roll_to_scan(db, user, @id).check_has_frame(@number)
     if not file.is_picture() {
       fail calls.invalid("A scan has to be a JPEG, PNG, GIF or WebP picture.")

@@ -1,16 +1,24 @@
 // Proofs that a secret makes no difference to anything that an outsider is sent. Each runs a real
 // export twice, once with the secret changed, and compares the results. Nothing calls this code.
-import server/backend { Now, Staff, User }
+import calls { Edit, Seen }
+import server/backend { Now, Staff, Tx, User }
+import server/backend_uploads { SavedFile }
 import server/private_rows { Private }
+import ../share/film { Camera }
+import ../share/stages { Move }
+import ../share/turns { Wish }
 import ./account
 import ./addresses
-import ./cameras
+import ./cameras { OwnCamera }
+import ./journey { Message, Position }
 import ./lab
+import ./loading { Film }
 import ./notes
+import ./people
 import ./queue
 import ./roles { Role }
 import ./rolls
-import ./scans
+import ./scans { NewScan }
 import ./state { Address, Note, Scan, State }
 
 // A row that's added or replaced, or erased if it's none.
@@ -57,6 +65,8 @@ spec fn has_a_roll_for(db: State, sender_id: Str, addressee_id: Str) -> Bool {
   }
 }
 
+pub type IsKept = ProofOnly<Bool>
+
 type Outcome<T, E> = replied(T) | refused(E)
 
 fn outcome<T, E>(call: fn() -> T fails E) -> Outcome<T, E> {
@@ -77,31 +87,163 @@ pub type Read =
   | scan(id: Text, number: Int)
   | desk(staff: Staff, now: Now)
 
-pub fn no_read_tells(db: State, user: User, secret: Secret, read: Read) -> ProofOnly<Bool>
-    fails nothing {
+pub fn no_read_tells(db: State, user: User, secret: Secret, read: Read) -> IsKept fails nothing {
   claim result
 
   match read {
-    :my_name => hides(db, user, secret, it => account.my_name(user, it))
-    :my_address => hides(db, user, secret, it => addresses.mine(user, it))
-    :my_cameras => hides(db, user, secret, it => cameras.mine(user, it))
-    :my_request => hides(db, user, secret, it => queue.mine(user, it))
-    :my_rolls => hides(db, user, secret, it => rolls.mine(user, it))
-    :roll(id) => hides(db, user, secret, it => rolls.one(user, it, id))
-    :sheet(id) => hides(db, user, secret, it => notes.sheet(user, it, id))
-    :scan(id, number) => hides(db, user, secret, it => scans.file_of(it, user, id, number))
-    :desk(staff, now) => hides(db, user, secret, it => lab.desk(staff, it, now))
+    :my_name => read_hides(db, user, secret, it => account.my_name(user, it))
+    :my_address => read_hides(db, user, secret, it => addresses.mine(user, it))
+    :my_cameras => read_hides(db, user, secret, it => cameras.mine(user, it))
+    :my_request => read_hides(db, user, secret, it => queue.mine(user, it))
+    :my_rolls => read_hides(db, user, secret, it => rolls.mine(user, it))
+    :roll(id) => read_hides(db, user, secret, it => rolls.one(user, it, id))
+    :sheet(id) => read_hides(db, user, secret, it => notes.sheet(user, it, id))
+    :scan(id, number) => read_hides(db, user, secret, it => scans.file_of(it, user, id, number))
+    :desk(staff, now) => read_hides(db, user, secret, it => lab.desk(staff, it, now))
   }
 }
 
 // Unless the user may know the secret, they get the same answer or the same refusal either way.
-fn hides<T: Owned, E>(
+fn read_hides<T: Owned, E>(
   db: State,
   user: User,
   secret: Secret,
   query: fn(State) -> T fails E,
-) -> ProofOnly<Bool> {
+) -> IsKept {
   other = with_secret(copy db, secret)
   (one, two) = (outcome(() => query(db)), outcome(() => query(other)))
   proof_only(may_know(db, user, secret) or identical(one, two))
+}
+
+// ## Writes
+
+// Any saved data at all, and a secret to change in it.
+pub data Trial { db: State, tx: Tx, user: User, secret: Secret }
+
+// An outsider gets the same answer or refusal either way. And whoever calls, a write that's
+// accepted doesn't copy the secret to any other row, where an outsider could read it later.
+fn Trial.hides<T: Owned, E>(self, mutation: fn(User, edit State, edit Tx) -> T fails E) -> IsKept {
+  var db_one = copy @db, db_two = with_secret(copy @db, @secret)
+  var tx_one = copy @tx, tx_two = copy @tx
+
+  // allow(lost-edit): this is a dry run
+  one = outcome(() => mutation(@user, edit db_one, edit tx_one))
+
+  // allow(lost-edit): so is this
+  two = outcome(() => mutation(@user, edit db_two, edit tx_two))
+  proof_only(
+    (may_know(@db, @user, @secret) or identical(one, two))
+      and (one is :refused(_) or two is :refused(_) or differ_only_in(db_one, db_two, @secret))
+  )
+}
+
+spec fn differ_only_in(a: State, b: State, secret: Secret) -> Bool {
+  identical(a, State { ..b, notes: a.notes, addresses: a.addresses, scans: a.scans })
+    and (every key: (Text, Text, Int) {
+      (secret is :note(hidden, _) and hidden == key)
+        or identical(a.notes.row(key), b.notes.row(key))
+    })
+    and (every key: Text {
+      (secret is :address(hidden, _) and hidden == key)
+        or identical(a.addresses.row(key), b.addresses.row(key))
+    })
+    and (every key: (Text, Int) {
+      (secret is :scan(hidden, _) and hidden == key)
+        or identical(a.scans.row(key), b.scans.row(key))
+    })
+}
+
+// These are all the writes that are given the State, apart from joining and inviting. Add one for
+// each new mutation. They're too slow to prove as the cases of one function.
+
+pub fn change_address(trial: Trial, address: Edit<Address>) -> IsKept fails nothing {
+  claim result
+
+  trial.hides((user, db, _) => addresses.change(user, edit db, address))
+}
+
+pub fn add_camera(trial: Trial, camera: Camera) -> IsKept fails nothing {
+  claim result
+
+  trial.hides((user, db, tx) => cameras.add(user, edit db, edit tx, camera))
+}
+
+pub fn change_camera(trial: Trial, id: Text, camera: Edit<Camera>) -> IsKept fails nothing {
+  claim result
+
+  trial.hides((user, db, _) => cameras.change(user, edit db, id, camera))
+}
+
+pub fn remove_camera(trial: Trial, seen: Seen<OwnCamera>) -> IsKept fails nothing {
+  claim result
+
+  trial.hides((user, db, _) => cameras.remove(user, edit db, seen))
+}
+
+pub fn ask(trial: Trial, wish: Wish, camera_ids: List<Text>) -> IsKept fails nothing {
+  claim result
+
+  trial.hides((user, db, tx) => queue.ask(user, edit db, edit tx, wish, camera_ids))
+}
+
+pub fn leave(trial: Trial) -> IsKept fails nothing {
+  claim result
+
+  trial.hides((user, db, _) => queue.leave(user, edit db))
+}
+
+pub fn change_film(trial: Trial, id: Text, film: Edit<Film>) -> IsKept fails nothing {
+  claim result
+
+  trial.hides((user, db, _) => loading.change(user, edit db, id, film))
+}
+
+pub fn advance(trial: Trial, seen: Seen<Position>, move: Move, text: Message) -> IsKept
+    fails nothing {
+  claim result
+
+  trial.hides((user, db, tx) => journey.advance(user, edit db, edit tx, seen, move, text))
+}
+
+pub fn write_note(trial: Trial, id: Text, number: Int, note: Edit<Note>) -> IsKept fails nothing {
+  claim result
+
+  trial.hides((user, db, _) => notes.write(user, edit db, id, number, note))
+}
+
+pub fn add_scan(trial: Trial, scan: NewScan, file: SavedFile) -> IsKept fails nothing {
+  claim result
+
+  trial.hides((user, db, tx) => scan.save(user, edit db, edit tx, file))
+}
+
+pub fn remove_scan(trial: Trial, id: Text, number: Int, version: Text) -> IsKept fails nothing {
+  claim result
+
+  trial.hides((user, db, _) => scans.remove(user, edit db, id, number, version))
+}
+
+pub fn change_lab_address(trial: Trial, staff: Staff, address: Edit<Address>) -> IsKept
+    fails nothing {
+  claim result
+
+  trial.hides((_, db, _) => lab.change_address(staff, edit db, address))
+}
+
+pub fn withdraw(trial: Trial, staff: Staff, id: Text) -> IsKept fails nothing {
+  claim result
+
+  trial.hides((_, db, tx) => people.withdraw(staff, edit db, edit tx, id))
+}
+
+pub fn set_role(trial: Trial, staff: Staff, id: Text, role: Role) -> IsKept fails nothing {
+  claim result
+
+  trial.hides((_, db, tx) => people.set_role(staff, edit db, edit tx, id, role))
+}
+
+pub fn set_disabled(trial: Trial, staff: Staff, id: Text, to: Bool) -> IsKept fails nothing {
+  claim result
+
+  trial.hides((_, db, tx) => people.set_disabled(staff, edit db, edit tx, id, to))
 }
