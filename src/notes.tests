@@ -1,7 +1,6 @@
 import calls { ExportCall }
 import test_tabs { css }
-import server/scenarios { TestClient, anonymous, becomes_true, kill, start }
-import server/two_worlds
+import server/scenarios { TestClient, becomes_true, kill, start }
 import ../share/stages { Stage }
 import ./account { joined }
 import ./journey { Swap, swap_at }
@@ -65,28 +64,6 @@ test "a note needs a real frame, on a roll that has reached its author and isn't
     expect swap.ann.send(new_note(swap, 1, "I meant that")) fails e
       and e.message.contains("finished")
   })
-}
-
-test "nothing that the partner, the lab or a visitor calls shows that a note exists" {
-  set_time_limit(5m)
-  is_anns = each(true, false)
-  two_worlds.run(
-    play,
-    worlds => {
-      swap = swap_at(:with_second)
-      (author, partner) = if is_anns { (swap.ann, swap.bo) } else { (swap.bo, swap.ann) }
-      _ = worlds.secretly(
-        owner: author,
-        outsiders: [partner, swap.lab, anonymous()],
-        () => author.post_call(new_note(swap, 3, "Gulls")),
-      )
-      _ = partner.send(new_note(swap, 3, "Neon"))
-      swap.move_on_from(:with_second)
-      swap.move_on_from(:to_lab)
-      _ = partner.send(Server.notes.sheet(swap.id))
-    },
-    except: ["POST /_calls/journey/advance"],
-  )  // Developing the roll is meant to tell.
 }
 
 // ## Through the page

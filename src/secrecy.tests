@@ -1,0 +1,102 @@
+// Each test plays a swap on the real server twice, changing only a secret, and fails if an outsider
+// is sent anything different. Unlike the proofs, these find every route by themselves.
+import server/scenarios { TestClient, anonymous, checkpoint }
+import server/two_worlds
+import ../share/stages { Stage }
+import ./account { mailed_code }
+import ./cameras { holga }
+import ./journey { Swap, swap_at }
+import ./main { play }
+import ./notes { new_note }
+import ./queue { ask_as, photographer }
+import ./reset
+import ./scans { new_scan }
+
+with scenarios
+
+// The secrets are all on this frame.
+const frame = 30
+
+const usual_film = Film { stock: "", speed: 400, frames: 36 }
+const short_film = Film { ..usual_film, frames: frame - 1 }
+
+// Aims every call that names a roll at the secret. two_worlds can't make all of these up.
+fn pry(outsider: TestClient, id: Str) {
+  _ = outsider.post_call(Server.rolls.one(id))
+  _ = outsider.post_call(Server.notes.sheet(id))
+  _ = outsider.get("/scans/{id}/{frame}")
+  _ = outsider.post_call(Server.loading.change(id, Edit.of(usual_film, short_film)))
+  _ = outsider.post_call(Server.scans.remove(id, frame, "a guess"))
+  _ = outsider.post_call(new_scan(id, "{frame}.gif"))
+  for guess in ["Gulls", ""] {
+    _ = outsider.post_call(Server.notes.write(id, frame, Edit.of(guess, "Neon")))
+  }
+
+  // The roll is never at this stage when it could move, so these are refused even if they're
+  // allowed.
+  for move in Move.all {
+    _ = outsider.post_call(
+      Server.journey.advance(Seen.of(Position { id, stage: :called_off }), move, "Why?")
+    )
+  }
+}
+
+// Takes the roll from `from` to `to`, and lets the outsiders pry at each stage on the way.
+fn travel(swap: Swap, from: Stage, to: Stage, outsiders: [TestClient]) {
+  last = if to is :called_off { from } else { to }
+  for stage in Stage.all[Int(from)..=Int(last)] {
+    for outsider in outsiders { pry(outsider, swap.id) }
+    if stage != last { swap.move_on_from(stage) }
+  }
+
+  if to is :called_off {
+    swap.move_as(swap.lab, from, :call_off, "It's lost.")
+    for outsider in outsiders { pry(outsider, swap.id) }
+  }
+}
+
+// Cy isn't on the roll, and makes the writes that only succeed on rows of their own.
+fn go_about_other_business(cy: TestClient) {
+  _ = ask_as(photographer("di", holga), :second)
+  id = ask_as(cy, :first) else panic("they suit each other")
+  film = cy.send(Server.rolls.one(id)).film
+  _ = cy.send(Server.loading.change(id, Edit.of(film, Film { ..film, frames: 1 })))
+  _ = ask_as(cy, :either)
+  cy.send(Server.queue.leave())
+
+  since = checkpoint()
+  anonymous().send(Server.reset.send_link("di@example.com"))
+  anonymous().send(Server.reset.set_password(mailed_code("di", since), "another-password"))
+}
+
+// The first photographer writes it as soon as they can, or else the second does.
+test "nothing that an outsider calls shows that a note exists" {
+  set_time_limit(5m)
+  (written_at, stage) = each(
+    (Stage.with_first, Stage.with_first),
+    (Stage.with_first, Stage.to_second),
+    (Stage.with_first, Stage.at_lab),
+    (Stage.with_first, Stage.called_off),
+    (Stage.with_first, Stage.developed),
+    (Stage.with_second, Stage.at_lab),
+    (Stage.with_second, Stage.called_off),
+  )
+  two_worlds.run(play, worlds => {
+    (swap, cy) = (swap_at(written_at), photographer("Cy", holga))
+    (author, partner) = if written_at is :with_first {
+      (swap.ann, swap.bo)
+    } else {
+      (swap.bo, swap.ann)
+    }
+
+    var outsiders: List<TestClient> = [swap.lab, cy, anonymous()]
+    if stage is not :developed { outsiders.push(partner) }
+    _ = worlds.secretly(
+      owner: author,
+      outsiders: outsiders,
+      () => author.post_call(new_note(swap, frame, "Gulls")),
+    )
+    travel(swap, written_at, stage, outsiders)
+    go_about_other_business(cy)
+  })
+}
