@@ -49,7 +49,7 @@ fn travel(swap: Swap, from: Stage, to: Stage, outsiders: [TestClient]) {
     if stage != last { swap.move_on_from(stage) }
   }
 
-  if to is :called_off {
+  if to != last {
     swap.move_as(swap.lab, from, :call_off, "It's lost.")
     for outsider in outsiders { pry(outsider, swap.id) }
   }
@@ -63,6 +63,7 @@ fn go_about_other_business(cy: TestClient) {
   _ = cy.send(Server.loading.change(id, Edit.of(film, Film { ..film, frames: 1 })))
   _ = ask_as(cy, :either)
   cy.send(Server.queue.leave())
+  _ = cy.send(Server.cameras.change(cy.send(Server.cameras.mine())[0].id, Edit.of(holga, holga)))
 
   since = checkpoint()
   anonymous().send(Server.reset.send_link("di@example.com"))
@@ -97,6 +98,60 @@ test "nothing that an outsider calls shows that a note exists" {
       () => author.post_call(new_note(swap, frame, "Gulls")),
     )
     travel(swap, written_at, stage, outsiders)
+    go_about_other_business(cy)
+  })
+}
+
+test "nothing that an outsider calls depends on someone's postal address" {
+  set_time_limit(5m)
+  (name, moved_at, stage) = each(
+    ("Ann", Stage.with_first, Stage.developed),
+    ("Bo", Stage.with_first, Stage.with_first),
+    ("Bo", Stage.to_second, Stage.developed),
+    ("Bo", Stage.called_off, Stage.called_off),
+  )
+  two_worlds.run(play, worlds => {
+    from = if moved_at is :called_off { Stage.with_first } else { moved_at }
+    (swap, cy) = (swap_at(from), photographer("Cy", holga))
+    if moved_at is :called_off {
+      swap.move_as(swap.ann, from, :call_off, "I've changed my mind.")
+    }
+
+    (owner, partner) = if name == "Ann" { (swap.ann, swap.bo) } else { (swap.bo, swap.ann) }
+    var outsiders: List<TestClient> = [swap.lab, cy, anonymous()]
+
+    // Ann needs Bo's address until she has posted the roll.
+    if name == "Ann" or moved_at is not :with_first { outsiders.push(partner) }
+    _ = worlds.secretly_either(
+      owner: owner,
+      outsiders: outsiders,
+      () => owner.post_call(Server.addresses.change(Edit.of("1 {name} Street", "7 Quay Street"))),
+      () => owner.post_call(
+        Server.addresses.change(Edit.of("1 {name} Street", "The Old Mill, Mull"))
+      ),
+    )
+    _ = ask_as(owner, :second)  // so that they're in the lab's list of the queue too
+    travel(swap, moved_at, stage, outsiders)
+    go_about_other_business(cy)
+  })
+}
+
+test "nothing that an outsider calls shows that a scan exists" {
+  set_time_limit(5m)
+  stage = each(Stage.at_lab, Stage.called_off, Stage.developed)
+  two_worlds.run(play, worlds => {
+    (swap, cy) = (swap_at(:at_lab), photographer("Cy", holga))
+
+    // A server's first upload takes a few milliseconds longer, which would shift every later id.
+    swap.lab.send(new_scan(swap.id, "1.gif"))
+    var outsiders: List<TestClient> = [cy, anonymous()]
+    if stage is not :developed { outsiders.extend([swap.ann, swap.bo]) }
+    _ = worlds.secretly(
+      owner: swap.lab,
+      outsiders: outsiders,
+      () => swap.lab.post_call(new_scan(swap.id, "{frame}.gif")),
+    )
+    travel(swap, :at_lab, stage, outsiders)
     go_about_other_business(cy)
   })
 }
