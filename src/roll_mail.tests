@@ -1,6 +1,8 @@
 import server/scenarios { Checkpoint, checkpoint, last_as_reply, wait }
+import ../share/stages { Move }
 import ./journey { swap_at }
 import ./main { play }
+import ./notes { new_note }
 
 fn latest_mail(name: Str, since: Checkpoint) -> List<Text> {
   sent = since.outgoing_calls("MAIL {name}@example.com")
@@ -27,5 +29,37 @@ test "each photographer is emailed the steps that concern them" with scenarios {
     developed = "Roll 1: it's developed, and your notes are open."
     expect news
       == ["- Roll 1: it's in the post to you.", "- -", "- -", "- -", "{developed} {developed}"]
+  })
+}
+
+test "calling a roll off emails whoever didn't do it" with scenarios {
+  by_lab = each(true, false)
+  play(() => {
+    swap = swap_at(:with_first)
+    wait(20s)
+    since = checkpoint()
+    swap.move_as(if by_lab { swap.lab } else { swap.bo }, :with_first, :call_off, "It's jammed.")
+    wait(20s)
+    news = "Roll 1: it has been called off."
+    expect latest_mail("Ann", since)[0] == news
+    expect latest_mail("Bo", since)[0] == if by_lab { news } else { "-" }
+  })
+}
+
+test "no note or address reaches an email or the log" with scenarios {
+  ending = each(Move.develop, Move.call_off)
+  play(() => {
+    since = checkpoint()
+    swap = swap_at(:with_first)
+    _ = swap.ann.send(new_note(swap, 1, "Gulls at dawn"))
+    for stage in Stage.all[..4] { swap.move_on_from(stage) }
+    _ = swap.bo.send(new_note(swap, 1, "Neon in the rain"))
+    swap.move_as(swap.lab, :at_lab, ending, "That's that.")
+    wait(20s)
+    for secret in ["Gulls at dawn", "Neon in the rain", "1 Ann Street", "1 Bo Street"] {
+      expect since.places_reached(secret).is_empty()
+    }
+
+    expect since.places_reached("Roll 1: ").size == 2  // so the mail was sent, and is searched
   })
 }
