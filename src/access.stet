@@ -68,11 +68,19 @@ pub fn is_lab(user: User) -> Bool { user.role >= Role.staff.rank() }
 
 // A stranger can't tell someone else's roll from one that doesn't exist.
 pub fn visible_roll(db: State, user: User, id: Str) -> Roll {
+  claim succeeds
+    == (db.rolls.row(id) is some(roll) and (user.role >= Role.staff.rank() or is_on(roll, user)))
+  claim if succeeds { identical(db.rolls.row(id), some(result)) }
+
   if db.rolls.get(id) is some(roll) and (is_lab(user) or roll.turn_of(user.id) is not none) {
     return roll
   }
 
   fail calls.not_found("We can't find that roll among yours.")
+}
+
+pub spec fn is_on(roll: Roll, user: User) -> Bool {
+  user.id == roll.pairing.first.user_id or user.id == roll.pairing.second.user_id
 }
 
 pub fn may_load(user: User, roll: Roll) -> Bool {

@@ -39,6 +39,12 @@ pub data Details {
 
 // Unfinished rolls come first.
 export query mine(user: User, db: State) -> List<Summary> {
+  claim if succeeds {
+    every summary in result {
+      db.rolls.row(summary.id) is some(roll) and access.is_on(roll, user)
+    }
+  }
+
   rolls = access.own_rolls(db, user).map(((id, roll)) => summarize(db, user, id, roll))
   rolls.sorted_by(roll => roll.stage.is_finished())
 }
