@@ -146,9 +146,11 @@ fn who_may_start(roll: Roll) -> Text {
   })
 }
 
+const another_camera = Camera { ..pentax, name: "Someone else's" }
+
 test "the one who asks brings a camera of their own, and doesn't wait as well" {
   roll = sample_roll(:with_first)
-  borrowed = Seat { ..roll.pairing.second, camera: Camera { ..pentax, name: "Someone else's" } }
+  borrowed = Seat { ..roll.pairing.second, camera: another_camera }
   expect who_may_start(Roll { ..roll, pairing: Pairing { ..roll.pairing, second: borrowed } }) == ""
 
   also_waiting = who_may(with_queue(["ann"]), db => {
@@ -187,6 +189,14 @@ test "a roll keeps its people and cameras" {
   expect who_may(before, db => db.rolls.put("roll", sample_roll(:with_first, "cy"))) == ""
   expect who_may(before, db => db.rolls.put("roll", sample_roll(:with_first, "bo", "cy"))) == ""
   expect who_may(before, db => db.rolls.remove("roll")) == ""
+
+  roll = sample_roll(:with_first)
+  (first, second) = (roll.pairing.first, roll.pairing.second)
+  changed = each(
+    Pairing { ..roll.pairing, first: Seat { ..first, camera: another_camera } },
+    Pairing { ..roll.pairing, second: Seat { ..second, camera: another_camera } },
+  )
+  expect who_may(before, db => db.rolls.put("roll", Roll { ..roll, pairing: changed })) == ""
 }
 
 table movers(from: Stage, to: Stage) -> Str {
@@ -295,12 +305,17 @@ test "a roll isn't shortened past a note" {
 
 test "the first photographer chooses the film before posting" {
   for stage in Stage.all {
-    allowed = who_may(with_roll(stage), db => db.rolls.put("roll", Roll {
-      ..sample_roll(stage),
-      frames: 12,
-    }))
+    roll = sample_roll(stage)
+    changed = [
+      Roll { ..roll, frames: 12 },
+      Roll { ..roll, stock: "Portra" },
+      Roll { ..roll, pairing: Pairing { ..roll.pairing, speed: 100 } },
+    ]
 
-    expect allowed == if stage is :with_first { "ann" } else { "" }
+    for loaded in changed {
+      allowed = who_may(with_roll(stage), db => db.rolls.put("roll", loaded))
+      expect allowed == if stage is :with_first { "ann" } else { "" }
+    }
   }
 }
 
