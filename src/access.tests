@@ -5,7 +5,7 @@ import server/two_worlds
 import ../share/film { Camera, FilmSize }
 import ../share/stages { Stage }
 import ./account { joined, signed_in }
-import ./cameras { OwnCamera }
+import ./cameras { OwnCamera, holga }
 import ./journey { Swap }
 import ./loading { Film }
 import ./main { play }
@@ -14,6 +14,7 @@ import ./people { invited }
 import ./queue { ask_as, photographer }
 import ./rolls
 import ./scans { new_scan, scan_version }
+import ./secrecy { go_about_other_business, pry }
 
 // This fails if a user can see or change what's another's, or use what's only for staff. It finds
 // each export by itself. What the app is meant to share is listed here.
@@ -22,7 +23,8 @@ test "each route keeps users apart" with scenarios {
   access_test.run(play, set_up_users, [
     :shared("/_calls/account/join"),
     :shared("/_calls/reset/*"),
-    :shared_input("/_calls/cameras/*", "size"),  // Anyone may use any film size.
+    :shared_input("/_calls/cameras/*", "size"),         // Anyone may use any film size.
+    :shared_input("/_calls/loading/change", "frames"),  // Two people's rolls may be as long.
   ])
 }
 
@@ -31,13 +33,15 @@ test "each route keeps users apart" with scenarios {
 test "only staff can tell what a member's email address is" with scenarios {
   set_time_limit(5m)
   two_worlds.run(play, worlds => {
-    (admin, (bo, _)) = (signed_in("admin"), invited("bo"))
+    (admin, bo) = (signed_in("admin"), photographer("bo", holga))
     _ = worlds.secretly_either(
       owner: admin,
       outsiders: [bo, anonymous()],
       () => admin.post_call(Server.people.invite("Ann", "ann@example.com", :member)),
       () => admin.post_call(Server.people.invite("Ann", "amy@example.com", :member)),
     )
+    go_about_other_business(bo)
+    pry(bo, bo.send(Server.rolls.mine())[0].id)
   })
 }
 

@@ -21,7 +21,7 @@ const usual_film = Film { stock: "", speed: 400, frames: 36 }
 const short_film = Film { ..usual_film, frames: frame - 1 }
 
 // Aims every call that names a roll at the secret. two_worlds can't make all of these up.
-fn pry(outsider: TestClient, id: Str) {
+pub fn pry(outsider: TestClient, id: Str) {
   _ = outsider.post_call(Server.rolls.one(id))
   _ = outsider.post_call(Server.notes.sheet(id))
   _ = outsider.get("/scans/{id}/{frame}")
@@ -56,11 +56,12 @@ fn travel(swap: Swap, from: Stage, to: Stage, outsiders: [TestClient]) {
 }
 
 // Cy isn't on the roll, and makes the writes that only succeed on rows of their own.
-fn go_about_other_business(cy: TestClient) {
+pub fn go_about_other_business(cy: TestClient) {
   _ = ask_as(photographer("di", holga), :second)
   id = ask_as(cy, :first) else panic("they suit each other")
   film = cy.send(Server.rolls.one(id)).film
   _ = cy.send(Server.loading.change(id, Edit.of(film, Film { ..film, frames: 1 })))
+  _ = cy.send(Server.notes.write(id, 1, Edit.of("", "Ferns")))
   _ = ask_as(cy, :either)
   cy.send(Server.queue.leave())
   _ = cy.send(Server.cameras.change(cy.send(Server.cameras.mine())[0].id, Edit.of(holga, holga)))
