@@ -17,8 +17,9 @@ Pairing:
 - A roll has two different people, one willing to go first and one willing to go second.
 - Nobody is paired unless they asked, or given a turn or a camera that they didn't offer. One request gets one roll.
 - Nobody waits while a stranger who suits them is waiting too. Of several, the one who has waited longest is chosen.
+- A request keeps its place in the queue until its owner withdraws it, is given a roll or is disabled.
 - The same two people are never paired twice.
-- A roll's people and cameras never change, and no roll is erased.
+- A roll's people, cameras, number and past steps never change, and no roll is erased.
 
 The journey:
 - A roll goes from the first photographer to the second and then to the lab. It skips no step, and never goes back.
@@ -26,6 +27,7 @@ The journey:
 - Only whoever it was sent to can mark it as arrived.
 - Only the lab marks a roll developed, and only once it's there.
 - A roll that's developed or called off stays that way.
+- A roll is never shortened past a frame that has a note.
 
 Secrets:
 - Neither photographer sees the other's notes before development, or even which frames have one. If a roll is called off, they never do.

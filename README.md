@@ -9,22 +9,49 @@ That serves it at http://127.0.0.1:8081, prints the mail that it would send, and
 Staff and admins are the lab. Staff can invite members and disable them. Admins give roles, and can demote or disable each other.
 
 ## What's proved
-`stet prove` shows these, taking the store's own code on trust.
+`stet prove` shows these, taking the store's own code on trust. They're about the changes that this build makes, and don't vouch for rows that another build saved.
+
+Pairing:
 - Every pairing has a film size and speed that both cameras accept, and gives nobody a turn that they ruled out. That's a condition on the saved type, so it's checked whenever one is made.
-- The search pairs a newcomer with the first compatible person in the list that it's given, and finds nobody only if nobody there suits. That the list has every waiting stranger, in order, is only tested.
-- A new roll has the caller and someone from the queue on it. That person gets a turn and a camera that they offered, and leaves the queue.
-- No mutation skips or undoes a step, or changes a roll's people or cameras. Only the holder sends a roll on, only its addressee marks it arrived, and only the lab marks it developed.
-- Only its author changes a note, and never once the roll is finished. Only its owner changes a camera or a photographer's address.
-- The query that returns a roll's notes gives the same answer whatever anyone else has written, except on a developed roll of the caller's own. That no other call gives a note away is only tested, by comparing replies with the note and without it. That comparison leaves out the calls that change the film, add a scan and set a password.
-- The one function that reads a partner's address answers only the first photographer, while they hold the roll.
+- A new roll has the caller and someone from the queue on it. Each gets a turn and a camera that they offered, and neither is left in the queue. A caller who has to wait is saved with just the turn and cameras that they chose.
+- Two strangers who suit each other are never both left waiting. Whoever asks is paired with the one who is furthest ahead in the queue, of all the strangers who suit them. That the queue is in the order that people asked is checked on every change, and isn't proved.
+- Nobody makes a request in another's name, or rewrites one. A request only ends when its owner withdraws it, when they're given a roll, or when the lab removes it. That the lab only does so for a disabled account is checked on every change.
+
+The journey:
+- No mutation skips or undoes a step. Only the holder sends a roll on, only its addressee marks it arrived, and only the lab marks it developed.
+- No roll is erased, and its people, cameras, number, date and past steps never change. Each move adds one step, which says truly who made it and when.
+- Only the first photographer changes the film, and only before posting it. A roll is never shortened past a note.
+- Only its author changes a note, and never once the roll is finished. Only its owner changes a camera or a photographer's address. Only the lab changes its own address or a scan, and a scan only once it has the roll.
+
+Secrets:
+- A customer's list of rolls has only those that they're on. Looking one up by its id works for its two photographers and the lab, and nobody else.
+- Adding, changing or erasing a note, a postal address or a scan makes no difference to the answer or the refusal that an outsider gets, at any stage of a roll. No write copies one to another row. An outsider is anyone but:
+  - for a note, its author, and their partner once the roll is developed;
+  - for an address, its owner, and a first photographer who holds a roll to post to them;
+  - for a scan, the lab, and the roll's two photographers once it's developed.
+- That proof covers the calls that src/secrecy.stet lists. Today those are all of them but the ones for joining, signing in and out, passwords, and listing and inviting people, and the two that only tell a user their own role. For a scan, it covers choosing the file and saving its row, and not the upload or download. It says nothing of email, the log, or how long a reply takes.
+
+A server that refused every write would meet nearly all of these, so that fair requests are accepted is tested.
+
+## What's checked at run time
+The store refuses any change that would:
+- pair the same two people twice;
+- put a new request ahead of an old one;
+- let the lab take someone out of the queue without disabling their account;
+- set someone else's name, unless it's by staff.
 
 ## What's only tested
-`stet test --thorough --scripts` covers the rest, including the screens, the email, the limits, who can see a roll or a scan, races, lost replies and restarts. The store checks on every change that two people aren't paired twice, and that only the lab changes its scans and its address.
+`stet test --thorough --scripts` covers the rest, including the screens, the email, the limits, races, lost replies and restarts. It takes several minutes.
+- src/secrecy.tests plays a swap twice, with and without a note, an address or a scan, and compares all that outsiders are sent. It finds the routes by itself, so it also covers those that the proof leaves out or that are added later. Between them, its scenes for notes try every stage, including a roll that's called off.
+- src/partners.tests compares the real queue with a plain list, over generated requests, withdrawals, disabled accounts, restarts and the weekly limit.
+- src/state.tests breaks each of the store's rules on purpose, so that one can't be weakened unnoticed.
+- That the photographers do see both notes and the scans after development is only tested. So is that no email or log has a note or an address in it, and that anyone who may go second keeps an address.
+- Each test of a race tries only about ten orders.
 
 Scans are served as they were uploaded, at up to 10 MB each, so upload copies that suit the web.
 
 ## Reading the code
-Start with src/state.stet and src/roll_rules.stet, for the data and its rules. src/access.stet says who may see and do what, and src/pairing.stet is the search. The page starts in site/src/app.stet, and share/ has what both sides use. Run `stet accept` after changing a saved type.
+Start with src/state.stet, for the data and its rules, which go on in src/roll_rules.stet, src/queue_rules.stet and src/always.stet. src/access.stet says who may see and do what. src/pairing.stet decides who suits whom, and src/partners.stet searches the queue. The page starts in site/src/app.stet, and share/ has what both sides use. Run `stet accept` after changing a saved type.
 
 The page uses Stet's look, data table, dialogs, tabs, toasts, uploads and zoomable picture. Two parts were left out:
 - range_slider, for a camera's speeds. Its steps are even and ISO's aren't, so a screen reader would announce positions and not speeds.
