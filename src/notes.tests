@@ -118,3 +118,17 @@ test "the notes appear side by side as the lab marks the roll developed" with te
     expect tab.texts(css(".note.second > *")) == ["Bo", "Neon", "Bo", "Ferns", "Bo", "No note"]
   })
 }
+
+test "a stray click beside the dialog doesn't lose a note" with test_tabs {
+  play(() => {
+    swap = swap_at(:with_first)
+    tab = swap.ann.open_tab("/rolls/{swap.id}")
+    tab.click("Frame 3")
+    tab.type("What did you shoot?", "Neon in the rain")
+    tab.point_at(css("dialog"), -40.0, -40.0)
+    tab.pointer_down()
+    tab.pointer_up()
+    expect tab.count(css("dialog textarea")) == 1
+    expect tab.value(css("dialog textarea")) == "Neon in the rain"
+  })
+}
