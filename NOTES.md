@@ -52,3 +52,4 @@ Secrets:
 - The lab's desk flags an unfinished roll that hasn't moved for 14 days.
 - A scan's frame is the last number in its file's name. A second scan of a frame replaces the first.
 - A photographer is emailed when someone else pairs with them, posts them the roll, develops it or calls it off. No email has a note or an address in it.
+- Escape, or a click outside a dialog, asks before it drops what was typed there. Cancel doesn't ask.

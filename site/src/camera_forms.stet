@@ -1,9 +1,8 @@
 // The dialogs that add a camera and edit one.
 import editing { Draft }
-import widgets/dialog { Dialog }
 import ../../share/film { Camera, FilmSize, speeds }
 import ../../src/cameras { OwnCamera }
-import ./layout { DialogButtons, Field }
+import ./layout { DialogButtons, Field, Modal, modal_form }
 
 pub view NewCameraDialog(on.close) {
   var draft = Draft<Camera>.blank().preset((edit new) => {
@@ -12,8 +11,9 @@ pub view NewCameraDialog(on.close) {
     new.fastest.set(1600)
   })
 
-  <Dialog aria-label="New camera" on.close={on.close()}>
+  <Modal aria-label="New camera" on.close={on.close()}>
     <form
+      id={modal_form}
       edits={edit @draft}
       key={1}
       on.submit={
@@ -25,14 +25,15 @@ pub view NewCameraDialog(on.close) {
       <CameraFields camera={edit @draft}/>
       <DialogButtons accept="Add to my kit" on.cancel={on.close()}/>
     </form>
-  </Dialog>
+  </Modal>
 }
 
 pub view CameraEditor(own: OwnCamera, on.close) {
   var draft = Draft.of(own.camera)
 
-  <Dialog aria-label="Edit camera" on.close={on.close()}>
+  <Modal aria-label="Edit camera" on.close={on.close()}>
     <form
+      id={modal_form}
       edits={edit @draft}
       key={own.id}
       on.submit={
@@ -44,7 +45,7 @@ pub view CameraEditor(own: OwnCamera, on.close) {
       <CameraFields camera={edit @draft}/>
       <DialogButtons accept="Save" on.cancel={on.close()}/>
     </form>
-  </Dialog>
+  </Modal>
 }
 
 view CameraFields(edit camera: Draft<Camera>) {

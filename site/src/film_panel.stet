@@ -1,9 +1,8 @@
 // The film that's in a roll, and the first photographer's form for saying so.
 import editing { Draft }
-import widgets/dialog { Dialog }
 import ../../src/loading
 import ../../src/rolls { Details }
-import ./layout { DialogButtons, Field }
+import ./layout { DialogButtons, Field, Modal, modal_form }
 
 pub view FilmPanel(details: Details) {
   live film = details.film
@@ -29,8 +28,9 @@ pub view FilmPanel(details: Details) {
 view FilmEditor(details: Details, on.close) {
   var draft = Draft.of(details.film)
 
-  <Dialog aria-label="The film" on.close={on.close()}>
+  <Modal aria-label="The film" on.close={on.close()}>
     <form
+      id={modal_form}
       edits={edit @draft}
       key={details.summary.id}
       on.submit={
@@ -52,5 +52,5 @@ view FilmEditor(details: Details, on.close) {
       <small class="muted">"Only the speeds that both cameras accept are listed."</small>
       <DialogButtons accept="Save" on.cancel={on.close()}/>
     </form>
-  </Dialog>
+  </Modal>
 }

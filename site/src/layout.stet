@@ -1,5 +1,6 @@
 // What the screens share.
 import avatar { Avatar }
+import form_state
 import icons { Icon }
 import router
 import widgets/dialog
@@ -79,6 +80,32 @@ pub view Brand() {
 // An input and its label. If what's typed is refused, Stet puts the reason after the label, inside
 // the div.
 pub view Field(label: Str, ...input) {<div><label>{label} <input .../></label></div>}
+
+// The id of the form in a `Modal`. Only one is open at a time.
+pub const modal_form = "modal-form"
+
+// A dialog that asks first if Escape or a click outside would lose what's been typed in its form.
+pub view Modal(on.close, children: view(), ...dialog) {
+  live has_typing = form_state.is_dirty(modal_form)
+
+  action close() {
+    skip if running
+
+    if @has_typing {
+      is_sure = await dialog.confirm(
+        "Discard what you typed?",
+        accept: "Discard it",
+        decline: "Keep editing",
+        is_destructive: true,
+      )
+      if not is_sure { return }
+    }
+
+    await on.close()
+  }
+
+  <dialog.Dialog on.close={close()} ...>children()</dialog.Dialog>
+}
 
 pub view DialogButtons(accept: Str, on.cancel) {
   <footer>

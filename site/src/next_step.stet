@@ -1,11 +1,10 @@
 // What happens to a roll next, with a button for each move that this person may make.
 import calls
-import widgets/dialog { Dialog }
 import ../../share/film { FilmSize }
 import ../../share/stages { Move }
 import ../../src/journey { Position }
 import ../../src/rolls { Details, Summary }
-import ./layout { DialogButtons }
+import ./layout { DialogButtons, Modal, modal_form }
 
 pub view NextStep(details: Details) {
   <p class="advice">{advice(details.summary)}</p>
@@ -76,8 +75,9 @@ view MoveButton(roll: Summary, move: Move) {
     {label(move)}
   </button>
   if @is_asking {
-    <Dialog aria-label="Roll {roll.number}" on.close={@is_asking = false}>
+    <Modal aria-label="Roll {roll.number}" on.close={@is_asking = false}>
       <form
+        id={modal_form}
         on.submit={
           await Server.journey.advance(@decision.seen, move, form)
           @is_asking = false
@@ -95,6 +95,6 @@ view MoveButton(roll: Summary, move: Move) {
         }
         <DialogButtons accept="Confirm" on.cancel={@is_asking = false}/>
       </form>
-    </Dialog>
+    </Modal>
   }
 }

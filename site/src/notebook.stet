@@ -1,8 +1,8 @@
 // A photographer's own notes before development, laid out like a contact sheet.
 import editing { Draft }
-import widgets/dialog { Dialog }
 import ../../share/turns { Turn }
 import ../../src/notes { Frame, Note, Sheet }
+import ./layout { Modal, modal_form }
 
 fn note_by(turn: Turn, frame: Frame) -> Note {
   if turn is :first { frame.first } else { frame.second }
@@ -41,7 +41,7 @@ pub view Notebook(roll_id: Text, sheet: Sheet, turn: Turn) {
     </ol>
   </section>
   if @open_number is some(number) and sheet.frames.get(number - 1) is some(frame) {
-    <Dialog aria-label="Your note" on.close={@open_number = none}>
+    <Modal aria-label="Your note" on.close={@open_number = none}>
       if sheet.may_write {
         <NoteForm
           key={number}
@@ -60,7 +60,7 @@ pub view Notebook(roll_id: Text, sheet: Sheet, turn: Turn) {
           <button on.click={@open_number = none}>"Close"</button>
         </div>
       }
-    </Dialog>
+    </Modal>
   }
 }
 
@@ -70,6 +70,7 @@ view NoteForm(roll_id: Text, number: Int, note: Note, is_last: Bool, on.open: In
   var next: Int? = none
 
   <form
+    id={modal_form}
     edits={edit @draft}
     key={number}
     on.submit={

@@ -1,8 +1,8 @@
 // A developed roll, with both photographers' notes beside each frame.
 import extra/zoomable { Zoomable }
-import widgets/dialog { Dialog }
 import ../../src/notes { Frame }
 import ../../src/rolls { Summary }
+import ./layout { Modal }
 import ./light_table { ScanImage }
 
 pub view SideBySide(roll: Summary, frames: List<Frame>) {
@@ -52,7 +52,7 @@ pub view SideBySide(roll: Summary, frames: List<Frame>) {
 view Loupe(roll: Summary, frames: List<Frame>, index: Size, on.show: Size?) {
   frame = frames.get(index) else return
 
-  <Dialog aria-label="Enlarged frame" class="loupe" on.close={on.show(none)}>
+  <Modal aria-label="Enlarged frame" class="loupe" on.close={on.show(none)}>
     <div class="stack">
       <div class="row">
         <h2>"Frame {frame.number}"</h2>
@@ -66,7 +66,7 @@ view Loupe(roll: Summary, frames: List<Frame>, index: Size, on.show: Size?) {
         <NoteCard author={roll.second.name} note={frame.second} class="second"/>
       </div>
     </div>
-  </Dialog>
+  </Modal>
 }
 
 view NoteCard(author: Str, note: Str, ...div) {
