@@ -74,3 +74,20 @@ test "a customer can't use the desk" {
       and e.kind is :forbidden
   })
 }
+
+// Returns the rolls that the desk then lists.
+fn search_for(tab: BrowserTab, words: Str) -> List<Text> {
+  tab.type("Search", words)
+  wait(2s)
+  tab.texts(css("tbody a"))
+}
+
+test "the lab finds a roll by what's written on the film" with test_tabs {
+  play(() => {
+    _ = swap_at(:to_lab)
+    _ = (ask_as(photographer("Cy", holga), :second), ask_as(photographer("Di", holga), :first))
+
+    // The second roll is on 120 film, so its row has a 1 in it too.
+    expect search_for(open_desk(), "Roll 1") == ["Roll 1"]
+  })
+}
