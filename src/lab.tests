@@ -1,5 +1,5 @@
 import test_tabs { BrowserTab, css }
-import server/scenarios { wait }
+import server/scenarios { move_clock, wait }
 import ./account { joined, signed_in }
 import ./cameras { holga }
 import ./journey { swap_at }
@@ -89,5 +89,33 @@ test "the lab finds a roll by what's written on the film" with test_tabs {
 
     // The second roll is on 120 film, so its row has a 1 in it too.
     expect search_for(open_desk(), "Roll 1") == ["Roll 1"]
+  })
+}
+
+// A cell that's drawn by hand isn't searched unless its column says what it shows.
+test "whatever a row of the desk says finds that row, apart from how long ago" with test_tabs {
+  set_time_limit(3m)
+  part = each("All rolls", "Queue")
+  play(() => {
+    swap = swap_at(:to_lab)
+    move_clock(24h * 14)
+    _ = (ask_as(photographer("Cy", holga), :second), ask_as(photographer("Di", holga), :first))
+    _ = (ask_as(swap.bo, :either), ask_as(swap.ann, :second))
+    tab = open_desk()
+    expect tab.texts(css("tbody .warning")) == ["Stalled"]
+    tab.click(part)
+
+    var missed = List<Text>()
+    for row in ["tbody tr:first-child", "tbody tr:last-child"] {
+      _ = search_for(tab, "")
+      whole = tab.texts(css(row))
+      expect whole.size == 1
+      for words in tab.texts(css("{row} td:not(:has(time)), {row} .badge")) {
+        _ = search_for(tab, words)
+        if not tab.texts(css("tbody tr")).has(whole[0]) { missed.push(words) }
+      }
+    }
+
+    expect missed == []
   })
 }
