@@ -49,7 +49,7 @@ Secrets:
 - The message that goes with a parcel, and the reason for calling a roll off, are shown at once to both photographers and the lab.
 - Either photographer can call a roll off before it's first posted. After that only its holder or the lab can.
 - Disabling an account takes it out of the queue. Its rolls stay, for the lab to call off.
-- The lab's desk flags an unfinished roll that hasn't moved for 14 days.
+- The lab's desk flags an unfinished roll that hasn't moved for 14 days. Searching it for "Stalled" lists those, and "Roll 7" finds just that roll.
 - A scan's frame is the last number in its file's name. A second scan of a frame replaces the first.
 - A photographer is emailed when someone else pairs with them, posts them the roll, develops it or calls it off. No email has a note or an address in it.
 - Escape, or a click outside a dialog, asks before it drops what was typed there. Cancel doesn't ask.

@@ -11,15 +11,21 @@ import ./state { State }
 
 const stalled_after = 24h * 14
 
+pub table Flag | label: Str {
+  stalled      | "Stalled"
+}
+
+// The desk's search only sees these fields, so each thing that a row says has to be in one.
 pub data RollRow {
   id: Text,
   number: Int,
+  name: Text,
   first: Text,
   second: Text,
   film: Text,
   stage: Stage,
   since: Moment,
-  is_stalled: Bool,
+  flag: Flag?,
 }
 
 pub RollRow is fields.Fields
@@ -40,15 +46,17 @@ export mutation change_address(_: Staff, edit db: State, address: Edit<Address>)
 }
 
 fn roll_row(db: State, now: Moment, id: Str, roll: Roll) -> RollRow {
+  is_stalled = not roll.stage.is_finished() and now - roll.last_moved() >= stalled_after
   RollRow {
     id,
     number: roll.number,
+    name: "Roll {roll.number}",
     first: account.name_of(db, roll.first_id()),
     second: account.name_of(db, roll.second_id()),
     film: "{roll.pairing.size.label} · ISO {roll.pairing.speed}",
     stage: roll.stage,
     since: roll.last_moved(),
-    is_stalled: not roll.stage.is_finished() and now - roll.last_moved() >= stalled_after,
+    flag: if is_stalled { :stalled } else { none },
   }
 }
 

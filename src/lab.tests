@@ -88,12 +88,16 @@ test "the lab finds a roll by what's written on the film" with test_tabs {
     _ = (ask_as(photographer("Cy", holga), :second), ask_as(photographer("Di", holga), :first))
 
     // The second roll is on 120 film, so its row has a 1 in it too.
-    expect search_for(open_desk(), "Roll 1") == ["Roll 1"]
+    tab = open_desk()
+    expect search_for(tab, "Roll 1") == ["Roll 1"]
+    expect search_for(tab, " roll  2") == ["Roll 2"]
+    expect search_for(tab, "Roll 4") == [] and not tab.screen().contains("Rolls appear here")
+    expect search_for(tab, "Roll") == ["Roll 2", "Roll 1"]
   })
 }
 
 // A cell that's drawn by hand isn't searched unless its column says what it shows.
-test "whatever a row of the desk says finds that row, apart from how long ago" with test_tabs {
+test "whatever a row of the desk says finds that row, apart from times" with test_tabs {
   set_time_limit(3m)
   part = each("All rolls", "Queue")
   play(() => {
@@ -110,7 +114,8 @@ test "whatever a row of the desk says finds that row, apart from how long ago" w
       _ = search_for(tab, "")
       whole = tab.texts(css(row))
       expect whole.size == 1
-      for words in tab.texts(css("{row} td:not(:has(time)), {row} .badge")) {
+      for cell in tab.texts(css("{row} td:not(:has(time)), {row} .badge")) {
+        (words, _) = cell.cut_text(", 9:")  // A table searches a date, and not its time of day.
         _ = search_for(tab, words)
         if not tab.texts(css("tbody tr")).has(whole[0]) { missed.push(words) }
       }

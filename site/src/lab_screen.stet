@@ -1,5 +1,5 @@
 // The lab's desk. For anyone but staff the query is refused, and they get the error page.
-import extra/data_table { DataTable, FilterOption, column }
+import extra/data_table { DataTable, FilterOption, Query, column }
 import widgets/relative_time { RelativeTime }
 import widgets/tabs
 import ../../share/stages { Stage }
@@ -31,7 +31,7 @@ view LabScreen(edit show: Part = :rolls) at "/lab" in Shell {
     <div>
       <dt>"On the way here"</dt><dd>"{@desk.rolls.count(roll => roll.stage is :to_lab)}"</dd>
     </div>
-    <div><dt>"Stalled"</dt><dd>"{@desk.rolls.count(roll => roll.is_stalled)}"</dd></div>
+    <div><dt>"Stalled"</dt><dd>"{@desk.rolls.count(roll => roll.flag is some(:stalled))}"</dd></div>
     <div><dt>"People waiting"</dt><dd>"{@desk.queue.size}"</dd></div>
   </dl>
   <tabs.Tabs
@@ -53,23 +53,30 @@ view LabScreen(edit show: Part = :rolls) at "/lab" in Shell {
 }
 
 view RollTable(rolls: List<RollRow>) {
+  live stages = Stage.all.map(it => FilterOption { value: it.name, label: it.label })
   live columns = [
-    column("number", "Roll"),
+    column("number", "Roll", also_shows: ["name"]),
     column("first", "First"),
     column("second", "Second"),
     column("film", "Film"),
-    column("stage", "Stage", options: Stage.all.map(it => FilterOption {
-      value: it.name,
-      label: it.label,
-    })),
+    column("stage", "Stage", options: @stages, also_shows: ["flag"]),
     column("since", "Last moved", searchable: false),
   ]
-  live table = data_table.table(rolls, roll => roll.id, @columns, default_sort: "-number")
+  var query = Query {}
+  live listed = narrowed(rolls, @query)
+  live table = data_table.table(
+    @listed,
+    roll => roll.id,
+    @columns,
+    @query,
+    default_sort: "-number",
+    on.query: @query = value,
+  )
 
   <DataTable table={@table} label="Every roll" empty="Rolls appear here as people are paired.">
     view cell(roll, field) {
       match field {
-        "number" => <a class="row-link" href="/rolls/{roll.id}">"Roll {roll.number}"</a>
+        "number" => <a class="row-link" href="/rolls/{roll.id}">{roll.name}</a>
         "stage" => <span
           class="badge"
           class.primary={roll.stage is :to_lab | :at_lab}
@@ -84,10 +91,18 @@ view RollTable(rolls: List<RollRow>) {
   </DataTable>
 }
 
+// The table looks for each word anywhere in a row, so it would find "Roll 4" in every ISO 400 film.
+fn narrowed(rolls: [RollRow], query: Query) -> List<RollRow> {
+  words = query.search_words()
+  ["roll", digits] = words[..] else return copy rolls
+  number = digits.to_int() else return copy rolls
+  rolls.filter(roll => roll.number == number)
+}
+
 view LastMoved(roll: RollRow) {
   <span class="row">
     <RelativeTime at={roll.since} is_past={true}/>
-    if roll.is_stalled { <span class="badge warning">"Stalled"</span> }
+    if roll.flag is some(flag) { <span class="badge warning">{flag.label}</span> }
   </span>
 }
 
