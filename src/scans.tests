@@ -1,7 +1,7 @@
 import calls { ExportCall }
 import codec
 import test_tabs { css }
-import server/scenarios { TestClient, anonymous }
+import server/scenarios { TestClient, anonymous, becomes_true }
 import ./account { joined }
 import ./journey { swap_at }
 import ./main { play }
@@ -86,5 +86,17 @@ test "the lab adds and removes scans, and a photographer enlarges one" with scen
     expect ann.texts(css(".pairs .edge-print")) == ["▸ 2", "▸ 12"]
     ann.click("Enlarge frame 12")
     expect (ann.attribute(css("dialog img"), "src") else "").starts_with("/scans/{swap.id}/12?")
+  })
+}
+
+test "an enlarged frame stays up while the lab adds an earlier scan" with scenarios, test_tabs {
+  play(() => {
+    swap = swap_at(:developed)
+    for name in ["5.gif", "9.gif"] { swap.lab.send(new_scan(swap.id, name)) }
+    tab = swap.ann.open_tab("/rolls/{swap.id}")
+    tab.click("Enlarge frame 9")
+    swap.lab.send(new_scan(swap.id, "1.gif"))
+    expect becomes_true(15s, () => tab.count(css(".pairs img")) == 3)
+    expect tab.texts(css("dialog h2")) == ["Frame 9"]
   })
 }
