@@ -100,3 +100,35 @@ test "an enlarged frame stays up while the lab adds an earlier scan" with scenar
     expect tab.texts(css("dialog h2")) == ["Frame 9"]
   })
 }
+
+type NearbyFrame = Int where 1 <= it <= 5
+
+// Each change adds a frame's scan, or removes it if there's one already.
+test "whatever the lab does to the scans, only the viewer changes the enlarged frame" (
+  changes: [NearbyFrame; 4],
+) with scenarios, test_tabs {
+  set_time_limit(3m)
+  play(() => {
+    swap = swap_at(:developed)
+    var scanned: List<Int> = [2, 3, 9]
+    for number in scanned { swap.lab.send(new_scan(swap.id, "{number}.gif")) }
+    tab = swap.ann.open_tab("/rolls/{swap.id}")
+    tab.click("Enlarge frame 3")
+    for number in changes {
+      if scanned.has(number) {
+        swap.lab.send(Server.scans.remove(swap.id, number, scan_version(swap.lab, swap.id, number)))
+        scanned.retain(other => other != number)
+      } else {
+        swap.lab.send(new_scan(swap.id, "{number}.gif"))
+        scanned.push(number)
+      }
+
+      expect becomes_true(15s, () => tab.count(css(".pairs img")) == scanned.size)
+      expect tab.texts(css("dialog h2")) == ["Frame 3"]
+    }
+
+    next = scanned.filter(number => number > 3).min() else panic("frame 9 is never removed")
+    tab.press_in("Scans", "arrowright")
+    expect tab.texts(css("dialog h2")) == ["Frame {next}"]
+  })
+}
