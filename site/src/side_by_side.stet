@@ -8,9 +8,8 @@ import ./light_table { ScanImage }
 pub view SideBySide(roll: Summary, frames: List<Frame>) {
   live shown =
     frames.filter(frame => frame.first != "" or frame.second != "" or frame.scan is not none)
-  live scanned = frames.filter(frame => frame.scan is not none)
   live both = frames.count(frame => frame.first != "" and frame.second != "")
-  var enlarged: Size? = none
+  var enlarged: Int? = none  // a frame's number, since scans can come and go meanwhile
 
   <section>
     <hgroup>
@@ -31,7 +30,7 @@ pub view SideBySide(roll: Summary, frames: List<Frame>) {
               <button
                 class="plain"
                 aria-label="Enlarge frame {frame.number}"
-                on.click={@enlarged = @scanned.find(frame)}
+                on.click={@enlarged = frame.number}
               >
                 <ScanImage roll_id={roll.id} frame={frame}/>
               </button>
@@ -43,14 +42,18 @@ pub view SideBySide(roll: Summary, frames: List<Frame>) {
       }
     </ol>
   </section>
-  if @enlarged is some(index) {
-    <Loupe roll={roll} frames={@scanned} index={index} on.show={@enlarged = value}/>
+  if @enlarged is some(number) {
+    <Loupe roll={roll} frames={frames} number={number} on.show={@enlarged = value}/>
   }
 }
 
-// `on.show` gets the index of the frame to go to, or none to close.
-view Loupe(roll: Summary, frames: List<Frame>, index: Size, on.show: Size?) {
-  frame = frames.get(index) else return
+// `on.show` gets the number of the frame to go to, or none to close.
+view Loupe(roll: Summary, frames: List<Frame>, number: Int, on.show: Int?) {
+  // The frame that's up stays among them if the lab removes its scan.
+  live slides = frames.filter(frame => frame.scan is not none or frame.number == number)
+
+  index = @slides.find_where(slide => slide.number == number) else return
+  frame = @slides[index]
 
   <Modal aria-label="Enlarged frame" class="loupe" on.close={on.show(none)}>
     <div class="stack">
@@ -58,8 +61,14 @@ view Loupe(roll: Summary, frames: List<Frame>, index: Size, on.show: Size?) {
         <h2>"Frame {frame.number}"</h2>
         <button class="ghost end" on.click={on.show(none)}>"Close"</button>
       </div>
-      <Zoomable label="Scans" index={index} count={frames.size} on.swipe={on.show(value)}>
+      <Zoomable
+        label="Scans"
+        index={index}
+        count={@slides.size}
+        on.swipe={on.show(@slides.get(value)?.number)}
+      >
         <ScanImage roll_id={roll.id} frame={frame}/>
+        if frame.scan is none { <p class="empty">"The lab has removed this scan."</p> }
       </Zoomable>
       <div class="field-row">
         <NoteCard author={roll.first.name} note={frame.first} class="first"/>
