@@ -107,3 +107,13 @@ test "a fourth roll has to wait until a week has passed" {
     expect ask_as(signed_in("ann"), :first) is none
   })
 }
+
+test "a camera that isn't offered can be removed, even if its twin is" {
+  play(() => {
+    ann = photographer("ann")
+    twin = ann.send(Server.cameras.add(pentax))
+    _ = ann.send(Server.queue.ask(:first, [twin]))
+    spare = copy ann.send(Server.cameras.mine())[0]
+    expect ann.send(Server.cameras.remove(Seen.of(spare))) succeeds
+  })
+}
