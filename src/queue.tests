@@ -117,3 +117,39 @@ test "a camera that isn't offered can be removed, even if its twin is" {
     expect ann.send(Server.cameras.remove(Seen.of(spare))) succeeds
   })
 }
+
+data Listing { is_holga: Bool, is_offered: Bool }
+
+test "a request locks the cameras that it offers, and no others" (
+  listings: [Listing; 4],
+  by_editing: Bool,
+) {
+  set_time_limit(3m)
+  play(() => {
+    ann = photographer("ann")
+    var offered_ids: List<Text> = [copy ann.send(Server.cameras.mine())[0].id]
+    var offered_names: List<Text> = [pentax.name]
+    for listing in listings {
+      camera = if listing.is_holga { holga } else { pentax }
+      id = ann.send(Server.cameras.add(camera))
+      if listing.is_offered {
+        offered_ids.push(id)
+        offered_names.push(camera.name)
+      }
+    }
+
+    _ = ann.send(Server.queue.ask(:first, offered_ids))
+    for own in ann.send(Server.cameras.mine()) {
+      reply = if by_editing {
+        ann.post_call(Server.cameras.change(own.id, Edit.of(own.camera, olympus)))
+      } else {
+        ann.post_call(Server.cameras.remove(Seen.of(own)))
+      }
+
+      expect reply.status() == 200 or reply.contains("Leave the queue first.")
+    }
+
+    untouched = ann.send(Server.cameras.mine()).filter(own => own.camera != olympus)
+    expect untouched.map(own => Text(own.camera.name)).sorted() == offered_names.sorted()
+  })
+}
