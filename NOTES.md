@@ -40,7 +40,7 @@ Secrets:
 - A camera has one film size. One that takes two is listed twice.
 - Speeds are those that film is sold in, from ISO 25 to 3200. A range includes both its ends.
 - A person lists up to 20 cameras, and has one request in the queue at a time.
-- A camera can't be changed or removed while it's offered in the queue. A roll keeps its cameras as they were when it was paired.
+- A camera can't be changed or removed while it's offered in the queue. Of two that are just alike, either can be the one that's offered. A roll keeps its cameras as they were when it was paired.
 - Anyone who may go second needs a postal address, and can't erase it while a partner may still need it.
 - If both would take either turn, the one who waited goes first.
 - A person starts at most three rolls in seven days, so that one account can't empty the queue or collect its addresses.

@@ -35,10 +35,13 @@ export mutation remove(user: User, edit db: State, seen: Seen<OwnCamera>) {
   db.cameras.remove((user.id, id))
 }
 
-// A request holds copies of its cameras, which mustn't go out of date.
+// A request holds copies of its cameras, which mustn't go out of date. Cameras that are just alike
+// can stand in for each other, so it only needs as many of those as it offers.
 fn camera_to_change(db: State, user: User, id: Str) -> Camera {
   camera = access.own_camera(db, user, id)
-  if access.own_request(db, user) is some(request) and request.cameras.has(camera) {
+  request = access.own_request(db, user) else return camera
+  owned = access.own_cameras(db, user).count(((_, other)) => other == camera)
+  if request.cameras.count(other => other == camera) >= owned {
     fail calls.invalid("You've offered this camera for a swap. Leave the queue first.")
   }
 
