@@ -5,7 +5,7 @@ import server/scenarios { TestClient, anonymous, becomes_true }
 import ./account { joined }
 import ./journey { swap_at }
 import ./main { play }
-import ./notes
+import ./notes { new_note }
 import ./rolls { confirm }
 
 expect frame_named_in("12.jpg") == some(12)
@@ -130,5 +130,20 @@ test "whatever the lab does to the scans, only the viewer changes the enlarged f
     next = scanned.filter(number => number > 3).min() else panic("frame 9 is never removed")
     tab.press_in("Scans", "arrowright")
     expect tab.texts(css("dialog h2")) == ["Frame {next}"]
+  })
+}
+
+test "a link in one note doesn't push the other out of an enlarged frame"
+    with scenarios, test_tabs {
+  play(() => {
+    swap = swap_at(:at_lab)
+    link = "https://example.com/map?query=Tobermory+harbour&zoom=17&lon=6.0712&lat=56.6189"
+    _ = swap.ann.send(new_note(swap, 1, link))
+    swap.lab.send(new_scan(swap.id, "1.gif"))
+    swap.move_on_from(:at_lab)
+    tab = swap.bo.open_tab("/rolls/{swap.id}")
+    tab.resize(390, 800)
+    tab.click("Enlarge frame 1")
+    expect not tab.overflows_horizontally(css("dialog"))
   })
 }
