@@ -1,8 +1,18 @@
 // Scenes run the real main on a simulated network, disk and clock.
+import calls { Edit }
 import test_tabs { BrowserTab, css }
-import server/scenarios
-import ./account { joined }  // so that stet eval has it
-import ./journey { swap_at }
+import server/scenarios { TestClient }
+import ../share/film { Camera }
+import ../share/stages { Move, Stage }
+import ./account { joined, signed_in }
+import ./cameras { pentax }
+import ./journey { Swap, swap_at }
+import ./loading { Film }
+import ./notes { new_note }
+import ./queue { ask_as }
+import ./scans { new_scan }
+import ./addresses
+import ./rolls
 
 // Starts the server and runs a scene. Put any settings that the server needs here, as in "LIMIT=5".
 pub fn play(scene: fn()) {
@@ -54,5 +64,62 @@ test "a dialog asks before it drops what was typed, and otherwise just closes"
     tab.press("escape")
     tab.click("Discard it")
     expect tab.count(css("dialog")) == 0 and not tab.screen().contains("Hard to write twice")
+  })
+}
+
+fn one_word(size: Size) -> Text { "w".repeat(size) }
+
+fn wordy_photographer(initial: Str) -> TestClient {
+  person = joined(initial + one_word(50))
+  _ = person.send(Server.cameras.add(Camera { ..pentax, name: one_word(60) }))
+  _ = person.send(Server.addresses.change(Edit.of("", one_word(300))))
+  person
+}
+
+// Adds `place` to `too_wide` if the page, or the dialog that's open, needs scrolling sideways.
+fn check_width(tab: BrowserTab, place: Str, edit too_wide: List<Text>) {
+  box = if tab.count(css("dialog")) > 0 { "dialog" } else { "html" }
+  if tab.overflows_horizontally(css(box)) { too_wide.push(place) }
+}
+
+test "no text that people type is too wide for a phone" with scenarios, test_tabs {
+  set_time_limit(3m)
+  ending = each(Move.develop, Move.call_off)
+  play(() => {
+    (ann, bo) = (wordy_photographer("a"), wordy_photographer("b"))
+    _ = ask_as(ann, :first)
+    id = ask_as(bo, :second) else panic("they suit each other")
+    swap = Swap { ann, bo, lab: signed_in("admin"), id }
+    film = ann.send(Server.rolls.one(id)).film
+    _ = ann.send(Server.loading.change(id, Edit.of(film, Film { ..film, stock: one_word(60) })))
+    _ = ann.send(new_note(swap, 1, one_word(500)))
+    _ = ask_as(bo, :either)
+
+    var too_wide = List<Text>()
+    (tab, office) = (ann.open_tab("/"), swap.lab.open_tab("/"))
+    tab.resize(390, 800)
+    office.resize(390, 800)
+    for path in ["/lab", "/lab?show=queue", "/people"] {
+      office.visit(path)
+      check_width(office, path, edit too_wide)
+    }
+
+    for (place, path) in [("home", "/"), ("a new roll", "/rolls/{id}"), ("the kit", "/kit")] {
+      tab.visit(path)
+      check_width(tab, place, edit too_wide)
+    }
+
+    tab.click("Remove {one_word(60)}")
+    check_width(tab, "removing a camera", edit too_wide)
+
+    swap.move_as(ann, :with_first, :send_on, one_word(500))
+    for stage in Stage.all[1..4] { swap.move_on_from(stage) }
+    swap.lab.send(new_scan(id, "1.gif"))
+    swap.move_as(swap.lab, :at_lab, ending, one_word(500))
+    tab.visit("/rolls/{id}")
+    check_width(tab, "a finished roll", edit too_wide)
+    tab.click(if ending is :develop { "Enlarge frame 1" } else { "Frame 1" })
+    check_width(tab, "one of its frames", edit too_wide)
+    expect too_wide == []
   })
 }
