@@ -18,6 +18,9 @@ h2 { font-size: 1.45rem }
 h3 { font-size: 1.2rem }
 main.flow:not(.narrow) { max-width: 72rem }
 
+/* These show what people typed, which may be one long word, such as a link. */
+hgroup, dialog { overflow-wrap: anywhere }
+
 /* Each turn has a color, which follows that photographer through every screen. */
 .first { --turn: light-dark(#9a5406, #f6b75a); --turn-fill: #f59e2b }
 .second { --turn: light-dark(#0a6c79, #62d2e0); --turn-fill: #2bb8c9 }
