@@ -147,3 +147,14 @@ test "a link in one note doesn't push the other out of an enlarged frame"
     expect not tab.overflows_horizontally(css("dialog"))
   })
 }
+
+test "a customer's upload is refused without waiting for the file" with scenarios {
+  play(() => {
+    swap = swap_at(:at_lab)
+    uploading = new_scan(swap.id, "1.gif", tiny_gif() + List.filled(100_000, u8(0)))
+    slowly = swap.bo.with_slow_body(20s)
+    began = Clock.monotonic()
+    expect slowly.post_call(uploading).status() == 403
+    expect Clock.monotonic() - began < 5s
+  })
+}
