@@ -1,6 +1,6 @@
 // The lab's scan of each frame.
 import calls
-import server/backend { After, Request, Tx, User }
+import server/backend { After, Request, Staff, Tx, User }
 import server/backend_uploads { SavedFile }
 import server/http
 import ./access
@@ -9,12 +9,12 @@ import ./state { database, Scan, State }
 pub data NewScan { id: Text, number: Int, picture: calls.Upload<10_000_000> }
 
 pub NewScan is backend_uploads.Change {
-  fn save(self, user: User, edit db: State, edit tx: Tx, file: SavedFile) {
+  fn save(self, staff: Staff, edit db: State, edit tx: Tx, file: SavedFile) {
     // No other row shows that a scan was added.
     claim identical(db, State { ..old db, scans: db.scans })
     claim db.scans.differs_only_at(old db.scans, (@id, @number))
 
-    access.roll_to_scan(db, user, @id).check_has_frame(@number)
+    access.roll_to_scan(db, User.of_staff(staff), @id).check_has_frame(@number)
     if not file.is_picture() {
       fail calls.invalid("A scan has to be a JPEG, PNG, GIF or WebP picture.")
     }
@@ -23,11 +23,8 @@ pub NewScan is backend_uploads.Change {
   }
 }
 
-export mutation add(
-  _user: User,
-  id: Text,
-  picture: calls.Upload<10_000_000>,
-) -> After<NewScan, ()> {
+// Taking `Staff` refuses anyone else before their file is read.
+export mutation add(_: Staff, id: Text, picture: calls.Upload<10_000_000>) -> After<NewScan, ()> {
   run in background
 
   number = frame_named_in(picture.client_file_name)

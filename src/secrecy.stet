@@ -211,10 +211,11 @@ pub fn write_note(trial: Trial, id: Text, number: Int, note: Edit<Note>) -> IsKe
   trial.hides((user, db, _) => notes.write(user, edit db, id, number, note))
 }
 
-pub fn add_scan(trial: Trial, scan: NewScan, file: SavedFile) -> IsKept fails nothing {
+pub fn add_scan(trial: Trial, staff: Staff, scan: NewScan, file: SavedFile) -> IsKept
+    fails nothing {
   claim result
 
-  trial.hides((user, db, tx) => scan.save(user, edit db, edit tx, file))
+  trial.hides((_, db, tx) => scan.save(staff, edit db, edit tx, file))
 }
 
 pub fn remove_scan(trial: Trial, id: Text, number: Int, version: Text) -> IsKept fails nothing {
