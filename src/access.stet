@@ -68,8 +68,7 @@ pub fn is_lab(user: User) -> Bool { user.role >= Role.staff.rank() }
 
 // A stranger can't tell someone else's roll from one that doesn't exist.
 pub fn visible_roll(db: State, user: User, id: Str) -> Roll {
-  claim succeeds
-    == (db.rolls.row(id) is some(roll) and (user.role >= Role.staff.rank() or is_on(roll, user)))
+  claim succeeds == may_look_up(db, user, id)
   claim if succeeds { identical(db.rolls.row(id), some(result)) }
 
   if db.rolls.get(id) is some(roll) and (is_lab(user) or roll.turn_of(user.id) is not none) {
@@ -77,6 +76,10 @@ pub fn visible_roll(db: State, user: User, id: Str) -> Roll {
   }
 
   fail calls.not_found("We can't find that roll among yours.")
+}
+
+pub spec fn may_look_up(db: State, user: User, id: Str) -> Bool {
+  db.rolls.row(id) is some(roll) and (user.role >= Role.staff.rank() or is_on(roll, user))
 }
 
 pub spec fn is_on(roll: Roll, user: User) -> Bool {

@@ -15,6 +15,8 @@ pub data Frame { key number: Int, first: Note, second: Note, scan: Text? }
 pub data Sheet { frames: List<Frame>, may_write: Bool, may_scan: Bool }
 
 export query sheet(user: User, db: State, id: Text) -> Sheet {
+  claim succeeds == access.may_look_up(db, user, id)
+
   roll = access.visible_roll(db, user, id)
   frames = roll.frame_numbers().map(number => frame(db, user, id, roll, number))
   Sheet {

@@ -50,6 +50,8 @@ export query mine(user: User, db: State) -> List<Summary> {
 }
 
 export query one(user: User, db: State, id: Text) -> Details {
+  claim succeeds == access.may_look_up(db, user, id)
+
   roll = access.visible_roll(db, user, id)
   Details {
     summary: summarize(db, user, id, roll),
