@@ -2,9 +2,14 @@
 
 ## Open questions
 - **Are two people still strangers after one roll?** We say no, so they're never paired again, even if that roll was called off. A small lab may run out of new pairs.
-- **What if someone posts a roll and forgets to say so?** Only the holder can mark it sent, so it can't be marked arrived until they do. The lab can write to them, or call the roll off.
+- **What if someone posts a roll and forgets to say so?** Only the holder can mark it sent, so it can't be marked arrived until they do. The lab can write to them, or call the roll off. If they've gone quiet or been disabled, a roll that's on the lab's bench can't be checked in, and its notes never open. The alternative is to let the lab check in a roll that isn't marked sent.
 - **May the lab read the notes?** We say never, even after development.
-- **May staff shoot a roll too?** We say yes. They get no early look at the notes, but they handle the scans, and can mark their own roll developed once it's at the lab.
+- **May staff shoot a roll too?** We say yes. They get no early look at the notes, but they handle the scans, and can mark their own roll developed once it's at the lab. So one who goes second can read their partner's notes in a few clicks, with nothing developed. The alternative is to need a colleague for those steps.
+- **Should a roll that someone else called off count toward the three a week?** We say yes. So three strangers who each pair and call off keep a person out of the queue for a week. The alternative is to count it only against whoever called it off, and whoever saw an address.
+- **Should the lab approve people before they can be paired?** We say no. But a first photographer sees their partner's postal address at once, and the weekly limit is for each account, so one mailbox can collect many addresses as me+1@, me+2@ and so on. Setting `anyone_may_join` to false stops that.
+- **Should the lab confirm which frame a scan is for?** We go by the last number in its name, and don't ask. So "roll7-12 (1).jpg" silently replaces frame 1, and "roll9-03.jpg" is accepted on roll 7. The alternative is to ask before replacing a scan.
+- **Should a photographer be told that their partner was disabled?** We leave that to the lab. Until it calls the roll off, they're still told to post it to someone who can't mark it arrived.
+- **What happens to the scans of a roll that's called off at the lab?** They're kept. No customer sees them, and the lab can't remove them.
 
 ## Rules that must always hold
 Who may see and do what:

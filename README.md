@@ -15,7 +15,7 @@ Pairing:
 - Every pairing has a film size and speed that both cameras accept, and gives nobody a turn that they ruled out. That's a condition on the saved type, so it's checked whenever one is made.
 - A new roll has the caller and someone from the queue on it. Each gets a turn and a camera that they offered, and neither is left in the queue. A caller who has to wait is saved with just the turn and cameras that they chose.
 - Two strangers who suit each other are never both left waiting. Whoever asks is paired with the one who is furthest ahead in the queue, of all the strangers who suit them. That the queue is in the order that people asked is checked on every change, and isn't proved.
-- Nobody makes a request in another's name, or rewrites one. A request only ends when its owner withdraws it, when they're given a roll, or when the lab removes it. That the lab only does so for a disabled account is checked on every change.
+- Nobody makes a request in another's name, or rewrites one. Only its owner or the lab can end a request, unless it's been answered with a roll. That the lab only does so for a disabled account is checked on every change.
 
 The journey:
 - No mutation skips or undoes a step. Only the holder sends a roll on, only its addressee marks it arrived, and only the lab marks it developed.
@@ -24,12 +24,14 @@ The journey:
 - Only its author changes a note, and never once the roll is finished. Only its owner changes a camera or a photographer's address. Only the lab changes its own address or a scan, and a scan only once it has the roll.
 
 Secrets:
-- A customer's list of rolls has only those that they're on. Looking one up by its id works for its two photographers and the lab, and nobody else.
+- A customer's list of rolls has only those that they're on. Opening a roll or its sheet of frames works for its two photographers and the lab, and nobody else.
 - Adding, changing or erasing a note, a postal address or a scan makes no difference to the answer or the refusal that an outsider gets, at any stage of a roll. No write copies one to another row. An outsider is anyone but:
   - for a note, its author, and their partner once the roll is developed;
   - for an address, its owner, and a first photographer who holds a roll to post to them;
   - for a scan, the lab, and the roll's two photographers once it's developed.
 - That proof covers the calls that src/secrecy.stet lists. Today those are all of them but the ones for joining, signing in and out, passwords, and listing and inviting people, and the two that only tell a user their own role. For a scan, it covers choosing the file and saving its row, and not the upload or download. It says nothing of email, the log, or how long a reply takes.
+
+"Sent" and "developed" mean that someone has marked the roll so. Staff who shoot a roll can see its scans early, and can open its notes by marking it developed themselves.
 
 A server that refused every write would meet nearly all of these, so that fair requests are accepted is tested.
 
@@ -46,6 +48,7 @@ The store refuses any change that would:
 - src/partners.tests compares the real queue with a plain list, over generated requests, withdrawals, disabled accounts, restarts and the weekly limit.
 - src/state.tests breaks each of the store's rules on purpose, so that one can't be weakened unnoticed.
 - That the photographers do see both notes and the scans after development is only tested. So is that no email or log has a note or an address in it, and that anyone who may go second keeps an address.
+- src/main.tests checks that each dialog asks before it drops what was typed, and that long text fits a phone. It lists the dialogs and screens by hand.
 - Each test of a race tries only about ten orders.
 
 Scans are served as they were uploaded, at up to 10 MB each, so upload copies that suit the web.
