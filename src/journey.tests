@@ -1,8 +1,13 @@
 import tasks
 import server/scenarios { TestClient, kill, start }
+import ../share/turns { Turn }
 import ./account { joined, signed_in }
 import ./main { play }
-import ./queue { ask_as, photographer }
+import ./notes { new_note, notes_seen_by }
+import ./people { invited }
+import ./queue { ask_as, equipped, photographer }
+import ./roles { Role }
+import ./scans { new_scan, scan_version }
 
 with scenarios
 
@@ -10,12 +15,25 @@ with scenarios
 pub data Swap { ann: TestClient, bo: TestClient, lab: TestClient, id: Text }
 
 pub fn swap_at(stage: Stage) -> Swap {
-  (ann, bo) = (photographer("Ann"), photographer("Bo"))
+  swap_between(photographer("Ann"), photographer("Bo"), stage)
+}
+
+pub fn swap_between(ann: TestClient, bo: TestClient, stage: Stage) -> Swap {
   _ = ask_as(ann, :first)
   id = ask_as(bo, :second) else panic("they suit each other")
   swap = Swap { ann, bo, lab: signed_in("admin"), id }
   for earlier in Stage.all[..Int(stage)] { swap.move_on_from(earlier) }
   swap
+}
+
+// Sam has this role and takes this turn, and Ann takes the other.
+pub fn swap_with_sam(role: Role, turn: Turn, stage: Stage) -> Swap {
+  (sam, ann) = (equipped(invited("sam", role).0, "sam"), photographer("Ann"))
+  if turn is :first { swap_between(sam, ann, stage) } else { swap_between(ann, sam, stage) }
+}
+
+pub fn Swap.taking(self, turn: Turn) -> TestClient {
+  if turn is :first { @ann } else { @bo }
 }
 
 pub fn Swap.move_on_from(self, stage: Stage) {
@@ -102,5 +120,39 @@ test "a move survives a restart, and its retry isn't refused" {
     start([])
     swap.move_as(same_call, :with_first, :send_on)
     swap.move_on_from(:to_second)
+  })
+}
+
+// ## Staff who are shooting the roll
+
+test "staff need a colleague to check in, scan and develop their own roll" {
+  (role, turn) = (each(Role.staff, Role.admin), each(Turn.second, Turn.first))
+  play(() => {
+    swap = swap_with_sam(role, turn, :to_lab)
+    (sam, ann) = (swap.taking(turn), swap.taking(if turn is :first { :second } else { :first }))
+    (kim, id) = (invited("kim", :staff).0, swap.id)
+    _ = (ann.send(new_note(swap, 1, "herons")), sam.send(new_note(swap, 1, "neon")))
+    expect swap.move_as(sam, :to_lab, :check_in) fails e and e.message.contains("colleague")
+
+    swap.move_as(kim, :to_lab, :check_in)
+    kim.send(new_scan(id, "1.gif"))
+    changes = [new_scan(id, "2.gif"), Server.scans.remove(id, 1, scan_version(kim, id, 1))]
+    expect scan_version(sam, id, 1) == "" and sam.get("/scans/{id}/1").status() == 404
+    for change in changes {
+      expect sam.send(change) fails e and e.message.contains("colleague")
+    }
+
+    expect swap.move_as(sam, :at_lab, :develop) fails e and e.message.contains("colleague")
+    expect notes_seen_by(sam, swap) == [if turn is :first { "1: neon/" } else { "1: /neon" }]
+
+    swap.move_as(kim, :at_lab, :develop)
+    for person in [sam, ann] {
+      expect person.get("/scans/{id}/1").status() == 200
+      expect notes_seen_by(person, swap)
+        == [if turn is :first { "1: neon/herons" } else { "1: herons/neon" }]
+    }
+
+    expect notes_seen_by(kim, swap).is_empty()
+    for change in changes { expect sam.send(change) fails e and e.kind is :forbidden }
   })
 }

@@ -12,7 +12,7 @@ pub fn new_note(swap: Swap, number: Int, text: Note) -> ExportCall<Note> {
   Server.notes.write(swap.id, number, Edit.of("", text))
 }
 
-fn notes_seen_by(person: TestClient, swap: Swap) -> List<Text> {
+pub fn notes_seen_by(person: TestClient, swap: Swap) -> List<Text> {
   frames = person.send(Server.notes.sheet(swap.id)).frames
   frames
     .filter(it => it.first != "" or it.second != "")

@@ -11,7 +11,10 @@ with scenarios
 
 // Someone who has joined, and has listed a camera and an address.
 pub fn photographer(name: Str, camera: Camera = pentax) -> TestClient {
-  person = joined(name)
+  equipped(joined(name), name, camera)
+}
+
+pub fn equipped(take person: TestClient, name: Str, camera: Camera = pentax) -> TestClient {
   _ = person.send(Server.cameras.add(camera))
   _ = person.send(Server.addresses.change(Edit.of("", "1 {name} Street")))
   person
