@@ -94,12 +94,20 @@ fn is_rightful_move(was: Roll, roll: Roll, caller_id: Str, is_lab: Bool) -> Bool
     (:developed | :called_off, _) => false
     (:with_first, :to_second) => is_first
     (:to_second, :with_second) | (:with_second, :to_lab) => is_second
-    (:to_lab, :at_lab) | (:at_lab, :developed) => is_lab
+    (:to_lab, :at_lab) | (:at_lab, :developed) => is_lab and not is_first and not is_second
     (:with_first, :called_off) => is_first or is_second or is_lab
     (:with_second, :called_off) => is_second or is_lab
     (_, :called_off) => is_lab
     else => false
   }
+}
+
+pub fn may_change_scan(before: State, roll_id: Str, caller_id: Str, is_lab: Bool) -> Bool {
+  roll = before.rolls.get(roll_id) else return false
+  is_lab
+    and caller_id != roll.first_id()
+    and caller_id != roll.second_id()
+    and roll.stage is :at_lab | :developed
 }
 
 pub fn may_change_note(before: State, key: (Text, Text, Int), caller_id: Str) -> Bool {

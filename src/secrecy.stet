@@ -46,7 +46,7 @@ spec fn may_know(db: State, user: User, secret: Secret) -> Bool {
   match secret {
     :note((roll_id, author_id, _), _) => author_id == user.id or is_open_to(db, roll_id, user.id)
     :address(owner_id, _) => owner_id == user.id or has_a_roll_for(db, user.id, owner_id)
-    :scan((roll_id, _), _) => user.role >= Role.staff.rank() or is_open_to(db, roll_id, user.id)
+    :scan((roll_id, _), _) => works_on(db, roll_id, user) or is_open_to(db, roll_id, user.id)
   }
 }
 
@@ -54,6 +54,13 @@ spec fn is_open_to(db: State, roll_id: Str, user_id: Str) -> Bool {
   db.rolls.row(roll_id) is some(roll)
     and roll.stage is :developed
     and (user_id == roll.pairing.first.user_id or user_id == roll.pairing.second.user_id)
+}
+
+spec fn works_on(db: State, roll_id: Str, user: User) -> Bool {
+  user.role >= Role.staff.rank()
+    and db.rolls.row(roll_id) is some(roll)
+    and user.id != roll.pairing.first.user_id
+    and user.id != roll.pairing.second.user_id
 }
 
 spec fn has_a_roll_for(db: State, sender_id: Str, addressee_id: Str) -> Bool {

@@ -151,9 +151,10 @@ pub State is saved_state.Stored {
 
     lab_scans = scans.all_changes(
       before.scans,
-      (key, _, _) => is_lab and before.rolls.get(key.0)?.stage is some(:at_lab | :developed),
+      (key, _, _) => roll_rules.may_change_scan(before, key.0, tx.user_id, is_lab),
     )
-    kept_scans = tx.keeps_rule("only the lab scans a roll, once it's there", lab_scans)
+    kept_scans =
+      tx.keeps_rule("only staff who aren't on a roll scan it, once it's there", lab_scans)
     proved require kept_scans
 
     if not tx.skips_proof {

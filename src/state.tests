@@ -340,6 +340,25 @@ test "only the lab scans a roll, once it's there" {
   }
 }
 
+test "staff who are on a roll can call it off, and do none of the lab's other work on it" {
+  (first_id, second_id) = each(("ann", "lab"), ("lab", "bo"))
+  for (from, to) in [(Stage.to_lab, Stage.at_lab), (:at_lab, :developed), (:at_lab, :called_off)] {
+    var before = State {}
+    before.rolls.put("roll", sample_roll(from, second_id, first_id))
+    moved = Roll { ..sample_roll(to, second_id, first_id), steps: [step(to, "lab")] }
+    expect who_may(before, db => db.rolls.put("roll", moved))
+      == if to is :called_off { "lab" } else { "" }
+  }
+
+  for stage in Stage.all {
+    var before = State {}
+    before.rolls.put("roll", sample_roll(stage, second_id, first_id))
+    before.scans.put(("roll", 1), scan("old"))
+    expect who_may(before, db => db.scans.put(("roll", 2), scan("new"))) == ""
+    expect who_may(before, db => db.scans.remove(("roll", 1))) == ""
+  }
+}
+
 // ## In a real store, since it's an index and not a rule that refuses a second roll
 
 fn change_as(user_id: Str, make_edit: pure fn(edit State, Moment)) {
