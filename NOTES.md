@@ -4,7 +4,6 @@
 - **Are two people still strangers after one roll?** We say no, so they're never paired again, even if that roll was called off. A small lab may run out of new pairs.
 - **What if someone posts a roll and forgets to say so?** Only the holder can mark it sent, so it can't be marked arrived until they do. The lab can write to them, or call the roll off. If they've gone quiet or been disabled, a roll that's on the lab's bench can't be checked in, and its notes never open. The alternative is to let the lab check in a roll that isn't marked sent.
 - **May the lab read the notes?** We say never, even after development.
-- **May staff shoot a roll too?** We say yes. They get no early look at the notes, but they handle the scans, and can mark their own roll developed once it's at the lab. So one who goes second can read their partner's notes in a few clicks, with nothing developed. The alternative is to need a colleague for those steps.
 - **Should a roll that someone else called off count toward the three a week?** We say yes. So three strangers who each pair and call off keep a person out of the queue for a week. The alternative is to count it only against whoever called it off, and whoever saw an address.
 - **Should the lab approve people before they can be paired?** We say no. But a first photographer sees their partner's postal address at once, and the weekly limit is for each account, so one mailbox can collect many addresses as me+1@, me+2@ and so on. Setting `anyone_may_join` to false stops that.
 - **Should the lab confirm which frame a scan is for?** We go by the last number in its name, and don't ask. So "roll7-12 (1).jpg" silently replaces frame 1, and "roll9-03.jpg" is accepted on roll 7. The alternative is to ask before replacing a scan.
@@ -16,6 +15,7 @@ Who may see and do what:
 - A **visitor** can only read the welcome page, join and sign in.
 - A **photographer** is anyone who is signed in. They keep their own cameras and postal address, ask for a partner, and see only the rolls that they're on.
 - The **lab** is the staff and the admins. They see the queue and where every roll is, check rolls in, add scans, mark rolls developed and call them off.
+- Staff may shoot a roll too. They can still call it off, and are otherwise just its photographer.
 
 Pairing:
 - A roll's film has a size and a speed that both cameras accept.
@@ -31,6 +31,7 @@ The journey:
 - Only the person who holds a roll can mark it as sent on. While it's in the post, nobody holds it.
 - Only whoever it was sent to can mark it as arrived.
 - Only the lab marks a roll developed, and only once it's there.
+- Whoever checks a roll in or marks it developed isn't one of its photographers.
 - A roll that's developed or called off stays that way.
 - A roll is never shortened past a frame that has a note.
 
@@ -39,7 +40,7 @@ Secrets:
 - Nobody else ever sees a roll's notes.
 - Only its author writes, changes or erases a note, and nobody does after development.
 - A postal address is shown only to its owner, and to a partner who has a roll to post to them.
-- Only the lab adds scans. The two photographers see them once the roll is developed, and no other customer does.
+- Only staff who aren't on a roll add or remove its scans. Its two photographers, even if they're staff, see them once it's developed, and no other customer does.
 
 ## Other rules
 - A camera has one film size. One that takes two is listed twice.

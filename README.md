@@ -19,6 +19,7 @@ Pairing:
 
 The journey:
 - No mutation skips or undoes a step. Only the holder sends a roll on, only its addressee marks it arrived, and only the lab marks it developed.
+- Whoever checks a roll in, marks it developed or changes one of its scans is staff, and isn't one of its photographers.
 - No roll is erased, and its people, cameras, number, date and past steps never change. Each move adds one step, which says truly who made it and when.
 - Only the first photographer changes the film, and only before posting it. A roll is never shortened past a note.
 - Only its author changes a note, and never once the roll is finished. Only its owner changes a camera or a photographer's address. Only the lab changes its own address or a scan, and a scan only once it has the roll.
@@ -28,10 +29,10 @@ Secrets:
 - Adding, changing or erasing a note, a postal address or a scan makes no difference to the answer or the refusal that an outsider gets, at any stage of a roll. No write copies one to another row. An outsider is anyone but:
   - for a note, its author, and their partner once the roll is developed;
   - for an address, its owner, and a first photographer who holds a roll to post to them;
-  - for a scan, the lab, and the roll's two photographers once it's developed.
+  - for a scan, staff who aren't on the roll, and the roll's two photographers once it's developed.
 - That proof covers the calls that src/secrecy.stet lists. Today those are all of them but the ones for joining, signing in and out, passwords, and listing and inviting people, and the two that only tell a user their own role. For a scan, it covers choosing the file and saving its row, and not the upload or download. It says nothing of email, the log, or how long a reply takes.
 
-"Sent" and "developed" mean that someone has marked the roll so. Staff who shoot a roll can see its scans early, and can open its notes by marking it developed themselves.
+"Sent" and "developed" mean that someone has marked the roll so. A colleague is any other staff account, so an admin who gave a second account of their own that role could still develop their own roll.
 
 A server that refused every write would meet nearly all of these, so that fair requests are accepted is tested.
 

@@ -66,6 +66,14 @@ pub fn may_be_sent_a_roll(db: State, user: User) -> Bool {
 
 pub fn is_lab(user: User) -> Bool { user.role >= Role.staff.rank() }
 
+// Staff who are shooting a roll leave the lab's work on it to a colleague, or they could open their
+// partner's notes, and see the scans early.
+pub fn needs_colleague(user: User, roll: Roll) -> Bool {
+  is_lab(user) and roll.turn_of(user.id) is not none
+}
+
+fn works_on(user: User, roll: Roll) -> Bool { is_lab(user) and not needs_colleague(user, roll) }
+
 // A stranger can't tell someone else's roll from one that doesn't exist.
 pub fn visible_roll(db: State, user: User, id: Str) -> Roll {
   claim succeeds == may_look_up(db, user, id)
@@ -117,7 +125,8 @@ table is_theirs(move: Move, stage: Stage, turn: Turn?, is_staff: Bool) -> Bool {
   :call_off                          | :with_first  | some(_)       | _    => true
   :receive                           | :to_second   | some(:second) | _    => true
   :send_on or :call_off              | :with_second | some(:second) | _    => true
-  :check_in or :develop or :call_off | _            | _             | true => true
+  :check_in or :develop | _ | none | true => true
+  :call_off | _ | _ | true => true
   _                                  | _            | _             | _    => false
 }
 
@@ -133,8 +142,15 @@ table refusal(stage: Stage, move: Move) -> Str {
 
 pub fn roll_to_move(db: State, user: User, id: Str, move: Move) -> Roll {
   roll = visible_roll(db, user, id)
-  if not may_move(user, roll, move) { fail calls.forbidden(refusal(roll.stage, move)) }
-  roll
+  if may_move(user, roll, move) { return roll }
+  if move is :check_in | :develop { check_not_own(user, roll) }
+  fail calls.forbidden(refusal(roll.stage, move))
+}
+
+fn check_not_own(user: User, roll: Roll) {
+  if needs_colleague(user, roll) {
+    fail calls.forbidden("You're one of this roll's photographers, so a colleague has to do that.")
+  }
 }
 
 // ## Notes
@@ -187,15 +203,17 @@ pub fn roll_to_write_on(db: State, user: User, id: Str) -> Roll {
 
 // Returns none if there's no scan, or if the user may not see it yet.
 pub fn scan(db: State, user: User, id: Str, roll: Roll, number: Int) -> Scan? {
-  if is_lab(user) or is_revealed_to(user, roll) { db.scans.get((id, number)) } else { none }
+  if not works_on(user, roll) and not is_revealed_to(user, roll) { return none }
+  db.scans.get((id, number))
 }
 
 pub fn may_scan(user: User, roll: Roll) -> Bool {
-  is_lab(user) and roll.stage is :at_lab | :developed
+  works_on(user, roll) and roll.stage is :at_lab | :developed
 }
 
 pub fn roll_to_scan(db: State, user: User, id: Str) -> Roll {
   roll = visible_roll(db, user, id)
   if may_scan(user, roll) { return roll }
+  check_not_own(user, roll)
   fail calls.forbidden("Only the lab handles scans, once it has checked the roll in.")
 }

@@ -1,4 +1,5 @@
 import tasks
+import test_tabs { css }
 import server/scenarios { TestClient, kill, start }
 import ../share/turns { Turn }
 import ./account { joined, signed_in }
@@ -7,6 +8,7 @@ import ./notes { new_note, notes_seen_by }
 import ./people { invited }
 import ./queue { ask_as, equipped, photographer }
 import ./roles { Role }
+import ./rolls
 import ./scans { new_scan, scan_version }
 
 with scenarios
@@ -154,5 +156,22 @@ test "staff need a colleague to check in, scan and develop their own roll" {
 
     expect notes_seen_by(kim, swap).is_empty()
     for change in changes { expect sam.send(change) fails e and e.kind is :forbidden }
+  })
+}
+
+test "the page tells staff that their own roll needs a colleague, and lets them call it off"
+    with test_tabs {
+  stage = each(Stage.to_lab, Stage.at_lab)
+  play(() => {
+    swap = swap_with_sam(:staff, :second, stage)
+    (sam, office) = (swap.bo.open_tab("/rolls/{swap.id}"), swap.lab.open_tab("/rolls/{swap.id}"))
+    expect sam.has_text(css(".next-step"), "a colleague has to")
+    expect not office.has_text(css(".next-step"), "a colleague has to")
+    expect sam.texts(css(".moves button")) == ["Call it off"] and not sam.is_visible("Add scans")
+
+    sam.click("Call it off")
+    sam.type("Reason", "I fogged it.")
+    sam.click("Confirm")
+    expect sam.is_visible("sam called it off")
   })
 }

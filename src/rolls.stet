@@ -35,6 +35,7 @@ pub data Details {
   film: Film,
   shared_speeds: List<Int>,
   may_load: Bool,
+  needs_colleague: Bool,
 }
 
 // Unfinished rolls come first.
@@ -61,6 +62,7 @@ export query one(user: User, db: State, id: Text) -> Details {
     film: film_of(roll),
     shared_speeds: roll.pairing.shared_speeds(),
     may_load: access.may_load(user, roll),
+    needs_colleague: access.needs_colleague(user, roll),
   }
 }
 

@@ -1,7 +1,7 @@
 // What happens to a roll next, with a button for each move that this person may make.
 import calls
 import ../../share/film { FilmSize }
-import ../../share/stages { Move }
+import ../../share/stages { Move, Stage }
 import ../../src/journey { Position }
 import ../../src/rolls { Details, Summary }
 import ./layout { DialogButtons, Modal, modal_form }
@@ -18,6 +18,9 @@ pub view NextStep(details: Details) {
         <address>{parcel.address}</address>
       }
     </div>
+  }
+  if details.needs_colleague and lab_work_left(details.summary.stage) is some(work) {
+    <p class="alert">"You're one of this roll's photographers, so a colleague has to {work}."</p>
   }
   if not details.moves.is_empty() {
     <div class="row moves">
@@ -41,6 +44,13 @@ fn advice(roll: Summary) -> Text {
     (:developed, _) => "The roll is out of the tank, and the secret is out with it."
     (:called_off, _) => "This roll was called off, so its notes stay secret for good."
   }
+}
+
+table lab_work_left(stage: Stage) -> Str? {
+  :called_off => none
+  :developed => "add or remove its scans"
+  :at_lab => "add or remove its scans, and mark it developed"
+  else => "check it in, add or remove its scans, and mark it developed"
 }
 
 table rewinding(size: FilmSize) -> Str {
