@@ -1,6 +1,6 @@
 import tasks
 import test_tabs { css }
-import server/scenarios { TestClient, kill, start }
+import server/scenarios { TestClient, checkpoint, kill, start, wait }
 import ../share/turns { Turn }
 import ./account { joined, signed_in }
 import ./main { play }
@@ -173,5 +173,39 @@ test "the page tells staff that their own roll needs a colleague, and lets them 
     sam.type("Reason", "I fogged it.")
     sam.click("Confirm")
     expect sam.is_visible("sam called it off")
+  })
+}
+
+// ## A roll that reaches the lab without being marked sent
+
+test "the lab checks in a roll whose second photographer has gone quiet, if it says why" {
+  stage = each(Stage.with_second, Stage.to_second)
+  play(() => {
+    swap = swap_at(stage)
+    _ = swap.ann.send(new_note(swap, 1, "herons"))
+    wait(20s)
+    since = checkpoint()
+    expect swap.move_as(swap.lab, stage, :check_in, " ") fails e and e.field == "message"
+    swap.move_as(swap.lab, stage, :check_in, "Came in today's post")
+    wait(20s)
+    for name in ["Ann", "Bo"] {
+      expect since.outgoing_calls("MAIL {name}@example.com").size == 1
+    }
+
+    expect since.places_reached("today's post").is_empty()
+
+    events = swap.bo.send(Server.rolls.one(swap.id)).events
+    arrival = if stage is :with_second { "with_second Bo, " } else { "" }
+    expect events[1..].map(it => "{it.stage.name} {it.name}").join(", ")
+      == "to_second Ann, {arrival}at_lab Admin"
+    expect events.last()?.message == "Came in today's post"
+
+    for move in [Move.receive, Move.send_on] {
+      expect swap.move_as(swap.bo, :at_lab, move) fails e and e.kind is :forbidden
+    }
+
+    _ = (swap.ann.send(new_note(swap, 2, "rain")), swap.bo.send(new_note(swap, 1, "neon")))
+    swap.move_on_from(:at_lab)
+    expect notes_seen_by(swap.bo, swap) == ["1: herons/neon", "2: rain/"]
   })
 }
