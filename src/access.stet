@@ -115,19 +115,27 @@ pub fn may_move(user: User, roll: Roll, move: Move) -> Bool {
         or (roll.stage is :with_second and user.id == roll.pairing.second.user_id))
   }
 
+  // Once a roll has been posted, the lab can finish it without waiting for either photographer.
+  spec is_colleague = user.role >= Role.staff.rank() and not is_on(roll, user)
+  claim if move is :check_in {
+    result == (is_colleague and roll.stage is :to_second | :with_second | :to_lab)
+  }
+
+  claim if move is :develop { result == (is_colleague and roll.stage is :at_lab) }
+
   roll.stage.after(move) is not none
     and is_theirs(move, roll.stage, roll.turn_of(user.id), is_lab(user))
 }
 
 // The first row that matches wins.
 table is_theirs(move: Move, stage: Stage, turn: Turn?, is_staff: Bool) -> Bool {
-  :send_on                           | :with_first  | some(:first)  | _    => true
-  :call_off                          | :with_first  | some(_)       | _    => true
-  :receive                           | :to_second   | some(:second) | _    => true
-  :send_on or :call_off              | :with_second | some(:second) | _    => true
-  :check_in or :develop | _ | none | true => true
-  :call_off | _ | _ | true => true
-  _                                  | _            | _             | _    => false
+  :send_on              | :with_first  | some(:first)  | _    => true
+  :call_off             | :with_first  | some(_)       | _    => true
+  :receive              | :to_second   | some(:second) | _    => true
+  :send_on or :call_off | :with_second | some(:second) | _    => true
+  :check_in or :develop | _            | none          | true => true
+  :call_off             | _            | _             | true => true
+  _                     | _            | _             | _    => false
 }
 
 table refusal(stage: Stage, move: Move) -> Str {

@@ -48,9 +48,9 @@ fn advice(roll: Summary) -> Text {
 
 table lab_work_left(stage: Stage) -> Str? {
   :called_off => none
-  :developed => "add or remove its scans"
-  :at_lab => "add or remove its scans, and mark it developed"
-  else => "check it in, add or remove its scans, and mark it developed"
+  :developed  => "add or remove its scans"
+  :at_lab     => "add or remove its scans, and mark it developed"
+  else        => "check it in, add or remove its scans, and mark it developed"
 }
 
 table rewinding(size: FilmSize) -> Str {
