@@ -2,7 +2,6 @@
 
 ## Open questions
 - **Are two people still strangers after one roll?** We say no, so they're never paired again, even if that roll was called off. A small lab may run out of new pairs.
-- **What if someone posts a roll and forgets to say so?** Only the holder can mark it sent, so it can't be marked arrived until they do. The lab can write to them, or call the roll off. If they've gone quiet or been disabled, a roll that's on the lab's bench can't be checked in, and its notes never open. The alternative is to let the lab check in a roll that isn't marked sent.
 - **May the lab read the notes?** We say never, even after development.
 - **Should a roll that someone else called off count toward the three a week?** We say yes. So three strangers who each pair and call off keep a person out of the queue for a week. The alternative is to count it only against whoever called it off, and whoever saw an address.
 - **Should the lab approve people before they can be paired?** We say no. But a first photographer sees their partner's postal address at once, and the weekly limit is for each account, so one mailbox can collect many addresses as me+1@, me+2@ and so on. Setting `anyone_may_join` to false stops that.
@@ -27,8 +26,9 @@ Pairing:
 - A roll's people, cameras, number and past steps never change, and no roll is erased.
 
 The journey:
-- A roll goes from the first photographer to the second and then to the lab. It skips no step, and never goes back.
-- Only the person who holds a roll can mark it as sent on. While it's in the post, nobody holds it.
+- A roll goes from the first photographer to the second and then to the lab. It never goes back. The lab can check it in once the first photographer has marked it sent, and no other move skips a step.
+- Checking in a roll that wasn't marked sent to the lab takes a reason.
+- Only the person who holds a roll can mark it as sent on, and its history never shows a step that nobody took. While it's in the post, nobody holds it.
 - Only whoever it was sent to can mark it as arrived.
 - Only the lab marks a roll developed, and only once it's there.
 - Whoever checks a roll in or marks it developed isn't one of its photographers.
@@ -52,10 +52,11 @@ Secrets:
 - A person starts at most three rolls in seven days, so that one account can't empty the queue or collect its addresses.
 - A new roll gets the shared speed that's nearest ISO 400. The first photographer supplies the film, and until they post it they can set its name, its number of frames and any shared speed.
 - A photographer can write notes from when the roll reaches them until it's developed, so paper notes can be typed up after posting.
-- The message that goes with a parcel, and the reason for calling a roll off, are shown at once to both photographers and the lab.
+- The message that goes with a parcel, and the reason for calling a roll off or checking it in, are shown at once to both photographers and the lab.
+- Before the lab checks in a roll that wasn't marked sent to it, the page warns of that. The history then names whoever did it, and the picture of the journey has the skipped stops as "Not marked". It's otherwise an ordinary roll at the lab.
 - Either photographer can call a roll off before it's first posted. After that only its holder or the lab can.
 - Disabling an account takes it out of the queue. Its rolls stay, for the lab to call off.
 - The lab's desk flags an unfinished roll that hasn't moved for 14 days. Searching it for "Stalled" lists those, and "Roll 7" finds just that roll.
 - A scan's frame is the last number in its file's name. A second scan of a frame replaces the first.
-- A photographer is emailed when someone else pairs with them, posts them the roll, develops it or calls it off. No email has a note or an address in it.
+- A photographer is emailed when someone else pairs with them, posts them the roll, checks it in when it wasn't marked sent, develops it or calls it off. No email has a note, an address or a reason in it, and none goes to a disabled account.
 - Escape, or a click outside a dialog, asks before it drops what was typed there. Cancel doesn't ask.

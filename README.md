@@ -18,7 +18,8 @@ Pairing:
 - Nobody makes a request in another's name, or rewrites one. Only its owner or the lab can end a request, unless it's been answered with a roll. That the lab only does so for a disabled account is checked on every change.
 
 The journey:
-- No mutation skips or undoes a step. Only the holder sends a roll on, only its addressee marks it arrived, and only the lab marks it developed.
+- No mutation undoes a step. None skips one, except that the lab can check in a roll that the first photographer has marked sent and the second hasn't, if it gives a reason.
+- Only the holder marks a roll sent, only the second photographer marks it arrived, and only the lab checks it in or marks it developed.
 - Whoever checks a roll in, marks it developed or changes one of its scans is staff, and isn't one of its photographers.
 - No roll is erased, and its people, cameras, number, date and past steps never change. Each move adds one step, which says truly who made it and when.
 - Only the first photographer changes the film, and only before posting it. A roll is never shortened past a note.

@@ -20,9 +20,14 @@ pub table Stage.after(self, move: Move) -> Stage? {
   :with_first               | :send_on  => :to_second
   :to_second                | :receive  => :with_second
   :with_second              | :send_on  => :to_lab
-  :to_lab                   | :check_in => :at_lab
+  :to_second or :with_second or :to_lab | :check_in => :at_lab
   :at_lab                   | :develop  => :developed
   :developed or :called_off | _         => none
   _                         | :call_off => :called_off
   _                         | _         => none
+}
+
+// Whether this move checks in a roll that the second photographer hasn't marked sent.
+pub fn Stage.skips_ahead(self, move: Move) -> Bool {
+  move is :check_in and self is :to_second | :with_second
 }

@@ -23,7 +23,7 @@ export mutation advance(
   id = seen.value.id
   var moved = access.roll_to_move(db, user, id, move)
   seen.check_unchanged(Position { id, stage: moved.stage })
-  if move is :call_off and message.is_blank() {
+  if (move is :call_off or moved.stage.skips_ahead(move)) and message.is_blank() {
     fail calls.invalid("Say why, so that nobody is left wondering.", field: "message")
   }
 

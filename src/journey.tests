@@ -55,8 +55,8 @@ pub fn Swap.move_as(self, person: TestClient, stage: Stage, move: Move, message:
 // This is worked out by hand from NOTES.md.
 table allowed_at(stage: Stage) -> Str {
   :with_first  => "ann send_on, ann call_off, bo call_off, lab call_off"
-  :to_second   => "bo receive, lab call_off"
-  :with_second => "bo send_on, bo call_off, lab call_off"
+  :to_second   => "bo receive, lab check_in, lab call_off"
+  :with_second => "bo send_on, bo call_off, lab check_in, lab call_off"
   :to_lab      => "lab check_in, lab call_off"
   :at_lab      => "lab develop, lab call_off"
   else         => ""
@@ -207,5 +207,52 @@ test "the lab checks in a roll whose second photographer has gone quiet, if it s
     _ = (swap.ann.send(new_note(swap, 2, "rain")), swap.bo.send(new_note(swap, 1, "neon")))
     swap.move_on_from(:at_lab)
     expect notes_seen_by(swap.bo, swap) == ["1: herons/neon", "2: rain/"]
+  })
+}
+
+test "the page warns the lab, and then shows no step that nobody took" with test_tabs {
+  stage = each(Stage.with_second, Stage.to_second)
+  play(() => {
+    swap = swap_at(stage)
+    office = swap.lab.open_tab("/rolls/{swap.id}")
+    office.click("Check it in")
+    expect office.has_text(css("dialog .warning"), "Bo hasn't marked this roll as sent to the lab.")
+    office.click("Confirm")
+    expect office.has_text(css("dialog"), "Say why")
+    office.type("Reason", "Came in today's post")
+    office.click("Confirm")
+
+    has_arrived = stage is :with_second
+    ann = swap.ann.open_tab("/rolls/{swap.id}")
+    arrival = if has_arrived { "It reached Bo, " } else { "" }
+    expect ann.texts(css(".history span")).join(", ")
+      == "Paired, Ann posted it on, {arrival}Admin checked it in at the lab"
+    expect ann.texts(css(".history q")) == ["Came in today's post"]
+    for path in ["/rolls/{swap.id}", "/"] {
+      ann.visit(path)
+      expect ann.texts(css(".reached .label")).join(" ")
+        == if has_arrived { "Ann Post Bo Lab" } else { "Ann Post Lab" }
+      expect ann.texts(css(".track small"))
+        == List.filled(if has_arrived { 1 } else { 2 }, "Not marked")
+    }
+  })
+}
+
+test "if the lab checks a roll in as its holder marks it sent, the history has just the one that won" {
+  play(() => {
+    swap = swap_at(:with_second)
+    moves = [(swap.bo, Move.send_on), (swap.lab, Move.check_in)]
+    seen = Seen.of(Position { id: swap.id, stage: :with_second })
+    replies = simulate(
+      only: [],
+      () => tasks.map_index(
+        2,
+        i => moves[i].0.post_call(Server.journey.advance(seen, moves[i].1, "Now.")),
+      ),
+    )
+    expect replies.count(reply => reply.status() == 200) == 1
+    events = swap.ann.send(Server.rolls.one(swap.id)).events
+    expect events[3..].map(it => "{it.stage.name} {it.name}")
+      == [if replies[0].status() == 200 { "to_lab Bo" } else { "at_lab Admin" }]
   })
 }

@@ -29,11 +29,13 @@ pub fn play(scene: fn()) {
 
 // ## What holds on every screen
 
-// Returns Ann's tab with this dialog open. Add each new dialog that has a form.
+// Returns a tab with this dialog open. Add each new dialog that has a form.
 fn open_form(opener: Str) -> BrowserTab {
-  swap = swap_at(:with_first)
+  is_for_lab = opener == "Check it in"
+  swap = swap_at(if is_for_lab { :to_second } else { :with_first })
+  person = if is_for_lab { swap.lab } else { swap.ann }
   is_in_kit = opener is "Add a camera" | "Edit Pentax K1000"
-  tab = swap.ann.open_tab(if is_in_kit { "/kit" } else { "/rolls/{swap.id}" })
+  tab = person.open_tab(if is_in_kit { "/kit" } else { "/rolls/{swap.id}" })
   tab.click(opener)
   tab
 }
@@ -48,6 +50,7 @@ test "a dialog asks before it drops what was typed, and otherwise just closes"
     ("Frame 3", "What did you shoot?"),
     ("Mark as sent", "Message (optional)"),
     ("Call it off", "Reason"),
+    ("Check it in", "Reason"),
   )
   play(() => {
     tab = open_form(opener)
@@ -113,6 +116,9 @@ test "no text that people type is too wide for a phone" with scenarios, test_tab
     check_width(tab, "removing a camera", edit too_wide)
 
     swap.move_as(ann, :with_first, :send_on, one_word(500))
+    office.visit("/rolls/{id}")
+    office.click("Check it in")
+    check_width(office, "checking in early", edit too_wide)
     for stage in Stage.all[1..4] { swap.move_on_from(stage) }
     swap.lab.send(new_scan(id, "1.gif"))
     swap.move_as(swap.lab, :at_lab, ending, one_word(500))

@@ -22,17 +22,18 @@ Updates is jobs.Queue {
   Value = Update
 }
 
-table headline(stage: Stage) -> Str? {
-  :with_first => "we've found you a partner"
-  :to_second  => "it's in the post to you"
-  :developed  => "it's developed, and your notes are open"
-  :called_off => "it has been called off"
-  else        => none
+table headline(stage: Stage, was_sent_to_lab: Bool) -> Str? {
+  :with_first | _     => "we've found you a partner"
+  :to_second  | _     => "it's in the post to you"
+  :at_lab     | false => "the lab has checked it in, though it wasn't marked sent to them"
+  :developed  | _     => "it's developed, and your notes are open"
+  :called_off | _     => "it has been called off"
+  _           | _     => none
 }
 
 // Call this in the change that brings a roll to its stage. Whoever made that change isn't told.
 pub fn announce(edit tx: Tx, roll_id: Str, roll: Roll) {
-  news = headline(roll.stage) else return
+  news = headline(roll.stage, roll.stages_reached().has(:to_lab)) else return
   for user_id in [roll.first_id(), roll.second_id()] {
     if user_id == tx.user_id { continue }
     Updates {}.add(edit tx, user_id, Update {

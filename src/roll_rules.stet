@@ -94,12 +94,21 @@ fn is_rightful_move(was: Roll, roll: Roll, caller_id: Str, is_lab: Bool) -> Bool
     (:developed | :called_off, _) => false
     (:with_first, :to_second) => is_first
     (:to_second, :with_second) | (:with_second, :to_lab) => is_second
-    (:to_lab, :at_lab) | (:at_lab, :developed) => is_lab and not is_first and not is_second
+    (:to_second | :with_second | :to_lab, :at_lab) | (:at_lab, :developed) => is_lab and not is_first and not is_second
     (:with_first, :called_off) => is_first or is_second or is_lab
     (:with_second, :called_off) => is_second or is_lab
     (_, :called_off) => is_lab
     else => false
   }
+}
+
+pub fn explains_skips(before: State, after: State) -> Bool {
+  after.rolls.all_changes(before.rolls, (_, old_roll, new_roll) => {
+    was = old_roll else return true
+    roll = new_roll else return true
+    if roll.stage is not :at_lab or was.stage is :to_lab | :at_lab { return true }
+    roll.steps.last() is some(step) and not step.message.is_blank()
+  })
 }
 
 pub fn may_change_scan(before: State, roll_id: Str, caller_id: Str, is_lab: Bool) -> Bool {

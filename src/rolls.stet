@@ -20,6 +20,7 @@ pub data Summary {
   size: FilmSize,
   speed: Int,
   stage: Stage,
+  reached: List<Stage>,
   since: Moment,
   my_turn: Turn?,  // It's none for staff who aren't on the roll.
 }
@@ -91,6 +92,7 @@ fn summarize(db: State, user: User, id: Str, roll: Roll) -> Summary {
     size: roll.pairing.size,
     speed: roll.pairing.speed,
     stage: roll.stage,
+    reached: roll.stages_reached(),
     since: roll.last_moved(),
     my_turn: roll.turn_of(user.id),
   }

@@ -80,6 +80,7 @@ test "each holder marks their step on the page, and the journey lists them" with
 
     confirm(bo, "It's arrived")
     confirm(bo, "Mark as sent")
+    expect becomes_true(15s, () => lab.is_visible("Bo sent it to the lab"))
     confirm(lab, "Check it in")
     confirm(lab, "Mark developed")
     expect bo.texts(css(".history q")) == ["Tracking RM123"]

@@ -134,8 +134,13 @@ pub State is saved_state.Stored {
     proved require kept_film
 
     in_order = roll_rules.moves_in_order(before, after, tx.user_id, is_lab)
-    kept_order = tx.keeps_rule("a roll moves one step at a time, by the right hands", in_order)
+    kept_order = tx.keeps_rule("a roll moves in order, by the right hands", in_order)
     proved require kept_order
+
+    explained = roll_rules.explains_skips(before, after)
+    kept_reasons =
+      tx.keeps_rule("checking in a roll that isn't marked sent takes a reason", explained)
+    proved require kept_reasons
 
     in_time = notes.all_changes(
       before.notes,

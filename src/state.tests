@@ -200,18 +200,18 @@ test "a roll keeps its people and cameras" {
 }
 
 table movers(from: Stage, to: Stage) -> Str {
-  :with_first                      | :to_second   => "ann"
-  :to_second                       | :with_second => "bo"
-  :with_second                     | :to_lab      => "bo"
-  :to_lab                          | :at_lab      => "lab"
-  :at_lab                          | :developed   => "lab"
-  :with_first                      | :called_off  => "ann bo lab"
-  :with_second                     | :called_off  => "bo lab"
-  :to_second or :to_lab or :at_lab | :called_off  => "lab"
-  _                                | _            => ""
+  :with_first                           | :to_second   => "ann"
+  :to_second                            | :with_second => "bo"
+  :with_second                          | :to_lab      => "bo"
+  :to_second or :with_second or :to_lab | :at_lab      => "lab"
+  :at_lab                               | :developed   => "lab"
+  :with_first                           | :called_off  => "ann bo lab"
+  :with_second                          | :called_off  => "bo lab"
+  :to_second or :to_lab or :at_lab      | :called_off  => "lab"
+  _                                     | _            => ""
 }
 
-test "a roll moves one step at a time, by the right hands" {
+test "a roll moves in order, by the right hands" {
   for from in Stage.all {
     for to in Stage.all.filter(it => it != from) {
       allowed = who_may_in_own_name(with_roll(from), (db, user_id) => {
@@ -226,7 +226,18 @@ test "a roll moves one step at a time, by the right hands" {
 }
 
 fn step(stage: Stage, user_id: Str) -> Step {
-  Step { stage, at: Moment.epoch(), user_id, message: "" }
+  Step { stage, at: Moment.epoch(), user_id, message: "Because." }
+}
+
+test "checking in a roll that isn't marked sent takes a reason, and makes up no step" {
+  (sent, checked_in) = (step(:to_lab, "bo"), step(:at_lab, "lab"))
+  unexplained = Step { ..checked_in, message: " " }
+  expect who_may_record(with_roll(:to_lab), :at_lab, [unexplained]) == "lab"
+
+  before = with_roll(each(Stage.to_second, Stage.with_second))
+  expect who_may_record(before, :at_lab, [checked_in]) == "lab"
+  expect who_may_record(before, :at_lab, [unexplained]) == ""
+  expect who_may_record(before, :at_lab, [sent, checked_in]) == ""
 }
 
 test "each move adds one true step, and none is rewritten" {
@@ -342,7 +353,8 @@ test "only the lab scans a roll, once it's there" {
 
 test "staff who are on a roll can call it off, and do none of the lab's other work on it" {
   (first_id, second_id) = each(("ann", "lab"), ("lab", "bo"))
-  for (from, to) in [(Stage.to_lab, Stage.at_lab), (:at_lab, :developed), (:at_lab, :called_off)] {
+  check_ins = [Stage.to_second, :with_second, :to_lab].map(from => (from, Stage.at_lab))
+  for (from, to) in check_ins + [(:at_lab, :developed), (:at_lab, :called_off)] {
     var before = State {}
     before.rolls.put("roll", sample_roll(from, second_id, first_id))
     moved = Roll { ..sample_roll(to, second_id, first_id), steps: [step(to, "lab")] }

@@ -24,7 +24,10 @@ pub view NextStep(details: Details) {
   }
   if not details.moves.is_empty() {
     <div class="row moves">
-      for move in details.moves key move { <MoveButton roll={details.summary} move={move}/> }
+      // An ordinary check-in gets a new button, or it would be stopped as a decision that's out of date.
+      for move in details.moves key (move, details.summary.stage.skips_ahead(move)) {
+        <MoveButton roll={details.summary} move={move}/>
+      }
     </div>
   }
 }
@@ -76,10 +79,11 @@ table consequence(move: Move) -> Str {
 
 view MoveButton(roll: Summary, move: Move) {
   live decision = calls.deciding_on(Position { id: roll.id, stage: roll.stage })
+  live skips_ahead = roll.stage.skips_ahead(move)
   var is_asking = false
 
   <button
-    class={if move is :call_off { "ghost end" } else { "primary" }}
+    class={if move is :call_off { "ghost end" } else if not @skips_ahead { "primary" }}
     on.click={@is_asking = true}
   >
     {label(move)}
@@ -95,12 +99,17 @@ view MoveButton(roll: Summary, move: Move) {
       >
         <h2>"Roll {roll.number}: {label(move).lower_ascii()}?"</h2>
         <p>{consequence(move)}</p>
+        if @skips_ahead {
+          <p class="alert warning">
+            "{roll.second.name} hasn't marked this roll as sent to the lab. Only check it in if it's in your hands. Both photographers will be emailed, and will see your name and your reason in its history."
+          </p>
+        }
         if move is :send_on {
           <label>"Message (optional)" <textarea name="message" rows="3"></textarea></label>
           <small class="muted">
             "Add a tracking number, or how you loaded the film. Your partner and the lab see this at once, so no spoilers."
           </small>
-        } else if move is :call_off {
+        } else if move is :call_off or @skips_ahead {
           <label>"Reason" <textarea name="message" rows="3"></textarea></label>
         }
         <DialogButtons accept="Confirm" on.cancel={@is_asking = false}/>

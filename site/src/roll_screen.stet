@@ -36,7 +36,7 @@ view RollScreen(id: Text) at "/rolls/{id}" in Shell {
     </div>
     <aside class="card stack">
       <FilmPanel details={@details}/>
-      <History events={@details.events}/>
+      <History events={@details.events} was_sent_to_lab={@roll.reached.has(:to_lab)}/>
     </aside>
   </div>
 
@@ -49,12 +49,12 @@ view RollScreen(id: Text) at "/rolls/{id}" in Shell {
   }
 }
 
-view History(events: List<Event>) {
+view History(events: List<Event>, was_sent_to_lab: Bool) {
   <h2>"The journey"</h2>
   <ol class="history">
     for entry in events {
       <li>
-        <span>{describe(entry)}</span>
+        <span>{describe(entry, was_sent_to_lab)}</span>
         <small class="muted">{locale.moment_date(entry.at)}</small>
         if not entry.message.is_blank() { <q>{entry.message}</q> }
       </li>
@@ -62,13 +62,14 @@ view History(events: List<Event>) {
   </ol>
 }
 
-fn describe(entry: Event) -> Text {
+fn describe(entry: Event, was_sent_to_lab: Bool) -> Text {
   match entry.stage {
     :with_first => "Paired"
     :to_second => "{entry.name} posted it on"
     :with_second => "It reached {entry.name}"
     :to_lab => "{entry.name} sent it to the lab"
-    :at_lab => "The lab checked it in"
+    :at_lab if was_sent_to_lab => "The lab checked it in"
+    :at_lab => "{entry.name} checked it in at the lab"
     :developed => "The lab developed it"
     :called_off => "{entry.name} called it off"
   }

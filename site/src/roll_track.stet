@@ -26,26 +26,29 @@ pub view StageBadge(roll: Summary) {
 
 pub view Track(roll: Summary) {
   <ol class="track" aria-label="The roll's progress">
-    <Stop stage={:with_first} now={roll.stage} label={roll.first.name} class="first">
+    <Stop stage={:with_first} roll={roll} label={roll.first.name} class="first">
       <Icon name={icons.camera}/>
     </Stop>
-    <Stop stage={:to_second} now={roll.stage} label="Post"><Icon name={icons.mail}/></Stop>
-    <Stop stage={:with_second} now={roll.stage} label={roll.second.name} class="second">
+    <Stop stage={:to_second} roll={roll} label="Post"><Icon name={icons.mail}/></Stop>
+    <Stop stage={:with_second} roll={roll} label={roll.second.name} class="second">
       <Icon name={icons.camera}/>
     </Stop>
-    <Stop stage={:to_lab} now={roll.stage} label="Post"><Icon name={icons.mail}/></Stop>
-    <Stop stage={:at_lab} now={roll.stage} label="Lab"><Icon name={icons.flask_conical}/></Stop>
-    <Stop stage={:developed} now={roll.stage} label="Reveal"><Icon name={icons.sparkles}/></Stop>
+    <Stop stage={:to_lab} roll={roll} label="Post"><Icon name={icons.mail}/></Stop>
+    <Stop stage={:at_lab} roll={roll} label="Lab"><Icon name={icons.flask_conical}/></Stop>
+    <Stop stage={:developed} roll={roll} label="Reveal"><Icon name={icons.sparkles}/></Stop>
   </ol>
 }
 
-view Stop(stage: Stage, now: Stage, label: Str, children: view(), ...li) {
+view Stop(stage: Stage, roll: Summary, label: Str, children: view(), ...li) {
+  live is_reached = roll.reached.has(stage)
+
   <li
-    class.reached={now != :called_off and Int(stage) <= Int(now)}
-    aria-current={if stage == now { "step" }}
+    class.reached={@is_reached}
+    aria-current={if stage == roll.stage { "step" }}
     ...
   >
     <span class="dot">children()</span>
     <span class="label">{label}</span>
+    if not @is_reached and Int(stage) < Int(roll.stage) { <small>"Not marked"</small> }
   </li>
 }
