@@ -3,9 +3,10 @@ import codec
 import test_tabs { css }
 import server/scenarios { TestClient, anonymous, becomes_true }
 import ./account { joined }
-import ./journey { swap_at }
+import ./journey { Swap, swap_at }
 import ./main { play }
 import ./notes { new_note }
+import ./queue { ask_as, photographer }
 import ./rolls { confirm }
 
 expect frame_named_in("12.jpg") == some(12)
@@ -156,5 +157,54 @@ test "a customer's upload is refused without waiting for the file" with scenario
     began = Clock.monotonic()
     expect slowly.post_call(uploading).status() == 403
     expect Clock.monotonic() - began < 5s
+  })
+}
+
+// ## Which frame a file is for
+
+fn seventh_roll() -> Swap {
+  for n in 1..7 {
+    _ = (ask_as(photographer("first{n}"), :first), ask_as(photographer("second{n}"), :second))
+  }
+
+  swap_at(:at_lab)
+}
+
+fn scanned_frames(swap: Swap) -> List<Int> {
+  frames = swap.lab.send(Server.notes.sheet(swap.id)).frames
+  frames.filter(frame => frame.scan is not none).map(frame => frame.number)
+}
+
+test "a scan goes to the frame that its name gives, or is refused by name" with scenarios {
+  play(() => {
+    swap = seventh_roll()
+    refused = [
+      ("roll7-12 (1).jpg", "brackets"),
+      ("roll9-04.jpg", "roll 9"),
+      ("ROLL_70-04.jpg", "roll 70"),
+      ("roll7.jpg", "frame number"),
+      ("roll7-37.jpg", "no frame 37"),
+    ]
+
+    for (name, why) in refused {
+      expect swap.lab.send(new_scan(swap.id, name)) fails e
+        and e.message.contains(name)
+        and e.message.contains(why)
+    }
+
+    expect scanned_frames(swap) == []
+    var expected = List<Int>()
+    accepted = [
+      ("roll7-12.jpg", 12),
+      ("Roll 007_03.jpg", 3),
+      ("IMG_0005.jpg", 5),
+      ("roll7 (rescan) 08.jpg", 8),
+    ]
+
+    for (name, number) in accepted {
+      swap.lab.send(new_scan(swap.id, name))
+      expected.push(number)
+      expect scanned_frames(swap) == expected.sorted()
+    }
   })
 }
