@@ -208,3 +208,76 @@ test "a scan goes to the frame that its name gives, or is refused by name" with 
     }
   })
 }
+
+type Small = Int where 1 <= it <= 3
+data Digits { value: Small, is_padded: Bool }
+
+fn Digits.text(self) -> Text {
+  @value.zero_pad(if @is_padded { 3 } else { 1 })
+}
+
+table RollWord | text: Str {
+  joined       | "roll"
+  spaced       | "Roll "
+  hyphened     | "ROLL-"
+  scored       | "rOLl_"
+}
+
+table Gap    | text: Str {
+  space      | " "
+  hyphen     | "-"
+  underscore | "_"
+}
+
+table Filler | text: Str {
+  camera     | "IMG"
+  aside      | "(rescan)"
+  plural     | "rolls"
+  accented   | "été"
+}
+
+// A name is built from parts whose meaning is known, so the test needn't read it back.
+type NamePart =
+  | plain(Digits)
+  | roll(RollWord, Digits)
+  | bracketed(Digits, has_words: Bool)
+  | filler(Filler)
+
+data Name { parts: [NamePart; 3], gap: Gap }
+
+fn Name.text(self) -> Text {
+  words = @parts.map(part => match part {
+    :plain(digits) => digits.text()
+    :roll(word, digits) => "{word.text}{digits.text()}"
+    :bracketed(digits, false) => "({digits.text()})"
+    :bracketed(digits, true) => "(copy {digits.text()} of mine)"
+    :filler(filler) => Text(filler.text)
+  })
+
+  "{words.join(@gap.text)}.gif"
+}
+
+// It's empty if the file has to be refused.
+fn Name.frames_on_roll_one(self) -> List<Int> {
+  if @parts.any(part => part is :roll(_, digits) and digits.value != 1) { return [] }
+  last = @parts.last_where(part => part is :plain(_) | :bracketed(_, _))
+  if last is some(:plain(digits)) { [digits.value] } else { [] }
+}
+
+test "whatever a file is called, it's saved as the frame that it means or not at all" (
+  names: [Name; 20],
+) with scenarios {
+  set_time_limit(3m)
+  play(() => {
+    swap = swap_at(:at_lab)
+    for name in names {
+      reply = swap.lab.post_call(new_scan(swap.id, name.text()))
+      saved = scanned_frames(swap)
+      expect (name.text(), saved) == (name.text(), name.frames_on_roll_one())
+      expect if saved.is_empty() { reply.contains(name.text()) } else { reply.status() == 200 }
+      for number in saved {
+        swap.lab.send(Server.scans.remove(swap.id, number, scan_version(swap.lab, swap.id, number)))
+      }
+    }
+  })
+}
