@@ -57,6 +57,7 @@ Secrets:
 - Either photographer can call a roll off before it's first posted. After that only its holder or the lab can.
 - Disabling an account takes it out of the queue. Its rolls stay, for the lab to call off.
 - The lab's desk flags an unfinished roll that hasn't moved for 14 days. Searching it for "Stalled" lists those, and "Roll 7" finds just that roll.
-- A scan's frame is the last number in its file's name. A second scan of a frame replaces the first.
+- Each refusal of a scan names the file, and says what's wrong.
+- A second scan of a frame replaces the first.
 - A photographer is emailed when someone else pairs with them, posts them the roll, checks it in when it wasn't marked sent, develops it or calls it off. No email has a note, an address or a reason in it, and none goes to a disabled account.
 - Escape, or a click outside a dialog, asks before it drops what was typed there. Cancel doesn't ask.

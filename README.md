@@ -8,6 +8,18 @@ That serves it at http://127.0.0.1:8081, prints the mail that it would send, and
 
 Staff and admins are the lab. Staff can invite members and disable them. Admins give roles, and can demote or disable each other.
 
+## Naming scans
+A scan's frame is the last number in its file's name, so "roll7-12.jpg" and "IMG_0012.jpg" are both frame 12. Leading zeros don't matter. There are two exceptions:
+- A number straight after "roll", in any case and with at most one space, hyphen or underscore between, is the roll's and never the frame. The file is refused if that's another roll, or if it has no other number. "12-roll7.jpg" is frame 12.
+- A name whose last number is in round brackets is refused, as "roll7-12 (1).jpg" is.
+
+The name is all that the app goes by, which has its limits:
+- It can't tell that a file is another roll's unless the name says so in just that way. "IMG_0005.jpg", "R9-05.jpg" and "roll #9-05.jpg" are accepted on any roll.
+- Any other number at the end is taken for the frame. "roll7-12 copy 2.jpg", "roll7-12_v2.jpg" and "roll7-12 [2].jpg" all go to frame 2.
+- "roll" counts at the end of a longer word, so "stroll-12.jpg" is refused.
+
+Scans are served as they were uploaded, at up to 10 MB each, so upload copies that suit the web.
+
 ## What's proved
 `stet prove` shows these, taking the store's own code on trust. They're about the changes that this build makes, and don't vouch for rows that another build saved.
 
@@ -52,8 +64,6 @@ The store refuses any change that would:
 - That the photographers do see both notes and the scans after development is only tested. So is that no email or log has a note or an address in it, and that anyone who may go second keeps an address.
 - src/main.tests checks that each dialog asks before it drops what was typed, and that long text fits a phone. It lists the dialogs and screens by hand.
 - Each test of a race tries only about ten orders.
-
-Scans are served as they were uploaded, at up to 10 MB each, so upload copies that suit the web.
 
 ## Reading the code
 Start with src/state.stet, for the data and its rules, which go on in src/roll_rules.stet, src/queue_rules.stet and src/always.stet. src/access.stet says who may see and do what. src/pairing.stet decides who suits whom, and src/partners.stet searches the queue. The page starts in site/src/app.stet, and share/ has what both sides use. Run `stet accept` after changing a saved type.

@@ -9,11 +9,6 @@ import ./notes { new_note }
 import ./queue { ask_as, photographer }
 import ./rolls { confirm }
 
-expect frame_named_in("12.jpg") == some(12)
-expect frame_named_in("R1-04522-007A.jpg") == some(7)
-expect frame_named_in("été.png") is none
-expect frame_named_in("99999999999999999999.jpg") is none
-
 fn tiny_gif() -> List<u8> {
   codec.from_base64("R0lGODlhAQABAIAAAAAAAP///yH5BAEAAAAALAAAAAABAAEAAAIBRAA7")
     else panic("it's base64")

@@ -11,7 +11,7 @@ action upload(roll_id: Text, file: File) {
   _ = await uploads.send(file, () => await Server.scans.add(roll_id, file), group: roll_id)
 }
 
-pub view LightTable(roll_id: Text, frames: List<Frame>) {
+pub view LightTable(roll_id: Text, roll_number: Int, frames: List<Frame>) {
   live scanned = frames.filter(frame => frame.scan is not none)
 
   <section>
@@ -22,7 +22,7 @@ pub view LightTable(roll_id: Text, frames: List<Frame>) {
       </p>
     </hgroup>
     <uploads.DropZone class="empty" on.files={for file in value { upload(roll_id, file) }}>
-      <p>"Drop scans here. The last number in a file's name is its frame, as in roll7-12.jpg."</p>
+      <p>"Drop scans here. The last number in a file's name is its frame, as in roll{roll_number}-12.jpg."</p>
       <uploads.FileButton accept="image/*" on.files={for file in value { upload(roll_id, file) }}>
         "Add scans"
       </uploads.FileButton>
