@@ -1,11 +1,12 @@
 import calls { ExportCall }
 import codec
-import test_tabs { css }
-import server/scenarios { TestClient, anonymous, becomes_true }
+import test_tabs { BrowserTab, css }
+import server/scenarios { TestClient, anonymous, becomes_true, wait }
 import ./account { joined }
 import ./journey { Swap, swap_at }
 import ./main { play }
 import ./notes { new_note }
+import ./people { invited }
 import ./queue { ask_as, photographer }
 import ./rolls { confirm }
 
@@ -274,5 +275,53 @@ test "whatever a file is called, it's saved as the frame that it means or not at
         swap.lab.send(Server.scans.remove(swap.id, number, scan_version(swap.lab, swap.id, number)))
       }
     }
+  })
+}
+
+// ## Replacing a scan
+
+// A word at the end of each picture says whose it is.
+fn gif_marked(mark: Str) -> List<u8> { concat([tiny_gif(), "<{mark}>"]) }
+
+fn mark_on(swap: Swap, number: Int) -> Text {
+  picture = swap.lab.get("/scans/{swap.id}/{number}")
+  ["old", "mine", "kim's"].filter(mark => picture.contains("<{mark}>")).join("")
+}
+
+fn drop_scans(tab: BrowserTab, names: [Text]) {
+  for name in names { tab.add_file(name, "image/gif", gif_marked("mine")) }
+  tab.drop_files(css(".drop-zone"), names.map(name => name[..]))
+}
+
+test "the lab is asked once before files replace scans, and the rest are added either way"
+    with scenarios, test_tabs {
+  agrees = each(false, true)
+  play(() => {
+    swap = seventh_roll()
+    for name in ["3.gif", "12.gif"] { swap.lab.send(new_scan(swap.id, name, gif_marked("old"))) }
+    tab = swap.lab.open_tab("/rolls/{swap.id}")
+    drop_scans(tab, ["roll7-12.gif", "roll7-03.gif", "roll7-13.gif"])
+    expect [3, 12].map(number => mark_on(swap, number)) == ["old", "old"]
+    expect tab.texts(css("dialog h2")) == ["Replace the scans of frames 3 and 12?"]
+
+    tab.click(if agrees { "Replace" } else { "Don't replace" })
+    wait(5s)
+    expect tab.count(css("dialog")) == 0 and tab.count(css(".uploads li")) == 0
+    expect [3, 12, 13].map(number => mark_on(swap, number)).join(" ")
+      == if agrees { "mine mine mine" } else { "old old mine" }
+  })
+}
+
+test "a colleague's scan isn't replaced by a file that was already on its way"
+    with scenarios, test_tabs {
+  play(() => {
+    (swap, (kim, _)) = (swap_at(:at_lab), invited("kim", :staff))
+    tab = swap.lab.open_tab("/rolls/{swap.id}")
+    tab.set_network(:late_request(5s))
+    drop_scans(tab, ["roll1-14.gif"])
+    kim.send(new_scan(swap.id, "14.gif", gif_marked("kim's")))
+    wait(20s)
+    expect mark_on(swap, 14) == "kim's"
+    expect tab.has_text(css(".uploads"), "“roll1-14.gif” wasn't added. Frame 14 has a scan that")
   })
 }
