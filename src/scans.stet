@@ -7,13 +7,21 @@ import ../share/scan_names { frame_named_in }
 import ./access
 import ./state { database, Scan, State }
 
-pub data NewScan { id: Text, picture: calls.Upload<10_000_000> }
+// `replacing` is the version of the scan that the lab agreed to replace, if any.
+pub data NewScan { id: Text, picture: calls.Upload<10_000_000>, replacing: Text? }
 
 pub NewScan is backend_uploads.Change {
   fn save(self, staff: Staff, edit db: State, edit tx: Tx, file: SavedFile) {
     // No other row shows that a scan was added.
     claim identical(db, State { ..old db, scans: db.scans })
     claim any number: Int { db.scans.differs_only_at(old db.scans, (@id, number)) }
+
+    // Every other scan is left as it was.
+    claim every key: (Text, Int) {
+      if (old db).scans.row(key) is some(was) and @replacing != was.version {
+        identical(db.scans.row(key), some(was))
+      }
+    }
 
     number = @frame_to_fill(db, User.of_staff(staff), file) catch refusal {
       fail calls.CallError {
@@ -38,10 +46,15 @@ fn NewScan.frame_to_fill(self, db: State, user: User, file: SavedFile) -> Int {
 }
 
 // Taking `Staff` refuses anyone else before their file is read.
-export mutation add(_: Staff, id: Text, picture: calls.Upload<10_000_000>) -> After<NewScan, ()> {
+export mutation add(
+  _: Staff,
+  id: Text,
+  picture: calls.Upload<10_000_000>,
+  replacing: Text? = none,
+) -> After<NewScan, ()> {
   run in background
 
-  After(NewScan { id, picture })
+  After(NewScan { id, picture, replacing })
 }
 
 // The version keeps an old screen from removing a scan that has been replaced since.

@@ -325,3 +325,48 @@ test "a colleague's scan isn't replaced by a file that was already on its way"
     expect tab.has_text(css(".uploads"), "“roll1-14.gif” wasn't added. Frame 14 has a scan that")
   })
 }
+
+data Slot { has_scan: Bool, is_dropped: Bool, is_scanned_by_kim: Bool }
+
+// Kim's scans arrive after the files have been dropped, and before any of them does.
+test "a file replaces just the scan that the lab was asked about, and only if it agreed" (
+  slots: [Slot; 3],
+  agrees: Bool,
+) with scenarios, test_tabs {
+  set_time_limit(3m)
+  play(() => {
+    (swap, (kim, _)) = (swap_at(:at_lab), invited("kim", :staff))
+    numbers = [1, 2, 3]
+    for n in numbers.filter(n => slots[n - 1].has_scan) {
+      swap.lab.send(new_scan(swap.id, "{n}.gif", gif_marked("old")))
+    }
+
+    tab = swap.lab.open_tab("/rolls/{swap.id}")
+    tab.set_network(:late_request(5s))
+    drop_scans(tab, numbers.filter(n => slots[n - 1].is_dropped).map(n => "{n}.gif") + ["9.gif"])
+    for n in numbers.filter(n => slots[n - 1].is_scanned_by_kim) {
+      if slots[n - 1].has_scan {
+        kim.send(Server.scans.remove(swap.id, n, scan_version(kim, swap.id, n)))
+      }
+
+      kim.send(new_scan(swap.id, "{n}.gif", gif_marked("kim's")))
+    }
+
+    is_asked = tab.count(css("dialog")) == 1
+    if is_asked {
+      wait(2s)
+      tab.click(if agrees { "Replace" } else { "Don't replace" })
+    }
+
+    wait(30s)
+    for i, slot in slots { expect mark_on(swap, i + 1) == mark_left(slot, agrees) }
+    expect mark_on(swap, 9) == "mine" and tab.count(css("dialog")) == 0
+    expect is_asked == slots.any(slot => slot.has_scan and slot.is_dropped)
+  })
+}
+
+fn mark_left(slot: Slot, agrees: Bool) -> Str {
+  if slot.is_scanned_by_kim { return "kim's" }
+  if slot.is_dropped and (agrees or not slot.has_scan) { return "mine" }
+  if slot.has_scan { "old" } else { "" }
+}
