@@ -17,14 +17,14 @@ pub type Move = send_on | receive | check_in | develop | call_off
 
 // Returns none if nobody can make this move at this stage.
 pub table Stage.after(self, move: Move) -> Stage? {
-  :with_first               | :send_on  => :to_second
-  :to_second                | :receive  => :with_second
-  :with_second              | :send_on  => :to_lab
+  :with_first                           | :send_on  => :to_second
+  :to_second                            | :receive  => :with_second
+  :with_second                          | :send_on  => :to_lab
   :to_second or :with_second or :to_lab | :check_in => :at_lab
-  :at_lab                   | :develop  => :developed
-  :developed or :called_off | _         => none
-  _                         | :call_off => :called_off
-  _                         | _         => none
+  :at_lab                               | :develop  => :developed
+  :developed or :called_off             | _         => none
+  _                                     | :call_off => :called_off
+  _                                     | _         => none
 }
 
 // Whether this move checks in a roll that the second photographer hasn't marked sent.

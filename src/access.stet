@@ -141,7 +141,7 @@ table is_theirs(move: Move, stage: Stage, turn: Turn?, is_staff: Bool) -> Bool {
 table refusal(stage: Stage, move: Move) -> Str {
   :called_off | _         => "This roll has been called off."
   :developed  | _         => "This roll has already been developed."
-  :at_lab | :check_in => "This roll has already been checked in."
+  :at_lab     | :check_in => "This roll has already been checked in."
   _           | :send_on  => "Only the person who has the roll now can send it on."
   _           | :receive  => "This roll isn't in the post to you."
   _           | :check_in => "Only the lab can check a roll in, once the first photographer has marked it sent."

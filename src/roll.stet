@@ -32,7 +32,9 @@ pub fn Roll.turn_of(self, user_id: Str) -> Turn? {
 pub fn Roll.last_moved(self) -> Moment { @steps.last()?.at else @paired_at }
 
 // The stages that it has really been marked at. The lab may have checked it in past some others.
-pub fn Roll.stages_reached(self) -> List<Stage> { [Stage.with_first] + @steps.map(step => step.stage) }
+pub fn Roll.stages_reached(self) -> List<Stage> {
+  [Stage.with_first] + @steps.map(step => step.stage)
+}
 
 pub fn Roll.frame_numbers(self) -> List<Int> { List.filled_by(@frames, i => i + 1) }
 

@@ -94,7 +94,8 @@ fn is_rightful_move(was: Roll, roll: Roll, caller_id: Str, is_lab: Bool) -> Bool
     (:developed | :called_off, _) => false
     (:with_first, :to_second) => is_first
     (:to_second, :with_second) | (:with_second, :to_lab) => is_second
-    (:to_second | :with_second | :to_lab, :at_lab) | (:at_lab, :developed) => is_lab and not is_first and not is_second
+    (:to_second | :with_second | :to_lab, :at_lab) | (:at_lab, :developed) =>
+      is_lab and not is_first and not is_second
     (:with_first, :called_off) => is_first or is_second or is_lab
     (:with_second, :called_off) => is_second or is_lab
     (_, :called_off) => is_lab

@@ -24,7 +24,8 @@ pub view NextStep(details: Details) {
   }
   if not details.moves.is_empty() {
     <div class="row moves">
-      // An ordinary check-in gets a new button, or it would be stopped as a decision that's out of date.
+      // An ordinary check-in gets a new button, or it would be stopped as a decision that's out of
+      // date.
       for move in details.moves key (move, details.summary.stage.skips_ahead(move)) {
         <MoveButton roll={details.summary} move={move}/>
       }

@@ -40,7 +40,9 @@ view RollScreen(id: Text) at "/rolls/{id}" in Shell {
     </aside>
   </div>
 
-  if @sheet.may_scan { <LightTable roll_id={id} roll_number={@roll.number} frames={@sheet.frames}/> }
+  if @sheet.may_scan {
+    <LightTable roll_id={id} roll_number={@roll.number} frames={@sheet.frames}/>
+  }
 
   has_notes = @sheet.frames.any(frame => frame.first != "" or frame.second != "")
 

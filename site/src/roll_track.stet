@@ -42,11 +42,7 @@ pub view Track(roll: Summary) {
 view Stop(stage: Stage, roll: Summary, label: Str, children: view(), ...li) {
   live is_reached = roll.reached.has(stage)
 
-  <li
-    class.reached={@is_reached}
-    aria-current={if stage == roll.stage { "step" }}
-    ...
-  >
+  <li class.reached={@is_reached} aria-current={if stage == roll.stage { "step" }} ...>
     <span class="dot">children()</span>
     <span class="label">{label}</span>
     if not @is_reached and Int(stage) < Int(roll.stage) { <small>"Not marked"</small> }
