@@ -5,7 +5,6 @@
 - **May the lab read the notes?** We say never, even after development.
 - **Should a roll that someone else called off count toward the three a week?** We say yes. So three strangers who each pair and call off keep a person out of the queue for a week. The alternative is to count it only against whoever called it off, and whoever saw an address.
 - **Should the lab approve people before they can be paired?** We say no. But a first photographer sees their partner's postal address at once, and the weekly limit is for each account, so one mailbox can collect many addresses as me+1@, me+2@ and so on. Setting `anyone_may_join` to false stops that.
-- **Should the lab confirm which frame a scan is for?** We go by the last number in its name, and don't ask. So "roll7-12 (1).jpg" silently replaces frame 1, and "roll9-03.jpg" is accepted on roll 7. The alternative is to ask before replacing a scan.
 - **Should a photographer be told that their partner was disabled?** We leave that to the lab. Until it calls the roll off, they're still told to post it to someone who can't mark it arrived.
 - **What happens to the scans of a roll that's called off at the lab?** They're kept. No customer sees them, and the lab can't remove them.
 
@@ -42,6 +41,9 @@ Secrets:
 - A postal address is shown only to its owner, and to a partner who has a roll to post to them.
 - Only staff who aren't on a roll add or remove its scans. Its two photographers, even if they're staff, see them once it's developed, and no other customer does.
 
+Scans:
+- No scan is replaced unless the lab agreed to replace that scan.
+
 ## Other rules
 - A camera has one film size. One that takes two is listed twice.
 - Speeds are those that film is sold in, from ISO 25 to 3200. A range includes both its ends.
@@ -58,6 +60,6 @@ Secrets:
 - Disabling an account takes it out of the queue. Its rolls stay, for the lab to call off.
 - The lab's desk flags an unfinished roll that hasn't moved for 14 days. Searching it for "Stalled" lists those, and "Roll 7" finds just that roll.
 - Each refusal of a scan names the file, and says what's wrong.
-- A second scan of a frame replaces the first.
+- The page asks before files replace scans, once for those that are added together. The other files are added either way. A file is refused if its frame has a scan that the question didn't cover, such as a colleague's that has just arrived, or another file's from the same batch.
 - A photographer is emailed when someone else pairs with them, posts them the roll, checks it in when it wasn't marked sent, develops it or calls it off. No email has a note, an address or a reason in it, and none goes to a disabled account.
 - Escape, or a click outside a dialog, asks before it drops what was typed there. Cancel doesn't ask.

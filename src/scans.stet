@@ -42,6 +42,12 @@ fn NewScan.frame_to_fill(self, db: State, user: User, file: SavedFile) -> Int {
     fail calls.invalid("A scan has to be a JPEG, PNG, GIF or WebP picture.")
   }
 
+  if access.scan(db, user, @id, roll, number) is some(scan) and @replacing != scan.version {
+    fail calls.invalid(
+      "Frame {number} has a scan that you weren't asked about. Add the file again to replace it."
+    )
+  }
+
   number
 }
 

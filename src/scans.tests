@@ -1,5 +1,6 @@
 import calls { ExportCall }
 import codec
+import tasks
 import test_tabs { BrowserTab, css }
 import server/scenarios { TestClient, anonymous, becomes_true, wait }
 import ./account { joined }
@@ -15,12 +16,19 @@ fn tiny_gif() -> List<u8> {
     else panic("it's base64")
 }
 
-pub fn new_scan(id: Str, name: Str, bytes: List<u8>? = none) -> ExportCall<()> {
-  Server.scans.add(id, calls.Upload {
+pub fn new_scan(
+  id: Str,
+  name: Str,
+  bytes: List<u8>? = none,
+  replacing: Text? = none,
+) -> ExportCall<()> {
+  picture: calls.Upload<10_000_000> = calls.Upload {
     client_file_name: name,
     client_content_type: "image/gif",
     bytes: bytes else tiny_gif(),
-  })
+  }
+
+  Server.scans.add(id, picture, replacing)
 }
 
 pub fn scan_version(person: TestClient, id: Str, number: Int) -> Text {
@@ -62,7 +70,7 @@ test "a scan can't be removed by a photographer, or from a screen that's behind"
     swap.lab.send(new_scan(swap.id, "1.gif"))
     removing = Server.scans.remove(swap.id, 1, scan_version(swap.lab, swap.id, 1))
     expect swap.ann.send(removing) fails e and e.kind is :forbidden
-    swap.lab.send(new_scan(swap.id, "1.gif"))
+    swap.lab.send(new_scan(swap.id, "1.gif", replacing: scan_version(swap.lab, swap.id, 1)))
     expect swap.lab.send(removing) fails e and e.message.contains("replaced")
   })
 }
@@ -326,6 +334,39 @@ test "a colleague's scan isn't replaced by a file that was already on its way"
   })
 }
 
+test "of two files for one frame that are sent at once, one is saved and one refused"
+    with scenarios {
+  has_scan = each(false, true)
+  play(() => {
+    swap = swap_at(:at_lab)
+    (senders, marks) = ([swap.lab, invited("kim", :staff).0], ["mine", "kim's"])
+    if has_scan { swap.lab.send(new_scan(swap.id, "1.gif", gif_marked("old"))) }
+    replacing = swap.lab.send(Server.notes.sheet(swap.id)).frames[0].scan
+    replies = simulate(only: [], () => tasks.map_index(2, i => {
+      senders[i].post_call(new_scan(swap.id, "1.gif", gif_marked(marks[i]), replacing))
+    }))
+
+    winner = replies.find_where(reply => reply.status() == 200) else panic("neither was saved")
+    expect mark_on(swap, 1) == marks[winner] and replies[1 - winner].contains("weren't asked about")
+  })
+}
+
+test "the lab is asked about a frame once, and not about a file that will be refused"
+    with scenarios, test_tabs {
+  play(() => {
+    swap = swap_at(:at_lab)
+    for name in ["1.gif", "2.gif"] { swap.lab.send(new_scan(swap.id, name, gif_marked("old"))) }
+    tab = swap.lab.open_tab("/rolls/{swap.id}")
+    drop_scans(tab, ["roll1-12 (1).gif", "2.gif", "roll1-02.gif"])
+    expect tab.texts(css("dialog h2")) == ["Replace the scan of frame 2?"]
+    tab.press("escape")
+    wait(5s)
+    expect [1, 2].map(number => mark_on(swap, number)) == ["old", "old"]
+    expect tab.count(css(".uploads li")) == 1
+    expect tab.has_text(css(".uploads"), "“roll1-12 (1).gif” wasn't added. Its last number is in")
+  })
+}
+
 data Slot { has_scan: Bool, is_dropped: Bool, is_scanned_by_kim: Bool }
 
 // Kim's scans arrive after the files have been dropped, and before any of them does.
@@ -342,7 +383,7 @@ test "a file replaces just the scan that the lab was asked about, and only if it
     }
 
     tab = swap.lab.open_tab("/rolls/{swap.id}")
-    tab.set_network(:late_request(5s))
+    tab.set_network(:offline)
     drop_scans(tab, numbers.filter(n => slots[n - 1].is_dropped).map(n => "{n}.gif") + ["9.gif"])
     for n in numbers.filter(n => slots[n - 1].is_scanned_by_kim) {
       if slots[n - 1].has_scan {
@@ -352,9 +393,10 @@ test "a file replaces just the scan that the lab was asked about, and only if it
       kim.send(new_scan(swap.id, "{n}.gif", gif_marked("kim's")))
     }
 
+    tab.set_network(:ok)
     is_asked = tab.count(css("dialog")) == 1
     if is_asked {
-      wait(2s)
+      wait(20s)  // so that the page shows Kim's scans behind the question
       tab.click(if agrees { "Replace" } else { "Don't replace" })
     }
 

@@ -218,11 +218,13 @@ pub fn write_note(trial: Trial, id: Text, number: Int, note: Edit<Note>) -> IsKe
   trial.hides((user, db, _) => notes.write(user, edit db, id, number, note))
 }
 
-pub fn add_scan(trial: Trial, staff: Staff, scan: NewScan, file: SavedFile) -> IsKept
+pub fn add_scan(take trial: Trial, staff: Staff, scan: NewScan, file: SavedFile) -> IsKept
     fails nothing {
   claim result
 
-  trial.hides((_, db, tx) => scan.save(staff, edit db, edit tx, file))
+  // Whether it's refused depends on the frame's scan, so the outsider has to be the one who calls.
+  by_staff = Trial { ..trial, user: User.of_staff(staff) }
+  by_staff.hides((_, db, tx) => scan.save(staff, edit db, edit tx, file))
 }
 
 pub fn remove_scan(trial: Trial, id: Text, number: Int, version: Text) -> IsKept fails nothing {

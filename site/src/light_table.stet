@@ -2,13 +2,57 @@
 import icons { Icon }
 import uploads
 import widgets/dialog
+import ../../share/scan_names { frame_named_in }
 import ../../src/notes { Frame }
 import ../../src/scans
 
-action upload(roll_id: Text, file: File) {
+action upload(roll_id: Text, file: File, replacing: Text?) {
   overlap if running
 
-  _ = await uploads.send(file, () => await Server.scans.add(roll_id, file), group: roll_id)
+  _ = await uploads.send(
+    file,
+    () => await Server.scans.add(roll_id, file, replacing),
+    group: roll_id,
+  )
+}
+
+// The answer covers the scans as they are now, so the server won't replace one that comes later.
+action add_files(roll_id: Text, roll_number: Int, scanned: List<Frame>, files: List<File>) {
+  overlap if running
+
+  var clashes = List<(File, Frame)>()
+  for file in files {
+    match frame_replaced_by(Files.name(file), roll_number, scanned) {
+      some(frame) => clashes.push((file, frame))
+      none => upload(roll_id, file, none)
+    }
+  }
+
+  if clashes.is_empty() { return }
+  numbers =
+    scanned.map(frame => frame.number).filter(n => clashes.any(((_, frame)) => frame.number == n))
+  agrees = await dialog.confirm(
+    replacing_question(numbers),
+    detail: "This can't be undone. Any files for other frames are added either way.",
+    accept: "Replace",
+    decline: "Don't replace",
+    is_destructive: true,
+  )
+  if not agrees { return }
+  for (file, frame) in clashes { upload(roll_id, file, frame.scan) }
+}
+
+// A file with a bad name replaces nothing, and the server says what's wrong with it.
+fn frame_replaced_by(file_name: Str, roll_number: Int, scanned: [Frame]) -> Frame? {
+  number = frame_named_in(file_name, roll_number) catch _ { return none }
+  scanned.first_where(frame => frame.number == number)
+}
+
+fn replacing_question(numbers: [Int]) -> Text {
+  words = numbers.map(number => "{number}")
+  last = words.size - 1
+  if last == 0 { return "Replace the scan of frame {words[0]}?" }
+  "Replace the scans of frames {words[..last].join(", ")} and {words[last]}?"
 }
 
 pub view LightTable(roll_id: Text, roll_number: Int, frames: List<Frame>) {
@@ -21,9 +65,14 @@ pub view LightTable(roll_id: Text, roll_number: Int, frames: List<Frame>) {
         "{@scanned.size} of {frames.size} frames scanned. The photographers see them once the roll is marked developed."
       </p>
     </hgroup>
-    <uploads.DropZone class="empty" on.files={for file in value { upload(roll_id, file) }}>
-      <p>"Drop scans here. The last number in a file's name is its frame, as in roll{roll_number}-12.jpg."</p>
-      <uploads.FileButton accept="image/*" on.files={for file in value { upload(roll_id, file) }}>
+    <uploads.DropZone class="empty" on.files={add_files(roll_id, roll_number, @scanned, value)}>
+      <p>
+        "Drop scans here. The last number in a file's name is its frame, as in roll{roll_number}-12.jpg."
+      </p>
+      <uploads.FileButton
+        accept="image/*"
+        on.files={add_files(roll_id, roll_number, @scanned, value)}
+      >
         "Add scans"
       </uploads.FileButton>
       <uploads.UploadList group={roll_id}/>
