@@ -7,6 +7,7 @@
 import server/backend { After, Staff, Tx }
 import server/members
 import server/password_reset
+import server/rules
 import ./account
 import ./account { UserName }
 import ./account_mail
@@ -24,6 +25,16 @@ pub fn add_first_admin() {
     Role.admin.rank(),
     (draft, admin) => { draft.state.names.insert(admin.id, "Admin") },
   )
+}
+
+// An earlier release may have disabled accounts without listing them.
+pub fn list_disabled_accounts() {
+  database.change(rules.no_caller(), (db, tx) => {
+    for member in tx.members.list().items {
+      if member.disabled == db.disabled.has(member.id) { continue }
+      if member.disabled { db.disabled.put(member.id, ()) } else { db.disabled.remove(member.id) }
+    }
+  })
 }
 
 pub data Person {
@@ -72,6 +83,7 @@ Invitation is backend.Change {
 export mutation withdraw(staff: Staff, edit db: State, edit tx: Tx, id: Text) {
   members.withdraw_invitation(edit tx, id, members.as_staff(staff), database)
   db.names.remove(id)
+  db.disabled.remove(id)
 }
 
 export mutation set_role(staff: Staff, edit _db: State, edit tx: Tx, id: Text, role: Role) {
@@ -90,8 +102,10 @@ export mutation set_disabled(
 ) {
   if is_disabled {
     members.disable(edit tx, id, members.as_staff(staff), database)
+    db.disabled.put(id, ())
     db.requests.remove(id)
   } else {
     members.enable(edit tx, id, members.as_staff(staff), database)
+    db.disabled.remove(id)
   }
 }

@@ -1,4 +1,6 @@
+import system { FakeDisk }
 import test_tabs { css, open_tab }
+import server/saved_state
 import server/scenarios { TestClient, anonymous, becomes_true, checkpoint, last_as_reply, wait }
 import ./account { mailed_code, signed_in }
 import ./journey { swap_at }
@@ -61,6 +63,28 @@ test "an admin can disable another, even the first, but not themselves" with sce
 }
 
 // ## A disabled partner
+
+test "a start lists the accounts that an earlier release disabled"
+    with Fs, Disk, FileInfo, FileControl = FakeDisk.new() {
+  with saved_state.Store = database.open_in("data", state.store_options) {
+    bo_id = database.change(rules.no_caller(), (_, tx) => {
+      _ = members.add_account(edit tx, "ann@example.com", members.no_password(), database)
+      id = copy members.add_account(edit tx, "bo@example.com", members.no_password(), database).id
+      members.disable(edit tx, id, members.allowed_by_app(), database)
+      id
+    })
+
+    list_disabled_accounts()
+    expect database.state().disabled.all().keys() == [bo_id]
+
+    database.change(rules.no_caller(), (_, tx) => {
+      members.enable(edit tx, bo_id, members.allowed_by_app(), database)
+    })
+
+    list_disabled_accounts()
+    expect database.state().disabled.size() == 0
+  }
+}
 
 test "nobody is told to post a roll to a disabled account" with scenarios, test_tabs {
   play(() => {

@@ -46,6 +46,9 @@ pub type State {
   pub notes: store.Table<(Text, Text, Int), Private<Note>> = store.Table(),
   pub scans: store.Table<(Text, Int), Scan> = store.Table(),  // by roll and frame
   pub lab_address: Address = "",
+
+  // The ids of the disabled accounts, since a query that reads the State can't see the members.
+  pub disabled: store.Table<Text, ()> = store.Table(),
 }
 
 pub State is store.Tables
@@ -73,7 +76,18 @@ pub State is saved_state.Stored {
   // nothing is saved.
   fn rules(before: State, after: State, edit tx: saved_state.Tx) {
     // A new table won't compile until it's listed here.
-    State { names, cameras, addresses, requests: _, rolls: _, notes, scans, lab_address } = after
+    State {
+      names,
+      cameras,
+      addresses,
+      requests: _,
+      rolls: _,
+      notes,
+      scans,
+      lab_address,
+      disabled,
+    } = after
+
     is_lab = tx.role >= Role.staff.rank()
 
     only_own_name = names.all_changes(before.names, (member_id, _, _) => member_id == tx.user_id)
@@ -112,6 +126,12 @@ pub State is saved_state.Stored {
     only_disabled =
       queue_rules.drops_only(before, after, tx.user_id, id => tx.members.get(id)?.disabled == true)
     tx.guard_rule("the lab only ends a disabled account's request", only_disabled)
+
+    is_true = disabled.all_changes(
+      before.disabled,
+      (id, _, row) => (row is not none) == (tx.members.get(id)?.disabled == true),
+    )
+    tx.guard_rule("the list of disabled accounts only changes to match them", is_true)
 
     only_volunteers = roll_rules.pairs_only_volunteers(before, after, tx.user_id)
     kept_volunteers = tx.keeps_rule("a request gets one roll, on its own terms", only_volunteers)

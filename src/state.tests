@@ -121,6 +121,21 @@ test "the lab, and nobody else, ends a request by disabling its account" {
   expect (tx.broken_rule is none) == (role is :staff and is_disabled)
 }
 
+test "the list of disabled accounts only changes to match them" {
+  (is_disabled, is_listed) = (each(true, false), each(true, false))
+  var tx = saved_state.fake_tx("lab", Moment.epoch(), Role.staff.rank())
+  id = copy members.add_account(edit tx, "ann@example.com", members.no_password(), database).id
+  if is_disabled {
+    members.disable(edit tx, id, members.allowed_by_app(), database)
+  }
+
+  var listed = State {}
+  listed.disabled.put(id, ())
+  (before, after) = if is_listed { (State {}, listed) } else { (listed, State {}) }
+  saved_state.run_rules(before, after, edit tx)
+  expect (tx.broken_rule is none) == (is_listed == is_disabled)
+}
+
 fn who_may_pair(anns_request: Request?, removes_it: Bool = true) -> Text {
   var before = with_queue([])
   if anns_request is some(waiting) { before.requests.put("ann", waiting) }
