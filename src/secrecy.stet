@@ -69,6 +69,7 @@ spec fn has_a_roll_for(db: State, sender_id: Str, addressee_id: Str) -> Bool {
       and roll.stage is :with_first
       and roll.pairing.first.user_id == sender_id
       and roll.pairing.second.user_id == addressee_id
+      and db.disabled.row(addressee_id) is none
   }
 }
 
