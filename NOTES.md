@@ -5,7 +5,6 @@
 - **May the lab read the notes?** We say never, even after development.
 - **Should a roll that someone else called off count toward the three a week?** We say yes. So three strangers who each pair and call off keep a person out of the queue for a week. The alternative is to count it only against whoever called it off, and whoever saw an address.
 - **Should the lab approve people before they can be paired?** We say no. But a first photographer sees their partner's postal address at once, and the weekly limit is for each account, so one mailbox can collect many addresses as me+1@, me+2@ and so on. Setting `anyone_may_join` to false stops that.
-- **Should a photographer be told that their partner was disabled?** We leave that to the lab. Until it calls the roll off, they're still told to post it to someone who can't mark it arrived.
 - **What happens to the scans of a roll that's called off at the lab?** They're kept. No customer sees them, and the lab can't remove them.
 
 ## Rules that must always hold
@@ -38,7 +37,7 @@ Secrets:
 - Neither photographer sees the other's notes before development, or even which frames have one. If a roll is called off, they never do.
 - Nobody else ever sees a roll's notes.
 - Only its author writes, changes or erases a note, and nobody does after development.
-- A postal address is shown only to its owner, and to a partner who has a roll to post to them.
+- A postal address is shown only to its owner, and to a partner who has a roll to post to them. While its owner is disabled, nobody is shown it.
 - Only staff who aren't on a roll add or remove its scans. Its two photographers, even if they're staff, see them once it's developed, and no other customer does.
 
 Scans:
@@ -57,7 +56,8 @@ Scans:
 - The message that goes with a parcel, and the reason for calling a roll off or checking it in, are shown at once to both photographers and the lab.
 - Before the lab checks in a roll that wasn't marked sent to it, the page warns of that. The history then names whoever did it, and the picture of the journey has the skipped stops as "Not marked". It's otherwise an ordinary roll at the lab.
 - Either photographer can call a roll off before it's first posted. After that only its holder or the lab can.
-- Disabling an account takes it out of the queue. Its rolls stay, for the lab to call off.
+- Disabling an account takes it out of the queue. Its rolls stay, for the lab to call off or check in.
+- While the second photographer is disabled and the roll is unposted, its page tells the first that their partner is unavailable, and not to post it. They can still call it off or mark it sent. They're emailed once each time that the account is disabled, and not when it's enabled, which brings back the usual page.
 - The lab's desk flags an unfinished roll that hasn't moved for 14 days. Searching it for "Stalled" lists those, and "Roll 7" finds just that roll.
 - Each refusal of a scan names the file, and says what's wrong.
 - The page asks before files replace scans, once for those that are added together. The other files are added either way. A file is refused if its frame has a scan that the question didn't cover, such as a colleague's that has just arrived, or another file's from the same batch.

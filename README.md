@@ -42,7 +42,7 @@ Secrets:
 - A customer's list of rolls has only those that they're on. Opening a roll or its sheet of frames works for its two photographers and the lab, and nobody else.
 - Adding, changing or erasing a note, a postal address or a scan makes no difference to the answer or the refusal that an outsider gets, at any stage of a roll. No write copies one to another row. An outsider is anyone but:
   - for a note, its author, and their partner once the roll is developed;
-  - for an address, its owner, and a first photographer who holds a roll to post to them;
+  - for an address, its owner, and a first photographer who holds a roll to post to them, unless the owner is on the list of disabled accounts;
   - for a scan, staff who aren't on the roll, and the roll's two photographers once it's developed.
 - That proof covers the calls that src/secrecy.stet lists. Today those are all of them but the ones for joining, signing in and out, passwords, and listing and inviting people, and the two that only tell a user their own role. For a scan, it covers choosing the file and saving its row, and not the upload or download. It says nothing of email, the log, or how long a reply takes.
 
@@ -55,6 +55,7 @@ The store refuses any change that would:
 - pair the same two people twice;
 - put a new request ahead of an old one;
 - let the lab take someone out of the queue without disabling their account;
+- put an account on the list of disabled ones, or take it off, against the facts. That none is missing from that list is only tested;
 - set someone else's name, unless it's by staff.
 
 ## What's only tested

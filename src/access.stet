@@ -30,6 +30,11 @@ pub fn own_address(db: State, user: User) -> Address {
   stored.read(private_rows.read_as(user.id)) else ""
 }
 
+// Whether the user has yet to post this roll, and their partner's account is disabled.
+pub fn must_not_post(db: State, user: User, roll: Roll) -> Bool {
+  roll.stage is :with_first and roll.first_id() == user.id and db.disabled.has(roll.second_id())
+}
+
 // Returns none unless the user has a roll to post to their partner.
 pub fn partners_address(db: State, user: User, roll: Roll) -> Address? {
   claim if result is not none {
@@ -37,6 +42,7 @@ pub fn partners_address(db: State, user: User, roll: Roll) -> Address? {
   }
 
   if roll.turn_of(user.id) != some(:first) or not may_move(user, roll, :send_on) { return none }
+  if must_not_post(db, user, roll) { return none }
   stored = try db.addresses.get(roll.second_id())
   try stored.read(private_rows.read_as(roll.second_id()))
 }
@@ -61,7 +67,13 @@ pub fn own_rolls(db: State, user: User) -> List<(Text, Roll)> {
 
 pub fn may_be_sent_a_roll(db: State, user: User) -> Bool {
   if own_request(db, user) is some(request) and request.wish.allows(:second) { return true }
-  own_rolls(db, user).any(((_, roll)) => roll.second_id() == user.id and roll.stage is :with_first)
+  not unposted_rolls_for(db, user.id).is_empty()
+}
+
+// The rolls that this person goes second on, and that haven't been posted to them yet.
+pub fn unposted_rolls_for(db: State, second_id: Str) -> List<(Text, Roll)> {
+  rolls = db.rolls.all_with_key(it => it.photographer, second_id).to_list()
+  rolls.filter(((_, roll)) => roll.second_id() == second_id and roll.stage is :with_first)
 }
 
 pub fn is_lab(user: User) -> Bool { user.role >= Role.staff.rank() }

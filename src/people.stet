@@ -8,11 +8,13 @@ import server/backend { After, Staff, Tx }
 import server/members
 import server/password_reset
 import server/rules
+import ./access
 import ./account
 import ./account { UserName }
 import ./account_mail
 import ./roles
 import ./roles { Role }
+import ./roll_mail
 import ./state { database, State }
 
 // If the role went to whoever joined first, a stranger could take over a new server. If no admin
@@ -92,7 +94,7 @@ export mutation set_role(staff: Staff, edit _db: State, edit tx: Tx, id: Text, r
 }
 
 // For someone who has left. They're signed out and can't sign in. They leave the queue, and their
-// other rows stay.
+// other rows stay. Anyone who was going to post them a roll is told not to.
 export mutation set_disabled(
   staff: Staff,
   edit db: State,
@@ -102,6 +104,12 @@ export mutation set_disabled(
 ) {
   if is_disabled {
     members.disable(edit tx, id, members.as_staff(staff), database)
+    if not db.disabled.has(id) {
+      for (roll_id, roll) in access.unposted_rolls_for(db, id) {
+        roll_mail.warn_not_to_post(edit tx, roll_id, roll)
+      }
+    }
+
     db.disabled.put(id, ())
     db.requests.remove(id)
   } else {

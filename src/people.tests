@@ -1,13 +1,18 @@
 import system { FakeDisk }
 import test_tabs { css, open_tab }
 import server/saved_state
-import server/scenarios { TestClient, anonymous, becomes_true, checkpoint, last_as_reply, wait }
+import server/scenarios {
+  TestClient, anonymous, becomes_true, checkpoint, kill, last_as_reply, start, wait,
+}
 import ./account { mailed_code, signed_in }
+import ../share/stages { Move, Stage }
 import ./journey { swap_at }
 import ./main { play }
 import ./people
+import ./queue { ask_as, photographer }
 import ./reset
 import ./roles { Role }
+import ./rolls
 
 // Returns someone whom the admin has invited, and their account's id.
 pub fn invited(name: Str, role: Role = :member) -> (TestClient, Text) {
@@ -110,5 +115,43 @@ test "nobody is told to post a roll to a disabled account" with scenarios, test_
     expect last_as_reply(mail).body.lines()[0]
       == "Roll 1: your partner is unavailable, so don't post it."
     expect since.places_reached("1 Bo Street").is_empty()
+  })
+}
+
+test "someone whose partner is disabled can still mark the roll sent, or call it off"
+    with scenarios {
+  move = each(Move.send_on, Move.call_off)
+  play(() => {
+    swap = swap_at(:with_first)
+    reading = Server.rolls.one(swap.id)
+    swap.lab.send(Server.people.set_disabled(id_of(swap.lab, "Bo"), true))
+    kill()
+    start([])
+    expect swap.ann.send(reading).must_not_post and swap.ann.send(reading).send_to is none
+    swap.move_as(swap.ann, :with_first, move, "That's that.")
+    expect not swap.ann.send(reading).must_not_post
+  })
+}
+
+test "disabling someone warns everyone who has yet to post to them, and nobody else"
+    with scenarios {
+  stage = each(Stage.with_first, Stage.to_second, Stage.with_second)
+  play(() => {
+    swap = swap_at(stage)
+    (cy, di) = (photographer("Cy"), photographer("Di"))
+    _ = (ask_as(cy, :first), ask_as(swap.bo, :second), ask_as(swap.bo, :first), ask_as(di, :second))
+    wait(20s)
+    since = checkpoint()
+    swap.lab.send(Server.people.set_disabled(id_of(swap.lab, "Bo"), true))
+    wait(20s)
+
+    expected = [stage is :with_first, true, false]
+    expect ["Ann", "Cy", "Di"].map(name => since.outgoing_calls("MAIL {name}@example.com").size)
+      == expected.map(is_warned => if is_warned { 1 } else { 0 })
+    warned = [swap.ann, cy, di].map(person => {
+      person.send(Server.rolls.one(person.send(Server.rolls.mine())[0].id)).must_not_post
+    })
+
+    expect warned == expected
   })
 }

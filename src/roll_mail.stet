@@ -35,13 +35,21 @@ table headline(stage: Stage, was_sent_to_lab: Bool) -> Str? {
 pub fn announce(edit tx: Tx, roll_id: Str, roll: Roll) {
   news = headline(roll.stage, roll.stages_reached().has(:to_lab)) else return
   for user_id in [roll.first_id(), roll.second_id()] {
-    if user_id == tx.user_id { continue }
-    Updates {}.add(edit tx, user_id, Update {
-      user_id,
-      roll_id,
-      subject: "Roll {roll.number}: {news}",
-    })
+    if user_id != tx.user_id { tell(edit tx, user_id, roll_id, roll, news) }
   }
+}
+
+// Call this in the change that disables an unposted roll's second photographer.
+pub fn warn_not_to_post(edit tx: Tx, roll_id: Str, roll: Roll) {
+  tell(edit tx, roll.first_id(), roll_id, roll, "your partner is unavailable, so don't post it")
+}
+
+fn tell(edit tx: Tx, user_id: Str, roll_id: Str, roll: Roll, news: Str) {
+  Updates {}.add(edit tx, user_id, Update {
+    user_id,
+    roll_id,
+    subject: "Roll {roll.number}: {news}",
+  })
 }
 
 // Runs until the server stops. `account_mail.send_links` logs what's wrong with the settings.

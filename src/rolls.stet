@@ -33,6 +33,7 @@ pub data Details {
   events: List<Event>,
   moves: List<Move>,
   send_to: Parcel?,
+  must_not_post: Bool,
   film: Film,
   shared_speeds: List<Int>,
   may_load: Bool,
@@ -60,6 +61,7 @@ export query one(user: User, db: State, id: Text) -> Details {
     events: history(db, roll),
     moves: Move.all.filter(move => access.may_move(user, roll, move)),
     send_to: parcel(db, user, roll),
+    must_not_post: access.must_not_post(db, user, roll),
     film: film_of(roll),
     shared_speeds: roll.pairing.shared_speeds(),
     may_load: access.may_load(user, roll),

@@ -7,7 +7,13 @@ import ../../src/rolls { Details, Summary }
 import ./layout { DialogButtons, Modal, modal_form }
 
 pub view NextStep(details: Details) {
-  <p class="advice">{advice(details.summary)}</p>
+  if details.must_not_post {
+    <p class="alert warning">
+      "{details.summary.second.name} is unavailable, so don't post the roll. You can call it off, or mark it as sent if it has already gone."
+    </p>
+  } else {
+    <p class="advice">{advice(details.summary)}</p>
+  }
   if details.send_to is some(parcel) {
     <div class="parcel-label">
       <small class="muted">"Send it to"</small>
@@ -27,7 +33,7 @@ pub view NextStep(details: Details) {
       // An ordinary check-in gets a new button, or it would be stopped as a decision that's out of
       // date.
       for move in details.moves key (move, details.summary.stage.skips_ahead(move)) {
-        <MoveButton roll={details.summary} move={move}/>
+        <MoveButton roll={details.summary} move={move} is_expected={not details.must_not_post}/>
       }
     </div>
   }
@@ -78,13 +84,15 @@ table consequence(move: Move) -> Str {
   :call_off => "This ends the swap for both photographers, and can't be undone."
 }
 
-view MoveButton(roll: Summary, move: Move) {
+view MoveButton(roll: Summary, move: Move, is_expected: Bool) {
   live decision = calls.deciding_on(Position { id: roll.id, stage: roll.stage })
   live skips_ahead = roll.stage.skips_ahead(move)
   var is_asking = false
 
   <button
-    class={if move is :call_off { "ghost end" } else if not @skips_ahead { "primary" }}
+    class={
+      if move is :call_off { "ghost end" } else if is_expected and not @skips_ahead { "primary" }
+    }
     on.click={@is_asking = true}
   >
     {label(move)}
