@@ -4,6 +4,7 @@ import server/scenarios { TestClient, wait }
 import ./account { joined, signed_in }
 import ./addresses
 import ./cameras { holga, olympus, pentax }
+import ./journey { Swap, swap_between }
 import ./main { play }
 import ./people { invited }
 
@@ -108,6 +109,32 @@ test "a fourth roll has to wait until a week has passed" {
     expect ask_as(signed_in("ann"), :first) fails e and e.message.contains("3 rolls in a week")
     wait(1h)
     expect ask_as(signed_in("ann"), :first) is none
+  })
+}
+
+fn Swap.call_off_as(self, person: TestClient) { @move_as(person, :with_first, :call_off, "Sorry.") }
+
+test "rolls that others call off don't keep someone out of the queue, or pair them again" {
+  play(() => {
+    bob = photographer("bob")
+    swaps = ["ann", "di", "ed"].map(name => swap_between(photographer(name), bob, :with_first))
+    for i, swap in swaps {
+      swap.call_off_as(if i < 2 { swap.ann } else { swap.lab })
+    }
+
+    for swap in swaps { expect ask_as(swap.ann, :first) is none }
+    expect ask_as(bob, :second) is none and is_waiting(bob)
+  })
+}
+
+test "rolls that someone calls off themselves still count toward their three" {
+  play(() => {
+    cy = photographer("cy")
+    for name in ["ann", "di", "ed"] {
+      swap_between(cy, photographer(name), :with_first).call_off_as(cy)
+    }
+
+    expect ask_as(cy, :first) fails e and e.message.contains("3 rolls in a week")
   })
 }
 
