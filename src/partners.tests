@@ -1,11 +1,12 @@
 // Plays generated requests on the real server, and on a plain list that's written from NOTES.md.
-import calls { Edit }
+import calls { Edit, Seen }
 import tasks
 import server/scenarios { TestClient, kill, move_clock, start }
 import ../share/film { Camera, speeds }
 import ../share/turns { Wish }
 import ./account { signed_in }
 import ./cameras { holga, olympus, pentax }
+import ./journey { Position }
 import ./lab
 import ./main { play }
 import ./people { invited }
@@ -36,13 +37,25 @@ data Ask { person: Person, wish: Wish, choice: Choice }
 type Interlude = nothing | leave(Person) | disable(Person) | restart | three_days
 
 // Most steps have to be requests, or the queue would seldom hold two people who suit a third.
-data Round { asks: [Ask; 4], then: Interlude }
+data Round { asks: [Ask; 4], quitter: Quitter?, then: Interlude }
 
-data ModelRoll { first: Ask, second: Ask, day: Int }
+// Who calls off the rolls that a round starts.
+type Quitter = first | second | lab
+
+data ModelRoll { first: Ask, second: Ask, day: Int, quitter: Quitter? = none }
 data Model { waiting: List<Ask> = [], rolls: List<ModelRoll> = [], today: Int = 0 }
 
 fn ModelRoll.has(self, person: Person) -> Bool {
   @first.person == person or @second.person == person
+}
+
+fn ModelRoll.counts_for(self, person: Person) -> Bool {
+  match @quitter {
+    none => true
+    some(:first) => @first.person == person
+    some(:second) => @second.person == person
+    some(:lab) => false
+  }
 }
 
 fn could_share(first: Ask, second: Ask) -> Bool {
@@ -60,7 +73,9 @@ fn take_same_film(a: Camera, b: Camera) -> Bool {
 fn Model.ask(edit self, asking: Ask) -> Text {
   own_rolls = @rolls.filter(roll => roll.has(asking.person))
   if @waiting.any(it => it.person == asking.person) { return "refused" }
-  if own_rolls.count(roll => @today - roll.day < 7) >= 3 { return "refused" }
+  if own_rolls.count(roll => @today - roll.day < 7 and roll.counts_for(asking.person)) >= 3 {
+    return "refused"
+  }
 
   for place, other in copy @waiting {
     if own_rolls.any(roll => roll.has(other.person)) { continue }
@@ -109,9 +124,23 @@ fn check_against_model(rounds: [Round]) {
     (ids, admin) = (Person.all.map(equip), signed_in("admin"))
     var clients = Person.all.map(person => signed_in(person.name)), model = Model {}
     for round in rounds {
+      rolls_before = model.rolls.size
       for asking in round.asks {
         expect ask_server(clients[Int(asking.person)], asking) == model.ask(asking)
         expect_agreement(model, admin)
+      }
+
+      for i in rolls_before..model.rolls.size {
+        caller = match round.quitter {
+          none => continue
+          some(:first) => clients[Int(model.rolls[i].first.person)]
+          some(:second) => clients[Int(model.rolls[i].second.person)]
+          some(:lab) => admin
+        }
+
+        position = Position { id: admin.send(Server.lab.desk()).rolls[i].id, stage: :with_first }
+        caller.send(Server.journey.advance(Seen.of(position), :call_off, "Sorry."))
+        model.rolls[i].quitter = round.quitter
       }
 
       match round.then {
@@ -146,6 +175,21 @@ fn check_against_model(rounds: [Round]) {
 
 test "the queue agrees with a plain list" (rounds: [Round; 5]) {
   set_time_limit(5m)
+  check_against_model(rounds)
+}
+
+// A generated run seldom gives anyone three rolls, so this gives Ann one with each of the others.
+test "whoever calls off a busy week's rolls, the queue agrees with the list" (
+  weeks_rolls: [(Wish, Quitter?); 4],
+) {
+  set_time_limit(5m)
+  var rounds = List<Round>()
+  for i, (wish, quitter) in weeks_rolls {
+    ann = Ask { person: :ann, wish, choice: :everything }
+    other = Ask { person: Person.all[i + 1], wish: :either, choice: :everything }
+    rounds.push(Round { asks: [ann, ann, ann, other], quitter, then: :nothing })
+  }
+
   check_against_model(rounds)
 }
 
