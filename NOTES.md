@@ -3,7 +3,6 @@
 ## Open questions
 - **Are two people still strangers after one roll?** We say no, so they're never paired again, even if that roll was called off. A small lab may run out of new pairs.
 - **May the lab read the notes?** We say never, even after development.
-- **Should a roll that someone else called off count toward the three a week?** We say yes. So three strangers who each pair and call off keep a person out of the queue for a week. The alternative is to count it only against whoever called it off, and whoever saw an address.
 - **Should the lab approve people before they can be paired?** We say no. But a first photographer sees their partner's postal address at once, and the weekly limit is for each account, so one mailbox can collect many addresses as me+1@, me+2@ and so on. Setting `anyone_may_join` to false stops that.
 - **What happens to the scans of a roll that's called off at the lab?** They're kept. No customer sees them, and the lab can't remove them.
 
@@ -50,7 +49,7 @@ Scans:
 - A camera can't be changed or removed while it's offered in the queue. Of two that are just alike, either can be the one that's offered. A roll keeps its cameras as they were when it was paired.
 - Anyone who may go second needs a postal address, and can't erase it while a partner may still need it.
 - If both would take either turn, the one who waited goes first.
-- A person starts at most three rolls in seven days, so that one account can't empty the queue or collect its addresses.
+- A person starts at most three rolls in seven days, so that one account can't empty the queue or collect its addresses. A roll that's called off counts only for the photographer who called it off.
 - A new roll gets the shared speed that's nearest ISO 400. The first photographer supplies the film, and until they post it they can set its name, its number of frames and any shared speed.
 - A photographer can write notes from when the roll reaches them until it's developed, so paper notes can be typed up after posting.
 - The message that goes with a parcel, and the reason for calling a roll off or checking it in, are shown at once to both photographers and the lab.

@@ -83,12 +83,19 @@ fn check_may_ask(db: State, user: User, wish: Wish, now: Moment) {
     fail calls.invalid("To go second, add your postal address to your kit.", field: "wish")
   }
 
-  this_week = access.own_rolls(db, user).count(((_, roll)) => now - roll.paired_at < 24h * 7)
+  this_week =
+    access.own_rolls(db, user).count(((_, roll)) => counts_toward_limit(roll, user.id, now))
   if this_week >= most_rolls_a_week {
     fail calls.invalid(
       "You've started {most_rolls_a_week} rolls in a week. Ask again in a few days."
     )
   }
+}
+
+// If a roll that someone else called off counted, strangers could keep a person out of the queue.
+fn counts_toward_limit(roll: Roll, user_id: Str, now: Moment) -> Bool {
+  now - roll.paired_at < 24h * 7
+    and (roll.stage is not :called_off or roll.steps.last()?.user_id == user_id)
 }
 
 fn chosen_cameras(db: State, user: User, ids: [Text]) -> List<Camera> {
