@@ -412,3 +412,32 @@ fn mark_left(slot: Slot, agrees: Bool) -> Str {
   if slot.is_dropped and (agrees or not slot.has_scan) { return "mine" }
   if slot.has_scan { "old" } else { "" }
 }
+
+// ## A roll that's called off
+
+test "the lab can see and remove a called-off roll's scans, and add none"
+    with scenarios, test_tabs {
+  play(() => {
+    swap = swap_at(:at_lab)
+    (lab, id) = (swap.lab, swap.id)
+    lab.send(new_scan(id, "1.gif"))
+    swap.move_as(lab, :at_lab, :call_off, "It's blank.")
+    version = scan_version(lab, id, 1)
+    for adding in [new_scan(id, "2.gif"), new_scan(id, "1.gif", replacing: version)] {
+      expect lab.send(adding) fails e and e.kind is :forbidden
+    }
+
+    for person in [swap.ann, swap.bo] {
+      expect person.get("/scans/{id}/1").status() == 404 and scan_version(person, id, 1) == ""
+      expect person.send(Server.scans.remove(id, 1, version)) fails e and e.kind is :forbidden
+      expect not person.open_tab("/rolls/{id}").is_visible("Scans")
+    }
+
+    tab = lab.open_tab("/rolls/{id}")
+    expect lab.get("/scans/{id}/1").status() == 200
+    expect tab.count(css("img.scan")) == 1 and tab.count(css(".drop-zone")) == 0
+    tab.click("Remove scan 1")
+    tab.click("Remove it")
+    expect lab.get("/scans/{id}/1").status() == 404 and not tab.is_visible("Scans")
+  })
+}
