@@ -5,6 +5,7 @@ import server/backend_uploads { SavedFile }
 import server/http
 import ../share/scan_names { frame_named_in }
 import ./access
+import ./roles { Role }
 import ./state { database, Scan, State }
 
 // `replacing` is the version of the scan that the lab agreed to replace, if any.
@@ -65,6 +66,17 @@ export mutation add(
 
 // The version keeps an old screen from removing a scan that has been replaced since.
 export mutation remove(user: User, edit db: State, id: Text, number: Int, version: Text) {
+  // Whatever becomes of a roll after it's checked in, the lab isn't stuck with a scan.
+  claim if (old db).rolls.row(id) is some(roll)
+      and roll.stage is :at_lab | :developed | :called_off {
+    succeeds
+      == (user.role >= Role.staff.rank()
+        and not access.is_on(roll, user)
+        and (old db).scans.row((id, number))?.version == version)
+  }
+
+  claim if succeeds { db.scans.row((id, number)) is none }
+
   roll = access.roll_to_scan(db, user, id)
   if access.scan(db, user, id, roll, number)?.version != version {
     fail calls.invalid("That scan has already been replaced or removed.")
