@@ -4,7 +4,6 @@
 - **Are two people still strangers after one roll?** We say no, so they're never paired again, even if that roll was called off. A small lab may run out of new pairs.
 - **May the lab read the notes?** We say never, even after development.
 - **Should the lab approve people before they can be paired?** We say no. But a first photographer sees their partner's postal address at once, and the weekly limit is for each account, so one mailbox can collect many addresses as me+1@, me+2@ and so on. Setting `anyone_may_join` to false stops that.
-- **What happens to the scans of a roll that's called off at the lab?** They're kept. No customer sees them, and the lab can't remove them.
 
 ## Rules that must always hold
 Who may see and do what:
@@ -58,6 +57,7 @@ Scans:
 - Disabling an account takes it out of the queue. Its rolls stay, for the lab to call off or check in.
 - While the second photographer is disabled and the roll is unposted, its page tells the first that their partner is unavailable, and not to post it. They can still call it off or mark it sent. They're emailed once each time that the account is disabled, and not when it's enabled, which brings back the usual page.
 - The lab's desk flags an unfinished roll that hasn't moved for 14 days. Searching it for "Stalled" lists those, and "Roll 7" finds just that roll.
+- A called-off roll keeps its scans, which no customer ever sees. The lab can see and remove them, but can't add any.
 - Each refusal of a scan names the file, and says what's wrong.
 - The page asks before files replace scans, once for those that are added together. The other files are added either way. A file is refused if its frame has a scan that the question didn't cover, such as a colleague's that has just arrived, or another file's from the same batch.
 - A photographer is emailed when someone else pairs with them, posts them the roll, checks it in when it wasn't marked sent, develops it or calls it off. No email has a note, an address or a reason in it, and none goes to a disabled account.

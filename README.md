@@ -35,7 +35,7 @@ The journey:
 - Whoever checks a roll in, marks it developed or changes one of its scans is staff, and isn't one of its photographers.
 - No roll is erased, and its people, cameras, number, date and past steps never change. Each move adds one step, which says truly who made it and when.
 - Only the first photographer changes the film, and only before posting it. A roll is never shortened past a note.
-- Only its author changes a note, and never once the roll is finished. Only its owner changes a camera or a photographer's address. Only the lab changes its own address or a scan, and a scan only once it has the roll.
+- Only its author changes a note, and never once the roll is finished. Only its owner changes a camera or a photographer's address. Only the lab changes its own address or a scan, and it adds a scan only while the roll is at the lab or developed. It can remove one then, or after a call-off.
 - An upload changes one frame of its roll, and only replaces the very scan that it says it may. That it's the right frame, and that the page asks the lab before saying so, is only tested.
 
 Secrets:

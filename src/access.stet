@@ -228,13 +228,23 @@ pub fn scan(db: State, user: User, id: Str, roll: Roll, number: Int) -> Scan? {
   db.scans.get((id, number))
 }
 
-pub fn may_scan(user: User, roll: Roll) -> Bool {
-  works_on(user, roll) and roll.stage is :at_lab | :developed
+pub fn may_remove_scans(user: User, roll: Roll) -> Bool {
+  works_on(user, roll) and roll.stage is :at_lab | :developed | :called_off
 }
 
-pub fn roll_to_scan(db: State, user: User, id: Str) -> Roll {
+pub fn may_add_scans(user: User, roll: Roll) -> Bool {
+  may_remove_scans(user, roll) and roll.stage is not :called_off
+}
+
+pub fn roll_to_remove_scans_from(db: State, user: User, id: Str) -> Roll {
   roll = visible_roll(db, user, id)
-  if may_scan(user, roll) { return roll }
+  if may_remove_scans(user, roll) { return roll }
   check_not_own(user, roll)
   fail calls.forbidden("Only the lab handles scans, once it has checked the roll in.")
+}
+
+pub fn roll_to_add_scans_to(db: State, user: User, id: Str) -> Roll {
+  roll = roll_to_remove_scans_from(db, user, id)
+  if may_add_scans(user, roll) { return roll }
+  fail calls.forbidden("This roll has been called off.")
 }

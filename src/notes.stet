@@ -12,7 +12,7 @@ pub type Note = state.Note
 // frame's scan, if there's one that the user may see.
 pub data Frame { key number: Int, first: Note, second: Note, scan: Text? }
 
-pub data Sheet { frames: List<Frame>, may_write: Bool, may_scan: Bool }
+pub data Sheet { frames: List<Frame>, may_write: Bool, may_add_scans: Bool, may_remove_scans: Bool }
 
 export query sheet(user: User, db: State, id: Text) -> Sheet {
   claim succeeds == access.may_look_up(db, user, id)
@@ -22,7 +22,8 @@ export query sheet(user: User, db: State, id: Text) -> Sheet {
   Sheet {
     frames,
     may_write: access.writing_refusal(user, roll) is none,
-    may_scan: access.may_scan(user, roll),
+    may_add_scans: access.may_add_scans(user, roll),
+    may_remove_scans: access.may_remove_scans(user, roll),
   }
 }
 

@@ -112,12 +112,18 @@ pub fn explains_skips(before: State, after: State) -> Bool {
   })
 }
 
-pub fn may_change_scan(before: State, roll_id: Str, caller_id: Str, is_lab: Bool) -> Bool {
+pub fn may_change_scan(
+  before: State,
+  roll_id: Str,
+  is_removal: Bool,
+  caller_id: Str,
+  is_lab: Bool,
+) -> Bool {
   roll = before.rolls.get(roll_id) else return false
   is_lab
     and caller_id != roll.first_id()
     and caller_id != roll.second_id()
-    and roll.stage is :at_lab | :developed
+    and (roll.stage is :at_lab | :developed or (roll.stage is :called_off and is_removal))
 }
 
 pub fn may_change_note(before: State, key: (Text, Text, Int), caller_id: Str) -> Bool {

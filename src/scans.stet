@@ -36,7 +36,7 @@ pub NewScan is backend_uploads.Change {
 }
 
 fn NewScan.frame_to_fill(self, db: State, user: User, file: SavedFile) -> Int {
-  roll = access.roll_to_scan(db, user, @id)
+  roll = access.roll_to_add_scans_to(db, user, @id)
   number = frame_named_in(@picture.client_file_name, roll.number)
   roll.check_has_frame(number)
   if not file.is_picture() {
@@ -77,7 +77,7 @@ export mutation remove(user: User, edit db: State, id: Text, number: Int, versio
 
   claim if succeeds { db.scans.row((id, number)) is none }
 
-  roll = access.roll_to_scan(db, user, id)
+  roll = access.roll_to_remove_scans_from(db, user, id)
   if access.scan(db, user, id, roll, number)?.version != version {
     fail calls.invalid("That scan has already been replaced or removed.")
   }

@@ -176,7 +176,7 @@ pub State is saved_state.Stored {
 
     lab_scans = scans.all_changes(
       before.scans,
-      (key, _, _) => roll_rules.may_change_scan(before, key.0, tx.user_id, is_lab),
+      (key, _, scan) => roll_rules.may_change_scan(before, key.0, scan is none, tx.user_id, is_lab),
     )
     kept_scans =
       tx.keeps_rule("only staff who aren't on a roll scan it, once it's there", lab_scans)

@@ -361,7 +361,8 @@ test "only the lab scans a roll, once it's there" {
     allowed = if stage is :at_lab | :developed { "lab" } else { "" }
     expect who_may(before, db => db.scans.put(("roll", 2), scan("new"))) == allowed
     expect who_may(before, db => db.scans.put(("roll", 1), scan("new"))) == allowed
-    expect who_may(before, db => db.scans.remove(("roll", 1))) == allowed
+    expect who_may(before, db => db.scans.remove(("roll", 1)))
+      == if stage is :called_off { "lab" } else { allowed }
     expect who_may(before, db => db.scans.put(("no such roll", 1), scan("new"))) == ""
   }
 }

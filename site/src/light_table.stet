@@ -1,4 +1,4 @@
-// Where the lab adds a roll's scans.
+// Where the lab adds and removes a roll's scans.
 import icons { Icon }
 import uploads
 import widgets/dialog
@@ -55,28 +55,35 @@ fn replacing_question(numbers: [Int]) -> Text {
   "Replace the scans of frames {words[..last].join(", ")} and {words[last]}?"
 }
 
-pub view LightTable(roll_id: Text, roll_number: Int, frames: List<Frame>) {
+pub view LightTable(roll_id: Text, roll_number: Int, frames: List<Frame>, may_add: Bool) {
   live scanned = frames.filter(frame => frame.scan is not none)
 
   <section>
     <hgroup>
       <h2>"Scans"</h2>
       <p>
-        "{@scanned.size} of {frames.size} frames scanned. The photographers see them once the roll is marked developed."
+        "{@scanned.size} of {frames.size} frames scanned. "
+        if may_add {
+          "The photographers see them once the roll is marked developed."
+        } else {
+          "The roll was called off, so the photographers never see them."
+        }
       </p>
     </hgroup>
-    <uploads.DropZone class="empty" on.files={add_files(roll_id, roll_number, @scanned, value)}>
-      <p>
-        "Drop scans here. The last number in a file's name is its frame, as in roll{roll_number}-12.jpg."
-      </p>
-      <uploads.FileButton
-        accept="image/*"
-        on.files={add_files(roll_id, roll_number, @scanned, value)}
-      >
-        "Add scans"
-      </uploads.FileButton>
-      <uploads.UploadList group={roll_id}/>
-    </uploads.DropZone>
+    if may_add {
+      <uploads.DropZone class="empty" on.files={add_files(roll_id, roll_number, @scanned, value)}>
+        <p>
+          "Drop scans here. The last number in a file's name is its frame, as in roll{roll_number}-12.jpg."
+        </p>
+        <uploads.FileButton
+          accept="image/*"
+          on.files={add_files(roll_id, roll_number, @scanned, value)}
+        >
+          "Add scans"
+        </uploads.FileButton>
+        <uploads.UploadList group={roll_id}/>
+      </uploads.DropZone>
+    }
     <ol class="contact-sheet">
       for frame in @scanned { <Slide roll_id={roll_id} frame={frame}/> }
     </ol>
