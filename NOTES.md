@@ -1,9 +1,7 @@
 # Notes
 
 ## Open questions
-- **Are two people still strangers after one roll?** We say no, so they're never paired again, even if that roll was called off. A small lab may run out of new pairs.
-- **May the lab read the notes?** We say never, even after development.
-- **Should the lab approve people before they can be paired?** We say no. But a first photographer sees their partner's postal address at once, and the weekly limit is for each account, so one mailbox can collect many addresses as me+1@, me+2@ and so on. Setting `anyone_may_join` to false stops that.
+There are none.
 
 ## Rules that must always hold
 Who may see and do what:
@@ -18,7 +16,7 @@ Pairing:
 - Nobody is paired unless they asked, or given a turn or a camera that they didn't offer. One request gets one roll.
 - Nobody waits while a stranger who suits them is waiting too. Of several, the one who has waited longest is chosen.
 - A request keeps its place in the queue until its owner withdraws it, is given a roll or is disabled.
-- The same two people are never paired twice.
+- The same two people are never paired twice, even after a call-off.
 - A roll's people, cameras, number and past steps never change, and no roll is erased.
 
 The journey:
@@ -33,7 +31,7 @@ The journey:
 
 Secrets:
 - Neither photographer sees the other's notes before development, or even which frames have one. If a roll is called off, they never do.
-- Nobody else ever sees a roll's notes.
+- Nobody else ever sees a roll's notes. The lab doesn't, even after development.
 - Only its author writes, changes or erases a note, and nobody does after development.
 - A postal address is shown only to its owner, and to a partner who has a roll to post to them. While its owner is disabled, nobody is shown it.
 - Only staff who aren't on a roll add or remove its scans. Its two photographers, even if they're staff, see them once it's developed, and no other customer does.
@@ -46,6 +44,7 @@ Scans:
 - Speeds are those that film is sold in, from ISO 25 to 3200. A range includes both its ends.
 - A person lists up to 20 cameras, and has one request in the queue at a time.
 - A camera can't be changed or removed while it's offered in the queue. Of two that are just alike, either can be the one that's offered. A roll keeps its cameras as they were when it was paired.
+- Joining takes no approval. The address form warns that anyone can join and be the stranger who sees the address, and suggests a work address or a post office box.
 - Anyone who may go second needs a postal address, and can't erase it while a partner may still need it.
 - If both would take either turn, the one who waited goes first.
 - A person starts at most three rolls in seven days, so that one account can't empty the queue or collect its addresses. A roll that's called off counts only for the photographer who called it off.

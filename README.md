@@ -8,6 +8,8 @@ That serves it at http://127.0.0.1:8081, prints the mail that it would send, and
 
 Staff and admins are the lab. Staff can invite members and disable them. Admins give roles, and can demote or disable each other.
 
+Anyone can join, with no approval, and a first photographer sees their partner's postal address as soon as they're paired. So anyone can be the stranger who sees it, as the address form warns. The limit of three rolls a week is for each account, and one mailbox can open many, as me+1@, me+2@ and so on. To close joining, set `anyone_may_join` to false in share/joining.stet, and build and deploy again. Staff then invite each new member from People, and existing accounts stay.
+
 ## Naming scans
 A scan's frame is the last number in its file's name, so "roll7-12.jpg" and "IMG_0012.jpg" are both frame 12. Leading zeros don't matter. There are two exceptions:
 - A number straight after "roll", in any case and with at most one space, hyphen or underscore between, is the roll's and never the frame. The file is refused if that's another roll, or if it has no other number. "12-roll7.jpg" is frame 12.

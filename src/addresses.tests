@@ -1,5 +1,6 @@
-import test_tabs
+import test_tabs { css }
 import server/scenarios
+import ../share/joining { anyone_may_join }
 import ./account { joined }
 import ./main { play }
 
@@ -12,5 +13,14 @@ test "a photographer saves an address, which is theirs alone" with scenarios, te
     tab.reload()
     expect tab.value("Postal address") == "1 Quay Street"
     expect joined("bo").send(Server.addresses.mine()) == ""
+  })
+}
+
+test "the address form warns that a stranger will see it" with scenarios, test_tabs {
+  play(() => {
+    (tab, warning) = (joined("ann").open_tab("/kit"), css("form .warning"))
+    expect tab.has_text(warning, "Anyone can join") == anyone_may_join
+    expect tab.has_text(warning, "stranger")
+    expect tab.has_text(warning, "a work address or a post office box")
   })
 }

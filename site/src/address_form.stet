@@ -1,6 +1,7 @@
 // A photographer's own postal address, and the lab's.
 import editing { Draft }
 import widgets/toasts
+import ../../share/joining { anyone_may_join }
 import ../../src/addresses { Address }
 import ../../src/lab
 
@@ -23,6 +24,14 @@ pub view AddressForm(address: Address) {
     <small class="muted">
       "You only need this to go second. Your partner sees it until they've posted you the roll."
     </small>
+    <p class="alert warning">
+      if anyone_may_join {
+        "Anyone can join, and be the stranger who sees this address. "
+      } else {
+        "The partner who sees this address is a stranger. "
+      }
+      "Consider giving a work address or a post office box."
+    </p>
     <button>"Save address"</button>
   </form>
 }
