@@ -24,7 +24,11 @@ pub NewScan is backend_uploads.Change {
       }
     }
 
-    number = @frame_to_fill(db, User.of_staff(staff), file) catch refusal {
+    // The store's rules ask who `tx` is for, and a proof doesn't know that it's the same person.
+    user = User.of_staff(staff)
+    if user.id != tx.user_id { panic("a change is made for its caller") }
+
+    number = @frame_to_fill(db, user, file) catch refusal {
       fail calls.CallError {
         ..refusal,
         message: "“{@picture.client_file_name}” wasn't added. {refusal.message}",
