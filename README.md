@@ -62,7 +62,7 @@ The store refuses any change that would:
 
 ## What's only tested
 `stet test --thorough --scripts` covers the rest, including the screens, the email, the limits, races, lost replies and restarts. It takes several minutes.
-- src/secrecy.tests plays a swap twice, with and without a note, an address or a scan, and compares all that outsiders are sent. It finds the routes by itself, so it also covers those that are added later, and those that the proof leaves out, apart from signing out. Between them, its scenes for notes try every stage, including a roll that's called off.
+- src/secrecy.tests plays a swap twice, with and without a note, an address or a scan, and compares all that outsiders are sent. It finds the routes by itself, so it also covers those that are added later, and those that the proof leaves out, apart from signing out. Between them, its scenes for notes try every stage, including a roll that's called off. Others have staff on their own roll, and a disabled partner.
 - src/partners.tests compares the real queue with a plain list, over generated requests, withdrawals, call-offs, disabled accounts, restarts and the weekly limit.
 - src/state.tests breaks each of the store's rules on purpose, so that one can't be weakened unnoticed.
 - That the photographers do see both notes and the scans after development is only tested. So is that no email or log has a note or an address in it, and that anyone who may go second keeps an address.

@@ -5,9 +5,10 @@ import server/two_worlds
 import ../share/stages { Stage }
 import ./account { mailed_code }
 import ./cameras { holga }
-import ./journey { Swap, swap_at }
+import ./journey { Swap, swap_at, swap_with_sam }
 import ./main { play }
 import ./notes { new_note }
+import ./people { id_of }
 import ./queue { ask_as, photographer }
 import ./reset
 import ./scans { new_scan }
@@ -153,6 +154,42 @@ test "nothing that an outsider calls shows that a scan exists" {
       () => swap.lab.post_call(new_scan(swap.id, "{frame}.gif")),
     )
     travel(swap, :at_lab, stage, outsiders)
+    go_about_other_business(cy)
+  })
+}
+
+test "nothing that staff call shows that their own roll has a scan" {
+  set_time_limit(5m)
+  stage = each(Stage.at_lab, Stage.called_off)
+  two_worlds.run(play, worlds => {
+    (swap, cy) = (swap_with_sam(:staff, :second, :at_lab), photographer("Cy", holga))
+    swap.lab.send(new_scan(swap.id, "1.gif"))
+    outsiders: List<TestClient> = [swap.bo, cy]
+    _ = worlds.secretly(
+      owner: swap.lab,
+      outsiders: outsiders,
+      () => swap.lab.post_call(new_scan(swap.id, "{frame}.gif")),
+    )
+    travel(swap, :at_lab, stage, outsiders)
+    go_about_other_business(cy)
+  })
+}
+
+test "nothing that a first photographer calls depends on a disabled partner's address" {
+  set_time_limit(5m)
+  two_worlds.run(play, worlds => {
+    (swap, cy) = (swap_at(:with_first), photographer("Cy", holga))
+    _ = worlds.secretly_either(
+      owner: swap.bo,
+      outsiders: [swap.ann, cy],
+      () => swap.bo.post_call(Server.addresses.change(Edit.of("1 Bo Street", "7 Quay Street"))),
+      () => swap.bo.post_call(
+        Server.addresses.change(Edit.of("1 Bo Street", "The Old Mill, Mull"))
+      ),
+    )
+    _ = swap.bo.send(Server.addresses.mine())  // to show that the worlds differ, while he still can
+    swap.lab.send(Server.people.set_disabled(id_of(swap.lab, "Bo"), true))
+    pry(swap.ann, swap.id)
     go_about_other_business(cy)
   })
 }
