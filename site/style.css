@@ -19,7 +19,8 @@ h3 { font-size: 1.2rem }
 main.flow:not(.narrow) { max-width: 72rem }
 
 /* These show what people typed, which may be one long word, such as a link. */
-hgroup, dialog { overflow-wrap: anywhere }
+hgroup, dialog, .uploads { overflow-wrap: anywhere }
+.uploads { max-width: 100% }
 
 /* Each turn has a color, which follows that photographer through every screen. */
 .first { --turn: light-dark(#9a5406, #f6b75a); --turn-fill: #f59e2b }

@@ -1,7 +1,7 @@
 // Scenes run the real main on a simulated network, disk and clock.
 import calls { Edit }
 import test_tabs { BrowserTab, css }
-import server/scenarios { TestClient }
+import server/scenarios { TestClient, becomes_true }
 import ../share/film { Camera }
 import ../share/stages { Move, Stage }
 import ./account { joined, signed_in }
@@ -10,7 +10,7 @@ import ./journey { Swap, swap_at }
 import ./loading { Film }
 import ./notes { new_note }
 import ./queue { ask_as }
-import ./scans { new_scan }
+import ./scans { drop_scans, new_scan }
 import ./addresses
 import ./rolls
 
@@ -121,6 +121,10 @@ test "no text that people type is too wide for a phone" with scenarios, test_tab
     check_width(office, "checking in early", edit too_wide)
     for stage in Stage.all[1..4] { swap.move_on_from(stage) }
     swap.lab.send(new_scan(id, "1.gif"))
+    office.visit("/rolls/{id}")
+    drop_scans(office, ["{one_word(200)}.gif"])
+    expect becomes_true(15s, () => office.has_text(css(".uploads"), "wasn't added"))
+    check_width(office, "a refused scan", edit too_wide)
     swap.move_as(swap.lab, :at_lab, ending, one_word(500))
     tab.visit("/rolls/{id}")
     check_width(tab, "a finished roll", edit too_wide)

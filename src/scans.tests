@@ -296,7 +296,7 @@ fn mark_on(swap: Swap, number: Int) -> Text {
   ["old", "mine", "kim's"].filter(mark => picture.contains("<{mark}>")).join("")
 }
 
-fn drop_scans(tab: BrowserTab, names: [Text]) {
+pub fn drop_scans(tab: BrowserTab, names: [Text]) {
   for name in names { tab.add_file(name, "image/gif", gif_marked("mine")) }
   tab.drop_files(css(".drop-zone"), names.map(name => name[..]))
 }
