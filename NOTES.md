@@ -1,7 +1,8 @@
 # Notes
 
 ## Open questions
-There are none.
+- **Does a name that ends in the roll's number have a frame?** We take the number before it, so "12-roll7.jpg" is frame 12. But "2027-01-09 roll7.jpg" is then frame 9. The alternative is to refuse both.
+- **Is a disabled photographer emailed when the lab checks in their roll early?** We say no, as with every other email about a roll, since they can't open its link. Their partner still is.
 
 ## Rules that must always hold
 Who may see and do what:

@@ -6,7 +6,7 @@ A film lab's double exposure exchange, written in Stet. Customers list their cam
 
 That serves it at http://127.0.0.1:8081, prints the mail that it would send, and needs Node 22.15 or later. The two settings are optional, and add the lab's first admin. To try a swap, join as two more people.
 
-Staff and admins are the lab. Staff can invite members and disable them. Admins give roles, and can demote or disable each other.
+Staff and admins are the lab. Staff can invite members and disable them. Admins give roles, and can demote or disable each other. Staff who shoot a roll need a colleague to check it in, scan it and mark it developed.
 
 Anyone can join, with no approval, and a first photographer sees their partner's postal address as soon as they're paired. So anyone can be the stranger who sees it, as the address form warns. The limit of three rolls a week is for each account, and one mailbox can open many, as me+1@, me+2@ and so on. To close joining, set `anyone_may_join` to false in share/joining.stet, and build and deploy again. Staff then invite each new member from People, and existing accounts stay.
 
@@ -17,7 +17,7 @@ A scan's frame is the last number in its file's name, so "roll7-12.jpg" and "IMG
 
 The name is all that the app goes by, which has its limits:
 - It can't tell that a file is another roll's unless the name says so in just that way. "IMG_0005.jpg", "R9-05.jpg" and "roll #9-05.jpg" are accepted on any roll.
-- Any other number at the end is taken for the frame. "roll7-12 copy 2.jpg", "roll7-12_v2.jpg" and "roll7-12 [2].jpg" all go to frame 2.
+- Any other number at the end is taken for the frame. "roll7-12 copy 2.jpg", "roll7-12_v2.jpg" and "roll7-12 [2].jpg" all go to frame 2, and "2027-01-09 roll7.jpg" goes to frame 9.
 - "roll" counts at the end of a longer word, so "stroll-12.jpg" is refused.
 
 Scans are served as they were uploaded, at up to 10 MB each, so upload copies that suit the web.
@@ -48,7 +48,7 @@ Secrets:
   - for a scan, staff who aren't on the roll, and the roll's two photographers once it's developed.
 - That proof covers the calls that src/secrecy.stet lists. Today those are all of them but the ones for joining, signing in and out, passwords, and listing and inviting people, and the two that only tell a user their own role. For a scan, it covers choosing the file and saving its row, and not the upload or download. It says nothing of email, the log, or how long a reply takes.
 
-"Sent" and "developed" mean that someone has marked the roll so. A colleague is any other staff account, so an admin who gave a second account of their own that role could still develop their own roll.
+"Sent" and "developed" mean that someone has marked the roll so. The rules go by accounts, so an admin who made a second account of their own staff could use it to develop their own roll.
 
 A server that refused every write would meet nearly all of these, so that fair requests are accepted is tested.
 
@@ -85,3 +85,5 @@ For a hosting service, run `stet release --verify --target x86_64-linux-gnu` and
 - DATA is the folder that it saves in, which has to be on a disk that lasts. After the first start, set DATA_THERE=1, so that it won't start empty if that disk is missing. Back it up with `out/backup --from FOLDER --to NEW_FOLDER`, and never with cp.
 - ADMIN_EMAIL and ADMIN_PASSWORD add an admin. Use an address that's yours, since its mail can reset the password. If no admin can sign in, a new address adds another.
 - SMTP is the mail relay's HOST:PORT, and SMTP_LOGIN is user:password@HOST if it needs a login. MAIL_FROM is the sender's address, and SITE_URL is where a mail's links lead.
+
+Once an account is disabled, a release that has no list of disabled accounts won't start on the data. `stet doc STORE-MIGRATIONS.back` says how to go back.
