@@ -11,7 +11,7 @@ import ./notes { new_note }
 import ./people { id_of }
 import ./queue { ask_as, photographer }
 import ./reset
-import ./scans { new_scan }
+import ./scans { new_scan, scan_version }
 
 with scenarios
 
@@ -70,6 +70,17 @@ pub fn go_about_other_business(cy: TestClient) {
   since = checkpoint()
   anonymous().send(Server.reset.send_link("di@example.com"))
   anonymous().send(Server.reset.set_password(mailed_code("di", since), "another-password"))
+}
+
+// two_worlds can't make up a scan's version, so the lab removes a real one from Cy's roll.
+fn scan_and_remove(lab: TestClient, cy: TestClient) {
+  id = copy cy.send(Server.rolls.mine())[0].id
+  cy.send(Server.journey.advance(Seen.of(Position { id, stage: :with_first }), :send_on))
+  lab.send(
+    Server.journey.advance(Seen.of(Position { id, stage: :to_second }), :check_in, "It's here.")
+  )
+  lab.send(new_scan(id, "1.gif"))
+  lab.send(Server.scans.remove(id, 1, scan_version(lab, id, 1)))
 }
 
 // The first photographer writes it as soon as they can, or else the second does.
@@ -135,6 +146,7 @@ test "nothing that an outsider calls depends on someone's postal address" {
     _ = ask_as(owner, :second)  // so that they're in the lab's list of the queue too
     travel(swap, moved_at, stage, outsiders)
     go_about_other_business(cy)
+    scan_and_remove(swap.lab, cy)
   })
 }
 
