@@ -1,24 +1,34 @@
 # Notes
 
 ## Open questions
-- **Does a name that ends in the roll's number have a frame?** We take the number before it, so "12-roll7.jpg" is frame 12. But "2027-01-09 roll7.jpg" is then frame 9. The alternative is to refuse both.
-- **Is a disabled photographer emailed when the lab checks in their roll early?** We say no, as with every other email about a roll, since they can't open its link. Their partner still is.
+- **Can staff who go second still call off an unposted roll?** Stepping out replaces a second's calling off, but a rule below says that staff who shoot a roll can still call it off. We kept that rule, so they can do either.
+- **Does a change of partner restart the 14 days before a roll is "Stalled"?** We say no, since the film hasn't moved, and partners who come and go would otherwise hide a first who has gone quiet. So a roll can be flagged on the day that it gets a new partner.
 
 ## Rules that must always hold
 Who may see and do what:
 - A **visitor** can only read the welcome page, join and sign in.
 - A **photographer** is anyone who is signed in. They keep their own cameras and postal address, ask for a partner, and see only the rolls that they're on.
-- The **lab** is the staff and the admins. They see the queue and where every roll is, check rolls in, add scans, mark rolls developed and call them off.
+- The **lab** is the staff and the admins. They see the queue and where every roll is, release seconds, check rolls in, add scans, mark rolls developed and call them off.
 - Staff may shoot a roll too. They can still call it off, and are otherwise just its photographer.
+- Whoever has left a roll is like anyone else who isn't on it.
 
 Pairing:
-- A roll's film has a size and a speed that both cameras accept.
-- A roll has two different people, one willing to go first and one willing to go second.
+- A roll's film has a size and a speed that both cameras accept, or the first's while it has no second.
+- A roll starts with two different people, one willing to go first and one willing to go second.
 - Nobody is paired unless they asked, or given a turn or a camera that they didn't offer. One request gets one roll.
 - Nobody waits while a stranger who suits them is waiting too. Of several, the one who has waited longest is chosen.
 - A request keeps its place in the queue until its owner withdraws it, is given a roll or is disabled.
-- The same two people are never paired twice, even after a call-off.
-- A roll's people, cameras, number and past steps never change, and no roll is erased.
+- The same two people are never paired twice, even after a call-off or after one has left.
+- A roll's first photographer, their camera, its number and its history so far never change, and no roll is erased.
+
+Changing partners:
+- A second who is taken from the queue has to confirm, and only they can. One who is paired on asking needn't.
+- A second only leaves while the roll is unposted, and with a reason. They can step out, and staff who aren't on the roll can release them. The first can release them if they're disabled, or still unconfirmed seven days after joining.
+- Someone fits a roll that needs a partner if they'll go second, have never been paired with its first, and offered a camera that accepts the film that's loaded.
+- No roll waits while someone who fits is in the queue, unless its first is disabled. It takes whoever has queued longest.
+- Someone who asks gets a roll that they fit ahead of any person in the queue. Of several, they get the one that has been without a partner longest.
+- A roll is only marked sent to a confirmed partner whom the sender was shown, and its photographers never change after that.
+- Nothing is done to a roll's journey or partner from a page that showed an earlier partner.
 
 The journey:
 - A roll goes from the first photographer to the second and then to the lab. It never goes back. The lab can check it in once the first photographer has marked it sent, and no other move skips a step.
@@ -32,9 +42,9 @@ The journey:
 
 Secrets:
 - Neither photographer sees the other's notes before development, or even which frames have one. If a roll is called off, they never do.
-- Nobody else ever sees a roll's notes. The lab doesn't, even after development.
+- Nobody else ever sees a roll's notes. The lab doesn't, even after development, and nor does someone who has left the roll.
 - Only its author writes, changes or erases a note, and nobody does after development.
-- A postal address is shown only to its owner, and to a partner who has a roll to post to them. While its owner is disabled, nobody is shown it.
+- A postal address is shown only to its owner, and to a partner who has a roll to post to them. The partner isn't shown it until its owner has confirmed, or while they're disabled.
 - Only staff who aren't on a roll add or remove its scans. Its two photographers, even if they're staff, see them once it's developed, and no other customer does.
 
 Scans:
@@ -44,21 +54,26 @@ Scans:
 - A camera has one film size. One that takes two is listed twice.
 - Speeds are those that film is sold in, from ISO 25 to 3200. A range includes both its ends.
 - A person lists up to 20 cameras, and has one request in the queue at a time.
-- A camera can't be changed or removed while it's offered in the queue. Of two that are just alike, either can be the one that's offered. A roll keeps its cameras as they were when it was paired.
+- A camera can't be changed or removed while it's offered in the queue. Of two that are just alike, either can be the one that's offered. A roll keeps each camera as it was when its owner joined.
 - Joining takes no approval. The address form warns that anyone can join and be the stranger who sees the address, and suggests a work address or a post office box.
 - Anyone who may go second needs a postal address, and can't erase it while a partner may still need it.
 - If both would take either turn, the one who waited goes first.
-- A person starts at most three rolls in seven days, so that one account can't empty the queue or collect its addresses. A roll that's called off counts only for the photographer who called it off.
-- A new roll gets the shared speed that's nearest ISO 400. The first photographer supplies the film, and until they post it they can set its name, its number of frames and any shared speed.
+- A person starts at most three rolls in seven days, so that one account can't empty the queue or collect its addresses. A roll counts once for its first, and for a second from when they join it. If it's called off, it counts only for the photographer who called it off. It always counts for a second who stepped out, and never for one who was released.
+- A new roll gets the shared speed that's nearest ISO 400. The first photographer supplies the film, and until they post it they can set its name, its number of frames and any shared speed. While there's no second, that's any speed that their own camera accepts.
+- A new second uses the first of the cameras that they offered which accepts the film.
+- Enabling an account gives partners to its waiting rolls in the order that they lost theirs.
+- Whoever leaves a roll isn't put back in the queue.
 - A photographer can write notes from when the roll reaches them until it's developed, so paper notes can be typed up after posting.
-- The message that goes with a parcel, and the reason for calling a roll off or checking it in, are shown at once to both photographers and the lab.
+- The message that goes with a parcel, and the reason for calling a roll off or checking it in, are shown at once to both photographers and the lab. The history shows them who joined, who left, who released them and why, so a later second reads that too. Someone who was released isn't shown the reason, unless they're staff.
 - Before the lab checks in a roll that wasn't marked sent to it, the page warns of that. The history then names whoever did it, and the picture of the journey has the skipped stops as "Not marked". It's otherwise an ordinary roll at the lab.
-- Either photographer can call a roll off before it's first posted. After that only its holder or the lab can.
+- Only a roll's holder or the lab can call it off.
+- A page that showed a roll as needing a partner can't call it off once it has one.
 - Disabling an account takes it out of the queue. Its rolls stay, for the lab to call off or check in.
-- While the second photographer is disabled and the roll is unposted, its page tells the first that their partner is unavailable, and not to post it. They can still call it off or mark it sent. They're emailed once each time that the account is disabled, and not when it's enabled, which brings back the usual page.
-- The lab's desk flags an unfinished roll that hasn't moved for 14 days. Searching it for "Stalled" lists those, and "Roll 7" finds just that roll.
+- While the second photographer is disabled and the roll is unposted, its page tells the first that their partner is unavailable, and not to post it. They can release them or call it off, or mark it sent if the second had confirmed. They're emailed once each time that the account is disabled, and not when it's enabled, which brings back the usual page.
+- The lab's desk flags an unfinished roll that hasn't moved for 14 days. Searching it for "Stalled" lists those, "Needs a partner" lists the rolls that do, and "Roll 7" finds just that roll.
 - A called-off roll keeps its scans, which no customer ever sees. The lab can see and remove them, but can't add any.
 - Each refusal of a scan names the file, and says what's wrong.
 - The page asks before files replace scans, once for those that are added together. The other files are added either way. A file is refused if its frame has a scan that the question didn't cover, such as a colleague's that has just arrived, or another file's from the same batch.
-- A photographer is emailed when someone else pairs with them, posts them the roll, checks it in when it wasn't marked sent, develops it or calls it off. No email has a note, an address or a reason in it, and none goes to a disabled account.
+- A photographer is emailed when someone else pairs with them, posts them the roll, checks it in when it wasn't marked sent, develops it or calls it off. A first is also emailed when their partner confirms or leaves, and a second when they're released. No email has a note, an address or a reason in it, and none goes to a disabled account.
+- One change sends each person one email at most, and none to whoever made it. An email about several rolls, or about one that its reader has left, links to their list of rolls.
 - Escape, or a click outside a dialog, asks before it drops what was typed there. Cancel doesn't ask.
