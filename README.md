@@ -38,7 +38,7 @@ The journey:
 - No roll is erased, and its people, cameras, number, date and past steps never change. Each move adds one step, which says truly who made it and when.
 - Only the first photographer changes the film, and only before posting it. A roll is never shortened past a note.
 - Only its author changes a note, and never once the roll is finished. Only its owner changes a camera or a photographer's address. Only the lab changes its own address or a scan, and it adds a scan only while the roll is at the lab or developed. It can remove one then, or after a call-off.
-- An upload changes one frame of its roll, and only replaces the very scan that it says it may. That it's the right frame, and that the page asks the lab before saying so, is only tested.
+- An upload is saved to the frame that's read from its name, which its roll has, and changes no other. It only replaces the very scan that it says it may. How a name is read, and that the page asks the lab before replacing a scan, are only tested.
 
 Secrets:
 - A customer's list of rolls has only those that they're on. Opening a roll or its sheet of frames works for its two photographers and the lab, and nobody else.

@@ -15,7 +15,18 @@ pub NewScan is backend_uploads.Change {
   fn save(self, staff: Staff, edit db: State, edit tx: Tx, file: SavedFile) {
     // No other row shows that a scan was added.
     claim identical(db, State { ..old db, scans: db.scans })
-    claim any number: Int { db.scans.differs_only_at(old db.scans, (@id, number)) }
+
+    // The file is saved as the frame that its name gives, which the roll has, and as no other.
+    claim if succeeds {
+      db.rolls.row(@id) is some(roll)
+        and frame_named_in(@picture.client_file_name, roll.number) returns frame
+        and 1 <= frame <= roll.frames
+        and db.scans.row((@id, frame)) is some(scan)
+        and identical(scan.file, file)
+        and db.scans.differs_only_at(old db.scans, (@id, frame))
+    }
+
+    claim if fails { identical(db.scans, old db.scans) }
 
     // Every other scan is left as it was.
     claim every key: (Text, Int) {
