@@ -35,10 +35,10 @@ pub fn must_not_post(db: State, user: User, roll: Roll) -> Bool {
   roll.stage is :with_first and roll.first_id() == user.id and db.disabled.has(roll.second_id())
 }
 
-// Returns none unless the user has a roll to post to their partner.
+// Returns none unless the user has a roll to post to their partner, who has confirmed.
 pub fn partners_address(db: State, user: User, roll: Roll) -> Address? {
   claim if result is not none {
-    roll.stage is :with_first and user.id == roll.pairing.first.user_id
+    roll.stage is :with_first and user.id == roll.pairing.first.user_id and roll.is_confirmed
   }
 
   if roll.turn_of(user.id) != some(:first) or not may_move(user, roll, :send_on) { return none }
@@ -116,14 +116,28 @@ pub fn roll_to_load(db: State, user: User, id: Str) -> Roll {
   fail calls.forbidden("Only the first photographer can change the film, while they have the roll.")
 }
 
+// ## The second's place
+
+pub fn may_confirm(user: User, roll: Roll) -> Bool {
+  roll.stage is :with_first and roll.second_id() == user.id and not roll.is_confirmed
+}
+
+pub fn roll_to_confirm(db: State, user: User, id: Str) -> Roll {
+  roll = visible_roll(db, user, id)
+  if may_confirm(user, roll) { return roll }
+  fail calls.forbidden("This roll isn't waiting for you to confirm.")
+}
+
 // ## The journey
 
 // The page asks this too, so it offers only what the server would allow.
 pub fn may_move(user: User, roll: Roll, move: Move) -> Bool {
-  // Whoever holds a roll can always send it on, and nobody else ever can.
+  // Whoever holds a roll can send it on, once the second has confirmed, and nobody else ever can.
   claim if move is :send_on {
     result
-      == ((roll.stage is :with_first and user.id == roll.pairing.first.user_id)
+      == ((roll.stage is :with_first
+          and user.id == roll.pairing.first.user_id
+          and roll.is_confirmed)
         or (roll.stage is :with_second and user.id == roll.pairing.second.user_id))
   }
 
@@ -136,6 +150,7 @@ pub fn may_move(user: User, roll: Roll, move: Move) -> Bool {
   claim if move is :develop { result == (is_colleague and roll.stage is :at_lab) }
 
   roll.stage.after(move) is not none
+    and (roll.is_confirmed or move is :call_off)
     and is_theirs(move, roll.stage, roll.turn_of(user.id), is_lab(user))
 }
 
@@ -165,6 +180,10 @@ pub fn roll_to_move(db: State, user: User, id: Str, move: Move) -> Roll {
   roll = visible_roll(db, user, id)
   if may_move(user, roll, move) { return roll }
   if move is :check_in | :develop { check_not_own(user, roll) }
+  if move is :send_on and may_load(user, roll) {
+    fail calls.forbidden("You can't send this roll until a partner has confirmed.")
+  }
+
   fail calls.forbidden(refusal(roll.stage, move))
 }
 

@@ -14,6 +14,7 @@ import ./people { invited }
 import ./queue { ask_as, photographer }
 import ./rolls
 import ./scans { new_scan, scan_version }
+import ./seconds
 import ./secrecy { go_about_other_business, pry }
 
 // This fails if a user can see or change what's another's, or use what's only for staff. It finds
@@ -76,8 +77,9 @@ fn set_up_users(name: Str) -> Customer {
 // Takes a roll with a note on it as far as `stage`, and returns the new partner.
 fn share_roll(name: Str, first: TestClient, stage: Stage) -> TestClient {
   second = photographer("partner{Int(stage)}-{name}", camera_for(name))
-  _ = ask_as(first, :either)
-  id = ask_as(second, :second) else panic("they suit each other")
+  _ = ask_as(second, :second)
+  id = ask_as(first, :either) else panic("they suit each other")
+  second.send(Server.seconds.confirm(id))
   swap = Swap { ann: first, bo: second, lab: signed_in("admin"), id }
   film = first.send(Server.rolls.one(id)).film
   _ = first.send(Server.loading.change(id, Edit.of(film, Film { ..film, stock: "{name}'s film" })))

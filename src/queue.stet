@@ -54,7 +54,7 @@ export mutation ask(
 
   check_may_ask(db, user, wish, tx.now)
   id = try pair_or_wait(edit db, edit tx, user, wish, camera_ids)
-  roll_mail.announce(edit tx, id, db.rolls.get(id) else panic("it has just been started"))
+  roll_mail.announce_pairing(edit tx, id, db.rolls.get(id) else panic("it has just been started"))
   id
 }
 
@@ -62,7 +62,7 @@ export mutation ask(
 fn pair_or_wait(edit db: State, edit tx: Tx, user: User, wish: Wish, camera_ids: [Text]) -> Text? {
   cameras = chosen_cameras(db, user, camera_ids)
   offer = Offer { user_id: user.id, wish, cameras }
-  if find_partner(db, offer) is some(found) { return start_roll(edit db, edit tx, found) }
+  if find_partner(db, offer) is some(found) { return start_roll(edit db, edit tx, user, found) }
 
   db.requests.insert(user.id, Request { wish, cameras, since: tx.now, ticket: tx.new_id() })
   none
@@ -115,7 +115,7 @@ fn chosen_cameras(db: State, user: User, ids: [Text]) -> List<Camera> {
   chosen
 }
 
-fn start_roll(edit db: State, edit tx: Tx, pairing: Pairing) -> Text {
+fn start_roll(edit db: State, edit tx: Tx, user: User, pairing: Pairing) -> Text {
   claim if succeeds {
     db.rolls.row(result) is some(roll) and identical(roll.pairing, pairing)
   }
@@ -126,8 +126,14 @@ fn start_roll(edit db: State, edit tx: Tx, pairing: Pairing) -> Text {
   }
 
   (id, number) = (tx.new_id(), db.rolls.size() + 1)
-  started = Roll { number, pairing, paired_at: tx.now, frames: pairing.size.usual_frames }
-  db.rolls.insert(id, started)
+  db.rolls.insert(id, Roll {
+    number,
+    pairing,
+    paired_at: tx.now,
+    frames: pairing.size.usual_frames,
+    is_confirmed: pairing.second.user_id == user.id,
+  })
+
   db.requests.remove(pairing.first.user_id)
   db.requests.remove(pairing.second.user_id)
   id

@@ -20,7 +20,10 @@ pub data Roll {
   stock: Stock = "",
   stage: Stage = :with_first,
   steps: List<Step> = [],
-} where 1 <= frames <= pairing.size.most_frames
+  is_confirmed: Bool = true,  // Whether its second has said that they're still in, or needn't.
+}
+  where 1 <= frames <= pairing.size.most_frames
+    and (is_confirmed or stage is :with_first | :called_off)
 
 pub fn Roll.first_id(self) -> Str { @pairing.first.user_id }
 pub fn Roll.second_id(self) -> Str { @pairing.second.user_id }

@@ -23,7 +23,6 @@ Updates is jobs.Queue {
 }
 
 table headline(stage: Stage, was_sent_to_lab: Bool) -> Str? {
-  :with_first | _     => "we've found you a partner"
   :to_second  | _     => "it's in the post to you"
   :at_lab     | false => "the lab has checked it in, though it wasn't marked sent to them"
   :developed  | _     => "it's developed, and your notes are open"
@@ -31,12 +30,26 @@ table headline(stage: Stage, was_sent_to_lab: Bool) -> Str? {
   _           | _     => none
 }
 
-// Call this in the change that brings a roll to its stage. Whoever made that change isn't told.
+// Call this in the change that moves a roll to its stage.
 pub fn announce(edit tx: Tx, roll_id: Str, roll: Roll) {
   news = headline(roll.stage, roll.stages_reached().has(:to_lab)) else return
-  for user_id in [roll.first_id(), roll.second_id()] {
-    if user_id != tx.user_id { tell(edit tx, user_id, roll_id, roll, news) }
-  }
+  for user_id in [roll.first_id(), roll.second_id()] { tell(edit tx, user_id, roll_id, roll, news) }
+}
+
+// Call this in the change that pairs a roll. Whoever is told was waiting, so a second has to
+// confirm.
+pub fn announce_pairing(edit tx: Tx, roll_id: Str, roll: Roll) {
+  tell(edit tx, roll.first_id(), roll_id, roll, "we've found you a partner")
+  ask_to_confirm(edit tx, roll_id, roll)
+}
+
+fn ask_to_confirm(edit tx: Tx, roll_id: Str, roll: Roll) {
+  news = "we've found you a partner, so please confirm that you're still in"
+  tell(edit tx, roll.second_id(), roll_id, roll, news)
+}
+
+pub fn announce_confirmation(edit tx: Tx, roll_id: Str, roll: Roll) {
+  tell(edit tx, roll.first_id(), roll_id, roll, "your partner has confirmed, so you can post it")
 }
 
 // Call this in the change that disables an unposted roll's second photographer.
@@ -44,7 +57,9 @@ pub fn warn_not_to_post(edit tx: Tx, roll_id: Str, roll: Roll) {
   tell(edit tx, roll.first_id(), roll_id, roll, "your partner is unavailable, so don't post it")
 }
 
+// Whoever made the change isn't told.
 fn tell(edit tx: Tx, user_id: Str, roll_id: Str, roll: Roll, news: Str) {
+  if user_id == tx.user_id { return }
   Updates {}.add(edit tx, user_id, Update {
     user_id,
     roll_id,

@@ -44,6 +44,16 @@ pub fn keeps_seats(before: State, after: State) -> Bool {
   })
 }
 
+// A second who didn't ask in this very change starts out unconfirmed.
+pub fn only_second_confirms(before: State, after: State, caller_id: Str) -> Bool {
+  after.rolls.all_changes(before.rolls, (_, old_roll, new_roll) => {
+    roll = new_roll else return true
+    was = old_roll else return roll.is_confirmed == (roll.second_id() == caller_id)
+    roll.is_confirmed == was.is_confirmed
+      or (roll.is_confirmed and was.stage is :with_first and roll.second_id() == caller_id)
+  })
+}
+
 // A change adds at most one roll, so no two get the same number.
 pub fn keeps_numbers(before: State, after: State, now: Moment) -> Bool {
   next_number = before.rolls.size() + 1
@@ -92,7 +102,7 @@ fn is_rightful_move(was: Roll, roll: Roll, caller_id: Str, is_lab: Bool) -> Bool
   is_second = caller_id == was.pairing.second.user_id
   match (was.stage, roll.stage) {
     (:developed | :called_off, _) => false
-    (:with_first, :to_second) => is_first
+    (:with_first, :to_second) => is_first and was.is_confirmed
     (:to_second, :with_second) | (:with_second, :to_lab) => is_second
     (:to_second | :with_second | :to_lab, :at_lab) | (:at_lab, :developed) =>
       is_lab and not is_first and not is_second

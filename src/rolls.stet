@@ -21,6 +21,7 @@ pub data Summary {
   speed: Int,
   stage: Stage,
   reached: List<Stage>,
+  is_confirmed: Bool,
   since: Moment,
   my_turn: Turn?,  // It's none for staff who aren't on the roll.
 }
@@ -37,6 +38,7 @@ pub data Details {
   film: Film,
   shared_speeds: List<Int>,
   may_load: Bool,
+  may_confirm: Bool,
   needs_colleague: Bool,
 }
 
@@ -65,6 +67,7 @@ export query one(user: User, db: State, id: Text) -> Details {
     film: film_of(roll),
     shared_speeds: roll.pairing.shared_speeds(),
     may_load: access.may_load(user, roll),
+    may_confirm: access.may_confirm(user, roll),
     needs_colleague: access.needs_colleague(user, roll),
   }
 }
@@ -95,6 +98,7 @@ fn summarize(db: State, user: User, id: Str, roll: Roll) -> Summary {
     speed: roll.pairing.speed,
     stage: roll.stage,
     reached: roll.stages_reached(),
+    is_confirmed: roll.is_confirmed,
     since: roll.last_moved(),
     my_turn: roll.turn_of(user.id),
   }

@@ -16,6 +16,7 @@ import ./reset
 import ./rolls
 import ./roll_mail
 import ./scans
+import ./seconds
 import ./state { database }
 
 // To keep one user from filling the server, add `calls_per_tenant` (`stet doc OVERLOAD`).
@@ -39,6 +40,7 @@ pub fn add(edit router: backend.Router) {
   reset.add_routes(edit router)
   rolls.add_routes(edit router)
   scans.add_routes(edit router)
+  seconds.add_routes(edit router)
   router.stream("GET /scans/:id/:number", scans.send)
   backend.add_sign_out(edit router, database)
   router.background(() => account_mail.send_codes(database))

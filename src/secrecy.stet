@@ -19,6 +19,7 @@ import ./queue
 import ./roles { Role }
 import ./rolls
 import ./scans { NewScan }
+import ./seconds
 import ./state { Address, Note, Scan, State }
 
 // A row that's added or replaced, or erased if it's none.
@@ -69,6 +70,7 @@ spec fn has_a_roll_for(db: State, sender_id: Str, addressee_id: Str) -> Bool {
       and roll.stage is :with_first
       and roll.pairing.first.user_id == sender_id
       and roll.pairing.second.user_id == addressee_id
+      and roll.is_confirmed
       and db.disabled.row(addressee_id) is none
   }
 }
@@ -211,6 +213,12 @@ pub fn advance(trial: Trial, seen: Seen<Position>, move: Move, text: Message) ->
   claim result
 
   trial.hides((user, db, tx) => journey.advance(user, edit db, edit tx, seen, move, text))
+}
+
+pub fn confirm(trial: Trial, id: Text) -> IsKept fails nothing {
+  claim result
+
+  trial.hides((user, db, tx) => seconds.confirm(user, edit db, edit tx, id))
 }
 
 pub fn write_note(trial: Trial, id: Text, number: Int, note: Edit<Note>) -> IsKept fails nothing {

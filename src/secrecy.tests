@@ -12,6 +12,7 @@ import ./people { id_of }
 import ./queue { ask_as, photographer }
 import ./reset
 import ./scans { new_scan, scan_version }
+import ./seconds { unconfirmed_swap }
 
 with scenarios
 
@@ -29,6 +30,7 @@ pub fn pry(outsider: TestClient, id: Str) {
   _ = outsider.post_call(Server.loading.change(id, Edit.of(usual_film, short_film)))
   _ = outsider.post_call(Server.scans.remove(id, frame, "a guess"))
   _ = outsider.post_call(new_scan(id, "{frame}.gif"))
+  _ = outsider.post_call(Server.seconds.confirm(id))
   for guess in ["Gulls", ""] {
     _ = outsider.post_call(Server.notes.write(id, frame, Edit.of(guess, "Neon")))
   }
@@ -58,8 +60,10 @@ fn travel(swap: Swap, from: Stage, to: Stage, outsiders: [TestClient]) {
 
 // Cy isn't on the roll, and makes the writes that only succeed on rows of their own.
 pub fn go_about_other_business(cy: TestClient) {
-  _ = ask_as(photographer("di", holga), :second)
+  di = photographer("di", holga)
+  _ = ask_as(di, :second)
   id = ask_as(cy, :first) else panic("they suit each other")
+  di.send(Server.seconds.confirm(id))
   film = cy.send(Server.rolls.one(id)).film
   _ = cy.send(Server.loading.change(id, Edit.of(film, Film { ..film, frames: 1 })))
   _ = cy.send(Server.notes.write(id, 1, Edit.of("", "Ferns")))
@@ -187,10 +191,12 @@ test "nothing that staff call shows that their own roll has a scan" {
   })
 }
 
-test "nothing that a first photographer calls depends on a disabled partner's address" {
+test "nothing that a first photographer calls depends on an address that's withheld" {
   set_time_limit(5m)
+  reason = each("disabled", "unconfirmed")
   two_worlds.run(play, worlds => {
-    (swap, cy) = (swap_at(:with_first), photographer("Cy", holga))
+    swap = if reason == "unconfirmed" { unconfirmed_swap() } else { swap_at(:with_first) }
+    cy = photographer("Cy", holga)
     _ = worlds.secretly_either(
       owner: swap.bo,
       outsiders: [swap.ann, cy],
@@ -200,7 +206,10 @@ test "nothing that a first photographer calls depends on a disabled partner's ad
       ),
     )
     _ = swap.bo.send(Server.addresses.mine())  // to show that the worlds differ, while he still can
-    swap.lab.send(Server.people.set_disabled(id_of(swap.lab, "Bo"), true))
+    if reason == "disabled" {
+      swap.lab.send(Server.people.set_disabled(id_of(swap.lab, "Bo"), true))
+    }
+
     pry(swap.ann, swap.id)
     go_about_other_business(cy)
   })

@@ -141,6 +141,10 @@ pub State is saved_state.Stored {
       tx.keeps_rule("a roll keeps its people and cameras", roll_rules.keeps_seats(before, after))
     proved require kept_seats
 
+    confirmed = roll_rules.only_second_confirms(before, after, tx.user_id)
+    kept_confirmations = tx.keeps_rule("a second from the queue confirms for themselves", confirmed)
+    proved require kept_confirmations
+
     numbered = roll_rules.keeps_numbers(before, after, tx.now)
     kept_numbers = tx.keeps_rule("a roll gets the next number and the date, for good", numbered)
     proved require kept_numbers

@@ -214,6 +214,36 @@ test "a roll keeps its people and cameras" {
   expect who_may(before, db => db.rolls.put("roll", Roll { ..roll, pairing: changed })) == ""
 }
 
+fn unconfirmed(stage: Stage = :with_first) -> Roll {
+  Roll { ..sample_roll(stage), is_confirmed: false }
+}
+
+fn who_may_change(was: Roll, roll: Roll) -> Text {
+  var before = State {}
+  before.rolls.put("roll", was)
+  who_may(before, db => db.rolls.put("roll", roll))
+}
+
+test "a second from the queue confirms for themselves, before the roll is sent" {
+  expect who_may_change(unconfirmed(), sample_roll(:with_first)) == "bo"
+  expect who_may_change(sample_roll(:with_first), unconfirmed()) == ""
+  expect who_may_change(unconfirmed(:called_off), sample_roll(:called_off)) == ""
+  sent = Roll { ..sample_roll(:to_second), steps: [step(:to_second, "ann")] }
+  expect who_may_change(unconfirmed(), sent) == ""
+  expect who_may_start(unconfirmed()) == ""
+
+  var before = with_queue([])
+  before.requests.put("bo", request(:second))
+  for (roll, allowed) in [(unconfirmed(), "ann"), (sample_roll(:with_first), "")] {
+    from_the_queue = who_may(before, db => {
+      db.rolls.put("roll", roll)
+      db.requests.remove("bo")
+    })
+
+    expect from_the_queue == allowed
+  }
+}
+
 table movers(from: Stage, to: Stage) -> Str {
   :with_first                           | :to_second   => "ann"
   :to_second                            | :with_second => "bo"

@@ -22,7 +22,7 @@ pub view AddressForm(address: Address) {
       <textarea value={edit @draft} rows="4" autocomplete="street-address"></textarea>
     </label>
     <small class="muted">
-      "You only need this to go second. Your partner sees it until they've posted you the roll."
+      "You only need this to go second. Your partner sees it until they've posted you the roll. If you waited in the queue, you confirm first."
     </small>
     <p class="alert warning">
       if anyone_may_join {

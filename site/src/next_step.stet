@@ -4,15 +4,30 @@ import ../../share/film { FilmSize }
 import ../../share/stages { Move, Stage }
 import ../../src/journey { Position }
 import ../../src/rolls { Details, Summary }
+import ../../src/seconds
 import ./layout { DialogButtons, Modal, modal_form }
 
 pub view NextStep(details: Details) {
   if details.must_not_post {
     <p class="alert warning">
-      "{details.summary.second.name} is unavailable, so don't post the roll. You can call it off, or mark it as sent if it has already gone."
+      "{details.summary.second.name} is unavailable, so don't post the roll. You can call it off"
+      if details.summary.is_confirmed {
+        ", or mark it as sent if it has already gone."
+      } else {
+        "."
+      }
+    </p>
+  } else if details.may_confirm {
+    <p class="advice">
+      "Are you still in? {details.summary.first.name} can't see your address or post you the roll until you confirm."
     </p>
   } else {
     <p class="advice">{advice(details.summary)}</p>
+    if details.summary.stage is :with_first and not details.summary.is_confirmed {
+      <p class="alert">
+        "{details.summary.second.name} has yet to confirm that they're still in, so the roll can't be posted."
+      </p>
+    }
   }
   if details.send_to is some(parcel) {
     <div class="parcel-label">
@@ -30,6 +45,11 @@ pub view NextStep(details: Details) {
   }
   if not details.moves.is_empty() {
     <div class="row moves">
+      if details.may_confirm {
+        <button class="primary" on.click={await Server.seconds.confirm(details.summary.id)}>
+          "I'm still in"
+        </button>
+      }
       // An ordinary check-in gets a new button, or it would be stopped as a decision that's out of
       // date.
       for move in details.moves key (move, details.summary.stage.skips_ahead(move)) {

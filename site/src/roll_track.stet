@@ -6,6 +6,7 @@ import ../../src/rolls { Summary }
 pub fn whereabouts(roll: Summary) -> Text {
   match (roll.stage, roll.my_turn) {
     (:with_first, some(:first)) | (:with_second, some(:second)) => "Your turn to shoot"
+    (:with_first, some(:second)) if not roll.is_confirmed => "Confirm that you're still in"
     (:with_first, _) => "{roll.first.name} is shooting"
     (:to_second, some(:second)) => "In the post to you"
     (:to_second, _) => "In the post to {roll.second.name}"
@@ -17,7 +18,8 @@ pub fn whereabouts(roll: Summary) -> Text {
 
 pub view StageBadge(roll: Summary) {
   live needs_me = (roll.stage, roll.my_turn) is (:with_first, some(:first))
-    | (:to_second | :with_second, some(:second))
+      | (:to_second | :with_second, some(:second))
+    or (roll.stage is :with_first and roll.my_turn is some(:second) and not roll.is_confirmed)
 
   <span class="badge" class.primary={@needs_me} class.success={roll.stage is :developed}>
     {whereabouts(roll)}
