@@ -7,7 +7,7 @@ import ../share/film { Camera }
 import ../share/stages { Move, Stage }
 import ../share/turns { Turn }
 import ./roles { Role }
-import ./roll { Roll }
+import ./roll { Departure, Roll }
 import ./state { Address, Note, Request, Scan, State }
 
 // ## Cameras
@@ -32,7 +32,11 @@ pub fn own_address(db: State, user: User) -> Address {
 
 // Whether the user has yet to post this roll, and their partner's account is disabled.
 pub fn must_not_post(db: State, user: User, roll: Roll) -> Bool {
-  roll.stage is :with_first and roll.first_id() == user.id and db.disabled.has(roll.second_id())
+  roll.stage is :with_first and roll.first_id() == user.id and has_disabled_second(db, roll)
+}
+
+fn has_disabled_second(db: State, roll: Roll) -> Bool {
+  roll.second_id() is some(second_id) and db.disabled.has(second_id)
 }
 
 // Returns none unless the user has a roll to post to their partner, who has confirmed.
@@ -43,8 +47,9 @@ pub fn partners_address(db: State, user: User, roll: Roll) -> Address? {
 
   if roll.turn_of(user.id) != some(:first) or not may_move(user, roll, :send_on) { return none }
   if must_not_post(db, user, roll) { return none }
-  stored = try db.addresses.get(roll.second_id())
-  try stored.read(private_rows.read_as(roll.second_id()))
+  second_id = try roll.second_id()
+  stored = try db.addresses.get(second_id)
+  try stored.read(private_rows.read_as(second_id))
 }
 
 // ## The queue
@@ -63,6 +68,11 @@ pub fn all_rolls(db: State, _staff: Staff) -> List<(Text, Roll)> { db.rolls.all(
 // Each comes with its id, newest first.
 pub fn own_rolls(db: State, user: User) -> List<(Text, Roll)> {
   db.rolls.all_with_key(it => it.photographer, user.id).reversed().to_list()
+}
+
+pub fn own_departures(db: State, user: User) -> List<Departure> {
+  rolls = db.rolls.all_with_key(it => it.leaver, user.id).values()
+  rolls.flat_map(roll => roll.departures.filter(it => it.user_id == user.id))
 }
 
 pub fn may_be_sent_a_roll(db: State, user: User) -> Bool {
@@ -103,7 +113,7 @@ pub spec fn may_look_up(db: State, user: User, id: Str) -> Bool {
 }
 
 pub spec fn is_on(roll: Roll, user: User) -> Bool {
-  user.id == roll.pairing.first.user_id or user.id == roll.pairing.second.user_id
+  user.id == roll.pairing.first.user_id or user.id == roll.pairing.second?.user_id
 }
 
 pub fn may_load(user: User, roll: Roll) -> Bool {
@@ -119,13 +129,23 @@ pub fn roll_to_load(db: State, user: User, id: Str) -> Roll {
 // ## The second's place
 
 pub fn may_confirm(user: User, roll: Roll) -> Bool {
-  roll.stage is :with_first and roll.second_id() == user.id and not roll.is_confirmed
+  may_step_out(user, roll) and not roll.is_confirmed
 }
 
 pub fn roll_to_confirm(db: State, user: User, id: Str) -> Roll {
   roll = visible_roll(db, user, id)
   if may_confirm(user, roll) { return roll }
   fail calls.forbidden("This roll isn't waiting for you to confirm.")
+}
+
+pub fn may_step_out(user: User, roll: Roll) -> Bool {
+  roll.stage is :with_first and roll.second_id() == user.id
+}
+
+pub fn roll_to_step_out_of(db: State, user: User, id: Str) -> Roll {
+  roll = visible_roll(db, user, id)
+  if may_step_out(user, roll) { return roll }
+  fail calls.forbidden("Only the second photographer can step out, before the roll is posted.")
 }
 
 // ## The journey
@@ -138,7 +158,7 @@ pub fn may_move(user: User, roll: Roll, move: Move) -> Bool {
       == ((roll.stage is :with_first
           and user.id == roll.pairing.first.user_id
           and roll.is_confirmed)
-        or (roll.stage is :with_second and user.id == roll.pairing.second.user_id))
+        or (roll.stage is :with_second and user.id == roll.pairing.second?.user_id))
   }
 
   // Once a roll has been posted, the lab can finish it without waiting for either photographer.
@@ -156,8 +176,7 @@ pub fn may_move(user: User, roll: Roll, move: Move) -> Bool {
 
 // The first row that matches wins.
 table is_theirs(move: Move, stage: Stage, turn: Turn?, is_staff: Bool) -> Bool {
-  :send_on              | :with_first  | some(:first)  | _    => true
-  :call_off             | :with_first  | some(_)       | _    => true
+  :send_on or :call_off | :with_first  | some(:first)  | _    => true
   :receive              | :to_second   | some(:second) | _    => true
   :send_on or :call_off | :with_second | some(:second) | _    => true
   :check_in or :develop | _            | none          | true => true
@@ -169,6 +188,7 @@ table refusal(stage: Stage, move: Move) -> Str {
   :called_off | _         => "This roll has been called off."
   :developed  | _         => "This roll has already been developed."
   :at_lab     | :check_in => "This roll has already been checked in."
+  :with_first | :call_off => "Only the first photographer or the lab can call this roll off. You can step out."
   _           | :send_on  => "Only the person who has the roll now can send it on."
   _           | :receive  => "This roll isn't in the post to you."
   _           | :check_in => "Only the lab can check a roll in, once the first photographer has marked it sent."

@@ -1,6 +1,7 @@
 // What's always true of the saved rows taken together. None of this runs. A new server starts out
 // this way, and `State.rules` proves that every change keeps it so.
 import ./pairing { Offer, are_compatible }
+import ./roll { Roll }
 import ./state { State }
 
 // No two people in the queue are strangers who suit each other.
@@ -25,11 +26,17 @@ pub spec fn offer_of(db: State, user_id: Str) -> Offer? {
 // This looks at every roll, so it would notice a mistake in the index that the code asks.
 pub spec fn are_strangers(db: State, a: Str, b: Str) -> Bool {
   every id: Text {
-    if db.rolls.row(id) is some(roll) {
-      (first, second) = (roll.pairing.first.user_id, roll.pairing.second.user_id)
-      not (first == a and second == b) and not (first == b and second == a)
-    }
+    if db.rolls.row(id) is some(roll) { not has_paired(roll, a, b) and not has_paired(roll, b, a) }
   }
+}
+
+pub spec fn has_paired(roll: Roll, first_id: Str, second_id: Str) -> Bool {
+  roll.pairing.first.user_id == first_id
+    and (roll.pairing.second?.user_id == second_id or has_left(roll, second_id))
+}
+
+pub spec fn has_left(roll: Roll, user_id: Str) -> Bool {
+  any departure in roll.departures { departure.user_id == user_id }
 }
 
 // Every note is by one of its roll's photographers, whom the roll has reached, and is on a frame
@@ -43,7 +50,7 @@ spec fn is_on_a_frame(db: State, key: (Text, Text, Int)) -> Bool {
   db.rolls.row(roll_id) is some(roll)
     and 1 <= number <= roll.frames
     and (author_id == roll.pairing.first.user_id
-      or (author_id == roll.pairing.second.user_id and roll.stage is not :with_first | :to_second))
+      or (author_id == roll.pairing.second?.user_id and roll.stage is not :with_first | :to_second))
 }
 
 pub proof fn a_new_server_is_in_order() {

@@ -1,8 +1,10 @@
+import calls { Edit }
 import tasks
 import test_tabs { css }
 import server/scenarios { TestClient, checkpoint, kill, start, wait }
 import ../share/turns { Turn }
 import ./account { joined, signed_in }
+import ./loading { Film }
 import ./main { play }
 import ./notes { new_note, notes_seen_by }
 import ./people { invited }
@@ -10,6 +12,7 @@ import ./queue { ask_as, equipped, photographer }
 import ./roles { Role }
 import ./rolls
 import ./scans { new_scan, scan_version }
+import ./seconds
 
 with scenarios
 
@@ -52,9 +55,18 @@ pub fn Swap.move_as(self, person: TestClient, stage: Stage, move: Move, message:
   person.send(Server.journey.advance(Seen.of(Position { id: @id, stage }), move, message))
 }
 
+pub fn Swap.step_out(self, reason: Str = "Moving house") {
+  @bo.send(Server.seconds.step_out(@id, reason))
+}
+
+pub fn Swap.load(self, speed: Int) {
+  film = @ann.send(Server.rolls.one(@id)).film
+  _ = @ann.send(Server.loading.change(@id, Edit.of(film, Film { ..film, speed })))
+}
+
 // This is worked out by hand from NOTES.md.
 table allowed_at(stage: Stage) -> Str {
-  :with_first  => "ann send_on, ann call_off, bo call_off, lab call_off"
+  :with_first  => "ann send_on, ann call_off, lab call_off"
   :to_second   => "bo receive, lab check_in, lab call_off"
   :with_second => "bo send_on, bo call_off, lab check_in, lab call_off"
   :to_lab      => "lab check_in, lab call_off"
@@ -82,9 +94,9 @@ test "at each stage, the server refuses every move that isn't that person's to m
 test "calling a roll off takes a reason, and is final" {
   play(() => {
     swap = swap_at(:with_first)
-    expect swap.move_as(swap.bo, :with_first, :call_off, " ") fails e
+    expect swap.move_as(swap.ann, :with_first, :call_off, " ") fails e
       and e.message.contains("Say why")
-    swap.move_as(swap.bo, :with_first, :call_off, "My shutter has jammed.")
+    swap.move_as(swap.ann, :with_first, :call_off, "My shutter has jammed.")
     expect swap.move_on_from(:with_first) fails e and e.message == "This roll has been called off."
   })
 }
@@ -97,10 +109,10 @@ test "the lab can't write off a roll that has arrived since its screen was drawn
   })
 }
 
-test "if one posts the roll as the other calls it off, just one of them succeeds" {
+test "if one posts the roll as the lab calls it off, just one of them succeeds" {
   play(() => {
     swap = swap_at(:with_first)
-    moves = [(swap.ann, Move.send_on), (swap.bo, Move.call_off)]
+    moves = [(swap.ann, Move.send_on), (swap.lab, Move.call_off)]
     seen = Seen.of(Position { id: swap.id, stage: :with_first })
     replies = simulate(
       only: [],
@@ -226,7 +238,7 @@ test "the page warns the lab, and then shows no step that nobody took" with test
     ann = swap.ann.open_tab("/rolls/{swap.id}")
     arrival = if has_arrived { "It reached Bo, " } else { "" }
     expect ann.texts(css(".history span")).join(", ")
-      == "Paired, Ann posted it on, {arrival}Admin checked it in at the lab"
+      == "Ann and Bo were paired, Ann posted it on, {arrival}Admin checked it in at the lab"
     expect ann.texts(css(".history q")) == ["Came in today's post"]
     for path in ["/rolls/{swap.id}", "/"] {
       ann.visit(path)

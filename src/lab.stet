@@ -52,12 +52,17 @@ fn roll_row(db: State, now: Moment, id: Str, roll: Roll) -> RollRow {
     number: roll.number,
     name: "Roll {roll.number}",
     first: account.name_of(db, roll.first_id()),
-    second: account.name_of(db, roll.second_id()),
+    second: second_name(db, roll),
     film: "{roll.pairing.size.label} · ISO {roll.pairing.speed}",
     stage: roll.stage,
     since: roll.last_moved(),
     flag: if is_stalled { :stalled } else { none },
   }
+}
+
+fn second_name(db: State, roll: Roll) -> Text {
+  if roll.needs_partner() { return "Needs a partner" }
+  account.name_of(db, roll.second_id() else return "Nobody")
 }
 
 fn queue_rows(db: State, staff: Staff) -> List<QueueRow> {

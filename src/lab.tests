@@ -76,7 +76,7 @@ test "a customer can't use the desk" {
 }
 
 // Returns the rolls that the desk then lists.
-fn search_for(tab: BrowserTab, words: Str) -> List<Text> {
+pub fn search_for(tab: BrowserTab, words: Str) -> List<Text> {
   tab.type("Search", words)
   wait(2s)
   tab.texts(css("tbody a"))

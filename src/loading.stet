@@ -28,7 +28,8 @@ export mutation change(user: User, edit db: State, id: Text, film: Edit<Film>) -
 
 fn check_fits(roll: Roll, film: Film) {
   if not roll.pairing.shared_speeds().has(film.speed) {
-    fail calls.invalid("One of your two cameras can't take ISO {film.speed}.", field: "speed")
+    camera = if roll.needs_partner() { "Your camera" } else { "One of your two cameras" }
+    fail calls.invalid("{camera} can't take ISO {film.speed}.", field: "speed")
   }
 
   size = roll.pairing.size

@@ -33,7 +33,7 @@ pub fn play(scene: fn()) {
 fn open_form(opener: Str) -> BrowserTab {
   is_for_lab = opener == "Check it in"
   swap = swap_at(if is_for_lab { :to_second } else { :with_first })
-  person = if is_for_lab { swap.lab } else { swap.ann }
+  person = if is_for_lab { swap.lab } else if opener == "Step out" { swap.bo } else { swap.ann }
   is_in_kit = opener is "Add a camera" | "Edit Pentax K1000"
   tab = person.open_tab(if is_in_kit { "/kit" } else { "/rolls/{swap.id}" })
   tab.click(opener)
@@ -51,6 +51,7 @@ test "a dialog asks before it drops what was typed, and otherwise just closes"
     ("Mark as sent", "Message (optional)"),
     ("Call it off", "Reason"),
     ("Check it in", "Reason"),
+    ("Step out", "Reason"),
   )
   play(() => {
     tab = open_form(opener)

@@ -31,7 +31,11 @@ fn frame(db: State, user: User, id: Str, roll: Roll, number: Int) -> Frame {
   Frame {
     number,
     first: access.note(db, user, id, roll.first_id(), number),
-    second: access.note(db, user, id, roll.second_id(), number),
+    second: if roll.second_id() is some(second_id) {
+      access.note(db, user, id, second_id, number)
+    } else {
+      ""
+    },
     scan: access.scan(db, user, id, roll, number)?.version,
   }
 }

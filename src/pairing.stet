@@ -8,17 +8,20 @@ pub data Offer { user_id: Text, wish: Wish, cameras: List<Camera> }
 // One photographer's place on a roll.
 pub data Seat { user_id: Text, wish: Wish, camera: Camera }
 
-// No pairing can be made or saved unless it meets this condition.
-pub data Pairing { first: Seat, second: Seat, size: FilmSize, speed: Speed }
-  where first.user_id != second.user_id
-    and first.wish.allows(:first)
-    and second.wish.allows(:second)
+// No pairing can be made or saved unless it meets this condition. It has no second once they've
+// left, until another is found.
+pub data Pairing { first: Seat, second: Seat?, size: FilmSize, speed: Speed }
+  where first.wish.allows(:first)
     and first.camera.accepts(size, speed)
-    and second.camera.accepts(size, speed)
+    and (second is none
+      or (second is some(seat)
+        and first.user_id != seat.user_id
+        and seat.wish.allows(:second)
+        and seat.camera.accepts(size, speed)))
 
 pub fn Pairing.shared_speeds(self) -> List<Int> {
   speeds.filter(
-    speed => @first.camera.accepts(@size, speed) and @second.camera.accepts(@size, speed)
+    speed => @first.camera.accepts(@size, speed) and @second?.camera.accepts(@size, speed) != false
   )
 }
 
@@ -90,15 +93,19 @@ spec fn some_film_fits(a: Camera, b: Camera) -> Bool {
 }
 
 pub spec fn joins(pairing: Pairing, a: Offer, b: Offer) -> Bool {
-  (a.includes(pairing.first) and b.includes(pairing.second))
-    or (b.includes(pairing.first) and a.includes(pairing.second))
+  pairing.second is some(second)
+    and ((a.includes(pairing.first) and b.includes(second))
+      or (b.includes(pairing.first) and a.includes(second)))
 }
 
 // Nobody is sent film that they can't load, or given the turn that they ruled out. This is written
 // without the helpers that `Pairing` uses, so that it would notice a mistake in them.
 pub proof fn no_pairing_lets_anyone_down(pairing: Pairing) {
-  claim pairing.first.camera.size == pairing.size and pairing.second.camera.size == pairing.size
+  claim pairing.first.camera.size == pairing.size and pairing.first.wish != :second
   claim pairing.first.camera.slowest <= pairing.speed <= pairing.first.camera.fastest
-  claim pairing.second.camera.slowest <= pairing.speed <= pairing.second.camera.fastest
-  claim pairing.first.wish != :second and pairing.second.wish != :first
+  claim if pairing.second is some(second) {
+    second.camera.size == pairing.size
+      and second.camera.slowest <= pairing.speed <= second.camera.fastest
+      and second.wish != :first
+  }
 }

@@ -6,7 +6,8 @@ fn offer(user_id: Str, wish: Wish, cameras: List<Camera>) -> Offer {
 
 fn outcome(queue: [Offer], newcomer: Offer) -> Text {
   found = find_pairing(queue, newcomer) else return "nobody"
-  "{found.first.user_id} then {found.second.user_id}, {found.size.label} at {found.speed}"
+  second = found.second else return "half a pairing"
+  "{found.first.user_id} then {second.user_id}, {found.size.label} at {found.speed}"
 }
 
 fn with_wishes(ann: Wish, bo: Wish) -> Text {

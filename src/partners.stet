@@ -67,7 +67,11 @@ pub spec fn is_no_later(db: State, a: Str, b: Str) -> Bool {
 }
 
 pub spec fn partner_in(pairing: Pairing, user_id: Str) -> Text {
-  if pairing.first.user_id == user_id { pairing.second.user_id } else { pairing.first.user_id }
+  if pairing.first.user_id == user_id and pairing.second is some(second) {
+    second.user_id
+  } else {
+    pairing.first.user_id
+  }
 }
 
 spec fn is_from_a_stranger(db: State, offer: Offer, user_id: Str) -> Bool {

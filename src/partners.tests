@@ -13,6 +13,7 @@ import ./people { invited }
 import ./queue { ask_as, photographer }
 import ./rolls
 import ./addresses
+import ./seconds
 
 with scenarios
 
@@ -39,7 +40,7 @@ type Interlude = nothing | leave(Person) | disable(Person) | restart | three_day
 // Most steps have to be requests, or the queue would seldom hold two people who suit a third.
 data Round { asks: [Ask; 4], quitter: Quitter?, then: Interlude }
 
-// Who calls off the rolls that a round starts.
+// Who calls off the rolls that a round starts. A second first has to be sent the roll.
 type Quitter = first | second | lab
 
 data ModelRoll { first: Ask, second: Ask, day: Int, quitter: Quitter? = none }
@@ -138,7 +139,20 @@ fn check_against_model(rounds: [Round]) {
           some(:lab) => admin
         }
 
-        position = Position { id: admin.send(Server.lab.desk()).rolls[i].id, stage: :with_first }
+        var position = Position {
+          id: admin.send(Server.lab.desk()).rolls[i].id,
+          stage: :with_first,
+        }
+
+        if round.quitter is some(:second) {
+          _ = caller.post_call(Server.seconds.confirm(position.id))
+          first = clients[Int(model.rolls[i].first.person)]
+          first.send(Server.journey.advance(Seen.of(position), :send_on))
+          position.stage = :to_second
+          caller.send(Server.journey.advance(Seen.of(position), :receive))
+          position.stage = :with_second
+        }
+
         caller.send(Server.journey.advance(Seen.of(position), :call_off, "Sorry."))
         model.rolls[i].quitter = round.quitter
       }

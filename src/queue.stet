@@ -12,6 +12,7 @@ import ./roll_mail
 import ./state { Request, State }
 
 const most_rolls_a_week = 3
+const week = 24h * 7
 
 pub data OwnRequest { wish: Wish, cameras: List<Camera>, since: Moment }
 
@@ -33,7 +34,8 @@ export mutation ask(
   claim if succeeds and result is some(id) {
     db.rolls.row(id) is some(roll)
       and (is_as_asked(old db, user.id, wish, camera_ids, roll.pairing.first)
-        or is_as_asked(old db, user.id, wish, camera_ids, roll.pairing.second))
+        or (roll.pairing.second is some(second)
+          and is_as_asked(old db, user.id, wish, camera_ids, second)))
       and db.requests.row(user.id) is none
   }
 
@@ -83,19 +85,22 @@ fn check_may_ask(db: State, user: User, wish: Wish, now: Moment) {
     fail calls.invalid("To go second, add your postal address to your kit.", field: "wish")
   }
 
-  this_week =
-    access.own_rolls(db, user).count(((_, roll)) => counts_toward_limit(roll, user.id, now))
-  if this_week >= most_rolls_a_week {
+  if rolls_this_week(db, user, now) >= most_rolls_a_week {
     fail calls.invalid(
       "You've started {most_rolls_a_week} rolls in a week. Ask again in a few days."
     )
   }
 }
 
-// If a roll that someone else called off counted, strangers could keep a person out of the queue.
-fn counts_toward_limit(roll: Roll, user_id: Str, now: Moment) -> Bool {
-  now - roll.paired_at < 24h * 7
-    and (roll.stage is not :called_off or roll.steps.last()?.user_id == user_id)
+// If a roll that someone else called off or released them from counted, strangers could keep a
+// person out of the queue.
+fn rolls_this_week(db: State, user: User, now: Moment) -> Int {
+  kept = access.own_rolls(db, user).count(((_, roll)) => {
+    now - roll.paired_at < week
+      and (roll.stage is not :called_off or roll.steps.last()?.user_id == user.id)
+  })
+
+  kept + access.own_departures(db, user).count(it => it.stepped_out() and now - it.joined_at < week)
 }
 
 fn chosen_cameras(db: State, user: User, ids: [Text]) -> List<Camera> {
@@ -122,20 +127,22 @@ fn start_roll(edit db: State, edit tx: Tx, user: User, pairing: Pairing) -> Text
 
   claim if succeeds {
     db.requests.row(pairing.first.user_id) is none
-      and db.requests.row(pairing.second.user_id) is none
+      and pairing.second is some(seat)
+      and db.requests.row(seat.user_id) is none
   }
 
+  second = pairing.second else panic("a roll starts with both photographers")
   (id, number) = (tx.new_id(), db.rolls.size() + 1)
   db.rolls.insert(id, Roll {
     number,
     pairing,
     paired_at: tx.now,
     frames: pairing.size.usual_frames,
-    is_confirmed: pairing.second.user_id == user.id,
+    is_confirmed: second.user_id == user.id,
   })
 
   db.requests.remove(pairing.first.user_id)
-  db.requests.remove(pairing.second.user_id)
+  db.requests.remove(second.user_id)
   id
 }
 

@@ -12,6 +12,19 @@ pub type Stock = Text where it.char_count() <= 60, "Keep the name to 60 characte
 // Who moved a roll to a stage, and what they said.
 pub data Step { stage: Stage, at: Moment, user_id: Text, message: Message }
 
+// A second who left. `by_id` is their own if they stepped out, and otherwise whoever released them.
+// Tickets sort in the order that rolls lost their partners, even within one instant.
+pub data Departure {
+  user_id: Text,
+  joined_at: Moment,
+  left_at: Moment,
+  by_id: Text,
+  reason: Message,
+  ticket: Text,
+}
+
+pub fn Departure.stepped_out(self) -> Bool { @by_id == @user_id }
+
 pub data Roll {
   number: Int,  // The photographers write this on the film.
   pairing: Pairing,
@@ -20,13 +33,19 @@ pub data Roll {
   stock: Stock = "",
   stage: Stage = :with_first,
   steps: List<Step> = [],
-  is_confirmed: Bool = true,  // Whether its second has said that they're still in, or needn't.
+  is_confirmed: Bool = true,  // Whether it has a second who has said that they're in, or needn't.
+  departures: List<Departure> = [],
 }
   where 1 <= frames <= pairing.size.most_frames
-    and (is_confirmed or stage is :with_first | :called_off)
+    and (if is_confirmed { pairing.second is not none } else { stage is :with_first | :called_off })
+    and departures.all(
+      it => it.user_id != pairing.first.user_id and it.user_id != pairing.second?.user_id
+    )
 
 pub fn Roll.first_id(self) -> Str { @pairing.first.user_id }
-pub fn Roll.second_id(self) -> Str { @pairing.second.user_id }
+pub fn Roll.second_id(self) -> Str? { @pairing.second?.user_id }
+
+pub fn Roll.needs_partner(self) -> Bool { @stage is :with_first and @pairing.second is none }
 
 pub fn Roll.turn_of(self, user_id: Str) -> Turn? {
   if user_id == @first_id() { :first } else if user_id == @second_id() { :second } else { none }
@@ -47,15 +66,25 @@ pub fn Roll.check_has_frame(self, number: Int) {
   }
 }
 
-pub data RollIndexes { photographer: store.Index<Text>, partners: store.Index<(Text, Text)> }
+pub data RollIndexes {
+  photographer: store.Index<Text>,
+  leaver: store.Index<Text>,
+  partners: store.Index<(Text, Text)>,
+}
 
 pub RollIndexes is store.Indexes<Text, Roll> {
+  // `partners` is unique, which makes the store refuse a second roll for the same two people.
   fn add_keys(edit self, _id: Text, roll: Roll) {
     @photographer.add(roll.first_id())
-    @photographer.add(roll.second_id())
+    if roll.second_id() is some(second_id) {
+      @photographer.add(second_id)
+      @partners.add_unique(partners_key(roll.first_id(), second_id))
+    }
 
-    // This makes the store refuse a second roll for the same two people.
-    @partners.add_unique(partners_key(roll.first_id(), roll.second_id()))
+    for departure in roll.departures {
+      @leaver.add(departure.user_id)
+      @partners.add_unique(partners_key(roll.first_id(), departure.user_id))
+    }
   }
 }
 

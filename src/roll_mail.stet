@@ -33,7 +33,8 @@ table headline(stage: Stage, was_sent_to_lab: Bool) -> Str? {
 // Call this in the change that moves a roll to its stage.
 pub fn announce(edit tx: Tx, roll_id: Str, roll: Roll) {
   news = headline(roll.stage, roll.stages_reached().has(:to_lab)) else return
-  for user_id in [roll.first_id(), roll.second_id()] { tell(edit tx, user_id, roll_id, roll, news) }
+  tell(edit tx, roll.first_id(), roll_id, roll, news)
+  if roll.second_id() is some(second_id) { tell(edit tx, second_id, roll_id, roll, news) }
 }
 
 // Call this in the change that pairs a roll. Whoever is told was waiting, so a second has to
@@ -45,11 +46,15 @@ pub fn announce_pairing(edit tx: Tx, roll_id: Str, roll: Roll) {
 
 fn ask_to_confirm(edit tx: Tx, roll_id: Str, roll: Roll) {
   news = "we've found you a partner, so please confirm that you're still in"
-  tell(edit tx, roll.second_id(), roll_id, roll, news)
+  if roll.second_id() is some(second_id) { tell(edit tx, second_id, roll_id, roll, news) }
 }
 
 pub fn announce_confirmation(edit tx: Tx, roll_id: Str, roll: Roll) {
   tell(edit tx, roll.first_id(), roll_id, roll, "your partner has confirmed, so you can post it")
+}
+
+pub fn announce_departure(edit tx: Tx, roll_id: Str, roll: Roll) {
+  tell(edit tx, roll.first_id(), roll_id, roll, "your partner has left, so don't post it")
 }
 
 // Call this in the change that disables an unposted roll's second photographer.

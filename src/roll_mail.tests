@@ -55,11 +55,11 @@ test "calling a roll off emails whoever didn't do it" with scenarios {
     swap = swap_at(:with_first)
     wait(20s)
     since = checkpoint()
-    swap.move_as(if by_lab { swap.lab } else { swap.bo }, :with_first, :call_off, "It's jammed.")
+    swap.move_as(if by_lab { swap.lab } else { swap.ann }, :with_first, :call_off, "It's jammed.")
     wait(20s)
     news = "Roll 1: it has been called off."
-    expect latest_mail("Ann", since)[0] == news
-    expect latest_mail("Bo", since)[0] == if by_lab { news } else { "-" }
+    expect latest_mail("Bo", since)[0] == news
+    expect latest_mail("Ann", since)[0] == if by_lab { news } else { "-" }
   })
 }
 

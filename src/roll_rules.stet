@@ -10,7 +10,8 @@ pub fn pairs_only_volunteers(before: State, after: State, caller_id: Str) -> Boo
   after.rolls.all_changes(before.rolls, (_, old_roll, new_roll) => {
     if old_roll is not none { return true }
     roll = new_roll else return true
-    (first, second) = (roll.pairing.first, roll.pairing.second)
+    first = roll.pairing.first
+    second = roll.pairing.second else return false
     (is_asking(before, after, first, caller_id) and uses_up_request(before, after, second))
       or (is_asking(before, after, second, caller_id) and uses_up_request(before, after, first))
   })
@@ -40,7 +41,9 @@ pub fn keeps_seats(before: State, after: State) -> Bool {
   after.rolls.all_changes(before.rolls, (_, old_roll, new_roll) => {
     was = old_roll else return true
     roll = new_roll else return false
-    roll.pairing.first == was.pairing.first and roll.pairing.second == was.pairing.second
+    roll.pairing.first == was.pairing.first
+      and (roll.pairing.second == was.pairing.second
+        or (was.stage is :with_first and roll.stage is :with_first and roll.pairing.second is none))
   })
 }
 
@@ -49,8 +52,36 @@ pub fn only_second_confirms(before: State, after: State, caller_id: Str) -> Bool
   after.rolls.all_changes(before.rolls, (_, old_roll, new_roll) => {
     roll = new_roll else return true
     was = old_roll else return roll.is_confirmed == (roll.second_id() == caller_id)
+    if roll.pairing.second != was.pairing.second { return not roll.is_confirmed }
     roll.is_confirmed == was.is_confirmed
       or (roll.is_confirmed and was.stage is :with_first and roll.second_id() == caller_id)
+  })
+}
+
+pub fn records_departures(before: State, after: State, caller_id: Str, now: Moment) -> Bool {
+  after.rolls.all_changes(before.rolls, (_, old_roll, new_roll) => {
+    roll = new_roll else return true
+    was = old_roll else return roll.departures.is_empty()
+    if not loses_second(was, roll) { return roll.departures == was.departures }
+    departure = roll.departures.last() else return false
+    roll.departures[..roll.departures.size - 1] == was.departures
+      and departure.user_id == was.second_id()
+      and departure.joined_at == was.paired_at
+      and departure.left_at == now
+      and departure.by_id == caller_id
+      and not departure.reason.is_blank()
+  })
+}
+
+fn loses_second(was: Roll, roll: Roll) -> Bool {
+  was.pairing.second is not none and roll.pairing.second != was.pairing.second
+}
+
+pub fn removes_rightfully(before: State, after: State, caller_id: Str) -> Bool {
+  after.rolls.all_changes(before.rolls, (_, old_roll, new_roll) => {
+    was = old_roll else return true
+    roll = new_roll else return true
+    not loses_second(was, roll) or caller_id == was.second_id()
   })
 }
 
@@ -99,14 +130,14 @@ pub fn moves_in_order(before: State, after: State, caller_id: Str, is_lab: Bool)
 
 fn is_rightful_move(was: Roll, roll: Roll, caller_id: Str, is_lab: Bool) -> Bool {
   is_first = caller_id == was.pairing.first.user_id
-  is_second = caller_id == was.pairing.second.user_id
+  is_second = caller_id == was.pairing.second?.user_id
   match (was.stage, roll.stage) {
     (:developed | :called_off, _) => false
     (:with_first, :to_second) => is_first and was.is_confirmed
     (:to_second, :with_second) | (:with_second, :to_lab) => is_second
     (:to_second | :with_second | :to_lab, :at_lab) | (:at_lab, :developed) =>
       is_lab and not is_first and not is_second
-    (:with_first, :called_off) => is_first or is_second or is_lab
+    (:with_first, :called_off) => is_first or is_lab
     (:with_second, :called_off) => is_second or is_lab
     (_, :called_off) => is_lab
     else => false

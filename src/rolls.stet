@@ -7,7 +7,7 @@ import ./access
 import ./account
 import ./loading { Film, film_of }
 import ./pairing { Seat }
-import ./roll { Roll, Step }
+import ./roll { Departure, Roll, Step }
 import ./state { State }
 
 pub data Photographer { name: Text, camera: Text }
@@ -16,7 +16,7 @@ pub data Summary {
   key id: Text,
   number: Int,
   first: Photographer,
-  second: Photographer,
+  second: Photographer?,
   size: FilmSize,
   speed: Int,
   stage: Stage,
@@ -27,11 +27,16 @@ pub data Summary {
 }
 
 pub data Event { key stage: Stage, at: Moment, name: Text = "", message: Text = "" }
+
+// A second who has left. `released_by` is none if they stepped out.
+pub data Leaver { name: Text, joined_at: Moment, left_at: Moment, released_by: Text?, reason: Text }
+
 pub data Parcel { name: Text, address: Text }
 
 pub data Details {
   summary: Summary,
   events: List<Event>,
+  leavers: List<Leaver>,
   moves: List<Move>,
   send_to: Parcel?,
   must_not_post: Bool,
@@ -39,6 +44,7 @@ pub data Details {
   shared_speeds: List<Int>,
   may_load: Bool,
   may_confirm: Bool,
+  may_step_out: Bool,
   needs_colleague: Bool,
 }
 
@@ -61,6 +67,7 @@ export query one(user: User, db: State, id: Text) -> Details {
   Details {
     summary: summarize(db, user, id, roll),
     events: history(db, roll),
+    leavers: roll.departures.map(departure => leaver(db, departure)),
     moves: Move.all.filter(move => access.may_move(user, roll, move)),
     send_to: parcel(db, user, roll),
     must_not_post: access.must_not_post(db, user, roll),
@@ -68,6 +75,7 @@ export query one(user: User, db: State, id: Text) -> Details {
     shared_speeds: roll.pairing.shared_speeds(),
     may_load: access.may_load(user, roll),
     may_confirm: access.may_confirm(user, roll),
+    may_step_out: access.may_step_out(user, roll),
     needs_colleague: access.needs_colleague(user, roll),
   }
 }
@@ -81,11 +89,21 @@ fn history(db: State, roll: Roll) -> List<Event> {
   events
 }
 
+fn leaver(db: State, departure: Departure) -> Leaver {
+  Leaver {
+    name: account.name_of(db, departure.user_id),
+    joined_at: departure.joined_at,
+    left_at: departure.left_at,
+    released_by: if departure.stepped_out() { none } else { account.name_of(db, departure.by_id) },
+    reason: departure.reason,
+  }
+}
+
 fn parcel(db: State, user: User, roll: Roll) -> Parcel? {
   if not access.may_move(user, roll, :send_on) { return none }
   if roll.stage is :with_second { return Parcel { name: "The lab", address: db.lab_address } }
   address = try access.partners_address(db, user, roll)
-  Parcel { name: account.name_of(db, roll.second_id()), address }
+  Parcel { name: account.name_of(db, try roll.second_id()), address }
 }
 
 fn summarize(db: State, user: User, id: Str, roll: Roll) -> Summary {
@@ -93,7 +111,7 @@ fn summarize(db: State, user: User, id: Str, roll: Roll) -> Summary {
     id,
     number: roll.number,
     first: introduce(db, roll.pairing.first),
-    second: introduce(db, roll.pairing.second),
+    second: roll.pairing.second.map(seat => introduce(db, seat)),
     size: roll.pairing.size,
     speed: roll.pairing.speed,
     stage: roll.stage,

@@ -76,7 +76,7 @@ test "each holder marks their step on the page, and the journey lists them" with
     path = "/rolls/{swap.id}"
     (ann, bo, lab) = (swap.ann.open_tab(path), swap.bo.open_tab(path), swap.lab.open_tab(path))
     expect ann.texts(css("address")) == ["1 Bo Street"]
-    expect bo.texts(css(".moves button")) == ["Call it off"]
+    expect bo.texts(css(".moves button")) == ["Step out"]
     ann.click("Mark as sent")
     ann.type("Message (optional)", "Tracking RM123")
     ann.click("Confirm")
@@ -89,7 +89,7 @@ test "each holder marks their step on the page, and the journey lists them" with
     confirm(lab, "Mark developed")
     expect bo.texts(css(".history q")) == ["Tracking RM123"]
     expect lab.texts(css(".history span")) == [
-      "Paired",
+      "Ann and Bo were paired",
       "Ann posted it on",
       "It reached Bo",
       "Bo sent it to the lab",
@@ -102,14 +102,14 @@ test "each holder marks their step on the page, and the journey lists them" with
 test "someone whose roll is called off as they post it is told why" with test_tabs {
   play(() => {
     swap = swap_at(:with_first)
-    (ann, bo) = (swap.ann.open_tab("/rolls/{swap.id}"), swap.bo.open_tab("/rolls/{swap.id}"))
+    (ann, lab) = (swap.ann.open_tab("/rolls/{swap.id}"), swap.lab.open_tab("/rolls/{swap.id}"))
     ann.set_network(:late_request(2s))
     confirm(ann, "Mark as sent")
-    bo.click("Call it off")
-    bo.type("Reason", "My shutter has jammed.")
-    bo.click("Confirm")
+    lab.click("Call it off")
+    lab.type("Reason", "Bo's shutter has jammed.")
+    lab.click("Confirm")
     expect becomes_true(10s, () => ann.has_text(css("body"), "This roll has been called off."))
-    expect becomes_true(15s, () => ann.is_visible("My shutter has jammed."))
+    expect becomes_true(15s, () => ann.is_visible("Bo's shutter has jammed."))
   })
 }
 
@@ -120,7 +120,7 @@ test "an address is only shown to the one who has to post to it" {
     expect swap.ann.send(reading).send_to == some(Parcel { name: "Bo", address: "1 Bo Street" })
     expect swap.bo.send(reading).send_to is none and swap.lab.send(reading).send_to is none
     expect joined("cy").send(reading) fails e and e.kind is :not_found
-    swap.move_as(swap.bo, :with_first, :call_off, "Sorry.")
+    swap.move_as(swap.ann, :with_first, :call_off, "Sorry.")
     expect swap.ann.send(reading).send_to is none
   })
 }

@@ -1,7 +1,10 @@
 // What can become of a roll's second photographer before it's posted.
+import calls
 import server/backend { Tx, User }
 import ./access
-import ./roll { Roll }
+import ./journey { Message }
+import ./pairing { Pairing }
+import ./roll { Departure, Roll }
 import ./roll_mail
 import ./state { State }
 
@@ -10,4 +13,33 @@ export mutation confirm(user: User, edit db: State, edit tx: Tx, id: Text) {
   confirmed = Roll { ..access.roll_to_confirm(db, user, id), is_confirmed: true }
   roll_mail.announce_confirmation(edit tx, id, confirmed)
   db.rolls.put(id, confirmed)
+}
+
+export mutation step_out(user: User, edit db: State, edit tx: Tx, id: Text, reason: Message) {
+  remove_second(edit db, edit tx, user, id, access.roll_to_step_out_of(db, user, id), reason)
+}
+
+fn remove_second(edit db: State, edit tx: Tx, user: User, id: Str, roll: Roll, reason: Message) {
+  if reason.is_blank() {
+    fail calls.invalid("Say why, so that nobody is left wondering.", field: "reason")
+  }
+
+  departure = Departure {
+    user_id: roll.second_id() else panic("access.stet has allowed this"),
+    joined_at: roll.paired_at,
+    left_at: tx.now,
+    by_id: user.id,
+    reason,
+    ticket: tx.new_id(),
+  }
+
+  vacant = Roll {
+    ..roll,
+    pairing: Pairing { ..roll.pairing, second: none },
+    is_confirmed: false,
+    departures: roll.departures + [departure],
+  }
+
+  db.rolls.put(id, vacant)
+  roll_mail.announce_departure(edit tx, id, vacant)
 }

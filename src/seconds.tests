@@ -1,12 +1,18 @@
+import calls { Edit }
+import tasks
 import test_tabs { css }
-import server/scenarios { becomes_true }
+import server/scenarios { becomes_true, move_clock }
 import ./account { signed_in }
-import ./journey { Swap, swap_at }
+import ./cameras { olympus }
+import ./journey { Swap, swap_at, swap_between, swap_with_sam }
+import ./lab { search_for }
 import ./main { play }
+import ./notes { new_note, notes_seen_by }
 import ./people { id_of }
 import ./queue { ask_as, photographer }
 import ./roll_mail { mail_about }
 import ./rolls
+import ./addresses
 
 with scenarios
 
@@ -72,5 +78,110 @@ test "a roll isn't sent to a disabled second who never confirmed" with test_tabs
     expect ann.has_text(css(".next-step"), "Bo is unavailable")
     expect not ann.screen().contains("as sent")
     expect swap.move_on_from(:with_first) fails e and e.kind is :forbidden
+  })
+}
+
+// ## Stepping out
+
+test "a second steps out with a reason, and is then like anyone else" with test_tabs {
+  play(() => {
+    swap = swap_at(:with_first)
+    bo = swap.bo.open_tab("/rolls/{swap.id}")
+    bo.click("Step out")
+    bo.type("Reason", " ")
+    bo.click("Confirm")
+    expect bo.has_text(css("dialog"), "Say why")
+    bo.type("Reason", "Moving house")
+    expect mail_about(["Ann", "Bo"], () => bo.click("Confirm"))
+      == ["Ann: Roll 1: your partner has left, so don't post it."]
+    expect bo.address() == "/" and bo.count(css(".roll-card")) == 0
+    expect bo.is_visible("Start a swap")
+    expect swap.bo.send(Server.rolls.one(swap.id)) fails e and e.kind is :not_found
+    expect swap.step_out() fails e and e.kind is :not_found
+    _ = swap.bo.send(Server.addresses.change(Edit.of("1 Bo Street", "")))
+
+    ann = swap.ann.open_tab("/rolls/{swap.id}")
+    expect ann.texts(css(".history span")) == ["Ann and Bo were paired", "Bo stepped out"]
+    expect ann.texts(css(".history q")) == ["Moving house"]
+  })
+}
+
+test "only the second steps out, and only before the roll is posted" {
+  play(() => {
+    swap = swap_at(:with_first)
+    for other in [swap.ann, swap.lab] {
+      expect other.send(Server.seconds.step_out(swap.id, "Why not?")) fails e
+        and e.kind is :forbidden
+    }
+
+    swap.move_on_from(:with_first)
+    expect swap.step_out() fails e and e.kind is :forbidden
+  })
+}
+
+test "staff who go second can step out, and can still call the roll off" with test_tabs {
+  play(() => {
+    swap = swap_with_sam(:staff, :second, :with_first)
+    sam = swap.bo.open_tab("/rolls/{swap.id}")
+    expect sam.texts(css(".moves button")) == ["Step out", "Call it off"]
+    swap.move_as(swap.bo, :with_first, :call_off, "It's fogged.")
+    expect swap.step_out() fails e and e.kind is :forbidden
+  })
+}
+
+test "a roll that needs a partner says so, and can be worked on and called off, but not sent"
+    with test_tabs {
+  play(() => {
+    swap = swap_between(photographer("Ann"), photographer("Bo", olympus), :with_first)
+    swap.step_out()
+    swap.load(3200)
+    _ = swap.ann.send(new_note(swap, 1, "herons"))
+    expect ask_as(swap.ann, :first) is none
+    expect swap.move_on_from(:with_first) fails e and e.kind is :forbidden
+
+    ann = swap.ann.open_tab("/")
+    expect ann.texts(css(".roll-card h2, .roll-card .badge")) == ["Roll 1", "Needs a partner"]
+    ann.visit("/rolls/{swap.id}")
+    expect ann.is_visible("Needs a partner") and not ann.received_text().contains("1 Bo Street")
+    expect ann.texts(css(".moves button")) == ["Call it off"]
+
+    move_clock(24h * 14)
+    desk = signed_in("admin").open_tab("/lab")
+    expect search_for(desk, each("Needs a partner", "Stalled")) == ["Roll 1"]
+    swap.move_as(signed_in("Ann"), :with_first, :call_off, "I give up.")
+    desk.reload()
+    expect search_for(desk, "Needs a partner") == []
+    expect notes_seen_by(signed_in("Ann"), swap) == ["1: herons/"]
+  })
+}
+
+test "stepping out counts toward the three a week, whatever becomes of the roll" {
+  play(() => {
+    bo = photographer("Bo")
+    for name in ["Ann", "Cy", "Di"] {
+      swap = swap_between(photographer(name), bo, :with_first)
+      swap.step_out()
+      swap.move_as(swap.ann, :with_first, :call_off, "Never mind.")
+    }
+
+    expect ask_as(bo, :second) fails e and e.message.contains("3 rolls in a week")
+    move_clock(24h * 7)
+    expect ask_as(signed_in("Bo"), :second) is none
+  })
+}
+
+test "if the first posts the roll as the second steps out, just one of them succeeds" {
+  play(() => {
+    swap = swap_at(:with_first)
+    won = simulate(only: [], () => tasks.map_index(2, i => {
+      (if i == 0 { swap.move_on_from(:with_first) } else { swap.step_out() }) catch _ {
+        return false
+      }
+
+      true
+    }))
+
+    roll = swap.ann.send(Server.rolls.one(swap.id)).summary
+    expect won == [roll.stage is :to_second, roll.second is none] and won[0] != won[1]
   })
 }

@@ -54,14 +54,14 @@ spec fn may_know(db: State, user: User, secret: Secret) -> Bool {
 spec fn is_open_to(db: State, roll_id: Str, user_id: Str) -> Bool {
   db.rolls.row(roll_id) is some(roll)
     and roll.stage is :developed
-    and (user_id == roll.pairing.first.user_id or user_id == roll.pairing.second.user_id)
+    and (user_id == roll.pairing.first.user_id or user_id == roll.pairing.second?.user_id)
 }
 
 spec fn works_on(db: State, roll_id: Str, user: User) -> Bool {
   user.role >= Role.staff.rank()
     and db.rolls.row(roll_id) is some(roll)
     and user.id != roll.pairing.first.user_id
-    and user.id != roll.pairing.second.user_id
+    and user.id != roll.pairing.second?.user_id
 }
 
 spec fn has_a_roll_for(db: State, sender_id: Str, addressee_id: Str) -> Bool {
@@ -69,7 +69,7 @@ spec fn has_a_roll_for(db: State, sender_id: Str, addressee_id: Str) -> Bool {
     db.rolls.row(id) is some(roll)
       and roll.stage is :with_first
       and roll.pairing.first.user_id == sender_id
-      and roll.pairing.second.user_id == addressee_id
+      and roll.pairing.second?.user_id == addressee_id
       and roll.is_confirmed
       and db.disabled.row(addressee_id) is none
   }
@@ -219,6 +219,12 @@ pub fn confirm(trial: Trial, id: Text) -> IsKept fails nothing {
   claim result
 
   trial.hides((user, db, tx) => seconds.confirm(user, edit db, edit tx, id))
+}
+
+pub fn step_out(trial: Trial, id: Text, reason: Message) -> IsKept fails nothing {
+  claim result
+
+  trial.hides((user, db, tx) => seconds.step_out(user, edit db, edit tx, id, reason))
 }
 
 pub fn write_note(trial: Trial, id: Text, number: Int, note: Edit<Note>) -> IsKept fails nothing {

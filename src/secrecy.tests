@@ -31,6 +31,7 @@ pub fn pry(outsider: TestClient, id: Str) {
   _ = outsider.post_call(Server.scans.remove(id, frame, "a guess"))
   _ = outsider.post_call(new_scan(id, "{frame}.gif"))
   _ = outsider.post_call(Server.seconds.confirm(id))
+  _ = outsider.post_call(Server.seconds.step_out(id, ""))
   for guess in ["Gulls", ""] {
     _ = outsider.post_call(Server.notes.write(id, frame, Edit.of(guess, "Neon")))
   }
@@ -193,7 +194,7 @@ test "nothing that staff call shows that their own roll has a scan" {
 
 test "nothing that a first photographer calls depends on an address that's withheld" {
   set_time_limit(5m)
-  reason = each("disabled", "unconfirmed")
+  reason = each("disabled", "unconfirmed", "left")
   two_worlds.run(play, worlds => {
     swap = if reason == "unconfirmed" { unconfirmed_swap() } else { swap_at(:with_first) }
     cy = photographer("Cy", holga)
@@ -210,6 +211,7 @@ test "nothing that a first photographer calls depends on an address that's withh
       swap.lab.send(Server.people.set_disabled(id_of(swap.lab, "Bo"), true))
     }
 
+    if reason == "left" { swap.step_out() }
     pry(swap.ann, swap.id)
     go_about_other_business(cy)
   })

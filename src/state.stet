@@ -137,13 +137,23 @@ pub State is saved_state.Stored {
     kept_volunteers = tx.keeps_rule("a request gets one roll, on its own terms", only_volunteers)
     proved require kept_volunteers
 
-    kept_seats =
-      tx.keeps_rule("a roll keeps its people and cameras", roll_rules.keeps_seats(before, after))
+    kept_seats = tx.keeps_rule(
+      "a roll keeps its first, and its second once it's posted",
+      roll_rules.keeps_seats(before, after),
+    )
     proved require kept_seats
 
     confirmed = roll_rules.only_second_confirms(before, after, tx.user_id)
     kept_confirmations = tx.keeps_rule("a second from the queue confirms for themselves", confirmed)
     proved require kept_confirmations
+
+    departed = roll_rules.records_departures(before, after, tx.user_id, tx.now)
+    kept_departures = tx.keeps_rule("whoever leaves is recorded for good, with a reason", departed)
+    proved require kept_departures
+
+    rightful = roll_rules.removes_rightfully(before, after, tx.user_id)
+    kept_seconds = tx.keeps_rule("a second only leaves by the right hands", rightful)
+    proved require kept_seconds
 
     numbered = roll_rules.keeps_numbers(before, after, tx.now)
     kept_numbers = tx.keeps_rule("a roll gets the next number and the date, for good", numbered)

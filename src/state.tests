@@ -6,7 +6,7 @@ import server/rules
 import ../share/stages { Stage }
 import ./cameras { olympus, pentax }
 import ./pairing { Pairing, Seat }
-import ./roll { Step }
+import ./roll { Departure, Step }
 
 // Returns whether the rules let `user_id` make this edit. The user "lab" is staff.
 fn is_allowed(before: State, user_id: Str, make_edit: fn(edit State, Str)) -> Bool {
@@ -165,7 +165,7 @@ const another_camera = Camera { ..pentax, name: "Someone else's" }
 
 test "the one who asks brings a camera of their own, and doesn't wait as well" {
   roll = sample_roll(:with_first)
-  borrowed = Seat { ..roll.pairing.second, camera: another_camera }
+  borrowed = Seat { user_id: "bo", wish: :second, camera: another_camera }
   expect who_may_start(Roll { ..roll, pairing: Pairing { ..roll.pairing, second: borrowed } }) == ""
 
   also_waiting = who_may(with_queue(["ann"]), db => {
@@ -206,7 +206,7 @@ test "a roll keeps its people and cameras" {
   expect who_may(before, db => db.rolls.remove("roll")) == ""
 
   roll = sample_roll(:with_first)
-  (first, second) = (roll.pairing.first, roll.pairing.second)
+  (first, second) = (roll.pairing.first, roll.pairing.second else panic("it has one"))
   changed = each(
     Pairing { ..roll.pairing, first: Seat { ..first, camera: another_camera } },
     Pairing { ..roll.pairing, second: Seat { ..second, camera: another_camera } },
@@ -244,13 +244,56 @@ test "a second from the queue confirms for themselves, before the roll is sent" 
   }
 }
 
+fn departure(by_id: Str) -> Departure {
+  now = Moment.epoch()
+  Departure { user_id: "bo", joined_at: now, left_at: now, by_id, reason: "Sorry.", ticket: "1" }
+}
+
+fn vacant(departures: List<Departure>, stage: Stage = :with_first) -> Roll {
+  roll = unconfirmed(stage)
+  Roll { ..roll, pairing: Pairing { ..roll.pairing, second: none }, departures }
+}
+
+fn who_may_remove_bo(before: State, stage: Stage = :with_first) -> Text {
+  who_may_in_own_name(
+    before,
+    (db, by_id) => db.rolls.put("roll", vacant([departure(by_id)], stage)),
+  )
+}
+
+test "a second only leaves an unposted roll, and by the right hands" {
+  expect who_may_remove_bo(with_roll(:with_first)) == "bo"
+  expect who_may_remove_bo(with_roll(:called_off), :called_off) == ""
+}
+
+test "whoever leaves is recorded for good, with a reason" {
+  (roll, left) = (sample_roll(:with_first), departure("bo"))
+  expect who_may_change(roll, vacant([left])) == "bo"
+  untrue: List<List<Departure>> = [
+    [],
+    [left, left],
+    [Departure { ..left, user_id: "cy" }],
+    [Departure { ..left, by_id: "nobody" }],
+    [Departure { ..left, joined_at: another_day }],
+    [Departure { ..left, left_at: another_day }],
+    [Departure { ..left, reason: " " }],
+  ]
+
+  for departures in untrue {
+    expect who_may_change(roll, vacant(departures)) == ""
+    expect who_may_change(vacant([left]), vacant(departures)) == ""
+  }
+
+  expect who_may_start(Roll { ..roll, departures: [Departure { ..left, user_id: "cy" }] }) == ""
+}
+
 table movers(from: Stage, to: Stage) -> Str {
   :with_first                           | :to_second   => "ann"
   :to_second                            | :with_second => "bo"
   :with_second                          | :to_lab      => "bo"
   :to_second or :with_second or :to_lab | :at_lab      => "lab"
   :at_lab                               | :developed   => "lab"
-  :with_first                           | :called_off  => "ann bo lab"
+  :with_first                           | :called_off  => "ann lab"
   :with_second                          | :called_off  => "bo lab"
   :to_second or :to_lab or :at_lab      | :called_off  => "lab"
   _                                     | _            => ""

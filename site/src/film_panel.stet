@@ -49,7 +49,13 @@ view FilmEditor(details: Details, on.close) {
         </label>
         <Field label="Frames" value={edit @draft.frames} inputmode="numeric"/>
       </div>
-      <small class="muted">"Only the speeds that both cameras accept are listed."</small>
+      <small class="muted">
+        if details.summary.second is none {
+          "Only the speeds that your camera accepts are listed."
+        } else {
+          "Only the speeds that both cameras accept are listed."
+        }
+      </small>
       <DialogButtons accept="Save" on.cancel={on.close()}/>
     </form>
   </Modal>

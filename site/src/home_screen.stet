@@ -28,11 +28,14 @@ view Home() at "/" in Shell {
 }
 
 view RollCard(roll: Summary) {
-  live partner = if roll.my_turn is some(:first) { roll.second } else { roll.first }
+  live partner = if roll.my_turn is some(:first) { roll.second } else { some(roll.first) }
 
   <a class="card stack roll-card" href="/rolls/{roll.id}">
     <div class="row">
-      <h2>"Roll {roll.number} with {@partner.name}"</h2>
+      <h2>
+        "Roll {roll.number}"
+        if @partner is some(partner) { " with {partner.name}" }
+      </h2>
       <span class="end"><StageBadge roll={roll}/></span>
     </div>
     if not roll.stage.is_finished() { <Track roll={roll}/> }

@@ -6,15 +6,24 @@ import ../../src/journey { Position }
 import ../../src/rolls { Details, Summary }
 import ../../src/seconds
 import ./layout { DialogButtons, Modal, modal_form }
+import ./leaving { StepOutButton }
+import ./roll_track { needs_partner, second_name }
 
 pub view NextStep(details: Details) {
   if details.must_not_post {
     <p class="alert warning">
-      "{details.summary.second.name} is unavailable, so don't post the roll. You can call it off"
+      "{second_name(details.summary)} is unavailable, so don't post the roll. You can call it off"
       if details.summary.is_confirmed {
         ", or mark it as sent if it has already gone."
       } else {
         "."
+      }
+    </p>
+  } else if needs_partner(details.summary) {
+    <p class="advice">
+      "This roll needs a partner, so it can't be posted yet."
+      if details.may_load {
+        " Keep shooting and writing notes. We'll email you when we find someone whose camera takes this film."
       }
     </p>
   } else if details.may_confirm {
@@ -25,7 +34,7 @@ pub view NextStep(details: Details) {
     <p class="advice">{advice(details.summary)}</p>
     if details.summary.stage is :with_first and not details.summary.is_confirmed {
       <p class="alert">
-        "{details.summary.second.name} has yet to confirm that they're still in, so the roll can't be posted."
+        "{second_name(details.summary)} has yet to confirm that they're still in, so the roll can't be posted."
       </p>
     }
   }
@@ -43,13 +52,14 @@ pub view NextStep(details: Details) {
   if details.needs_colleague and lab_work_left(details.summary.stage) is some(work) {
     <p class="alert">"You're one of this roll's photographers, so a colleague has to {work}."</p>
   }
-  if not details.moves.is_empty() {
+  if not details.moves.is_empty() or details.may_step_out {
     <div class="row moves">
       if details.may_confirm {
         <button class="primary" on.click={await Server.seconds.confirm(details.summary.id)}>
           "I'm still in"
         </button>
       }
+      if details.may_step_out { <StepOutButton roll={details.summary}/> }
       // An ordinary check-in gets a new button, or it would be stopped as a decision that's out of
       // date.
       for move in details.moves key (move, details.summary.stage.skips_ahead(move)) {
@@ -60,7 +70,7 @@ pub view NextStep(details: Details) {
 }
 
 fn advice(roll: Summary) -> Text {
-  (first, second) = (roll.first.name, roll.second.name)
+  (first, second) = (roll.first.name, second_name(roll))
   match (roll.stage, roll.my_turn) {
     (:with_first, some(:first)) => "Load a fresh roll, and mark where the first frame starts so that {second} can line up with it. Underexpose by one stop, since every frame gets light twice. Then {rewinding(roll.size)}, and write “Roll {roll.number}” on it."
     (:with_first, _) => "{first} has the roll, and will post it when it's shot."
@@ -130,7 +140,7 @@ view MoveButton(roll: Summary, move: Move, is_expected: Bool) {
         <p>{consequence(move)}</p>
         if @skips_ahead {
           <p class="alert warning">
-            "{roll.second.name} hasn't marked this roll as sent to the lab. Only check it in if it's in your hands. Both photographers will be emailed, and will see your name and your reason in its history."
+            "{second_name(roll)} hasn't marked this roll as sent to the lab. Only check it in if it's in your hands. Both photographers will be emailed, and will see your name and your reason in its history."
           </p>
         }
         if move is :send_on {

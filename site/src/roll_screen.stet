@@ -6,7 +6,7 @@ import ./layout { Shell }
 import ./light_table { LightTable }
 import ./next_step { NextStep }
 import ./notebook { Notebook }
-import ./roll_track { StageBadge, Track }
+import ./roll_track { StageBadge, Track, second_name }
 import ./side_by_side { SideBySide }
 import ../../src/notes
 
@@ -20,8 +20,10 @@ view RollScreen(id: Text) at "/rolls/{id}" in Shell {
     <hgroup>
       <h1>"Roll {@roll.number}"</h1>
       <p>
-        <strong class="first name">{@roll.first.name}</strong>" ({@roll.first.camera}), then "
-        <strong class="second name">{@roll.second.name}</strong>" ({@roll.second.camera})"
+        <strong class="first name">{@roll.first.name}</strong>" ({@roll.first.camera})"
+        if @roll.second is some(second) {
+          ", then "<strong class="second name">{second.name}</strong>" ({second.camera})"
+        }
       </p>
     </hgroup>
     <StageBadge roll={@roll}/>
@@ -36,7 +38,7 @@ view RollScreen(id: Text) at "/rolls/{id}" in Shell {
     </div>
     <aside class="card stack">
       <FilmPanel details={@details}/>
-      <History events={@details.events} was_sent_to_lab={@roll.reached.has(:to_lab)}/>
+      <History details={@details}/>
     </aside>
   </div>
 
@@ -58,26 +60,46 @@ view RollScreen(id: Text) at "/rolls/{id}" in Shell {
   }
 }
 
-view History(events: List<Event>, was_sent_to_lab: Bool) {
+view History(details: Details) {
   <h2>"The journey"</h2>
   <ol class="history">
-    for entry in events {
-      <li>
-        <span>{describe(entry, was_sent_to_lab)}</span>
-        <small class="muted">{locale.moment_date(entry.at)}</small>
-        if not entry.message.is_blank() { <q>{entry.message}</q> }
-      </li>
+    for entry in details.events {
+      <Entry text={describe(entry, details)} at={entry.at} message={entry.message}/>
+
+      // Partners only come and go before the roll's first move.
+      if entry.stage is :with_first { <PartnerChanges details={details}/> }
     }
   </ol>
 }
 
-fn describe(entry: Event, was_sent_to_lab: Bool) -> Text {
+view PartnerChanges(details: Details) {
+  for i, leaver in details.leavers key i {
+    text: Text = if leaver.released_by is some(name) {
+      "{name} released {leaver.name}"
+    } else {
+      "{leaver.name} stepped out"
+    }
+
+    <Entry text={text} at={leaver.left_at} message={leaver.reason}/>
+  }
+}
+
+view Entry(text: Str, at: Moment, message: Str = "") {
+  <li>
+    <span>{text}</span>
+    <small class="muted">{locale.moment_date(at)}</small>
+    if not message.is_blank() { <q>{message}</q> }
+  </li>
+}
+
+fn describe(entry: Event, details: Details) -> Text {
+  roll = details.summary
   match entry.stage {
-    :with_first => "Paired"
+    :with_first => "{roll.first.name} and {details.leavers.first()?.name else second_name(roll)} were paired"
     :to_second => "{entry.name} posted it on"
     :with_second => "It reached {entry.name}"
     :to_lab => "{entry.name} sent it to the lab"
-    :at_lab if was_sent_to_lab => "The lab checked it in"
+    :at_lab if roll.reached.has(:to_lab) => "The lab checked it in"
     :at_lab => "{entry.name} checked it in at the lab"
     :developed => "The lab developed it"
     :called_off => "{entry.name} called it off"

@@ -3,14 +3,19 @@ import icons { Icon }
 import ../../share/stages { Stage }
 import ../../src/rolls { Summary }
 
+pub fn second_name(roll: Summary) -> Str { roll.second?.name else "Nobody" }
+
+pub fn needs_partner(roll: Summary) -> Bool { roll.stage is :with_first and roll.second is none }
+
 pub fn whereabouts(roll: Summary) -> Text {
+  if needs_partner(roll) { return "Needs a partner" }
   match (roll.stage, roll.my_turn) {
     (:with_first, some(:first)) | (:with_second, some(:second)) => "Your turn to shoot"
     (:with_first, some(:second)) if not roll.is_confirmed => "Confirm that you're still in"
     (:with_first, _) => "{roll.first.name} is shooting"
     (:to_second, some(:second)) => "In the post to you"
-    (:to_second, _) => "In the post to {roll.second.name}"
-    (:with_second, _) => "{roll.second.name} is shooting"
+    (:to_second, _) => "In the post to {second_name(roll)}"
+    (:with_second, _) => "{second_name(roll)} is shooting"
     (:to_lab, _) => "In the post to the lab"
     else => Text(roll.stage.label)
   }
@@ -32,7 +37,7 @@ pub view Track(roll: Summary) {
       <Icon name={icons.camera}/>
     </Stop>
     <Stop stage={:to_second} roll={roll} label="Post"><Icon name={icons.mail}/></Stop>
-    <Stop stage={:with_second} roll={roll} label={roll.second.name} class="second">
+    <Stop stage={:with_second} roll={roll} label={second_name(roll)} class="second">
       <Icon name={icons.camera}/>
     </Stop>
     <Stop stage={:to_lab} roll={roll} label="Post"><Icon name={icons.mail}/></Stop>

@@ -4,6 +4,7 @@ import ../../src/notes { Frame }
 import ../../src/rolls { Summary }
 import ./layout { Modal }
 import ./light_table { ScanImage }
+import ./roll_track { second_name }
 
 pub view SideBySide(roll: Summary, frames: List<Frame>) {
   live shown =
@@ -37,7 +38,7 @@ pub view SideBySide(roll: Summary, frames: List<Frame>) {
             }
             <span class="edge-print">"▸ {frame.number}"</span>
           </div>
-          <NoteCard author={roll.second.name} note={frame.second} class="note second"/>
+          <NoteCard author={second_name(roll)} note={frame.second} class="note second"/>
         </li>
       }
     </ol>
@@ -72,7 +73,7 @@ view Loupe(roll: Summary, frames: List<Frame>, number: Int, on.show: Int?) {
       </Zoomable>
       <div class="field-row">
         <NoteCard author={roll.first.name} note={frame.first} class="first"/>
-        <NoteCard author={roll.second.name} note={frame.second} class="second"/>
+        <NoteCard author={second_name(roll)} note={frame.second} class="second"/>
       </div>
     </div>
   </Modal>
