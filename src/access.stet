@@ -108,6 +108,14 @@ pub fn visible_roll(db: State, user: User, id: Str) -> Roll {
   fail calls.not_found("We can't find that roll among yours.")
 }
 
+// Every change to a roll's journey or partner starts here, with the partner that its page showed.
+fn roll_as_shown(db: State, user: User, id: Str, partner_number: Int) -> Roll {
+  roll = visible_roll(db, user, id)
+  if roll.partner_number() == partner_number { return roll }
+  whose = if roll.first_id() == user.id { "Your" } else { "This roll's" }
+  fail calls.invalid("{whose} partner has changed, so nothing was done. Look at the roll again.")
+}
+
 pub spec fn may_look_up(db: State, user: User, id: Str) -> Bool {
   db.rolls.row(id) is some(roll) and (user.role >= Role.staff.rank() or is_on(roll, user))
 }
@@ -132,8 +140,8 @@ pub fn may_confirm(user: User, roll: Roll) -> Bool {
   may_step_out(user, roll) and not roll.is_confirmed
 }
 
-pub fn roll_to_confirm(db: State, user: User, id: Str) -> Roll {
-  roll = visible_roll(db, user, id)
+pub fn roll_to_confirm(db: State, user: User, id: Str, partner_number: Int) -> Roll {
+  roll = roll_as_shown(db, user, id, partner_number)
   if may_confirm(user, roll) { return roll }
   fail calls.forbidden("This roll isn't waiting for you to confirm.")
 }
@@ -142,8 +150,8 @@ pub fn may_step_out(user: User, roll: Roll) -> Bool {
   roll.stage is :with_first and roll.second_id() == user.id
 }
 
-pub fn roll_to_step_out_of(db: State, user: User, id: Str) -> Roll {
-  roll = visible_roll(db, user, id)
+pub fn roll_to_step_out_of(db: State, user: User, id: Str, partner_number: Int) -> Roll {
+  roll = roll_as_shown(db, user, id, partner_number)
   if may_step_out(user, roll) { return roll }
   fail calls.forbidden("Only the second photographer can step out, before the roll is posted.")
 }
@@ -196,8 +204,8 @@ table refusal(stage: Stage, move: Move) -> Str {
   _           | :call_off => "The roll has been posted, so only its holder or the lab can call it off."
 }
 
-pub fn roll_to_move(db: State, user: User, id: Str, move: Move) -> Roll {
-  roll = visible_roll(db, user, id)
+pub fn roll_to_move(db: State, user: User, id: Str, partner_number: Int, move: Move) -> Roll {
+  roll = roll_as_shown(db, user, id, partner_number)
   if may_move(user, roll, move) { return roll }
   if move is :check_in | :develop { check_not_own(user, roll) }
   if move is :send_on and may_load(user, roll) {

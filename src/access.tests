@@ -79,7 +79,7 @@ fn share_roll(name: Str, first: TestClient, stage: Stage) -> TestClient {
   second = photographer("partner{Int(stage)}-{name}", camera_for(name))
   _ = ask_as(second, :second)
   id = ask_as(first, :either) else panic("they suit each other")
-  second.send(Server.seconds.confirm(id))
+  second.send(Server.seconds.confirm(id, 1))
   swap = Swap { ann: first, bo: second, lab: signed_in("admin"), id }
   film = first.send(Server.rolls.one(id)).film
   _ = first.send(Server.loading.change(id, Edit.of(film, Film { ..film, stock: "{name}'s film" })))

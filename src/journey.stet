@@ -17,11 +17,20 @@ export mutation advance(
   edit db: State,
   edit tx: Tx,
   seen: Seen<Position>,
+  partner_number: Int,
   move: Move,
   message: Message = "",
 ) {
+  // The roll has the partner that the page showed, both before and after.
+  claim if succeeds {
+    (old db).rolls.row(seen.value.id) is some(was)
+      and was.partner_number() == partner_number
+      and db.rolls.row(seen.value.id) is some(roll)
+      and identical(roll.pairing, was.pairing)
+  }
+
   id = seen.value.id
-  var moved = access.roll_to_move(db, user, id, move)
+  var moved = access.roll_to_move(db, user, id, partner_number, move)
   seen.check_unchanged(Position { id, stage: moved.stage })
   if (move is :call_off or moved.stage.skips_ahead(move)) and message.is_blank() {
     fail calls.invalid("Say why, so that nobody is left wondering.", field: "message")

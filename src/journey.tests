@@ -17,7 +17,13 @@ import ./seconds
 with scenarios
 
 // A roll that Ann shoots first and Bo second.
-pub data Swap { ann: TestClient, bo: TestClient, lab: TestClient, id: Text }
+pub data Swap {
+  ann: TestClient,
+  bo: TestClient,
+  lab: TestClient,
+  id: Text,
+  partner_number: Int = 1,
+}
 
 pub fn swap_at(stage: Stage) -> Swap {
   swap_between(photographer("Ann"), photographer("Bo"), stage)
@@ -52,11 +58,13 @@ pub fn Swap.move_on_from(self, stage: Stage) {
 }
 
 pub fn Swap.move_as(self, person: TestClient, stage: Stage, move: Move, message: Str = "") {
-  person.send(Server.journey.advance(Seen.of(Position { id: @id, stage }), move, message))
+  person.send(
+    Server.journey.advance(Seen.of(Position { id: @id, stage }), @partner_number, move, message)
+  )
 }
 
 pub fn Swap.step_out(self, reason: Str = "Moving house") {
-  @bo.send(Server.seconds.step_out(@id, reason))
+  @bo.send(Server.seconds.step_out(@id, @partner_number, reason))
 }
 
 pub fn Swap.load(self, speed: Int) {
@@ -118,7 +126,7 @@ test "if one posts the roll as the lab calls it off, just one of them succeeds" 
       only: [],
       () => tasks.map_index(
         2,
-        i => moves[i].0.post_call(Server.journey.advance(seen, moves[i].1, "Now.")),
+        i => moves[i].0.post_call(Server.journey.advance(seen, 1, moves[i].1, "Now.")),
       ),
     )
     expect replies.count(reply => reply.status() == 200) == 1
@@ -259,7 +267,7 @@ test "if the lab checks a roll in as its holder marks it sent, the history has j
       only: [],
       () => tasks.map_index(
         2,
-        i => moves[i].0.post_call(Server.journey.advance(seen, moves[i].1, "Now.")),
+        i => moves[i].0.post_call(Server.journey.advance(seen, 1, moves[i].1, "Now.")),
       ),
     )
     expect replies.count(reply => reply.status() == 200) == 1

@@ -145,15 +145,15 @@ fn check_against_model(rounds: [Round]) {
         }
 
         if round.quitter is some(:second) {
-          _ = caller.post_call(Server.seconds.confirm(position.id))
+          _ = caller.post_call(Server.seconds.confirm(position.id, 1))
           first = clients[Int(model.rolls[i].first.person)]
-          first.send(Server.journey.advance(Seen.of(position), :send_on))
+          first.send(Server.journey.advance(Seen.of(position), 1, :send_on))
           position.stage = :to_second
-          caller.send(Server.journey.advance(Seen.of(position), :receive))
+          caller.send(Server.journey.advance(Seen.of(position), 1, :receive))
           position.stage = :with_second
         }
 
-        caller.send(Server.journey.advance(Seen.of(position), :call_off, "Sorry."))
+        caller.send(Server.journey.advance(Seen.of(position), 1, :call_off, "Sorry."))
         model.rolls[i].quitter = round.quitter
       }
 

@@ -47,6 +47,11 @@ pub fn Roll.second_id(self) -> Str? { @pairing.second?.user_id }
 
 pub fn Roll.needs_partner(self) -> Bool { @stage is :with_first and @pairing.second is none }
 
+// Counts its seconds from 1, and is 0 while it has none. A page sends back the one that it showed.
+pub fn Roll.partner_number(self) -> Int {
+  if @pairing.second is none { 0 } else { @departures.size + 1 }
+}
+
 pub fn Roll.turn_of(self, user_id: Str) -> Turn? {
   if user_id == @first_id() { :first } else if user_id == @second_id() { :second } else { none }
 }

@@ -17,6 +17,7 @@ pub data Summary {
   number: Int,
   first: Photographer,
   second: Photographer?,
+  partner_number: Int,
   size: FilmSize,
   speed: Int,
   stage: Stage,
@@ -112,6 +113,7 @@ fn summarize(db: State, user: User, id: Str, roll: Roll) -> Summary {
     number: roll.number,
     first: introduce(db, roll.pairing.first),
     second: roll.pairing.second.map(seat => introduce(db, seat)),
+    partner_number: roll.partner_number(),
     size: roll.pairing.size,
     speed: roll.pairing.speed,
     stage: roll.stage,

@@ -33,7 +33,7 @@ test "someone waits with the cameras that they ticked, and sees their roll appea
     _ = ask_as(photographer("Bo"), :either)
     expect becomes_true(15s, () => tab.is_visible("Roll 1 with Bo"))
     expect tab.is_visible("Confirm that you're still in")
-    ann.send(Server.seconds.confirm(ann.send(Server.rolls.mine())[0].id))
+    ann.send(Server.seconds.confirm(ann.send(Server.rolls.mine())[0].id, 1))
     tab.reload()
     expect tab.is_visible("Bo is shooting") and tab.is_visible("Start a swap")
     expect tab.has_text(css(".roll-card"), "35mm film · ISO 200")

@@ -9,14 +9,26 @@ import ./roll_mail
 import ./state { State }
 
 // People forget that they queued, so nothing is posted to them until they've done this.
-export mutation confirm(user: User, edit db: State, edit tx: Tx, id: Text) {
-  confirmed = Roll { ..access.roll_to_confirm(db, user, id), is_confirmed: true }
+export mutation confirm(user: User, edit db: State, edit tx: Tx, id: Text, partner_number: Int) {
+  claim if succeeds { (old db).rolls.row(id)?.partner_number() == partner_number }
+
+  confirmed = Roll { ..access.roll_to_confirm(db, user, id, partner_number), is_confirmed: true }
   roll_mail.announce_confirmation(edit tx, id, confirmed)
   db.rolls.put(id, confirmed)
 }
 
-export mutation step_out(user: User, edit db: State, edit tx: Tx, id: Text, reason: Message) {
-  remove_second(edit db, edit tx, user, id, access.roll_to_step_out_of(db, user, id), reason)
+export mutation step_out(
+  user: User,
+  edit db: State,
+  edit tx: Tx,
+  id: Text,
+  partner_number: Int,
+  reason: Message,
+) {
+  claim if succeeds { (old db).rolls.row(id)?.partner_number() == partner_number }
+
+  roll = access.roll_to_step_out_of(db, user, id, partner_number)
+  remove_second(edit db, edit tx, user, id, roll, reason)
 }
 
 fn remove_second(edit db: State, edit tx: Tx, user: User, id: Str, roll: Roll, reason: Message) {

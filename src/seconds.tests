@@ -2,6 +2,7 @@ import calls { Edit }
 import tasks
 import test_tabs { css }
 import server/scenarios { becomes_true, move_clock }
+import ../share/stages { Move }
 import ./account { signed_in }
 import ./cameras { olympus }
 import ./journey { Swap, swap_at, swap_between, swap_with_sam }
@@ -33,7 +34,7 @@ test "a second who is taken from the queue is asked to confirm, and then the fir
     expect mail_about(["Ann", "Bo"], () => { _ = ask_as(ann, :first) })
       == ["Bo: Roll 1: we've found you a partner, so please confirm that you're still in."]
 
-    confirming = Server.seconds.confirm(ann.send(Server.rolls.mine())[0].id)
+    confirming = Server.seconds.confirm(ann.send(Server.rolls.mine())[0].id, 1)
     expect mail_about(["Ann", "Bo"], () => bo.send(confirming))
       == ["Ann: Roll 1: your partner has confirmed, so you can post it."]
     expect bo.send(confirming) fails e and e.kind is :forbidden
@@ -49,7 +50,7 @@ test "until the second confirms, their address is withheld and the roll can't be
     expect not ann.received_text().contains("1 Bo Street") and not ann.is_visible("Mark as sent")
     expect swap.move_on_from(:with_first) fails e and e.message.contains("has confirmed")
     for other in [swap.ann, swap.lab] {
-      expect other.send(Server.seconds.confirm(swap.id)) fails e and e.kind is :forbidden
+      expect other.send(Server.seconds.confirm(swap.id, 1)) fails e and e.kind is :forbidden
     }
 
     expect bo.texts(css(".badge.primary")) == ["Confirm that you're still in"]
@@ -110,7 +111,7 @@ test "only the second steps out, and only before the roll is posted" {
   play(() => {
     swap = swap_at(:with_first)
     for other in [swap.ann, swap.lab] {
-      expect other.send(Server.seconds.step_out(swap.id, "Why not?")) fails e
+      expect other.send(Server.seconds.step_out(swap.id, 1, "Why not?")) fails e
         and e.kind is :forbidden
     }
 
@@ -137,7 +138,8 @@ test "a roll that needs a partner says so, and can be worked on and called off, 
     swap.load(3200)
     _ = swap.ann.send(new_note(swap, 1, "herons"))
     expect ask_as(swap.ann, :first) is none
-    expect swap.move_on_from(:with_first) fails e and e.kind is :forbidden
+    vacant = Swap { ..swap, partner_number: 0 }
+    expect vacant.move_on_from(:with_first) fails e and e.kind is :forbidden
 
     ann = swap.ann.open_tab("/")
     expect ann.texts(css(".roll-card h2, .roll-card .badge")) == ["Roll 1", "Needs a partner"]
@@ -148,7 +150,7 @@ test "a roll that needs a partner says so, and can be worked on and called off, 
     move_clock(24h * 14)
     desk = signed_in("admin").open_tab("/lab")
     expect search_for(desk, each("Needs a partner", "Stalled")) == ["Roll 1"]
-    swap.move_as(signed_in("Ann"), :with_first, :call_off, "I give up.")
+    vacant.move_as(signed_in("Ann"), :with_first, :call_off, "I give up.")
     desk.reload()
     expect search_for(desk, "Needs a partner") == []
     expect notes_seen_by(signed_in("Ann"), swap) == ["1: herons/"]
@@ -161,12 +163,26 @@ test "stepping out counts toward the three a week, whatever becomes of the roll"
     for name in ["Ann", "Cy", "Di"] {
       swap = swap_between(photographer(name), bo, :with_first)
       swap.step_out()
-      swap.move_as(swap.ann, :with_first, :call_off, "Never mind.")
+      Swap { ..swap, partner_number: 0 }.move_as(swap.ann, :with_first, :call_off, "Never mind.")
     }
 
     expect ask_as(bo, :second) fails e and e.message.contains("3 rolls in a week")
     move_clock(24h * 7)
     expect ask_as(signed_in("Bo"), :second) is none
+  })
+}
+
+test "a roll isn't sent or called off from a page that showed a partner who has left" {
+  play(() => {
+    swap = swap_at(:with_first)
+    swap.step_out()
+    for move in [Move.send_on, Move.call_off] {
+      expect swap.move_as(swap.ann, :with_first, move, "Now.") fails e
+        and e.message.starts_with("Your partner has changed")
+    }
+
+    expect swap.move_as(swap.lab, :with_first, :call_off, "Now.") fails e
+      and e.message.starts_with("This roll's partner has changed")
   })
 }
 

@@ -208,23 +208,28 @@ pub fn change_film(trial: Trial, id: Text, film: Edit<Film>) -> IsKept fails not
   trial.hides((user, db, _) => loading.change(user, edit db, id, film))
 }
 
-pub fn advance(trial: Trial, seen: Seen<Position>, move: Move, text: Message) -> IsKept
-    fails nothing {
+pub fn advance(
+  trial: Trial,
+  seen: Seen<Position>,
+  partner: Int,
+  move: Move,
+  text: Message,
+) -> IsKept fails nothing {
   claim result
 
-  trial.hides((user, db, tx) => journey.advance(user, edit db, edit tx, seen, move, text))
+  trial.hides((user, db, tx) => journey.advance(user, edit db, edit tx, seen, partner, move, text))
 }
 
-pub fn confirm(trial: Trial, id: Text) -> IsKept fails nothing {
+pub fn confirm(trial: Trial, id: Text, partner: Int) -> IsKept fails nothing {
   claim result
 
-  trial.hides((user, db, tx) => seconds.confirm(user, edit db, edit tx, id))
+  trial.hides((user, db, tx) => seconds.confirm(user, edit db, edit tx, id, partner))
 }
 
-pub fn step_out(trial: Trial, id: Text, reason: Message) -> IsKept fails nothing {
+pub fn step_out(trial: Trial, id: Text, partner: Int, reason: Message) -> IsKept fails nothing {
   claim result
 
-  trial.hides((user, db, tx) => seconds.step_out(user, edit db, edit tx, id, reason))
+  trial.hides((user, db, tx) => seconds.step_out(user, edit db, edit tx, id, partner, reason))
 }
 
 pub fn write_note(trial: Trial, id: Text, number: Int, note: Edit<Note>) -> IsKept fails nothing {

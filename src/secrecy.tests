@@ -23,15 +23,15 @@ const usual_film = Film { stock: "", speed: 400, frames: 36 }
 const short_film = Film { ..usual_film, frames: frame - 1 }
 
 // Aims every call that names a roll at the secret. two_worlds can't make all of these up.
-pub fn pry(outsider: TestClient, id: Str) {
+pub fn pry(outsider: TestClient, id: Str, partner_number: Int = 1) {
   _ = outsider.post_call(Server.rolls.one(id))
   _ = outsider.post_call(Server.notes.sheet(id))
   _ = outsider.get("/scans/{id}/{frame}")
   _ = outsider.post_call(Server.loading.change(id, Edit.of(usual_film, short_film)))
   _ = outsider.post_call(Server.scans.remove(id, frame, "a guess"))
   _ = outsider.post_call(new_scan(id, "{frame}.gif"))
-  _ = outsider.post_call(Server.seconds.confirm(id))
-  _ = outsider.post_call(Server.seconds.step_out(id, ""))
+  _ = outsider.post_call(Server.seconds.confirm(id, partner_number))
+  _ = outsider.post_call(Server.seconds.step_out(id, partner_number, ""))
   for guess in ["Gulls", ""] {
     _ = outsider.post_call(Server.notes.write(id, frame, Edit.of(guess, "Neon")))
   }
@@ -40,7 +40,12 @@ pub fn pry(outsider: TestClient, id: Str) {
   // allowed.
   for move in Move.all {
     _ = outsider.post_call(
-      Server.journey.advance(Seen.of(Position { id, stage: :called_off }), move, "Why?")
+      Server.journey.advance(
+        Seen.of(Position { id, stage: :called_off }),
+        partner_number,
+        move,
+        "Why?",
+      )
     )
   }
 }
@@ -49,13 +54,13 @@ pub fn pry(outsider: TestClient, id: Str) {
 fn travel(swap: Swap, from: Stage, to: Stage, outsiders: [TestClient]) {
   last = if to is :called_off { from } else { to }
   for stage in Stage.all[Int(from)..=Int(last)] {
-    for outsider in outsiders { pry(outsider, swap.id) }
+    for outsider in outsiders { pry(outsider, swap.id, swap.partner_number) }
     if stage != last { swap.move_on_from(stage) }
   }
 
   if to != last {
     swap.move_as(swap.lab, from, :call_off, "It's lost.")
-    for outsider in outsiders { pry(outsider, swap.id) }
+    for outsider in outsiders { pry(outsider, swap.id, swap.partner_number) }
   }
 }
 
@@ -64,7 +69,7 @@ pub fn go_about_other_business(cy: TestClient) {
   di = photographer("di", holga)
   _ = ask_as(di, :second)
   id = ask_as(cy, :first) else panic("they suit each other")
-  di.send(Server.seconds.confirm(id))
+  di.send(Server.seconds.confirm(id, 1))
   film = cy.send(Server.rolls.one(id)).film
   _ = cy.send(Server.loading.change(id, Edit.of(film, Film { ..film, frames: 1 })))
   _ = cy.send(Server.notes.write(id, 1, Edit.of("", "Ferns")))
@@ -80,9 +85,9 @@ pub fn go_about_other_business(cy: TestClient) {
 // two_worlds can't make up a scan's version, so the lab removes a real one from Cy's roll.
 fn scan_and_remove(lab: TestClient, cy: TestClient) {
   id = copy cy.send(Server.rolls.mine())[0].id
-  cy.send(Server.journey.advance(Seen.of(Position { id, stage: :with_first }), :send_on))
+  cy.send(Server.journey.advance(Seen.of(Position { id, stage: :with_first }), 1, :send_on))
   lab.send(
-    Server.journey.advance(Seen.of(Position { id, stage: :to_second }), :check_in, "It's here.")
+    Server.journey.advance(Seen.of(Position { id, stage: :to_second }), 1, :check_in, "It's here.")
   )
   lab.send(new_scan(id, "1.gif"))
   lab.send(Server.scans.remove(id, 1, scan_version(lab, id, 1)))
@@ -212,7 +217,7 @@ test "nothing that a first photographer calls depends on an address that's withh
     }
 
     if reason == "left" { swap.step_out() }
-    pry(swap.ann, swap.id)
+    pry(swap.ann, swap.id, if reason == "left" { 0 } else { 1 })
     go_about_other_business(cy)
   })
 }

@@ -14,7 +14,7 @@ pub view StepOutButton(roll: Summary) {
       <form
         id={modal_form}
         on.submit={
-          await Server.seconds.step_out(roll.id, form)
+          await Server.seconds.step_out(roll.id, roll.partner_number, form)
           toasts.show("You've stepped out of roll {roll.number}.")
           router.replace("/")
         }
@@ -32,5 +32,7 @@ pub view StepOutButton(roll: Summary) {
 
 view ReasonField() {
   <label>"Reason" <textarea name="reason" rows="3"></textarea></label>
-  <small class="muted">"The first photographer, the lab and any later partner can read this."</small>
+  <small class="muted">
+    "The first photographer, the lab and any later partner can read this."
+  </small>
 }

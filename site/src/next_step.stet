@@ -55,7 +55,12 @@ pub view NextStep(details: Details) {
   if not details.moves.is_empty() or details.may_step_out {
     <div class="row moves">
       if details.may_confirm {
-        <button class="primary" on.click={await Server.seconds.confirm(details.summary.id)}>
+        <button
+          class="primary"
+          on.click={
+            await Server.seconds.confirm(details.summary.id, details.summary.partner_number)
+          }
+        >
           "I'm still in"
         </button>
       }
@@ -118,12 +123,16 @@ view MoveButton(roll: Summary, move: Move, is_expected: Bool) {
   live decision = calls.deciding_on(Position { id: roll.id, stage: roll.stage })
   live skips_ahead = roll.stage.skips_ahead(move)
   var is_asking = false
+  var shown_partner = 0  // as of when the dialog opened, since it may change behind that
 
   <button
     class={
       if move is :call_off { "ghost end" } else if is_expected and not @skips_ahead { "primary" }
     }
-    on.click={@is_asking = true}
+    on.click={
+      @shown_partner = roll.partner_number
+      @is_asking = true
+    }
   >
     {label(move)}
   </button>
@@ -132,12 +141,17 @@ view MoveButton(roll: Summary, move: Move, is_expected: Bool) {
       <form
         id={modal_form}
         on.submit={
-          await Server.journey.advance(@decision.seen, move, form)
+          await Server.journey.advance(@decision.seen, @shown_partner, move, form)
           @is_asking = false
         }
       >
         <h2>"Roll {roll.number}: {label(move).lower_ascii()}?"</h2>
         <p>{consequence(move)}</p>
+        if move is :send_on and roll.stage is :with_first and roll.partner_number > 1 {
+          <p class="alert warning">
+            "Your partner is now {second_name(roll)}. If you've already posted the roll to someone else, call it off instead."
+          </p>
+        }
         if @skips_ahead {
           <p class="alert warning">
             "{second_name(roll)} hasn't marked this roll as sent to the lab. Only check it in if it's in your hands. Both photographers will be emailed, and will see your name and your reason in its history."

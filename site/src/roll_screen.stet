@@ -95,7 +95,8 @@ view Entry(text: Str, at: Moment, message: Str = "") {
 fn describe(entry: Event, details: Details) -> Text {
   roll = details.summary
   match entry.stage {
-    :with_first => "{roll.first.name} and {details.leavers.first()?.name else second_name(roll)} were paired"
+    :with_first =>
+      "{roll.first.name} and {details.leavers.first()?.name else second_name(roll)} were paired"
     :to_second => "{entry.name} posted it on"
     :with_second => "It reached {entry.name}"
     :to_lab => "{entry.name} sent it to the lab"
