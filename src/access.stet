@@ -156,6 +156,43 @@ pub fn roll_to_step_out_of(db: State, user: User, id: Str, partner_number: Int) 
   fail calls.forbidden("Only the second photographer can step out, before the roll is posted.")
 }
 
+const time_to_confirm = 24h * 7
+
+// Returns when the user may first release their partner for not confirming, if that may come.
+pub fn confirmation_deadline(user: User, roll: Roll) -> Moment? {
+  if not may_load(user, roll) or roll.is_confirmed or roll.needs_partner() { return none }
+  roll.paired_at + time_to_confirm
+}
+
+pub fn may_release(db: State, user: User, roll: Roll, now: Moment) -> Bool {
+  if roll.stage is not :with_first or roll.needs_partner() { return false }
+  if roll.first_id() != user.id { return works_on(user, roll) }
+  has_disabled_second(db, roll)
+    or (confirmation_deadline(user, roll) is some(deadline) and now >= deadline)
+}
+
+pub fn roll_to_release_from(
+  db: State,
+  user: User,
+  id: Str,
+  partner_number: Int,
+  now: Moment,
+) -> Roll {
+  roll = roll_as_shown(db, user, id, partner_number)
+  if may_release(db, user, roll, now) { return roll }
+  if roll.stage is not :with_first or roll.needs_partner() {
+    fail calls.forbidden("Only the second on a roll that's yet to be posted can be released.")
+  }
+
+  if may_step_out(user, roll) {
+    fail calls.forbidden("You can't release yourself. Step out instead.")
+  }
+
+  fail calls.forbidden(
+    "You can only release a partner who is disabled, or still unconfirmed after seven days."
+  )
+}
+
 // ## The journey
 
 // The page asks this too, so it offers only what the server would allow.

@@ -67,6 +67,10 @@ pub fn Swap.step_out(self, reason: Str = "Moving house") {
   @bo.send(Server.seconds.step_out(@id, @partner_number, reason))
 }
 
+pub fn Swap.release_as(self, person: TestClient, reason: Str = "No reply") {
+  person.send(Server.seconds.release(@id, @partner_number, reason))
+}
+
 pub fn Swap.load(self, speed: Int) {
   film = @ann.send(Server.rolls.one(@id)).film
   _ = @ann.send(Server.loading.change(@id, Edit.of(film, Film { ..film, speed })))

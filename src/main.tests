@@ -31,8 +31,8 @@ pub fn play(scene: fn()) {
 
 // Returns a tab with this dialog open. Add each new dialog that has a form.
 fn open_form(opener: Str) -> BrowserTab {
-  is_for_lab = opener == "Check it in"
-  swap = swap_at(if is_for_lab { :to_second } else { :with_first })
+  is_for_lab = opener is "Check it in" | "Release the second"
+  swap = swap_at(if opener == "Check it in" { :to_second } else { :with_first })
   person = if is_for_lab { swap.lab } else if opener == "Step out" { swap.bo } else { swap.ann }
   is_in_kit = opener is "Add a camera" | "Edit Pentax K1000"
   tab = person.open_tab(if is_in_kit { "/kit" } else { "/rolls/{swap.id}" })
@@ -52,6 +52,7 @@ test "a dialog asks before it drops what was typed, and otherwise just closes"
     ("Call it off", "Reason"),
     ("Check it in", "Reason"),
     ("Step out", "Reason"),
+    ("Release the second", "Reason"),
   )
   play(() => {
     tab = open_form(opener)

@@ -103,7 +103,7 @@ test "nobody is told to post a roll to a disabled account" with scenarios, test_
     expect not tab.received_text().contains("1 Bo Street")
     expect tab.has_text(css(".next-step"), "Bo is unavailable, so don't post the roll.")
     expect not tab.screen().contains("Load a fresh roll") and not tab.is_visible("Send it to")
-    expect tab.texts(css(".moves button")) == ["Mark as sent", "Call it off"]
+    expect tab.texts(css(".moves button")) == ["Mark as sent", "Call it off", "Release the second"]
 
     swap.lab.send(Server.people.set_disabled(bo_id, false))
     expect becomes_true(15s, () => tab.texts(css("address")) == ["1 Bo Street"])

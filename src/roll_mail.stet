@@ -11,8 +11,9 @@ import ./mail_settings { Mailer }
 import ./roll { Roll }
 import ./state { database }
 
-// This holds nothing that a person typed, so an email can't give a secret away.
-data Update { user_id: Text, roll_id: Text, subject: Text }
+// This holds nothing that a person typed, so an email can't give a secret away. Without a roll's
+// id, it links to the reader's list of rolls.
+data Update { user_id: Text, roll_id: Text?, subject: Text }
 Update is Json { is_saved = true }
 
 data Updates {}
@@ -55,6 +56,8 @@ pub fn announce_confirmation(edit tx: Tx, roll_id: Str, roll: Roll) {
 
 pub fn announce_departure(edit tx: Tx, roll_id: Str, roll: Roll) {
   tell(edit tx, roll.first_id(), roll_id, roll, "your partner has left, so don't post it")
+  left = roll.departures.last() else panic("someone has just left")
+  tell(edit tx, left.user_id, none, roll, "you've been released, and are no longer on it")
 }
 
 // Call this in the change that disables an unposted roll's second photographer.
@@ -63,7 +66,7 @@ pub fn warn_not_to_post(edit tx: Tx, roll_id: Str, roll: Roll) {
 }
 
 // Whoever made the change isn't told.
-fn tell(edit tx: Tx, user_id: Str, roll_id: Str, roll: Roll, news: Str) {
+fn tell(edit tx: Tx, user_id: Str, roll_id: Text?, roll: Roll, news: Str) {
   if user_id == tx.user_id { return }
   Updates {}.add(edit tx, user_id, Update {
     user_id,
@@ -84,7 +87,7 @@ fn send(mailer: Mailer, site_url: Href, job: jobs.Job<Update>) {
   member = database.members().get(user_id) else return
   if member.disabled { return }
   address = smtp.Address.parse_international(member.name) else return
-  link: Href = "{site_url}/rolls/{roll_id}"
+  link: Href = if roll_id is some(id) { "{site_url}/rolls/{id}" } else { "{site_url}/" }
   message = smtp.Mail {
     sender: smtp.Mailbox { name: "Two Photographers, One Roll", address: mailer.sender },
     to: [smtp.Mailbox { name: "", address }],

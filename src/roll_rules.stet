@@ -77,11 +77,20 @@ fn loses_second(was: Roll, roll: Roll) -> Bool {
   was.pairing.second is not none and roll.pairing.second != was.pairing.second
 }
 
-pub fn removes_rightfully(before: State, after: State, caller_id: Str) -> Bool {
+pub fn removes_rightfully(
+  before: State,
+  after: State,
+  caller_id: Str,
+  is_lab: Bool,
+  now: Moment,
+) -> Bool {
   after.rolls.all_changes(before.rolls, (_, old_roll, new_roll) => {
     was = old_roll else return true
     roll = new_roll else return true
-    not loses_second(was, roll) or caller_id == was.second_id()
+    second_id = was.second_id() else return true
+    if not loses_second(was, roll) or caller_id == second_id { return true }
+    if caller_id != was.first_id() { return is_lab }
+    before.disabled.has(second_id) or (not was.is_confirmed and now >= was.paired_at + 168h)
   })
 }
 

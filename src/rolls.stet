@@ -1,5 +1,5 @@
 // What a roll's photographers and the lab are shown of it.
-import server/backend { User }
+import server/backend { Now, User }
 import ../share/film { FilmSize }
 import ../share/stages { Move, Stage }
 import ../share/turns { Turn }
@@ -46,6 +46,8 @@ pub data Details {
   may_load: Bool,
   may_confirm: Bool,
   may_step_out: Bool,
+  may_release: Bool,
+  confirmation_deadline: Moment?,
   needs_colleague: Bool,
 }
 
@@ -61,7 +63,7 @@ export query mine(user: User, db: State) -> List<Summary> {
   rolls.sorted_by(roll => roll.stage.is_finished())
 }
 
-export query one(user: User, db: State, id: Text) -> Details {
+export query one(user: User, db: State, now: Now, id: Text) -> Details {
   claim succeeds == access.may_look_up(db, user, id)
 
   roll = access.visible_roll(db, user, id)
@@ -77,6 +79,8 @@ export query one(user: User, db: State, id: Text) -> Details {
     may_load: access.may_load(user, roll),
     may_confirm: access.may_confirm(user, roll),
     may_step_out: access.may_step_out(user, roll),
+    may_release: access.may_release(db, user, roll, now),
+    confirmation_deadline: access.confirmation_deadline(user, roll),
     needs_colleague: access.needs_colleague(user, roll),
   }
 }

@@ -31,6 +31,20 @@ export mutation step_out(
   remove_second(edit db, edit tx, user, id, roll, reason)
 }
 
+export mutation release(
+  user: User,
+  edit db: State,
+  edit tx: Tx,
+  id: Text,
+  partner_number: Int,
+  reason: Message,
+) {
+  claim if succeeds { (old db).rolls.row(id)?.partner_number() == partner_number }
+
+  roll = access.roll_to_release_from(db, user, id, partner_number, tx.now)
+  remove_second(edit db, edit tx, user, id, roll, reason)
+}
+
 fn remove_second(edit db: State, edit tx: Tx, user: User, id: Str, roll: Roll, reason: Message) {
   if reason.is_blank() {
     fail calls.invalid("Say why, so that nobody is left wondering.", field: "reason")

@@ -1,15 +1,16 @@
 import calls { Edit }
 import tasks
 import test_tabs { css }
-import server/scenarios { becomes_true, move_clock }
+import server/scenarios { becomes_true, checkpoint, last_as_reply, move_clock }
 import ../share/stages { Move }
+import ../share/turns { Turn }
 import ./account { signed_in }
 import ./cameras { olympus }
 import ./journey { Swap, swap_at, swap_between, swap_with_sam }
 import ./lab { search_for }
 import ./main { play }
 import ./notes { new_note, notes_seen_by }
-import ./people { id_of }
+import ./people { id_of, invited }
 import ./queue { ask_as, photographer }
 import ./roll_mail { mail_about }
 import ./rolls
@@ -124,7 +125,7 @@ test "staff who go second can step out, and can still call the roll off" with te
   play(() => {
     swap = swap_with_sam(:staff, :second, :with_first)
     sam = swap.bo.open_tab("/rolls/{swap.id}")
-    expect sam.texts(css(".moves button")) == ["Step out", "Call it off"]
+    expect sam.texts(css(".moves button")) == ["Call it off", "Step out"]
     swap.move_as(swap.bo, :with_first, :call_off, "It's fogged.")
     expect swap.step_out() fails e and e.kind is :forbidden
   })
@@ -199,5 +200,84 @@ test "if the first posts the roll as the second steps out, just one of them succ
 
     roll = swap.ann.send(Server.rolls.one(swap.id)).summary
     expect won == [roll.stage is :to_second, roll.second is none] and won[0] != won[1]
+  })
+}
+
+// ## Releasing
+
+test "the first can release a second who is still unconfirmed after seven days" with test_tabs {
+  play(() => {
+    swap = unconfirmed_swap()
+    move_clock(24h * 7 - 1m)
+    ann = signed_in("Ann")
+    expect swap.release_as(ann) fails e and e.message.contains("after seven days")
+    tab = ann.open_tab("/rolls/{swap.id}")
+    expect tab.has_text(css(".next-step"), "From Mar 8, 2027, 9:00")
+    expect not tab.is_visible("Release the second")
+
+    move_clock(1m)
+    tab.reload()
+    tab.click("Release the second")
+    tab.click("Confirm")
+    expect tab.has_text(css("dialog"), "Say why")
+    tab.type("Reason", "No reply")
+    since = checkpoint()
+    expect mail_about(["Ann", "Bo"], () => tab.click("Confirm"))
+      == ["Bo: Roll 1: you've been released, and are no longer on it."]
+    expect last_as_reply(since.outgoing_calls("MAIL")).body.lines()[2] == "https://app.example/"
+    expect tab.texts(css(".history span, .history q"))
+      == ["Ann and Bo were paired", "Ann released Bo", "No reply"]
+    expect signed_in("Bo").send(Server.queue.mine()) is none
+  })
+}
+
+test "the first can only release a confirmed second while they're disabled" {
+  play(() => {
+    swap = swap_at(:with_first)
+    move_clock(24h * 8)
+    (ann, lab) = (signed_in("Ann"), signed_in("admin"))
+    for is_disabled in [true, false] {
+      lab.send(Server.people.set_disabled(id_of(lab, "Bo"), is_disabled))
+    }
+
+    expect swap.release_as(ann) fails e and e.kind is :forbidden
+    lab.send(Server.people.set_disabled(id_of(lab, "Bo"), true))
+    expect mail_about([], () => swap.release_as(ann)) == []
+  })
+}
+
+test "staff release a second at any time before posting, unless they're on the roll" {
+  turn = each(Turn.first, Turn.second)
+  play(() => {
+    swap = swap_between(photographer("Di"), photographer("Bo"), :with_first)
+    kim = invited("kim", :staff).0
+    expect swap.release_as(photographer("Cy")) fails e and e.kind is :not_found
+    expect mail_about(["Di", "Bo"], () => swap.release_as(kim)) == [
+      "Di: Roll 1: your partner has left, so don't post it.",
+      "Bo: Roll 1: you've been released, and are no longer on it.",
+    ]
+    vacant = Swap { ..swap, partner_number: 0 }
+    expect vacant.release_as(kim) fails e and e.kind is :forbidden
+    vacant.move_as(kim, :with_first, :call_off, "That's that.")
+
+    own = swap_with_sam(:staff, turn, :with_first)
+    for person in [own.ann, own.bo] {
+      expect own.release_as(person) fails e and e.kind is :forbidden
+    }
+
+    own.move_on_from(:with_first)
+    expect own.release_as(kim) fails e and e.kind is :forbidden
+  })
+}
+
+test "being released doesn't count toward the three a week" {
+  play(() => {
+    cy = photographer("Cy")
+    for name in ["Ann", "Bo", "Di"] {
+      swap = swap_between(photographer(name), cy, :with_first)
+      swap.release_as(swap.lab)
+    }
+
+    expect ask_as(cy, :second) is none
   })
 }

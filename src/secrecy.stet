@@ -92,7 +92,7 @@ pub type Read =
   | my_cameras
   | my_request
   | my_rolls
-  | roll(id: Text)
+  | roll(now: Now, id: Text)
   | sheet(id: Text)
   | scan(id: Text, number: Int)
   | desk(staff: Staff, now: Now)
@@ -106,7 +106,7 @@ pub fn no_read_tells(db: State, user: User, secret: Secret, read: Read) -> IsKep
     :my_cameras => read_hides(db, user, secret, it => cameras.mine(user, it))
     :my_request => read_hides(db, user, secret, it => queue.mine(user, it))
     :my_rolls => read_hides(db, user, secret, it => rolls.mine(user, it))
-    :roll(id) => read_hides(db, user, secret, it => rolls.one(user, it, id))
+    :roll(now, id) => read_hides(db, user, secret, it => rolls.one(user, it, now, id))
     :sheet(id) => read_hides(db, user, secret, it => notes.sheet(user, it, id))
     :scan(id, number) => read_hides(db, user, secret, it => scans.file_of(it, user, id, number))
     :desk(staff, now) => read_hides(db, user, secret, it => lab.desk(staff, it, now))
@@ -230,6 +230,12 @@ pub fn step_out(trial: Trial, id: Text, partner: Int, reason: Message) -> IsKept
   claim result
 
   trial.hides((user, db, tx) => seconds.step_out(user, edit db, edit tx, id, partner, reason))
+}
+
+pub fn release(trial: Trial, id: Text, partner: Int, reason: Message) -> IsKept fails nothing {
+  claim result
+
+  trial.hides((user, db, tx) => seconds.release(user, edit db, edit tx, id, partner, reason))
 }
 
 pub fn write_note(trial: Trial, id: Text, number: Int, note: Edit<Note>) -> IsKept fails nothing {

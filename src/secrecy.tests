@@ -32,6 +32,7 @@ pub fn pry(outsider: TestClient, id: Str, partner_number: Int = 1) {
   _ = outsider.post_call(new_scan(id, "{frame}.gif"))
   _ = outsider.post_call(Server.seconds.confirm(id, partner_number))
   _ = outsider.post_call(Server.seconds.step_out(id, partner_number, ""))
+  _ = outsider.post_call(Server.seconds.release(id, partner_number, ""))
   for guess in ["Gulls", ""] {
     _ = outsider.post_call(Server.notes.write(id, frame, Edit.of(guess, "Neon")))
   }

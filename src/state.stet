@@ -151,7 +151,7 @@ pub State is saved_state.Stored {
     kept_departures = tx.keeps_rule("whoever leaves is recorded for good, with a reason", departed)
     proved require kept_departures
 
-    rightful = roll_rules.removes_rightfully(before, after, tx.user_id)
+    rightful = roll_rules.removes_rightfully(before, after, tx.user_id, is_lab, tx.now)
     kept_seconds = tx.keeps_rule("a second only leaves by the right hands", rightful)
     proved require kept_seconds
 

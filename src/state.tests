@@ -262,8 +262,26 @@ fn who_may_remove_bo(before: State, stage: Stage = :with_first) -> Text {
 }
 
 test "a second only leaves an unposted roll, and by the right hands" {
-  expect who_may_remove_bo(with_roll(:with_first)) == "bo"
+  var before = with_roll(:with_first)
+  expect who_may_remove_bo(before) == "bo lab"
+  before.disabled.put("bo", ())
+  expect who_may_remove_bo(before) == "ann bo lab"
   expect who_may_remove_bo(with_roll(:called_off), :called_off) == ""
+}
+
+test "a first, even on the staff, only releases a second who is unconfirmed after seven days" {
+  (first_id, is_confirmed, waited) = (each("ann", "lab"), each(true, false), each(168h - 1ms, 168h))
+  paired_at = Moment.epoch() - waited
+  roll = Roll { ..sample_roll(:with_first, "bo", first_id), paired_at, is_confirmed }
+  released = Roll {
+    ..roll,
+    pairing: Pairing { ..roll.pairing, second: none },
+    is_confirmed: false,
+    departures: [Departure { ..departure(first_id), joined_at: paired_at }],
+  }
+
+  expect who_may_change(roll, released)
+    == if waited == 168h and not is_confirmed { first_id } else { "" }
 }
 
 test "whoever leaves is recorded for good, with a reason" {

@@ -4,6 +4,7 @@ import widgets/toasts
 import ../../src/rolls { Summary }
 import ../../src/seconds
 import ./layout { DialogButtons, Modal, modal_form }
+import ./roll_track { second_name }
 
 pub view StepOutButton(roll: Summary) {
   var is_asking = false
@@ -22,6 +23,42 @@ pub view StepOutButton(roll: Summary) {
         <h2>"Roll {roll.number}: step out?"</h2>
         <p>
           "We'll look for a new partner for {roll.first.name}, and won't pair you two again. The roll still counts toward your three a week. This can't be undone."
+        </p>
+        <ReasonField/>
+        <DialogButtons accept="Confirm" on.cancel={@is_asking = false}/>
+      </form>
+    </Modal>
+  }
+}
+
+pub view ReleaseButton(roll: Summary) {
+  var is_asking = false
+
+  // Both are as of when the dialog opened, since the partner may change behind that.
+  var shown_partner = 0
+  var name = ""
+
+  <button
+    on.click={
+      @shown_partner = roll.partner_number
+      @name = second_name(roll)
+      @is_asking = true
+    }
+  >
+    "Release the second"
+  </button>
+  if @is_asking {
+    <Modal aria-label="Roll {roll.number}" on.close={@is_asking = false}>
+      <form
+        id={modal_form}
+        on.submit={
+          await Server.seconds.release(roll.id, @shown_partner, form)
+          @is_asking = false
+        }
+      >
+        <h2>"Roll {roll.number}: release {@name}?"</h2>
+        <p>
+          "This takes them off the roll, and we'll look for a new partner. If the film has already gone to them, call the roll off instead. This can't be undone."
         </p>
         <ReasonField/>
         <DialogButtons accept="Confirm" on.cancel={@is_asking = false}/>

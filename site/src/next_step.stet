@@ -1,18 +1,19 @@
 // What happens to a roll next, with a button for each move that this person may make.
 import calls
+import locale
 import ../../share/film { FilmSize }
 import ../../share/stages { Move, Stage }
 import ../../src/journey { Position }
 import ../../src/rolls { Details, Summary }
 import ../../src/seconds
 import ./layout { DialogButtons, Modal, modal_form }
-import ./leaving { StepOutButton }
+import ./leaving { ReleaseButton, StepOutButton }
 import ./roll_track { needs_partner, second_name }
 
 pub view NextStep(details: Details) {
   if details.must_not_post {
     <p class="alert warning">
-      "{second_name(details.summary)} is unavailable, so don't post the roll. You can call it off"
+      "{second_name(details.summary)} is unavailable, so don't post the roll. You can release them or call it off"
       if details.summary.is_confirmed {
         ", or mark it as sent if it has already gone."
       } else {
@@ -35,6 +36,9 @@ pub view NextStep(details: Details) {
     if details.summary.stage is :with_first and not details.summary.is_confirmed {
       <p class="alert">
         "{second_name(details.summary)} has yet to confirm that they're still in, so the roll can't be posted."
+        if details.confirmation_deadline is some(deadline) {
+          " From {locale.date_time(deadline)}, you can release them."
+        }
       </p>
     }
   }
@@ -64,12 +68,13 @@ pub view NextStep(details: Details) {
           "I'm still in"
         </button>
       }
-      if details.may_step_out { <StepOutButton roll={details.summary}/> }
       // An ordinary check-in gets a new button, or it would be stopped as a decision that's out of
       // date.
       for move in details.moves key (move, details.summary.stage.skips_ahead(move)) {
         <MoveButton roll={details.summary} move={move} is_expected={not details.must_not_post}/>
       }
+      if details.may_step_out { <StepOutButton roll={details.summary}/> }
+      if details.may_release { <ReleaseButton roll={details.summary}/> }
     </div>
   }
 }
