@@ -161,7 +161,7 @@ const time_to_confirm = 24h * 7
 // Returns when the user may first release their partner for not confirming, if that may come.
 pub fn confirmation_deadline(user: User, roll: Roll) -> Moment? {
   if not may_load(user, roll) or roll.is_confirmed or roll.needs_partner() { return none }
-  roll.paired_at + time_to_confirm
+  roll.second_since() + time_to_confirm
 }
 
 pub fn may_release(db: State, user: User, roll: Roll, now: Moment) -> Bool {

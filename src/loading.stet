@@ -1,11 +1,13 @@
 // The film that the first photographer loads.
 import calls { Edit }
-import server/backend { User }
+import server/backend { Tx, User }
 import ../share/film { Speed }
 import ./access
 import ./pairing { Pairing }
 import ./roll { Roll, Stock }
+import ./roll_mail
 import ./state { State }
+import ./vacancies
 
 pub data Film { stock: Stock, speed: Speed, frames: Int }
 
@@ -13,7 +15,13 @@ pub fn film_of(roll: Roll) -> Film {
   Film { stock: roll.stock, speed: roll.pairing.speed, frames: roll.frames }
 }
 
-export mutation change(user: User, edit db: State, id: Text, film: Edit<Film>) -> Film {
+export mutation change(
+  user: User,
+  edit db: State,
+  edit tx: Tx,
+  id: Text,
+  film: Edit<Film>,
+) -> Film {
   saved = access.roll_to_load(db, user, id)
   loaded = film.over(film_of(saved))
   check_fits(saved, loaded)
@@ -23,6 +31,10 @@ export mutation change(user: User, edit db: State, id: Text, film: Edit<Film>) -
 
   pairing = Pairing { ..saved.pairing, speed: loaded.speed }
   db.rolls.put(id, Roll { ..saved, pairing, stock: loaded.stock, frames: loaded.frames })
+  if vacancies.fill_from_queue(edit db, id, tx.now) {
+    roll_mail.announce_pairing(edit tx, id, db.rolls.get(id) else panic("it has just been saved"))
+  }
+
   loaded
 }
 

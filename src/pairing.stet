@@ -32,6 +32,16 @@ pub fn Offer.includes(self, seat: Seat) -> Bool {
   seat.user_id == @user_id and seat.wish == @wish and @cameras.has(seat.camera)
 }
 
+// Returns none unless they'd go second, with a camera that accepts the film that's loaded.
+pub fn Pairing.seat_for(self, offer: Offer) -> Seat? {
+  claim (result is not none) == could_go_second(self, offer)
+  claim if result is some(seat) { offer.includes(seat) }
+
+  if offer.user_id == @first.user_id or not offer.wish.allows(:second) { return none }
+  camera = try offer.cameras.first_where(camera => camera.accepts(@size, @speed))
+  Seat { user_id: offer.user_id, wish: offer.wish, camera }
+}
+
 // Pairs the newcomer with the first in `queue` who suits them.
 pub fn find_pairing(queue: [Offer], newcomer: Offer) -> Pairing? {
   // Nobody is left waiting beside someone who suits them, and nobody is passed over.
@@ -89,6 +99,12 @@ pub spec fn are_compatible(a: Offer, b: Offer) -> Bool {
 spec fn some_film_fits(a: Camera, b: Camera) -> Bool {
   a.size == b.size and any speed: Int {
     a.slowest <= speed <= a.fastest and b.slowest <= speed <= b.fastest
+  }
+}
+
+pub spec fn could_go_second(pairing: Pairing, offer: Offer) -> Bool {
+  offer.user_id != pairing.first.user_id and offer.wish != :first and any camera in offer.cameras {
+    camera.size == pairing.size and camera.slowest <= pairing.speed <= camera.fastest
   }
 }
 

@@ -20,7 +20,7 @@ pub fn find_partner(db: State, offer: Offer) -> Pairing? {
 }
 
 // Those who haven't shared a roll with this user, in the order that they asked.
-fn waiting_strangers(db: State, user_id: Str) -> List<Offer> {
+pub fn waiting_strangers(db: State, user_id: Str) -> List<Offer> {
   claim every offer in result { is_from_a_stranger(db, offer, user_id) }
   claim every id: Text {
     db.requests.row(id) is none or is_listed_if_stranger(db, result, id, user_id)
@@ -51,7 +51,7 @@ fn waiting_strangers(db: State, user_id: Str) -> List<Offer> {
   offers
 }
 
-fn have_met(db: State, a: Str, b: Str) -> Bool {
+pub fn have_met(db: State, a: Str, b: Str) -> Bool {
   claim result == not are_strangers(db, a, b)
 
   db.rolls.find(it => it.partners, partners_key(a, b)) is not none
@@ -74,15 +74,15 @@ pub spec fn partner_in(pairing: Pairing, user_id: Str) -> Text {
   }
 }
 
-spec fn is_from_a_stranger(db: State, offer: Offer, user_id: Str) -> Bool {
+pub spec fn is_from_a_stranger(db: State, offer: Offer, user_id: Str) -> Bool {
   identical(offer_of(db, offer.user_id), some(offer)) and are_strangers(db, offer.user_id, user_id)
 }
 
-spec fn is_listed_if_stranger(db: State, offers: [Offer], id: Str, user_id: Str) -> Bool {
+pub spec fn is_listed_if_stranger(db: State, offers: [Offer], id: Str, user_id: Str) -> Bool {
   not are_strangers(db, id, user_id) or any offer in offers { offer.user_id == id }
 }
 
-spec fn is_in_order(db: State, offers: [Offer]) -> Bool {
+pub spec fn is_in_order(db: State, offers: [Offer]) -> Bool {
   every j in 0..offers.size {
     every i in 0..j { is_no_later(db, offers[i].user_id, offers[j].user_id) }
   }

@@ -10,6 +10,7 @@ import ./partners { find_partner, is_no_later, partner_in }
 import ./roll { Roll }
 import ./roll_mail
 import ./state { Request, State }
+import ./vacancies
 
 const most_rolls_a_week = 3
 const week = 24h * 7
@@ -21,7 +22,7 @@ export query mine(user: User, db: State) -> OwnRequest? {
   OwnRequest { wish: request.wish, cameras: request.cameras, since: request.since }
 }
 
-// Returns the new roll's id, or none if the caller has to wait.
+// Returns the id of the caller's roll, or none if the caller has to wait.
 export mutation ask(
   user: User,
   edit db: State,
@@ -56,7 +57,7 @@ export mutation ask(
 
   check_may_ask(db, user, wish, tx.now)
   id = try pair_or_wait(edit db, edit tx, user, wish, camera_ids)
-  roll_mail.announce_pairing(edit tx, id, db.rolls.get(id) else panic("it has just been started"))
+  roll_mail.announce_pairing(edit tx, id, db.rolls.get(id) else panic("it has just been saved"))
   id
 }
 
@@ -64,6 +65,7 @@ export mutation ask(
 fn pair_or_wait(edit db: State, edit tx: Tx, user: User, wish: Wish, camera_ids: [Text]) -> Text? {
   cameras = chosen_cameras(db, user, camera_ids)
   offer = Offer { user_id: user.id, wish, cameras }
+  if vacancies.join_waiting_roll(edit db, offer, tx.now) is some(id) { return id }
   if find_partner(db, offer) is some(found) { return start_roll(edit db, edit tx, user, found) }
 
   db.requests.insert(user.id, Request { wish, cameras, since: tx.now, ticket: tx.new_id() })
@@ -96,8 +98,8 @@ fn check_may_ask(db: State, user: User, wish: Wish, now: Moment) {
 // person out of the queue.
 fn rolls_this_week(db: State, user: User, now: Moment) -> Int {
   kept = access.own_rolls(db, user).count(((_, roll)) => {
-    now - roll.paired_at < week
-      and (roll.stage is not :called_off or roll.steps.last()?.user_id == user.id)
+    since = if roll.first_id() == user.id { roll.paired_at } else { roll.second_since() }
+    now - since < week and (roll.stage is not :called_off or roll.steps.last()?.user_id == user.id)
   })
 
   kept + access.own_departures(db, user).count(it => it.stepped_out() and now - it.joined_at < week)

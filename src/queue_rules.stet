@@ -1,5 +1,6 @@
 // The tests behind the rules for the queue in `State.rules`. Like those in roll_rules.stet, they
 // don't call access.stet.
+import ./roll_rules { gains }
 import ./state { State }
 
 pub fn asks_in_own_name(before: State, after: State, caller_id: Str, now: Moment) -> Bool {
@@ -28,8 +29,5 @@ pub fn drops_only(before: State, after: State, caller_id: Str, may_drop: fn(Str)
 }
 
 fn gets_a_roll(before: State, after: State, user_id: Str) -> Bool {
-  not after.rolls.all_changes(before.rolls, (_, old_roll, new_roll) => {
-    roll = new_roll else return true
-    old_roll is not none or (roll.first_id() != user_id and roll.second_id() != user_id)
-  })
+  not after.rolls.all_changes(before.rolls, (_, was, roll) => not gains(was, roll, user_id))
 }

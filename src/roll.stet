@@ -35,6 +35,7 @@ pub data Roll {
   steps: List<Step> = [],
   is_confirmed: Bool = true,  // Whether it has a second who has said that they're in, or needn't.
   departures: List<Departure> = [],
+  replaced_at: Moment? = none,  // when it last got a new second
 }
   where 1 <= frames <= pairing.size.most_frames
     and (if is_confirmed { pairing.second is not none } else { stage is :with_first | :called_off })
@@ -46,6 +47,11 @@ pub fn Roll.first_id(self) -> Str { @pairing.first.user_id }
 pub fn Roll.second_id(self) -> Str? { @pairing.second?.user_id }
 
 pub fn Roll.needs_partner(self) -> Bool { @stage is :with_first and @pairing.second is none }
+
+pub fn Roll.second_since(self) -> Moment { @replaced_at else @paired_at }
+
+// Its place among the rolls that need a partner.
+pub fn Roll.ticket(self) -> Str { @departures.last()?.ticket else "" }
 
 // Counts its seconds from 1, and is 0 while it has none. A page sends back the one that it showed.
 pub fn Roll.partner_number(self) -> Int {
@@ -74,6 +80,7 @@ pub fn Roll.check_has_frame(self, number: Int) {
 pub data RollIndexes {
   photographer: store.Index<Text>,
   leaver: store.Index<Text>,
+  needs_partner: store.Index<()>,
   partners: store.Index<(Text, Text)>,
 }
 
@@ -81,6 +88,7 @@ pub RollIndexes is store.Indexes<Text, Roll> {
   // `partners` is unique, which makes the store refuse a second roll for the same two people.
   fn add_keys(edit self, _id: Text, roll: Roll) {
     @photographer.add(roll.first_id())
+    if roll.needs_partner() { @needs_partner.add(()) }
     if roll.second_id() is some(second_id) {
       @photographer.add(second_id)
       @partners.add_unique(partners_key(roll.first_id(), second_id))

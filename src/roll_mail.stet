@@ -38,10 +38,11 @@ pub fn announce(edit tx: Tx, roll_id: Str, roll: Roll) {
   if roll.second_id() is some(second_id) { tell(edit tx, second_id, roll_id, roll, news) }
 }
 
-// Call this in the change that pairs a roll. Whoever is told was waiting, so a second has to
+// Call this in the change that gives a roll a second. One who is told was waiting, so has to
 // confirm.
 pub fn announce_pairing(edit tx: Tx, roll_id: Str, roll: Roll) {
-  tell(edit tx, roll.first_id(), roll_id, roll, "we've found you a partner")
+  partner = if roll.departures.is_empty() { "a partner" } else { "a new partner" }
+  tell(edit tx, roll.first_id(), roll_id, roll, "we've found you {partner}")
   ask_to_confirm(edit tx, roll_id, roll)
 }
 
@@ -54,8 +55,16 @@ pub fn announce_confirmation(edit tx: Tx, roll_id: Str, roll: Roll) {
   tell(edit tx, roll.first_id(), roll_id, roll, "your partner has confirmed, so you can post it")
 }
 
+// The same change may have found the roll a new second.
 pub fn announce_departure(edit tx: Tx, roll_id: Str, roll: Roll) {
-  tell(edit tx, roll.first_id(), roll_id, roll, "your partner has left, so don't post it")
+  next = if roll.needs_partner() {
+    "so don't post it"
+  } else {
+    "and we've found you a new one, who has yet to confirm"
+  }
+
+  tell(edit tx, roll.first_id(), roll_id, roll, "your partner has left, {next}")
+  ask_to_confirm(edit tx, roll_id, roll)
   left = roll.departures.last() else panic("someone has just left")
   tell(edit tx, left.user_id, none, roll, "you've been released, and are no longer on it")
 }

@@ -8,12 +8,43 @@ import ./state { State }
 // The caller's own request is the one that's being answered, so it was never in the queue.
 pub fn pairs_only_volunteers(before: State, after: State, caller_id: Str) -> Bool {
   after.rolls.all_changes(before.rolls, (_, old_roll, new_roll) => {
-    if old_roll is not none { return true }
     roll = new_roll else return true
+    if old_roll is some(was) {
+      seat = new_second(was, roll) else return true
+      return if roll.is_confirmed {
+        is_asking(before, after, seat, caller_id)
+      } else {
+        uses_up_request(before, after, seat)
+      }
+    }
+
     first = roll.pairing.first
     second = roll.pairing.second else return false
     (is_asking(before, after, first, caller_id) and uses_up_request(before, after, second))
       or (is_asking(before, after, second, caller_id) and uses_up_request(before, after, first))
+  })
+}
+
+fn new_second(was: Roll, roll: Roll) -> Seat? {
+  if roll.pairing.second == was.pairing.second { none } else { roll.pairing.second }
+}
+
+// Whether this change puts the person on the roll.
+pub fn gains(old_roll: Roll?, new_roll: Roll?, user_id: Str) -> Bool {
+  new_roll?.turn_of(user_id) is not none and old_roll?.turn_of(user_id) is none
+}
+
+// A change may fill several rolls, but not with one request.
+pub fn seats_each_once(before: State, after: State) -> Bool {
+  after.rolls.all_changes(before.rolls, (id, old_roll, new_roll) => {
+    was = old_roll else return true
+    roll = new_roll else return true
+    seat = new_second(was, roll) else return true
+    after.rolls.all_changes(
+      before.rolls,
+      (other_id, old_other, new_other) => other_id == id
+        or not gains(old_other, new_other, seat.user_id),
+    )
   })
 }
 
@@ -43,7 +74,7 @@ pub fn keeps_seats(before: State, after: State) -> Bool {
     roll = new_roll else return false
     roll.pairing.first == was.pairing.first
       and (roll.pairing.second == was.pairing.second
-        or (was.stage is :with_first and roll.stage is :with_first and roll.pairing.second is none))
+        or (was.stage is :with_first and roll.stage is :with_first))
   })
 }
 
@@ -52,9 +83,20 @@ pub fn only_second_confirms(before: State, after: State, caller_id: Str) -> Bool
   after.rolls.all_changes(before.rolls, (_, old_roll, new_roll) => {
     roll = new_roll else return true
     was = old_roll else return roll.is_confirmed == (roll.second_id() == caller_id)
-    if roll.pairing.second != was.pairing.second { return not roll.is_confirmed }
+    if roll.pairing.second != was.pairing.second {
+      return not roll.is_confirmed or roll.second_id() == caller_id
+    }
+
     roll.is_confirmed == was.is_confirmed
       or (roll.is_confirmed and was.stage is :with_first and roll.second_id() == caller_id)
+  })
+}
+
+pub fn dates_replacements(before: State, after: State, now: Moment) -> Bool {
+  after.rolls.all_changes(before.rolls, (_, old_roll, new_roll) => {
+    roll = new_roll else return true
+    was = old_roll else return roll.replaced_at is none
+    roll.replaced_at == if new_second(was, roll) is none { was.replaced_at } else { some(now) }
   })
 }
 
@@ -66,7 +108,7 @@ pub fn records_departures(before: State, after: State, caller_id: Str, now: Mome
     departure = roll.departures.last() else return false
     roll.departures[..roll.departures.size - 1] == was.departures
       and departure.user_id == was.second_id()
-      and departure.joined_at == was.paired_at
+      and departure.joined_at == was.second_since()
       and departure.left_at == now
       and departure.by_id == caller_id
       and not departure.reason.is_blank()
@@ -90,7 +132,7 @@ pub fn removes_rightfully(
     second_id = was.second_id() else return true
     if not loses_second(was, roll) or caller_id == second_id { return true }
     if caller_id != was.first_id() { return is_lab }
-    before.disabled.has(second_id) or (not was.is_confirmed and now >= was.paired_at + 168h)
+    before.disabled.has(second_id) or (not was.is_confirmed and now >= was.second_since() + 168h)
   })
 }
 

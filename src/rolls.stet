@@ -38,6 +38,7 @@ pub data Details {
   summary: Summary,
   events: List<Event>,
   leavers: List<Leaver>,
+  second_since: Moment,
   moves: List<Move>,
   send_to: Parcel?,
   must_not_post: Bool,
@@ -71,6 +72,7 @@ export query one(user: User, db: State, now: Now, id: Text) -> Details {
     summary: summarize(db, user, id, roll),
     events: history(db, roll),
     leavers: roll.departures.map(departure => leaver(db, departure)),
+    second_since: roll.second_since(),
     moves: Move.all.filter(move => access.may_move(user, roll, move)),
     send_to: parcel(db, user, roll),
     must_not_post: access.must_not_post(db, user, roll),

@@ -7,6 +7,7 @@ import ./pairing { Pairing }
 import ./roll { Departure, Roll }
 import ./roll_mail
 import ./state { State }
+import ./vacancies
 
 // People forget that they queued, so nothing is posted to them until they've done this.
 export mutation confirm(user: User, edit db: State, edit tx: Tx, id: Text, partner_number: Int) {
@@ -52,7 +53,7 @@ fn remove_second(edit db: State, edit tx: Tx, user: User, id: Str, roll: Roll, r
 
   departure = Departure {
     user_id: roll.second_id() else panic("access.stet has allowed this"),
-    joined_at: roll.paired_at,
+    joined_at: roll.second_since(),
     left_at: tx.now,
     by_id: user.id,
     reason,
@@ -67,5 +68,6 @@ fn remove_second(edit db: State, edit tx: Tx, user: User, id: Str, roll: Roll, r
   }
 
   db.rolls.put(id, vacant)
-  roll_mail.announce_departure(edit tx, id, vacant)
+  _ = vacancies.fill_from_queue(edit db, id, tx.now)
+  roll_mail.announce_departure(edit tx, id, db.rolls.get(id) else panic("it has just been saved"))
 }

@@ -205,7 +205,7 @@ pub fn leave(trial: Trial) -> IsKept fails nothing {
 pub fn change_film(trial: Trial, id: Text, film: Edit<Film>) -> IsKept fails nothing {
   claim result
 
-  trial.hides((user, db, _) => loading.change(user, edit db, id, film))
+  trial.hides((user, db, tx) => loading.change(user, edit db, edit tx, id, film))
 }
 
 pub fn advance(

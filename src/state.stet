@@ -137,6 +137,10 @@ pub State is saved_state.Stored {
     kept_volunteers = tx.keeps_rule("a request gets one roll, on its own terms", only_volunteers)
     proved require kept_volunteers
 
+    seated_once = roll_rules.seats_each_once(before, after)
+    kept_once = tx.keeps_rule("one change puts nobody on two rolls", seated_once)
+    proved require kept_once
+
     kept_seats = tx.keeps_rule(
       "a roll keeps its first, and its second once it's posted",
       roll_rules.keeps_seats(before, after),
@@ -146,6 +150,10 @@ pub State is saved_state.Stored {
     confirmed = roll_rules.only_second_confirms(before, after, tx.user_id)
     kept_confirmations = tx.keeps_rule("a second from the queue confirms for themselves", confirmed)
     proved require kept_confirmations
+
+    dated = roll_rules.dates_replacements(before, after, tx.now)
+    kept_dates = tx.keeps_rule("a roll says truly when its new second joined", dated)
+    proved require kept_dates
 
     departed = roll_rules.records_departures(before, after, tx.user_id, tx.now)
     kept_departures = tx.keeps_rule("whoever leaves is recorded for good, with a reason", departed)

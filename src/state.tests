@@ -305,6 +305,66 @@ test "whoever leaves is recorded for good, with a reason" {
   expect who_may_start(Roll { ..roll, departures: [Departure { ..left, user_id: "cy" }] }) == ""
 }
 
+// Cy has taken Bo's place.
+fn refilled(is_confirmed: Bool, first_id: Str = "ann") -> Roll {
+  roll = sample_roll(:with_first, "cy", first_id)
+  Roll { ..roll, is_confirmed, departures: [departure("bo")], replaced_at: Moment.epoch() }
+}
+
+fn who_may_refill(roll: Roll, cys_request: Request?, removes_it: Bool = true) -> Text {
+  var before = with_queue([])
+  before.rolls.put("roll", vacant([departure("bo")]))
+  if cys_request is some(waiting) { before.requests.put("cy", waiting) }
+  who_may(before, db => {
+    db.rolls.put("roll", roll)
+    if removes_it { db.requests.remove("cy") }
+  })
+}
+
+test "a new second has either just asked, or is taken from the queue and has to confirm" {
+  expect who_may_refill(refilled(true), none) == "cy"
+  expect who_may_refill(refilled(false), none) == ""
+  expect who_may_refill(refilled(true), request(:second)) == "cy"
+  expect who_may_refill(refilled(false), request(:second)) == "ann bo cy lab"
+  expect who_may_refill(refilled(false), request(:second), removes_it: false) == ""
+  expect who_may_refill(refilled(false), each(request(:first), request(:second, olympus))) == ""
+  for replaced_at in [none, some(another_day)] {
+    expect who_may_refill(Roll { ..refilled(true), replaced_at }, none) == ""
+    expect who_may_change(refilled(true), Roll { ..refilled(true), replaced_at }) == ""
+  }
+}
+
+test "one change puts nobody on two rolls" {
+  var before = with_queue([])
+  before.requests.put("cy", request(:second))
+  for first_id in ["ann", "di"] {
+    roll = refilled(false, first_id)
+    before.rolls.put(first_id, Roll { ..roll, pairing: Pairing { ..roll.pairing, second: none } })
+  }
+
+  allowed = who_may(before, db => {
+    for first_id in ["ann", "di"] { db.rolls.put(first_id, refilled(false, first_id)) }
+    db.requests.remove("cy")
+  })
+
+  expect allowed == ""
+}
+
+test "a posted roll keeps its second, even if the change is otherwise in order" {
+  var before = with_queue([])
+  before.cameras.put(("lab", "1"), KitItem { camera: pentax })
+  for (stage, allowed) in [(Stage.with_first, "lab"), (Stage.to_second, "")] {
+    before.rolls.put("roll", sample_roll(stage))
+    taken_over = Roll {
+      ..sample_roll(stage, "lab"),
+      departures: [departure("lab")],
+      replaced_at: Moment.epoch(),
+    }
+
+    expect who_may(before, db => db.rolls.put("roll", taken_over)) == allowed
+  }
+}
+
 table movers(from: Stage, to: Stage) -> Str {
   :with_first                           | :to_second   => "ann"
   :to_second                            | :with_second => "bo"

@@ -80,7 +80,11 @@ view PartnerChanges(details: Details) {
       "{leaver.name} stepped out"
     }
 
+    if i > 0 { <Entry text="{leaver.name} joined" at={leaver.joined_at}/> }
     <Entry text={text} at={leaver.left_at} message={leaver.reason}/>
+  }
+  if not details.leavers.is_empty() and details.summary.second is some(second) {
+    <Entry text="{second.name} joined" at={details.second_since}/>
   }
 }
 

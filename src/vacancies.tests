@@ -1,0 +1,212 @@
+import tasks
+import test_tabs { css }
+import server/scenarios { TestClient, becomes_true, checkpoint, move_clock, wait }
+import ../share/film { Camera }
+import ../share/stages { Stage }
+import ./account { signed_in }
+import ./cameras { holga, olympus, pentax }
+import ./journey { Swap, swap_at, swap_between }
+import ./lab { search_for }
+import ./main { play }
+import ./notes { new_note, notes_seen_by }
+import ./people { invited }
+import ./queue { ask_as, equipped, photographer }
+import ./roll_mail { mail_about }
+import ./rolls { confirm }
+import ./scans { new_scan }
+import ./seconds
+
+with scenarios
+
+const please_confirm = "we've found you a partner, so please confirm that you're still in."
+
+// The same roll, now that this person has become its next second.
+pub fn taken_over(swap: Swap, second: TestClient) -> Swap {
+  Swap { ..swap, bo: second, partner_number: swap.partner_number + 1 }
+}
+
+fn queued(name: Str, camera: Camera = pentax) -> TestClient {
+  person = photographer(name, camera)
+  expect ask_as(person, :second) is none
+  person
+}
+
+fn queue_of(swap: Swap) -> List<Text> {
+  swap.lab.send(Server.lab.desk()).queue.map(row => copy row.name)
+}
+
+// Each roll's second, in the order of the rolls' numbers.
+fn seconds_of(swap: Swap) -> List<Text> {
+  swap.lab.send(Server.lab.desk()).rolls.map(row => copy row.second)
+}
+
+test "a roll takes the first in the queue who fits, and keeps its film and notes" with test_tabs {
+  play(() => {
+    swap = swap_at(:with_first)
+    swap.load(100)
+    _ = swap.ann.send(new_note(swap, 1, "herons"))
+    _ = (queued("Cy", Camera { ..pentax, slowest: 400, fastest: 800 }), queued("Di", holga))
+    (ed, _) = (queued("Ed", olympus), queued("Flo"))
+    since = checkpoint()
+    expect mail_about(["Ann", "Ed"], () => swap.step_out("Moving house")) == [
+      "Ann: Roll 1: your partner has left, and we've found you a new one, who has yet to confirm.",
+      "Ed: Roll 1: {please_confirm}",
+    ]
+    expect since.places_reached("Moving house").is_empty()
+    expect queue_of(swap) == ["Cy", "Di", "Flo"]
+
+    tab = swap.ann.open_tab("/rolls/{swap.id}")
+    expect tab.texts(css("h1")) == ["Roll 1"] and tab.has_text(css(".film-facts"), "ISO 100")
+    expect tab.texts(css(".history span"))
+      == ["Ann and Bo were paired", "Bo stepped out", "Ed joined"]
+    expect tab.count(css("address")) == 0
+
+    with_ed = taken_over(swap, ed)
+    expect with_ed.move_on_from(:with_first) fails e and e.kind is :forbidden
+    ed.send(Server.seconds.confirm(swap.id, 2))
+    for stage in Stage.all[..5] { with_ed.move_on_from(stage) }
+    swap.lab.send(new_scan(swap.id, "1.gif"))
+    expect notes_seen_by(ed, swap) == ["1: herons/"]
+      and ed.get("/scans/{swap.id}/1").status() == 200
+    expect notes_seen_by(swap.bo, swap) fails e and e.kind is :not_found
+    expect swap.bo.get("/scans/{swap.id}/1").status() == 404
+  })
+}
+
+test "someone who asks gets the roll that has waited longest, ahead of anyone in the queue"
+    with test_tabs {
+  play(() => {
+    one = swap_at(:with_first)
+    two = swap_between(photographer("Cy"), photographer("Hal"), :with_first)
+    _ = ask_as(photographer("Di"), :first)
+    two.step_out()
+    one.step_out()
+    expect search_for(one.lab.open_tab("/lab"), "Needs a partner") == ["Roll 2", "Roll 1"]
+
+    ed = photographer("Ed")
+    expect mail_about(["Cy"], () => { _ = ask_as(ed, :either) })
+      == ["Cy: Roll 2: we've found you a new partner."]
+    expect two.ann.send(Server.rolls.one(two.id)).send_to?.address == "1 Ed Street"
+    expect ask_as(photographer("Flo"), :either) == one.id
+    _ = ask_as(photographer("Gus"), :either)
+    expect seconds_of(one) == ["Flo", "Ed", "Gus"] and queue_of(one) == []
+  })
+}
+
+test "changing the film finds a partner at once, but never one who left, or the first themselves" {
+  play(() => {
+    swap = swap_at(:with_first)
+    swap.load(100)
+    swap.step_out()
+    expect ask_as(swap.bo, :second) is none
+    _ = queued("Cy", Camera { ..pentax, slowest: 200, fastest: 800 })
+    expect ask_as(swap.ann, :second) is none
+
+    expect mail_about(["Cy"], () => swap.load(400)) == ["Cy: Roll 1: {please_confirm}"]
+    expect seconds_of(swap) == ["Cy"] and queue_of(swap) == ["Bo", "Ann"]
+    expect swap.ann.send(Server.rolls.one(swap.id)).shared_speeds == [200, 400, 800]
+    expect swap.load(100) fails e and e.field == "speed"
+  })
+}
+
+// The page may or may not have heard of the change by the time that Ann confirms.
+test "a roll is only sent from a page that showed its present partner" with test_tabs {
+  has_heard = each(false, true)
+  play(() => {
+    (swap, cy) = (swap_at(:with_first), photographer("Cy"))
+    ann = swap.ann.open_tab("/rolls/{swap.id}")
+    ann.click("Mark as sent")
+    ann.set_network(if has_heard { :offline } else { :late_request(2s) })
+    if not has_heard { ann.click("Confirm") }
+    swap.step_out()
+    expect ask_as(cy, :second) == swap.id
+    ann.set_network(:ok)
+    expect becomes_true(40s, () => ann.texts(css("address")) == ["1 Cy Street"])
+    if has_heard { ann.click("Confirm") }
+    expect becomes_true(10s, () => ann.has_text(css("body"), "Your partner has changed"))
+    expect swap.ann.send(Server.rolls.one(swap.id)).summary.stage is :with_first
+
+    if ann.is_visible("Cancel") { ann.click("Cancel") }
+    ann.click("Mark as sent")
+    expect ann.has_text(css("dialog .warning"), "Your partner is now Cy.")
+    ann.click("Confirm")
+    expect ann.is_visible("In the post to Cy")
+  })
+}
+
+test "the lab can't release a new partner from a page that showed the old one" with test_tabs {
+  play(() => {
+    (swap, _) = (swap_at(:with_first), queued("Cy"))
+    office = swap.lab.open_tab("/rolls/{swap.id}")
+    office.click("Release the second")
+    office.type("Reason", "Bo phoned")
+    swap.step_out()
+    expect becomes_true(15s, () => office.screen().contains("Cy joined"))
+    office.click("Confirm")
+    expect office.has_text(css("dialog"), "This roll's partner has changed")
+    expect seconds_of(swap) == ["Cy"]
+  })
+}
+
+test "a new second's seven days, and their week, run from when they join" {
+  play(() => {
+    swap = swap_at(:with_first)
+    move_clock(24h * 6)
+    cy = queued("Cy")
+    swap.release_as(signed_in("admin"))
+    for name in ["Di", "Ed"] { _ = swap_between(photographer(name), cy, :with_first) }
+
+    move_clock(24h * 7 - 1m)
+    expect taken_over(swap, cy).release_as(signed_in("Ann")) fails e and e.kind is :forbidden
+    expect ask_as(signed_in("Cy"), :first) fails e and e.message.contains("3 rolls in a week")
+    move_clock(1m)
+    taken_over(swap, cy).release_as(signed_in("Ann"))
+  })
+}
+
+test "a roll with three seconds counts once, and staff who left it can develop it but not read it"
+    with test_tabs {
+  play(() => {
+    swap = swap_at(:with_first)
+    _ = swap.ann.send(new_note(swap, 1, "herons"))
+    swap.release_as(swap.lab)
+    with_sam = taken_over(swap, equipped(invited("sam", :staff).0, "sam"))
+    _ = ask_as(with_sam.bo, :second)
+    with_sam.step_out("Too busy")
+    with_cy = taken_over(with_sam, photographer("Cy"))
+    _ = ask_as(with_cy.bo, :second)
+
+    for name in ["Di", "Ed"] { _ = swap_between(swap.ann, photographer(name), :with_first) }
+    expect ask_as(swap.ann, :first) fails e and e.message.contains("3 rolls in a week")
+
+    by_sam = Swap { ..with_cy, lab: with_sam.bo }
+    for stage in Stage.all[..5] {
+      by_sam.move_on_from(stage)
+      expect notes_seen_by(with_sam.bo, swap).is_empty()
+    }
+
+    expect notes_seen_by(with_cy.bo, swap) == ["1: herons/"]
+    expect with_cy.bo.open_tab("/rolls/{swap.id}").texts(css(".history span, .history q"))[..8] == [
+      "Ann and Bo were paired",
+      "Admin released Bo",
+      "No reply",
+      "sam joined",
+      "sam stepped out",
+      "Too busy",
+      "Cy joined",
+      "Ann posted it on",
+    ]
+  })
+}
+
+test "if three people ask as a second steps out, just one of them gets the roll" {
+  play(() => {
+    swap = swap_at(:with_first)
+    askers = ["Cy", "Di", "Ed"].map(name => photographer(name))
+    _ = simulate(only: [], () => tasks.map_index(4, i => {
+      if i == 3 { swap.step_out() } else { _ = ask_as(askers[i], :second) }
+    }))
+
+    expect (seconds_of(swap) + queue_of(swap)).sorted() == ["Cy", "Di", "Ed"]
+  })
+}
