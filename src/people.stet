@@ -16,6 +16,7 @@ import ./roles
 import ./roles { Role }
 import ./roll_mail
 import ./state { database, State }
+import ./vacancies
 
 // If the role went to whoever joined first, a stranger could take over a new server. If no admin
 // can sign in, a new ADMIN_EMAIL adds another, who can then disable the old ones.
@@ -31,12 +32,26 @@ pub fn add_first_admin() {
 
 // An earlier release may have disabled accounts without listing them.
 pub fn list_disabled_accounts() {
-  database.change(rules.no_caller(), (db, tx) => {
-    for member in tx.members.list().items {
-      if member.disabled == db.disabled.has(member.id) { continue }
-      if member.disabled { db.disabled.put(member.id, ()) } else { db.disabled.remove(member.id) }
-    }
-  })
+  for member in database.members().list().items {
+    if member.disabled == database.state().disabled.has(member.id) { continue }
+    database.change(rules.no_caller(), (db, tx) => {
+      if member.disabled {
+        db.disabled.put(member.id, ())
+      } else {
+        list_as_enabled(edit db, edit tx, member.id)
+      }
+    })
+  }
+}
+
+// Their rolls are no longer passed over, so they take whoever in the queue fits.
+fn list_as_enabled(edit db: State, edit tx: Tx, id: Str) {
+  db.disabled.remove(id)
+  filled = vacancies.fill_rolls_of(edit db, id, tx.now)
+  rolls = filled.map(
+    roll_id => (copy roll_id, db.rolls.get(roll_id) else panic("it has just been saved"))
+  )
+  roll_mail.announce_pairings(edit tx, rolls)
 }
 
 pub data Person {
@@ -85,7 +100,7 @@ Invitation is backend.Change {
 export mutation withdraw(staff: Staff, edit db: State, edit tx: Tx, id: Text) {
   members.withdraw_invitation(edit tx, id, members.as_staff(staff), database)
   db.names.remove(id)
-  db.disabled.remove(id)
+  list_as_enabled(edit db, edit tx, id)
 }
 
 export mutation set_role(staff: Staff, edit _db: State, edit tx: Tx, id: Text, role: Role) {
@@ -114,6 +129,6 @@ export mutation set_disabled(
     db.requests.remove(id)
   } else {
     members.enable(edit tx, id, members.as_staff(staff), database)
-    db.disabled.remove(id)
+    list_as_enabled(edit db, edit tx, id)
   }
 }

@@ -46,6 +46,15 @@ pub fn announce_pairing(edit tx: Tx, roll_id: Str, roll: Roll) {
   ask_to_confirm(edit tx, roll_id, roll)
 }
 
+// Call this in a change that gives new seconds to any number of one first's rolls.
+pub fn announce_pairings(edit tx: Tx, rolls: [(Text, Roll)]) {
+  (oldest_id, oldest) = rolls.first() else return
+  if rolls.size == 1 { return announce_pairing(edit tx, oldest_id, oldest) }
+  numbers = rolls.map(((_, roll)) => "{roll.number}").join(", ")
+  add_update(edit tx, oldest.first_id(), none, "Rolls {numbers}: we've found you new partners")
+  for (id, roll) in rolls { ask_to_confirm(edit tx, id, roll) }
+}
+
 fn ask_to_confirm(edit tx: Tx, roll_id: Str, roll: Roll) {
   news = "we've found you a partner, so please confirm that you're still in"
   if roll.second_id() is some(second_id) { tell(edit tx, second_id, roll_id, roll, news) }
@@ -74,14 +83,15 @@ pub fn warn_not_to_post(edit tx: Tx, roll_id: Str, roll: Roll) {
   tell(edit tx, roll.first_id(), roll_id, roll, "your partner is unavailable, so don't post it")
 }
 
-// Whoever made the change isn't told.
 fn tell(edit tx: Tx, user_id: Str, roll_id: Text?, roll: Roll, news: Str) {
-  if user_id == tx.user_id { return }
-  Updates {}.add(edit tx, user_id, Update {
-    user_id,
-    roll_id,
-    subject: "Roll {roll.number}: {news}",
-  })
+  add_update(edit tx, user_id, roll_id, "Roll {roll.number}: {news}")
+}
+
+// Whoever made the change isn't told.
+fn add_update(edit tx: Tx, user_id: Str, roll_id: Text?, subject: Str) {
+  if user_id != tx.user_id {
+    Updates {}.add(edit tx, user_id, Update { user_id, roll_id, subject })
+  }
 }
 
 // Runs until the server stops. `account_mail.send_links` logs what's wrong with the settings.

@@ -43,6 +43,24 @@ pub fn fill_from_queue(edit db: State, id: Str, now: Moment) -> Bool {
   true
 }
 
+// A first's rolls are passed over while they're disabled, so call this as they're enabled. It
+// returns the ids of those that it fills.
+pub fn fill_rolls_of(edit db: State, first_id: Str, now: Moment) -> List<Text> {
+  ids = waiting_rolls_of(db, first_id)
+  var filled = List<Text>()
+  for id in ids {
+    if fill_from_queue(edit db, id, now) { filled.push(id) }
+  }
+
+  filled
+}
+
+// Their ids, longest wait first.
+fn waiting_rolls_of(db: State, first_id: Str) -> List<Text> {
+  own = waiting_rolls(db).filter(((_, roll)) => roll.first_id() == first_id)
+  own.sorted_by(((_, roll)) => roll.ticket()).map(((id, _)) => copy id)
+}
+
 fn find_second(db: State, roll: Roll) -> Seat? {
   if not is_open(db, roll) { return none }
   for offer in waiting_strangers(db, roll.first_id()) {

@@ -1,6 +1,6 @@
 import tasks
 import test_tabs { css }
-import server/scenarios { TestClient, becomes_true, checkpoint, move_clock, wait }
+import server/scenarios { TestClient, becomes_true, checkpoint, kill, move_clock, start }
 import ../share/film { Camera }
 import ../share/stages { Stage }
 import ./account { signed_in }
@@ -9,10 +9,10 @@ import ./journey { Swap, swap_at, swap_between }
 import ./lab { search_for }
 import ./main { play }
 import ./notes { new_note, notes_seen_by }
-import ./people { invited }
+import ./people { id_of, invited }
 import ./queue { ask_as, equipped, photographer }
 import ./roll_mail { mail_about }
-import ./rolls { confirm }
+import ./rolls
 import ./scans { new_scan }
 import ./seconds
 
@@ -208,5 +208,51 @@ test "if three people ask as a second steps out, just one of them gets the roll"
     }))
 
     expect (seconds_of(swap) + queue_of(swap)).sorted() == ["Cy", "Di", "Ed"]
+  })
+}
+
+// ## A disabled first
+
+fn set_ann_disabled(swap: Swap, is_disabled: Bool) {
+  swap.lab.send(Server.people.set_disabled(id_of(swap.lab, "Ann"), is_disabled))
+}
+
+test "a roll is passed over until its first is enabled, unless it's called off meanwhile" {
+  is_called_off = each(false, true)
+  play(() => {
+    swap = swap_at(:with_first)
+    swap.step_out()
+    set_ann_disabled(swap, true)
+    _ = queued("Cy")
+    kill()
+    start([])
+    if is_called_off {
+      Swap { ..swap, partner_number: 0 }.move_as(swap.lab, :with_first, :call_off, "She's gone.")
+    }
+
+    mail = mail_about(["Ann", "Cy"], () => set_ann_disabled(swap, false))
+    if is_called_off {
+      expect mail == [] and seconds_of(swap) == ["Nobody"] and queue_of(swap) == ["Cy"]
+    } else {
+      expect mail == ["Ann: Roll 1: we've found you a new partner.", "Cy: Roll 1: {please_confirm}"]
+      expect seconds_of(swap) == ["Cy"] and queue_of(swap) == []
+    }
+  })
+}
+
+test "enabling a first fills the rolls that have waited longest, and sends them one email" {
+  play(() => {
+    ann = photographer("Ann")
+    swaps = ["Bo", "Cy", "Di"].map(name => swap_between(ann, photographer(name), :with_first))
+    set_ann_disabled(swaps[0], true)
+    _ = (queued("Ed"), queued("Flo"))
+    for i in [2, 0, 1] { swaps[i].step_out() }
+
+    expect mail_about(["Ann", "Ed", "Flo"], () => set_ann_disabled(swaps[0], false)) == [
+      "Ann: Rolls 3, 1: we've found you new partners.",
+      "Ed: Roll 3: {please_confirm}",
+      "Flo: Roll 1: {please_confirm}",
+    ]
+    expect seconds_of(swaps[0]) == ["Flo", "Needs a partner", "Ed"]
   })
 }
