@@ -1,6 +1,6 @@
 // What's always true of the saved rows taken together. None of this runs. A new server starts out
 // this way, and `State.rules` proves that every change keeps it so.
-import ./pairing { Offer, are_compatible }
+import ./pairing { Offer, are_compatible, could_go_second }
 import ./roll { Roll }
 import ./state { State }
 
@@ -18,6 +18,28 @@ pub spec fn suits(db: State, waiting_id: Str, offer: Offer) -> Bool {
     and are_strangers(db, waiting_id, offer.user_id)
 }
 
+// No roll needs a partner while someone who fits it is in the queue, unless its first is disabled.
+pub spec fn no_roll_waits_in_vain(db: State) -> Bool {
+  every id: Text {
+    if db.rolls.row(id) is some(roll) { nobody_queued_fits(db, roll) }
+  }
+}
+
+pub spec fn nobody_queued_fits(db: State, roll: Roll) -> Bool {
+  every user_id: Text {
+    not (offer_of(db, user_id) is some(offer) and fits(db, roll, offer))
+  }
+}
+
+// Whether this roll could take whoever makes the offer as its new second.
+pub spec fn fits(db: State, roll: Roll, offer: Offer) -> Bool {
+  roll.stage is :with_first
+    and roll.pairing.second is none
+    and db.disabled.row(roll.pairing.first.user_id) is none
+    and could_go_second(roll.pairing, offer)
+    and are_strangers(db, roll.pairing.first.user_id, offer.user_id)
+}
+
 pub spec fn offer_of(db: State, user_id: Str) -> Offer? {
   request = try db.requests.row(user_id)
   Offer { user_id, wish: request.wish, cameras: request.cameras }
@@ -27,6 +49,15 @@ pub spec fn offer_of(db: State, user_id: Str) -> Offer? {
 pub spec fn are_strangers(db: State, a: Str, b: Str) -> Bool {
   every id: Text {
     if db.rolls.row(id) is some(roll) { not has_paired(roll, a, b) and not has_paired(roll, b, a) }
+  }
+}
+
+// Two people who have been paired never count as strangers again.
+pub spec fn forgets_no_pair(before: State, after: State) -> Bool {
+  every a: Text {
+    every b: Text {
+      if are_strangers(after, a, b) { are_strangers(before, a, b) }
+    }
   }
 }
 
@@ -54,5 +85,6 @@ spec fn is_on_a_frame(db: State, key: (Text, Text, Int)) -> Bool {
 }
 
 pub proof fn a_new_server_is_in_order() {
-  claim nobody_waits_in_vain(State {}) and notes_are_on_frames(State {})
+  claim nobody_waits_in_vain(State {}) and no_roll_waits_in_vain(State {})
+  claim notes_are_on_frames(State {})
 }

@@ -3,6 +3,7 @@ import calls { Edit }
 import server/backend { User }
 import server/private_rows { Private }
 import ./access
+import ./always { has_left }
 import ./roll { Roll }
 import ./state { State }
 
@@ -16,6 +17,11 @@ pub data Sheet { frames: List<Frame>, may_write: Bool, may_add_scans: Bool, may_
 
 export query sheet(user: User, db: State, id: Text) -> Sheet {
   claim succeeds == access.may_look_up(db, user, id)
+
+  // Whoever has left a roll sees none of its notes, even if they're staff and it's developed.
+  claim if succeeds and db.rolls.row(id) is some(saved) and has_left(saved, user.id) {
+    every shown in result.frames { shown.first == "" and shown.second == "" }
+  }
 
   roll = access.visible_roll(db, user, id)
   frames = roll.frame_numbers().map(number => frame(db, user, id, roll, number))

@@ -38,20 +38,17 @@ pub fn list_disabled_accounts() {
       if member.disabled {
         db.disabled.put(member.id, ())
       } else {
-        list_as_enabled(edit db, edit tx, member.id)
+        filled = list_as_enabled(edit db, member.id, tx.now)
+        roll_mail.announce_pairings(db, edit tx, filled)
       }
     })
   }
 }
 
-// Their rolls are no longer passed over, so they take whoever in the queue fits.
-fn list_as_enabled(edit db: State, edit tx: Tx, id: Str) {
+// Their rolls are no longer passed over, so this returns those that now have a new second.
+fn list_as_enabled(edit db: State, id: Str, now: Moment) -> List<Text> {
   db.disabled.remove(id)
-  filled = vacancies.fill_rolls_of(edit db, id, tx.now)
-  rolls = filled.map(
-    roll_id => (copy roll_id, db.rolls.get(roll_id) else panic("it has just been saved"))
-  )
-  roll_mail.announce_pairings(edit tx, rolls)
+  db.with_pairing_tables(part => vacancies.fill_rolls_of(edit part, id, now))
 }
 
 pub data Person {
@@ -100,7 +97,7 @@ Invitation is backend.Change {
 export mutation withdraw(staff: Staff, edit db: State, edit tx: Tx, id: Text) {
   members.withdraw_invitation(edit tx, id, members.as_staff(staff), database)
   db.names.remove(id)
-  list_as_enabled(edit db, edit tx, id)
+  _ = list_as_enabled(edit db, id, tx.now)  // They never signed in, so they have no rolls.
 }
 
 export mutation set_role(staff: Staff, edit _db: State, edit tx: Tx, id: Text, role: Role) {
@@ -129,6 +126,7 @@ export mutation set_disabled(
     db.requests.remove(id)
   } else {
     members.enable(edit tx, id, members.as_staff(staff), database)
-    list_as_enabled(edit db, edit tx, id)
+    filled = list_as_enabled(edit db, id, tx.now)
+    roll_mail.announce_pairings(db, edit tx, filled)
   }
 }

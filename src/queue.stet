@@ -4,7 +4,7 @@ import server/backend { Tx, User }
 import ../share/film { Camera }
 import ../share/turns { Wish }
 import ./access
-import ./always { suits }
+import ./always { fits, suits }
 import ./pairing { Offer, Pairing, Seat }
 import ./partners { find_partner, is_no_later, partner_in }
 import ./roll { Roll }
@@ -47,7 +47,10 @@ export mutation ask(
   }
 
   // Nobody who suits them is passed over for someone who asked later.
-  claim if succeeds and result is some(id) and db.rolls.row(id) is some(roll) {
+  claim if succeeds
+      and result is some(id)
+      and (old db).rolls.row(id) is none
+      and db.rolls.row(id) is some(roll) {
     every other_id: Text {
       if suits_choice(old db, other_id, user.id, wish, camera_ids) {
         is_no_later(old db, partner_in(roll.pairing, user.id), other_id)
@@ -55,20 +58,36 @@ export mutation ask(
     }
   }
 
+  // If they fit any roll that needs a partner, they get the one that has waited longest.
+  claim every other_id: Text {
+    if succeeds
+        and (old db).rolls.row(other_id) is some(other)
+        and fits_choice(old db, other, user.id, wish, camera_ids) {
+      result is some(id) and (old db).rolls.row(id) is some(was) and was.ticket() <= other.ticket()
+    }
+  }
+
+  // They only get an old roll if they fit it.
+  claim if succeeds and result is some(id) and (old db).rolls.row(id) is some(was) {
+    fits_choice(old db, was, user.id, wish, camera_ids)
+  }
+
   check_may_ask(db, user, wish, tx.now)
-  id = try pair_or_wait(edit db, edit tx, user, wish, camera_ids)
+  offer = Offer { user_id: user.id, wish, cameras: chosen_cameras(db, user, camera_ids) }
+  id = try db.with_pairing_tables(part => pair_or_wait(edit part, edit tx, offer))
   roll_mail.announce_pairing(edit tx, id, db.rolls.get(id) else panic("it has just been saved"))
   id
 }
 
 // This leaves the mail to its caller, since secrecy.stet's proof can't follow a job being added.
-fn pair_or_wait(edit db: State, edit tx: Tx, user: User, wish: Wish, camera_ids: [Text]) -> Text? {
-  cameras = chosen_cameras(db, user, camera_ids)
-  offer = Offer { user_id: user.id, wish, cameras }
+fn pair_or_wait(edit db: State, edit tx: Tx, offer: Offer) -> Text? {
   if vacancies.join_waiting_roll(edit db, offer, tx.now) is some(id) { return id }
-  if find_partner(db, offer) is some(found) { return start_roll(edit db, edit tx, user, found) }
+  if find_partner(db, offer) is some(found) {
+    return start_roll(edit db, edit tx, offer.user_id, found)
+  }
 
-  db.requests.insert(user.id, Request { wish, cameras, since: tx.now, ticket: tx.new_id() })
+  Offer { user_id, wish, cameras } = offer
+  db.requests.insert(user_id, Request { wish, cameras, since: tx.now, ticket: tx.new_id() })
   none
 }
 
@@ -122,7 +141,7 @@ fn chosen_cameras(db: State, user: User, ids: [Text]) -> List<Camera> {
   chosen
 }
 
-fn start_roll(edit db: State, edit tx: Tx, user: User, pairing: Pairing) -> Text {
+fn start_roll(edit db: State, edit tx: Tx, caller_id: Str, pairing: Pairing) -> Text {
   claim if succeeds {
     db.rolls.row(result) is some(roll) and identical(roll.pairing, pairing)
   }
@@ -140,7 +159,7 @@ fn start_roll(edit db: State, edit tx: Tx, user: User, pairing: Pairing) -> Text
     pairing,
     paired_at: tx.now,
     frames: pairing.size.usual_frames,
-    is_confirmed: second.user_id == user.id,
+    is_confirmed: second.user_id == caller_id,
   })
 
   db.requests.remove(pairing.first.user_id)
@@ -182,5 +201,14 @@ spec fn suits_choice(
       and offer.wish == wish
       and are_just_those_chosen(db, user_id, camera_ids, offer.cameras)
       and suits(db, waiting_id, offer)
+  }
+}
+
+spec fn fits_choice(db: State, roll: Roll, user_id: Str, wish: Wish, camera_ids: [Text]) -> Bool {
+  any offer: Offer {
+    offer.user_id == user_id
+      and offer.wish == wish
+      and are_just_those_chosen(db, user_id, camera_ids, offer.cameras)
+      and fits(db, roll, offer)
   }
 }

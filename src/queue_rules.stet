@@ -29,5 +29,10 @@ pub fn drops_only(before: State, after: State, caller_id: Str, may_drop: fn(Str)
 }
 
 fn gets_a_roll(before: State, after: State, user_id: Str) -> Bool {
-  not after.rolls.all_changes(before.rolls, (_, was, roll) => not gains(was, roll, user_id))
+  claim every id: Text {
+    result or not gains(before.rolls.row(id), after.rolls.row(id), user_id)
+  }
+
+  ids = after.rolls.all_with_key(it => it.photographer, user_id).keys()
+  ids.any(id => gains(before.rolls.get(id), after.rolls.get(id), user_id))
 }

@@ -58,6 +58,13 @@ pub fn Roll.partner_number(self) -> Int {
   if @pairing.second is none { 0 } else { @departures.size + 1 }
 }
 
+// `State.rules` adds a departure for good whenever a second is replaced, so no number comes back.
+pub proof fn numbers_tell_partners_apart(earlier: Roll, later: Roll) {
+  require earlier.pairing.second is not none and later.departures.size > earlier.departures.size
+
+  claim later.partner_number() != earlier.partner_number()
+}
+
 pub fn Roll.turn_of(self, user_id: Str) -> Turn? {
   if user_id == @first_id() { :first } else if user_id == @second_id() { :second } else { none }
 }
@@ -80,15 +87,28 @@ pub fn Roll.check_has_frame(self, number: Int) {
 pub data RollIndexes {
   photographer: store.Index<Text>,
   leaver: store.Index<Text>,
-  needs_partner: store.Index<()>,
+  needs_partner: store.Index<Bool>,
   partners: store.Index<(Text, Text)>,
 }
 
 pub RollIndexes is store.Indexes<Text, Roll> {
   // `partners` is unique, which makes the store refuse a second roll for the same two people.
   fn add_keys(edit self, _id: Text, roll: Roll) {
+    claim every id: Text {
+      @photographer.has(id)
+        == (old @photographer.has(id) or id == roll.first_id() or id == roll.second_id())
+    }
+
+    claim @needs_partner.has(true) == (old @needs_partner.has(true) or roll.needs_partner())
+    claim every key: (Text, Text) {
+      @partners.has(key)
+        == (old @partners.has(key)
+          or (roll.second_id() is some(id) and key == partners_key(roll.first_id(), id))
+          or any left in roll.departures { key == partners_key(roll.first_id(), left.user_id) })
+    }
+
     @photographer.add(roll.first_id())
-    if roll.needs_partner() { @needs_partner.add(()) }
+    if roll.needs_partner() { @needs_partner.add(true) }
     if roll.second_id() is some(second_id) {
       @photographer.add(second_id)
       @partners.add_unique(partners_key(roll.first_id(), second_id))

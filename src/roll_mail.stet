@@ -9,7 +9,7 @@ import ../share/stages { Stage }
 import ./mail_settings
 import ./mail_settings { Mailer }
 import ./roll { Roll }
-import ./state { database }
+import ./state { database, State }
 
 // This holds nothing that a person typed, so an email can't give a secret away. Without a roll's
 // id, it links to the reader's list of rolls.
@@ -47,7 +47,8 @@ pub fn announce_pairing(edit tx: Tx, roll_id: Str, roll: Roll) {
 }
 
 // Call this in a change that gives new seconds to any number of one first's rolls.
-pub fn announce_pairings(edit tx: Tx, rolls: [(Text, Roll)]) {
+pub fn announce_pairings(db: State, edit tx: Tx, ids: [Text]) {
+  rolls = ids.map(id => (copy id, db.rolls.get(id) else panic("it has just been saved")))
   (oldest_id, oldest) = rolls.first() else return
   if rolls.size == 1 { return announce_pairing(edit tx, oldest_id, oldest) }
   numbers = rolls.map(((_, roll)) => "{roll.number}").join(", ")
@@ -87,8 +88,10 @@ fn tell(edit tx: Tx, user_id: Str, roll_id: Text?, roll: Roll, news: Str) {
   add_update(edit tx, user_id, roll_id, "Roll {roll.number}: {news}")
 }
 
-// Whoever made the change isn't told.
 fn add_update(edit tx: Tx, user_id: Str, roll_id: Text?, subject: Str) {
+  // Whoever made the change isn't told.
+  claim if user_id == old tx.user_id { identical(tx, old tx) }
+
   if user_id != tx.user_id {
     Updates {}.add(edit tx, user_id, Update { user_id, roll_id, subject })
   }

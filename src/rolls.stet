@@ -66,6 +66,9 @@ export query mine(user: User, db: State) -> List<Summary> {
 
 export query one(user: User, db: State, now: Now, id: Text) -> Details {
   claim succeeds == access.may_look_up(db, user, id)
+  claim if succeeds {
+    db.rolls.row(id)?.partner_number() == result.summary.partner_number
+  }
 
   roll = access.visible_roll(db, user, id)
   Details {

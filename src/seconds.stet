@@ -29,7 +29,8 @@ export mutation step_out(
   claim if succeeds { (old db).rolls.row(id)?.partner_number() == partner_number }
 
   roll = access.roll_to_step_out_of(db, user, id, partner_number)
-  remove_second(edit db, edit tx, user, id, roll, reason)
+  changed = remove_second(edit db, edit tx, user, id, roll, reason)
+  roll_mail.announce_departure(edit tx, id, changed)
 }
 
 export mutation release(
@@ -43,10 +44,20 @@ export mutation release(
   claim if succeeds { (old db).rolls.row(id)?.partner_number() == partner_number }
 
   roll = access.roll_to_release_from(db, user, id, partner_number, tx.now)
-  remove_second(edit db, edit tx, user, id, roll, reason)
+  changed = remove_second(edit db, edit tx, user, id, roll, reason)
+  roll_mail.announce_departure(edit tx, id, changed)
 }
 
-fn remove_second(edit db: State, edit tx: Tx, user: User, id: Str, roll: Roll, reason: Message) {
+// Returns the roll, which may already have a new second. This leaves the mail to its caller, since
+// secrecy.stet's proof can't follow a job being added.
+fn remove_second(
+  edit db: State,
+  edit tx: Tx,
+  user: User,
+  id: Str,
+  roll: Roll,
+  reason: Message,
+) -> Roll {
   if reason.is_blank() {
     fail calls.invalid("Say why, so that nobody is left wondering.", field: "reason")
   }
@@ -68,6 +79,6 @@ fn remove_second(edit db: State, edit tx: Tx, user: User, id: Str, roll: Roll, r
   }
 
   db.rolls.put(id, vacant)
-  _ = vacancies.fill_from_queue(edit db, id, tx.now)
-  roll_mail.announce_departure(edit tx, id, db.rolls.get(id) else panic("it has just been saved"))
+  _ = db.with_pairing_tables(part => vacancies.fill_from_queue(edit part, id, tx.now))
+  db.rolls.get(id) else panic("it has just been saved")
 }

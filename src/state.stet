@@ -53,6 +53,17 @@ pub type State {
 
 pub State is store.Tables
 
+// Runs a change that pairs people on just the tables that it needs. None of them has a secret,
+// which is how secrecy.stet's proofs know that no secret sways it. Copying a table doesn't copy its
+// rows.
+pub inline fn State.with_pairing_tables<T>(edit self, change: fn(edit State) -> T) -> T {
+  var part = State { rolls: copy @rolls, requests: copy @requests, disabled: copy @disabled }
+  outcome = change(edit part)
+  @rolls = take part.rolls
+  @requests = take part.requests
+  outcome
+}
+
 pub const database = saved_state.Database<State>.new()
 
 // Users sign in with an email address that they've shown is theirs. Their session is in a cookie.
@@ -205,7 +216,9 @@ pub State is saved_state.Stored {
     proved require kept_scans
 
     if not tx.skips_proof {
+      proved require always.forgets_no_pair(before, after)
       proved require if always.nobody_waits_in_vain(before) { always.nobody_waits_in_vain(after) }
+      proved require if always.no_roll_waits_in_vain(before) { always.no_roll_waits_in_vain(after) }
       proved require if always.notes_are_on_frames(before) { always.notes_are_on_frames(after) }
     }
   }
