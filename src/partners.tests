@@ -6,7 +6,7 @@ import ../share/film { Camera, speeds }
 import ../share/turns { Wish }
 import ./account { signed_in }
 import ./cameras { holga, olympus, pentax }
-import ./journey { Position }
+import ./journey { Position, Swap }
 import ./lab
 import ./main { play }
 import ./people { invited }
@@ -38,24 +38,103 @@ data Ask { person: Person, wish: Wish, choice: Choice }
 type Interlude = nothing | leave(Person) | disable(Person) | restart | three_days
 
 // Most steps have to be requests, or the queue would seldom hold two people who suit a third.
-data Round { asks: [Ask; 4], quitter: Quitter?, then: Interlude }
+// Whoever is `away` is disabled until the round's `changes` are over.
+data Round {
+  asks: [Ask; 4],
+  quitter: Quitter?,
+  then: Interlude,
+  away: Person? = none,
+  changes: [Change?; 3] = [none; 3],
+}
+
+// `pick` chooses among the rolls that are yet to be posted.
+data Change { pick: u8, kind: ChangeKind }
+type ChangeKind = step_out | release | load_slow | load_fast
 
 // Who calls off the rolls that a round starts. A second first has to be sent the roll.
 type Quitter = first | second | lab
 
-data ModelRoll { first: Ask, second: Ask, day: Int, quitter: Quitter? = none }
-data Model { waiting: List<Ask> = [], rolls: List<ModelRoll> = [], today: Int = 0 }
+data Stint { person: Person, day: Int, was_released: Bool = false }
 
-fn ModelRoll.has(self, person: Person) -> Bool {
-  @first.person == person or @second.person == person
+data ModelRoll {
+  first: Person,
+  camera: Camera,  // the first's
+  second: (Stint, Camera)?,
+  speed: Int,
+  day: Int,
+  leavers: List<Stint> = [],
+  quitter: Quitter? = none,
 }
 
-fn ModelRoll.counts_for(self, person: Person) -> Bool {
-  match @quitter {
-    none => true
-    some(:first) => @first.person == person
-    some(:second) => @second.person == person
-    some(:lab) => false
+data Model {
+  waiting: List<Ask> = [],
+  rolls: List<ModelRoll> = [],
+  vacant: List<Int> = [],  // places in `rolls`, in the order that they lost their seconds
+  away: Person? = none,
+  today: Int = 0,
+}
+
+fn ModelRoll.has_had_second(self, person: Person) -> Bool {
+  @second?.0.person == person or @leavers.any(it => it.person == person)
+}
+
+fn Model.have_met(self, a: Person, b: Person) -> Bool {
+  @rolls.any(
+    it => (it.first == a and it.has_had_second(b)) or (it.first == b and it.has_had_second(a))
+  )
+}
+
+fn ModelRoll.counts_for(self, person: Person, today: Int) -> Bool {
+  if @first == person { return today - @day < 7 and @quitter is none | some(:first) }
+  if @second is some((stint, _)) and stint.person == person {
+    return today - stint.day < 7 and @quitter is none | some(:second)
+  }
+
+  @leavers.any(it => it.person == person and today - it.day < 7 and not it.was_released)
+}
+
+fn takes(camera: Camera, other: Camera, speed: Int) -> Bool {
+  camera.size == other.size and camera.slowest <= speed <= camera.fastest
+}
+
+// Returns whether they fit the roll, and so have joined it.
+fn Model.join(edit self, place: Int, asking: Ask) -> Bool {
+  roll = copy @rolls[place]
+  if asking.wish == :first or asking.person == roll.first or @away == roll.first { return false }
+  if @have_met(roll.first, asking.person) { return false }
+  own = asking.choice.places().first_where(it => takes(kit[it], roll.camera, roll.speed))
+    else return false
+  @rolls[place].second = (Stint { person: asking.person, day: @today }, kit[own])
+  @vacant.retain(it => it != place)
+  true
+}
+
+// The model does this after every step, where the server has to know when it's needed.
+fn Model.fill_rolls(edit self) {
+  for place in copy @vacant {
+    for i, asking in copy @waiting {
+      if @join(place, asking) {
+        @waiting.remove(i)
+        break
+      }
+    }
+  }
+}
+
+fn Model.start(edit self, first: Ask, second: Ask) {
+  for a in first.choice.places() {
+    for b in second.choice.places() {
+      shared = speeds.filter(it => takes(kit[a], kit[b], it) and takes(kit[b], kit[a], it))
+      speed = shared.min_by(it => (it - 400).abs()) else continue
+      seat = (Stint { person: second.person, day: @today }, kit[b])
+      return @rolls.push(ModelRoll {
+        first: first.person,
+        camera: kit[a],
+        second: seat,
+        speed,
+        day: @today,
+      })
+    }
   }
 }
 
@@ -72,17 +151,17 @@ fn take_same_film(a: Camera, b: Camera) -> Bool {
 }
 
 fn Model.ask(edit self, asking: Ask) -> Text {
-  own_rolls = @rolls.filter(roll => roll.has(asking.person))
   if @waiting.any(it => it.person == asking.person) { return "refused" }
-  if own_rolls.count(roll => @today - roll.day < 7 and roll.counts_for(asking.person)) >= 3 {
-    return "refused"
+  if @rolls.count(roll => roll.counts_for(asking.person, @today)) >= 3 { return "refused" }
+  for place in copy @vacant {
+    if @join(place, asking) { return "paired" }
   }
 
   for place, other in copy @waiting {
-    if own_rolls.any(roll => roll.has(other.person)) { continue }
+    if @have_met(asking.person, other.person) { continue }
     for (first, second) in [(other, asking), (asking, other)] {
       if could_share(first, second) {
-        @rolls.push(ModelRoll { first, second, day: @today })
+        @start(first, second)
         @waiting.remove(place)
         return "paired"
       }
@@ -115,9 +194,46 @@ fn expect_agreement(model: Model, admin: TestClient) {
   desk = admin.send(Server.lab.desk())
   expect desk.queue.map(row => "{row.name}: {row.wish}")
     == model.waiting.map(it => "{it.person.name}: {it.wish.label}")
-  expect desk.rolls.map(row => "{row.first} then {row.second}")
-    == model.rolls.map(it => "{it.first.person.name} then {it.second.person.name}")
+  expect desk.rolls.map(row => "{row.first} then {row.second}, {row.film}")
+    == model.rolls.map(it => {
+      second = it.second?.0.person.name else "Needs a partner"
+      "{it.first.name} then {second}, {it.camera.size.label} · ISO {it.speed}"
+    })
+
   expect desk.rolls.map(row => row.number) == List.filled_by(model.rolls.size, i => i + 1)
+}
+
+fn Model.change(edit self, change: Change, clients: [TestClient], admin: TestClient) {
+  unposted = List.filled_by(@rolls.size, i => i).filter(i => @rolls[i].quitter is none)
+  if unposted.is_empty() { return }
+  place = unposted[Int(change.pick) % unposted.size]
+  roll = copy @rolls[place]
+  swap = Swap {
+    ann: clients[Int(roll.first)],
+    bo: clients[Int(roll.second?.0.person else roll.first)],
+    lab: admin,
+    id: admin.send(Server.lab.desk()).rolls[place].id,
+    partner_number: roll.leavers.size + 1,
+  }
+
+  if change.kind is :load_slow | :load_fast {
+    if @away == roll.first { return }
+    speed = if change.kind is :load_slow { 100 } else { 800 }
+    if [roll.camera, roll.second?.1 else roll.camera].all(it => takes(it, it, speed)) {
+      swap.load(speed)
+      @rolls[place].speed = speed
+    } else {
+      expect swap.load(speed) fails e and e.field == "speed"
+    }
+  } else if roll.second is some((stint, _)) {
+    was_released = change.kind is :release or @away == stint.person
+    if was_released { swap.release_as(admin) } else { swap.step_out() }
+    @rolls[place].second = none
+    @rolls[place].leavers.push(Stint { ..stint, was_released })
+    @vacant.push(place)
+  }
+
+  @fill_rolls()
 }
 
 fn check_against_model(rounds: [Round]) {
@@ -126,7 +242,14 @@ fn check_against_model(rounds: [Round]) {
     var clients = Person.all.map(person => signed_in(person.name)), model = Model {}
     for round in rounds {
       rolls_before = model.rolls.size
+      if round.away is some(person) {
+        admin.send(Server.people.set_disabled(ids[Int(person)], true))
+        model.away = person
+        model.waiting.retain(it => it.person != person)
+      }
+
       for asking in round.asks {
+        if round.away == asking.person { continue }
         expect ask_server(clients[Int(asking.person)], asking) == model.ask(asking)
         expect_agreement(model, admin)
       }
@@ -134,8 +257,8 @@ fn check_against_model(rounds: [Round]) {
       for i in rolls_before..model.rolls.size {
         caller = match round.quitter {
           none => continue
-          some(:first) => clients[Int(model.rolls[i].first.person)]
-          some(:second) => clients[Int(model.rolls[i].second.person)]
+          some(:first) => clients[Int(model.rolls[i].first)]
+          some(:second) => clients[Int(model.rolls[i].second?.0.person else panic("it's new"))]
           some(:lab) => admin
         }
 
@@ -146,7 +269,7 @@ fn check_against_model(rounds: [Round]) {
 
         if round.quitter is some(:second) {
           _ = caller.post_call(Server.seconds.confirm(position.id, 1))
-          first = clients[Int(model.rolls[i].first.person)]
+          first = clients[Int(model.rolls[i].first)]
           first.send(Server.journey.advance(Seen.of(position), 1, :send_on))
           position.stage = :to_second
           caller.send(Server.journey.advance(Seen.of(position), 1, :receive))
@@ -155,6 +278,18 @@ fn check_against_model(rounds: [Round]) {
 
         caller.send(Server.journey.advance(Seen.of(position), 1, :call_off, "Sorry."))
         model.rolls[i].quitter = round.quitter
+      }
+
+      for change in round.changes {
+        model.change(change else continue, clients, admin)
+        expect_agreement(model, admin)
+      }
+
+      if round.away is some(person) {
+        admin.send(Server.people.set_disabled(ids[Int(person)], false))
+        clients[Int(person)] = signed_in(person.name)
+        model.away = none
+        model.fill_rolls()
       }
 
       match round.then {
@@ -205,6 +340,20 @@ test "whoever calls off a busy week's rolls, the queue agrees with the list" (
   }
 
   check_against_model(rounds)
+}
+
+// Nor does it often leave a roll waiting, so here every round takes a second off one.
+test "however partners come and go, the queue agrees with the list" (
+  drawn: [([Ask; 4], Person?, [Change; 2], u8); 5],
+) {
+  set_time_limit(5m)
+  check_against_model(drawn.map(((asks, away, changes, pick)) => Round {
+    asks,
+    quitter: none,
+    then: if pick % 4 == 0 { :three_days } else { :nothing },
+    away,
+    changes: [Change { pick, kind: :step_out }, changes[0], changes[1]],
+  }))
 }
 
 test "of people who suit each other and ask at once, no two are left waiting" {
