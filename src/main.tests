@@ -6,7 +6,7 @@ import ../share/film { Camera }
 import ../share/stages { Move, Stage }
 import ./account { joined, signed_in }
 import ./cameras { pentax }
-import ./journey { Swap, swap_at }
+import ./journey { Swap, swap_at, swap_between }
 import ./loading { Film }
 import ./notes { new_note }
 import ./queue { ask_as }
@@ -132,6 +132,27 @@ test "no text that people type is too wide for a phone" with scenarios, test_tab
     check_width(tab, "a finished roll", edit too_wide)
     tab.click(if ending is :develop { "Enlarge frame 1" } else { "Frame 1" })
     check_width(tab, "one of its frames", edit too_wide)
+    expect too_wide == []
+  })
+}
+
+test "a change of partner is no wider than a phone" with scenarios, test_tabs {
+  set_time_limit(3m)
+  play(() => {
+    swap = swap_between(wordy_photographer("a"), wordy_photographer("b"), :with_first)
+    _ = ask_as(wordy_photographer("c"), :second)
+    var too_wide = List<Text>()
+    for (person, opener) in [(swap.bo, "Step out"), (swap.lab, "Release the second")] {
+      tab = person.open_tab("/rolls/{swap.id}")
+      tab.resize(390, 800)
+      tab.click(opener)
+      check_width(tab, opener, edit too_wide)
+    }
+
+    swap.step_out(one_word(500))
+    tab = swap.ann.open_tab("/rolls/{swap.id}")
+    tab.resize(390, 800)
+    check_width(tab, "an unconfirmed partner", edit too_wide)
     expect too_wide == []
   })
 }

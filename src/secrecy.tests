@@ -13,6 +13,7 @@ import ./queue { ask_as, photographer }
 import ./reset
 import ./scans { new_scan, scan_version }
 import ./seconds { unconfirmed_swap }
+import ./vacancies { taken_over }
 
 with scenarios
 
@@ -122,6 +123,24 @@ test "nothing that an outsider calls shows that a note exists" {
       () => author.post_call(new_note(swap, frame, "Gulls")),
     )
     travel(swap, written_at, stage, outsiders)
+    go_about_other_business(cy)
+  })
+}
+
+test "nothing that staff call shows a note on a roll that they left, even once they develop it" {
+  set_time_limit(5m)
+  two_worlds.run(play, worlds => {
+    (swap, cy) = (swap_with_sam(:staff, :second, :with_first), photographer("Cy", holga))
+    outsiders: List<TestClient> = [swap.bo, cy]
+    _ = worlds.secretly(
+      owner: swap.ann,
+      outsiders: outsiders,
+      () => swap.ann.post_call(new_note(swap, frame, "Gulls")),
+    )
+    swap.step_out()
+    with_ed = Swap { ..taken_over(swap, photographer("Ed")), lab: swap.bo }
+    _ = ask_as(with_ed.bo, :second)
+    travel(with_ed, :with_first, :developed, outsiders)
     go_about_other_business(cy)
   })
 }
