@@ -60,6 +60,7 @@ test "a roll takes the first in the queue who fits, and keeps its film and notes
     expect tab.texts(css(".history span"))
       == ["Ann and Bo were paired", "Bo stepped out", "Ed joined"]
     expect tab.count(css("address")) == 0
+    expect tab.has_text(css(".advice"), "Carry on with the same roll, which will now go to Ed.")
 
     with_ed = taken_over(swap, ed)
     expect with_ed.move_on_from(:with_first) fails e and e.kind is :forbidden

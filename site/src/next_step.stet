@@ -24,7 +24,7 @@ pub view NextStep(details: Details) {
     <p class="advice">
       "This roll needs a partner, so it can't be posted yet."
       if details.may_load {
-        " Keep shooting and writing notes. We'll email you when we find someone whose camera takes this film."
+        " Keep shooting and writing notes. We'll email you when we find someone whose camera takes this film. If you had already posted it, call it off."
       }
     </p>
   } else if details.may_confirm {
@@ -82,6 +82,7 @@ pub view NextStep(details: Details) {
 fn advice(roll: Summary) -> Text {
   (first, second) = (roll.first.name, second_name(roll))
   match (roll.stage, roll.my_turn) {
+    (:with_first, some(:first)) if roll.partner_number > 1 => "Carry on with the same roll, which will now go to {second}. Mark where its first frame starts, and underexpose by one stop. Once it's shot, {rewinding(roll.size)}, and write “Roll {roll.number}” on it."
     (:with_first, some(:first)) => "Load a fresh roll, and mark where the first frame starts so that {second} can line up with it. Underexpose by one stop, since every frame gets light twice. Then {rewinding(roll.size)}, and write “Roll {roll.number}” on it."
     (:with_first, _) => "{first} has the roll, and will post it when it's shot."
     (:to_second, some(:second)) => "{first} has posted the roll. Tell us when it reaches you."
