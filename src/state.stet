@@ -53,9 +53,9 @@ pub type State {
 
 pub State is store.Tables
 
-// Runs a change that pairs people on just the tables that it needs, and keeps its edits to the rolls
-// and the requests. None has a secret, which is how secrecy.stet's proofs know that no secret sways
-// it. Copying a table doesn't copy its rows.
+// Runs a change that pairs people on just the tables that it needs, and keeps its edits to the
+// rolls and the requests. None has a secret, which is how secrecy.stet's proofs know that no secret
+// sways it. Copying a table doesn't copy its rows.
 pub inline fn State.with_pairing_tables<T>(edit self, change: fn(edit State) -> T) -> T {
   var part = State { rolls: copy @rolls, requests: copy @requests, disabled: copy @disabled }
   outcome = change(edit part)

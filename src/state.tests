@@ -573,3 +573,18 @@ test "the store refuses a second roll for the same two people, in either order"
     expect database.state().rolls.size() == 2
   }
 }
+
+test "the store refuses a second roll for two people, even once one has left their first"
+    with Fs, Disk, FileInfo, FileControl = FakeDisk.new() {
+  (first_id, second_id) = each(("ann", "bo"), ("bo", "ann"))
+  with saved_state.Store = database.open_in("data", store_options) {
+    force_pairing("ann", "bo")
+    change_as("bo", (db, now) => {
+      paired_at = db.rolls.get("1")?.paired_at else panic("it has been saved")
+      left = Departure { ..departure("bo"), joined_at: paired_at, left_at: now }
+      db.rolls.put("1", Roll { ..vacant([left]), paired_at })
+    })
+
+    expect force_pairing(first_id, second_id) fails e and e.status == 409
+  }
+}
