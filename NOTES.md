@@ -63,6 +63,7 @@ Scans:
 - A new second uses the first of the cameras that they offered which accepts the film.
 - Enabling an account gives partners to its waiting rolls in the order that they lost theirs.
 - Whoever leaves a roll isn't put back in the queue.
+- The first's page says when they can release an unconfirmed second. Before they mark a roll sent to a new partner, it names that partner, and says to call the roll off if it has gone to someone else.
 - A photographer can write notes from when the roll reaches them until it's developed, so paper notes can be typed up after posting.
 - The message that goes with a parcel, and the reason for calling a roll off or checking it in, are shown at once to both photographers and the lab. The history shows them who joined, who left, who released them and why, so a later second reads that too. Someone who was released isn't shown the reason, unless they're staff.
 - Before the lab checks in a roll that wasn't marked sent to it, the page warns of that. The history then names whoever did it, and the picture of the journey has the skipped stops as "Not marked". It's otherwise an ordinary roll at the lab.

@@ -8,7 +8,12 @@ That serves it at http://127.0.0.1:8081, prints the mail that it would send, and
 
 Staff and admins are the lab. Staff can invite members and disable them. Admins give roles, and can demote or disable each other. Staff who shoot a roll need a colleague to check it in, scan it and mark it developed.
 
-Anyone can join, with no approval, and a first photographer sees their partner's postal address as soon as they're paired. So anyone can be the stranger who sees it, as the address form warns. The limit of three rolls a week is for each account, and one mailbox can open many, as me+1@, me+2@ and so on. To close joining, set `anyone_may_join` to false in share/joining.stet, and build and deploy again. Staff then invite each new member from People, and existing accounts stay.
+Anyone can join, with no approval, and a first photographer sees their partner's postal address as soon as they're paired, or once a partner from the queue has confirmed. So anyone can be the stranger who sees it, as the address form warns. The limit of three rolls a week is for each account, and one mailbox can open many, as me+1@, me+2@ and so on. To close joining, set `anyone_may_join` to false in share/joining.stet, and build and deploy again. Staff then invite each new member from People, and existing accounts stay.
+
+## When a second drops out
+A second who is taken from the queue has to confirm before the roll can be posted to them. Until it's marked sent, they can step out or be released. The roll then keeps its number, film and notes, and goes to the next person who fits.
+
+The app only knows where the film is from what people mark. If it had already gone, unmarked, to someone who then left, the roll is still offered to a new partner, and can't be marked sent to the old one or checked in. The first photographer has to call it off, and its notes then stay secret. A first who has seen an address may also remember it after its owner has left.
 
 ## Naming scans
 A scan's frame is the last number in its file's name, so "roll7-12.jpg" and "IMG_0012.jpg" are both frame 12. Leading zeros don't matter. There are two exceptions:
@@ -26,25 +31,35 @@ Scans are served as they were uploaded, at up to 10 MB each, so upload copies th
 `stet prove` shows these, taking the store's own code on trust. They're about the changes that this build makes, and don't vouch for rows that another build saved.
 
 Pairing:
-- Every pairing has a film size and speed that both cameras accept, and gives nobody a turn that they ruled out. That's a condition on the saved type, so it's checked whenever one is made.
+- Every pairing has a film size and speed that both cameras accept, including a new partner's, and gives nobody a turn that they ruled out. That's a condition on the saved type, so it's checked whenever one is made.
 - A new roll has the caller and someone from the queue on it. Each gets a turn and a camera that they offered, and neither is left in the queue. A caller who has to wait is saved with just the turn and cameras that they chose.
-- Two strangers who suit each other are never both left waiting. Whoever asks is paired with the one who is furthest ahead in the queue, of all the strangers who suit them. That the queue is in the order that people asked is checked on every change, and isn't proved.
+- Two strangers who suit each other are never both left waiting. Whoever starts a new roll is paired with the one who is furthest ahead in the queue, of all the strangers who suit them. That the queue is in the order that people asked is checked on every change, and isn't proved.
 - Nobody makes a request in another's name, or rewrites one. Only its owner or the lab can end a request, unless it's been answered with a roll. That the lab only does so for a disabled account is checked on every change.
+
+Changing partners:
+- A second who is taken from the queue starts out unconfirmed, and only they can confirm.
+- A second only leaves an unposted roll. They do so themselves, or are released by staff who aren't on it, or by the first while they're on the list of disabled accounts or unconfirmed after seven days. The roll records who, when and why, for good.
+- A new second has just asked, or uses up their request, and gets a turn and a camera that they offered. One change puts nobody on two rolls.
+- No roll waits while someone who fits is in the queue, unless its first is on the list of disabled accounts. The search of the queue gives the one who is furthest ahead, of all who fit.
+- Whoever asks gets a waiting roll if they fit any, and it's the one that's furthest ahead. That rolls are in the order that they lost their partners is only tested, and so is the order in which an enabled first's rolls are filled.
+- A roll is only marked sent to a confirmed second, and its photographers never change after that.
+- A move, a confirmation, a stepping out or a release is refused unless the call gives the number of the roll's present partner. That's the number that opening the roll gives, and no two of its partners share one. That the page sends back the one that it showed is only tested.
 
 The journey:
 - No mutation undoes a step. None skips one, except that the lab can check in a roll that the first photographer has marked sent and the second hasn't, if it gives a reason.
 - Only the holder marks a roll sent, only the second photographer marks it arrived, and only the lab checks it in or marks it developed.
 - Whoever checks a roll in, marks it developed or changes one of its scans is staff, and isn't one of its photographers.
-- No roll is erased, and its people, cameras, number, date and past steps never change. Each move adds one step, which says truly who made it and when.
+- No roll is erased, and its first photographer, their camera, its number, date and past steps never change. Each move adds one step, which says truly who made it and when.
 - Only the first photographer changes the film, and only before posting it. A roll is never shortened past a note.
 - Only its author changes a note, and never once the roll is finished. Only its owner changes a camera or a photographer's address. Only the lab changes its own address or a scan, and it adds a scan only while the roll is at the lab or developed. It can remove one then, or after a call-off.
 - An upload is saved to the frame that's read from its name, which its roll has, and changes no other. It only replaces the very scan that it says it may. How a name is read, and that the page asks the lab before replacing a scan, are only tested.
 
 Secrets:
-- A customer's list of rolls has only those that they're on. Opening a roll or its sheet of frames works for its two photographers and the lab, and nobody else.
+- A customer's list of rolls has only those that they're on. Opening a roll or its sheet of frames works for its present photographers and the lab, and nobody else.
+- The sheet of frames shows no note to someone who has left the roll, even if they're staff and it's developed. They can't be put back on it, which is a condition on the saved type.
 - Adding, changing or erasing a note, a postal address or a scan makes no difference to the answer or the refusal that an outsider gets, at any stage of a roll. No write copies one to another row. An outsider is anyone but:
-  - for a note, its author, and their partner once the roll is developed;
-  - for an address, its owner, and a first photographer who holds a roll to post to them, unless the owner is on the list of disabled accounts;
+  - for a note, its author, and their partner on the roll once it's developed;
+  - for an address, its owner, and a first photographer who holds a roll to post to them, unless the owner has yet to confirm, or is on the list of disabled accounts;
   - for a scan, staff who aren't on the roll, and the roll's two photographers once it's developed.
 - That proof covers the calls that src/secrecy.stet lists. Today those are all of them but the ones for joining, signing in and out, passwords, and listing and inviting people, and the two that only tell a user their own role. For a scan, it covers choosing the file and saving its row, and not the upload or download. It says nothing of email, the log, or how long a reply takes.
 
@@ -54,7 +69,7 @@ A server that refused every write would meet nearly all of these, so that fair r
 
 ## What's checked at run time
 The store refuses any change that would:
-- pair the same two people twice;
+- pair the same two people twice, even if one has left the roll;
 - put a new request ahead of an old one;
 - let the lab take someone out of the queue without disabling their account;
 - put an account on the list of disabled ones, or take it off, against the facts. That none is missing from that list is only tested;
@@ -62,15 +77,15 @@ The store refuses any change that would:
 
 ## What's only tested
 `stet test --thorough --scripts` covers the rest, including the screens, the email, the limits, races, lost replies and restarts. It takes several minutes.
-- src/secrecy.tests plays a swap twice, with and without a note, an address or a scan, and compares all that outsiders are sent. It finds the routes by itself, so it also covers those that are added later, and those that the proof leaves out, apart from signing out. Between them, its scenes for notes try every stage, including a roll that's called off. Others have staff on their own roll, and a disabled partner.
-- src/partners.tests compares the real queue with a plain list, over generated requests, withdrawals, call-offs, disabled accounts, restarts and the weekly limit.
+- src/secrecy.tests plays a swap twice, with and without a note, an address or a scan, and compares all that outsiders are sent. It finds the routes by itself, so it also covers those that are added later, and those that the proof leaves out, apart from signing out. Between them, its scenes for notes try every stage, including a roll that's called off. Others have staff on their own roll or on one that they left, and a partner who is disabled, unconfirmed or gone.
+- src/partners.tests compares the real queue with a plain list, over generated requests, withdrawals, call-offs, seconds who leave, changes of film, disabled accounts, restarts and the weekly limit.
 - src/state.tests breaks each of the store's rules on purpose, so that one can't be weakened unnoticed.
 - That the photographers do see both notes and the scans after development is only tested. So is that no email or log has a note or an address in it, and that anyone who may go second keeps an address.
 - src/main.tests checks that each dialog asks before it drops what was typed, and that long text fits a phone. It lists the dialogs and screens by hand.
 - Each test of a race tries only about ten orders.
 
 ## Reading the code
-Start with src/state.stet, for the data and its rules, which go on in src/roll_rules.stet, src/queue_rules.stet and src/always.stet. src/access.stet says who may see and do what. src/pairing.stet decides who suits whom, and src/partners.stet searches the queue. The page starts in site/src/app.stet, and share/ has what both sides use. Run `stet accept` after changing a saved type.
+Start with src/state.stet, for the data and its rules, which go on in src/roll_rules.stet, src/queue_rules.stet and src/always.stet. src/access.stet says who may see and do what. src/pairing.stet decides who suits whom, and src/partners.stet searches the queue. src/seconds.stet has confirming and leaving, and src/vacancies.stet finds a roll its new second. The page starts in site/src/app.stet, and share/ has what both sides use. Run `stet accept` after changing a saved type.
 
 The page uses Stet's look, data table, dialogs, tabs, toasts, uploads and zoomable picture. Two parts were left out:
 - range_slider, for a camera's speeds. Its steps are even and ISO's aren't, so a screen reader would announce positions and not speeds.
@@ -86,4 +101,4 @@ For a hosting service, run `stet release --verify --target x86_64-linux-gnu` and
 - ADMIN_EMAIL and ADMIN_PASSWORD add an admin. Use an address that's yours, since its mail can reset the password. If no admin can sign in, a new address adds another.
 - SMTP is the mail relay's HOST:PORT, and SMTP_LOGIN is user:password@HOST if it needs a login. MAIL_FROM is the sender's address, and SITE_URL is where a mail's links lead.
 
-Once an account is disabled, a release that has no list of disabled accounts won't start on the data. `stet doc STORE-MIGRATIONS.back` says how to go back.
+Once an account is disabled, a release that has no list of disabled accounts won't start on the data. Nor will one from before seconds could leave, once a second has been taken from the queue or has left, so take a backup before that upgrade. `stet doc STORE-MIGRATIONS.back` says how to go back.
