@@ -10,7 +10,7 @@ import ./journey { Swap }
 import ./loading { Film }
 import ./main { play }
 import ./notes { new_note }
-import ./people { invited }
+import ./people { id_of, invited }
 import ./queue { ask_as, photographer }
 import ./rolls
 import ./scans { new_scan, scan_version }
@@ -60,13 +60,15 @@ fn set_up_users(name: Str) -> Customer {
   expect signed_out.post("/_calls/sign_out", "").status() == 204
   ((clerk, _), (leaver, leaver_id)) =
     (invited("clerk-{name}", :staff), invited("left-{name}", :staff))
-  partners = [share_roll(name, user, :with_first), share_roll(name, user, :developed)]
+  partner = share_roll(name, user, :with_first)
+  quitter = lose_partners(name, partner)
+  finisher = share_roll(name, user, :developed)
   _ = ask_as(user, :first)
   user.send(Server.queue.leave())
   _ = ask_as(user, :first)
   add_spare_cameras(name, user)
   Customer {
-    people: [user, partners[0], partners[1]],
+    people: [user, partner, quitter, finisher],
     staff: [copy admin, copy clerk],  // notes.tests checks what's hidden from them.
     staff_only: ["/_calls/people/*", "/_calls/lab/*", "/_calls/scans/*"],
     refused: [(signed_out, "/_calls/account/my_name"), (clerk, only_for_admins)],
@@ -91,6 +93,23 @@ fn share_roll(name: Str, first: TestClient, stage: Stage) -> TestClient {
   }
 
   second
+}
+
+// One second steps out of a new roll, and `first` releases the next. Returns the one who stepped
+// out.
+fn lose_partners(name: Str, first: TestClient) -> TestClient {
+  (quitter, admin) = (photographer("quitter-{name}", camera_for(name)), signed_in("admin"))
+  _ = ask_as(first, :first)
+  id = ask_as(quitter, :second) else panic("they suit each other")
+  quitter.send(Server.seconds.step_out(id, 1, "{name}'s reason"))
+  _ = ask_as(photographer("absent-{name}", camera_for(name)), :second)
+  admin.send(Server.people.set_disabled(id_of(admin, "absent-{name}"), true))
+  first.send(Server.seconds.release(id, 2, "{name}'s other reason"))
+
+  // Otherwise it would take the next second who asks.
+  vacant = Swap { ann: first, bo: quitter, lab: admin, id, partner_number: 0 }
+  vacant.move_as(first, :with_first, :call_off, "{name}'s last word")
+  quitter
 }
 
 // The two customers' cameras don't match, or the queue would rightly put them on one roll.
