@@ -1,14 +1,13 @@
 # Notes
 
 ## Open questions
-- **Can staff who go second still call off an unposted roll?** Stepping out replaces a second's calling off, but a rule below says that staff who shoot a roll can still call it off. We kept that rule, so they can do either.
-- **Does a change of partner restart the 14 days before a roll is "Stalled"?** We say no, since the film hasn't moved, and partners who come and go would otherwise hide a first who has gone quiet. So a roll can be flagged on the day that it gets a new partner.
+- **What should happen when the lab corrects a roll to fewer frames than someone has written on?** Say that Bob has a note on frame 30, and the lab says 24. The ticket has everyone see 24, but a roll is never shortened past a note. Refusing would tell the lab where the secret notes are, since it could try each number. We kept both rules: the correction is accepted, and the roll still runs to frame 30 for those who may see that note. That's Bob, and Ann once it's developed, and their pages also say that the lab counted 24. If the lab may learn a roll's last noted frame, refusing would be simpler.
 
 ## Rules that must always hold
 Who may see and do what:
 - A **visitor** can only read the welcome page, join and sign in.
 - A **photographer** is anyone who is signed in. They keep their own cameras and postal address, ask for a partner, and see only the rolls that they're on.
-- The **lab** is the staff and the admins. They see the queue and where every roll is, release seconds, check rolls in, add scans, mark rolls developed and call them off.
+- The **lab** is the staff and the admins. They see the queue and where every roll is, release seconds, check rolls in, add scans, correct a roll's number of frames, mark rolls developed and call them off.
 - Staff may shoot a roll too. They can still call it off, and are otherwise just its photographer.
 - Whoever has left a roll is like anyone else who isn't on it.
 
@@ -39,6 +38,7 @@ The journey:
 - Whoever checks a roll in or marks it developed isn't one of its photographers.
 - A roll that's developed or called off stays that way.
 - A roll is never shortened past a frame that has a note.
+- Once a roll is posted, only staff who aren't on it change its number of frames, and only while it's at the lab or developed.
 
 Secrets:
 - Neither photographer sees the other's notes before development, or even which frames have one. If a roll is called off, they never do.
@@ -49,6 +49,7 @@ Secrets:
 
 Scans:
 - No scan is replaced unless the lab agreed to replace that scan.
+- Correcting a roll's number of frames never loses a scan, or moves one to another frame.
 
 ## Other rules
 - A camera has one film size. One that takes two is listed twice.
@@ -60,6 +61,9 @@ Scans:
 - If both would take either turn, the one who waited goes first.
 - A person starts at most three rolls in seven days, so that one account can't empty the queue or collect its addresses. A roll counts once for its first, and for a second from when they join it. If it's called off, it counts only for the photographer who called it off. It always counts for a second who stepped out, and never for one who was released.
 - A new roll gets the shared speed that's nearest ISO 400. The first photographer supplies the film, and until they post it they can set its name, its number of frames and any shared speed. While there's no second, that's any speed that their own camera accepts.
+- The lab corrects a roll's number of frames beside its scans, to anything from 1 to the most that the film's size allows. Anything else is refused with that range. So is a number that would leave a scan past the last frame, and any number once a colleague has set a different one since the form was opened. The lab can't change the film's name, size or speed.
+- A frame that the lab adds is like any other. A correction sends no email, adds nothing to the history, and doesn't count as the roll moving.
+- For each person, a corrected roll runs to the lab's number, or to the last note that they may see if that's further. They can write on any of those frames until it's developed. The lab can only scan up to its own number.
 - A new second uses the first of the cameras that they offered which accepts the film.
 - Enabling an account gives partners to its waiting rolls in the order that they lost theirs.
 - Whoever leaves a roll isn't put back in the queue.
@@ -67,11 +71,11 @@ Scans:
 - A photographer can write notes from when the roll reaches them until it's developed, so paper notes can be typed up after posting.
 - The message that goes with a parcel, and the reason for calling a roll off or checking it in, are shown at once to both photographers and the lab. The history shows them who joined, who left, who released them and why, so a later second reads that too. Someone who was released isn't shown the reason, unless they're staff.
 - Before the lab checks in a roll that wasn't marked sent to it, the page warns of that. The history then names whoever did it, and the picture of the journey has the skipped stops as "Not marked". It's otherwise an ordinary roll at the lab.
-- Only a roll's holder or the lab can call it off.
+- Only a roll's holder or the lab can call it off. Staff who go second can either step out of an unposted roll or call it off.
 - A page that showed a roll as needing a partner can't call it off once it has one.
 - Disabling an account takes it out of the queue. Its rolls stay, for the lab to call off or check in.
 - While the second photographer is disabled and the roll is unposted, its page tells the first that their partner is unavailable, and not to post it. They can release them or call it off, or mark it sent if the second had confirmed. They're emailed once each time that the account is disabled, and not when it's enabled, which brings back the usual page.
-- The lab's desk flags an unfinished roll that hasn't moved for 14 days. Searching it for "Stalled" lists those, "Needs a partner" lists the rolls that do, and "Roll 7" finds just that roll.
+- The lab's desk flags an unfinished roll that hasn't moved for 14 days, which a change of partner doesn't restart. Searching it for "Stalled" lists those, "Needs a partner" lists the rolls that do, and "Roll 7" finds just that roll.
 - A called-off roll keeps its scans, which no customer ever sees. The lab can see and remove them, but can't add any.
 - Each refusal of a scan names the file, and says what's wrong.
 - The page asks before files replace scans, once for those that are added together. The other files are added either way. A file is refused if its frame has a scan that the question didn't cover, such as a colleague's that has just arrived, or another file's from the same batch.
