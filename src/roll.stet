@@ -29,15 +29,17 @@ pub data Roll {
   number: Int,  // The photographers write this on the film.
   pairing: Pairing,
   paired_at: Moment,
-  frames: Int,
+  frames: Int,  // Every note is within these, so the lab can add to them but takes none away.
   stock: Stock = "",
   stage: Stage = :with_first,
   steps: List<Step> = [],
   is_confirmed: Bool = true,  // Whether it has a second who has said that they're in, or needn't.
   departures: List<Departure> = [],
   replaced_at: Moment? = none,  // when it last got a new second
+  counted_frames: Int? = none,  // The lab's number, once it has corrected the roll.
 }
   where 1 <= frames <= pairing.size.most_frames
+    and 1 <= (counted_frames else frames) <= frames
     and (if is_confirmed { pairing.second is not none } else { stage is :with_first | :called_off })
     and departures.all(
       it => it.user_id != pairing.first.user_id and it.user_id != pairing.second?.user_id
@@ -75,6 +77,8 @@ pub fn Roll.last_moved(self) -> Moment { @steps.last()?.at else @paired_at }
 pub fn Roll.stages_reached(self) -> List<Stage> {
   [Stage.with_first] + @steps.map(step => step.stage)
 }
+
+pub fn Roll.frame_count(self) -> Int { @counted_frames else @frames }
 
 pub fn Roll.frame_numbers(self) -> List<Int> { List.filled_by(@frames, i => i + 1) }
 

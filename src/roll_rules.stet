@@ -165,9 +165,24 @@ pub fn only_first_loads(before: State, after: State, caller_id: Str) -> Bool {
     was = old_roll else return true
     roll = new_roll else return true
     is_same_film = roll.stock == was.stock
-      and roll.frames == was.frames
+      and (roll.frames == was.frames or was.stage is not :with_first)
       and roll.pairing.speed == was.pairing.speed
     is_same_film or (was.stage is :with_first and was.first_id() == caller_id)
+  })
+}
+
+// This takes over the number of frames from `only_first_loads`, once a roll is posted.
+pub fn only_lab_corrects(before: State, after: State, caller_id: Str, is_lab: Bool) -> Bool {
+  after.rolls.all_changes(before.rolls, (_, old_roll, new_roll) => {
+    roll = new_roll else return true
+    was = old_roll else return roll.counted_frames is none
+    is_same_number = roll.counted_frames == was.counted_frames
+      and (roll.frames == was.frames or was.stage is :with_first)
+    if is_same_number { return true }
+    is_lab
+      and was.turn_of(caller_id) is none
+      and was.stage is :at_lab | :developed
+      and roll.frames >= was.frames
   })
 }
 

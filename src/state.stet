@@ -186,6 +186,10 @@ pub State is saved_state.Stored {
     kept_film = tx.keeps_rule("the first photographer chooses the film before posting", only_first)
     proved require kept_film
 
+    only_lab = roll_rules.only_lab_corrects(before, after, tx.user_id, is_lab)
+    kept_count = tx.keeps_rule("only staff who aren't on a roll correct its frames", only_lab)
+    proved require kept_count
+
     in_order = roll_rules.moves_in_order(before, after, tx.user_id, is_lab)
     kept_order = tx.keeps_rule("a roll moves in order, by the right hands", in_order)
     proved require kept_order

@@ -496,6 +496,33 @@ test "the first photographer chooses the film before posting" {
   }
 }
 
+test "only staff who aren't on a roll correct its frames, once it's there" {
+  (first_id, second_id) = each(("ann", "bo"), ("ann", "lab"), ("lab", "bo"))
+  for stage in Stage.all {
+    roll = sample_roll(stage, second_id, first_id)
+    is_open = stage is :at_lab | :developed and roll.turn_of("lab") is none
+    allowed = if is_open { "lab" } else { "" }
+    (longer, shorter) =
+      (Roll { ..roll, frames: 25, counted_frames: 25 }, Roll { ..roll, counted_frames: 12 })
+    expect who_may_change(roll, longer) == allowed and who_may_change(roll, shorter) == allowed
+    expect who_may_change(shorter, roll) == allowed
+    expect who_may_change(roll, Roll { ..roll, frames: 25 })
+      == if stage is :with_first { first_id } else { allowed }
+  }
+}
+
+test "a correction changes nothing else about the film, and a new roll has none" {
+  roll = sample_roll(:at_lab)
+  corrected = Roll { ..roll, counted_frames: 12 }
+  with_more = each(
+    Roll { ..corrected, frames: 12 },
+    Roll { ..corrected, stock: "Portra" },
+    Roll { ..corrected, pairing: Pairing { ..roll.pairing, speed: 100 } },
+  )
+  expect who_may_change(roll, with_more) == ""
+  expect who_may_start(Roll { ..sample_roll(:with_first), counted_frames: 12 }) == ""
+}
+
 test "only the lab changes its address" {
   expect who_may(State {}, db => { db.lab_address = "My house" }) == "lab"
 }
