@@ -8,6 +8,8 @@ pub table FilmSize | label: Str | usual_frames: Int | most_frames: Int {
   size_110         | "110"      | 24                | 24
 }
 
+pub fn FilmSize.range_text(self) -> Text { "A roll of {@label} has 1 to {@most_frames} frames." }
+
 // The ISO speeds that film is sold in.
 pub const speeds = [25, 50, 80, 100, 125, 160, 200, 400, 800, 1600, 3200]
 

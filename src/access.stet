@@ -282,6 +282,22 @@ pub fn first_own_note(db: State, user: User, roll_id: Str, start: Int, end: Int)
   none
 }
 
+// A roll is never shortened past a note. But the lab's count may be short of one, and the frames
+// beyond that are then only there for those who may see the note.
+pub fn last_frame(db: State, user: User, id: Str, roll: Roll) -> Int {
+  for number in reverse roll.frame_count() + 1..=roll.frames {
+    if can_see_note_on(db, user, id, roll, number) { return number }
+  }
+
+  roll.frame_count()
+}
+
+fn can_see_note_on(db: State, user: User, id: Str, roll: Roll, number: Int) -> Bool {
+  if not is_revealed_to(user, roll) { return db.notes.has((id, user.id, number)) }
+  db.notes.has((id, roll.first_id(), number))
+    or (roll.second_id() is some(second_id) and db.notes.has((id, second_id, number)))
+}
+
 fn is_revealed_to(user: User, roll: Roll) -> Bool {
   roll.stage is :developed and roll.turn_of(user.id) is not none
 }
@@ -331,4 +347,13 @@ pub fn roll_to_add_scans_to(db: State, user: User, id: Str) -> Roll {
   roll = roll_to_remove_scans_from(db, user, id)
   if may_add_scans(user, roll) { return roll }
   fail calls.forbidden("This roll has been called off.")
+}
+
+pub fn roll_to_correct(db: State, user: User, id: Str) -> Roll {
+  roll = visible_roll(db, user, id)
+  if may_add_scans(user, roll) { return roll }
+  check_not_own(user, roll)
+  fail calls.forbidden(
+    "Only the lab corrects the number of frames, while a roll is at the lab or developed."
+  )
 }

@@ -46,9 +46,6 @@ fn check_fits(roll: Roll, film: Film) {
 
   size = roll.pairing.size
   if film.frames < 1 or film.frames > size.most_frames {
-    fail calls.invalid(
-      "A roll of {size.label} has 1 to {size.most_frames} frames.",
-      field: "frames",
-    )
+    fail calls.invalid(size.range_text(), field: "frames")
   }
 }

@@ -4,7 +4,7 @@ import server/backend { User }
 import server/private_rows { Private }
 import ./access
 import ./always { has_left }
-import ./roll { Roll }
+import ./roll { Roll, check_has_frame }
 import ./state { State }
 
 pub type Note = state.Note
@@ -24,7 +24,8 @@ export query sheet(user: User, db: State, id: Text) -> Sheet {
   }
 
   roll = access.visible_roll(db, user, id)
-  frames = roll.frame_numbers().map(number => frame(db, user, id, roll, number))
+  numbers = List.filled_by(access.last_frame(db, user, id, roll), i => i + 1)
+  frames = numbers.map(number => frame(db, user, id, roll, number))
   Sheet {
     frames,
     may_write: access.writing_refusal(user, roll) is none,
@@ -53,7 +54,7 @@ export mutation write(user: User, edit db: State, id: Text, number: Int, note: E
   claim db.notes.differs_only_at(old db.notes, (id, user.id, number))
 
   roll = access.roll_to_write_on(db, user, id)
-  roll.check_has_frame(number)
+  check_has_frame(access.last_frame(db, user, id, roll), number)
   written = note.over(access.note(db, user, id, user.id, number))
   if written.is_blank() {
     db.notes.remove((id, user.id, number))

@@ -82,9 +82,9 @@ pub fn Roll.frame_count(self) -> Int { @counted_frames else @frames }
 
 pub fn Roll.frame_numbers(self) -> List<Int> { List.filled_by(@frames, i => i + 1) }
 
-pub fn Roll.check_has_frame(self, number: Int) {
-  if number < 1 or number > @frames {
-    fail calls.invalid("There's no frame {number}. This roll's frames run from 1 to {@frames}.")
+pub fn check_has_frame(last: Int, number: Int) {
+  if number < 1 or number > last {
+    fail calls.invalid("There's no frame {number}. This roll's frames run from 1 to {last}.")
   }
 }
 

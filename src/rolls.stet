@@ -43,6 +43,7 @@ pub data Details {
   send_to: Parcel?,
   must_not_post: Bool,
   film: Film,
+  frame_count: Int,  // The film only has more if the user can see a note that's past these.
   shared_speeds: List<Int>,
   may_load: Bool,
   may_confirm: Bool,
@@ -79,7 +80,8 @@ export query one(user: User, db: State, now: Now, id: Text) -> Details {
     moves: Move.all.filter(move => access.may_move(user, roll, move)),
     send_to: parcel(db, user, roll),
     must_not_post: access.must_not_post(db, user, roll),
-    film: film_of(roll),
+    film: Film { ..film_of(roll), frames: access.last_frame(db, user, id, roll) },
+    frame_count: roll.frame_count(),
     shared_speeds: roll.pairing.shared_speeds(),
     may_load: access.may_load(user, roll),
     may_confirm: access.may_confirm(user, roll),

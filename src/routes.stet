@@ -6,6 +6,7 @@ import ./account
 import ./account_mail
 import ./addresses
 import ./cameras
+import ./counting
 import ./journey
 import ./lab
 import ./loading
@@ -31,6 +32,7 @@ pub fn add(edit router: backend.Router) {
   account.add_routes(edit router)
   addresses.add_routes(edit router)
   cameras.add_routes(edit router)
+  counting.add_routes(edit router)
   journey.add_routes(edit router)
   lab.add_routes(edit router)
   loading.add_routes(edit router)

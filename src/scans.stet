@@ -6,6 +6,7 @@ import server/http
 import ../share/scan_names { frame_named_in }
 import ./access
 import ./roles { Role }
+import ./roll { check_has_frame }
 import ./state { database, Scan, State }
 
 // `replacing` is the version of the scan that the lab agreed to replace, if any.
@@ -20,7 +21,7 @@ pub NewScan is backend_uploads.Change {
     claim if succeeds {
       db.rolls.row(@id) is some(roll)
         and frame_named_in(@picture.client_file_name, roll.number) returns frame
-        and 1 <= frame <= roll.frames
+        and 1 <= frame <= roll.frame_count()
         and db.scans.row((@id, frame)) is some(scan)
         and identical(scan.file, file)
         and db.scans.differs_only_at(old db.scans, (@id, frame))
@@ -53,7 +54,7 @@ pub NewScan is backend_uploads.Change {
 fn NewScan.frame_to_fill(self, db: State, user: User, file: SavedFile) -> Int {
   roll = access.roll_to_add_scans_to(db, user, @id)
   number = frame_named_in(@picture.client_file_name, roll.number)
-  roll.check_has_frame(number)
+  check_has_frame(roll.frame_count(), number)
   if not file.is_picture() {
     fail calls.invalid("A scan has to be a JPEG, PNG, GIF or WebP picture.")
   }

@@ -1,0 +1,167 @@
+import calls { ExportCall }
+import calls { Edit }
+import server/scenarios { TestClient, kill, start, wait }
+import ../share/stages { Stage }
+import ./account { joined }
+import ./cameras { holga }
+import ./journey { Swap, swap_at, swap_between, swap_with_sam }
+import ./lab
+import ./main { play }
+import ./notes { new_note, notes_seen_by }
+import ./queue { photographer }
+import ./roll_mail { mail_about }
+import ./rolls
+import ./scans { new_scan, scan_version }
+
+with scenarios
+
+fn correction(swap: Swap, from: Int, to: Int) -> ExportCall<()> {
+  Server.counting.correct(swap.id, from, to)
+}
+
+// The film and the sheet of frames have to agree.
+fn frames_seen_by(person: TestClient, swap: Swap) -> Int {
+  frames = person.send(Server.rolls.one(swap.id)).film.frames
+  expect person.send(Server.notes.sheet(swap.id)).frames.size == frames
+  frames
+}
+
+// Ann's, Bo's and the lab's.
+fn frames_seen(swap: Swap) -> List<Int> {
+  [swap.ann, swap.bo, swap.lab].map(person => frames_seen_by(person, swap))
+}
+
+fn scans_seen_by(person: TestClient, swap: Swap) -> List<Int> {
+  frames = person.send(Server.notes.sheet(swap.id)).frames
+  frames.filter(frame => frame.scan is not none).map(frame => frame.number)
+}
+
+test "an added frame takes a scan, and adding it isn't news or a move" {
+  play(() => {
+    swap = swap_at(:at_lab)
+    (lab, id) = (swap.lab, swap.id)
+    expect lab.send(new_scan(id, "roll1-37.jpg")) fails e and e.message.contains("no frame 37")
+    (history, desk) = (lab.send(Server.rolls.one(id)).events, lab.send(Server.lab.desk()))
+    wait(1h)
+    expect mail_about(["Ann", "Bo"], () => lab.send(correction(swap, 36, 37))) == []
+    expect lab.send(Server.rolls.one(id)).events == history and lab.send(Server.lab.desk()) == desk
+    expect frames_seen(swap) == [37, 37, 37]
+
+    lab.send(new_scan(id, "roll1-37.jpg"))
+    expect lab.send(new_scan(id, "roll1-38.jpg")) fails e and e.message.contains("no frame 38")
+    swap.move_on_from(:at_lab)
+    for person in [swap.ann, swap.bo] {
+      expect scans_seen_by(person, swap) == [37] and person.get("/scans/{id}/37").status() == 200
+    }
+  })
+}
+
+test "an added frame takes a note, and lasts through a restart" {
+  play(() => {
+    swap = swap_at(:at_lab)
+    swap.lab.send(correction(swap, 36, 38))
+    _ = swap.bo.send(new_note(swap, 38, "the last of the light"))
+    expect swap.bo.send(new_note(swap, 39, "dusk")) fails e and e.message.contains("1 to 38")
+    kill()
+    start([])
+    swap.move_on_from(:at_lab)
+    expect frames_seen(swap) == [38, 38, 38]
+    expect notes_seen_by(swap.ann, swap) == ["38: /the last of the light"]
+  })
+}
+
+test "a developed roll can be corrected, but not to leave a scan past its last frame" {
+  play(() => {
+    swap = swap_at(:developed)
+    (lab, id) = (swap.lab, swap.id)
+    lab.send(new_scan(id, "roll1-1.jpg"))
+    first_scan = scan_version(lab, id, 1)
+    lab.send(correction(swap, 36, 37))
+    lab.send(new_scan(id, "roll1-37.jpg"))
+    last_scan = scan_version(lab, id, 37)
+    expect lab.send(correction(swap, 37, 36)) fails e and e.message.contains("Frame 37 has a scan")
+    for person in [swap.ann, swap.bo] {
+      expect scans_seen_by(person, swap) == [1, 37]
+      expect [1, 37].map(number => scan_version(person, id, number)) == [first_scan, last_scan]
+      expect person.send(new_note(swap, 37, "dusk")) fails e and e.message.contains("finished")
+    }
+
+    lab.send(Server.scans.remove(id, 37, last_scan))
+    lab.send(correction(swap, 37, 1))
+    expect frames_seen(swap) == [1, 1, 1] and scan_version(swap.ann, id, 1) == first_scan
+  })
+}
+
+test "the number runs from 1 to the most that the film's size allows" {
+  play(() => {
+    swap = swap_at(:at_lab)
+    for count in [0, -1, 73, Int.max_value()] {
+      expect swap.lab.send(correction(swap, 36, count)) fails e
+        and e.message == "A roll of 35mm has 1 to 72 frames."
+    }
+
+    expect frames_seen(swap) == [36, 36, 36]
+    swap.lab.send(correction(swap, 36, 72))
+
+    wide = swap_between(photographer("Cy", holga), photographer("Di", holga), :at_lab)
+    expect wide.lab.send(correction(wide, 12, 17)) fails e
+      and e.message == "A roll of 120 has 1 to 16 frames."
+    wide.lab.send(correction(wide, 12, 16))
+    expect frames_seen(swap) == [72, 72, 72] and frames_seen(wide) == [16, 16, 16]
+  })
+}
+
+test "only staff who aren't on a roll correct it, while it's at the lab or developed" {
+  play(() => {
+    (swap, cy) = (swap_with_sam(:admin, :second, :with_first), joined("cy"))
+    correcting = correction(swap, 36, 37)
+    for stage in Stage.all[..5] {
+      expect cy.send(correcting) fails e and e.kind is :not_found
+      for person in [swap.ann, swap.bo] {
+        expect person.send(correcting) fails e and e.kind is :forbidden
+      }
+
+      if stage is :at_lab { swap.move_as(swap.lab, stage, :call_off, "It's blank.") }
+
+      expect swap.lab.send(correcting) fails e and e.kind is :forbidden
+      if stage is not :at_lab { swap.move_on_from(stage) }
+    }
+
+    expect frames_seen(swap) == [36, 36, 36]
+  })
+}
+
+// ## Going down
+
+test "a roll that was really a 24 takes no scan or note past that" {
+  play(() => {
+    swap = swap_at(:at_lab)
+    _ = swap.bo.send(new_note(swap, 24, "Ferns"))
+    swap.lab.send(correction(swap, 36, 24))
+    expect frames_seen(swap) == [24, 24, 24]
+    expect swap.lab.send(new_scan(swap.id, "25.gif")) fails e and e.message.contains("1 to 24")
+    expect swap.bo.send(new_note(swap, 25, "Neon")) fails e and e.message.contains("1 to 24")
+  })
+}
+
+test "a roll isn't shortened past a note, and only those who may see the note can tell" {
+  play(() => {
+    swap = swap_at(:at_lab)
+    _ = (swap.ann.send(new_note(swap, 26, "Gulls")), swap.bo.send(new_note(swap, 30, "Neon")))
+    swap.lab.send(correction(swap, 36, 24))
+    expect frames_seen(swap) == [26, 30, 24]
+    expect swap.ann.send(new_note(swap, 30, "Rain")) fails e and e.message.contains("1 to 26")
+    expect swap.lab.send(new_scan(swap.id, "30.gif")) fails e and e.message.contains("1 to 24")
+
+    _ = swap.bo.send(new_note(swap, 28, "Ferns"))
+    _ = swap.bo.send(Server.notes.write(swap.id, 30, Edit.of("Neon", "")))
+    expect frames_seen(swap) == [26, 28, 24]
+
+    swap.move_on_from(:at_lab)
+    swap.lab.send(correction(swap, 24, 1))
+    expect frames_seen(swap) == [28, 28, 1]
+    for person in [swap.ann, swap.bo] {
+      expect notes_seen_by(person, swap) == ["26: Gulls/", "28: /Ferns"]
+    }
+  })
+}
