@@ -1,6 +1,7 @@
 import calls { ExportCall }
 import calls { Edit }
-import server/scenarios { TestClient, kill, start, wait }
+import test_tabs { BrowserTab, css }
+import server/scenarios { TestClient, becomes_true, kill, start, wait }
 import ../share/stages { Stage }
 import ./account { joined }
 import ./cameras { holga }
@@ -8,6 +9,7 @@ import ./journey { Swap, swap_at, swap_between, swap_with_sam }
 import ./lab
 import ./main { play }
 import ./notes { new_note, notes_seen_by }
+import ./people { invited }
 import ./queue { photographer }
 import ./roll_mail { mail_about }
 import ./rolls
@@ -163,5 +165,104 @@ test "a roll isn't shortened past a note, and only those who may see the note ca
     for person in [swap.ann, swap.bo] {
       expect notes_seen_by(person, swap) == ["26: Gulls/", "28: /Ferns"]
     }
+  })
+}
+
+// ## Through the page
+
+const opener = "Correct the number of frames"
+
+fn save_count(tab: BrowserTab, typed: Str) {
+  tab.type("Frames", typed)
+  tab.click("Save")
+}
+
+fn film_on(tab: BrowserTab) -> Text { tab.texts(css(".film-facts span")).join("") }
+
+test "the lab corrects the number beside the scans, and the photographers see it" with test_tabs {
+  stage = each(Stage.at_lab, Stage.developed)
+  play(() => {
+    swap = swap_at(stage)
+    tabs = [swap.lab, swap.ann, swap.bo].map(person => person.open_tab("/rolls/{swap.id}"))
+    office = tabs[0]
+    office.click(opener)
+    expect office.value("Frames") == "36"
+    for typed in ["0", "-1", "73", "36.5", "", "many", "99999999999999999999", "9007199254740993"] {
+      save_count(office, typed)
+      expect office.is_visible("A roll of 35mm has 1 to 72 frames.")
+    }
+
+    expect frames_seen(swap) == [36, 36, 36]
+    save_count(office, "37")
+    expect office.count(css("dialog")) == 0
+    expect office.has_text(css("main"), "0 of 37 frames scanned.")
+    for tab in tabs {
+      expect becomes_true(15s, () => film_on(tab) == "35mm · ISO 400 · 37 frames")
+      expect not tab.screen().contains("The lab counted")
+    }
+  })
+}
+
+test "the form is only offered to those who may use it" with test_tabs {
+  set_time_limit(3m)
+  ending = each(Stage.developed, Stage.called_off)
+  play(() => {
+    swap = swap_with_sam(:admin, :second, :with_first)
+    for stage in Stage.all[..5] + [ending] {
+      for (person, is_colleague) in [(swap.ann, false), (swap.bo, false), (swap.lab, true)] {
+        tab = person.open_tab("/rolls/{swap.id}")
+        expect tab.is_visible(opener) == (is_colleague and stage is :at_lab | :developed)
+        tab.close()
+      }
+
+      if stage is :at_lab and ending is :called_off {
+        swap.lab.send(new_scan(swap.id, "1.gif"))  // so that the lab is still shown the scans
+        swap.move_as(swap.lab, stage, :call_off, "It's fogged.")
+      } else if stage != ending {
+        swap.move_on_from(stage)
+      }
+    }
+  })
+}
+
+test "a form that was opened before a colleague's correction is refused" with test_tabs {
+  has_caught_up = each(false, true)
+  play(() => {
+    (swap, (lee, _)) = (swap_at(:at_lab), invited("lee", :staff))
+    tab = swap.lab.open_tab("/rolls/{swap.id}")
+    tab.click(opener)
+    if not has_caught_up { tab.set_network(:offline) }
+    lee.send(correction(swap, 36, 38))
+    if has_caught_up {
+      expect becomes_true(15s, () => film_on(tab).contains("38 frames"))
+    }
+
+    tab.set_network(:ok)
+    save_count(tab, "40")
+    expect tab.has_text(css("dialog"), "A colleague has set the number to 38")
+    expect frames_seen(swap) == [38, 38, 38]
+
+    tab.click("Cancel")
+    tab.click(opener)
+    expect tab.value("Frames") == "38"
+    save_count(tab, "40")
+    expect frames_seen(swap) == [40, 40, 40]
+  })
+}
+
+test "the page says why a roll is longer than the lab counted" with test_tabs {
+  play(() => {
+    swap = swap_at(:at_lab)
+    _ = swap.bo.send(new_note(swap, 30, "Neon"))
+    swap.lab.send(correction(swap, 36, 24))
+    (ann, bo) = (swap.ann.open_tab("/rolls/{swap.id}"), swap.bo.open_tab("/rolls/{swap.id}"))
+    why = "The lab counted 24 frames. The rest are kept for the note on frame 30."
+    expect film_on(bo) == "35mm · ISO 400 · 30 frames" and bo.is_visible(why)
+    expect bo.texts(css(".noted span")) == ["▸ 30", "Neon"]
+    expect film_on(ann) == "35mm · ISO 400 · 24 frames" and not ann.is_visible(why)
+
+    swap.move_on_from(:at_lab)
+    expect becomes_true(15s, () => ann.is_visible(why))
+    expect ann.texts(css(".note.second > *")) == ["Bo", "Neon"]
   })
 }

@@ -31,8 +31,13 @@ pub fn play(scene: fn()) {
 
 // Returns a tab with this dialog open. Add each new dialog that has a form.
 fn open_form(opener: Str) -> BrowserTab {
-  is_for_lab = opener is "Check it in" | "Release the second"
-  swap = swap_at(if opener == "Check it in" { :to_second } else { :with_first })
+  is_for_lab = opener is "Check it in" | "Release the second" | "Correct the number of frames"
+  swap = swap_at(match opener {
+    "Check it in" => :to_second
+    "Correct the number of frames" => :at_lab
+    else => :with_first
+  })
+
   person = if is_for_lab { swap.lab } else if opener == "Step out" { swap.bo } else { swap.ann }
   is_in_kit = opener is "Add a camera" | "Edit Pentax K1000"
   tab = person.open_tab(if is_in_kit { "/kit" } else { "/rolls/{swap.id}" })
@@ -53,6 +58,7 @@ test "a dialog asks before it drops what was typed, and otherwise just closes"
     ("Check it in", "Reason"),
     ("Step out", "Reason"),
     ("Release the second", "Reason"),
+    ("Correct the number of frames", "Frames"),
   )
   play(() => {
     tab = open_form(opener)
@@ -127,6 +133,8 @@ test "no text that people type is too wide for a phone" with scenarios, test_tab
     drop_scans(office, ["{one_word(200)}.gif"])
     expect becomes_true(15s, () => office.has_text(css(".uploads"), "wasn't added"))
     check_width(office, "a refused scan", edit too_wide)
+    office.click("Correct the number of frames")
+    check_width(office, "correcting the frames", edit too_wide)
     swap.move_as(swap.lab, :at_lab, ending, one_word(500))
     tab.visit("/rolls/{id}")
     check_width(tab, "a finished roll", edit too_wide)

@@ -20,6 +20,11 @@ pub view FilmPanel(details: Details) {
       "{details.summary.size.label} · ISO {@film.speed} · {@film.frames.with_noun("frame", "frames")}"
     </span>
   </p>
+  if details.frame_count < @film.frames {
+    <small class="muted">
+      "The lab counted {details.frame_count.with_noun("frame", "frames")}. The rest are kept for the note on frame {@film.frames}."
+    </small>
+  }
   if @is_editing {
     <FilmEditor details={details} on.close={@is_editing = false}/>
   }

@@ -4,7 +4,9 @@ import uploads
 import widgets/dialog
 import ../../share/scan_names { frame_named_in }
 import ../../src/notes { Frame }
+import ../../src/rolls { Summary }
 import ../../src/scans
+import ./frame_count { CorrectFramesButton }
 
 action upload(roll_id: Text, file: File, replacing: Text?) {
   overlap if running
@@ -55,37 +57,40 @@ fn replacing_question(numbers: [Int]) -> Text {
   "Replace the scans of frames {words[..last].join(", ")} and {words[last]}?"
 }
 
-pub view LightTable(roll_id: Text, roll_number: Int, frames: List<Frame>, may_add: Bool) {
+pub view LightTable(roll: Summary, frames: List<Frame>, may_add: Bool) {
   live scanned = frames.filter(frame => frame.scan is not none)
 
   <section>
-    <hgroup>
-      <h2>"Scans"</h2>
-      <p>
-        "{@scanned.size} of {frames.size} frames scanned. "
-        if may_add {
-          "The photographers see them once the roll is marked developed."
-        } else {
-          "The roll was called off, so the photographers never see them."
-        }
-      </p>
-    </hgroup>
-    if may_add {
-      <uploads.DropZone class="empty" on.files={add_files(roll_id, roll_number, @scanned, value)}>
+    <div class="row">
+      <hgroup>
+        <h2>"Scans"</h2>
         <p>
-          "Drop scans here. The last number in a file's name is its frame, as in roll{roll_number}-12.jpg."
+          "{@scanned.size} of {frames.size} frames scanned. "
+          if may_add {
+            "The photographers see them once the roll is marked developed."
+          } else {
+            "The roll was called off, so the photographers never see them."
+          }
+        </p>
+      </hgroup>
+      if may_add { <CorrectFramesButton roll={roll} count={frames.size}/> }
+    </div>
+    if may_add {
+      <uploads.DropZone class="empty" on.files={add_files(roll.id, roll.number, @scanned, value)}>
+        <p>
+          "Drop scans here. The last number in a file's name is its frame, as in roll{roll.number}-12.jpg."
         </p>
         <uploads.FileButton
           accept="image/*"
-          on.files={add_files(roll_id, roll_number, @scanned, value)}
+          on.files={add_files(roll.id, roll.number, @scanned, value)}
         >
           "Add scans"
         </uploads.FileButton>
-        <uploads.UploadList group={roll_id}/>
+        <uploads.UploadList group={roll.id}/>
       </uploads.DropZone>
     }
     <ol class="contact-sheet">
-      for frame in @scanned { <Slide roll_id={roll_id} frame={frame}/> }
+      for frame in @scanned { <Slide roll_id={roll.id} frame={frame}/> }
     </ol>
   </section>
 }
