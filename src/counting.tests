@@ -266,3 +266,18 @@ test "the page says why a roll is longer than the lab counted" with test_tabs {
     expect ann.texts(css(".note.second > *")) == ["Bo", "Neon"]
   })
 }
+
+test "a note that's being typed isn't dropped when the lab takes its frame away" with test_tabs {
+  play(() => {
+    swap = swap_at(:at_lab)
+    tab = swap.bo.open_tab("/rolls/{swap.id}")
+    tab.click("Frame 30")
+    tab.type("What did you shoot?", "Neon in the rain")
+    swap.lab.send(correction(swap, 36, 24))
+    expect becomes_true(15s, () => film_on(tab).contains("24 frames"))
+    expect tab.count(css("dialog")) == 1 and not tab.is_visible("Save and wind on")
+    tab.click("Save")
+    expect tab.has_text(css("dialog"), "There's no frame 30.")
+    expect tab.value("What did you shoot?") == "Neon in the rain"
+  })
+}

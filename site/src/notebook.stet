@@ -40,22 +40,25 @@ pub view Notebook(roll_id: Text, sheet: Sheet, turn: Turn) {
       }
     </ol>
   </section>
-  if @open_number is some(number) and sheet.frames.get(number - 1) is some(frame) {
+  if @open_number is some(number) {
+    // The lab may have taken the frame away meanwhile, which mustn't drop what's being typed.
+    note = sheet.frames.get(number - 1).map(frame => note_by(turn, frame)) else ""
+
     <Modal aria-label="Your note" on.close={@open_number = none}>
       if sheet.may_write {
         <NoteForm
           key={number}
           roll_id={roll_id}
           number={number}
-          note={note_by(turn, frame)}
-          is_last={number == sheet.frames.size}
+          note={note}
+          is_last={number >= sheet.frames.size}
           on.open={@open_number = value}
         />
       } else {
         <div class="stack">
           <h2>"Frame {number}"</h2>
           <p>
-            if note_by(turn, frame) == "" { "No note" } else { {note_by(turn, frame)} }
+            if note == "" { "No note" } else { {note} }
           </p>
           <button on.click={@open_number = none}>"Close"</button>
         </div>
