@@ -6,6 +6,7 @@ import ../share/film { Camera, FilmSize }
 import ../share/stages { Stage }
 import ./account { joined, signed_in }
 import ./cameras { OwnCamera, holga }
+import ./counting
 import ./journey { Swap }
 import ./loading { Film }
 import ./main { play }
@@ -70,7 +71,7 @@ fn set_up_users(name: Str) -> Customer {
   Customer {
     people: [user, partner, quitter, finisher],
     staff: [copy admin, copy clerk],  // notes.tests checks what's hidden from them.
-    staff_only: ["/_calls/people/*", "/_calls/lab/*", "/_calls/scans/*"],
+    staff_only: ["/_calls/people/*", "/_calls/lab/*", "/_calls/scans/*", "/_calls/counting/*"],
     refused: [(signed_out, "/_calls/account/my_name"), (clerk, only_for_admins)],
     leavers: [(leaver, admin.new_call(Server.people.set_disabled(leaver_id, true)))],
   }
@@ -90,6 +91,7 @@ fn share_roll(name: Str, first: TestClient, stage: Stage) -> TestClient {
   if stage is :developed {
     for number in [1, 2] { swap.lab.send(new_scan(id, "{name}-{number}.gif")) }
     swap.lab.send(Server.scans.remove(id, 2, scan_version(swap.lab, id, 2)))
+    swap.lab.send(Server.counting.correct(id, film.frames, film.frames - 1))
   }
 
   second

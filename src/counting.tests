@@ -1,5 +1,6 @@
 import calls { ExportCall }
 import calls { Edit }
+import tasks
 import test_tabs { BrowserTab, css }
 import server/scenarios { TestClient, becomes_true, kill, start, wait }
 import ../share/stages { Stage }
@@ -165,6 +166,34 @@ test "a roll isn't shortened past a note, and only those who may see the note ca
     for person in [swap.ann, swap.bo] {
       expect notes_seen_by(person, swap) == ["26: Gulls/", "28: /Ferns"]
     }
+  })
+}
+
+// ## At the same time
+
+// Returns whether each call was accepted.
+fn race(calls: [(TestClient, ExportCall<()>)]) -> List<Bool> {
+  replies =
+    simulate(only: [], () => tasks.map_index(calls.size, i => calls[i].0.post_call(calls[i].1)))
+  replies.map(reply => reply.status() == 200)
+}
+
+test "of two corrections that are sent at once, one is saved and one refused" {
+  play(() => {
+    (swap, (lee, _)) = (swap_at(:at_lab), invited("lee", :staff))
+    accepted = race([(swap.lab, correction(swap, 36, 40)), (lee, correction(swap, 36, 38))])
+    expect accepted[0] != accepted[1]
+    expect frames_seen_by(lee, swap) == if accepted[0] { 40 } else { 38 }
+  })
+}
+
+test "if a scan arrives as its frame is taken away, just one of them succeeds" {
+  play(() => {
+    (swap, (lee, _)) = (swap_at(:at_lab), invited("lee", :staff))
+    accepted = race([(swap.lab, correction(swap, 36, 24)), (lee, new_scan(swap.id, "30.gif"))])
+    expect accepted[0] != accepted[1]
+    expect frames_seen_by(lee, swap) == if accepted[0] { 24 } else { 36 }
+    expect scans_seen_by(lee, swap).has(30) == accepted[1]
   })
 }
 

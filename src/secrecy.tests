@@ -5,6 +5,7 @@ import server/two_worlds
 import ../share/stages { Stage }
 import ./account { mailed_code }
 import ./cameras { holga }
+import ./counting
 import ./journey { Swap, swap_at, swap_with_sam }
 import ./main { play }
 import ./notes { new_note }
@@ -29,6 +30,8 @@ pub fn pry(outsider: TestClient, id: Str, partner_number: Int = 1) {
   _ = outsider.post_call(Server.notes.sheet(id))
   _ = outsider.get("/scans/{id}/{frame}")
   _ = outsider.post_call(Server.loading.change(id, Edit.of(usual_film, short_film)))
+  _ = outsider.post_call(Server.counting.correct(id, usual_film.frames, short_film.frames))
+  _ = outsider.post_call(Server.counting.correct(id, short_film.frames, usual_film.frames))
   _ = outsider.post_call(Server.scans.remove(id, frame, "a guess"))
   _ = outsider.post_call(new_scan(id, "{frame}.gif"))
   _ = outsider.post_call(Server.seconds.confirm(id, partner_number))
@@ -127,8 +130,27 @@ test "nothing that an outsider calls shows that a note exists" {
   })
 }
 
-test "nothing that staff call shows a note on a roll that they left, even once they develop it" {
+test "nothing that an outsider calls shows a note that's past the lab's count" {
   set_time_limit(5m)
+  stage = each(Stage.at_lab, Stage.developed)
+  two_worlds.run(play, worlds => {
+    (swap, cy) = (swap_at(:at_lab), photographer("Cy", holga))
+    var outsiders: List<TestClient> = [swap.lab, cy]
+    if stage is not :developed { outsiders.push(swap.ann) }
+    _ = worlds.secretly(
+      owner: swap.bo,
+      outsiders: outsiders,
+      () => swap.bo.post_call(new_note(swap, frame, "Gulls")),
+    )
+    _ = swap.lab.post_call(Server.counting.correct(swap.id, 36, 24))
+    travel(swap, :at_lab, stage, outsiders)
+    go_about_other_business(cy)
+    scan_and_remove(swap.lab, cy)
+  })
+}
+
+test "nothing that staff call shows a note on a roll that they left, even once they develop it" {
+  set_time_limit(20m)
   two_worlds.run(play, worlds => {
     (swap, cy) = (swap_with_sam(:staff, :second, :with_first), photographer("Cy", holga))
     outsiders: List<TestClient> = [swap.bo, cy]
