@@ -285,11 +285,14 @@ pub fn first_own_note(db: State, user: User, roll_id: Str, start: Int, end: Int)
 // A roll is never shortened past a note. But the lab's count may be short of one, and the frames
 // beyond that are then only there for those who may see the note.
 pub fn last_frame(db: State, user: User, id: Str, roll: Roll) -> Int {
-  for number in reverse roll.frame_count() + 1..=roll.frames {
-    if can_see_note_on(db, user, id, roll, number) { return number }
-  }
+  claim roll.frame_count() <= result <= roll.frames
+  claim result == roll.frame_count() or can_see_note_on(db, user, id, roll, result)
+  claim every n in result + 1..=roll.frames { not can_see_note_on(db, user, id, roll, n) }
 
-  roll.frame_count()
+  // The secrecy proofs can follow a list's `map` over the notes, but not a loop.
+  count = roll.frame_count()
+  are_kept = roll.frame_numbers().map(n => n > count and can_see_note_on(db, user, id, roll, n))
+  if are_kept.find_last_where(it => it) is some(index) { index + 1 } else { count }
 }
 
 fn can_see_note_on(db: State, user: User, id: Str, roll: Roll, number: Int) -> Bool {
@@ -326,6 +329,20 @@ pub fn roll_to_write_on(db: State, user: User, id: Str) -> Roll {
 pub fn scan(db: State, user: User, id: Str, roll: Roll, number: Int) -> Scan? {
   if not works_on(user, roll) and not is_revealed_to(user, roll) { return none }
   db.scans.get((id, number))
+}
+
+// Returns the last frame that has a scan which the user may see.
+pub fn last_scanned(db: State, user: User, id: Str, roll: Roll) -> Int? {
+  claim every n in (result else 0) + 1..=roll.frames { scan(db, user, id, roll, n) is none }
+  claim if result is some(n) {
+    1 <= n <= roll.frames and scan(db, user, id, roll, n) is not none
+  }
+
+  for number in reverse 1..=roll.frames {
+    if scan(db, user, id, roll, number) is not none { return number }
+  }
+
+  none
 }
 
 pub fn may_remove_scans(user: User, roll: Roll) -> Bool {

@@ -84,7 +84,17 @@ spec fn is_on_a_frame(db: State, key: (Text, Text, Int)) -> Bool {
       or (author_id == roll.pairing.second?.user_id and roll.stage is not :with_first | :to_second))
 }
 
+// Every scan is of a roll that has reached the lab, and is within the lab's count of its frames.
+pub spec fn scans_are_on_frames(db: State) -> Bool {
+  every key: (Text, Int) {
+    db.scans.row(key) is none
+      or (db.rolls.row(key.0) is some(roll)
+        and roll.stage is :at_lab | :developed | :called_off
+        and 1 <= key.1 <= (roll.counted_frames else roll.frames))
+  }
+}
+
 pub proof fn a_new_server_is_in_order() {
   claim nobody_waits_in_vain(State {}) and no_roll_waits_in_vain(State {})
-  claim notes_are_on_frames(State {})
+  claim notes_are_on_frames(State {}) and scans_are_on_frames(State {})
 }

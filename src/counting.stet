@@ -3,11 +3,30 @@ import calls
 import server/backend { User }
 import ./access
 import ./roll { Roll }
+import ./roles { Role }
 import ./state { State }
 
 // `shown` is the number that the roll had when the form was opened. This never looks at the notes,
 // or the lab could find them by trying each number. `access.last_frame` keeps them on the roll.
 export mutation correct(user: User, edit db: State, id: Text, shown: Int, count: Int) {
+  claim succeeds
+    == ((old db).rolls.row(id) is some(was)
+      and user.role >= Role.staff.rank()
+      and not access.is_on(was, user)
+      and was.stage is :at_lab | :developed
+      and shown == (was.counted_frames else was.frames)
+      and 1 <= count <= was.pairing.size.most_frames
+      and every number in count + 1..=was.frames { (old db).scans.row((id, number)) is none })
+
+  // No scan or note is lost or moved, and nothing changes about the roll but its frames.
+  claim identical(db, State { ..old db, rolls: db.rolls })
+  claim db.rolls.differs_only_at(old db.rolls, id)
+  claim if succeeds {
+    (old db).rolls.row(id) is some(was)
+      and db.rolls.row(id) is some(roll)
+      and identical(roll, Roll { ..was, frames: max(was.frames, count), counted_frames: count })
+  }
+
   roll = access.roll_to_correct(db, user, id)
   if roll.frame_count() != shown {
     fail calls.invalid(
@@ -17,10 +36,8 @@ export mutation correct(user: User, edit db: State, id: Text, shown: Int, count:
 
   size = roll.pairing.size
   if count < 1 or count > size.most_frames { fail calls.invalid(size.range_text(), field: "count") }
-  for number in reverse count + 1..=roll.frames {
-    if access.scan(db, user, id, roll, number) is not none {
-      fail calls.invalid("Frame {number} has a scan. Remove that first.", field: "count")
-    }
+  if access.last_scanned(db, user, id, roll) is some(number) and number > count {
+    fail calls.invalid("Frame {number} has a scan. Remove that first.", field: "count")
   }
 
   db.rolls.put(id, Roll { ..roll, frames: max(roll.frames, count), counted_frames: count })

@@ -23,15 +23,38 @@ export query sheet(user: User, db: State, id: Text) -> Sheet {
     every shown in result.frames { shown.first == "" and shown.second == "" }
   }
 
+  // Whatever the lab has counted, the sheet reaches each of the user's notes, and their partner's
+  // once it's developed.
+  claim if succeeds and db.rolls.row(id) is some(saved) {
+    every author_id: Text {
+      if author_id == user.id or are_open_to(saved, user, author_id) {
+        every n in result.frames.size + 1..=saved.frames {
+          db.notes.row((id, author_id, n)) is none
+        }
+      }
+    }
+  }
+
+  // It has all the frames that the lab counted, and so every scan.
+  claim if succeeds and db.rolls.row(id) is some(saved) {
+    result.frames.size >= (saved.counted_frames else saved.frames)
+  }
+
   roll = access.visible_roll(db, user, id)
-  numbers = List.filled_by(access.last_frame(db, user, id, roll), i => i + 1)
-  frames = numbers.map(number => frame(db, user, id, roll, number))
+  var frames = roll.frame_numbers().map(number => frame(db, user, id, roll, number))
+  frames.truncate(access.last_frame(db, user, id, roll))
   Sheet {
     frames,
     may_write: access.writing_refusal(user, roll) is none,
     may_add_scans: access.may_add_scans(user, roll),
     may_remove_scans: access.may_remove_scans(user, roll),
   }
+}
+
+spec fn are_open_to(roll: Roll, user: User, author_id: Str) -> Bool {
+  roll.stage is :developed
+    and access.is_on(roll, user)
+    and (author_id == roll.pairing.first.user_id or author_id == roll.pairing.second?.user_id)
 }
 
 fn frame(db: State, user: User, id: Str, roll: Roll, number: Int) -> Frame {
@@ -52,6 +75,11 @@ export mutation write(user: User, edit db: State, id: Text, number: Int, note: E
   // No other row shows that a note was written.
   claim identical(db, State { ..old db, notes: db.notes })
   claim db.notes.differs_only_at(old db.notes, (id, user.id, number))
+
+  // A note only goes past the lab's count if its author has one that's at least as far along.
+  claim if succeeds and db.rolls.row(id) is some(saved) and number > saved.frame_count() {
+    any n in number..=saved.frames { (old db).notes.row((id, user.id, n)) is not none }
+  }
 
   roll = access.roll_to_write_on(db, user, id)
   check_has_frame(access.last_frame(db, user, id, roll), number)

@@ -10,6 +10,7 @@ import ../share/turns { Wish }
 import ./account
 import ./addresses
 import ./cameras { OwnCamera }
+import ./counting
 import ./journey { Message, Position }
 import ./lab
 import ./loading { Film }
@@ -106,11 +107,24 @@ pub fn no_read_tells(db: State, user: User, secret: Secret, read: Read) -> IsKep
     :my_cameras => read_hides(db, user, secret, it => cameras.mine(user, it))
     :my_request => read_hides(db, user, secret, it => queue.mine(user, it))
     :my_rolls => read_hides(db, user, secret, it => rolls.mine(user, it))
-    :roll(now, id) => read_hides(db, user, secret, it => rolls.one(user, it, now, id))
-    :sheet(id) => read_hides(db, user, secret, it => notes.sheet(user, it, id))
+    :roll(now, id) => open_roll(db, user, secret, now, id)
+    :sheet(id) => open_sheet(db, user, secret, id)
     :scan(id, number) => read_hides(db, user, secret, it => scans.file_of(it, user, id, number))
     :desk(staff, now) => read_hides(db, user, secret, it => lab.desk(staff, it, now))
   }
+}
+
+// These two look for the last note, and are too slow to prove along with the rest.
+fn open_roll(db: State, user: User, secret: Secret, now: Now, id: Text) -> IsKept fails nothing {
+  claim result
+
+  read_hides(db, user, secret, it => rolls.one(user, it, now, id))
+}
+
+fn open_sheet(db: State, user: User, secret: Secret, id: Text) -> IsKept fails nothing {
+  claim result
+
+  read_hides(db, user, secret, it => notes.sheet(user, it, id))
 }
 
 // Unless the user may know the secret, they get the same answer or the same refusal either way.
@@ -257,6 +271,12 @@ pub fn remove_scan(trial: Trial, id: Text, number: Int, version: Text) -> IsKept
   claim result
 
   trial.hides((user, db, _) => scans.remove(user, edit db, id, number, version))
+}
+
+pub fn correct_frames(trial: Trial, id: Text, shown: Int, count: Int) -> IsKept fails nothing {
+  claim result
+
+  trial.hides((user, db, _) => counting.correct(user, edit db, id, shown, count))
 }
 
 pub fn change_lab_address(trial: Trial, staff: Staff, address: Edit<Address>) -> IsKept

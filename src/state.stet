@@ -224,6 +224,7 @@ pub State is saved_state.Stored {
       proved require if always.nobody_waits_in_vain(before) { always.nobody_waits_in_vain(after) }
       proved require if always.no_roll_waits_in_vain(before) { always.no_roll_waits_in_vain(after) }
       proved require if always.notes_are_on_frames(before) { always.notes_are_on_frames(after) }
+      proved require if always.scans_are_on_frames(before) { always.scans_are_on_frames(after) }
     }
   }
 }

@@ -86,6 +86,18 @@ pub fn fill_rolls_of(edit db: State, first_id: Str, now: Moment) -> List<Text> {
   claim only_fills(old db, db, now) and forgets_no_pair(old db, db)
   claim has_no_roll_to_fill(db, first_id)
 
+  // Whoever fills one roll is put on no other. This is worded as `State.rules` needs it.
+  claim every id: Text {
+    if (old db).rolls.row(id) is some(was)
+        and db.rolls.row(id) is some(roll)
+        and roll.pairing.second != was.pairing.second
+        and roll.pairing.second is some(seat) {
+      every other_id: Text {
+        other_id == id or not has_taken(old db, db, other_id, seat.user_id)
+      }
+    }
+  }
+
   ids = waiting_rolls_of(db, first_id)
   var filled = List<Text>()
   for done, id in ids {

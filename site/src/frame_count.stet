@@ -5,23 +5,36 @@ import ../../src/rolls { Summary }
 import ./layout { DialogButtons, Field, Modal, modal_form }
 
 pub view CorrectFramesButton(roll: Summary, count: Int) {
-  // It's as of when the dialog opened, since a colleague may change the number behind that.
-  var shown: Int? = none
+  var is_asking = false
 
-  <button class="small end" on.click={@shown = count}>"Correct the number of frames"</button>
-  if @shown is some(shown) {
-    <Modal aria-label="Roll {roll.number}" on.close={@shown = none}>
+  // It's as of when the dialog opened, since a colleague may change the number behind that.
+  var shown = 0
+
+  <button
+    class="small end"
+    on.click={
+      @shown = count
+      @is_asking = true
+    }
+  >
+    "Correct the number of frames"
+  </button>
+  if @is_asking {
+    <Modal aria-label="Roll {roll.number}" on.close={@is_asking = false}>
       <form
         id={modal_form}
         on.submit={
-          await correct(roll, shown, form)
-          @shown = none
+          // allow(unchecked-edit): the server refuses it unless the number is still `shown`
+          await correct(roll, @shown, form)
+          @is_asking = false
         }
       >
         <h2>"Roll {roll.number}: how many frames?"</h2>
-        <Field label="Frames" name="count" value="{shown}" inputmode="numeric" autofocus/>
-        <small class="muted">"The photographers will see the new number, and aren't emailed."</small>
-        <DialogButtons accept="Save" on.cancel={@shown = none}/>
+        <Field label="Frames" name="count" value="{@shown}" inputmode="numeric" autofocus/>
+        <small class="muted">
+          "The photographers will see the new number, and aren't emailed."
+        </small>
+        <DialogButtons accept="Save" on.cancel={@is_asking = false}/>
       </form>
     </Modal>
   }
