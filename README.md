@@ -6,7 +6,7 @@ A film lab's double exposure exchange, written in Stet. Customers list their cam
 
 That serves it at http://127.0.0.1:8081, prints the mail that it would send, and needs Node 22.15 or later. The two settings are optional, and add the lab's first admin. To try a swap, join as two more people.
 
-Staff and admins are the lab. Staff can invite members and disable them. Admins give roles, and can demote or disable each other. Staff who shoot a roll need a colleague to check it in, scan it and mark it developed.
+Staff and admins are the lab. Staff can invite members and disable them. Admins give roles, and can demote or disable each other. Staff who shoot a roll need a colleague to check it in, scan it, correct its frames and mark it developed.
 
 Anyone can join, with no approval, and a first photographer sees their partner's postal address as soon as they're paired, or once a partner from the queue has confirmed. So anyone can be the stranger who sees it, as the address form warns. The limit of three rolls a week is for each account, and one mailbox can open many, as me+1@, me+2@ and so on. To close joining, set `anyone_may_join` to false in share/joining.stet, and build and deploy again. Staff then invite each new member from People, and existing accounts stay.
 
@@ -14,6 +14,9 @@ Anyone can join, with no approval, and a first photographer sees their partner's
 A second who is taken from the queue has to confirm before the roll can be posted to them. Until it's marked sent, they can step out or be released. The roll then keeps its number, film and notes, and goes to the next person who fits.
 
 The app only knows where the film is from what people mark. If it had already gone, unmarked, to someone who then left, the roll is still offered to a new partner, and can't be marked sent to the old one or checked in. The first photographer has to call it off, and its notes then stay secret. A first who has seen an address may also remember it after its owner has left.
+
+## Correcting the number of frames
+While a roll is at the lab or developed, staff who aren't on it can correct its number of frames, beside its scans. The number can't go below a scan. It can go below a note, since refusing would tell the lab that the note is there. The roll then still runs to that note for whoever may see it, and their page gives the lab's count too.
 
 ## Naming scans
 A scan's frame is the last number in its file's name, so "roll7-12.jpg" and "IMG_0012.jpg" are both frame 12. Leading zeros don't matter. There are two exceptions:
@@ -50,7 +53,10 @@ The journey:
 - Only the holder marks a roll sent, only the second photographer marks it arrived, and only the lab checks it in or marks it developed.
 - Whoever checks a roll in, marks it developed or changes one of its scans is staff, and isn't one of its photographers.
 - No roll is erased, and its first photographer, their camera, its number, date and past steps never change. Each move adds one step, which says truly who made it and when.
-- Only the first photographer changes the film, and only before posting it. A roll is never shortened past a note.
+- Only the first photographer changes the film, and only before posting it, except that staff who aren't on a roll correct its number of frames while it's at the lab or developed.
+- A correction is accepted just when it's theirs to make, is in the size's range, leaves no scan past the last frame, and gives the number that the roll has now. It changes nothing that's saved about a roll but its frames, and no scan or note. That the page sends back the number that the form opened with, and that no email goes, are only tested.
+- No change leaves a scan past the lab's count.
+- The first photographer never shortens a roll past a note. Whatever the lab counts, a person's sheet of frames is long enough for that count, for each of their own notes, and for their partner's once it's developed. That it's no longer than that, and that the film's label agrees, are only tested.
 - Only its author changes a note, and never once the roll is finished. Only its owner changes a camera or a photographer's address. Only the lab changes its own address or a scan, and it adds a scan only while the roll is at the lab or developed. It can remove one then, or after a call-off.
 - An upload is saved to the frame that's read from its name, which its roll has, and changes no other. It only replaces the very scan that it says it may. How a name is read, and that the page asks the lab before replacing a scan, are only tested.
 
@@ -77,7 +83,7 @@ The store refuses any change that would:
 
 ## What's only tested
 `stet test --thorough --scripts` covers the rest, including the screens, the email, the limits, races, lost replies and restarts. It takes several minutes.
-- src/secrecy.tests plays a swap twice, with and without a note, an address or a scan, and compares all that outsiders are sent. It finds the routes by itself, so it also covers those that are added later, and those that the proof leaves out, apart from signing out. Between them, its scenes for notes try every stage, including a roll that's called off. Others have staff on their own roll or on one that they left, and a partner who is disabled, unconfirmed or gone.
+- src/secrecy.tests plays a swap twice, with and without a note, an address or a scan, and compares all that outsiders are sent. It finds the routes by itself, so it also covers those that are added later, and those that the proof leaves out, apart from signing out. Between them, its scenes for notes try every stage, including a roll that's called off. Others have staff on their own roll or on one that they left, a note that's past the lab's count, and a partner who is disabled, unconfirmed or gone.
 - src/partners.tests compares the real queue with a plain list, over generated requests, withdrawals, call-offs, seconds who leave, changes of film, disabled accounts, restarts and the weekly limit.
 - src/state.tests breaks each of the store's rules on purpose, so that one can't be weakened unnoticed.
 - That the photographers do see both notes and the scans after development is only tested. So is that no email or log has a note or an address in it, and that anyone who may go second keeps an address.
@@ -85,7 +91,7 @@ The store refuses any change that would:
 - Each test of a race tries only about ten orders.
 
 ## Reading the code
-Start with src/state.stet, for the data and its rules, which go on in src/roll_rules.stet, src/queue_rules.stet and src/always.stet. src/access.stet says who may see and do what. src/pairing.stet decides who suits whom, and src/partners.stet searches the queue. src/seconds.stet has confirming and leaving, and src/vacancies.stet finds a roll its new second. The page starts in site/src/app.stet, and share/ has what both sides use. Run `stet accept` after changing a saved type.
+Start with src/state.stet, for the data and its rules, which go on in src/roll_rules.stet, src/queue_rules.stet and src/always.stet. src/access.stet says who may see and do what. src/pairing.stet decides who suits whom, and src/partners.stet searches the queue. src/seconds.stet has confirming and leaving, and src/vacancies.stet finds a roll its new second. src/counting.stet corrects the number of frames. The page starts in site/src/app.stet, and share/ has what both sides use. Run `stet accept` after changing a saved type.
 
 The page uses Stet's look, data table, dialogs, tabs, toasts, uploads and zoomable picture. Two parts were left out:
 - range_slider, for a camera's speeds. Its steps are even and ISO's aren't, so a screen reader would announce positions and not speeds.
@@ -101,4 +107,4 @@ For a hosting service, run `stet release --verify --target x86_64-linux-gnu` and
 - ADMIN_EMAIL and ADMIN_PASSWORD add an admin. Use an address that's yours, since its mail can reset the password. If no admin can sign in, a new address adds another.
 - SMTP is the mail relay's HOST:PORT, and SMTP_LOGIN is user:password@HOST if it needs a login. MAIL_FROM is the sender's address, and SITE_URL is where a mail's links lead.
 
-Once an account is disabled, a release that has no list of disabled accounts won't start on the data. Nor will one from before seconds could leave, once a second has been taken from the queue or has left, so take a backup before that upgrade. `stet doc STORE-MIGRATIONS.back` says how to go back.
+Once an account is disabled, a release that has no list of disabled accounts won't start on the data. Nor will one from before seconds could leave, once a second has been taken from the queue or has left, nor one from before the lab could correct a roll's frames, once it has done so. Take a backup before those upgrades. `stet doc STORE-MIGRATIONS.back` says how to go back.
