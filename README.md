@@ -31,54 +31,70 @@ The name is all that the app goes by, which has its limits:
 Scans are served as they were uploaded, at up to 10 MB each, so upload copies that suit the web.
 
 ## What's proved
-`stet prove` shows these, taking the store's own code on trust. They're about the changes that this build makes, and don't vouch for rows that another build saved.
+`stet prove` shows these of the server, taking the store's own code on trust. They're about the changes that this build makes, and don't vouch for rows that another build saved. "Where the proofs stop", below, has the gaps that they share.
 
 Pairing:
-- Every pairing has a film size and speed that both cameras accept, including a new partner's, and gives nobody a turn that they ruled out. That's a condition on the saved type, so it's checked whenever one is made.
-- A new roll has the caller and someone from the queue on it. Each gets a turn and a camera that they offered, and neither is left in the queue. A caller who has to wait is saved with just the turn and cameras that they chose.
-- Two strangers who suit each other are never both left waiting. Whoever starts a new roll is paired with the one who is furthest ahead in the queue, of all the strangers who suit them. That the queue is in the order that people asked is checked on every change, and isn't proved.
-- Nobody makes a request in another's name, or rewrites one. Only its owner or the lab can end a request, unless it's been answered with a roll. That the lab only does so for a disabled account is checked on every change.
+- Every pairing has a film size and speed that both cameras accept, and gives nobody a turn that they ruled out. This is checked whenever a pairing is made or changed.
+- A new roll is for the person who asked and someone from the queue. Each gets a turn and a camera that they offered, and neither stays in the queue.
+- Someone who has to wait is queued with just the turn and cameras that they chose.
+- Two people who suit each other, and have never been paired, are never both left waiting. Of several who suit someone, the one who is furthest ahead in the queue gets the new roll.
+- Nobody makes a request in another's name, or rewrites one. A request only ends with a roll, or when its owner or the lab ends it.
 
 Changing partners:
 - A second who is taken from the queue starts out unconfirmed, and only they can confirm.
-- A second only leaves an unposted roll. They do so themselves, or are released by staff who aren't on it, or by the first while they're on the list of disabled accounts or unconfirmed after seven days. The roll records who, when and why, for good.
-- A new second has just asked, or uses up their request, and gets a turn and a camera that they offered. One change puts nobody on two rolls.
-- No roll waits while someone who fits is in the queue, unless its first is on the list of disabled accounts. The search of the queue gives the one who is furthest ahead, of all who fit.
-- Whoever asks gets a waiting roll if they fit any, and it's the one that's furthest ahead. That rolls are in the order that they lost their partners is only tested, and so is the order in which an enabled first's rolls are filled.
+- A second only leaves before the roll is posted. They can step out, or be released by staff who aren't on the roll. The first can only release a second who is disabled, or still unconfirmed after seven days. The roll records who, when and why, for good.
+- A new second has just asked, or uses up their place in the queue. They get one roll, with a turn and a camera that they offered.
+- No roll waits for a partner while someone who fits it is in the queue, unless its first is disabled. The search for a new second picks whoever is furthest ahead, of those who fit.
+- Someone who asks gets a waiting roll if they fit any. Of several, they get the one that's first in line.
 - A roll is only marked sent to a confirmed second, and its photographers never change after that.
-- A move, a confirmation, a stepping out or a release is refused unless the call gives the number of the roll's present partner. That's the number that opening the roll gives, and no two of its partners share one. That the page sends back the one that it showed is only tested.
+- Moving a roll, confirming, stepping out and releasing are refused if the call was meant for an earlier partner.
 
 The journey:
-- No mutation undoes a step. None skips one, except that the lab can check in a roll that the first photographer has marked sent and the second hasn't, if it gives a reason.
-- Only the holder marks a roll sent, only the second photographer marks it arrived, and only the lab checks it in or marks it developed.
-- Whoever checks a roll in, marks it developed or changes one of its scans is staff, and isn't one of its photographers.
-- No roll is erased, and its first photographer, their camera, its number, date and past steps never change. Each move adds one step, which says truly who made it and when.
-- Only the first photographer changes the film, and only before posting it, except that staff who aren't on a roll correct its number of frames while it's at the lab or developed.
-- A correction is accepted just when it's theirs to make, is in the size's range, leaves no scan past the last frame, and gives the number that the roll has now. It changes nothing that's saved about a roll but its frames, and no scan or note. That the page sends back the number that the form opened with, and that no email goes, are only tested.
-- No change leaves a scan past the lab's count.
-- The first photographer never shortens a roll past a note. Whatever the lab counts, a person's sheet of frames is long enough for that count, for each of their own notes, and for their partner's once it's developed. That it's no longer than that, and that the film's label agrees, are only tested.
-- Only its author changes a note, and never once the roll is finished. Only its owner changes a camera or a photographer's address. Only the lab changes its own address or a scan, and it adds a scan only while the roll is at the lab or developed. It can remove one then, or after a call-off.
-- An upload is saved to the frame that's read from its name, which its roll has, and changes no other. It only replaces the very scan that it says it may. How a name is read, and that the page asks the lab before replacing a scan, are only tested.
+- No step is undone. None is skipped, except that the lab can check in a roll that the first has marked sent and the second hasn't, if it gives a reason.
+- Only the holder marks a roll sent, and only the second marks it arrived.
+- Only staff who aren't on a roll check it in, mark it developed or change its scans.
+- No roll is erased. Its first photographer, their camera, and its number, date and past steps never change. Each move adds one step, which says truly who made it and when.
+- Only its author changes a note, and never once the roll is developed or called off.
+- Only its owner changes a camera or a postal address, and only the lab changes the lab's address.
+
+The film and its frames:
+- Only the first changes the film, and only before posting it. They can't shorten it past a note.
+- After that, only the number of frames can change. Staff who aren't on the roll correct it, while it's at the lab or developed.
+- Their correction is accepted exactly when it's in the range for the film's size, leaves no scan past the last frame, and starts from the number that the roll has now. So a colleague's change goes unnoticed if it has been changed back.
+- A correction changes no scan or note, and nothing about the roll but its frames.
+- A person's sheet of frames always reaches the lab's count, each of their own notes, and their partner's once it's developed. That it goes no further, and that the film's label agrees, are only tested.
+
+Scans:
+- A scan is only added while the roll is at the lab or developed. The lab can remove one then, or after a call-off.
+- No scan is ever past the roll's last frame, going by the lab's count if there is one.
+- An upload is saved to the frame that's read from its name, and changes no other. Reading the name is only tested.
+- An upload only replaces the very scan that it says it may.
 
 Secrets:
-- A customer's list of rolls has only those that they're on. Opening a roll or its sheet of frames works for its present photographers and the lab, and nobody else.
-- The sheet of frames shows no note to someone who has left the roll, even if they're staff and it's developed. They can't be put back on it, which is a condition on the saved type.
-- Adding, changing or erasing a note, a postal address or a scan makes no difference to the answer or the refusal that an outsider gets, at any stage of a roll. No write copies one to another row. An outsider is anyone but:
-  - for a note, its author, and their partner on the roll once it's developed;
-  - for an address, its owner, and a first photographer who holds a roll to post to them, unless the owner has yet to confirm, or is on the list of disabled accounts;
-  - for a scan, staff who aren't on the roll, and the roll's two photographers once it's developed.
-- That proof covers the calls that src/secrecy.stet lists. Today those are all of them but the ones for joining, signing in and out, passwords, and listing and inviting people, and the two that only tell a user their own role. For a scan, it covers choosing the file and saving its row, and not the upload or download. It says nothing of email, the log, or how long a reply takes.
+- A customer's list of rolls has only those that they're on. A roll and its sheet of frames open for its present photographers and the lab, and nobody else.
+- The sheet shows no note to someone who has left the roll, even if they're staff and it's developed. That they're never put back on it is checked on every change.
+- An outsider gets the same answer, or the same refusal, whatever a note, a postal address or a scan holds, and whether or not it exists. No change copies one to another row. An outsider is anyone but:
+  - for a note, its author, and their partner once the roll is developed;
+  - for an address, its owner, and a first who has a roll to post to them, while the owner is confirmed and isn't disabled;
+  - for a scan, staff who aren't on the roll, and its two photographers once it's developed.
+- That covers the calls in src/secrecy.stet. It leaves out joining, signing in and out, passwords, listing and inviting people, and asking for your own role. For a scan, it covers which file is chosen and saved, and not the upload or download. It says nothing of email, the log, or how long a reply takes.
 
-"Sent" and "developed" mean that someone has marked the roll so. The rules go by accounts, so an admin who made a second account of their own staff could use it to develop their own roll.
-
-A server that refused every write would meet nearly all of these, so that fair requests are accepted is tested.
+### Where the proofs stop
+- **The page is only tested.** That includes sending back the partner or the number of frames that it showed, and asking the lab before a scan is replaced.
+- **None of these rules is about email.** Who is sent what is only tested, and emails can arrive out of order.
+- **They say who may see a secret, and not that it's shown correctly.** It's only tested that a note is saved as it was typed, that each note and scan appears on its own frame, and that a parcel's label has the right partner's address.
+- **They mostly say what can't happen.** A server that refused every change would meet nearly all of them. Tests show that fair requests are accepted.
+- **They take the order of waiting as it's saved.** That the queue is in the order that people asked is checked on every change. It's only tested that waiting rolls are in the order that they lost their partners, and are filled in that order when their first is enabled.
+- **"Disabled" means on the app's own list of disabled accounts.** It's only tested that none is missing from it.
+- **"Sent" and "developed" mean that someone has marked the roll so.**
+- **They go by accounts, and not by people.** An admin could give a second account of their own the staff role, and use it to develop their own roll.
 
 ## What's checked at run time
 The store refuses any change that would:
 - pair the same two people twice, even if one has left the roll;
 - put a new request ahead of an old one;
 - let the lab take someone out of the queue without disabling their account;
-- put an account on the list of disabled ones, or take it off, against the facts. That none is missing from that list is only tested;
+- put an account on the list of disabled ones, or take it off, against the facts;
 - set someone else's name, unless it's by staff.
 
 ## What's only tested
@@ -86,7 +102,7 @@ The store refuses any change that would:
 - src/secrecy.tests plays a swap twice, with and without a note, an address or a scan, and compares all that outsiders are sent. It finds the routes by itself, so it also covers those that are added later, and those that the proof leaves out, apart from signing out. Between them, its scenes for notes try every stage, including a roll that's called off. Others have staff on their own roll or on one that they left, a note that's past the lab's count, and a partner who is disabled, unconfirmed or gone.
 - src/partners.tests compares the real queue with a plain list, over generated requests, withdrawals, call-offs, seconds who leave, changes of film, disabled accounts, restarts and the weekly limit.
 - src/state.tests breaks each of the store's rules on purpose, so that one can't be weakened unnoticed.
-- That the photographers do see both notes and the scans after development is only tested. So is that no email or log has a note or an address in it, and that anyone who may go second keeps an address.
+- Other tests show that the photographers see both notes and the scans after development, that no email or log has a note or an address in it, and that anyone who may go second keeps an address.
 - src/main.tests checks that each dialog asks before it drops what was typed, and that long text fits a phone. It lists the dialogs and screens by hand.
 - Each test of a race tries only about ten orders.
 
