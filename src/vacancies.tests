@@ -257,3 +257,102 @@ test "enabling a first fills the rolls that have waited longest, and sends them 
     expect seconds_of(swaps[0]) == ["Flo", "Needs a partner", "Ed"]
   })
 }
+
+// ## A roll that three seconds have left
+
+const no_partner = "your partner has left, and no partner is coming, so call it off."
+
+// Bo steps out and Cy is released, so Di is the roll's third second.
+pub fn with_third_second(swap: Swap) -> Swap {
+  swap.step_out()
+  with_cy = taken_over(swap, photographer("Cy"))
+  expect ask_as(with_cy.bo, :second) == swap.id
+  with_cy.release_as(swap.lab)
+  with_di = taken_over(with_cy, photographer("Di"))
+  expect ask_as(with_di.bo, :second) == swap.id
+  with_di
+}
+
+test "once three seconds have left a roll, pairing carries on without it" with test_tabs {
+  play(() => {
+    swap = swap_at(:with_first)
+    _ = swap.ann.send(new_note(swap, 1, "herons"))
+    expect ask_as(photographer("Eve"), :first) is none
+    with_di = with_third_second(swap)
+    mail = mail_about(["Ann"], () => with_di.step_out())
+    expect ask_as(photographer("Fay"), :second) != swap.id
+    expect mail == ["Ann: Roll 1: {no_partner}"]
+
+    desk = swap.lab.open_tab("/lab")
+    cells = desk.texts(css("tbody td"))
+    expect cells[..3] == ["Roll 2", "Eve", "Fay"]
+    expect cells[6..9] == ["Roll 1", "Ann", "No partner is coming, so call it off"]
+    expect search_for(desk, "Needs a partner") == []
+    expect search_for(desk, "No partner is coming") == ["Roll 1"]
+
+    expect swap.ann.open_tab("/").texts(css(".roll-card .badge")) == ["No partner is coming"]
+    (ann, office) = (swap.ann.open_tab("/rolls/{swap.id}"), swap.lab.open_tab("/rolls/{swap.id}"))
+    for tab in [ann, office] {
+      expect tab.has_text(css(".next-step"), "so no partner is coming. Call it off.")
+      expect tab.texts(css(".moves button")) == ["Call it off"]
+      expect not tab.screen().lower_ascii().contains("needs a partner")
+    }
+
+    expect ann.texts(css(".noted span")) == ["▸ 1", "herons"]
+    ann.click("Call it off")
+    ann.type("Reason", "I give up.")
+    ann.click("Confirm")
+    expect ann.is_visible("Called off") and not ann.screen().contains("partner is coming")
+    expect seconds_of(swap) == ["Nobody", "Fay"] and notes_seen_by(swap.ann, swap) == ["1: herons/"]
+  })
+}
+
+test "nothing gives a fourth second from the queue to a roll" {
+  is_released = each(false, true)
+  play(() => {
+    (swap, _) = (with_third_second(swap_at(:with_first)), queued("Fay"))
+    mail = mail_about(["Ann", "Di"], () => {
+      if is_released { swap.release_as(swap.lab) } else { swap.step_out() }
+    })
+
+    expect queue_of(swap) == ["Fay"] and mail[0] == "Ann: Roll 1: {no_partner}"
+    later = mail_about([], () => {
+      swap.load(100)
+      for is_disabled in [true, false] { set_ann_disabled(swap, is_disabled) }
+      kill()
+      start([])
+    })
+
+    expect later == [] and queue_of(swap) == ["Fay"]
+
+    (ann, vacant) = (signed_in("Ann"), Swap { ..swap, partner_number: 0 })
+    details = ann.send(Server.rolls.one(swap.id))
+    expect details.film.speed == 100 and details.confirmation_deadline is none
+    for person in [ann, swap.lab] {
+      expect vacant.release_as(person) fails e and e.message.starts_with("Only the second")
+    }
+  })
+}
+
+test "a third second who stays is sent the roll, and it's developed as usual" {
+  play(() => {
+    swap = with_third_second(swap_at(:with_first))
+    expect swap.ann.send(Server.rolls.one(swap.id)).send_to?.address == "1 Di Street"
+    for stage in Stage.all[..5] { swap.move_on_from(stage) }
+    expect swap.bo.send(Server.rolls.one(swap.id)).summary.stage is :developed
+  })
+}
+
+test "a dialog only promises a new partner if the roll can have one" with test_tabs {
+  is_third = each(false, true)
+  play(() => {
+    swap = swap_at(:with_first)
+    second = if is_third { with_third_second(swap).bo } else { swap.bo }
+    for (person, opener) in [(second, "Step out"), (swap.lab, "Release the second")] {
+      tab = person.open_tab("/rolls/{swap.id}")
+      tab.click(opener)
+      expect tab.has_text(css("dialog"), "look for a new partner") == not is_third
+      expect tab.has_text(css("dialog"), "won't get another") == is_third
+    }
+  })
+}
