@@ -78,6 +78,15 @@ pub fn keeps_seats(before: State, after: State) -> Bool {
   })
 }
 
+// An earlier release had no limit, so a roll may still have a later second, whom it keeps.
+pub fn seats_three_at_most(before: State, after: State) -> Bool {
+  after.rolls.all_changes(before.rolls, (_, old_roll, new_roll) => {
+    was = old_roll else return true
+    roll = new_roll else return true
+    new_second(was, roll) is none or roll.departures.size < 3
+  })
+}
+
 // A second who didn't ask in this very change starts out unconfirmed.
 pub fn only_second_confirms(before: State, after: State, caller_id: Str) -> Bool {
   after.rolls.all_changes(before.rolls, (_, old_roll, new_roll) => {

@@ -158,6 +158,10 @@ pub State is saved_state.Stored {
     )
     proved require kept_seats
 
+    few_enough = roll_rules.seats_three_at_most(before, after)
+    kept_limit = tx.keeps_rule("a roll that three seconds have left gets no other", few_enough)
+    proved require kept_limit
+
     confirmed = roll_rules.only_second_confirms(before, after, tx.user_id)
     kept_confirmations = tx.keeps_rule("a second from the queue confirms for themselves", confirmed)
     proved require kept_confirmations

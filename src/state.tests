@@ -334,6 +334,16 @@ test "a new second has either just asked, or is taken from the queue and has to 
   }
 }
 
+test "a roll that three seconds have left gets no other, but keeps one that it has" {
+  count = each(2, 3, 8)
+  departures = List.filled_by(count, i => Departure { ..departure("lab"), user_id: "leaver {i}" })
+  roll = Roll { ..refilled(true), departures }
+  var before = with_queue([])
+  before.rolls.put("roll", vacant(departures))
+  expect who_may(before, db => db.rolls.put("roll", roll)) == if count == 2 { "cy" } else { "" }
+  expect who_may_change(Roll { ..roll, is_confirmed: false }, roll) == "cy"
+}
+
 test "one change puts nobody on two rolls" {
   var before = with_queue([])
   before.requests.put("cy", request(:second))
