@@ -23,6 +23,7 @@ Pairing:
 Changing partners:
 - A second who is taken from the queue has to confirm, and only they can. One who is paired on asking needn't.
 - A second only leaves while the roll is unposted, and with a reason. They can step out, and staff who aren't on the roll can release them. The first can release them if they're disabled, or still unconfirmed seven days after joining.
+- A roll that three seconds have left never gets another, whether they stepped out or were released. It no longer counts as needing a partner.
 - Someone fits a roll that needs a partner if they'll go second, have never been paired with its first, and offered a camera that accepts the film that's loaded.
 - No roll waits while someone who fits is in the queue, unless its first is disabled. It takes whoever has queued longest.
 - Someone who asks gets a roll that they fit ahead of any person in the queue. Of several, they get the one that has been without a partner longest.
@@ -67,6 +68,7 @@ Scans:
 - A new second uses the first of the cameras that they offered which accepts the film.
 - Enabling an account gives partners to its waiting rolls in the order that they lost theirs.
 - Whoever leaves a roll isn't put back in the queue.
+- Once three seconds have left a roll, its page, the lab's desk and the first's email about the third say that no partner is coming, and to call it off. A first who releases the third themselves gets no email. The dialogs for stepping out and releasing say beforehand that it won't get another.
 - The first's page says when they can release an unconfirmed second. Before they mark a roll sent to a new partner, it names that partner, and says to call the roll off if it has gone to someone else.
 - A photographer can write notes from when the roll reaches them until it's developed, so paper notes can be typed up after posting.
 - The message that goes with a parcel, and the reason for calling a roll off or checking it in, are shown at once to both photographers and the lab. The history shows them who joined, who left, who released them and why, so a later second reads that too. Someone who was released isn't shown the reason, unless they're staff.

@@ -13,6 +13,8 @@ Anyone can join, with no approval, and a first photographer sees their partner's
 ## When a second drops out
 A second who is taken from the queue has to confirm before the roll can be posted to them. Until it's marked sent, they can step out or be released. The roll then keeps its number, film and notes, and goes to the next person who fits.
 
+A roll has three seconds at most. Once three have left, it gets no other, and pairing carries on without it. It keeps its film and notes, and the first photographer and the lab are told to call it off. A roll from before this limit keeps the second that it has. If it had already lost three, only its page and the desk say so.
+
 The app only knows where the film is from what people mark. If it had already gone, unmarked, to someone who then left, the roll is still offered to a new partner, and can't be marked sent to the old one or checked in. The first photographer has to call it off, and its notes then stay secret. A first who has seen an address may also remember it after its owner has left.
 
 ## Correcting the number of frames
@@ -44,7 +46,8 @@ Changing partners:
 - A second who is taken from the queue starts out unconfirmed, and only they can confirm.
 - A second only leaves before the roll is posted. They can step out, or be released by staff who aren't on the roll. The first can only release a second who is disabled, or still unconfirmed after seven days. The roll records who, when and why, for good.
 - A new second has just asked, or uses up their place in the queue. They get one roll, with a turn and a camera that they offered.
-- No roll waits for a partner while someone who fits it is in the queue, unless its first is disabled. The search for a new second picks whoever is furthest ahead, of those who fit.
+- A roll that three seconds have left never gets another.
+- No other roll waits for a partner while someone who fits it is in the queue, unless its first is disabled. The search for a new second picks whoever is furthest ahead, of those who fit.
 - Someone who asks gets a waiting roll if they fit any. Of several, they get the one that's first in line.
 - A roll is only marked sent to a confirmed second, and its photographers never change after that.
 - Moving a roll, confirming, stepping out and releasing are refused if the call was meant for an earlier partner.

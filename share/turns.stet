@@ -2,6 +2,9 @@
 
 pub type Turn = first | second
 
+// Or an abandoned roll would take one after another, and show its first each one's address.
+pub const most_seconds = 3
+
 pub table Wish | label: Str    | hint: Str {
   first        | "Go first"    | "You supply the film, and post it to your partner."
   second       | "Go second"   | "You shoot over their frames, and send it to the lab."

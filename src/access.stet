@@ -160,12 +160,12 @@ const time_to_confirm = 24h * 7
 
 // Returns when the user may first release their partner for not confirming, if that may come.
 pub fn confirmation_deadline(user: User, roll: Roll) -> Moment? {
-  if not may_load(user, roll) or roll.is_confirmed or roll.needs_partner() { return none }
+  if not may_load(user, roll) or roll.is_confirmed or roll.is_vacant() { return none }
   roll.second_since() + time_to_confirm
 }
 
 pub fn may_release(db: State, user: User, roll: Roll, now: Moment) -> Bool {
-  if roll.stage is not :with_first or roll.needs_partner() { return false }
+  if roll.stage is not :with_first or roll.is_vacant() { return false }
   if roll.first_id() != user.id { return works_on(user, roll) }
   has_disabled_second(db, roll)
     or (confirmation_deadline(user, roll) is some(deadline) and now >= deadline)
@@ -180,7 +180,7 @@ pub fn roll_to_release_from(
 ) -> Roll {
   roll = roll_as_shown(db, user, id, partner_number)
   if may_release(db, user, roll, now) { return roll }
-  if roll.stage is not :with_first or roll.needs_partner() {
+  if roll.stage is not :with_first or roll.is_vacant() {
     fail calls.forbidden("Only the second on a roll that's yet to be posted can be released.")
   }
 

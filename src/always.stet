@@ -35,6 +35,7 @@ pub spec fn nobody_queued_fits(db: State, roll: Roll) -> Bool {
 pub spec fn fits(db: State, roll: Roll, offer: Offer) -> Bool {
   roll.stage is :with_first
     and roll.pairing.second is none
+    and roll.departures.size < 3
     and db.disabled.row(roll.pairing.first.user_id) is none
     and could_go_second(roll.pairing, offer)
     and are_strangers(db, roll.pairing.first.user_id, offer.user_id)

@@ -62,6 +62,7 @@ fn roll_row(db: State, now: Moment, id: Str, roll: Roll) -> RollRow {
 
 fn second_name(db: State, roll: Roll) -> Text {
   if roll.needs_partner() { return "Needs a partner" }
+  if roll.is_out_of_seconds() { return "No partner is coming, so call it off" }
   account.name_of(db, roll.second_id() else return "Nobody")
 }
 

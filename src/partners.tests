@@ -196,7 +196,13 @@ fn expect_agreement(model: Model, admin: TestClient) {
     == model.waiting.map(it => "{it.person.name}: {it.wish.label}")
   expect desk.rolls.map(row => "{row.first} then {row.second}, {row.film}")
     == model.rolls.map(it => {
-      second = it.second?.0.person.name else "Needs a partner"
+      gap = if it.leavers.size < 3 {
+        "Needs a partner"
+      } else {
+        "No partner is coming, so call it off"
+      }
+
+      second = it.second?.0.person.name else gap
       "{it.first.name} then {second}, {it.camera.size.label} · ISO {it.speed}"
     })
 
@@ -230,7 +236,7 @@ fn Model.change(edit self, change: Change, clients: [TestClient], admin: TestCli
     if was_released { swap.release_as(admin) } else { swap.step_out() }
     @rolls[place].second = none
     @rolls[place].leavers.push(Stint { ..stint, was_released })
-    @vacant.push(place)
+    if @rolls[place].leavers.size < 3 { @vacant.push(place) }
   }
 
   @fill_rolls()
@@ -354,6 +360,35 @@ test "however partners come and go, the queue agrees with the list" (
     away,
     changes: [Change { pick, kind: :step_out }, changes[0], changes[1]],
   }))
+}
+
+// Nor does one roll often lose three, so here everyone else wants to go second on Ann's.
+test "however three seconds leave a roll, the queue agrees with the list" (
+  kinds: [ChangeKind; 3],
+  away: [Person?; 3],
+) {
+  set_time_limit(5m)
+  asks = Person.all.map(person => Ask {
+    person,
+    wish: if person is :ann { :first } else { :second },
+    choice: :everything,
+  })
+
+  var rounds: List<Round> = [
+    Round { asks: [asks[0], asks[1], asks[2], asks[3]], quitter: none, then: :nothing },
+  ]
+
+  for i, kind in kinds {
+    rounds.push(Round {
+      asks: [asks[4], asks[3], asks[2], asks[1]],
+      quitter: none,
+      then: :nothing,
+      away: away[i],
+      changes: [Change { pick: 0, kind }, Change { pick: 0, kind: :step_out }, none],
+    })
+  }
+
+  check_against_model(rounds)
 }
 
 test "of people who suit each other and ask at once, no two are left waiting" {

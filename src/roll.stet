@@ -2,7 +2,7 @@
 import calls
 import server/store
 import ../share/stages { Stage }
-import ../share/turns { Turn }
+import ../share/turns { Turn, most_seconds }
 import ./pairing { Pairing }
 
 pub type Message = Text where it.char_count() <= 500, "Keep the message to 500 characters."
@@ -48,7 +48,9 @@ pub data Roll {
 pub fn Roll.first_id(self) -> Str { @pairing.first.user_id }
 pub fn Roll.second_id(self) -> Str? { @pairing.second?.user_id }
 
-pub fn Roll.needs_partner(self) -> Bool { @stage is :with_first and @pairing.second is none }
+pub fn Roll.is_vacant(self) -> Bool { @stage is :with_first and @pairing.second is none }
+pub fn Roll.needs_partner(self) -> Bool { @is_vacant() and @departures.size < most_seconds }
+pub fn Roll.is_out_of_seconds(self) -> Bool { @is_vacant() and not @needs_partner() }
 
 pub fn Roll.second_since(self) -> Moment { @replaced_at else @paired_at }
 

@@ -69,6 +69,8 @@ pub fn announce_confirmation(edit tx: Tx, roll_id: Str, roll: Roll) {
 pub fn announce_departure(edit tx: Tx, roll_id: Str, roll: Roll) {
   next = if roll.needs_partner() {
     "so don't post it"
+  } else if roll.is_out_of_seconds() {
+    "and no partner is coming, so call it off"
   } else {
     "and we've found you a new one, who has yet to confirm"
   }

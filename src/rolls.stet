@@ -18,6 +18,7 @@ pub data Summary {
   first: Photographer,
   second: Photographer?,
   partner_number: Int,
+  is_out_of_seconds: Bool,
   size: FilmSize,
   speed: Int,
   stage: Stage,
@@ -125,6 +126,7 @@ fn summarize(db: State, user: User, id: Str, roll: Roll) -> Summary {
     first: introduce(db, roll.pairing.first),
     second: roll.pairing.second.map(seat => introduce(db, seat)),
     partner_number: roll.partner_number(),
+    is_out_of_seconds: roll.is_out_of_seconds(),
     size: roll.pairing.size,
     speed: roll.pairing.speed,
     stage: roll.stage,

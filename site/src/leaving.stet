@@ -1,6 +1,7 @@
 // How a second photographer leaves a roll that hasn't been posted.
 import router
 import widgets/toasts
+import ../../share/turns { most_seconds }
 import ../../src/rolls { Summary }
 import ../../src/seconds
 import ./layout { DialogButtons, Modal, modal_form }
@@ -22,7 +23,7 @@ pub view StepOutButton(roll: Summary) {
       >
         <h2>"Roll {roll.number}: step out?"</h2>
         <p>
-          "We'll look for a new partner for {roll.first.name}, and won't pair you two again. The roll still counts toward your three a week. This can't be undone."
+          "{what_follows(roll.partner_number)} It still counts toward your three a week, and we won't pair you with {roll.first.name} again. This can't be undone."
         </p>
         <ReasonField/>
         <DialogButtons accept="Confirm" on.cancel={@is_asking = false}/>
@@ -58,13 +59,18 @@ pub view ReleaseButton(roll: Summary) {
       >
         <h2>"Roll {roll.number}: release {@name}?"</h2>
         <p>
-          "This takes them off the roll, and we'll look for a new partner. If the film has already gone to them, call the roll off instead. This can't be undone."
+          "This takes them off the roll. {what_follows(@shown_partner)} If the film has already gone to them, call the roll off instead. This can't be undone."
         </p>
         <ReasonField/>
         <DialogButtons accept="Confirm" on.cancel={@is_asking = false}/>
       </form>
     </Modal>
   }
+}
+
+fn what_follows(partner_number: Int) -> Text {
+  if partner_number < most_seconds { return "We'll look for a new partner for the roll." }
+  "The roll has had {partner_number} partners, and won't get another."
 }
 
 view ReasonField() {

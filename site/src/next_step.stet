@@ -20,6 +20,10 @@ pub view NextStep(details: Details) {
         "."
       }
     </p>
+  } else if details.summary.is_out_of_seconds {
+    <p class="alert warning">
+      "This roll has lost {details.leavers.size} partners, so no partner is coming. Call it off."
+    </p>
   } else if needs_partner(details.summary) {
     <p class="advice">
       "This roll needs a partner, so it can't be posted yet."

@@ -5,10 +5,13 @@ import ../../src/rolls { Summary }
 
 pub fn second_name(roll: Summary) -> Str { roll.second?.name else "Nobody" }
 
-pub fn needs_partner(roll: Summary) -> Bool { roll.stage is :with_first and roll.second is none }
+pub fn needs_partner(roll: Summary) -> Bool {
+  roll.stage is :with_first and roll.second is none and not roll.is_out_of_seconds
+}
 
 pub fn whereabouts(roll: Summary) -> Text {
   if needs_partner(roll) { return "Needs a partner" }
+  if roll.is_out_of_seconds { return "No partner is coming" }
   match (roll.stage, roll.my_turn) {
     (:with_first, some(:first)) | (:with_second, some(:second)) => "Your turn to shoot"
     (:with_first, some(:second)) if not roll.is_confirmed => "Confirm that you're still in"
