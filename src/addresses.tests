@@ -1,14 +1,16 @@
 import test_tabs { BrowserTab, css }
 import server/scenarios { TestClient, becomes_true, checkpoint, kill, start }
 import ../share/joining { anyone_may_join }
-import ./account { joined }
+import ./account { joined, signed_in }
 import ./journey { Swap, swap_at, swap_between }
 import ./lab
 import ./main { play }
+import ./people { id_of }
 import ./queue { ask_as, photographer }
 import ./roll_mail { mail_about }
 import ./rolls
 import ./seconds { unconfirmed_swap }
+import ./vacancies { taken_over }
 
 test "a photographer saves an address, which is theirs alone" with scenarios, test_tabs {
   play(() => {
@@ -102,5 +104,76 @@ test "the warning reaches a dialog that's already open" with scenarios, test_tab
     ann.click("Mark as sent")
     move_house(swap.bo, "9 New Road")
     expect becomes_true(15s, () => warns(ann, "dialog"))
+  })
+}
+
+type Home = old_home | new_home | third_home
+type Event = nothing | confirm | replace | disable | enable | post | call_off | restart
+
+// Makes it happen, if the roll is ready for that.
+fn let_happen(edit swap: Swap, event: Event) {
+  details = swap.ann.send(Server.rolls.one(swap.id))
+  (roll, is_away) = (details.summary, details.must_not_post)
+  name = roll.second?.name else panic("whoever leaves is replaced")
+  if roll.stage is not :with_first { return }
+  match event {
+    :confirm if not roll.is_confirmed and not is_away =>
+      swap.bo.send(Server.seconds.confirm(swap.id, swap.partner_number))
+    :replace if swap.partner_number < 3 => {
+      next = photographer("{name}o")
+      _ = ask_as(next, :second)
+      swap.release_as(swap.lab)
+      swap = taken_over(swap, next)
+    }
+    :disable | :enable => {
+      swap.lab.send(Server.people.set_disabled(id_of(swap.lab, name), event is :disable))
+      if event is :enable { swap.bo = signed_in(name) }
+    }
+    :post if roll.is_confirmed => swap.move_on_from(:with_first)
+    :call_off => swap.move_as(swap.ann, :with_first, :call_off, "It's jammed.")
+    :restart => {
+      kill()
+      start([])
+    }
+    else => {}
+  }
+}
+
+// This goes by what Ann's page has shown her, and not by the rules for who may see an address.
+test "a first is told just when a label that they could have written goes out of date" (
+  starts_confirmed: Bool,
+  steps: [(Home?, Event); 6],
+) with scenarios, test_tabs {
+  set_time_limit(5m)
+  play(() => {
+    var swap = if starts_confirmed { swap_at(:with_first) } else { unconfirmed_swap() }
+    var is_out_of_date = false
+    ann = first_page(swap)
+    for (home, event) in steps {
+      before = swap.ann.send(Server.rolls.one(swap.id))
+      if home is some(place) and not before.must_not_post {
+        is_news = before.send_to is some(label) and label.address != place.name
+        mail = mail_about(["Ann"], () => move_house(swap.bo, place.name))
+        expect mail.size == if is_news { 1 } else { 0 }
+        expect is_news or swap.ann.send(Server.rolls.one(swap.id)) == before
+        is_out_of_date = is_out_of_date or is_news
+      }
+
+      let_happen(edit swap, event)
+      roll = swap.ann.send(Server.rolls.one(swap.id)).summary
+      if roll.stage is not :with_first or roll.partner_number != before.summary.partner_number {
+        is_out_of_date = false
+      }
+
+      ann.reload()
+      expect warns(ann) == is_out_of_date
+      if ann.is_visible("Mark as sent") {
+        ann.click("Mark as sent")
+        expect warns(ann, "dialog") == is_out_of_date
+        ann.click("Cancel")
+      }
+
+      expect not swap.lab.open_tab("/rolls/{swap.id}").screen().contains("has changed")
+    }
   })
 }
