@@ -1,6 +1,7 @@
 # Notes
 
 ## Open questions
+- **Should a first who is disabled when their partner's address changes be warned afterwards?** Only "a first who may see it then" may learn of a change, and a disabled first can't sign in. But they may have written the label already, and are shown the new address once they're enabled. So their page warns them then. They get no email, as no disabled account does.
 - **What should happen when the lab corrects a roll to fewer frames than someone has written on?** Say that Bob has a note on frame 30, and the lab says 24. The ticket has everyone see 24, but a roll is never shortened past a note. Refusing would tell the lab where the secret notes are, since it could try each number. We kept both rules: the correction is accepted, and the roll still runs to frame 30 for those who may see that note. That's Bob, and Ann once it's developed, and their pages also say that the lab counted 24. If the lab may learn a roll's last noted frame, refusing would be simpler.
 
 ## Rules that must always hold
@@ -46,6 +47,7 @@ Secrets:
 - Nobody else ever sees a roll's notes. The lab doesn't, even after development, and nor does someone who has left the roll.
 - Only its author writes, changes or erases a note, and nobody does after development.
 - A postal address is shown only to its owner, and to a partner who has a roll to post to them. The partner isn't shown it until its owner has confirmed, or while they're disabled.
+- Only its owner, and a first who may see it at that moment, learn that an address has changed. No email contains it.
 - Only staff who aren't on a roll add or remove its scans. Its two photographers, even if they're staff, see them once it's developed, and no other customer does.
 
 Scans:
@@ -59,6 +61,7 @@ Scans:
 - A camera can't be changed or removed while it's offered in the queue. Of two that are just alike, either can be the one that's offered. A roll keeps each camera as it was when its owner joined.
 - Joining takes no approval. The address form warns that anyone can join and be the stranger who sees the address, and suggests a work address or a post office box.
 - Anyone who may go second needs a postal address, and can't erase it while a partner may still need it.
+- When a second changes their address, each first who may see it is emailed. Their page says so beside the label, and their dialog for marking the roll sent says so and shows the label, until the roll is sent or called off, or that second leaves. The warning stays if the address is changed back, and while the second is disabled. They can still mark it sent. Saving the very same text isn't a change.
 - If both would take either turn, the one who waited goes first.
 - A person starts at most three rolls in seven days, so that one account can't empty the queue or collect its addresses. A roll counts once for its first, and for a second from when they join it. If it's called off, it counts only for the photographer who called it off. It always counts for a second who stepped out, and never for one who was released.
 - A new roll gets the shared speed that's nearest ISO 400. The first photographer supplies the film, and until they post it they can set its name, its number of frames and any shared speed. While there's no second, that's any speed that their own camera accepts.

@@ -17,6 +17,9 @@ A roll has three seconds at most. Once three have left, it gets no other, and pa
 
 The app only knows where the film is from what people mark. If it had already gone, unmarked, to someone who then left, the roll is still offered to a new partner, and can't be marked sent to the old one or checked in. The first photographer has to call it off, and its notes then stay secret. A first who has seen an address may also remember it after its owner has left.
 
+## When a second changes their address
+Each first who may see the address at that moment is emailed, and their page warns them until they mark the roll sent or that second leaves. A roll that's already in the post goes to the old address. Once it's marked sent, its first isn't told of a change.
+
 ## Correcting the number of frames
 While a roll is at the lab or developed, staff who aren't on it can correct its number of frames, beside its scans. The number can't go below a scan. It can go below a note, since refusing would tell the lab that the note is there. The roll then still runs to that note for whoever may see it, and their page gives the lab's count too.
 

@@ -52,6 +52,20 @@ pub fn partners_address(db: State, user: User, roll: Roll) -> Address? {
   try stored.read(private_rows.read_as(second_id))
 }
 
+// The rolls whose firsts may see the user's address.
+pub fn rolls_showing_address(db: State, user: User) -> List<(Text, Roll)> {
+  rolls = unposted_rolls_for(db, user.id)
+  rolls.filter(((_, roll)) => roll.is_confirmed and not has_disabled_second(db, roll))
+}
+
+// Whether the user has yet to post this roll, and may have written an old address on it. That's
+// still so while their partner is disabled.
+pub fn has_address_changed(db: State, user: User, id: Str, roll: Roll) -> Bool {
+  may_load(user, roll)
+    and roll.second_id() is some(second_id)
+    and db.address_changes.has((id, second_id))
+}
+
 // ## The queue
 
 pub fn own_request(db: State, user: User) -> Request? { db.requests.get(user.id) }

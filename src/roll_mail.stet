@@ -86,6 +86,12 @@ pub fn warn_not_to_post(edit tx: Tx, roll_id: Str, roll: Roll) {
   tell(edit tx, roll.first_id(), roll_id, roll, "your partner is unavailable, so don't post it")
 }
 
+// Call this in a change to a second's address, if the roll's first may see it.
+pub fn warn_of_new_address(edit tx: Tx, roll_id: Str, roll: Roll) {
+  news = "your partner's address has changed, so check it before you post the roll"
+  tell(edit tx, roll.first_id(), roll_id, roll, news)
+}
+
 fn tell(edit tx: Tx, user_id: Str, roll_id: Text?, roll: Roll, news: Str) {
   add_update(edit tx, user_id, roll_id, "Roll {roll.number}: {news}")
 }

@@ -42,6 +42,7 @@ pub data Details {
   second_since: Moment,
   moves: List<Move>,
   send_to: Parcel?,
+  has_address_changed: Bool,
   must_not_post: Bool,
   film: Film,
   frame_count: Int,  // The film only has more if the user can see a note that's past these.
@@ -80,6 +81,7 @@ export query one(user: User, db: State, now: Now, id: Text) -> Details {
     second_since: roll.second_since(),
     moves: Move.all.filter(move => access.may_move(user, roll, move)),
     send_to: parcel(db, user, roll),
+    has_address_changed: access.has_address_changed(db, user, id, roll),
     must_not_post: access.must_not_post(db, user, roll),
     film: Film { ..film_of(roll), frames: access.last_frame(db, user, id, roll) },
     frame_count: roll.frame_count(),

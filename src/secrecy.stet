@@ -27,6 +27,7 @@ import ./state { Address, Note, Scan, State }
 pub type Secret =
   | note(key: (Text, Text, Int), row: Private<Note>?)
   | address(owner_id: Text, row: Private<Address>?)
+  | address_change(key: (Text, Text), row: ()?)
   | scan(key: (Text, Int), row: Scan?)
 
 fn with_secret(take db: State, secret: Secret) -> State {
@@ -35,6 +36,8 @@ fn with_secret(take db: State, secret: Secret) -> State {
     :note(key, none) => db.notes.remove(key)
     :address(key, some(row)) => db.addresses.put(key, row)
     :address(key, none) => db.addresses.remove(key)
+    :address_change(key, some(row)) => db.address_changes.put(key, row)
+    :address_change(key, none) => db.address_changes.remove(key)
     :scan(key, some(row)) => db.scans.put(key, row)
     :scan(key, none) => db.scans.remove(key)
   }
@@ -48,6 +51,7 @@ spec fn may_know(db: State, user: User, secret: Secret) -> Bool {
   match secret {
     :note((roll_id, author_id, _), _) => author_id == user.id or is_open_to(db, roll_id, user.id)
     :address(owner_id, _) => owner_id == user.id or has_a_roll_for(db, user.id, owner_id)
+    :address_change((roll_id, owner_id), _) => is_to_be_posted(db, roll_id, user.id, owner_id)
     :scan((roll_id, _), _) => works_on(db, roll_id, user) or is_open_to(db, roll_id, user.id)
   }
 }
@@ -67,13 +71,17 @@ spec fn works_on(db: State, roll_id: Str, user: User) -> Bool {
 
 spec fn has_a_roll_for(db: State, sender_id: Str, addressee_id: Str) -> Bool {
   any id: Text {
-    db.rolls.row(id) is some(roll)
-      and roll.stage is :with_first
-      and roll.pairing.first.user_id == sender_id
-      and roll.pairing.second?.user_id == addressee_id
-      and roll.is_confirmed
+    is_to_be_posted(db, id, sender_id, addressee_id)
+      and db.rolls.row(id)?.is_confirmed == true
       and db.disabled.row(addressee_id) is none
   }
+}
+
+spec fn is_to_be_posted(db: State, roll_id: Str, sender_id: Str, addressee_id: Str) -> Bool {
+  db.rolls.row(roll_id) is some(roll)
+    and roll.stage is :with_first
+    and roll.pairing.first.user_id == sender_id
+    and roll.pairing.second?.user_id == addressee_id
 }
 
 pub type IsKept = ProofOnly<Bool>
@@ -161,8 +169,9 @@ fn Trial.hides<T: Owned, E>(self, mutation: fn(User, edit State, edit Tx) -> T f
   )
 }
 
+// Whether an address has changed depends on what it was, so that's a secret too.
 spec fn differ_only_in(a: State, b: State, secret: Secret) -> Bool {
-  identical(a, State { ..b, notes: a.notes, addresses: a.addresses, scans: a.scans })
+  identical(a, State { ..b, notes: a.notes, addresses: a.addresses, address_changes: a.address_changes, scans: a.scans })
     and (every key: (Text, Text, Int) {
       (secret is :note(hidden, _) and hidden == key)
         or identical(a.notes.row(key), b.notes.row(key))
@@ -170,6 +179,11 @@ spec fn differ_only_in(a: State, b: State, secret: Secret) -> Bool {
     and (every key: Text {
       (secret is :address(hidden, _) and hidden == key)
         or identical(a.addresses.row(key), b.addresses.row(key))
+    })
+    and (every key: (Text, Text) {
+      (secret is :address_change(hidden, _) and hidden == key)
+        or (secret is :address(owner_id, _) and owner_id == key.1)
+        or identical(a.address_changes.row(key), b.address_changes.row(key))
     })
     and (every key: (Text, Int) {
       (secret is :scan(hidden, _) and hidden == key)
@@ -183,7 +197,7 @@ spec fn differ_only_in(a: State, b: State, secret: Secret) -> Bool {
 pub fn change_address(trial: Trial, address: Edit<Address>) -> IsKept fails nothing {
   claim result
 
-  trial.hides((user, db, _) => addresses.change(user, edit db, address))
+  trial.hides((user, db, tx) => addresses.change(user, edit db, edit tx, address))
 }
 
 pub fn add_camera(trial: Trial, camera: Camera) -> IsKept fails nothing {

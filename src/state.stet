@@ -6,6 +6,7 @@ import server/private_rows { Private }
 import server/saved_state
 import server/store
 import ../share/film { Camera }
+import ./address_rules
 import ./always
 import ./queue_rules
 import ./roles { Role }
@@ -49,6 +50,9 @@ pub type State {
 
   // The ids of the disabled accounts, since a query that reads the State can't see the members.
   pub disabled: store.Table<Text, ()> = store.Table(),
+
+  // By roll and second. Each changed their address while that roll's first could see it.
+  pub address_changes: store.Table<(Text, Text), ()> = store.Table(),
 }
 
 pub State is store.Tables
@@ -97,6 +101,7 @@ pub State is saved_state.Stored {
       scans,
       lab_address,
       disabled,
+      address_changes: _,
     } = after
 
     is_lab = tx.role >= Role.staff.rank()
@@ -114,6 +119,14 @@ pub State is saved_state.Stored {
     )
     kept_addresses = tx.keeps_rule("only its owner changes an address", own_address)
     proved require kept_addresses
+
+    warned = address_rules.warns_each_first(before, after)
+    kept_warnings = tx.keeps_rule("each first who may see an address is warned of a change", warned)
+    proved require kept_warnings
+
+    only_firsts = address_rules.warns_nobody_else(before, after)
+    kept_quiet = tx.keeps_rule("nobody else is warned, and no warning is erased", only_firsts)
+    proved require kept_quiet
 
     kept_lab_address =
       tx.keeps_rule("only the lab changes its address", is_lab or lab_address == before.lab_address)

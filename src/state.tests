@@ -42,6 +42,43 @@ test "only its owner changes an address" {
   expect who_may(State {}, db => db.addresses.put("ann", Private("bo", "1 Quay Street"))) == ""
 }
 
+// Who may change Bo's address, or leave it as it is, while warning this roll's first or not.
+fn who_may_move(rows: State, address: Address, warns: Bool) -> Text {
+  var before = copy rows
+  before.addresses.put("bo", Private("bo", "1 Quay Street"))
+  who_may(before, db => {
+    if address != "1 Quay Street" { db.addresses.put("bo", Private("bo", address)) }
+    if warns { db.address_changes.put(("roll", "bo"), ()) }
+  })
+}
+
+test "each first who may see an address is warned of a change, and nobody else" {
+  shown = with_roll(:with_first)
+  expect who_may_move(shown, "9 New Road", true) == "bo"
+  expect who_may_move(shown, "9 New Road", false) == ""
+  expect who_may_move(shown, "1 Quay Street", true) == ""
+
+  var withheld = Stage.all[1..].map(with_roll)
+  for roll in [unconfirmed(), vacant([departure("bo")]), sample_roll(:with_first, "ann", "bo")] {
+    var db = State {}
+    db.rolls.put("roll", roll)
+    withheld.push(db)
+  }
+
+  var disabled = copy shown
+  disabled.disabled.put("bo", ())
+  for before in withheld + [disabled] {
+    expect who_may_move(before, "9 New Road", true) == ""
+    expect who_may_move(before, "9 New Road", false) == "bo"
+  }
+}
+
+test "no warning of a changed address is erased" {
+  var before = with_roll(:with_first)
+  before.address_changes.put(("roll", "bo"), ())
+  expect who_may(before, db => db.address_changes.remove(("roll", "bo"))) == ""
+}
+
 fn request(wish: Wish, camera: Camera = pentax) -> Request {
   Request { wish, cameras: [camera], since: Moment.epoch(), ticket: "1" }
 }

@@ -46,17 +46,7 @@ pub view NextStep(details: Details) {
       </p>
     }
   }
-  if details.send_to is some(parcel) {
-    <div class="parcel-label">
-      <small class="muted">"Send it to"</small>
-      <strong>{parcel.name}</strong>
-      if parcel.address.is_blank() {
-        <p>"Hand it in, or ask the lab for its address."</p>
-      } else {
-        <address>{parcel.address}</address>
-      }
-    </div>
-  }
+  <ParcelLabel details={details}/>
   if details.needs_colleague and lab_work_left(details.summary.stage) is some(work) {
     <p class="alert">"You're one of this roll's photographers, so a colleague has to {work}."</p>
   }
@@ -75,11 +65,30 @@ pub view NextStep(details: Details) {
       // An ordinary check-in gets a new button, or it would be stopped as a decision that's out of
       // date.
       for move in details.moves key (move, details.summary.stage.skips_ahead(move)) {
-        <MoveButton roll={details.summary} move={move} is_expected={not details.must_not_post}/>
+        <MoveButton details={details} move={move}/>
       }
       if details.may_step_out { <StepOutButton roll={details.summary}/> }
       if details.may_release { <ReleaseButton roll={details.summary}/> }
     </div>
+  }
+}
+
+view ParcelLabel(details: Details) {
+  if details.send_to is some(parcel) {
+    <div class="parcel-label">
+      <small class="muted">"Send it to"</small>
+      <strong>{parcel.name}</strong>
+      if parcel.address.is_blank() {
+        <p>"Hand it in, or ask the lab for its address."</p>
+      } else {
+        <address>{parcel.address}</address>
+      }
+    </div>
+  }
+  if details.has_address_changed {
+    <p class="alert warning">
+      "{second_name(details.summary)}'s address has changed. Any label that you've already written may have the old one."
+    </p>
   }
 }
 
@@ -129,25 +138,27 @@ table consequence(move: Move) -> Str {
   :call_off => "This ends the swap for both photographers, and can't be undone."
 }
 
-view MoveButton(roll: Summary, move: Move, is_expected: Bool) {
-  live decision = calls.deciding_on(Position { id: roll.id, stage: roll.stage })
-  live skips_ahead = roll.stage.skips_ahead(move)
+view MoveButton(details: Details, move: Move) {
+  live roll = details.summary
+  live is_expected = not details.must_not_post
+  live decision = calls.deciding_on(Position { id: @roll.id, stage: @roll.stage })
+  live skips_ahead = @roll.stage.skips_ahead(move)
   var is_asking = false
   var shown_partner = 0  // as of when the dialog opened, since it may change behind that
 
   <button
     class={
-      if move is :call_off { "ghost end" } else if is_expected and not @skips_ahead { "primary" }
+      if move is :call_off { "ghost end" } else if @is_expected and not @skips_ahead { "primary" }
     }
     on.click={
-      @shown_partner = roll.partner_number
+      @shown_partner = @roll.partner_number
       @is_asking = true
     }
   >
     {label(move)}
   </button>
   if @is_asking {
-    <Modal aria-label="Roll {roll.number}" on.close={@is_asking = false}>
+    <Modal aria-label="Roll {@roll.number}" on.close={@is_asking = false}>
       <form
         id={modal_form}
         on.submit={
@@ -155,16 +166,17 @@ view MoveButton(roll: Summary, move: Move, is_expected: Bool) {
           @is_asking = false
         }
       >
-        <h2>"Roll {roll.number}: {label(move).lower_ascii()}?"</h2>
+        <h2>"Roll {@roll.number}: {label(move).lower_ascii()}?"</h2>
         <p>{consequence(move)}</p>
-        if move is :send_on and roll.stage is :with_first and roll.partner_number > 1 {
+        if move is :send_on and @roll.stage is :with_first and @roll.partner_number > 1 {
           <p class="alert warning">
-            "Your partner is now {second_name(roll)}. If you've already posted the roll to someone else, call it off instead."
+            "Your partner is now {second_name(@roll)}. If you've already posted the roll to someone else, call it off instead."
           </p>
         }
+        if move is :send_on and details.has_address_changed { <ParcelLabel details={details}/> }
         if @skips_ahead {
           <p class="alert warning">
-            "{second_name(roll)} hasn't marked this roll as sent to the lab. Only check it in if it's in your hands. Both photographers will be emailed, and will see your name and your reason in its history."
+            "{second_name(@roll)} hasn't marked this roll as sent to the lab. Only check it in if it's in your hands. Both photographers will be emailed, and will see your name and your reason in its history."
           </p>
         }
         if move is :send_on {
