@@ -1,8 +1,14 @@
-import server/scenarios { Checkpoint, checkpoint, last_as_reply, wait }
+import server/scenarios {
+  Behavior, Checkpoint, becomes_true, checkpoint, kill, last_as_reply, set_peer, set_peer_behavior,
+  start, wait,
+}
 import ../share/stages { Move }
 import ./journey { swap_at }
 import ./main { play }
+import ./addresses { move_house }
 import ./notes { new_note }
+import ./people { id_of }
+import ./seconds { unconfirmed_swap }
 
 fn latest_mail(name: Str, since: Checkpoint) -> List<Text> {
   sent = since.outgoing_calls("MAIL {name}@example.com")
@@ -78,5 +84,88 @@ test "no note or address reaches an email or the log" with scenarios {
     }
 
     expect since.places_reached("Roll 1: ").size == 2  // so the mail was sent, and is searched
+  })
+}
+
+// ## When the relay has trouble
+
+const confirmed = "Roll 1: your partner has confirmed, so you can post it"
+const left = "Roll 1: your partner has left, so don't post it"
+const unavailable = "Roll 1: your partner is unavailable, so don't post it"
+const called_off = "Roll 1: it has been called off"
+
+// In the order that the relay took them.
+fn subjects(name: Str, since: Checkpoint) -> List<Text> {
+  since.outgoing_calls("MAIL {name}@example.com").map(call => call.header("subject"))
+}
+
+// The relay takes everyone else's mail.
+fn answer_for_ann(status: Int) {
+  set_peer_behavior(
+    "smtp",
+    Behavior { response: :status(status), path: "Ann@example.com" },
+    optional: true,
+  )
+}
+
+fn mend_relay() { set_peer("smtp", :ok, optional: true) }
+
+test "after an outage, a first's last email says not to post the roll" with scenarios {
+  (is_disabled, restarts) = (each(false, true), each(false, true))
+  play(() => {
+    swap = unconfirmed_swap()
+    wait(20s)
+    since = checkpoint()
+    set_peer("smtp", :down)
+    swap.bo.send(Server.seconds.confirm(swap.id, 1))
+    wait(10s)
+    if restarts {
+      kill()
+      start([])
+    }
+
+    wait(10s)
+    mend_relay()
+    if is_disabled {
+      swap.lab.send(Server.people.set_disabled(id_of(swap.lab, "Bo"), true))
+    } else {
+      swap.step_out()
+    }
+
+    wait(1h)
+    expect subjects("Ann", since) == [confirmed, if is_disabled { unavailable } else { left }]
+  })
+}
+
+test "trouble with one person's mail holds up nobody else's" with scenarios {
+  status = each(451, 421, 554)
+  play(() => {
+    swap = unconfirmed_swap()
+    wait(20s)
+    since = checkpoint()
+    answer_for_ann(status)
+    swap.bo.send(Server.seconds.confirm(swap.id, 1))
+    for number in 2..12 { move_house(swap.bo, "{number} Bo Street") }
+    wait(each(0s, 20m))
+    swap.move_as(swap.lab, :with_first, :call_off, "It's jammed.")
+    expect becomes_true(2s, () => subjects("Bo", since) == [called_off])
+  })
+}
+
+// The mail library takes a 550 as final, but tries a 554 again, since it may mean a sending limit.
+test "an email that's refused for good doesn't hold up the next" with scenarios {
+  status = each(550, 554)
+  play(() => {
+    swap = unconfirmed_swap()
+    wait(20s)
+    since = checkpoint()
+    answer_for_ann(status)
+    swap.bo.send(Server.seconds.confirm(swap.id, 1))
+    wait(20s)
+    mend_relay()
+    swap.step_out()
+    expect becomes_true(2s, () => subjects("Ann", since).has(left))
+    wait(1h)
+    expect subjects("Ann", since).last() == left
   })
 }
