@@ -1,14 +1,16 @@
 import server/scenarios {
-  Behavior, Checkpoint, becomes_true, checkpoint, kill, last_as_reply, set_peer, set_peer_behavior,
-  start, wait,
+  Behavior, Checkpoint, TestClient, becomes_true, checkpoint, kill, last_as_reply, move_clock,
+  set_peer, set_peer_behavior, start, wait,
 }
 import ../share/stages { Move }
-import ./journey { swap_at }
+import ./journey { Swap, swap_at }
 import ./main { play }
 import ./addresses { move_house }
 import ./notes { new_note }
 import ./people { id_of }
+import ./queue { ask_as, photographer }
 import ./seconds { unconfirmed_swap }
+import ./vacancies { taken_over }
 
 fn latest_mail(name: Str, since: Checkpoint) -> List<Text> {
   sent = since.outgoing_calls("MAIL {name}@example.com")
@@ -167,5 +169,101 @@ test "an email that's refused for good doesn't hold up the next" with scenarios 
     expect becomes_true(2s, () => subjects("Ann", since).has(left))
     wait(1h)
     expect subjects("Ann", since).last() == left
+  })
+}
+
+type Relay = working | down | stalled | dropping | slow | putting_off | refusing | suspicious
+type Pause = no_pause | seconds | minutes | restart | clock_set_back
+
+fn set_relay(relay: Relay) {
+  match relay {
+    :working => mend_relay()
+    :down => set_peer("smtp", :down, optional: true)
+    :stalled => set_peer("smtp", :stall, optional: true)
+    :dropping => set_peer("smtp", :drop, optional: true)
+    :slow => set_peer("smtp", :slow(5s), optional: true)
+    :putting_off => answer_for_ann(451)
+    :refusing => answer_for_ann(550)
+    :suspicious => answer_for_ann(554)
+  }
+}
+
+fn take_pause(pause: Pause) {
+  match pause {
+    :no_pause => {}
+    :seconds => wait(20s)
+    :minutes => wait(4m)
+    :restart | :clock_set_back => {
+      kill()
+      if pause is :clock_set_back { move_clock(-10m) }
+      start([])
+    }
+  }
+}
+
+const story: List<Text> = [
+  confirmed,
+  "Roll 1: your partner's address has changed, so check it before you post the roll",
+  unavailable,
+  left,
+  "Roll 1: we've found you a new partner",
+  called_off,
+]
+
+// Takes the step that Ann hears of in this line of the story.
+fn act_out(line: Int, swap: Swap, cy: TestClient) {
+  match line {
+    0 => swap.bo.send(Server.seconds.confirm(swap.id, 1))
+    1 => move_house(swap.bo, "9 New Road")
+    2 => swap.lab.send(Server.people.set_disabled(id_of(swap.lab, "Bo"), true))
+    3 => swap.release_as(swap.lab)
+    4 => { _ = ask_as(cy, :second) }
+    else => taken_over(swap, cy).move_as(swap.lab, :with_first, :call_off, "It's jammed.")
+  }
+}
+
+// An email may come twice, if the server never heard that the relay had it.
+fn lines_heard(since: Checkpoint) -> List<Int> {
+  subjects("Ann", since).map(subject => story.find(subject) else panic("it's in the story"))
+}
+
+test "whatever the relay does, nobody is sent older news after newer" (
+  troubles: [(Relay, Pause); 6],
+) with scenarios {
+  set_time_limit(5m)
+  play(() => {
+    (swap, cy) = (unconfirmed_swap(), photographer("Cy"))
+    wait(20s)
+    since = checkpoint()
+    for line, (relay, pause) in troubles {
+      set_relay(relay)
+      act_out(line, swap, cy)
+      take_pause(pause)
+    }
+
+    mend_relay()
+    wait(1h, jumps: 20)
+    heard = lines_heard(since)
+    expect heard == heard.sorted()
+
+    // Only an email that the relay refused is lost.
+    last_refusal = troubles.find_last_where(((relay, _)) => relay is :refusing | :suspicious)
+    for line in (last_refusal else -1) + 1..story.size { expect heard.has(line) }
+  })
+}
+
+test "whatever else fails, each email arrives, in order" with scenarios {
+  set_time_limit(5m)
+  play(() => {
+    (swap, cy) = (unconfirmed_swap(), photographer("Cy"))
+    wait(20s)
+    since = checkpoint()
+    set_relay(:down)
+    for line in 0..3 { act_out(line, swap, cy) }
+    mend_relay()
+    simulate(() => wait(10s))
+    wait(1h, jumps: 20)
+    heard = lines_heard(since)
+    expect heard == heard.sorted() and Set.of(heard).size == 3
   })
 }
