@@ -54,6 +54,10 @@ Scans:
 - No scan is replaced unless the lab agreed to replace that scan.
 - Correcting a roll's number of frames never loses a scan, or moves one to another frame.
 
+Email:
+- Nobody is sent older news of a roll after newer. Each person's emails about rolls reach the relay in the order that things happened, even across an outage or a restart.
+- Trouble with one person's mail holds up nobody else's, and an email that's refused for good doesn't hold up later ones.
+
 ## Other rules
 - A camera has one film size. One that takes two is listed twice.
 - Speeds are those that film is sold in, from ISO 25 to 3200. A range includes both its ends.
@@ -86,4 +90,5 @@ Scans:
 - The page asks before files replace scans, once for those that are added together. The other files are added either way. A file is refused if its frame has a scan that the question didn't cover, such as a colleague's that has just arrived, or another file's from the same batch.
 - A photographer is emailed when someone else pairs with them, posts them the roll, checks it in when it wasn't marked sent, develops it or calls it off. A first is also emailed when their partner confirms or leaves, and a second when they're released. No email has a note, an address or a reason in it, and none goes to a disabled account.
 - One change sends each person one email at most, and none to whoever made it. An email about several rolls, or about one that its reader has left, links to their list of rolls.
+- An email that can't be sent is tried for three days from when its turn comes, and that person's later ones wait behind it. One that the relay refuses outright, with a 5xx, is dropped. If the refusal may only mean a sending limit, as a 554 may, it's tried again until a later email is waiting.
 - Escape, or a click outside a dialog, asks before it drops what was typed there. Cancel doesn't ask.

@@ -87,7 +87,7 @@ Secrets:
 
 ### Where the proofs stop
 - **The page is only tested.** That includes sending back the partner or the number of frames that it showed, and asking the lab before a scan is replaced.
-- **None of these rules is about email.** Who is sent what is only tested, and emails can arrive out of order.
+- **None of these rules is about email.** Who is sent what, and in what order, is only tested. The order is that in which the relay takes them, and a mailbox may get them in another.
 - **They say who may see a secret, and not that it's shown correctly.** It's only tested that a note is saved as it was typed, that each note and scan appears on its own frame, and that a parcel's label has the right partner's address.
 - **They mostly say what can't happen.** A server that refused every change would meet nearly all of them. Tests show that fair requests are accepted.
 - **They take the order of waiting as it's saved.** That the queue is in the order that people asked is checked on every change. It's only tested that waiting rolls are in the order that they lost their partners, and are filled in that order when their first is enabled.

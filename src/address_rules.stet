@@ -6,7 +6,9 @@ pub fn warns_each_first(before: State, after: State) -> Bool {
   after.addresses.all_changes(before.addresses, (owner_id, old_address, new_address) => {
     ids = before.rolls.all_with_key(it => it.photographer, owner_id).keys()
     old_address == new_address
-      or ids.all(id => not shows_address(before, id, owner_id) or after.address_changes.has((id, owner_id)))
+      or ids.all(
+        id => not shows_address(before, id, owner_id) or after.address_changes.has((id, owner_id))
+      )
   })
 }
 

@@ -16,6 +16,7 @@ export mutation change(user: User, edit db: State, edit tx: Tx, address: Edit<Ad
     ..old db,
     addresses: db.addresses,
     address_changes: db.address_changes,
+    outbox: db.outbox,
   })
 
   claim db.addresses.differs_only_at(old db.addresses, user.id)
@@ -29,7 +30,7 @@ export mutation change(user: User, edit db: State, edit tx: Tx, address: Edit<Ad
   if changed == saved { return saved }
   for (id, roll) in access.rolls_showing_address(db, user) {
     db.address_changes.put((id, user.id), ())
-    roll_mail.warn_of_new_address(edit tx, id, roll)
+    roll_mail.warn_of_new_address(edit db.outbox, edit tx, id, roll)
   }
 
   db.addresses.put(user.id, Private(user.id, changed))

@@ -32,7 +32,12 @@ export mutation change(
   pairing = Pairing { ..saved.pairing, speed: loaded.speed }
   db.rolls.put(id, Roll { ..saved, pairing, stock: loaded.stock, frames: loaded.frames })
   if db.with_pairing_tables(part => vacancies.fill_from_queue(edit part, id, tx.now)) {
-    roll_mail.announce_pairing(edit tx, id, db.rolls.get(id) else panic("it has just been saved"))
+    roll_mail.announce_pairing(
+      edit db.outbox,
+      edit tx,
+      id,
+      db.rolls.get(id) else panic("it has just been saved"),
+    )
   }
 
   loaded

@@ -39,7 +39,7 @@ pub fn list_disabled_accounts() {
         db.disabled.put(member.id, ())
       } else {
         filled = list_as_enabled(edit db, member.id, tx.now)
-        roll_mail.announce_pairings(db, edit tx, filled)
+        roll_mail.announce_pairings(edit db, edit tx, filled)
       }
     })
   }
@@ -118,7 +118,7 @@ export mutation set_disabled(
     members.disable(edit tx, id, members.as_staff(staff), database)
     if not db.disabled.has(id) {
       for (roll_id, roll) in access.unposted_rolls_for(db, id) {
-        roll_mail.warn_not_to_post(edit tx, roll_id, roll)
+        roll_mail.warn_not_to_post(edit db.outbox, edit tx, roll_id, roll)
       }
     }
 
@@ -127,6 +127,6 @@ export mutation set_disabled(
   } else {
     members.enable(edit tx, id, members.as_staff(staff), database)
     filled = list_as_enabled(edit db, id, tx.now)
-    roll_mail.announce_pairings(db, edit tx, filled)
+    roll_mail.announce_pairings(edit db, edit tx, filled)
   }
 }

@@ -75,7 +75,12 @@ export mutation ask(
   check_may_ask(db, user, wish, tx.now)
   offer = Offer { user_id: user.id, wish, cameras: chosen_cameras(db, user, camera_ids) }
   id = try db.with_pairing_tables(part => pair_or_wait(edit part, edit tx, offer))
-  roll_mail.announce_pairing(edit tx, id, db.rolls.get(id) else panic("it has just been saved"))
+  roll_mail.announce_pairing(
+    edit db.outbox,
+    edit tx,
+    id,
+    db.rolls.get(id) else panic("it has just been saved"),
+  )
   id
 }
 

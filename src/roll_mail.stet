@@ -1,27 +1,10 @@
 // Weeks can pass between a roll's steps, so photographers are emailed about those that concern
 // them.
-import json { Json }
-import smtp
-import server/jobs
-import server/mail
 import server/saved_state { Tx }
 import ../share/stages { Stage }
-import ./mail_settings
-import ./mail_settings { Mailer }
+import ./outbox { Letter, Outbox }
 import ./roll { Roll }
-import ./state { database, State }
-
-// This holds nothing that a person typed, so an email can't give a secret away. Without a roll's
-// id, it links to the reader's list of rolls.
-data Update { user_id: Text, roll_id: Text?, subject: Text }
-Update is Json { is_saved = true }
-
-data Updates {}
-
-Updates is jobs.Queue {
-  name = "roll_updates"
-  Value = Update
-}
+import ./state { State }
 
 table headline(stage: Stage, was_sent_to_lab: Bool) -> Str? {
   :to_second  | _     => "it's in the post to you"
@@ -32,41 +15,50 @@ table headline(stage: Stage, was_sent_to_lab: Bool) -> Str? {
 }
 
 // Call this in the change that moves a roll to its stage.
-pub fn announce(edit tx: Tx, roll_id: Str, roll: Roll) {
+pub fn announce(edit mail: Outbox, edit tx: Tx, roll_id: Str, roll: Roll) {
   news = headline(roll.stage, roll.stages_reached().has(:to_lab)) else return
-  tell(edit tx, roll.first_id(), roll_id, roll, news)
-  if roll.second_id() is some(second_id) { tell(edit tx, second_id, roll_id, roll, news) }
+  tell(edit mail, edit tx, roll.first_id(), roll_id, roll, news)
+  if roll.second_id() is some(second_id) {
+    tell(edit mail, edit tx, second_id, roll_id, roll, news)
+  }
 }
 
 // Call this in the change that gives a roll a second. One who is told was waiting, so has to
 // confirm.
-pub fn announce_pairing(edit tx: Tx, roll_id: Str, roll: Roll) {
+pub fn announce_pairing(edit mail: Outbox, edit tx: Tx, roll_id: Str, roll: Roll) {
   partner = if roll.departures.is_empty() { "a partner" } else { "a new partner" }
-  tell(edit tx, roll.first_id(), roll_id, roll, "we've found you {partner}")
-  ask_to_confirm(edit tx, roll_id, roll)
+  tell(edit mail, edit tx, roll.first_id(), roll_id, roll, "we've found you {partner}")
+  ask_to_confirm(edit mail, edit tx, roll_id, roll)
 }
 
 // Call this in a change that gives new seconds to any number of one first's rolls.
-pub fn announce_pairings(db: State, edit tx: Tx, ids: [Text]) {
+pub fn announce_pairings(edit db: State, edit tx: Tx, ids: [Text]) {
   rolls = ids.map(id => (copy id, db.rolls.get(id) else panic("it has just been saved")))
   (oldest_id, oldest) = rolls.first() else return
-  if rolls.size == 1 { return announce_pairing(edit tx, oldest_id, oldest) }
+  if rolls.size == 1 {
+    return announce_pairing(edit db.outbox, edit tx, oldest_id, oldest)
+  }
+
   numbers = rolls.map(((_, roll)) => "{roll.number}").join(", ")
-  add_update(edit tx, oldest.first_id(), none, "Rolls {numbers}: we've found you new partners")
-  for (id, roll) in rolls { ask_to_confirm(edit tx, id, roll) }
+  subject: Text = "Rolls {numbers}: we've found you new partners"
+  add_update(edit db.outbox, edit tx, oldest.first_id(), none, subject)
+  for (id, roll) in rolls { ask_to_confirm(edit db.outbox, edit tx, id, roll) }
 }
 
-fn ask_to_confirm(edit tx: Tx, roll_id: Str, roll: Roll) {
+fn ask_to_confirm(edit mail: Outbox, edit tx: Tx, roll_id: Str, roll: Roll) {
   news = "we've found you a partner, so please confirm that you're still in"
-  if roll.second_id() is some(second_id) { tell(edit tx, second_id, roll_id, roll, news) }
+  if roll.second_id() is some(second_id) {
+    tell(edit mail, edit tx, second_id, roll_id, roll, news)
+  }
 }
 
-pub fn announce_confirmation(edit tx: Tx, roll_id: Str, roll: Roll) {
-  tell(edit tx, roll.first_id(), roll_id, roll, "your partner has confirmed, so you can post it")
+pub fn announce_confirmation(edit mail: Outbox, edit tx: Tx, roll_id: Str, roll: Roll) {
+  news = "your partner has confirmed, so you can post it"
+  tell(edit mail, edit tx, roll.first_id(), roll_id, roll, news)
 }
 
 // The same change may have found the roll a new second.
-pub fn announce_departure(edit tx: Tx, roll_id: Str, roll: Roll) {
+pub fn announce_departure(edit mail: Outbox, edit tx: Tx, roll_id: Str, roll: Roll) {
   next = if roll.needs_partner() {
     "so don't post it"
   } else if roll.is_out_of_seconds() {
@@ -75,57 +67,34 @@ pub fn announce_departure(edit tx: Tx, roll_id: Str, roll: Roll) {
     "and we've found you a new one, who has yet to confirm"
   }
 
-  tell(edit tx, roll.first_id(), roll_id, roll, "your partner has left, {next}")
-  ask_to_confirm(edit tx, roll_id, roll)
+  tell(edit mail, edit tx, roll.first_id(), roll_id, roll, "your partner has left, {next}")
+  ask_to_confirm(edit mail, edit tx, roll_id, roll)
   left = roll.departures.last() else panic("someone has just left")
-  tell(edit tx, left.user_id, none, roll, "you've been released, and are no longer on it")
+  news = "you've been released, and are no longer on it"
+  tell(edit mail, edit tx, left.user_id, none, roll, news)
 }
 
 // Call this in the change that disables an unposted roll's second photographer.
-pub fn warn_not_to_post(edit tx: Tx, roll_id: Str, roll: Roll) {
-  tell(edit tx, roll.first_id(), roll_id, roll, "your partner is unavailable, so don't post it")
+pub fn warn_not_to_post(edit mail: Outbox, edit tx: Tx, roll_id: Str, roll: Roll) {
+  news = "your partner is unavailable, so don't post it"
+  tell(edit mail, edit tx, roll.first_id(), roll_id, roll, news)
 }
 
 // Call this in a change to a second's address, if the roll's first may see it.
-pub fn warn_of_new_address(edit tx: Tx, roll_id: Str, roll: Roll) {
+pub fn warn_of_new_address(edit mail: Outbox, edit tx: Tx, roll_id: Str, roll: Roll) {
   news = "your partner's address has changed, so check it before you post the roll"
-  tell(edit tx, roll.first_id(), roll_id, roll, news)
+  tell(edit mail, edit tx, roll.first_id(), roll_id, roll, news)
 }
 
-fn tell(edit tx: Tx, user_id: Str, roll_id: Text?, roll: Roll, news: Str) {
-  add_update(edit tx, user_id, roll_id, "Roll {roll.number}: {news}")
+fn tell(edit mail: Outbox, edit tx: Tx, user_id: Str, roll_id: Text?, roll: Roll, news: Str) {
+  add_update(edit mail, edit tx, user_id, roll_id, "Roll {roll.number}: {news}")
 }
 
-fn add_update(edit tx: Tx, user_id: Str, roll_id: Text?, subject: Str) {
+fn add_update(edit mail: Outbox, edit tx: Tx, user_id: Str, roll_id: Text?, subject: Str) {
   // Whoever made the change isn't told.
-  claim if user_id == old tx.user_id { identical(tx, old tx) }
+  claim if user_id == old tx.user_id { identical(mail, old mail) and identical(tx, old tx) }
 
   if user_id != tx.user_id {
-    Updates {}.add(edit tx, user_id, Update { user_id, roll_id, subject })
-  }
-}
-
-// Runs until the server stops. `account_mail.send_links` logs what's wrong with the settings.
-pub fn send_updates() {
-  mailer = mail_settings.mailer() catch _ { return }
-  site_url = mail_settings.site_url() catch _ { return }
-  Updates {}.run_calls(database, :one_peer, job => send(mailer, site_url, job))
-}
-
-fn send(mailer: Mailer, site_url: Href, job: jobs.Job<Update>) {
-  Update { user_id, roll_id, subject } = job.value
-  member = database.members().get(user_id) else return
-  if member.disabled { return }
-  address = smtp.Address.parse_international(member.name) else return
-  link: Href = if roll_id is some(id) { "{site_url}/rolls/{id}" } else { "{site_url}/" }
-  message = smtp.Mail {
-    sender: smtp.Mailbox { name: "Two Photographers, One Roll", address: mailer.sender },
-    to: [smtp.Mailbox { name: "", address }],
-    subject,
-    text: "{subject}.\n\n{link}\n",
-  }
-
-  with mail.Transport = mailer.relay {
-    jobs.require_sent(mail.try_send(job.idempotency_key, message))
+    outbox.add(edit mail, edit tx, user_id, Letter { roll_id, subject })
   }
 }

@@ -172,6 +172,60 @@ test "an email that's refused for good doesn't hold up the next" with scenarios 
   })
 }
 
+test "a refusal that may only be a sending limit is tried again, if it holds nothing up"
+    with scenarios {
+  play(() => {
+    swap = unconfirmed_swap()
+    wait(20s)
+    since = checkpoint()
+    answer_for_ann(554)
+    swap.bo.send(Server.seconds.confirm(swap.id, 1))
+    wait(20m)
+    mend_relay()
+    wait(20m)
+    expect subjects("Ann", since) == [confirmed]
+  })
+}
+
+test "an email that's put off is given up after three days, and the next then has its own three"
+    with scenarios {
+  set_time_limit(3m)
+  hours = each(71, 73)
+  play(() => {
+    swap = unconfirmed_swap()
+    wait(20s)
+    since = checkpoint()
+    answer_for_ann(451)
+    swap.bo.send(Server.seconds.confirm(swap.id, 1))
+    swap.step_out()
+    wait(1h * hours, jumps: 150)
+    mend_relay()
+    wait(20m)
+    expect subjects("Ann", since) == if hours < 72 { [confirmed, left] } else { [left] }
+    expect since.was_logged("gave up on an email") == (hours > 72)
+  })
+}
+
+test "news that comes while an earlier email is being tried again is sent after it, once"
+    with scenarios {
+  play(() => {
+    swap = unconfirmed_swap()
+    wait(20s)
+    since = checkpoint()
+    answer_for_ann(451)
+    swap.bo.send(Server.seconds.confirm(swap.id, 1))
+    wait(20s)
+    set_relay(:slow)
+    for number in 2..5 {
+      move_house(swap.bo, "{number} Bo Street")
+      wait(1s)
+    }
+
+    wait(2m)
+    expect lines_heard(since) == [0, 1, 1, 1]
+  })
+}
+
 type Relay = working | down | stalled | dropping | slow | putting_off | refusing | suspicious
 type Pause = no_pause | seconds | minutes | restart | clock_set_back
 
@@ -222,7 +276,6 @@ fn act_out(line: Int, swap: Swap, cy: TestClient) {
   }
 }
 
-// An email may come twice, if the server never heard that the relay had it.
 fn lines_heard(since: Checkpoint) -> List<Int> {
   subjects("Ann", since).map(subject => story.find(subject) else panic("it's in the story"))
 }
@@ -249,6 +302,12 @@ test "whatever the relay does, nobody is sent older news after newer" (
     // Only an email that the relay refused is lost.
     last_refusal = troubles.find_last_where(((relay, _)) => relay is :refusing | :suspicious)
     for line in (last_refusal else -1) + 1..story.size { expect heard.has(line) }
+
+    // One only comes twice if the server may not have heard that the relay had it.
+    may_repeat = troubles.any(
+      ((relay, pause)) => relay is :stalled | :dropping or pause is :restart | :clock_set_back
+    )
+    expect may_repeat or Set.of(heard).size == heard.size
   })
 }
 

@@ -11,11 +11,11 @@ import ./journey
 import ./lab
 import ./loading
 import ./notes
+import ./outbox
 import ./people
 import ./queue
 import ./reset
 import ./rolls
-import ./roll_mail
 import ./scans
 import ./seconds
 import ./state { database }
@@ -47,7 +47,7 @@ pub fn add(edit router: backend.Router) {
   backend.add_sign_out(edit router, database)
   router.background(() => account_mail.send_codes(database))
   router.background(() => account_mail.send_links(database))
-  router.background(() => roll_mail.send_updates())
+  router.background(() => outbox.send_letters())
 }
 
 // Says who sent each request.

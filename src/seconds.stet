@@ -14,7 +14,7 @@ export mutation confirm(user: User, edit db: State, edit tx: Tx, id: Text, partn
   claim if succeeds { (old db).rolls.row(id)?.partner_number() == partner_number }
 
   confirmed = Roll { ..access.roll_to_confirm(db, user, id, partner_number), is_confirmed: true }
-  roll_mail.announce_confirmation(edit tx, id, confirmed)
+  roll_mail.announce_confirmation(edit db.outbox, edit tx, id, confirmed)
   db.rolls.put(id, confirmed)
 }
 
@@ -30,7 +30,7 @@ export mutation step_out(
 
   roll = access.roll_to_step_out_of(db, user, id, partner_number)
   changed = remove_second(edit db, edit tx, user, id, roll, reason)
-  roll_mail.announce_departure(edit tx, id, changed)
+  roll_mail.announce_departure(edit db.outbox, edit tx, id, changed)
 }
 
 export mutation release(
@@ -45,7 +45,7 @@ export mutation release(
 
   roll = access.roll_to_release_from(db, user, id, partner_number, tx.now)
   changed = remove_second(edit db, edit tx, user, id, roll, reason)
-  roll_mail.announce_departure(edit tx, id, changed)
+  roll_mail.announce_departure(edit db.outbox, edit tx, id, changed)
 }
 
 // Returns the roll, which may already have a new second. This leaves the mail to its caller, since

@@ -15,6 +15,7 @@ import ./journey { Message, Position }
 import ./lab
 import ./loading { Film }
 import ./notes
+import ./outbox { Outbox }
 import ./people
 import ./queue
 import ./roles { Role }
@@ -23,12 +24,13 @@ import ./scans { NewScan }
 import ./seconds
 import ./state { Address, Note, Scan, State }
 
-// A row that's added or replaced, or erased if it's none.
+// A row that's added or replaced, or erased if it's none. The outbox is replaced whole.
 pub type Secret =
   | note(key: (Text, Text, Int), row: Private<Note>?)
   | address(owner_id: Text, row: Private<Address>?)
   | address_change(key: (Text, Text), row: ()?)
   | scan(key: (Text, Int), row: Scan?)
+  | outbox(Outbox)
 
 fn with_secret(take db: State, secret: Secret) -> State {
   match secret {
@@ -40,6 +42,7 @@ fn with_secret(take db: State, secret: Secret) -> State {
     :address_change(key, none) => db.address_changes.remove(key)
     :scan(key, some(row)) => db.scans.put(key, row)
     :scan(key, none) => db.scans.remove(key)
+    :outbox(letters) => db.outbox = copy letters
   }
 
   db
@@ -53,6 +56,7 @@ spec fn may_know(db: State, user: User, secret: Secret) -> Bool {
     :address(owner_id, _) => owner_id == user.id or has_a_roll_for(db, user.id, owner_id)
     :address_change((roll_id, owner_id), _) => is_to_be_posted(db, roll_id, user.id, owner_id)
     :scan((roll_id, _), _) => works_on(db, roll_id, user) or is_open_to(db, roll_id, user.id)
+    :outbox(_) => false
   }
 }
 
@@ -169,9 +173,17 @@ fn Trial.hides<T: Owned, E>(self, mutation: fn(User, edit State, edit Tx) -> T f
   )
 }
 
-// Whether an address has changed depends on what it was, so that's a secret too.
+// Whether an address has changed depends on what it was, so that's a secret too. The outbox may
+// differ, since no reply depends on it.
 spec fn differ_only_in(a: State, b: State, secret: Secret) -> Bool {
-  identical(a, State { ..b, notes: a.notes, addresses: a.addresses, address_changes: a.address_changes, scans: a.scans })
+  identical(a, State {
+    ..b,
+    notes: a.notes,
+    addresses: a.addresses,
+    address_changes: a.address_changes,
+    scans: a.scans,
+    outbox: a.outbox,
+  })
     and (every key: (Text, Text, Int) {
       (secret is :note(hidden, _) and hidden == key)
         or identical(a.notes.row(key), b.notes.row(key))

@@ -8,6 +8,7 @@ import server/store
 import ../share/film { Camera }
 import ./address_rules
 import ./always
+import ./outbox { Outbox }
 import ./queue_rules
 import ./roles { Role }
 import ../share/turns { Wish }
@@ -53,6 +54,7 @@ pub type State {
 
   // By roll and second. Each changed their address while that roll's first could see it.
   pub address_changes: store.Table<(Text, Text), ()> = store.Table(),
+  pub outbox: Outbox = store.Table(),
 }
 
 pub State is store.Tables
@@ -102,6 +104,7 @@ pub State is saved_state.Stored {
       lab_address,
       disabled,
       address_changes: _,
+      outbox: _,
     } = after
 
     is_lab = tx.role >= Role.staff.rank()

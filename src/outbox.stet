@@ -1,0 +1,124 @@
+// Sends each person's emails about rolls in the order that they were written. Jobs run in any
+// order, so the emails wait in a table, and each person has one job, which sends their oldest.
+import json { Json }
+import logging
+import smtp
+import server/jobs
+import server/mail
+import server/rules
+import server/saved_state { Tx }
+import server/store
+import ./mail_settings
+import ./mail_settings { Mailer }
+import ./state { database, State }
+
+// This holds nothing that a person typed, so an email can't give a secret away. Without a roll's
+// id, it links to the reader's list of rolls.
+pub data Letter { roll_id: Text?, subject: Text }
+
+// By reader, and place in their line. One reader's places have no gaps.
+pub type Outbox = store.Table<(Text, Int), Letter>
+
+// A job holds its reader's id.
+data Readers {}
+Readers is jobs.Queue { name = "roll_mail" }
+
+const longest_wait = 72h
+
+pub fn add(edit outbox: Outbox, edit tx: Tx, user_id: Str, letter: Letter) {
+  if outbox.all().under(user_id).reversed().limit(1).keys().first() is some((_, last)) {
+    outbox.put((user_id, last + 1), letter)
+
+    // Or this would wait for the oldest's next try, which may be ten minutes away.
+    Readers {}.retry_now_for(edit tx, user_id)
+  } else {
+    outbox.put((user_id, 0), letter)
+    Readers {}.add(edit tx, user_id, user_id)
+  }
+}
+
+// Runs until the server stops. `account_mail.send_links` logs what's wrong with the settings.
+pub fn send_letters() {
+  mailer = mail_settings.mailer() catch _ { return }
+  site_url = mail_settings.site_url() catch _ { return }
+
+  // If the queue gave up on a job, it would strand the rest of that person's line.
+  options = jobs.Options { give_up: :not_ever }
+  Readers {}.run(
+    database,
+    :one_peer,
+    job => send_oldest(mailer, site_url, job),
+    move_on,
+    options: options,
+  )
+}
+
+// Returns its place once it's sent or dropped, and fails if it should be tried again.
+fn send_oldest(mailer: Mailer, site_url: Href, job: jobs.Job<Text>) -> Int {
+  user_id = job.value
+  oldest = database.state().outbox.all().under(user_id).limit(1).to_list()
+  [((_, place), Letter { roll_id, subject })] = oldest else panic("a job has a letter to send")
+  member = database.members().get(user_id) else return place
+  if member.disabled { return place }
+  address = smtp.Address.parse_international(member.name) else return place
+  link: Href = if roll_id is some(id) { "{site_url}/rolls/{id}" } else { "{site_url}/" }
+  domain = mailer.sender.as_str().cut_last('@').1 else panic("an address has a domain")
+  message = smtp.Mail {
+    sender: smtp.Mailbox { name: "Two Photographers, One Roll", address: mailer.sender },
+    to: [smtp.Mailbox { name: "", address }],
+    subject,
+    text: "{subject}.\n\n{link}\n",
+    message_id: "{job.idempotency_key}@{domain}",  // so that a mailbox can hide a second copy
+  }
+
+  sent = mail.send(mailer.relay, message, mail.Options {})
+
+  // Some refusals may only mean a sending limit, and are tried again until another letter waits.
+  is_in_the_way = sent is :rejected(_) and database.state().outbox.has((user_id, place + 1))
+  verdict = mail.verdict(sent)
+  is_last_try =
+    verdict is :give_up(_, _) or is_in_the_way or Clock.now() - job.added_at >= longest_wait
+  jobs.require_sent(verdict) catch e {
+    if not is_last_try { fail e }
+    logging.error("gave up on an email to {user_id}: {e}")
+  }
+
+  place
+}
+
+fn move_on(edit db: State, edit tx: Tx, user_id: Text, place: Int) {
+  db.outbox.remove((user_id, place))
+  if db.outbox.has((user_id, place + 1)) { Readers {}.add(edit tx, user_id, user_id) }
+}
+
+// ## Emails that an earlier release left unsent, each as a job of its own
+
+data Update { user_id: Text, roll_id: Text?, subject: Text }
+Update is Json { is_saved = true }
+
+data Updates {}
+
+Updates is jobs.Queue {
+  name = "roll_updates"
+  Value = Update
+}
+
+// Call this at the start, before anything else adds a letter.
+pub fn take_over_updates() {
+  if database.jobs().count(Updates {}) == 0 { return }
+  for member in database.members().list().items {
+    database.change(rules.no_caller(), (db, tx) => {
+      var unsent = List<jobs.Job<Update>>()
+      loop {
+        job = Updates {}.first_for(tx, member.id) else break
+        Updates {}.cancel(edit tx, job)
+        unsent.push(job)
+      }
+
+      for job in unsent.sorted_by(it => it.added_at) {
+        Update { user_id, roll_id, subject } = job.value
+        add(edit db.outbox, edit tx, user_id, Letter { roll_id, subject })
+      }
+    })
+  }
+}
