@@ -1,12 +1,14 @@
 import calls { Edit, Seen }
 import tasks
-import server/scenarios { TestClient, wait }
-import ./account { joined, signed_in }
+import test_tabs { BrowserTab, css }
+import server/scenarios { TestClient, becomes_true, wait }
+import ./account { joined, sign_in_by_form, signed_in }
 import ./addresses
 import ./cameras { holga, olympus, pentax }
 import ./journey { Swap, swap_between }
 import ./main { play }
 import ./people { invited }
+import ./rolls
 
 with scenarios
 
@@ -181,5 +183,72 @@ test "a request locks the cameras that it offers, and no others" (
 
     untouched = ann.send(Server.cameras.mine()).filter(own => own.camera != olympus)
     expect untouched.map(own => Text(own.camera.name)).sorted() == offered_names.sorted()
+  })
+}
+
+// ## The form
+
+const asking = "Find me a partner"
+
+// The turn that's chosen, and then the cameras that are ticked.
+fn choices(tab: BrowserTab) -> List<Text> {
+  labels =
+    Wish.all.map(wish => Text(wish.label)) + [holga, olympus, pentax].map(it => Text(it.name))
+  labels.filter(
+    label => tab.count(css("input[aria-label='{label}']")) > 0 and tab.is_checked(label)
+  )
+}
+
+fn with_two_cameras(name: Str) -> TestClient {
+  person = joined(name)
+  for camera in [holga, olympus] { _ = person.send(Server.cameras.add(camera)) }
+  person
+}
+
+// Cy has no address, so he's sent to add one.
+fn refused_for_no_address(cy: TestClient) -> BrowserTab {
+  tab = cy.open_tab("/")
+  tab.click("Go second")
+  tab.click(holga.name)
+  tab.click(asking)
+  expect tab.is_visible("To go second, add your postal address to your kit.")
+  tab.click("Kit")
+  tab
+}
+
+test "the form keeps its turn and cameras while an address is added, until they're used"
+    with test_tabs {
+  is_paired = each(false, true)
+  play(() => {
+    cy = with_two_cameras("Cy")
+    if is_paired { _ = ask_as(photographer("Ann"), :first) }
+    tab = refused_for_no_address(cy)
+    tab.type("Postal address", "1 Quay Street")
+    tab.click("Save address")
+    tab.click("Rolls")
+    expect choices(tab) == ["Go second", olympus.name]
+
+    tab.click(asking)
+    if is_paired {
+      expect cy.send(Server.rolls.mine())[0].second?.camera == olympus.name
+    } else {
+      expect cy.send(Server.queue.mine()) is some(request)
+        and request.wish is :second
+        and request.cameras == [olympus]
+      tab.click("Leave the queue")
+    }
+
+    expect choices(tab) == ["Either turn", holga.name, olympus.name]
+  })
+}
+
+test "the next person to sign in on a tab gets a fresh form" with test_tabs {
+  name = each("Di", "Cy")
+  play(() => {
+    _ = with_two_cameras("Di")
+    tab = refused_for_no_address(with_two_cameras("Cy"))
+    tab.click("Sign out")
+    sign_in_by_form(tab, name, "a-password")
+    expect choices(tab) == ["Either turn", holga.name, olympus.name]
   })
 }
