@@ -252,3 +252,83 @@ test "the next person to sign in on a tab gets a fresh form" with test_tabs {
     expect choices(tab) == ["Either turn", holga.name, olympus.name]
   })
 }
+
+type Gear = holga | olympus | pentax
+
+table Gear.camera(self) -> Camera {
+  :holga   => holga
+  :olympus => olympus
+  :pentax  => pentax
+}
+
+table Elsewhere | link: Str {
+  kit           | "Kit"
+  account       | "Your account"
+}
+
+// Cy chooses, goes elsewhere, and may buy or sell a camera before he comes back.
+data Errand {
+  wish: Wish?,
+  toggled: Gear?,
+  to: Elsewhere,
+  traded: Gear?,
+  by_back_button: Bool,
+  then: Ending?,
+}
+
+type Ending = asks | asks_on_phone
+
+test "wherever someone goes meanwhile, the form shows and sends just what they chose" (
+  errands: [Errand; 4],
+) with test_tabs {
+  set_time_limit(3m)
+  play(() => {
+    cy = photographer("Cy")
+    _ = cy.send(Server.cameras.add(holga))
+    tab = cy.open_tab("/")
+    var wish = Wish.either, owned: List<Gear> = [:pentax, :holga], unticked = List<Gear>()
+    for errand in errands {
+      if errand.wish is some(chosen) {
+        tab.click(chosen.label)
+        wish = chosen
+      }
+
+      if errand.toggled is some(gear) and owned.has(gear) {
+        tab.click(gear.camera().name)
+        if unticked.has(gear) { unticked.retain(it => it != gear) } else { unticked.push(gear) }
+      }
+
+      tab.click(errand.to.link)
+      if errand.traded is some(gear) and not owned.has(gear) {
+        _ = cy.send(Server.cameras.add(gear.camera()))
+        owned.push(gear)
+      } else if errand.traded is some(gear) and owned.size > 1 {
+        own = cy.send(Server.cameras.mine()).first_where(it => it.camera == gear.camera())
+        cy.send(Server.cameras.remove(Seen.of(own else panic("he owns it"))))
+        owned.retain(it => it != gear)
+        unticked.retain(it => it != gear)
+      }
+
+      if errand.by_back_button { tab.back() } else { tab.click("Rolls") }
+      wait(2s)
+      ticked = owned.filter(it => not unticked.has(it))
+      names = Gear.all.filter(it => ticked.has(it)).map(it => Text(it.camera().name))
+      expect choices(tab) == [Text(wish.label)] + names
+
+      if errand.then is some(:asks) and not ticked.is_empty() {
+        tab.click(asking)
+        request = cy.send(Server.queue.mine()) else panic("nobody else has asked")
+        expect request.wish == wish and request.cameras == ticked.map(it => it.camera())
+      } else if errand.then is some(:asks_on_phone) {
+        _ = ask_as(cy, :first)
+      } else {
+        continue
+      }
+
+      expect becomes_true(15s, () => tab.is_visible("Leave the queue"))
+      tab.click("Leave the queue")
+      wish = :either
+      unticked.clear()
+    }
+  })
+}
