@@ -66,6 +66,7 @@ Email:
 - Joining takes no approval. The address form warns that anyone can join and be the stranger who sees the address, and suggests a work address or a post office box.
 - Anyone who may go second needs a postal address, and can't erase it while a partner may still need it.
 - When a second changes their address, each first who may see it is emailed. Their page says so beside the label, and their dialog for marking the roll sent says so and shows the label, until the roll is sent or called off, or that second leaves. The warning stays if the address is changed back, and while the second is disabled. They can still mark it sent. Saving the very same text isn't a change.
+- The form for asking keeps its turn and cameras from page to page, until its owner is queued or paired, signs out or reloads. A camera that they add meanwhile is ticked.
 - If both would take either turn, the one who waited goes first.
 - A person starts at most three rolls in seven days, so that one account can't empty the queue or collect its addresses. A roll counts once for its first, and for a second from when they join it. If it's called off, it counts only for the photographer who called it off. It always counts for a second who stepped out, and never for one who was released.
 - A new roll gets the shared speed that's nearest ISO 400. The first photographer supplies the film, and until they post it they can set its name, its number of frames and any shared speed. While there's no second, that's any speed that their own camera accepts.

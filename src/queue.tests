@@ -243,11 +243,18 @@ test "the form keeps its turn and cameras while an address is added, until they'
 }
 
 test "the next person to sign in on a tab gets a fresh form" with test_tabs {
-  name = each("Di", "Cy")
+  (name, signs_out) = each(("Di", true), ("Cy", true), ("Di", false))
   play(() => {
-    _ = with_two_cameras("Di")
-    tab = refused_for_no_address(with_two_cameras("Cy"))
-    tab.click("Sign out")
+    (cy, _) = (with_two_cameras("Cy"), with_two_cameras("Di"))
+    tab = refused_for_no_address(cy)
+    if signs_out {
+      tab.click("Sign out")
+    } else {
+      tab.click("Rolls")
+      expect cy.post("/_calls/sign_out", "").status() == 204
+      expect becomes_true(1m, () => tab.is_visible("Your session has ended."))
+    }
+
     sign_in_by_form(tab, name, "a-password")
     expect choices(tab) == ["Either turn", holga.name, olympus.name]
   })
@@ -330,5 +337,23 @@ test "wherever someone goes meanwhile, the form shows and sends just what they c
       wish = :either
       unticked.clear()
     }
+  })
+}
+
+test "choices that were sent are forgotten, even if the answer finds their owner on another page"
+    with test_tabs {
+  play(() => {
+    (cy, _) = (equipped(with_two_cameras("Cy"), "Cy"), ask_as(photographer("Ann"), :first))
+    tab = cy.open_tab("/")
+    tab.click("Go second")
+    tab.click(holga.name)
+    tab.set_network(:late_request(5s))
+    tab.click(asking)
+    tab.set_network(:ok)
+    tab.click("Kit")
+    wait(10s)
+    tab.click("Rolls")
+    expect tab.count(css(".roll-card")) == 1
+    expect choices(tab) == ["Either turn", holga.name, olympus.name, pentax.name]
   })
 }

@@ -5,6 +5,25 @@ import ../../share/turns { Wish }
 import ../../src/cameras { OwnCamera }
 import ../../src/queue { OwnRequest }
 
+// These outlast the form, since someone may have to leave it to add an address. Signing out loads
+// the page afresh. A camera is ticked unless it's listed here, so a new one is.
+var chosen_wish = Wish.either
+var unticked_ids = Set<Text>()
+
+fn forget_choices() {
+  @chosen_wish = :either
+  @unticked_ids = Set()
+}
+
+// The answer may come after they've moved to another page.
+action ask(wish: Wish, camera_ids: List<Text>) {
+  skip if running
+
+  roll_id = await Server.queue.ask(wish, camera_ids)
+  forget_choices()
+  if roll_id is not none { toasts.show("We've found you a partner.", kind: :success) }
+}
+
 pub view QueuePanel(request: OwnRequest?, kit: List<OwnCamera>) {
   <aside class="card stack">
     if request is some(waiting) {
@@ -23,12 +42,7 @@ pub view QueuePanel(request: OwnRequest?, kit: List<OwnCamera>) {
 
 view AskForm(kit: List<OwnCamera>) {
   // allow(unchecked-edit): this makes a new request, and replaces nothing.
-  <form
-    on.submit={
-      roll_id = await Server.queue.ask(form)
-      if roll_id is not none { toasts.show("We've found you a partner.", kind: :success) }
-    }
-  >
+  <form on.submit={ask(form)}>
     <h2>"Start a swap"</h2>
     <fieldset name="wish" class="choices">
       <legend>"Which turn would you like?"</legend>
@@ -38,7 +52,8 @@ view AskForm(kit: List<OwnCamera>) {
             type="radio"
             name="wish"
             value={wish.name}
-            checked={wish is :either}
+            checked={wish == @chosen_wish}
+            on.change={@chosen_wish = wish}
             aria-label={wish.label}
           />
           <span>{wish.label}<small>{wish.hint}</small></span>
@@ -53,7 +68,10 @@ view AskForm(kit: List<OwnCamera>) {
             type="checkbox"
             name="camera_ids"
             value={own.id}
-            checked
+            checked={not @unticked_ids.has(own.id)}
+            on.change={
+              if checked { @unticked_ids.swap_remove(own.id) } else { @unticked_ids.add(own.id) }
+            }
             aria-label={own.camera.name}
           />
           <span>{own.camera.name}<small>{own.camera.film_text()}</small></span>
@@ -65,6 +83,9 @@ view AskForm(kit: List<OwnCamera>) {
 }
 
 view Waiting(request: OwnRequest) {
+  // They may have asked on another device.
+  task forget { forget_choices() }
+
   <h2>"You're in the queue"</h2>
   <p>
     "You asked "
