@@ -279,6 +279,33 @@ test "a form that was opened before a colleague's correction is refused" with te
   })
 }
 
+fn correct_by_form(tab: BrowserTab, count: Int) {
+  tab.reload()
+  tab.click(opener)
+  save_count(tab, "{count}")
+  expect tab.count(css("dialog")) == 0
+}
+
+test "an old form is refused even if the number has been changed back, but not if it never changed"
+    with test_tabs {
+  play(() => {
+    swap = swap_at(:at_lab)
+    path = "/rolls/{swap.id}"
+    (kim, lee) = (invited("kim", :staff).0.open_tab(path), invited("lee", :staff).0.open_tab(path))
+    kim.click(opener)
+    for count in [38, 36] { correct_by_form(lee, count) }
+    save_count(kim, "40")
+    expect frames_seen(swap) == [36, 36, 36]
+    expect kim.has_text(css("dialog"), "A colleague has set the number to 36")
+
+    kim.click("Cancel")
+    kim.click(opener)
+    correct_by_form(lee, 36)
+    save_count(kim, "40")
+    expect frames_seen(swap) == [40, 40, 40]
+  })
+}
+
 test "the page says why a roll is longer than the lab counted" with test_tabs {
   play(() => {
     swap = swap_at(:at_lab)
