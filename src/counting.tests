@@ -306,6 +306,37 @@ test "an old form is refused even if the number has been changed back, but not i
   })
 }
 
+// There are so few that a number often comes back.
+type Count = Int where 36 <= it <= 37
+
+test "a form is refused just when a colleague has changed the number since it was opened" (
+  rounds: [([Count?; 3], Count); 4],
+) with test_tabs {
+  set_time_limit(5m)
+  play(() => {
+    swap = swap_at(:at_lab)
+    path = "/rolls/{swap.id}"
+    (kim, lee) = (swap.lab.open_tab(path), invited("lee", :staff).0.open_tab(path))
+    var frames = 36
+    for (lees_counts, kims_count) in rounds {
+      kim.reload()
+      kim.click(opener)
+      var is_old = false
+      for drawn in lees_counts {
+        count = drawn else continue
+        correct_by_form(lee, count)
+        is_old = is_old or count != frames
+        frames = count
+      }
+
+      save_count(kim, "{kims_count}")
+      expect kim.screen().contains("A colleague has set the number") == is_old
+      if is_old { kim.click("Cancel") } else { frames = kims_count }
+      expect frames_seen_by(swap.lab, swap) == frames
+    }
+  })
+}
+
 test "the page says why a roll is longer than the lab counted" with test_tabs {
   play(() => {
     swap = swap_at(:at_lab)
