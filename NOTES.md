@@ -70,7 +70,7 @@ Email:
 - If both would take either turn, the one who waited goes first.
 - A person starts at most three rolls in seven days, so that one account can't empty the queue or collect its addresses. A roll counts once for its first, and for a second from when they join it. If it's called off, it counts only for the photographer who called it off. It always counts for a second who stepped out, and never for one who was released.
 - A new roll gets the shared speed that's nearest ISO 400. The first photographer supplies the film, and until they post it they can set its name, its number of frames and any shared speed. While there's no second, that's any speed that their own camera accepts.
-- The lab corrects a roll's number of frames beside its scans, to anything from 1 to the most that the film's size allows. Anything else is refused with that range. So is a number that would leave a scan past the last frame, and any number once a colleague has set a different one since the form was opened. The lab can't change the film's name, size or speed.
+- The lab corrects a roll's number of frames beside its scans, to anything from 1 to the most that the film's size allows. Anything else is refused with that range. So is a number that would leave a scan past the last frame, and any number once a colleague has set a different one since the form was opened, even if it has been changed back. Saving the number that a roll already has isn't a change. The lab can't change the film's name, size or speed.
 - A frame that the lab adds is like any other. A correction sends no email, adds nothing to the history, and doesn't count as the roll moving.
 - For each person, a corrected roll runs to the lab's number, or to the last note that they may see if that's further. They can write on any of those frames until it's developed. The lab can only scan up to its own number.
 - A new second uses the first of the cameras that they offered which accepts the film.

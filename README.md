@@ -66,7 +66,7 @@ The journey:
 The film and its frames:
 - Only the first changes the film, and only before posting it. They can't shorten it past a note.
 - After that, only the number of frames can change. Staff who aren't on the roll correct it, while it's at the lab or developed.
-- Their correction is accepted exactly when it's in the range for the film's size, leaves no scan past the last frame, and starts from the number that the roll has now. So a colleague's change goes unnoticed if it has been changed back.
+- Their correction is accepted exactly when it's in the range for the film's size, leaves no scan past the last frame, and was made after the latest change to the number. Every change is counted, so one that has been changed back is noticed too.
 - A correction changes no scan or note, and nothing about the roll but its frames.
 - A person's sheet of frames always reaches the lab's count, each of their own notes, and their partner's once it's developed. That it goes no further, and that the film's label agrees, are only tested.
 
@@ -86,7 +86,7 @@ Secrets:
 - That covers the calls in src/secrecy.stet. It leaves out joining, signing in and out, passwords, listing and inviting people, and asking for your own role. For a scan, it covers which file is chosen and saved, and not the upload or download. It says nothing of email, the log, or how long a reply takes.
 
 ### Where the proofs stop
-- **The page is only tested.** That includes sending back the partner or the number of frames that it showed, and asking the lab before a scan is replaced.
+- **The page is only tested.** That includes sending back the partner or the count of corrections that it showed, and asking the lab before a scan is replaced.
 - **None of these rules is about email.** Who is sent what, and in what order, is only tested. The order is that in which the relay takes them, and a mailbox may get them in another.
 - **They say who may see a secret, and not that it's shown correctly.** It's only tested that a note is saved as it was typed, that each note and scan appears on its own frame, and that a parcel's label has the right partner's address.
 - **They mostly say what can't happen.** A server that refused every change would meet nearly all of them. Tests show that fair requests are accepted.

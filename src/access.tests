@@ -91,7 +91,7 @@ fn share_roll(name: Str, first: TestClient, stage: Stage) -> TestClient {
   if stage is :developed {
     for number in [1, 2] { swap.lab.send(new_scan(id, "{name}-{number}.gif")) }
     swap.lab.send(Server.scans.remove(id, 2, scan_version(swap.lab, id, 2)))
-    swap.lab.send(Server.counting.correct(id, film.frames, film.frames - 1))
+    swap.lab.send(Server.counting.correct(id, 0, film.frames - 1))
   }
 
   second

@@ -6,15 +6,15 @@ import ./roll { Roll }
 import ./roles { Role }
 import ./state { State }
 
-// `shown` is the number that the roll had when the form was opened. This never looks at the notes,
+// `corrections` is how many the roll had when the form was opened. This never looks at the notes,
 // or the lab could find them by trying each number. `access.last_frame` keeps them on the roll.
-export mutation correct(user: User, edit db: State, id: Text, shown: Int, count: Int) {
+export mutation correct(user: User, edit db: State, id: Text, corrections: Int, count: Int) {
   claim succeeds
     == ((old db).rolls.row(id) is some(was)
       and user.role >= Role.staff.rank()
       and not access.is_on(was, user)
       and was.stage is :at_lab | :developed
-      and shown == (was.counted_frames else was.frames)
+      and corrections == was.corrections
       and 1 <= count <= was.pairing.size.most_frames
       and every number in count + 1..=was.frames { (old db).scans.row((id, number)) is none })
 
@@ -24,13 +24,22 @@ export mutation correct(user: User, edit db: State, id: Text, shown: Int, count:
   claim if succeeds {
     (old db).rolls.row(id) is some(was)
       and db.rolls.row(id) is some(roll)
-      and identical(roll, Roll { ..was, frames: max(was.frames, count), counted_frames: count })
+      and if count == (was.counted_frames else was.frames) {
+        identical(roll, was)
+      } else {
+        identical(roll, Roll {
+          ..was,
+          frames: max(was.frames, count),
+          counted_frames: count,
+          corrections: corrections + 1,
+        })
+      }
   }
 
   roll = access.roll_to_correct(db, user, id)
-  if roll.frame_count() != shown {
+  if roll.corrections != corrections {
     fail calls.invalid(
-      "A colleague has set the number to {roll.frame_count()}, so nothing was changed. Open the form again."
+      "A colleague has set the number to {roll.frame_count()} since you opened this form, so nothing was changed. Open it again."
     )
   }
 
@@ -40,5 +49,11 @@ export mutation correct(user: User, edit db: State, id: Text, shown: Int, count:
     fail calls.invalid("Frame {number} has a scan. Remove that first.", field: "count")
   }
 
-  db.rolls.put(id, Roll { ..roll, frames: max(roll.frames, count), counted_frames: count })
+  if count == roll.frame_count() { return }
+  db.rolls.put(id, Roll {
+    ..roll,
+    frames: max(roll.frames, count),
+    counted_frames: count,
+    corrections: corrections + 1,
+  })
 }

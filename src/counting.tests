@@ -18,8 +18,9 @@ import ./scans { new_scan, scan_version }
 
 with scenarios
 
-fn correction(swap: Swap, from: Int, to: Int) -> ExportCall<()> {
-  Server.counting.correct(swap.id, from, to)
+// From a form that has just been opened.
+fn correction(swap: Swap, count: Int) -> ExportCall<()> {
+  Server.counting.correct(swap.id, swap.lab.send(Server.rolls.one(swap.id)).corrections, count)
 }
 
 // The film and the sheet of frames have to agree.
@@ -46,7 +47,7 @@ test "an added frame takes a scan, and adding it isn't news or a move" {
     expect lab.send(new_scan(id, "roll1-37.jpg")) fails e and e.message.contains("no frame 37")
     (history, desk) = (lab.send(Server.rolls.one(id)).events, lab.send(Server.lab.desk()))
     wait(1h)
-    expect mail_about(["Ann", "Bo"], () => lab.send(correction(swap, 36, 37))) == []
+    expect mail_about(["Ann", "Bo"], () => lab.send(correction(swap, 37))) == []
     expect lab.send(Server.rolls.one(id)).events == history and lab.send(Server.lab.desk()) == desk
     expect frames_seen(swap) == [37, 37, 37]
 
@@ -62,7 +63,7 @@ test "an added frame takes a scan, and adding it isn't news or a move" {
 test "an added frame takes a note, and lasts through a restart" {
   play(() => {
     swap = swap_at(:at_lab)
-    swap.lab.send(correction(swap, 36, 38))
+    swap.lab.send(correction(swap, 38))
     _ = swap.bo.send(new_note(swap, 38, "the last of the light"))
     expect swap.bo.send(new_note(swap, 39, "dusk")) fails e and e.message.contains("1 to 38")
     kill()
@@ -79,10 +80,10 @@ test "a developed roll can be corrected, but not to leave a scan past its last f
     (lab, id) = (swap.lab, swap.id)
     lab.send(new_scan(id, "roll1-1.jpg"))
     first_scan = scan_version(lab, id, 1)
-    lab.send(correction(swap, 36, 37))
+    lab.send(correction(swap, 37))
     lab.send(new_scan(id, "roll1-37.jpg"))
     last_scan = scan_version(lab, id, 37)
-    expect lab.send(correction(swap, 37, 36)) fails e and e.message.contains("Frame 37 has a scan")
+    expect lab.send(correction(swap, 36)) fails e and e.message.contains("Frame 37 has a scan")
     for person in [swap.ann, swap.bo] {
       expect scans_seen_by(person, swap) == [1, 37]
       expect [1, 37].map(number => scan_version(person, id, number)) == [first_scan, last_scan]
@@ -90,7 +91,7 @@ test "a developed roll can be corrected, but not to leave a scan past its last f
     }
 
     lab.send(Server.scans.remove(id, 37, last_scan))
-    lab.send(correction(swap, 37, 1))
+    lab.send(correction(swap, 1))
     expect frames_seen(swap) == [1, 1, 1] and scan_version(swap.ann, id, 1) == first_scan
   })
 }
@@ -99,17 +100,17 @@ test "the number runs from 1 to the most that the film's size allows" {
   play(() => {
     swap = swap_at(:at_lab)
     for count in [0, -1, 73, Int.max_value()] {
-      expect swap.lab.send(correction(swap, 36, count)) fails e
+      expect swap.lab.send(correction(swap, count)) fails e
         and e.message == "A roll of 35mm has 1 to 72 frames."
     }
 
     expect frames_seen(swap) == [36, 36, 36]
-    swap.lab.send(correction(swap, 36, 72))
+    swap.lab.send(correction(swap, 72))
 
     wide = swap_between(photographer("Cy", holga), photographer("Di", holga), :at_lab)
-    expect wide.lab.send(correction(wide, 12, 17)) fails e
+    expect wide.lab.send(correction(wide, 17)) fails e
       and e.message == "A roll of 120 has 1 to 16 frames."
-    wide.lab.send(correction(wide, 12, 16))
+    wide.lab.send(correction(wide, 16))
     expect frames_seen(swap) == [72, 72, 72] and frames_seen(wide) == [16, 16, 16]
   })
 }
@@ -117,7 +118,7 @@ test "the number runs from 1 to the most that the film's size allows" {
 test "only staff who aren't on a roll correct it, while it's at the lab or developed" {
   play(() => {
     (swap, cy) = (swap_with_sam(:admin, :second, :with_first), joined("cy"))
-    correcting = correction(swap, 36, 37)
+    correcting = correction(swap, 37)
     for stage in Stage.all[..5] {
       expect cy.send(correcting) fails e and e.kind is :not_found
       for person in [swap.ann, swap.bo] {
@@ -140,7 +141,7 @@ test "a roll that was really a 24 takes no scan or note past that" {
   play(() => {
     swap = swap_at(:at_lab)
     _ = swap.bo.send(new_note(swap, 24, "Ferns"))
-    swap.lab.send(correction(swap, 36, 24))
+    swap.lab.send(correction(swap, 24))
     expect frames_seen(swap) == [24, 24, 24]
     expect swap.lab.send(new_scan(swap.id, "25.gif")) fails e and e.message.contains("1 to 24")
     expect swap.bo.send(new_note(swap, 25, "Neon")) fails e and e.message.contains("1 to 24")
@@ -151,7 +152,7 @@ test "a roll isn't shortened past a note, and only those who may see the note ca
   play(() => {
     swap = swap_at(:at_lab)
     _ = (swap.ann.send(new_note(swap, 26, "Gulls")), swap.bo.send(new_note(swap, 30, "Neon")))
-    swap.lab.send(correction(swap, 36, 24))
+    swap.lab.send(correction(swap, 24))
     expect frames_seen(swap) == [26, 30, 24]
     expect swap.ann.send(new_note(swap, 30, "Rain")) fails e and e.message.contains("1 to 26")
     expect swap.lab.send(new_scan(swap.id, "30.gif")) fails e and e.message.contains("1 to 24")
@@ -161,7 +162,7 @@ test "a roll isn't shortened past a note, and only those who may see the note ca
     expect frames_seen(swap) == [26, 28, 24]
 
     swap.move_on_from(:at_lab)
-    swap.lab.send(correction(swap, 24, 1))
+    swap.lab.send(correction(swap, 1))
     expect frames_seen(swap) == [28, 28, 1]
     for person in [swap.ann, swap.bo] {
       expect notes_seen_by(person, swap) == ["26: Gulls/", "28: /Ferns"]
@@ -181,7 +182,7 @@ fn race(calls: [(TestClient, ExportCall<()>)]) -> List<Bool> {
 test "of two corrections that are sent at once, one is saved and one refused" {
   play(() => {
     (swap, (lee, _)) = (swap_at(:at_lab), invited("lee", :staff))
-    accepted = race([(swap.lab, correction(swap, 36, 40)), (lee, correction(swap, 36, 38))])
+    accepted = race([(swap.lab, correction(swap, 40)), (lee, correction(swap, 38))])
     expect accepted[0] != accepted[1]
     expect frames_seen_by(lee, swap) == if accepted[0] { 40 } else { 38 }
   })
@@ -190,7 +191,7 @@ test "of two corrections that are sent at once, one is saved and one refused" {
 test "if a scan arrives as its frame is taken away, just one of them succeeds" {
   play(() => {
     (swap, (lee, _)) = (swap_at(:at_lab), invited("lee", :staff))
-    accepted = race([(swap.lab, correction(swap, 36, 24)), (lee, new_scan(swap.id, "30.gif"))])
+    accepted = race([(swap.lab, correction(swap, 24)), (lee, new_scan(swap.id, "30.gif"))])
     expect accepted[0] != accepted[1]
     expect frames_seen_by(lee, swap) == if accepted[0] { 24 } else { 36 }
     expect scans_seen_by(lee, swap).has(30) == accepted[1]
@@ -261,7 +262,7 @@ test "a form that was opened before a colleague's correction is refused" with te
     tab = swap.lab.open_tab("/rolls/{swap.id}")
     tab.click(opener)
     if not has_caught_up { tab.set_network(:offline) }
-    lee.send(correction(swap, 36, 38))
+    lee.send(correction(swap, 38))
     if has_caught_up {
       expect becomes_true(15s, () => film_on(tab).contains("38 frames"))
     }
@@ -341,7 +342,7 @@ test "the page says why a roll is longer than the lab counted" with test_tabs {
   play(() => {
     swap = swap_at(:at_lab)
     _ = swap.bo.send(new_note(swap, 30, "Neon"))
-    swap.lab.send(correction(swap, 36, 24))
+    swap.lab.send(correction(swap, 24))
     (ann, bo) = (swap.ann.open_tab("/rolls/{swap.id}"), swap.bo.open_tab("/rolls/{swap.id}"))
     why = "The lab counted 24 frames. The rest are kept for the note on frame 30."
     expect film_on(bo) == "35mm · ISO 400 · 30 frames" and bo.is_visible(why)
@@ -360,7 +361,7 @@ test "a note that's being typed isn't dropped when the lab takes its frame away"
     tab = swap.bo.open_tab("/rolls/{swap.id}")
     tab.click("Frame 30")
     tab.type("What did you shoot?", "Neon in the rain")
-    swap.lab.send(correction(swap, 36, 24))
+    swap.lab.send(correction(swap, 24))
     expect becomes_true(15s, () => film_on(tab).contains("24 frames"))
     expect tab.count(css("dialog")) == 1 and not tab.is_visible("Save and wind on")
     tab.click("Save")

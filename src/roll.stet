@@ -37,6 +37,7 @@ pub data Roll {
   departures: List<Departure> = [],
   replaced_at: Moment? = none,  // when it last got a new second
   counted_frames: Int? = none,  // The lab's number, once it has corrected the roll.
+  corrections: Int = 0,         // How often it has changed that.
 }
   where 1 <= frames <= pairing.size.most_frames
     and 1 <= (counted_frames else frames) <= frames

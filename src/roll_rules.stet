@@ -195,6 +195,15 @@ pub fn only_lab_corrects(before: State, after: State, caller_id: Str, is_lab: Bo
   })
 }
 
+pub fn counts_corrections(before: State, after: State) -> Bool {
+  after.rolls.all_changes(before.rolls, (_, old_roll, new_roll) => {
+    was = old_roll else return true
+    roll = new_roll else return true
+    is_corrected = was.stage is not :with_first and roll.frame_count() != was.frame_count()
+    roll.corrections == if is_corrected { was.corrections + 1 } else { was.corrections }
+  })
+}
+
 pub fn moves_in_order(before: State, after: State, caller_id: Str, is_lab: Bool) -> Bool {
   after.rolls.all_changes(before.rolls, (_, old_roll, new_roll) => {
     roll = new_roll else return true

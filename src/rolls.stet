@@ -46,6 +46,7 @@ pub data Details {
   must_not_post: Bool,
   film: Film,
   frame_count: Int,  // The film only has more if the user can see a note that's past these.
+  corrections: Int,
   shared_speeds: List<Int>,
   may_load: Bool,
   may_confirm: Bool,
@@ -85,6 +86,7 @@ export query one(user: User, db: State, now: Now, id: Text) -> Details {
     must_not_post: access.must_not_post(db, user, roll),
     film: Film { ..film_of(roll), frames: access.last_frame(db, user, id, roll) },
     frame_count: roll.frame_count(),
+    corrections: roll.corrections,
     shared_speeds: roll.pairing.shared_speeds(),
     may_load: access.may_load(user, roll),
     may_confirm: access.may_confirm(user, roll),

@@ -299,10 +299,11 @@ pub fn remove_scan(trial: Trial, id: Text, number: Int, version: Text) -> IsKept
   trial.hides((user, db, _) => scans.remove(user, edit db, id, number, version))
 }
 
-pub fn correct_frames(trial: Trial, id: Text, shown: Int, count: Int) -> IsKept fails nothing {
+pub fn correct_frames(trial: Trial, id: Text, corrections: Int, count: Int) -> IsKept
+    fails nothing {
   claim result
 
-  trial.hides((user, db, _) => counting.correct(user, edit db, id, shown, count))
+  trial.hides((user, db, _) => counting.correct(user, edit db, id, corrections, count))
 }
 
 pub fn change_lab_address(trial: Trial, staff: Staff, address: Edit<Address>) -> IsKept

@@ -26,12 +26,20 @@ const short_film = Film { ..usual_film, frames: frame - 1 }
 
 // Aims every call that names a roll at the secret. two_worlds can't make all of these up.
 pub fn pry(outsider: TestClient, id: Str, partner_number: Int = 1) {
-  _ = outsider.post_call(Server.rolls.one(id))
+  page = outsider.post_call(Server.rolls.one(id))
   _ = outsider.post_call(Server.notes.sheet(id))
   _ = outsider.get("/scans/{id}/{frame}")
   _ = outsider.post_call(Server.loading.change(id, Edit.of(usual_film, short_film)))
-  _ = outsider.post_call(Server.counting.correct(id, usual_film.frames, short_film.frames))
-  _ = outsider.post_call(Server.counting.correct(id, short_film.frames, usual_film.frames))
+
+  // These put the count back as it was.
+  (corrections, count) = if page.status() == 200 {
+    (page.int_at("corrections"), page.int_at("frame_count"))
+  } else {
+    (0, usual_film.frames)
+  }
+
+  _ = outsider.post_call(Server.counting.correct(id, corrections, short_film.frames))
+  _ = outsider.post_call(Server.counting.correct(id, corrections + 1, count))
   _ = outsider.post_call(Server.scans.remove(id, frame, "a guess"))
   _ = outsider.post_call(new_scan(id, "{frame}.gif"))
   _ = outsider.post_call(Server.seconds.confirm(id, partner_number))
@@ -142,7 +150,7 @@ test "nothing that an outsider calls shows a note that's past the lab's count" {
       outsiders: outsiders,
       () => swap.bo.post_call(new_note(swap, frame, "Gulls")),
     )
-    _ = swap.lab.post_call(Server.counting.correct(swap.id, 36, 24))
+    _ = swap.lab.post_call(Server.counting.correct(swap.id, 0, 24))
     travel(swap, :at_lab, stage, outsiders)
     go_about_other_business(cy)
     scan_and_remove(swap.lab, cy)

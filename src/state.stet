@@ -210,6 +210,10 @@ pub State is saved_state.Stored {
     kept_count = tx.keeps_rule("only staff who aren't on a roll correct its frames", only_lab)
     proved require kept_count
 
+    counted = roll_rules.counts_corrections(before, after)
+    kept_tally = tx.keeps_rule("a posted roll counts each change to its frames", counted)
+    proved require kept_tally
+
     in_order = roll_rules.moves_in_order(before, after, tx.user_id, is_lab)
     kept_order = tx.keeps_rule("a roll moves in order, by the right hands", in_order)
     proved require kept_order

@@ -4,7 +4,7 @@ import uploads
 import widgets/dialog
 import ../../share/scan_names { frame_named_in }
 import ../../src/notes { Frame }
-import ../../src/rolls { Summary }
+import ../../src/rolls { Details }
 import ../../src/scans
 import ./frame_count { CorrectFramesButton }
 
@@ -57,7 +57,8 @@ fn replacing_question(numbers: [Int]) -> Text {
   "Replace the scans of frames {words[..last].join(", ")} and {words[last]}?"
 }
 
-pub view LightTable(roll: Summary, frames: List<Frame>, may_add: Bool) {
+pub view LightTable(details: Details, frames: List<Frame>, may_add: Bool) {
+  live roll = details.summary
   live scanned = frames.filter(frame => frame.scan is not none)
 
   <section>
@@ -73,24 +74,24 @@ pub view LightTable(roll: Summary, frames: List<Frame>, may_add: Bool) {
           }
         </p>
       </hgroup>
-      if may_add { <CorrectFramesButton roll={roll} count={frames.size}/> }
+      if may_add { <CorrectFramesButton details={details}/> }
     </div>
     if may_add {
-      <uploads.DropZone class="empty" on.files={add_files(roll.id, roll.number, @scanned, value)}>
+      <uploads.DropZone class="empty" on.files={add_files(@roll.id, @roll.number, @scanned, value)}>
         <p>
-          "Drop scans here. The last number in a file's name is its frame, as in roll{roll.number}-12.jpg."
+          "Drop scans here. The last number in a file's name is its frame, as in roll{@roll.number}-12.jpg."
         </p>
         <uploads.FileButton
           accept="image/*"
-          on.files={add_files(roll.id, roll.number, @scanned, value)}
+          on.files={add_files(@roll.id, @roll.number, @scanned, value)}
         >
           "Add scans"
         </uploads.FileButton>
-        <uploads.UploadList group={roll.id}/>
+        <uploads.UploadList group={@roll.id}/>
       </uploads.DropZone>
     }
     <ol class="contact-sheet">
-      for frame in @scanned { <Slide roll_id={roll.id} frame={frame}/> }
+      for frame in @scanned { <Slide roll_id={@roll.id} frame={frame}/> }
     </ol>
   </section>
 }

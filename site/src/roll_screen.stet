@@ -45,7 +45,7 @@ view RollScreen(id: Text) at "/rolls/{id}" in Shell {
   has_scans = @sheet.frames.any(frame => frame.scan is not none)
 
   if @sheet.may_add_scans or (@sheet.may_remove_scans and has_scans) {
-    <LightTable roll={@roll} frames={@sheet.frames} may_add={@sheet.may_add_scans}/>
+    <LightTable details={@details} frames={@sheet.frames} may_add={@sheet.may_add_scans}/>
   }
 
   has_notes = @sheet.frames.any(frame => frame.first != "" or frame.second != "")
