@@ -2,7 +2,6 @@
 
 ## Open questions
 - **Should a first who is disabled when their partner's address changes be warned afterwards?** Only "a first who may see it then" may learn of a change, and a disabled first can't sign in. But they may have written the label already, and are shown the new address once they're enabled. So their page warns them then. They get no email, as no disabled account does.
-- **What should happen when the lab corrects a roll to fewer frames than someone has written on?** Say that Bob has a note on frame 30, and the lab says 24. The ticket has everyone see 24, but a roll is never shortened past a note. Refusing would tell the lab where the secret notes are, since it could try each number. We kept both rules: the correction is accepted, and the roll still runs to frame 30 for those who may see that note. That's Bob, and Ann once it's developed, and their pages also say that the lab counted 24. If the lab may learn a roll's last noted frame, refusing would be simpler.
 
 ## Rules that must always hold
 Who may see and do what:
@@ -72,7 +71,7 @@ Email:
 - A new roll gets the shared speed that's nearest ISO 400. The first photographer supplies the film, and until they post it they can set its name, its number of frames and any shared speed. While there's no second, that's any speed that their own camera accepts.
 - The lab corrects a roll's number of frames beside its scans, to anything from 1 to the most that the film's size allows. Anything else is refused with that range. So is a number that would leave a scan past the last frame, and any number once a colleague has set a different one since the form was opened, even if it has been changed back. Saving the number that a roll already has isn't a change. The lab can't change the film's name, size or speed.
 - A frame that the lab adds is like any other. A correction sends no email, adds nothing to the history, and doesn't count as the roll moving.
-- For each person, a corrected roll runs to the lab's number, or to the last note that they may see if that's further. They can write on any of those frames until it's developed. The lab can only scan up to its own number.
+- A correction below a note is accepted, and the lab never learns of the note. For each person, a corrected roll runs to the lab's number, or to the last note that they may see if that's further, and their page then gives the lab's number too. They can write on any of those frames until it's developed. The lab can only scan up to its own number.
 - A new second uses the first of the cameras that they offered which accepts the film.
 - Enabling an account gives partners to its waiting rolls in the order that they lost theirs.
 - Whoever leaves a roll isn't put back in the queue.
