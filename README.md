@@ -55,6 +55,9 @@ Changing partners:
 - A roll is only marked sent to a confirmed second, and its photographers never change after that.
 - Moving a roll, confirming, stepping out and releasing are refused if the call was meant for an earlier partner.
 
+Changing an address:
+- When an address changes, a warning is saved for each roll whose first may see it at that moment, and for no other. None is saved if it stays the same, and none is erased. Showing the warning and sending the email are only tested.
+
 The journey:
 - No step is undone. None is skipped, except that the lab can check in a roll that the first has marked sent and the second hasn't, if it gives a reason.
 - Only the holder marks a roll sent, and only the second marks it arrived.
@@ -79,9 +82,10 @@ Scans:
 Secrets:
 - A customer's list of rolls has only those that they're on. A roll and its sheet of frames open for its present photographers and the lab, and nobody else.
 - The sheet shows no note to someone who has left the roll, even if they're staff and it's developed. That they're never put back on it is checked on every change.
-- An outsider gets the same answer, or the same refusal, whatever a note, a postal address or a scan holds, and whether or not it exists. No change copies one to another row. An outsider is anyone but:
+- An outsider gets the same answer, or the same refusal, whatever a note, a postal address, a warning that it has changed or a scan holds, and whether or not it exists. No change copies one to another row, apart from the emails that wait to be sent, and no answer depends on those. An outsider is anyone but:
   - for a note, its author, and their partner once the roll is developed;
   - for an address, its owner, and a first who has a roll to post to them, while the owner is confirmed and isn't disabled;
+  - for a warning, that roll's first, until it's sent or called off, or that second leaves;
   - for a scan, staff who aren't on the roll, and its two photographers once it's developed.
 - That covers the calls in src/secrecy.stet. It leaves out joining, signing in and out, passwords, listing and inviting people, and asking for your own role. For a scan, it covers which file is chosen and saved, and not the upload or download. It says nothing of email, the log, or how long a reply takes.
 

@@ -54,8 +54,23 @@ pub fn partners_address(db: State, user: User, roll: Roll) -> Address? {
 
 // The rolls whose firsts may see the user's address.
 pub fn rolls_showing_address(db: State, user: User) -> List<(Text, Roll)> {
+  claim every (id, _) in result { shows_address(db, id, user) }
+  claim every id: Text {
+    if shows_address(db, id, user) {
+      any entry in result { entry.0 == id }
+    }
+  }
+
   rolls = unposted_rolls_for(db, user.id)
   rolls.filter(((_, roll)) => roll.is_confirmed and not has_disabled_second(db, roll))
+}
+
+pub spec fn shows_address(db: State, roll_id: Str, owner: User) -> Bool {
+  db.rolls.row(roll_id) is some(roll)
+    and roll.stage is :with_first
+    and roll.pairing.second?.user_id == owner.id
+    and roll.is_confirmed
+    and db.disabled.row(owner.id) is none
 }
 
 // Whether the user has yet to post this roll, and may have written an old address on it. That's

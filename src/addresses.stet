@@ -28,11 +28,23 @@ export mutation change(user: User, edit db: State, edit tx: Tx, address: Edit<Ad
   }
 
   if changed == saved { return saved }
+  warn_firsts(edit db, edit tx, user)
+  db.addresses.put(user.id, Private(user.id, changed))
+  changed
+}
+
+fn warn_firsts(edit db: State, edit tx: Tx, user: User) {
+  claim identical(db, State { ..old db, address_changes: db.address_changes, outbox: db.outbox })
+  claim every key: (Text, Text) {
+    if key.1 == user.id and access.shows_address(old db, key.0, user) {
+      db.address_changes.row(key) is not none
+    } else {
+      identical(db.address_changes.row(key), (old db).address_changes.row(key))
+    }
+  }
+
   for (id, roll) in access.rolls_showing_address(db, user) {
     db.address_changes.put((id, user.id), ())
     roll_mail.warn_of_new_address(edit db.outbox, edit tx, id, roll)
   }
-
-  db.addresses.put(user.id, Private(user.id, changed))
-  changed
 }
