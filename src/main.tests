@@ -11,7 +11,9 @@ import ./loading { Film }
 import ./notes { new_note }
 import ./queue { ask_as }
 import ./scans { drop_scans, new_scan }
+import ./vacancies { with_third_second }
 import ./addresses
+import ./addresses { move_house }
 import ./rolls
 
 // Starts the server and runs a scene. Put any settings that the server needs here, as in "LIMIT=5".
@@ -161,6 +163,30 @@ test "a change of partner is no wider than a phone" with scenarios, test_tabs {
     tab = swap.ann.open_tab("/rolls/{swap.id}")
     tab.resize(390, 800)
     check_width(tab, "an unconfirmed partner", edit too_wide)
+    expect too_wide == []
+  })
+}
+
+test "a changed address, and a roll with no partner coming, are no wider than a phone"
+    with scenarios, test_tabs {
+  set_time_limit(3m)
+  play(() => {
+    swap = swap_between(wordy_photographer("a"), wordy_photographer("b"), :with_first)
+    move_house(swap.bo, "m".repeat(300))
+    var too_wide = List<Text>()
+    tab = swap.ann.open_tab("/rolls/{swap.id}")
+    tab.resize(390, 800)
+    check_width(tab, "a changed address", edit too_wide)
+    tab.click("Mark as sent")
+    check_width(tab, "sending to it", edit too_wide)
+
+    with_third_second(swap).step_out()
+    for (person, path) in [(swap.ann, "/"), (swap.ann, "/rolls/{swap.id}"), (swap.lab, "/lab")] {
+      page = person.open_tab(path)
+      page.resize(390, 800)
+      check_width(page, path, edit too_wide)
+    }
+
     expect too_wide == []
   })
 }

@@ -271,3 +271,21 @@ test "nothing that a first photographer calls depends on an address that's withh
     go_about_other_business(cy)
   })
 }
+
+test "nothing that an outsider calls shows that an address has changed at all" {
+  set_time_limit(5m)
+  is_confirmed = each(true, false)
+  two_worlds.run(play, worlds => {
+    swap = if is_confirmed { swap_at(:with_first) } else { unconfirmed_swap() }
+    cy = photographer("Cy", holga)
+    outsiders: List<TestClient> = [if is_confirmed { swap.lab } else { swap.ann }, cy]
+    _ = worlds.secretly(
+      owner: swap.bo,
+      outsiders: outsiders,
+      () => swap.bo.post_call(Server.addresses.change(Edit.of("1 Bo Street", "7 Quay Street"))),
+    )
+    travel(swap, :with_first, :with_first, outsiders)
+    go_about_other_business(cy)
+    if is_confirmed { scan_and_remove(swap.lab, cy) }
+  })
+}
