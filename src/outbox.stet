@@ -105,7 +105,7 @@ Updates is jobs.Queue {
 
 // Call this at the start, before anything else adds a letter.
 pub fn take_over_updates() {
-  if database.jobs().count(Updates {}) == 0 { return }
+  if database.jobs().count(Updates {}) + database.jobs().count_given_up(Updates {}) == 0 { return }
   for member in database.members().list().items {
     database.change(rules.no_caller(), (db, tx) => {
       var unsent = List<jobs.Job<Update>>()
@@ -115,6 +115,8 @@ pub fn take_over_updates() {
         unsent.push(job)
       }
 
+      // Those that are left were given up, and would now be logged at every start, for good.
+      Updates {}.remove_for(edit tx, member.id)
       for job in unsent.sorted_by(it => it.added_at) {
         Update { user_id, roll_id, subject } = job.value
         add(edit db.outbox, edit tx, user_id, Letter { roll_id, subject })
