@@ -84,11 +84,11 @@ Email:
 - A page that showed a roll as needing a partner can't call it off once it has one.
 - Disabling an account takes it out of the queue. Its rolls stay, for the lab to call off or check in.
 - While the second photographer is disabled and the roll is unposted, its page tells the first that their partner is unavailable, and not to post it. They can release them or call it off, or mark it sent if the second had confirmed. They're emailed once each time that the account is disabled, and not when it's enabled, which brings back the usual page.
-- The lab's desk flags an unfinished roll that hasn't moved for 14 days, which a change of partner doesn't restart. Searching it for "Stalled" lists those, "Needs a partner" lists the rolls that do, and "Roll 7" finds just that roll.
+- The lab's desk flags an unfinished roll that hasn't moved for 14 days, which a change of partner doesn't restart. Searching it for "Stalled" lists those, "Needs a partner" lists the rolls that do, "No partner is coming" those that three have left, and "Roll 7" finds just that roll.
 - A called-off roll keeps its scans, which no customer ever sees. The lab can see and remove them, but can't add any.
 - Each refusal of a scan names the file, and says what's wrong.
 - The page asks before files replace scans, once for those that are added together. The other files are added either way. A file is refused if its frame has a scan that the question didn't cover, such as a colleague's that has just arrived, or another file's from the same batch.
-- A photographer is emailed when someone else pairs with them, posts them the roll, checks it in when it wasn't marked sent, develops it or calls it off. A first is also emailed when their partner confirms or leaves, and a second when they're released. No email has a note, an address or a reason in it, and none goes to a disabled account.
+- A photographer is emailed when someone else pairs with them, posts them the roll, checks it in when it wasn't marked sent, develops it or calls it off. A first is also emailed when their partner confirms, leaves or changes an address that they may see, and a second when they're released. No email has a note, an address or a reason in it, and none goes to a disabled account.
 - One change sends each person one email at most, and none to whoever made it. An email about several rolls, or about one that its reader has left, links to their list of rolls.
 - An email that can't be sent is tried for three days from when its turn comes, and that person's later ones wait behind it. One that the relay refuses outright, with a 5xx, is dropped. If the refusal may only mean a sending limit, as a 554 may, it's tried again until a later email is waiting.
 - Escape, or a click outside a dialog, asks before it drops what was typed there. Cancel doesn't ask.

@@ -69,8 +69,8 @@ The journey:
 The film and its frames:
 - Only the first changes the film, and only before posting it. They can't shorten it past a note.
 - After that, only the number of frames can change. Staff who aren't on the roll correct it, while it's at the lab or developed.
-- Their correction is accepted exactly when it's in the range for the film's size, leaves no scan past the last frame, and was made after the latest change to the number. Every change is counted, so one that has been changed back is noticed too.
-- A correction changes no scan or note, and nothing about the roll but its frames.
+- Their correction is accepted exactly when it's in the range for the film's size, leaves no scan past the last frame, and was meant for the roll's present count of corrections. Every change to the number adds to that count, even one that changes it back, and saving the same number doesn't.
+- A correction changes no scan or note, and nothing about the roll but its frames and that count.
 - A person's sheet of frames always reaches the lab's count, each of their own notes, and their partner's once it's developed. That it goes no further, and that the film's label agrees, are only tested.
 
 Scans:
@@ -109,15 +109,17 @@ The store refuses any change that would:
 
 ## What's only tested
 `stet test --thorough --scripts` covers the rest, including the screens, the email, the limits, races, lost replies and restarts. It takes several minutes.
-- src/secrecy.tests plays a swap twice, with and without a note, an address or a scan, and compares all that outsiders are sent. It finds the routes by itself, so it also covers those that are added later, and those that the proof leaves out, apart from signing out. Between them, its scenes for notes try every stage, including a roll that's called off. Others have staff on their own roll or on one that they left, a note that's past the lab's count, and a partner who is disabled, unconfirmed or gone.
+- src/secrecy.tests plays a swap twice, with and without a note, an address, a change of address or a scan, and compares all that outsiders are sent. It finds the routes by itself, so it also covers those that are added later, and those that the proof leaves out, apart from signing out. Between them, its scenes for notes try every stage, including a roll that's called off. Others have staff on their own roll or on one that they left, a note that's past the lab's count, and a partner who is disabled, unconfirmed or gone.
 - src/partners.tests compares the real queue with a plain list, over generated requests, withdrawals, call-offs, seconds who leave, changes of film, disabled accounts, restarts and the weekly limit.
+- src/roll_mail.tests has the relay go down, stall, put mail off and refuse it, with restarts between, and checks the order of one person's emails. Its relay can only put off or refuse one person's mail, and can't stall for just them.
+- src/addresses.tests checks that a first is told of just those changes that put their label out of date.
 - src/state.tests breaks each of the store's rules on purpose, so that one can't be weakened unnoticed.
 - Other tests show that the photographers see both notes and the scans after development, that no email or log has a note or an address in it, and that anyone who may go second keeps an address.
 - src/main.tests checks that each dialog asks before it drops what was typed, and that long text fits a phone. It lists the dialogs and screens by hand.
 - Each test of a race tries only about ten orders.
 
 ## Reading the code
-Start with src/state.stet, for the data and its rules, which go on in src/roll_rules.stet, src/queue_rules.stet and src/always.stet. src/access.stet says who may see and do what. src/pairing.stet decides who suits whom, and src/partners.stet searches the queue. src/seconds.stet has confirming and leaving, and src/vacancies.stet finds a roll its new second. src/counting.stet corrects the number of frames. The page starts in site/src/app.stet, and share/ has what both sides use. Run `stet accept` after changing a saved type.
+Start with src/state.stet, for the data and its rules, which go on in src/roll_rules.stet, src/queue_rules.stet, src/address_rules.stet and src/always.stet. src/access.stet says who may see and do what. src/pairing.stet decides who suits whom, and src/partners.stet searches the queue. src/seconds.stet has confirming and leaving, and src/vacancies.stet finds a roll its new second. src/counting.stet corrects the number of frames. src/roll_mail.stet words the emails, and src/outbox.stet sends them in order. The page starts in site/src/app.stet, and share/ has what both sides use. Run `stet accept` after changing a saved type.
 
 The page uses Stet's look, data table, dialogs, tabs, toasts, uploads and zoomable picture. Two parts were left out:
 - range_slider, for a camera's speeds. Its steps are even and ISO's aren't, so a screen reader would announce positions and not speeds.
@@ -131,6 +133,6 @@ For a hosting service, run `stet release --verify --target x86_64-linux-gnu` and
 - STET_BEHIND_PROXY=https says that a proxy in front of it handles TLS. With no proxy, as on a local network, set it to `none`. Passwords and cookies then travel unencrypted.
 - DATA is the folder that it saves in, which has to be on a disk that lasts. After the first start, set DATA_THERE=1, so that it won't start empty if that disk is missing. Back it up with `out/backup --from FOLDER --to NEW_FOLDER`, and never with cp.
 - ADMIN_EMAIL and ADMIN_PASSWORD add an admin. Use an address that's yours, since its mail can reset the password. If no admin can sign in, a new address adds another.
-- SMTP is the mail relay's HOST:PORT, and SMTP_LOGIN is user:password@HOST if it needs a login. MAIL_FROM is the sender's address, and SITE_URL is where a mail's links lead.
+- SMTP is the mail relay's HOST:PORT, and SMTP_LOGIN is user:password@HOST if it needs a login. MAIL_FROM is the sender's address, and SITE_URL is where a mail's links lead. The log says "gave up on an email" if one about a roll is dropped.
 
-Once an account is disabled, a release that has no list of disabled accounts won't start on the data. Nor will one from before seconds could leave, once a second has been taken from the queue or has left, nor one from before the lab could correct a roll's frames, once it has done so. Take a backup before those upgrades. `stet doc STORE-MIGRATIONS.back` says how to go back.
+Once an account is disabled, a release that has no list of disabled accounts won't start on the data. Nor will one from before seconds could leave, once a second has been taken from the queue or has left, nor one from before the lab could correct a roll's frames, once it has done so. One from before emails were kept in order won't start once a first has been warned of a new address or the lab has changed a number of frames, or while an email is waiting. Take a backup before those upgrades. `stet doc STORE-MIGRATIONS.back` says how to go back.
