@@ -110,14 +110,19 @@ test "the warning reaches a dialog that's already open" with scenarios, test_tab
 type Home = old_home | new_home | third_home
 type Event = nothing | confirm | replace | disable | enable | post | call_off | restart
 
+// A disabled second is signed out, and so can do nothing.
+fn has_disabled_second(swap: Swap) -> Bool {
+  name = swap.ann.send(Server.rolls.one(swap.id)).summary.second?.name
+  swap.lab.send(Server.people.list()).any(it => it.is_disabled and it.name == name)
+}
+
 // Makes it happen, if the roll is ready for that.
 fn let_happen(edit swap: Swap, event: Event) {
-  details = swap.ann.send(Server.rolls.one(swap.id))
-  (roll, is_away) = (details.summary, details.must_not_post)
+  roll = swap.ann.send(Server.rolls.one(swap.id)).summary
   name = roll.second?.name else panic("whoever leaves is replaced")
   if roll.stage is not :with_first { return }
   match event {
-    :confirm if not roll.is_confirmed and not is_away =>
+    :confirm if not roll.is_confirmed and not has_disabled_second(swap) =>
       swap.bo.send(Server.seconds.confirm(swap.id, swap.partner_number))
     :replace if swap.partner_number < 3 => {
       next = photographer("{name}o")
@@ -151,7 +156,7 @@ test "a first is told just when a label that they could have written goes out of
     ann = first_page(swap)
     for (home, event) in steps {
       before = swap.ann.send(Server.rolls.one(swap.id))
-      if home is some(place) and not before.must_not_post {
+      if home is some(place) and not has_disabled_second(swap) {
         is_news = before.send_to is some(label) and label.address != place.name
         mail = mail_about(["Ann"], () => move_house(swap.bo, place.name))
         expect mail.size == if is_news { 1 } else { 0 }
@@ -173,7 +178,7 @@ test "a first is told just when a label that they could have written goes out of
         ann.click("Cancel")
       }
 
-      expect not swap.lab.open_tab("/rolls/{swap.id}").screen().contains("has changed")
+      expect not swap.lab.send(Server.rolls.one(swap.id)).has_address_changed
     }
   })
 }
