@@ -316,16 +316,14 @@ test "a form is refused just when a colleague has changed the number since it wa
   set_time_limit(5m)
   play(() => {
     swap = swap_at(:at_lab)
-    path = "/rolls/{swap.id}"
-    (kim, lee) = (swap.lab.open_tab(path), invited("lee", :staff).0.open_tab(path))
+    (kim, (lee, _)) = (swap.lab.open_tab("/rolls/{swap.id}"), invited("lee", :staff))
     var frames = 36
     for (lees_counts, kims_count) in rounds {
-      kim.reload()
       kim.click(opener)
       var is_old = false
       for drawn in lees_counts {
         count = drawn else continue
-        correct_by_form(lee, count)
+        lee.send(correction(swap, count))
         is_old = is_old or count != frames
         frames = count
       }
