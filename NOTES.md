@@ -1,8 +1,5 @@
 # Notes
 
-## Open questions
-- **Should a first who is disabled when their partner's address changes be warned afterwards?** Only "a first who may see it then" may learn of a change, and a disabled first can't sign in. But they may have written the label already, and are shown the new address once they're enabled. So their page warns them then. They get no email, as no disabled account does.
-
 ## Rules that must always hold
 Who may see and do what:
 - A **visitor** can only read the welcome page, join and sign in.
@@ -65,6 +62,7 @@ Email:
 - Joining takes no approval. The address form warns that anyone can join and be the stranger who sees the address, and suggests a work address or a post office box.
 - Anyone who may go second needs a postal address, and can't erase it while a partner may still need it.
 - When a second changes their address, each first who may see it is emailed. Their page says so beside the label, and their dialog for marking the roll sent says so and shows the label, until the roll is sent or called off, or that second leaves. The warning stays if the address is changed back, and while the second is disabled. They can still mark it sent. Saving the very same text isn't a change.
+- A first who was disabled when the address changed is warned on their page once they're enabled, and isn't emailed.
 - The form for asking keeps its turn and cameras from page to page, until its owner is queued or paired, signs out or reloads. A camera that they add meanwhile is ticked.
 - If both would take either turn, the one who waited goes first.
 - A person starts at most three rolls in seven days, so that one account can't empty the queue or collect its addresses. A roll counts once for its first, and for a second from when they join it. If it's called off, it counts only for the photographer who called it off. It always counts for a second who stepped out, and never for one who was released.
