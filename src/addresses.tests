@@ -1,5 +1,5 @@
 import test_tabs { BrowserTab, css }
-import server/scenarios { TestClient, becomes_true, checkpoint, kill, start }
+import server/scenarios { TestClient, becomes_true, checkpoint, kill, start, wait }
 import ../share/joining { anyone_may_join }
 import ./account { joined, signed_in }
 import ./journey { Swap, swap_at, swap_between }
@@ -104,6 +104,37 @@ test "the warning reaches a dialog that's already open" with scenarios, test_tab
     ann.click("Mark as sent")
     move_house(swap.bo, "9 New Road")
     expect becomes_true(15s, () => warns(ann, "dialog"))
+  })
+}
+
+test "a first who was disabled when an address changed is warned on their page, and isn't emailed"
+    with scenarios, test_tabs {
+  play(() => {
+    swap = swap_at(:with_first)
+    mail = mail_about([], () => {
+      swap.lab.send(Server.people.set_disabled(id_of(swap.lab, "Ann"), true))
+      move_house(swap.bo, "9 New Road")
+      wait(20s)  // so that an email's turn comes while she's disabled
+      swap.lab.send(Server.people.set_disabled(id_of(swap.lab, "Ann"), false))
+    })
+
+    expect mail == []
+    ann = signed_in("Ann").open_tab("/rolls/{swap.id}")
+    expect ann.texts(css("address")) == ["9 New Road"]
+    expect ann.has_text(css(".next-step"), "Bo's address has changed.")
+  })
+}
+
+test "the warning stays while the second is disabled, though their address is withheld"
+    with scenarios, test_tabs {
+  play(() => {
+    swap = swap_at(:with_first)
+    move_house(swap.bo, "9 New Road")
+    swap.lab.send(Server.people.set_disabled(id_of(swap.lab, "Bo"), true))
+    ann = first_page(swap)
+    expect ann.count(css("address")) == 0 and not ann.received_text().contains("9 New Road")
+    expect ann.has_text(css(".next-step"), "Bo is unavailable, so don't post the roll.")
+    expect ann.has_text(css(".next-step"), "Bo's address has changed.")
   })
 }
 

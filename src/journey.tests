@@ -113,6 +113,14 @@ test "calling a roll off takes a reason, and is final" {
   })
 }
 
+test "a second who tries to call off an unposted roll is told to step out" {
+  play(() => {
+    swap = swap_at(:with_first)
+    why = "Only the first photographer or the lab can call this roll off. You can step out."
+    expect swap.move_as(swap.bo, :with_first, :call_off, "Sorry.") fails e and e.message == why
+  })
+}
+
 test "the lab can't write off a roll that has arrived since its screen was drawn" {
   play(() => {
     swap = swap_at(:with_second)

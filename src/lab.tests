@@ -66,6 +66,14 @@ test "the lab's address is on the second photographer's label" with test_tabs {
   })
 }
 
+test "until the lab gives an address, the label says to hand the roll in" with test_tabs {
+  play(() => {
+    swap = swap_at(:with_second)
+    expect swap.bo.open_tab("/rolls/{swap.id}").texts(css(".parcel-label > *"))
+      == ["Send it to", "The lab", "Hand it in, or ask the lab for its address."]
+  })
+}
+
 test "a customer can't use the desk" {
   play(() => {
     ann = joined("ann")

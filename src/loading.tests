@@ -1,7 +1,7 @@
 import test_tabs { css }
 import server/scenarios
-import ./cameras { olympus }
-import ./journey { swap_at }
+import ./cameras { holga, olympus, pentax }
+import ./journey { swap_at, swap_between }
 import ./main { play }
 import ./notes { new_note }
 import ./queue { ask_as, photographer }
@@ -32,6 +32,18 @@ test "the first photographer can load any speed that both cameras take, and no o
     tab.click("Save")
     expect tab.texts(css(".film-facts > *")) == ["Ilford FP4", "35mm · ISO 125 · 24 frames"]
     expect tab.count(css(".contact-sheet li")) == 24
+  })
+}
+
+test "a new roll's frames, and the advice on winding it back, suit its size" with test_tabs {
+  (camera, film, advice) = each(
+    (holga, "120 · ISO 400 · 12 frames", "respool it to the start in total darkness"),
+    (pentax, "35mm · ISO 400 · 36 frames", "rewind it with the leader left out"),
+  )
+  play(() => {
+    swap = swap_between(photographer("Ann", camera), photographer("Bo", camera), :with_first)
+    ann = swap.ann.open_tab("/rolls/{swap.id}")
+    expect ann.is_visible(film) and ann.has_text(css(".advice"), advice)
   })
 }
 

@@ -4,7 +4,7 @@ import server/saved_state
 import server/scenarios {
   TestClient, anonymous, becomes_true, checkpoint, kill, last_as_reply, start, wait,
 }
-import ./account { mailed_code, signed_in }
+import ./account { joined, mailed_code, signed_in }
 import ../share/stages { Move, Stage }
 import ./journey { swap_at }
 import ./main { play }
@@ -64,6 +64,19 @@ test "an admin can disable another, even the first, but not themselves" with sce
     ann.send(Server.people.set_disabled(id_of(ann, "admin"), true))
     expect first.send(Server.people.list()) fails e and e.kind is :signed_out
     expect ann.send(Server.people.set_disabled(ann_id, true)) fails e and e.kind is :forbidden
+  })
+}
+
+test "an admin deletes an invitation, which frees its address" with scenarios, test_tabs {
+  play(() => {
+    admin = signed_in("admin")
+    admin.send(Server.people.invite("Zed", "Zed@example.com", :member))
+    office = admin.open_tab("/people")
+    expect office.texts(css(".list small")) == ["admin", "member, invited"]
+
+    office.click("Delete Zed@example.com")
+    expect office.count(css(".list li")) == 1 and not office.screen().contains("Zed")
+    expect joined("Zed").send(Server.account.my_name()) == "Zed"
   })
 }
 

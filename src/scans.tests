@@ -213,6 +213,23 @@ test "a scan goes to the frame that its name gives, or is refused by name" with 
   })
 }
 
+// README.md lists these among the app's limits.
+test "a misleading name is taken at its word" with scenarios {
+  play(() => {
+    swap = swap_at(:at_lab)
+    var expected = List<Int>()
+    accepted = [("roll1-12 copy 2.jpg", 2), ("R9-05.jpg", 5), ("2027-01-09 roll1.jpg", 9)]
+    for (name, number) in accepted {
+      swap.lab.send(new_scan(swap.id, name))
+      expected.push(number)
+      expect scanned_frames(swap) == expected
+    }
+
+    expect swap.lab.send(new_scan(swap.id, "stroll-12.jpg")) fails e
+      and e.message == "“stroll-12.jpg” wasn't added. It's named for roll 12, and this is roll 1."
+  })
+}
+
 type Small = Int where 1 <= it <= 3
 data Digits { value: Small, is_padded: Bool }
 

@@ -334,6 +334,18 @@ test "nothing gives a fourth second from the queue to a roll" {
   })
 }
 
+test "a first who releases a disabled third second is told on their page, and nobody is emailed"
+    with test_tabs {
+  play(() => {
+    swap = with_third_second(swap_at(:with_first))
+    swap.lab.send(Server.people.set_disabled(id_of(swap.lab, "Di"), true))
+    expect mail_about([], () => swap.release_as(swap.ann)) == []
+    ann = swap.ann.open_tab("/rolls/{swap.id}")
+    expect ann.is_visible("This roll has lost 3 partners, so no partner is coming. Call it off.")
+    expect ann.texts(css(".moves button")) == ["Call it off"]
+  })
+}
+
 test "a third second who stays is sent the roll, and it's developed as usual" {
   play(() => {
     swap = with_third_second(swap_at(:with_first))
