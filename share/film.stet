@@ -1,4 +1,5 @@
 // Film sizes, film speeds, and the cameras that accept them.
+import calls
 
 // `most_frames` is what a half-frame camera gets from a roll.
 pub table FilmSize | label: Str | usual_frames: Int | most_frames: Int {
@@ -9,6 +10,10 @@ pub table FilmSize | label: Str | usual_frames: Int | most_frames: Int {
 }
 
 pub fn FilmSize.range_text(self) -> Text { "A roll of {@label} has 1 to {@most_frames} frames." }
+
+pub fn FilmSize.check_frame_count(self, count: Int, field: Literal) {
+  if count < 1 or count > @most_frames { fail calls.invalid(@range_text(), field: field) }
+}
 
 // The ISO speeds that film is sold in.
 pub const speeds = [25, 50, 80, 100, 125, 160, 200, 400, 800, 1600, 3200]

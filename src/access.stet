@@ -311,16 +311,16 @@ pub fn first_own_note(db: State, user: User, roll_id: Str, start: Int, end: Int)
   none
 }
 
-// A roll is never shortened past a note. But the lab's count may be short of one, and the frames
-// beyond that are then only there for those who may see the note.
-pub fn last_frame(db: State, user: User, id: Str, roll: Roll) -> Int {
-  claim roll.frame_count() <= result <= roll.frames
+// The lab's count may be short of a note, and the frames beyond it are then only there for those
+// who may see the note. roll.stet compares this with the roll's other numbers of frames.
+pub fn last_frame_shown(db: State, user: User, id: Str, roll: Roll) -> Int {
+  claim roll.frame_count() <= result <= roll.frame_bound
   claim result == roll.frame_count() or can_see_note_on(db, user, id, roll, result)
-  claim every n in result + 1..=roll.frames { not can_see_note_on(db, user, id, roll, n) }
+  claim every n in result + 1..=roll.frame_bound { not can_see_note_on(db, user, id, roll, n) }
 
   // The secrecy proofs can follow a list's `map` over the notes, but not a loop.
   count = roll.frame_count()
-  are_kept = roll.frame_numbers().map(n => n > count and can_see_note_on(db, user, id, roll, n))
+  are_kept = roll.numbers_to_bound().map(n => n > count and can_see_note_on(db, user, id, roll, n))
   if are_kept.find_last_where(it => it) is some(index) { index + 1 } else { count }
 }
 
@@ -362,12 +362,12 @@ pub fn scan(db: State, user: User, id: Str, roll: Roll, number: Int) -> Scan? {
 
 // Returns the last frame that has a scan which the user may see.
 pub fn last_scanned(db: State, user: User, id: Str, roll: Roll) -> Int? {
-  claim every n in (result else 0) + 1..=roll.frames { scan(db, user, id, roll, n) is none }
+  claim every n in (result else 0) + 1..=roll.frame_bound { scan(db, user, id, roll, n) is none }
   claim if result is some(n) {
-    1 <= n <= roll.frames and scan(db, user, id, roll, n) is not none
+    1 <= n <= roll.frame_bound and scan(db, user, id, roll, n) is not none
   }
 
-  for number in reverse 1..=roll.frames {
+  for number in reverse 1..=roll.frame_bound {
     if scan(db, user, id, roll, number) is not none { return number }
   }
 

@@ -80,7 +80,7 @@ pub spec fn notes_are_on_frames(db: State) -> Bool {
 spec fn is_on_a_frame(db: State, key: (Text, Text, Int)) -> Bool {
   (roll_id, author_id, number) = key
   db.rolls.row(roll_id) is some(roll)
-    and 1 <= number <= roll.frames
+    and 1 <= number <= roll.frame_bound
     and (author_id == roll.pairing.first.user_id
       or (author_id == roll.pairing.second?.user_id and roll.stage is not :with_first | :to_second))
 }
@@ -91,7 +91,7 @@ pub spec fn scans_are_on_frames(db: State) -> Bool {
     db.scans.row(key) is none
       or (db.rolls.row(key.0) is some(roll)
         and roll.stage is :at_lab | :developed | :called_off
-        and 1 <= key.1 <= (roll.counted_frames else roll.frames))
+        and 1 <= key.1 <= (roll.counted_frames else roll.frame_bound))
   }
 }
 

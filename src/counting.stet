@@ -7,7 +7,8 @@ import ./roles { Role }
 import ./state { State }
 
 // `corrections` is how many the roll had when the form was opened. This never looks at the notes,
-// or the lab could find them by trying each number. `access.last_frame` keeps them on the roll.
+// or the lab could find them by trying each number. `access.last_frame_shown` keeps them on the
+// roll.
 export mutation correct(user: User, edit db: State, id: Text, corrections: Int, count: Int) {
   claim succeeds
     == ((old db).rolls.row(id) is some(was)
@@ -16,7 +17,7 @@ export mutation correct(user: User, edit db: State, id: Text, corrections: Int, 
       and was.stage is :at_lab | :developed
       and corrections == was.corrections
       and 1 <= count <= was.pairing.size.most_frames
-      and every number in count + 1..=was.frames { (old db).scans.row((id, number)) is none })
+      and every number in count + 1..=was.frame_bound { (old db).scans.row((id, number)) is none })
 
   // No scan or note is lost or moved, and nothing changes about the roll but its frames.
   claim identical(db, State { ..old db, rolls: db.rolls })
@@ -24,12 +25,12 @@ export mutation correct(user: User, edit db: State, id: Text, corrections: Int, 
   claim if succeeds {
     (old db).rolls.row(id) is some(was)
       and db.rolls.row(id) is some(roll)
-      and if count == (was.counted_frames else was.frames) {
+      and if count == (was.counted_frames else was.frame_bound) {
         identical(roll, was)
       } else {
         identical(roll, Roll {
           ..was,
-          frames: max(was.frames, count),
+          frame_bound: max(was.frame_bound, count),
           counted_frames: count,
           corrections: corrections + 1,
         })
@@ -43,8 +44,7 @@ export mutation correct(user: User, edit db: State, id: Text, corrections: Int, 
     )
   }
 
-  size = roll.pairing.size
-  if count < 1 or count > size.most_frames { fail calls.invalid(size.range_text(), field: "count") }
+  roll.pairing.size.check_frame_count(count, "count")
   if access.last_scanned(db, user, id, roll) is some(number) and number > count {
     fail calls.invalid("Frame {number} has a scan. Remove that first.", field: "count")
   }
@@ -52,7 +52,7 @@ export mutation correct(user: User, edit db: State, id: Text, corrections: Int, 
   if count == roll.frame_count() { return }
   db.rolls.put(id, Roll {
     ..roll,
-    frames: max(roll.frames, count),
+    frame_bound: max(roll.frame_bound, count),
     counted_frames: count,
     corrections: corrections + 1,
   })

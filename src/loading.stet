@@ -9,10 +9,12 @@ import ./roll_mail
 import ./state { State }
 import ./vacancies
 
+// The film as one person's page shows it, so `frames` is where the roll ends for them.
 pub data Film { stock: Stock, speed: Speed, frames: Int }
 
-pub fn film_of(roll: Roll) -> Film {
-  Film { stock: roll.stock, speed: roll.pairing.speed, frames: roll.frames }
+pub fn film_shown(db: State, user: User, id: Str, roll: Roll) -> Film {
+  frames = access.last_frame_shown(db, user, id, roll)
+  Film { stock: roll.stock, speed: roll.pairing.speed, frames }
 }
 
 export mutation change(
@@ -23,14 +25,14 @@ export mutation change(
   film: Edit<Film>,
 ) -> Film {
   saved = access.roll_to_load(db, user, id)
-  loaded = film.over(film_of(saved))
+  loaded = film.over(film_shown(db, user, id, saved))
   check_fits(saved, loaded)
-  if access.first_own_note(db, user, id, loaded.frames + 1, saved.frames + 1) is some(number) {
+  if access.first_own_note(db, user, id, loaded.frames + 1, saved.frame_bound + 1) is some(number) {
     fail calls.invalid("You have a note on frame {number}. Erase that first.", field: "frames")
   }
 
   pairing = Pairing { ..saved.pairing, speed: loaded.speed }
-  db.rolls.put(id, Roll { ..saved, pairing, stock: loaded.stock, frames: loaded.frames })
+  db.rolls.put(id, Roll { ..saved, pairing, stock: loaded.stock, frame_bound: loaded.frames })
   if db.with_pairing_tables(part => vacancies.fill_from_queue(edit part, id, tx.now)) {
     roll_mail.announce_pairing(
       edit db.outbox,
@@ -49,8 +51,5 @@ fn check_fits(roll: Roll, film: Film) {
     fail calls.invalid("{camera} can't take ISO {film.speed}.", field: "speed")
   }
 
-  size = roll.pairing.size
-  if film.frames < 1 or film.frames > size.most_frames {
-    fail calls.invalid(size.range_text(), field: "frames")
-  }
+  roll.pairing.size.check_frame_count(film.frames, "frames")
 }

@@ -28,7 +28,7 @@ export query sheet(user: User, db: State, id: Text) -> Sheet {
   claim if succeeds and db.rolls.row(id) is some(saved) {
     every author_id: Text {
       if author_id == user.id or are_open_to(saved, user, author_id) {
-        every n in result.frames.size + 1..=saved.frames {
+        every n in result.frames.size + 1..=saved.frame_bound {
           db.notes.row((id, author_id, n)) is none
         }
       }
@@ -37,12 +37,12 @@ export query sheet(user: User, db: State, id: Text) -> Sheet {
 
   // It has all the frames that the lab counted, and so every scan.
   claim if succeeds and db.rolls.row(id) is some(saved) {
-    result.frames.size >= (saved.counted_frames else saved.frames)
+    result.frames.size >= (saved.counted_frames else saved.frame_bound)
   }
 
   roll = access.visible_roll(db, user, id)
-  var frames = roll.frame_numbers().map(number => frame(db, user, id, roll, number))
-  frames.truncate(access.last_frame(db, user, id, roll))
+  var frames = roll.numbers_to_bound().map(number => frame(db, user, id, roll, number))
+  frames.truncate(access.last_frame_shown(db, user, id, roll))
   Sheet {
     frames,
     may_write: access.writing_refusal(user, roll) is none,
@@ -78,11 +78,11 @@ export mutation write(user: User, edit db: State, id: Text, number: Int, note: E
 
   // A note only goes past the lab's count if its author has one that's at least as far along.
   claim if succeeds and db.rolls.row(id) is some(saved) and number > saved.frame_count() {
-    any n in number..=saved.frames { (old db).notes.row((id, user.id, n)) is not none }
+    any n in number..=saved.frame_bound { (old db).notes.row((id, user.id, n)) is not none }
   }
 
   roll = access.roll_to_write_on(db, user, id)
-  check_has_frame(access.last_frame(db, user, id, roll), number)
+  check_has_frame(access.last_frame_shown(db, user, id, roll), number)
   written = note.over(access.note(db, user, id, user.id, number))
   if written.is_blank() {
     db.notes.remove((id, user.id, number))

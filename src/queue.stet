@@ -163,7 +163,7 @@ fn start_roll(edit db: State, edit tx: Tx, caller_id: Str, pairing: Pairing) -> 
     number,
     pairing,
     paired_at: tx.now,
-    frames: pairing.size.usual_frames,
+    frame_bound: pairing.size.usual_frames,
     is_confirmed: second.user_id == caller_id,
   })
 

@@ -29,7 +29,7 @@ pub data Roll {
   number: Int,  // The photographers write this on the film.
   pairing: Pairing,
   paired_at: Moment,
-  frames: Int,  // Every note is within these, so the lab can add to them but takes none away.
+  frame_bound: Int,  // This isn't the number to show. See "Frames", below.
   stock: Stock = "",
   stage: Stage = :with_first,
   steps: List<Step> = [],
@@ -39,12 +39,14 @@ pub data Roll {
   counted_frames: Int? = none,  // The lab's number, once it has corrected the roll.
   corrections: Int = 0,         // How often it has changed that.
 }
-  where 1 <= frames <= pairing.size.most_frames
-    and 1 <= (counted_frames else frames) <= frames
+  where 1 <= frame_bound <= pairing.size.most_frames
+    and 1 <= (counted_frames else frame_bound) <= frame_bound
     and (if is_confirmed { pairing.second is not none } else { stage is :with_first | :called_off })
     and departures.all(
       it => it.user_id != pairing.first.user_id and it.user_id != pairing.second?.user_id
     )
+
+pub Roll is store.Row { frame_bound as "frames" }
 
 pub fn Roll.first_id(self) -> Str { @pairing.first.user_id }
 pub fn Roll.second_id(self) -> Str? { @pairing.second?.user_id }
@@ -81,15 +83,31 @@ pub fn Roll.stages_reached(self) -> List<Stage> {
   [Stage.with_first] + @steps.map(step => step.stage)
 }
 
-pub fn Roll.frame_count(self) -> Int { @counted_frames else @frames }
+// ## Frames
+//
+// A roll has three numbers of frames. All three are what the first photographer loaded, until the
+// lab corrects the roll.
+// - `frame_count()` is how many frames the film has. Every scan is within it.
+// - `frame_bound` is the largest that the count has been since the roll was posted. Every note is
+//   within it, so it's how far to look for one. Nobody is shown it.
+// - `access.last_frame_shown` is where the roll ends for one person. That's the count, or the last
+//   note that they may see if it's further. Their page, their sheet and their writing go by this.
+//
+// So if a roll of 36 has Bo's note on frame 30 and is corrected to 24, its count is 24 and its
+// bound is 36. Bo is shown 30 frames. Ann is shown 24 until it's developed, or she'd know of the
+// note.
 
-pub fn Roll.frame_numbers(self) -> List<Int> { List.filled_by(@frames, i => i + 1) }
+pub fn Roll.frame_count(self) -> Int { @counted_frames else @frame_bound }
+
+pub fn Roll.numbers_to_bound(self) -> List<Int> { List.filled_by(@frame_bound, i => i + 1) }
 
 pub fn check_has_frame(last: Int, number: Int) {
   if number < 1 or number > last {
     fail calls.invalid("There's no frame {number}. This roll's frames run from 1 to {last}.")
   }
 }
+
+// ## Indexes
 
 pub data RollIndexes {
   photographer: store.Index<Text>,

@@ -174,7 +174,7 @@ pub fn only_first_loads(before: State, after: State, caller_id: Str) -> Bool {
     was = old_roll else return true
     roll = new_roll else return true
     is_same_film = roll.stock == was.stock
-      and (roll.frames == was.frames or was.stage is not :with_first)
+      and (roll.frame_bound == was.frame_bound or was.stage is not :with_first)
       and roll.pairing.speed == was.pairing.speed
     is_same_film or (was.stage is :with_first and was.first_id() == caller_id)
   })
@@ -186,12 +186,12 @@ pub fn only_lab_corrects(before: State, after: State, caller_id: Str, is_lab: Bo
     roll = new_roll else return true
     was = old_roll else return roll.counted_frames is none
     is_same_number = roll.counted_frames == was.counted_frames
-      and (roll.frames == was.frames or was.stage is :with_first)
+      and (roll.frame_bound == was.frame_bound or was.stage is :with_first)
     if is_same_number { return true }
     is_lab
       and was.turn_of(caller_id) is none
       and was.stage is :at_lab | :developed
-      and roll.frames >= was.frames
+      and roll.frame_bound >= was.frame_bound
   })
 }
 
@@ -259,7 +259,7 @@ pub fn may_change_note(before: State, key: (Text, Text, Int), caller_id: Str) ->
   author_id == caller_id
     and has_reached_them
     and roll.stage is not :developed | :called_off
-    and 1 <= number <= roll.frames
+    and 1 <= number <= roll.frame_bound
 }
 
 // A roll can only be shortened while it's with the first photographer, so the second has no notes.
@@ -267,8 +267,9 @@ pub fn strands_no_note(before: State, after: State) -> Bool {
   after.rolls.all_changes(before.rolls, (id, old_roll, new_roll) => {
     was = old_roll else return true
     roll = new_roll else return true
-    roll.frames >= was.frames
-      or was.frame_numbers()
-        .all(number => number <= roll.frames or not after.notes.has((id, roll.first_id(), number)))
+    roll.frame_bound >= was.frame_bound
+      or was.numbers_to_bound().all(
+        number => number <= roll.frame_bound or not after.notes.has((id, roll.first_id(), number))
+      )
   })
 }

@@ -5,7 +5,7 @@ import ../share/stages { Move, Stage }
 import ../share/turns { Turn }
 import ./access
 import ./account
-import ./loading { Film, film_of }
+import ./loading { Film, film_shown }
 import ./pairing { Seat }
 import ./roll { Departure, Roll, Step }
 import ./state { State }
@@ -84,7 +84,7 @@ export query one(user: User, db: State, now: Now, id: Text) -> Details {
     send_to: parcel(db, user, roll),
     has_address_changed: access.has_address_changed(db, user, id, roll),
     must_not_post: access.must_not_post(db, user, roll),
-    film: Film { ..film_of(roll), frames: access.last_frame(db, user, id, roll) },
+    film: film_shown(db, user, id, roll),
     frame_count: roll.frame_count(),
     corrections: roll.corrections,
     shared_speeds: roll.pairing.shared_speeds(),

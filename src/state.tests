@@ -88,7 +88,7 @@ fn sample_roll(stage: Stage, second_id: Str = "bo", first_id: Str = "ann") -> Ro
   first = Seat { user_id: first_id, wish: :first, camera: pentax }
   second = Seat { user_id: second_id, wish: :second, camera: pentax }
   pairing = Pairing { first, second, size: :size_135, speed: 400 }
-  Roll { number: 1, pairing, paired_at: Moment.epoch(), frames: 24, stage }
+  Roll { number: 1, pairing, paired_at: Moment.epoch(), frame_bound: 24, stage }
 }
 
 fn with_roll(stage: Stage) -> State {
@@ -513,7 +513,7 @@ fn with_note(stage: Stage, number: Int) -> State {
 }
 
 test "a roll isn't shortened past a note" {
-  shortened = Roll { ..sample_roll(:with_first), frames: 12 }
+  shortened = Roll { ..sample_roll(:with_first), frame_bound: 12 }
   expect who_may(with_note(:with_first, 12), db => db.rolls.put("roll", shortened)) == "ann"
   for number in [13, 24] {
     expect who_may(with_note(:with_first, number), db => db.rolls.put("roll", shortened)) == ""
@@ -531,7 +531,7 @@ test "the first photographer chooses the film before posting" {
   for stage in Stage.all {
     roll = sample_roll(stage)
     changed = [
-      Roll { ..roll, frames: 12 },
+      Roll { ..roll, frame_bound: 12 },
       Roll { ..roll, stock: "Portra" },
       Roll { ..roll, pairing: Pairing { ..roll.pairing, speed: 100 } },
     ]
@@ -550,11 +550,13 @@ test "only staff who aren't on a roll correct its frames, once it's there" {
     is_open = stage is :at_lab | :developed and roll.turn_of("lab") is none
     allowed = if is_open { "lab" } else { "" }
     counted = Roll { ..roll, corrections: if stage is :with_first { 0 } else { 1 } }
-    (longer, shorter) =
-      (Roll { ..counted, frames: 25, counted_frames: 25 }, Roll { ..counted, counted_frames: 12 })
+    (longer, shorter) = (
+      Roll { ..counted, frame_bound: 25, counted_frames: 25 },
+      Roll { ..counted, counted_frames: 12 },
+    )
     expect who_may_change(roll, longer) == allowed and who_may_change(roll, shorter) == allowed
     expect who_may_change(Roll { ..shorter, corrections: 0 }, counted) == allowed
-    expect who_may_change(roll, Roll { ..counted, frames: 25 })
+    expect who_may_change(roll, Roll { ..counted, frame_bound: 25 })
       == if stage is :with_first { first_id } else { allowed }
   }
 }
@@ -563,7 +565,7 @@ test "a correction changes nothing else about the film, and a new roll has none"
   roll = sample_roll(:at_lab)
   corrected = Roll { ..roll, counted_frames: 12, corrections: 1 }
   with_more = each(
-    Roll { ..corrected, frames: 12 },
+    Roll { ..corrected, frame_bound: 12 },
     Roll { ..corrected, stock: "Portra" },
     Roll { ..corrected, pairing: Pairing { ..roll.pairing, speed: 100 } },
   )
