@@ -30,23 +30,28 @@ pub fn own_address(db: State, user: User) -> Address {
   stored.read(private_rows.read_as(user.id)) else ""
 }
 
-// Whether the user has yet to post this roll, and their partner's account is disabled.
 pub fn must_not_post(db: State, user: User, roll: Roll) -> Bool {
-  roll.stage is :with_first and roll.first_id() == user.id and has_disabled_second(db, roll)
+  has_yet_to_post(user, roll) and has_disabled_second(db, roll)
 }
 
 fn has_disabled_second(db: State, roll: Roll) -> Bool {
   roll.second_id() is some(second_id) and db.disabled.has(second_id)
 }
 
+// Whether this roll's first may see its second's address.
+fn is_address_shown(db: State, roll: Roll) -> Bool {
+  roll.seconds_place() is :confirmed and not has_disabled_second(db, roll)
+}
+
 // Returns none unless the user has a roll to post to their partner, who has confirmed.
 pub fn partners_address(db: State, user: User, roll: Roll) -> Address? {
   claim if result is not none {
-    roll.stage is :with_first and user.id == roll.pairing.first.user_id and roll.is_confirmed
+    roll.stage is :with_first
+      and user.id == roll.pairing.first.user_id
+      and roll.has_confirmed_second
   }
 
-  if roll.turn_of(user.id) != some(:first) or not may_move(user, roll, :send_on) { return none }
-  if must_not_post(db, user, roll) { return none }
+  if not has_yet_to_post(user, roll) or not is_address_shown(db, roll) { return none }
   second_id = try roll.second_id()
   stored = try db.addresses.get(second_id)
   try stored.read(private_rows.read_as(second_id))
@@ -62,21 +67,21 @@ pub fn rolls_showing_address(db: State, user: User) -> List<(Text, Roll)> {
   }
 
   rolls = unposted_rolls_for(db, user.id)
-  rolls.filter(((_, roll)) => roll.is_confirmed and not has_disabled_second(db, roll))
+  rolls.filter(((_, roll)) => is_address_shown(db, roll))
 }
 
 pub spec fn shows_address(db: State, roll_id: Str, owner: User) -> Bool {
   db.rolls.row(roll_id) is some(roll)
     and roll.stage is :with_first
     and roll.pairing.second?.user_id == owner.id
-    and roll.is_confirmed
+    and roll.has_confirmed_second
     and db.disabled.row(owner.id) is none
 }
 
 // Whether the user has yet to post this roll, and may have written an old address on it. That's
 // still so while their partner is disabled.
 pub fn has_address_changed(db: State, user: User, id: Str, roll: Roll) -> Bool {
-  may_load(user, roll)
+  has_yet_to_post(user, roll)
     and roll.second_id() is some(second_id)
     and db.address_changes.has((id, second_id))
 }
@@ -153,9 +158,14 @@ pub spec fn is_on(roll: Roll, user: User) -> Bool {
   user.id == roll.pairing.first.user_id or user.id == roll.pairing.second?.user_id
 }
 
-pub fn may_load(user: User, roll: Roll) -> Bool {
+// Whether the user is this roll's first, and it's neither posted nor called off.
+fn has_yet_to_post(user: User, roll: Roll) -> Bool {
   roll.stage is :with_first and roll.first_id() == user.id
 }
+
+// ## The film
+
+pub fn may_load(user: User, roll: Roll) -> Bool { has_yet_to_post(user, roll) }
 
 pub fn roll_to_load(db: State, user: User, id: Str) -> Roll {
   roll = visible_roll(db, user, id)
@@ -163,10 +173,26 @@ pub fn roll_to_load(db: State, user: User, id: Str) -> Roll {
   fail calls.forbidden("Only the first photographer can change the film, while they have the roll.")
 }
 
+pub fn may_correct_frames(user: User, roll: Roll) -> Bool {
+  // The page offers this wherever it offers to add scans.
+  claim result == may_add_scans(user, roll)
+
+  works_on(user, roll) and roll.stage is :at_lab | :developed
+}
+
+pub fn roll_to_correct(db: State, user: User, id: Str) -> Roll {
+  roll = visible_roll(db, user, id)
+  if may_correct_frames(user, roll) { return roll }
+  check_not_own(user, roll)
+  fail calls.forbidden(
+    "Only the lab corrects the number of frames, while a roll is at the lab or developed."
+  )
+}
+
 // ## The second's place
 
 pub fn may_confirm(user: User, roll: Roll) -> Bool {
-  may_step_out(user, roll) and not roll.is_confirmed
+  roll.second_id() == user.id and roll.seconds_place() is :unconfirmed
 }
 
 pub fn roll_to_confirm(db: State, user: User, id: Str, partner_number: Int) -> Roll {
@@ -176,7 +202,7 @@ pub fn roll_to_confirm(db: State, user: User, id: Str, partner_number: Int) -> R
 }
 
 pub fn may_step_out(user: User, roll: Roll) -> Bool {
-  roll.stage is :with_first and roll.second_id() == user.id
+  roll.second_id() == user.id and roll.seconds_place().can_be_left()
 }
 
 pub fn roll_to_step_out_of(db: State, user: User, id: Str, partner_number: Int) -> Roll {
@@ -189,12 +215,12 @@ const time_to_confirm = 24h * 7
 
 // Returns when the user may first release their partner for not confirming, if that may come.
 pub fn confirmation_deadline(user: User, roll: Roll) -> Moment? {
-  if not may_load(user, roll) or roll.is_confirmed or roll.is_vacant() { return none }
+  if roll.first_id() != user.id or roll.seconds_place() is not :unconfirmed { return none }
   roll.second_since() + time_to_confirm
 }
 
 pub fn may_release(db: State, user: User, roll: Roll, now: Moment) -> Bool {
-  if roll.stage is not :with_first or roll.is_vacant() { return false }
+  if not roll.seconds_place().can_be_left() { return false }
   if roll.first_id() != user.id { return works_on(user, roll) }
   has_disabled_second(db, roll)
     or (confirmation_deadline(user, roll) is some(deadline) and now >= deadline)
@@ -209,7 +235,7 @@ pub fn roll_to_release_from(
 ) -> Roll {
   roll = roll_as_shown(db, user, id, partner_number)
   if may_release(db, user, roll, now) { return roll }
-  if roll.stage is not :with_first or roll.is_vacant() {
+  if not roll.seconds_place().can_be_left() {
     fail calls.forbidden("Only the second on a roll that's yet to be posted can be released.")
   }
 
@@ -231,7 +257,7 @@ pub fn may_move(user: User, roll: Roll, move: Move) -> Bool {
     result
       == ((roll.stage is :with_first
           and user.id == roll.pairing.first.user_id
-          and roll.is_confirmed)
+          and roll.has_confirmed_second)
         or (roll.stage is :with_second and user.id == roll.pairing.second?.user_id))
   }
 
@@ -244,7 +270,7 @@ pub fn may_move(user: User, roll: Roll, move: Move) -> Bool {
   claim if move is :develop { result == (is_colleague and roll.stage is :at_lab) }
 
   roll.stage.after(move) is not none
-    and (roll.is_confirmed or move is :call_off)
+    and (roll.has_confirmed_second or move is :call_off)
     and is_theirs(move, roll.stage, roll.turn_of(user.id), is_lab(user))
 }
 
@@ -274,7 +300,7 @@ pub fn roll_to_move(db: State, user: User, id: Str, partner_number: Int, move: M
   roll = roll_as_shown(db, user, id, partner_number)
   if may_move(user, roll, move) { return roll }
   if move is :check_in | :develop { check_not_own(user, roll) }
-  if move is :send_on and may_load(user, roll) {
+  if move is :send_on and has_yet_to_post(user, roll) {
     fail calls.forbidden("You can't send this roll until a partner has confirmed.")
   }
 
@@ -393,13 +419,4 @@ pub fn roll_to_add_scans_to(db: State, user: User, id: Str) -> Roll {
   roll = roll_to_remove_scans_from(db, user, id)
   if may_add_scans(user, roll) { return roll }
   fail calls.forbidden("This roll has been called off.")
-}
-
-pub fn roll_to_correct(db: State, user: User, id: Str) -> Roll {
-  roll = visible_roll(db, user, id)
-  if may_add_scans(user, roll) { return roll }
-  check_not_own(user, roll)
-  fail calls.forbidden(
-    "Only the lab corrects the number of frames, while a roll is at the lab or developed."
-  )
 }

@@ -26,6 +26,6 @@ fn shows_address(db: State, roll_id: Str, owner_id: Str) -> Bool {
   roll = db.rolls.get(roll_id) else return false
   roll.stage is :with_first
     and roll.second_id() == owner_id
-    and roll.is_confirmed
+    and roll.has_confirmed_second
     and not db.disabled.has(owner_id)
 }

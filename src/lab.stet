@@ -61,9 +61,12 @@ fn roll_row(db: State, now: Moment, id: Str, roll: Roll) -> RollRow {
 }
 
 fn second_name(db: State, roll: Roll) -> Text {
-  if roll.needs_partner() { return "Needs a partner" }
-  if roll.is_out_of_seconds() { return "No partner is coming, so call it off" }
-  account.name_of(db, roll.second_id() else return "Nobody")
+  match roll.seconds_place() {
+    :needs_partner => "Needs a partner"
+    :out_of_seconds => "No partner is coming, so call it off"
+    :unconfirmed | :confirmed | :closed =>
+      account.name_of(db, roll.second_id() else return "Nobody")
+  }
 }
 
 fn queue_rows(db: State, staff: Staff) -> List<QueueRow> {

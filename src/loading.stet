@@ -47,7 +47,7 @@ export mutation change(
 
 fn check_fits(roll: Roll, film: Film) {
   if not roll.pairing.shared_speeds().has(film.speed) {
-    camera = if roll.is_vacant() { "Your camera" } else { "One of your two cameras" }
+    camera = if roll.pairing.second is none { "Your camera" } else { "One of your two cameras" }
     fail calls.invalid("{camera} can't take ISO {film.speed}.", field: "speed")
   }
 

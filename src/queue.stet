@@ -164,7 +164,7 @@ fn start_roll(edit db: State, edit tx: Tx, caller_id: Str, pairing: Pairing) -> 
     pairing,
     paired_at: tx.now,
     frame_bound: pairing.size.usual_frames,
-    is_confirmed: second.user_id == caller_id,
+    has_confirmed_second: second.user_id == caller_id,
   })
 
   db.requests.remove(pairing.first.user_id)

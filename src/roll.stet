@@ -1,6 +1,7 @@
 // A roll of film that two people share, as it's saved.
 import calls
 import server/store
+import ../share/seconds_place { SecondsPlace }
 import ../share/stages { Stage }
 import ../share/turns { Turn, most_seconds }
 import ./pairing { Pairing }
@@ -33,7 +34,7 @@ pub data Roll {
   stock: Stock = "",
   stage: Stage = :with_first,
   steps: List<Step> = [],
-  is_confirmed: Bool = true,  // Whether it has a second who has said that they're in, or needn't.
+  has_confirmed_second: Bool = true,  // One who was paired on asking counts as confirmed.
   departures: List<Departure> = [],
   replaced_at: Moment? = none,  // when it last got a new second
   counted_frames: Int? = none,  // The lab's number, once it has corrected the roll.
@@ -41,19 +42,42 @@ pub data Roll {
 }
   where 1 <= frame_bound <= pairing.size.most_frames
     and 1 <= (counted_frames else frame_bound) <= frame_bound
-    and (if is_confirmed { pairing.second is not none } else { stage is :with_first | :called_off })
+    and (if has_confirmed_second {
+      pairing.second is not none
+    } else {
+      stage is :with_first | :called_off
+    })
     and departures.all(
       it => it.user_id != pairing.first.user_id and it.user_id != pairing.second?.user_id
     )
 
-pub Roll is store.Row { frame_bound as "frames" }
+pub Roll is store.Row {
+  frame_bound as "frames"
+  has_confirmed_second as "is_confirmed"
+}
 
 pub fn Roll.first_id(self) -> Str { @pairing.first.user_id }
 pub fn Roll.second_id(self) -> Str? { @pairing.second?.user_id }
 
-pub fn Roll.is_vacant(self) -> Bool { @stage is :with_first and @pairing.second is none }
-pub fn Roll.needs_partner(self) -> Bool { @is_vacant() and @departures.size < most_seconds }
-pub fn Roll.is_out_of_seconds(self) -> Bool { @is_vacant() and not @needs_partner() }
+pub fn Roll.turn_of(self, user_id: Str) -> Turn? {
+  if user_id == @first_id() { :first } else if user_id == @second_id() { :second } else { none }
+}
+
+pub fn Roll.last_moved(self) -> Moment { @steps.last()?.at else @paired_at }
+
+// The stages that it has really been marked at. The lab may have checked it in past some others.
+pub fn Roll.stages_reached(self) -> List<Stage> {
+  [Stage.with_first] + @steps.map(step => step.stage)
+}
+
+// ## The second's place
+
+pub fn Roll.seconds_place(self) -> SecondsPlace {
+  has_lost_too_many = @departures.size >= most_seconds
+  SecondsPlace.of(@stage, @pairing.second is not none, @has_confirmed_second, has_lost_too_many)
+}
+
+pub fn Roll.needs_partner(self) -> Bool { @seconds_place() is :needs_partner }
 
 pub fn Roll.second_since(self) -> Moment { @replaced_at else @paired_at }
 
@@ -70,17 +94,6 @@ pub proof fn numbers_tell_partners_apart(earlier: Roll, later: Roll) {
   require earlier.pairing.second is not none and later.departures.size > earlier.departures.size
 
   claim later.partner_number() != earlier.partner_number()
-}
-
-pub fn Roll.turn_of(self, user_id: Str) -> Turn? {
-  if user_id == @first_id() { :first } else if user_id == @second_id() { :second } else { none }
-}
-
-pub fn Roll.last_moved(self) -> Moment { @steps.last()?.at else @paired_at }
-
-// The stages that it has really been marked at. The lab may have checked it in past some others.
-pub fn Roll.stages_reached(self) -> List<Stage> {
-  [Stage.with_first] + @steps.map(step => step.stage)
 }
 
 // ## Frames

@@ -59,12 +59,10 @@ pub fn announce_confirmation(edit mail: Outbox, edit tx: Tx, roll_id: Str, roll:
 
 // The same change may have found the roll a new second.
 pub fn announce_departure(edit mail: Outbox, edit tx: Tx, roll_id: Str, roll: Roll) {
-  next = if roll.needs_partner() {
-    "so don't post it"
-  } else if roll.is_out_of_seconds() {
-    "and no partner is coming, so call it off"
-  } else {
-    "and we've found you a new one, who has yet to confirm"
+  next = match roll.seconds_place() {
+    :needs_partner => "so don't post it"
+    :out_of_seconds => "and no partner is coming, so call it off"
+    else => "and we've found you a new one, who has yet to confirm"
   }
 
   tell(edit mail, edit tx, roll.first_id(), roll_id, roll, "your partner has left, {next}")

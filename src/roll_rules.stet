@@ -11,7 +11,7 @@ pub fn pairs_only_volunteers(before: State, after: State, caller_id: Str) -> Boo
     roll = new_roll else return true
     if old_roll is some(was) {
       seat = new_second(was, roll) else return true
-      return if roll.is_confirmed {
+      return if roll.has_confirmed_second {
         is_asking(before, after, seat, caller_id)
       } else {
         uses_up_request(before, after, seat)
@@ -91,13 +91,13 @@ pub fn seats_three_at_most(before: State, after: State) -> Bool {
 pub fn only_second_confirms(before: State, after: State, caller_id: Str) -> Bool {
   after.rolls.all_changes(before.rolls, (_, old_roll, new_roll) => {
     roll = new_roll else return true
-    was = old_roll else return roll.is_confirmed == (roll.second_id() == caller_id)
+    was = old_roll else return roll.has_confirmed_second == (roll.second_id() == caller_id)
     if roll.pairing.second != was.pairing.second {
-      return not roll.is_confirmed or roll.second_id() == caller_id
+      return not roll.has_confirmed_second or roll.second_id() == caller_id
     }
 
-    roll.is_confirmed == was.is_confirmed
-      or (roll.is_confirmed and was.stage is :with_first and roll.second_id() == caller_id)
+    roll.has_confirmed_second == was.has_confirmed_second
+      or (roll.has_confirmed_second and was.stage is :with_first and roll.second_id() == caller_id)
   })
 }
 
@@ -141,7 +141,8 @@ pub fn removes_rightfully(
     second_id = was.second_id() else return true
     if not loses_second(was, roll) or caller_id == second_id { return true }
     if caller_id != was.first_id() { return is_lab }
-    before.disabled.has(second_id) or (not was.is_confirmed and now >= was.second_since() + 168h)
+    before.disabled.has(second_id)
+      or (not was.has_confirmed_second and now >= was.second_since() + 168h)
   })
 }
 
@@ -217,7 +218,7 @@ fn is_rightful_move(was: Roll, roll: Roll, caller_id: Str, is_lab: Bool) -> Bool
   is_second = caller_id == was.pairing.second?.user_id
   match (was.stage, roll.stage) {
     (:developed | :called_off, _) => false
-    (:with_first, :to_second) => is_first and was.is_confirmed
+    (:with_first, :to_second) => is_first and was.has_confirmed_second
     (:to_second, :with_second) | (:with_second, :to_lab) => is_second
     (:to_second | :with_second | :to_lab, :at_lab) | (:at_lab, :developed) =>
       is_lab and not is_first and not is_second

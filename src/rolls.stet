@@ -12,6 +12,7 @@ import ./state { State }
 
 pub data Photographer { name: Text, camera: Text }
 
+// The page reads `is_out_of_seconds` and `is_confirmed` through `roll_track.seconds_place`.
 pub data Summary {
   key id: Text,
   number: Int,
@@ -130,12 +131,12 @@ fn summarize(db: State, user: User, id: Str, roll: Roll) -> Summary {
     first: introduce(db, roll.pairing.first),
     second: roll.pairing.second.map(seat => introduce(db, seat)),
     partner_number: roll.partner_number(),
-    is_out_of_seconds: roll.is_out_of_seconds(),
+    is_out_of_seconds: roll.seconds_place() is :out_of_seconds,
     size: roll.pairing.size,
     speed: roll.pairing.speed,
     stage: roll.stage,
     reached: roll.stages_reached(),
-    is_confirmed: roll.is_confirmed,
+    is_confirmed: roll.has_confirmed_second,
     since: roll.last_moved(),
     my_turn: roll.turn_of(user.id),
   }

@@ -13,7 +13,11 @@ import ./vacancies
 export mutation confirm(user: User, edit db: State, edit tx: Tx, id: Text, partner_number: Int) {
   claim if succeeds { (old db).rolls.row(id)?.partner_number() == partner_number }
 
-  confirmed = Roll { ..access.roll_to_confirm(db, user, id, partner_number), is_confirmed: true }
+  confirmed = Roll {
+    ..access.roll_to_confirm(db, user, id, partner_number),
+    has_confirmed_second: true,
+  }
+
   roll_mail.announce_confirmation(edit db.outbox, edit tx, id, confirmed)
   db.rolls.put(id, confirmed)
 }
@@ -74,7 +78,7 @@ fn remove_second(
   vacant = Roll {
     ..roll,
     pairing: Pairing { ..roll.pairing, second: none },
-    is_confirmed: false,
+    has_confirmed_second: false,
     departures: roll.departures + [departure],
   }
 

@@ -76,7 +76,7 @@ spec fn works_on(db: State, roll_id: Str, user: User) -> Bool {
 spec fn has_a_roll_for(db: State, sender_id: Str, addressee_id: Str) -> Bool {
   any id: Text {
     is_to_be_posted(db, id, sender_id, addressee_id)
-      and db.rolls.row(id)?.is_confirmed == true
+      and db.rolls.row(id)?.has_confirmed_second == true
       and db.disabled.row(addressee_id) is none
   }
 }

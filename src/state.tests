@@ -252,7 +252,7 @@ test "a roll keeps its people and cameras" {
 }
 
 fn unconfirmed(stage: Stage = :with_first) -> Roll {
-  Roll { ..sample_roll(stage), is_confirmed: false }
+  Roll { ..sample_roll(stage), has_confirmed_second: false }
 }
 
 fn who_may_change(was: Roll, roll: Roll) -> Text {
@@ -309,11 +309,16 @@ test "a second only leaves an unposted roll, and by the right hands" {
 test "a first, even on the staff, only releases a second who is unconfirmed after seven days" {
   (first_id, is_confirmed, waited) = (each("ann", "lab"), each(true, false), each(168h - 1ms, 168h))
   paired_at = Moment.epoch() - waited
-  roll = Roll { ..sample_roll(:with_first, "bo", first_id), paired_at, is_confirmed }
+  roll = Roll {
+    ..sample_roll(:with_first, "bo", first_id),
+    paired_at,
+    has_confirmed_second: is_confirmed,
+  }
+
   released = Roll {
     ..roll,
     pairing: Pairing { ..roll.pairing, second: none },
-    is_confirmed: false,
+    has_confirmed_second: false,
     departures: [Departure { ..departure(first_id), joined_at: paired_at }],
   }
 
@@ -345,7 +350,12 @@ test "whoever leaves is recorded for good, with a reason" {
 // Cy has taken Bo's place.
 fn refilled(is_confirmed: Bool, first_id: Str = "ann") -> Roll {
   roll = sample_roll(:with_first, "cy", first_id)
-  Roll { ..roll, is_confirmed, departures: [departure("bo")], replaced_at: Moment.epoch() }
+  Roll {
+    ..roll,
+    has_confirmed_second: is_confirmed,
+    departures: [departure("bo")],
+    replaced_at: Moment.epoch(),
+  }
 }
 
 fn who_may_refill(roll: Roll, cys_request: Request?, removes_it: Bool = true) -> Text {
@@ -378,7 +388,7 @@ test "a roll that three seconds have left gets no other, but keeps one that it h
   var before = with_queue([])
   before.rolls.put("roll", vacant(departures))
   expect who_may(before, db => db.rolls.put("roll", roll)) == if count == 2 { "cy" } else { "" }
-  expect who_may_change(Roll { ..roll, is_confirmed: false }, roll) == "cy"
+  expect who_may_change(Roll { ..roll, has_confirmed_second: false }, roll) == "cy"
 }
 
 test "one change puts nobody on two rolls" {

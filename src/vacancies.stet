@@ -137,7 +137,12 @@ fn find_second(db: State, roll: Roll) -> Seat? {
 }
 
 fn with_second(roll: Roll, seat: Seat, now: Moment, is_confirmed: Bool) -> Roll {
-  Roll { ..roll, pairing: Pairing { ..roll.pairing, second: seat }, is_confirmed, replaced_at: now }
+  Roll {
+    ..roll,
+    pairing: Pairing { ..roll.pairing, second: seat },
+    has_confirmed_second: is_confirmed,
+    replaced_at: now,
+  }
 }
 
 // ## For the claims

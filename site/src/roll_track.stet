@@ -1,25 +1,26 @@
 // Where a roll is, as a drawing and in words.
 import icons { Icon }
+import ../../share/seconds_place { SecondsPlace }
 import ../../share/stages { Stage }
 import ../../src/rolls { Summary }
 
 pub fn second_name(roll: Summary) -> Str { roll.second?.name else "Nobody" }
 
-pub fn needs_partner(roll: Summary) -> Bool {
-  roll.stage is :with_first and roll.second is none and not roll.is_out_of_seconds
+pub fn seconds_place(roll: Summary) -> SecondsPlace {
+  SecondsPlace.of(roll.stage, roll.second is not none, roll.is_confirmed, roll.is_out_of_seconds)
 }
 
 pub fn whereabouts(roll: Summary) -> Text {
-  if needs_partner(roll) { return "Needs a partner" }
-  if roll.is_out_of_seconds { return "No partner is coming" }
-  match (roll.stage, roll.my_turn) {
-    (:with_first, some(:first)) | (:with_second, some(:second)) => "Your turn to shoot"
-    (:with_first, some(:second)) if not roll.is_confirmed => "Confirm that you're still in"
-    (:with_first, _) => "{roll.first.name} is shooting"
-    (:to_second, some(:second)) => "In the post to you"
-    (:to_second, _) => "In the post to {second_name(roll)}"
-    (:with_second, _) => "{second_name(roll)} is shooting"
-    (:to_lab, _) => "In the post to the lab"
+  match (roll.stage, roll.my_turn, seconds_place(roll)) {
+    (_, _, :needs_partner) => "Needs a partner"
+    (_, _, :out_of_seconds) => "No partner is coming"
+    (_, some(:second), :unconfirmed) => "Confirm that you're still in"
+    (:with_first, some(:first), _) | (:with_second, some(:second), _) => "Your turn to shoot"
+    (:with_first, _, _) => "{roll.first.name} is shooting"
+    (:to_second, some(:second), _) => "In the post to you"
+    (:to_second, _, _) => "In the post to {second_name(roll)}"
+    (:with_second, _, _) => "{second_name(roll)} is shooting"
+    (:to_lab, _, _) => "In the post to the lab"
     else => Text(roll.stage.label)
   }
 }
@@ -27,7 +28,7 @@ pub fn whereabouts(roll: Summary) -> Text {
 pub view StageBadge(roll: Summary) {
   live needs_me = (roll.stage, roll.my_turn) is (:with_first, some(:first))
       | (:to_second | :with_second, some(:second))
-    or (roll.stage is :with_first and roll.my_turn is some(:second) and not roll.is_confirmed)
+    or (roll.my_turn is some(:second) and seconds_place(roll) is :unconfirmed)
 
   <span class="badge" class.primary={@needs_me} class.success={roll.stage is :developed}>
     {whereabouts(roll)}
