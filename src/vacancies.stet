@@ -3,7 +3,7 @@ import ./always { fits, forgets_no_pair, nobody_queued_fits, offer_of }
 import ./pairing { Offer, Pairing, Seat }
 import ./partners { have_met, is_no_later, waiting_strangers }
 import ./roll { Roll }
-import ./roll_rules { gains }
+import ./rules/pairing_rules { gains }
 import ./state { State }
 
 // Gives someone who is asking the roll that has waited longest of those they fit, and returns its
