@@ -38,6 +38,6 @@ export mutation advance(
 
   moved.stage = moved.stage.after(move) else panic("roll_to_move has allowed this move")
   moved.steps.push(Step { stage: moved.stage, at: tx.now, user_id: user.id, message })
-  roll_mail.announce(edit db.outbox, edit tx, id, moved)
+  roll_mail.announce_move(edit db.outbox, edit tx, id, moved)
   db.rolls.put(id, moved)
 }

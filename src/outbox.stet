@@ -57,21 +57,44 @@ pub fn send_letters() {
 fn send_oldest(mailer: Mailer, site_url: Href, job: jobs.Job<Text>) -> Int {
   user_id = job.value
   oldest = database.state().outbox.all().under(user_id).limit(1).to_list()
-  [((_, place), Letter { roll_id, subject })] = oldest else panic("a job has a letter to send")
-  member = database.members().get(user_id) else return place
-  if member.disabled { return place }
-  address = smtp.Address.parse_international(member.name) else return place
-  link: Href = if roll_id is some(id) { "{site_url}/rolls/{id}" } else { "{site_url}/" }
-  domain = mailer.sender.as_str().cut_last('@').1 else panic("an address has a domain")
-  message = smtp.Mail {
-    sender: smtp.Mailbox { name: "Two Photographers, One Roll", address: mailer.sender },
-    to: [smtp.Mailbox { name: "", address }],
-    subject,
-    text: "{subject}.\n\n{link}\n",
-    message_id: "{job.idempotency_key}@{domain}",  // so that a mailbox can hide a second copy
-  }
+  [((_, place), letter)] = oldest else panic("a job has a letter to send")
+  address = address_of(user_id) else return place
 
+  message = compose(letter, mailer.sender, address, site_url, job.idempotency_key)
   sent = mail.send(mailer.relay, message, mail.Options {})
+  retry_or_give_up(job, place, sent)
+  place
+}
+
+// Returns none if they get no mail.
+fn address_of(user_id: Str) -> smtp.Address? {
+  member = try database.members().get(user_id)
+  if member.disabled { return none }
+  smtp.Address.parse_international(member.name)
+}
+
+// Each try at a letter has the same `key`, so that a mailbox can hide a second copy.
+fn compose(
+  letter: Letter,
+  sender: smtp.Address,
+  reader: smtp.Address,
+  site_url: Href,
+  key: Str,
+) -> smtp.Mail {
+  link: Href = if letter.roll_id is some(id) { "{site_url}/rolls/{id}" } else { "{site_url}/" }
+  domain = sender.as_str().cut_last('@').1 else panic("an address has a domain")
+  smtp.Mail {
+    sender: smtp.Mailbox { name: "Two Photographers, One Roll", address: sender },
+    to: [smtp.Mailbox { name: "", address: reader }],
+    subject: letter.subject,
+    text: "{letter.subject}.\n\n{link}\n",
+    message_id: "{key}@{domain}",
+  }
+}
+
+// If the letter wasn't sent, this fails so that it's tried again, or else logs that it's dropped.
+fn retry_or_give_up(job: jobs.Job<Text>, place: Int, take sent: mail.SendResult) {
+  user_id = job.value
 
   // Some refusals may only mean a sending limit, and are tried again until another letter waits.
   is_in_the_way = sent is :rejected(_) and database.state().outbox.has((user_id, place + 1))
@@ -82,8 +105,6 @@ fn send_oldest(mailer: Mailer, site_url: Href, job: jobs.Job<Text>) -> Int {
     if not is_last_try { fail e }
     logging.error("gave up on an email to {user_id}: {e}")
   }
-
-  place
 }
 
 fn move_on(edit db: State, edit tx: Tx, user_id: Text, place: Int) {

@@ -14,6 +14,7 @@ import ./account { UserName }
 import ./account_mail
 import ./roles
 import ./roles { Role }
+import ./roll { Roll }
 import ./roll_mail
 import ./state { database, State }
 import ./vacancies
@@ -39,16 +40,17 @@ pub fn list_disabled_accounts() {
         db.disabled.put(member.id, ())
       } else {
         filled = list_as_enabled(edit db, member.id, tx.now)
-        roll_mail.announce_pairings(edit db, edit tx, filled)
+        roll_mail.announce_pairings(edit db.outbox, edit tx, filled)
       }
     })
   }
 }
 
 // Their rolls are no longer passed over, so this returns those that now have a new second.
-fn list_as_enabled(edit db: State, id: Str, now: Moment) -> List<Text> {
+fn list_as_enabled(edit db: State, id: Str, now: Moment) -> List<(Text, Roll)> {
   db.disabled.remove(id)
-  db.with_pairing_tables(part => vacancies.fill_rolls_of(edit part, id, now))
+  filled = db.with_pairing_tables(part => vacancies.fill_rolls_of(edit part, id, now))
+  filled.map(roll_id => (copy roll_id, db.rolls.get(roll_id) else panic("it has just been saved")))
 }
 
 pub data Person {
@@ -127,6 +129,6 @@ export mutation set_disabled(
   } else {
     members.enable(edit tx, id, members.as_staff(staff), database)
     filled = list_as_enabled(edit db, id, tx.now)
-    roll_mail.announce_pairings(edit db, edit tx, filled)
+    roll_mail.announce_pairings(edit db.outbox, edit tx, filled)
   }
 }

@@ -1,10 +1,10 @@
 // Weeks can pass between a roll's steps, so photographers are emailed about those that concern
-// them.
+// them. Each `pub` function is called in the change that makes its news, with the roll as that
+// change leaves it.
 import server/saved_state { Tx }
 import ../share/stages { Stage }
 import ./outbox { Letter, Outbox }
 import ./roll { Roll }
-import ./state { State }
 
 table headline(stage: Stage, was_sent_to_lab: Bool) -> Str? {
   :to_second  | _     => "it's in the post to you"
@@ -14,8 +14,7 @@ table headline(stage: Stage, was_sent_to_lab: Bool) -> Str? {
   _           | _     => none
 }
 
-// Call this in the change that moves a roll to its stage.
-pub fn announce(edit mail: Outbox, edit tx: Tx, roll_id: Str, roll: Roll) {
+pub fn announce_move(edit mail: Outbox, edit tx: Tx, roll_id: Str, roll: Roll) {
   news = headline(roll.stage, roll.stages_reached().has(:to_lab)) else return
   tell(edit mail, edit tx, roll.first_id(), roll_id, roll, news)
   if roll.second_id() is some(second_id) {
@@ -23,26 +22,24 @@ pub fn announce(edit mail: Outbox, edit tx: Tx, roll_id: Str, roll: Roll) {
   }
 }
 
-// Call this in the change that gives a roll a second. One who is told was waiting, so has to
-// confirm.
+// A second who is told of this was waiting, so has to confirm.
 pub fn announce_pairing(edit mail: Outbox, edit tx: Tx, roll_id: Str, roll: Roll) {
   partner = if roll.departures.is_empty() { "a partner" } else { "a new partner" }
   tell(edit mail, edit tx, roll.first_id(), roll_id, roll, "we've found you {partner}")
   ask_to_confirm(edit mail, edit tx, roll_id, roll)
 }
 
-// Call this in a change that gives new seconds to any number of one first's rolls.
-pub fn announce_pairings(edit db: State, edit tx: Tx, ids: [Text]) {
-  rolls = ids.map(id => (copy id, db.rolls.get(id) else panic("it has just been saved")))
+// For any number of one first's rolls, each with its id. That first gets one email about them all.
+pub fn announce_pairings(edit mail: Outbox, edit tx: Tx, rolls: [(Text, Roll)]) {
   (oldest_id, oldest) = rolls.first() else return
   if rolls.size == 1 {
-    return announce_pairing(edit db.outbox, edit tx, oldest_id, oldest)
+    return announce_pairing(edit mail, edit tx, oldest_id, oldest)
   }
 
   numbers = rolls.map(((_, roll)) => "{roll.number}").join(", ")
   subject: Text = "Rolls {numbers}: we've found you new partners"
-  add_update(edit db.outbox, edit tx, oldest.first_id(), none, subject)
-  for (id, roll) in rolls { ask_to_confirm(edit db.outbox, edit tx, id, roll) }
+  write_to(edit mail, edit tx, oldest.first_id(), none, subject)
+  for (id, roll) in rolls { ask_to_confirm(edit mail, edit tx, id, roll) }
 }
 
 fn ask_to_confirm(edit mail: Outbox, edit tx: Tx, roll_id: Str, roll: Roll) {
@@ -72,23 +69,23 @@ pub fn announce_departure(edit mail: Outbox, edit tx: Tx, roll_id: Str, roll: Ro
   tell(edit mail, edit tx, left.user_id, none, roll, news)
 }
 
-// Call this in the change that disables an unposted roll's second photographer.
+// For an unposted roll whose second is being disabled.
 pub fn warn_not_to_post(edit mail: Outbox, edit tx: Tx, roll_id: Str, roll: Roll) {
   news = "your partner is unavailable, so don't post it"
   tell(edit mail, edit tx, roll.first_id(), roll_id, roll, news)
 }
 
-// Call this in a change to a second's address, if the roll's first may see it.
+// For a roll whose first may see the address that's changing.
 pub fn warn_of_new_address(edit mail: Outbox, edit tx: Tx, roll_id: Str, roll: Roll) {
   news = "your partner's address has changed, so check it before you post the roll"
   tell(edit mail, edit tx, roll.first_id(), roll_id, roll, news)
 }
 
 fn tell(edit mail: Outbox, edit tx: Tx, user_id: Str, roll_id: Text?, roll: Roll, news: Str) {
-  add_update(edit mail, edit tx, user_id, roll_id, "Roll {roll.number}: {news}")
+  write_to(edit mail, edit tx, user_id, roll_id, "Roll {roll.number}: {news}")
 }
 
-fn add_update(edit mail: Outbox, edit tx: Tx, user_id: Str, roll_id: Text?, subject: Str) {
+fn write_to(edit mail: Outbox, edit tx: Tx, user_id: Str, roll_id: Text?, subject: Str) {
   // Whoever made the change isn't told.
   claim if user_id == old tx.user_id { identical(mail, old mail) and identical(tx, old tx) }
 
