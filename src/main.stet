@@ -14,11 +14,11 @@ import server/members
 import server/private_rows
 import server/saved_state
 import ./access
-import ./outbox
 import ./people
 import ./routes
 import ./secrecy  // so that it's proved
 import ./state { database }
+import ./upgrade
 
 // Only these functions can look inside a private row.
 claim never uses private_rows.read_as except [
@@ -41,8 +41,7 @@ fn main() {
     // After a deploy, a returning visitor then downloads only what has changed in the scripts.
     earlier_pages.remember(edit page, database.upload_folder().path)
     people.add_first_admin()
-    outbox.take_over_updates()
-    people.list_disabled_accounts()
+    upgrade.bring_up_to_date()
 
     // Up to four cores serve requests. They share what's provided above, and each has its own
     // copy of anything that's created inside this call (stet doc SERVICE.cores).

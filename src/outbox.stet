@@ -1,11 +1,9 @@
 // Sends each person's emails about rolls in the order that they were written. Jobs run in any
 // order, so the emails wait in a table, and each person has one job, which sends their oldest.
-import json { Json }
 import logging
 import smtp
 import server/jobs
 import server/mail
-import server/rules
 import server/saved_state { Tx }
 import server/store
 import ./mail_settings
@@ -20,8 +18,8 @@ pub data Letter { roll_id: Text?, subject: Text }
 pub type Outbox = store.Table<(Text, Int), Letter>
 
 // A job holds its reader's id.
-data Readers {}
-Readers is jobs.Queue { name = "roll_mail" }
+pub data Readers {}
+pub Readers is jobs.Queue { name = "roll_mail" }
 
 const longest_wait = 72h
 
@@ -110,38 +108,4 @@ fn retry_or_give_up(job: jobs.Job<Text>, place: Int, take sent: mail.SendResult)
 fn move_on(edit db: State, edit tx: Tx, user_id: Text, place: Int) {
   db.outbox.remove((user_id, place))
   if db.outbox.has((user_id, place + 1)) { Readers {}.add(edit tx, user_id, user_id) }
-}
-
-// ## Emails that an earlier release left unsent, each as a job of its own
-
-data Update { user_id: Text, roll_id: Text?, subject: Text }
-Update is Json { is_saved = true }
-
-data Updates {}
-
-Updates is jobs.Queue {
-  name = "roll_updates"
-  Value = Update
-}
-
-// Call this at the start, before anything else adds a letter.
-pub fn take_over_updates() {
-  if database.jobs().count(Updates {}) + database.jobs().count_given_up(Updates {}) == 0 { return }
-  for member in database.members().list().items {
-    database.change(rules.no_caller(), (db, tx) => {
-      var unsent = List<jobs.Job<Update>>()
-      loop {
-        job = Updates {}.first_for(tx, member.id) else break
-        Updates {}.cancel(edit tx, job)
-        unsent.push(job)
-      }
-
-      // Those that are left were given up, and would now be logged at every start, for good.
-      Updates {}.remove_for(edit tx, member.id)
-      for job in unsent.sorted_by(it => it.added_at) {
-        Update { user_id, roll_id, subject } = job.value
-        add(edit db.outbox, edit tx, user_id, Letter { roll_id, subject })
-      }
-    })
-  }
 }

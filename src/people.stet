@@ -7,7 +7,6 @@
 import server/backend { After, Staff, Tx }
 import server/members
 import server/password_reset
-import server/rules
 import ./access
 import ./account
 import ./account { UserName }
@@ -31,23 +30,8 @@ pub fn add_first_admin() {
   )
 }
 
-// An earlier release may have disabled accounts without listing them.
-pub fn list_disabled_accounts() {
-  for member in database.members().list().items {
-    if member.disabled == database.state().disabled.has(member.id) { continue }
-    database.change(rules.no_caller(), (db, tx) => {
-      if member.disabled {
-        db.disabled.put(member.id, ())
-      } else {
-        filled = list_as_enabled(edit db, member.id, tx.now)
-        roll_mail.announce_pairings(edit db.outbox, edit tx, filled)
-      }
-    })
-  }
-}
-
 // Their rolls are no longer passed over, so this returns those that now have a new second.
-fn list_as_enabled(edit db: State, id: Str, now: Moment) -> List<(Text, Roll)> {
+pub fn list_as_enabled(edit db: State, id: Str, now: Moment) -> List<(Text, Roll)> {
   db.disabled.remove(id)
   filled = db.with_pairing_tables(part => vacancies.fill_rolls_of(edit part, id, now))
   filled.map(roll_id => (copy roll_id, db.rolls.get(roll_id) else panic("it has just been saved")))

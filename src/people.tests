@@ -1,6 +1,4 @@
-import system { FakeDisk }
 import test_tabs { css, open_tab }
-import server/saved_state
 import server/scenarios {
   TestClient, anonymous, becomes_true, checkpoint, kill, last_as_reply, start, wait,
 }
@@ -81,28 +79,6 @@ test "an admin deletes an invitation, which frees its address" with scenarios, t
 }
 
 // ## A disabled partner
-
-test "a start lists the accounts that an earlier release disabled"
-    with Fs, Disk, FileInfo, FileControl = FakeDisk.new() {
-  with saved_state.Store = database.open_in("data", state.store_options) {
-    bo_id = database.change(rules.no_caller(), (_, tx) => {
-      _ = members.add_account(edit tx, "ann@example.com", members.no_password(), database)
-      id = copy members.add_account(edit tx, "bo@example.com", members.no_password(), database).id
-      members.disable(edit tx, id, members.allowed_by_app(), database)
-      id
-    })
-
-    list_disabled_accounts()
-    expect database.state().disabled.all().keys() == [bo_id]
-
-    database.change(rules.no_caller(), (_, tx) => {
-      members.enable(edit tx, bo_id, members.allowed_by_app(), database)
-    })
-
-    list_disabled_accounts()
-    expect database.state().disabled.size() == 0
-  }
-}
 
 test "nobody is told to post a roll to a disabled account" with scenarios, test_tabs {
   play(() => {

@@ -1,7 +1,8 @@
-// roll_mail.tests has the scenes in which the relay has trouble.
 import system { FakeDisk }
 import tasks
 import server/members
+import server/saved_state
+import ./outbox { Readers }
 
 fn leave_unsent(user_id: Str, subject: Str) {
   database.change(rules.no_caller(), (_, tx) => {
@@ -28,5 +29,27 @@ test "a start takes over the emails that an earlier release left unsent, in orde
     lines = ids.map(id => database.state().outbox.all().under(id).map(row => row.value().subject))
     expect lines[0] == ["one", "three"] and lines[1] == ["two"]
     expect database.jobs().count(Updates {}) == 0 and database.jobs().count(Readers {}) == 2
+  }
+}
+
+test "a start lists the accounts that an earlier release disabled"
+    with Fs, Disk, FileInfo, FileControl = FakeDisk.new() {
+  with saved_state.Store = database.open_in("data", state.store_options) {
+    bo_id = database.change(rules.no_caller(), (_, tx) => {
+      _ = members.add_account(edit tx, "ann@example.com", members.no_password(), database)
+      id = copy members.add_account(edit tx, "bo@example.com", members.no_password(), database).id
+      members.disable(edit tx, id, members.allowed_by_app(), database)
+      id
+    })
+
+    list_disabled_accounts()
+    expect database.state().disabled.all().keys() == [bo_id]
+
+    database.change(rules.no_caller(), (_, tx) => {
+      members.enable(edit tx, bo_id, members.allowed_by_app(), database)
+    })
+
+    list_disabled_accounts()
+    expect database.state().disabled.size() == 0
   }
 }
