@@ -3,11 +3,9 @@ import calls { Seen }
 import server/backend { Tx, User }
 import ../share/stages { Move, Stage }
 import ./access
-import ./roll { Step }
+import ./roll { Message, Step }
 import ./roll_mail
 import ./state { State }
-
-pub type Message = roll.Message
 
 // Where a roll was when someone chose to move it.
 pub data Position { id: Text, stage: Stage }

@@ -5,9 +5,8 @@ import server/backend { Now, Staff }
 import ../share/stages { Stage }
 import ./access
 import ./account
-import ./addresses { Address }
 import ./roll { Roll }
-import ./state { State }
+import ./state { Address, State }
 
 const stalled_after = 24h * 14
 

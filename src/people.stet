@@ -9,13 +9,11 @@ import server/members
 import server/password_reset
 import ./access
 import ./account
-import ./account { UserName }
 import ./account_mail
-import ./roles
 import ./roles { Role }
 import ./roll { Roll }
 import ./roll_mail
-import ./state { database, State }
+import ./state { database, State, UserName }
 import ./vacancies
 
 // If the role went to whoever joined first, a stranger could take over a new server. If no admin

@@ -2,9 +2,8 @@
 import calls
 import server/backend { Tx, User }
 import ./access
-import ./journey { Message }
 import ./pairing { Pairing }
-import ./roll { Departure, Roll }
+import ./roll { Departure, Message, Roll }
 import ./roll_mail
 import ./state { State }
 import ./vacancies

@@ -11,7 +11,7 @@ import ./account
 import ./addresses
 import ./cameras { OwnCamera }
 import ./counting
-import ./journey { Message, Position }
+import ./journey { Position }
 import ./lab
 import ./loading { Film }
 import ./notes
@@ -19,6 +19,7 @@ import ./outbox { Outbox }
 import ./people
 import ./queue
 import ./roles { Role }
+import ./roll { Message }
 import ./rolls
 import ./scans { NewScan }
 import ./seconds

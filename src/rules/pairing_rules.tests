@@ -59,7 +59,7 @@ test "one change puts nobody on two rolls" {
   expect allowed == ""
 }
 
-test "a roll keeps its people and cameras" {
+test "a roll isn't erased, and no photographer or camera is simply swapped for another" {
   before = with_roll(:with_first)
   expect who_may(before, db => db.rolls.put("roll", sample_roll(:with_first, "cy"))) == ""
   expect who_may(before, db => db.rolls.put("roll", sample_roll(:with_first, "bo", "cy"))) == ""
