@@ -12,9 +12,8 @@ import ./vacancies
 // The film as one person's page shows it, so `frames` is where the roll ends for them.
 pub data Film { stock: Stock, speed: Speed, frames: Int }
 
-pub fn film_shown(db: State, user: User, id: Str, roll: Roll) -> Film {
-  frames = access.last_frame_shown(db, user, id, roll)
-  Film { stock: roll.stock, speed: roll.pairing.speed, frames }
+pub fn film_shown(roll: Roll, last_frame_shown: Int) -> Film {
+  Film { stock: roll.stock, speed: roll.pairing.speed, frames: last_frame_shown }
 }
 
 export mutation change(
@@ -25,7 +24,9 @@ export mutation change(
   film: Edit<Film>,
 ) -> Film {
   saved = access.roll_to_load(db, user, id)
-  loaded = film.over(film_shown(db, user, id, saved))
+
+  // The lab has yet to correct it, so the roll ends at its count for everyone.
+  loaded = film.over(film_shown(saved, saved.frame_count()))
   check_fits(saved, loaded)
   if access.first_own_note(db, user, id, loaded.frames + 1, saved.frame_bound + 1) is some(number) {
     fail calls.invalid("You have a note on frame {number}. Erase that first.", field: "frames")
@@ -46,6 +47,11 @@ export mutation change(
 }
 
 fn check_fits(roll: Roll, film: Film) {
+  claim if succeeds {
+    roll.pairing.shared_speeds().has(film.speed)
+      and 1 <= film.frames <= roll.pairing.size.most_frames
+  }
+
   if not roll.pairing.shared_speeds().has(film.speed) {
     camera = if roll.pairing.second is none { "Your camera" } else { "One of your two cameras" }
     fail calls.invalid("{camera} can't take ISO {film.speed}.", field: "speed")

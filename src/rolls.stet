@@ -85,7 +85,7 @@ export query one(user: User, db: State, now: Now, id: Text) -> Details {
     send_to: parcel(db, user, roll),
     has_address_changed: access.has_address_changed(db, user, id, roll),
     must_not_post: access.must_not_post(db, user, roll),
-    film: film_shown(db, user, id, roll),
+    film: film_shown(roll, access.last_frame_shown(db, user, id, roll)),
     frame_count: roll.frame_count(),
     corrections: roll.corrections,
     shared_speeds: roll.pairing.shared_speeds(),
