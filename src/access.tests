@@ -4,17 +4,17 @@ import server/scenarios { TestClient, anonymous }
 import server/two_worlds
 import ../share/film { Camera, FilmSize }
 import ../share/stages { Stage }
-import ./account { joined, signed_in }
-import ./cameras { OwnCamera, holga }
+import ./cameras { OwnCamera }
 import ./counting
-import ./journey { Swap }
+import ./helpers/accounts { id_of, invited, joined, signed_in }
+import ./helpers/frames { new_note, new_scan, scan_version }
+import ./helpers/swaps { Swap, ask_as, holga, photographer }
 import ./loading { Film }
 import ./main { play }
-import ./notes { new_note }
-import ./people { id_of, invited }
-import ./queue { ask_as, photographer }
+import ./people
+import ./queue
 import ./rolls
-import ./scans { new_scan, scan_version }
+import ./scans
 import ./seconds
 import ./secrecy { go_about_other_business, pry }
 

@@ -1,16 +1,16 @@
 import test_tabs { BrowserTab, css }
-import server/scenarios { TestClient, becomes_true, checkpoint, kill, start, wait }
+import server/scenarios { becomes_true, checkpoint, kill, start, wait }
 import ../share/joining { anyone_may_join }
-import ./account { joined, signed_in }
-import ./journey { Swap, swap_at, swap_between }
+import ./helpers/accounts { id_of, joined, signed_in }
+import ./helpers/emails { mail_about }
+import ./helpers/swaps {
+  Swap, ask_as, move_house, photographer, swap_at, swap_between, taken_over, unconfirmed_swap,
+}
 import ./lab
 import ./main { play }
-import ./people { id_of }
-import ./queue { ask_as, photographer }
-import ./roll_mail { mail_about }
+import ./people
 import ./rolls
-import ./seconds { unconfirmed_swap }
-import ./vacancies { taken_over }
+import ./seconds
 
 test "a photographer saves an address, which is theirs alone" with scenarios, test_tabs {
   play(() => {
@@ -36,10 +36,6 @@ test "the address form warns that a stranger will see it" with scenarios, test_t
 // ## Changing an address that a partner has been shown
 
 const news = "your partner's address has changed, so check it before you post the roll."
-
-pub fn move_house(person: TestClient, address: Address) {
-  _ = person.send(Server.addresses.change(Edit.of(person.send(Server.addresses.mine()), address)))
-}
 
 fn first_page(swap: Swap) -> BrowserTab { swap.ann.open_tab("/rolls/{swap.id}") }
 

@@ -1,11 +1,8 @@
 import test_tabs { css }
 import server/scenarios { wait }
-import ./account { joined }
+import ./helpers/accounts { joined }
+import ./helpers/swaps { holga, olympus, pentax }
 import ./main { play }
-
-pub const pentax = Camera { name: "Pentax K1000", size: :size_135, slowest: 25, fastest: 3200 }
-pub const olympus = Camera { name: "Olympus Trip 35", size: :size_135, slowest: 50, fastest: 200 }
-pub const holga = Camera { name: "Holga 120N", size: :size_120, slowest: 100, fastest: 800 }
 
 test "a photographer adds, edits and removes a camera" with scenarios, test_tabs {
   play(() => {

@@ -1,20 +1,17 @@
-import calls { ExportCall }
-import calls { Edit }
+import calls { Edit, ExportCall }
 import tasks
 import test_tabs { BrowserTab, css }
 import server/scenarios { TestClient, becomes_true, kill, start, wait }
 import ../share/stages { Stage }
-import ./account { joined }
-import ./cameras { holga }
-import ./journey { Swap, swap_at, swap_between, swap_with_sam }
+import ./helpers/accounts { invited, joined }
+import ./helpers/emails { mail_about }
+import ./helpers/frames { new_note, new_scan, notes_seen_by, scan_version }
+import ./helpers/swaps { Swap, holga, photographer, swap_at, swap_between, swap_with_sam }
 import ./lab
 import ./main { play }
-import ./notes { new_note, notes_seen_by }
-import ./people { invited }
-import ./queue { photographer }
-import ./roll_mail { mail_about }
+import ./notes
 import ./rolls
-import ./scans { new_scan, scan_version }
+import ./scans
 
 with scenarios
 

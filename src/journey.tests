@@ -1,80 +1,16 @@
-import calls { Edit }
 import tasks
 import test_tabs { css }
-import server/scenarios { TestClient, checkpoint, kill, start, wait }
+import server/scenarios { checkpoint, kill, start, wait }
 import ../share/turns { Turn }
-import ./account { joined, signed_in }
-import ./loading { Film }
+import ./helpers/accounts { invited, joined }
+import ./helpers/frames { new_note, new_scan, notes_seen_by, scan_version }
+import ./helpers/swaps { swap_at, swap_with_sam }
 import ./main { play }
-import ./notes { new_note, notes_seen_by }
-import ./people { invited }
-import ./queue { ask_as, equipped, photographer }
 import ./roles { Role }
 import ./rolls
-import ./scans { new_scan, scan_version }
-import ./seconds
+import ./scans
 
 with scenarios
-
-// A roll that Ann shoots first and Bo second.
-pub data Swap {
-  ann: TestClient,
-  bo: TestClient,
-  lab: TestClient,
-  id: Text,
-  partner_number: Int = 1,
-}
-
-pub fn swap_at(stage: Stage) -> Swap {
-  swap_between(photographer("Ann"), photographer("Bo"), stage)
-}
-
-pub fn swap_between(ann: TestClient, bo: TestClient, stage: Stage) -> Swap {
-  _ = ask_as(ann, :first)
-  id = ask_as(bo, :second) else panic("they suit each other")
-  swap = Swap { ann, bo, lab: signed_in("admin"), id }
-  for earlier in Stage.all[..Int(stage)] { swap.move_on_from(earlier) }
-  swap
-}
-
-// Sam has this role and takes this turn, and Ann takes the other.
-pub fn swap_with_sam(role: Role, turn: Turn, stage: Stage) -> Swap {
-  (sam, ann) = (equipped(invited("sam", role).0, "sam"), photographer("Ann"))
-  if turn is :first { swap_between(sam, ann, stage) } else { swap_between(ann, sam, stage) }
-}
-
-pub fn Swap.taking(self, turn: Turn) -> TestClient {
-  if turn is :first { @ann } else { @bo }
-}
-
-pub fn Swap.move_on_from(self, stage: Stage) {
-  match stage {
-    :with_first => @move_as(@ann, stage, :send_on)
-    :to_second => @move_as(@bo, stage, :receive)
-    :with_second => @move_as(@bo, stage, :send_on)
-    :to_lab => @move_as(@lab, stage, :check_in)
-    else => @move_as(@lab, stage, :develop)
-  }
-}
-
-pub fn Swap.move_as(self, person: TestClient, stage: Stage, move: Move, message: Str = "") {
-  person.send(
-    Server.journey.advance(Seen.of(Position { id: @id, stage }), @partner_number, move, message)
-  )
-}
-
-pub fn Swap.step_out(self, reason: Str = "Moving house") {
-  @bo.send(Server.seconds.step_out(@id, @partner_number, reason))
-}
-
-pub fn Swap.release_as(self, person: TestClient, reason: Str = "No reply") {
-  person.send(Server.seconds.release(@id, @partner_number, reason))
-}
-
-pub fn Swap.load(self, speed: Int) {
-  film = @ann.send(Server.rolls.one(@id)).film
-  _ = @ann.send(Server.loading.change(@id, Edit.of(film, Film { ..film, speed })))
-}
 
 // This is worked out by hand from NOTES.md.
 table allowed_at(stage: Stage) -> Str {

@@ -1,10 +1,9 @@
 import test_tabs { BrowserTab, css }
 import server/scenarios { move_clock, wait }
-import ./account { joined, signed_in }
-import ./cameras { holga }
-import ./journey { swap_at }
+import ./helpers/accounts { joined, signed_in }
+import ./helpers/pages { search_for }
+import ./helpers/swaps { ask_as, holga, photographer, swap_at }
 import ./main { play }
-import ./queue { ask_as, photographer }
 import ./rolls
 
 with scenarios
@@ -81,13 +80,6 @@ test "a customer can't use the desk" {
     expect ann.send(Server.lab.change_address(Edit.of("", "My house"))) fails e
       and e.kind is :forbidden
   })
-}
-
-// Returns the rolls that the desk then lists.
-pub fn search_for(tab: BrowserTab, words: Str) -> List<Text> {
-  tab.type("Search", words)
-  wait(2s)
-  tab.texts(css("tbody a"))
 }
 
 test "the lab finds a roll by what's written on the film" with test_tabs {

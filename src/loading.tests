@@ -1,10 +1,8 @@
 import test_tabs { css }
 import server/scenarios
-import ./cameras { holga, olympus, pentax }
-import ./journey { swap_at, swap_between }
+import ./helpers/frames { new_note }
+import ./helpers/swaps { ask_as, holga, olympus, pentax, photographer, swap_at, swap_between }
 import ./main { play }
-import ./notes { new_note }
-import ./queue { ask_as, photographer }
 import ./rolls
 
 with scenarios

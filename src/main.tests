@@ -4,16 +4,14 @@ import test_tabs { BrowserTab, css }
 import server/scenarios { TestClient, becomes_true }
 import ../share/film { Camera }
 import ../share/stages { Move, Stage }
-import ./account { joined, signed_in }
-import ./cameras { pentax }
-import ./journey { Swap, swap_at, swap_between }
-import ./loading { Film }
-import ./notes { new_note }
-import ./queue { ask_as }
-import ./scans { drop_scans, new_scan }
-import ./vacancies { with_third_second }
 import ./addresses
-import ./addresses { move_house }
+import ./cameras
+import ./helpers/accounts { joined, signed_in }
+import ./helpers/frames { drop_scans, new_note, new_scan }
+import ./helpers/swaps {
+  Swap, ask_as, move_house, pentax, swap_at, swap_between, with_third_second,
+}
+import ./loading { Film }
 import ./rolls
 
 // Starts the server, with an admin and a simulated mail relay, and runs a scene.

@@ -1,23 +1,12 @@
-import calls { ExportCall }
 import test_tabs { css }
-import server/scenarios { TestClient, becomes_true, kill, start }
+import server/scenarios { becomes_true, kill, start }
 import ../share/stages { Stage }
-import ./account { joined }
-import ./journey { Swap, swap_at }
+import ./helpers/accounts { joined }
+import ./helpers/frames { new_note, notes_seen_by }
+import ./helpers/swaps { swap_at }
 import ./main { play }
 
 with scenarios
-
-pub fn new_note(swap: Swap, number: Int, text: Note) -> ExportCall<Note> {
-  Server.notes.write(swap.id, number, Edit.of("", text))
-}
-
-pub fn notes_seen_by(person: TestClient, swap: Swap) -> List<Text> {
-  frames = person.send(Server.notes.sheet(swap.id)).frames
-  frames
-    .filter(it => it.first != "" or it.second != "")
-    .map(it => "{it.number}: {it.first}/{it.second}")
-}
 
 test "each sees only their own notes until development, and the lab sees none" {
   play(() => {

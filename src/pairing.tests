@@ -1,4 +1,4 @@
-import ./cameras { holga, olympus, pentax }
+import ./helpers/swaps { holga, olympus, pentax }
 
 fn offer(user_id: Str, wish: Wish, cameras: List<Camera>) -> Offer {
   Offer { user_id, wish, cameras }

@@ -4,15 +4,16 @@ import tasks
 import server/scenarios { TestClient, kill, move_clock, start }
 import ../share/film { Camera, speeds }
 import ../share/turns { Wish }
-import ./account { signed_in }
-import ./cameras { holga, olympus, pentax }
-import ./journey { Position, Swap }
+import ./addresses
+import ./cameras
+import ./helpers/accounts { invited, signed_in }
+import ./helpers/swaps { Swap, ask_as, holga, olympus, pentax, photographer }
+import ./journey { Position }
 import ./lab
 import ./main { play }
-import ./people { invited }
-import ./queue { ask_as, photographer }
+import ./people
+import ./queue
 import ./rolls
-import ./addresses
 import ./seconds
 
 with scenarios

@@ -1,29 +1,13 @@
-import test_tabs { css, open_tab }
-import server/scenarios {
-  TestClient, anonymous, becomes_true, checkpoint, kill, last_as_reply, start, wait,
-}
-import ./account { joined, mailed_code, signed_in }
+import test_tabs { css }
+import server/scenarios { anonymous, becomes_true, checkpoint, kill, last_as_reply, start, wait }
 import ../share/stages { Move, Stage }
-import ./journey { swap_at }
+import ./account
+import ./helpers/accounts { id_of, invited, joined, mailed_code, signed_in }
+import ./helpers/swaps { ask_as, photographer, swap_at }
 import ./main { play }
 import ./people
-import ./queue { ask_as, photographer }
 import ./reset
-import ./roles { Role }
 import ./rolls
-
-// Returns someone whom the admin has invited, and their account's id.
-pub fn invited(name: Str, role: Role = :member) -> (TestClient, Text) {
-  (admin, since) = (signed_in("admin"), checkpoint())
-  admin.send(Server.people.invite(name, "{name}@example.com", role))
-  anonymous().send(Server.reset.set_password(mailed_code(name, since), "a-password"))
-  (signed_in(name), id_of(admin, name))
-}
-
-pub fn id_of(staff: TestClient, name: Str) -> Text {
-  everyone = staff.send(Server.people.list())
-  copy (everyone.first_where(it => it.email == "{name}@example.com") else panic("not listed")).id
-}
 
 test "an admin invites someone as staff, demotes them, and disables them"
     with scenarios, test_tabs {

@@ -2,31 +2,17 @@ import calls { Edit, Seen }
 import tasks
 import test_tabs { BrowserTab, css }
 import server/scenarios { TestClient, becomes_true, wait }
-import ./account { joined, sign_in_by_form, signed_in }
 import ./addresses
-import ./cameras { holga, olympus, pentax }
-import ./journey { Swap, swap_between }
+import ./cameras
+import ./helpers/accounts { invited, joined, sign_in_by_form, signed_in }
+import ./helpers/swaps {
+  Swap, ask_as, equipped, holga, olympus, pentax, photographer, swap_between,
+}
 import ./main { play }
-import ./people { invited }
+import ./people
 import ./rolls
 
 with scenarios
-
-// Someone who has joined, and has listed a camera and an address.
-pub fn photographer(name: Str, camera: Camera = pentax) -> TestClient {
-  equipped(joined(name), name, camera)
-}
-
-pub fn equipped(take person: TestClient, name: Str, camera: Camera = pentax) -> TestClient {
-  _ = person.send(Server.cameras.add(camera))
-  _ = person.send(Server.addresses.change(Edit.of("", "1 {name} Street")))
-  person
-}
-
-// Asks for a partner, offering every camera that they have.
-pub fn ask_as(person: TestClient, wish: Wish) -> Text? {
-  person.send(Server.queue.ask(wish, person.send(Server.cameras.mine()).map(own => own.id)))
-}
 
 fn is_waiting(person: TestClient) -> Bool { person.send(Server.queue.mine()) is not none }
 

@@ -1,39 +1,17 @@
 import server/scenarios {
-  Behavior, Checkpoint, TestClient, becomes_true, checkpoint, kill, last_as_reply, move_clock,
-  set_peer, set_peer_behavior, start, wait,
+  Behavior, Checkpoint, TestClient, becomes_true, checkpoint, kill, move_clock, set_peer,
+  set_peer_behavior, start, wait,
 }
 import ../share/stages { Move }
-import ./journey { Swap, swap_at }
+import ./helpers/accounts { id_of }
+import ./helpers/emails { latest_mail }
+import ./helpers/frames { new_note }
+import ./helpers/swaps {
+  Swap, ask_as, move_house, photographer, swap_at, taken_over, unconfirmed_swap,
+}
 import ./main { play }
-import ./addresses { move_house }
-import ./notes { new_note }
-import ./people { id_of }
-import ./queue { ask_as, photographer }
-import ./seconds { unconfirmed_swap }
-import ./vacancies { taken_over }
-
-fn latest_mail(name: Str, since: Checkpoint) -> List<Text> {
-  sent = since.outgoing_calls("MAIL {name}@example.com")
-  if sent.is_empty() { return ["-"] }
-  last_as_reply(sent).body.lines().map(line => Text(line))
-}
-
-// Returns the mail that the change sends, which has to be one each at most, to these people only.
-pub fn mail_about(names: [Str], change: fn()) -> List<Text> {
-  wait(20s)
-  since = checkpoint()
-  change()
-  wait(20s)
-  var mail = List<Text>()
-  for name in names {
-    expect since.outgoing_calls("MAIL {name}@example.com").size <= 1
-    subject = copy latest_mail(name, since)[0]
-    if subject != "-" { mail.push("{name}: {subject}") }
-  }
-
-  expect since.outgoing_calls("MAIL").size == mail.size
-  mail
-}
+import ./people
+import ./seconds
 
 test "each photographer is emailed the steps that concern them" with scenarios {
   play(() => {

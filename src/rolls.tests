@@ -1,10 +1,10 @@
-import test_tabs { BrowserTab, css }
+import test_tabs { css }
 import server/scenarios { becomes_true, wait }
-import ./account { joined }
-import ./cameras { holga, olympus }
-import ./journey { swap_at }
+import ./cameras
+import ./helpers/accounts { joined }
+import ./helpers/pages { confirm_move }
+import ./helpers/swaps { ask_as, holga, olympus, photographer, swap_at }
 import ./main { play }
-import ./queue { ask_as, photographer }
 import ./seconds
 
 with scenarios
@@ -64,12 +64,6 @@ test "both photographers follow the roll to the lab" with test_tabs {
   })
 }
 
-pub fn confirm(tab: BrowserTab, button: Str) {
-  expect becomes_true(15s, () => tab.is_visible(button))
-  tab.click(button)
-  tab.click("Confirm")
-}
-
 test "each holder marks their step on the page, and the journey lists them" with test_tabs {
   play(() => {
     swap = swap_at(:with_first)
@@ -82,11 +76,11 @@ test "each holder marks their step on the page, and the journey lists them" with
     ann.click("Confirm")
     expect ann.count(css("address")) == 0 and ann.count(css(".moves button")) == 0
 
-    confirm(bo, "It's arrived")
-    confirm(bo, "Mark as sent")
+    confirm_move(bo, "It's arrived")
+    confirm_move(bo, "Mark as sent")
     expect becomes_true(15s, () => lab.is_visible("Bo sent it to the lab"))
-    confirm(lab, "Check it in")
-    confirm(lab, "Mark developed")
+    confirm_move(lab, "Check it in")
+    confirm_move(lab, "Mark developed")
     expect bo.texts(css(".history q")) == ["Tracking RM123"]
     expect lab.texts(css(".history span")) == [
       "Ann and Bo were paired",
@@ -104,7 +98,7 @@ test "someone whose roll is called off as they post it is told why" with test_ta
     swap = swap_at(:with_first)
     (ann, lab) = (swap.ann.open_tab("/rolls/{swap.id}"), swap.lab.open_tab("/rolls/{swap.id}"))
     ann.set_network(:late_request(2s))
-    confirm(ann, "Mark as sent")
+    confirm_move(ann, "Mark as sent")
     lab.click("Call it off")
     lab.type("Reason", "Bo's shutter has jammed.")
     lab.click("Confirm")

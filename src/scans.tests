@@ -1,39 +1,12 @@
-import calls { ExportCall }
-import codec
 import tasks
-import test_tabs { BrowserTab, css }
-import server/scenarios { TestClient, anonymous, becomes_true, wait }
-import ./account { joined }
-import ./journey { Swap, swap_at }
+import test_tabs { css }
+import server/scenarios { anonymous, becomes_true, wait }
+import ./helpers/accounts { invited, joined }
+import ./helpers/frames { drop_scans, gif_marked, new_note, new_scan, scan_version, tiny_gif }
+import ./helpers/pages { confirm_move }
+import ./helpers/swaps { Swap, ask_as, photographer, swap_at }
 import ./main { play }
-import ./notes { new_note }
-import ./people { invited }
-import ./queue { ask_as, photographer }
-import ./rolls { confirm }
-
-fn tiny_gif() -> List<u8> {
-  codec.from_base64("R0lGODlhAQABAIAAAAAAAP///yH5BAEAAAAALAAAAAABAAEAAAIBRAA7")
-    else panic("it's base64")
-}
-
-pub fn new_scan(
-  id: Str,
-  name: Str,
-  bytes: List<u8>? = none,
-  replacing: Text? = none,
-) -> ExportCall<()> {
-  picture: calls.Upload<10_000_000> = calls.Upload {
-    client_file_name: name,
-    client_content_type: "image/gif",
-    bytes: bytes else tiny_gif(),
-  }
-
-  Server.scans.add(id, picture, replacing)
-}
-
-pub fn scan_version(person: TestClient, id: Str, number: Int) -> Text {
-  person.send(Server.notes.sheet(id)).frames[number - 1].scan else ""
-}
+import ./notes
 
 test "the photographers get a scan once the roll is developed, and no other customer does"
     with scenarios {
@@ -85,7 +58,7 @@ test "the lab adds and removes scans, and a photographer enlarges one" with scen
     lab.click("Remove scan 9")
     lab.click("Remove it")
     expect lab.has_text(css("main"), "2 of 36 frames scanned.")
-    confirm(lab, "Mark developed")
+    confirm_move(lab, "Mark developed")
 
     ann = swap.ann.open_tab("/rolls/{swap.id}")
     expect ann.texts(css(".pairs .edge-print")) == ["▸ 2", "▸ 12"]
@@ -305,17 +278,9 @@ test "whatever a file is called, it's saved as the frame that it means or not at
 
 // ## Replacing a scan
 
-// A word at the end of each picture says whose it is.
-fn gif_marked(mark: Str) -> List<u8> { concat([tiny_gif(), "<{mark}>"]) }
-
 fn mark_on(swap: Swap, number: Int) -> Text {
   picture = swap.lab.get("/scans/{swap.id}/{number}")
   ["old", "mine", "kim's"].filter(mark => picture.contains("<{mark}>")).join("")
-}
-
-pub fn drop_scans(tab: BrowserTab, names: [Text]) {
-  for name in names { tab.add_file(name, "image/gif", gif_marked("mine")) }
-  tab.drop_files(css(".drop-zone"), names.map(name => name[..]))
 }
 
 test "the lab is asked once before files replace scans, and the rest are added either way"

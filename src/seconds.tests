@@ -4,27 +4,20 @@ import test_tabs { css }
 import server/scenarios { becomes_true, checkpoint, last_as_reply, move_clock }
 import ../share/stages { Move }
 import ../share/turns { Turn }
-import ./account { signed_in }
-import ./cameras { olympus }
-import ./journey { Swap, swap_at, swap_between, swap_with_sam }
-import ./lab { search_for }
-import ./main { play }
-import ./notes { new_note, notes_seen_by }
-import ./people { id_of, invited }
-import ./queue { ask_as, photographer }
-import ./roll_mail { mail_about }
-import ./rolls
 import ./addresses
+import ./helpers/accounts { id_of, invited, signed_in }
+import ./helpers/emails { mail_about }
+import ./helpers/frames { new_note, notes_seen_by }
+import ./helpers/pages { search_for }
+import ./helpers/swaps {
+  Swap, ask_as, olympus, photographer, swap_at, swap_between, swap_with_sam, unconfirmed_swap,
+}
+import ./main { play }
+import ./people
+import ./queue
+import ./rolls
 
 with scenarios
-
-// Bo has been taken from the queue for Ann's roll, and has yet to confirm.
-pub fn unconfirmed_swap() -> Swap {
-  (ann, bo) = (photographer("Ann"), photographer("Bo"))
-  _ = ask_as(bo, :second)
-  id = ask_as(ann, :first) else panic("they suit each other")
-  Swap { ann, bo, lab: signed_in("admin"), id }
-}
 
 // ## Confirming
 

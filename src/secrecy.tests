@@ -3,18 +3,21 @@
 import server/scenarios { TestClient, anonymous, checkpoint }
 import server/two_worlds
 import ../share/stages { Stage }
-import ./account { mailed_code }
-import ./cameras { holga }
+import ./cameras
 import ./counting
-import ./journey { Swap, swap_at, swap_with_sam }
+import ./helpers/accounts { id_of, mailed_code }
+import ./helpers/frames { new_note, new_scan, scan_version }
+import ./helpers/swaps {
+  Swap, ask_as, holga, photographer, swap_at, swap_with_sam, taken_over, unconfirmed_swap,
+}
+import ./journey
 import ./main { play }
-import ./notes { new_note }
-import ./people { id_of }
-import ./queue { ask_as, photographer }
+import ./notes
+import ./people
+import ./queue
 import ./reset
-import ./scans { new_scan, scan_version }
-import ./seconds { unconfirmed_swap }
-import ./vacancies { taken_over }
+import ./scans
+import ./seconds
 
 with scenarios
 

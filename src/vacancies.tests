@@ -3,27 +3,23 @@ import test_tabs { css }
 import server/scenarios { TestClient, becomes_true, checkpoint, kill, move_clock, start }
 import ../share/film { Camera }
 import ../share/stages { Stage }
-import ./account { signed_in }
-import ./cameras { holga, olympus, pentax }
-import ./journey { Swap, swap_at, swap_between }
-import ./lab { search_for }
+import ./helpers/accounts { id_of, invited, signed_in }
+import ./helpers/emails { mail_about }
+import ./helpers/frames { new_note, new_scan, notes_seen_by }
+import ./helpers/pages { search_for }
+import ./helpers/swaps {
+  Swap, ask_as, equipped, holga, olympus, pentax, photographer, swap_at, swap_between, taken_over,
+  with_third_second,
+}
+import ./lab
 import ./main { play }
-import ./notes { new_note, notes_seen_by }
-import ./people { id_of, invited }
-import ./queue { ask_as, equipped, photographer }
-import ./roll_mail { mail_about }
+import ./people
 import ./rolls
-import ./scans { new_scan }
 import ./seconds
 
 with scenarios
 
 const please_confirm = "we've found you a partner, so please confirm that you're still in."
-
-// The same roll, now that this person has become its next second.
-pub fn taken_over(swap: Swap, second: TestClient) -> Swap {
-  Swap { ..swap, bo: second, partner_number: swap.partner_number + 1 }
-}
 
 fn queued(name: Str, camera: Camera = pentax) -> TestClient {
   person = photographer(name, camera)
@@ -261,17 +257,6 @@ test "enabling a first fills the rolls that have waited longest, and sends them 
 // ## A roll that three seconds have left
 
 const no_partner = "your partner has left, and no partner is coming, so call it off."
-
-// Bo steps out and Cy is released, so Di is the roll's third second.
-pub fn with_third_second(swap: Swap) -> Swap {
-  swap.step_out()
-  with_cy = taken_over(swap, photographer("Cy"))
-  expect ask_as(with_cy.bo, :second) == swap.id
-  with_cy.release_as(swap.lab)
-  with_di = taken_over(with_cy, photographer("Di"))
-  expect ask_as(with_di.bo, :second) == swap.id
-  with_di
-}
 
 test "once three seconds have left a roll, pairing carries on without it" with test_tabs {
   play(() => {

@@ -1,5 +1,5 @@
 import server/members
-import ../cameras { pentax }
+import ../helpers/swaps { pentax }
 import ../roles { Role }
 import ../state { KitItem, database }
 import ./trials { who_may }

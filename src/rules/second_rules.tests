@@ -1,5 +1,5 @@
 import ../../share/stages { Stage }
-import ../cameras { olympus }
+import ../helpers/swaps { olympus }
 import ../pairing { Pairing }
 import ../roll { Departure }
 import ../state { Request }

@@ -5,7 +5,7 @@ import server/saved_state
 import ../../share/film { Camera }
 import ../../share/stages { Stage }
 import ../../share/turns { Wish }
-import ../cameras { pentax }
+import ../helpers/swaps { pentax }
 import ../pairing { Pairing, Seat }
 import ../roles { Role }
 import ../roll { Departure, Roll, Step }

@@ -1,0 +1,130 @@
+// Setting up a roll, and moving it along.
+import calls { Edit, Seen }
+import server/scenarios { TestClient }
+import ../../share/film { Camera }
+import ../../share/stages { Move, Stage }
+import ../../share/turns { Turn, Wish }
+import ../addresses
+import ../cameras
+import ../journey { Position }
+import ../loading { Film }
+import ../queue
+import ../roles { Role }
+import ../rolls
+import ../seconds
+import ../state { Address }
+import ./accounts { invited, joined, signed_in }
+
+// ## Photographers
+
+pub const pentax = Camera { name: "Pentax K1000", size: :size_135, slowest: 25, fastest: 3200 }
+pub const olympus = Camera { name: "Olympus Trip 35", size: :size_135, slowest: 50, fastest: 200 }
+pub const holga = Camera { name: "Holga 120N", size: :size_120, slowest: 100, fastest: 800 }
+
+// Someone who has joined, and has listed a camera and an address.
+pub fn photographer(name: Str, camera: Camera = pentax) -> TestClient {
+  equipped(joined(name), name, camera)
+}
+
+pub fn equipped(take person: TestClient, name: Str, camera: Camera = pentax) -> TestClient {
+  _ = person.send(Server.cameras.add(camera))
+  _ = person.send(Server.addresses.change(Edit.of("", "1 {name} Street")))
+  person
+}
+
+// Asks for a partner, offering every camera that they have.
+pub fn ask_as(person: TestClient, wish: Wish) -> Text? {
+  person.send(Server.queue.ask(wish, person.send(Server.cameras.mine()).map(own => own.id)))
+}
+
+pub fn move_house(person: TestClient, address: Address) {
+  _ = person.send(Server.addresses.change(Edit.of(person.send(Server.addresses.mine()), address)))
+}
+
+// ## A roll to start from
+
+// A roll that Ann shoots first and Bo second.
+pub data Swap {
+  ann: TestClient,
+  bo: TestClient,
+  lab: TestClient,
+  id: Text,
+  partner_number: Int = 1,
+}
+
+pub fn swap_at(stage: Stage) -> Swap {
+  swap_between(photographer("Ann"), photographer("Bo"), stage)
+}
+
+pub fn swap_between(ann: TestClient, bo: TestClient, stage: Stage) -> Swap {
+  _ = ask_as(ann, :first)
+  id = ask_as(bo, :second) else panic("they suit each other")
+  swap = Swap { ann, bo, lab: signed_in("admin"), id }
+  for earlier in Stage.all[..Int(stage)] { swap.move_on_from(earlier) }
+  swap
+}
+
+// Sam has this role and takes this turn, and Ann takes the other.
+pub fn swap_with_sam(role: Role, turn: Turn, stage: Stage) -> Swap {
+  (sam, ann) = (equipped(invited("sam", role).0, "sam"), photographer("Ann"))
+  if turn is :first { swap_between(sam, ann, stage) } else { swap_between(ann, sam, stage) }
+}
+
+// Bo has been taken from the queue for Ann's roll, and has yet to confirm.
+pub fn unconfirmed_swap() -> Swap {
+  (ann, bo) = (photographer("Ann"), photographer("Bo"))
+  _ = ask_as(bo, :second)
+  id = ask_as(ann, :first) else panic("they suit each other")
+  Swap { ann, bo, lab: signed_in("admin"), id }
+}
+
+// The same roll, now that this person has become its next second.
+pub fn taken_over(swap: Swap, second: TestClient) -> Swap {
+  Swap { ..swap, bo: second, partner_number: swap.partner_number + 1 }
+}
+
+// Bo steps out and Cy is released, so Di is the roll's third second.
+pub fn with_third_second(swap: Swap) -> Swap {
+  swap.step_out()
+  with_cy = taken_over(swap, photographer("Cy"))
+  expect ask_as(with_cy.bo, :second) == swap.id
+  with_cy.release_as(swap.lab)
+  with_di = taken_over(with_cy, photographer("Di"))
+  expect ask_as(with_di.bo, :second) == swap.id
+  with_di
+}
+
+// ## What can be done to it
+
+pub fn Swap.taking(self, turn: Turn) -> TestClient {
+  if turn is :first { @ann } else { @bo }
+}
+
+pub fn Swap.move_on_from(self, stage: Stage) {
+  match stage {
+    :with_first => @move_as(@ann, stage, :send_on)
+    :to_second => @move_as(@bo, stage, :receive)
+    :with_second => @move_as(@bo, stage, :send_on)
+    :to_lab => @move_as(@lab, stage, :check_in)
+    else => @move_as(@lab, stage, :develop)
+  }
+}
+
+pub fn Swap.move_as(self, person: TestClient, stage: Stage, move: Move, message: Str = "") {
+  person.send(
+    Server.journey.advance(Seen.of(Position { id: @id, stage }), @partner_number, move, message)
+  )
+}
+
+pub fn Swap.step_out(self, reason: Str = "Moving house") {
+  @bo.send(Server.seconds.step_out(@id, @partner_number, reason))
+}
+
+pub fn Swap.release_as(self, person: TestClient, reason: Str = "No reply") {
+  person.send(Server.seconds.release(@id, @partner_number, reason))
+}
+
+pub fn Swap.load(self, speed: Int) {
+  film = @ann.send(Server.rolls.one(@id)).film
+  _ = @ann.send(Server.loading.change(@id, Edit.of(film, Film { ..film, speed })))
+}
