@@ -83,7 +83,7 @@ fn share_roll(name: Str, first: TestClient, stage: Stage) -> TestClient {
   _ = ask_as(second, :second)
   id = ask_as(first, :either) else panic("they suit each other")
   second.send(Server.seconds.confirm(id, 1))
-  swap = Swap { ann: first, bo: second, lab: signed_in("admin"), id }
+  swap = Swap { first, second, lab: signed_in("admin"), id }
   film = first.send(Server.rolls.one(id)).film
   _ = first.send(Server.loading.change(id, Edit.of(film, Film { ..film, stock: "{name}'s film" })))
   _ = first.send(new_note(swap, 1, "{name}'s subject"))
@@ -109,7 +109,7 @@ fn lose_partners(name: Str, first: TestClient) -> TestClient {
   first.send(Server.seconds.release(id, 2, "{name}'s other reason"))
 
   // Otherwise it would take the next second who asks.
-  vacant = Swap { ann: first, bo: quitter, lab: admin, id, partner_number: 0 }
+  vacant = Swap { first, second: quitter, lab: admin, id, partner_number: 0 }
   vacant.move_as(first, :with_first, :call_off, "{name}'s last word")
   quitter
 }

@@ -37,7 +37,7 @@ test "the address form warns that a stranger will see it" with scenarios, test_t
 
 const news = "your partner's address has changed, so check it before you post the roll."
 
-fn first_page(swap: Swap) -> BrowserTab { swap.ann.open_tab("/rolls/{swap.id}") }
+fn first_page(swap: Swap) -> BrowserTab { swap.first.open_tab("/rolls/{swap.id}") }
 
 fn warns(tab: BrowserTab, place: Literal = "main") -> Bool {
   tab.has_text(css(place), "address has changed")
@@ -47,7 +47,7 @@ test "each first who has yet to post is told of a new address, until they do or 
     with scenarios, test_tabs {
   play(() => {
     anns = swap_at(:with_first)
-    (bo, als) = (anns.bo, swap_between(photographer("Al"), anns.bo, :with_first))
+    (bo, als) = (anns.second, swap_between(photographer("Al"), anns.second, :with_first))
     seen_by_lab = (anns.lab.send(Server.rolls.one(anns.id)), anns.lab.send(Server.lab.desk()))
     expect mail_about([], () => move_house(bo, "1 Bo Street")) == []
     expect not warns(first_page(anns))
@@ -83,11 +83,11 @@ test "a first isn't told of an address that changed before its owner confirmed"
     with scenarios, test_tabs {
   play(() => {
     swap = unconfirmed_swap()
-    before = swap.ann.send(Server.rolls.one(swap.id))
-    expect mail_about([], () => move_house(swap.bo, "9 New Road")) == []
-    expect swap.ann.send(Server.rolls.one(swap.id)) == before
+    before = swap.first.send(Server.rolls.one(swap.id))
+    expect mail_about([], () => move_house(swap.second, "9 New Road")) == []
+    expect swap.first.send(Server.rolls.one(swap.id)) == before
 
-    swap.bo.send(Server.seconds.confirm(swap.id, 1))
+    swap.second.send(Server.seconds.confirm(swap.id, 1))
     ann = first_page(swap)
     expect ann.texts(css("address")) == ["9 New Road"] and not warns(ann)
   })
@@ -98,7 +98,7 @@ test "the warning reaches a dialog that's already open" with scenarios, test_tab
     swap = swap_at(:with_first)
     ann = first_page(swap)
     ann.click("Mark as sent")
-    move_house(swap.bo, "9 New Road")
+    move_house(swap.second, "9 New Road")
     expect becomes_true(15s, () => warns(ann, "dialog"))
   })
 }
@@ -109,7 +109,7 @@ test "a first who was disabled when an address changed is warned on their page, 
     swap = swap_at(:with_first)
     mail = mail_about([], () => {
       swap.lab.send(Server.people.set_disabled(id_of(swap.lab, "Ann"), true))
-      move_house(swap.bo, "9 New Road")
+      move_house(swap.second, "9 New Road")
       wait(20s)  // so that an email's turn comes while she's disabled
       swap.lab.send(Server.people.set_disabled(id_of(swap.lab, "Ann"), false))
     })
@@ -125,7 +125,7 @@ test "the warning stays while the second is disabled, though their address is wi
     with scenarios, test_tabs {
   play(() => {
     swap = swap_at(:with_first)
-    move_house(swap.bo, "9 New Road")
+    move_house(swap.second, "9 New Road")
     swap.lab.send(Server.people.set_disabled(id_of(swap.lab, "Bo"), true))
     ann = first_page(swap)
     expect ann.count(css("address")) == 0 and not ann.received_text().contains("9 New Road")
@@ -139,18 +139,18 @@ type Event = nothing | confirm | replace | disable | enable | post | call_off | 
 
 // A disabled second is signed out, and so can do nothing.
 fn has_disabled_second(swap: Swap) -> Bool {
-  name = swap.ann.send(Server.rolls.one(swap.id)).summary.second?.name
+  name = swap.first.send(Server.rolls.one(swap.id)).summary.second?.name
   swap.lab.send(Server.people.list()).any(it => it.is_disabled and it.name == name)
 }
 
 // Makes it happen, if the roll is ready for that.
 fn let_happen(edit swap: Swap, event: Event) {
-  roll = swap.ann.send(Server.rolls.one(swap.id)).summary
+  roll = swap.first.send(Server.rolls.one(swap.id)).summary
   name = roll.second?.name else panic("whoever leaves is replaced")
   if roll.stage is not :with_first { return }
   match event {
     :confirm if not roll.is_confirmed and not has_disabled_second(swap) =>
-      swap.bo.send(Server.seconds.confirm(swap.id, swap.partner_number))
+      swap.second.send(Server.seconds.confirm(swap.id, swap.partner_number))
     :replace if swap.partner_number < 3 => {
       next = photographer("{name}o")
       _ = ask_as(next, :second)
@@ -159,10 +159,10 @@ fn let_happen(edit swap: Swap, event: Event) {
     }
     :disable | :enable => {
       swap.lab.send(Server.people.set_disabled(id_of(swap.lab, name), event is :disable))
-      if event is :enable { swap.bo = signed_in(name) }
+      if event is :enable { swap.second = signed_in(name) }
     }
     :post if roll.is_confirmed => swap.move_on_from(:with_first)
-    :call_off => swap.move_as(swap.ann, :with_first, :call_off, "It's jammed.")
+    :call_off => swap.move_as(swap.first, :with_first, :call_off, "It's jammed.")
     :restart => {
       kill()
       start([])
@@ -182,17 +182,17 @@ test "a first is told just when a label that they could have written goes out of
     var is_out_of_date = false
     ann = first_page(swap)
     for (home, event) in steps {
-      before = swap.ann.send(Server.rolls.one(swap.id))
+      before = swap.first.send(Server.rolls.one(swap.id))
       if home is some(place) and not has_disabled_second(swap) {
         is_news = before.send_to is some(label) and label.address != place.name
-        mail = mail_about(["Ann"], () => move_house(swap.bo, place.name))
+        mail = mail_about(["Ann"], () => move_house(swap.second, place.name))
         expect mail.size == if is_news { 1 } else { 0 }
-        expect is_news or swap.ann.send(Server.rolls.one(swap.id)) == before
+        expect is_news or swap.first.send(Server.rolls.one(swap.id)) == before
         is_out_of_date = is_out_of_date or is_news
       }
 
       let_happen(edit swap, event)
-      roll = swap.ann.send(Server.rolls.one(swap.id)).summary
+      roll = swap.first.send(Server.rolls.one(swap.id)).summary
       if roll.stage is not :with_first or roll.partner_number != before.summary.partner_number {
         is_out_of_date = false
       }

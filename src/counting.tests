@@ -29,7 +29,7 @@ fn frames_seen_by(person: TestClient, swap: Swap) -> Int {
 
 // Ann's, Bo's and the lab's.
 fn frames_seen(swap: Swap) -> List<Int> {
-  [swap.ann, swap.bo, swap.lab].map(person => frames_seen_by(person, swap))
+  [swap.first, swap.second, swap.lab].map(person => frames_seen_by(person, swap))
 }
 
 fn scans_seen_by(person: TestClient, swap: Swap) -> List<Int> {
@@ -51,7 +51,7 @@ test "an added frame takes a scan, and adding it isn't news or a move" {
     lab.send(new_scan(id, "roll1-37.jpg"))
     expect lab.send(new_scan(id, "roll1-38.jpg")) fails e and e.message.contains("no frame 38")
     swap.move_on_from(:at_lab)
-    for person in [swap.ann, swap.bo] {
+    for person in [swap.first, swap.second] {
       expect scans_seen_by(person, swap) == [37] and person.get("/scans/{id}/37").status() == 200
     }
   })
@@ -61,13 +61,13 @@ test "an added frame takes a note, and lasts through a restart" {
   play(() => {
     swap = swap_at(:at_lab)
     swap.lab.send(correction(swap, 38))
-    _ = swap.bo.send(new_note(swap, 38, "the last of the light"))
-    expect swap.bo.send(new_note(swap, 39, "dusk")) fails e and e.message.contains("1 to 38")
+    _ = swap.second.send(new_note(swap, 38, "the last of the light"))
+    expect swap.second.send(new_note(swap, 39, "dusk")) fails e and e.message.contains("1 to 38")
     kill()
     start([])
     swap.move_on_from(:at_lab)
     expect frames_seen(swap) == [38, 38, 38]
-    expect notes_seen_by(swap.ann, swap) == ["38: /the last of the light"]
+    expect notes_seen_by(swap.first, swap) == ["38: /the last of the light"]
   })
 }
 
@@ -81,7 +81,7 @@ test "a developed roll can be corrected, but not to leave a scan past its last f
     lab.send(new_scan(id, "roll1-37.jpg"))
     last_scan = scan_version(lab, id, 37)
     expect lab.send(correction(swap, 36)) fails e and e.message.contains("Frame 37 has a scan")
-    for person in [swap.ann, swap.bo] {
+    for person in [swap.first, swap.second] {
       expect scans_seen_by(person, swap) == [1, 37]
       expect [1, 37].map(number => scan_version(person, id, number)) == [first_scan, last_scan]
       expect person.send(new_note(swap, 37, "dusk")) fails e and e.message.contains("finished")
@@ -89,7 +89,7 @@ test "a developed roll can be corrected, but not to leave a scan past its last f
 
     lab.send(Server.scans.remove(id, 37, last_scan))
     lab.send(correction(swap, 1))
-    expect frames_seen(swap) == [1, 1, 1] and scan_version(swap.ann, id, 1) == first_scan
+    expect frames_seen(swap) == [1, 1, 1] and scan_version(swap.first, id, 1) == first_scan
   })
 }
 
@@ -118,7 +118,7 @@ test "only staff who aren't on a roll correct it, while it's at the lab or devel
     correcting = correction(swap, 37)
     for stage in Stage.all[..5] {
       expect cy.send(correcting) fails e and e.kind is :not_found
-      for person in [swap.ann, swap.bo] {
+      for person in [swap.first, swap.second] {
         expect person.send(correcting) fails e and e.kind is :forbidden
       }
 
@@ -137,31 +137,31 @@ test "only staff who aren't on a roll correct it, while it's at the lab or devel
 test "a roll that was really a 24 takes no scan or note past that" {
   play(() => {
     swap = swap_at(:at_lab)
-    _ = swap.bo.send(new_note(swap, 24, "Ferns"))
+    _ = swap.second.send(new_note(swap, 24, "Ferns"))
     swap.lab.send(correction(swap, 24))
     expect frames_seen(swap) == [24, 24, 24]
     expect swap.lab.send(new_scan(swap.id, "25.gif")) fails e and e.message.contains("1 to 24")
-    expect swap.bo.send(new_note(swap, 25, "Neon")) fails e and e.message.contains("1 to 24")
+    expect swap.second.send(new_note(swap, 25, "Neon")) fails e and e.message.contains("1 to 24")
   })
 }
 
 test "a roll isn't shortened past a note, and only those who may see the note can tell" {
   play(() => {
     swap = swap_at(:at_lab)
-    _ = (swap.ann.send(new_note(swap, 26, "Gulls")), swap.bo.send(new_note(swap, 30, "Neon")))
+    _ = (swap.first.send(new_note(swap, 26, "Gulls")), swap.second.send(new_note(swap, 30, "Neon")))
     swap.lab.send(correction(swap, 24))
     expect frames_seen(swap) == [26, 30, 24]
-    expect swap.ann.send(new_note(swap, 30, "Rain")) fails e and e.message.contains("1 to 26")
+    expect swap.first.send(new_note(swap, 30, "Rain")) fails e and e.message.contains("1 to 26")
     expect swap.lab.send(new_scan(swap.id, "30.gif")) fails e and e.message.contains("1 to 24")
 
-    _ = swap.bo.send(new_note(swap, 28, "Ferns"))
-    _ = swap.bo.send(Server.notes.write(swap.id, 30, Edit.of("Neon", "")))
+    _ = swap.second.send(new_note(swap, 28, "Ferns"))
+    _ = swap.second.send(Server.notes.write(swap.id, 30, Edit.of("Neon", "")))
     expect frames_seen(swap) == [26, 28, 24]
 
     swap.move_on_from(:at_lab)
     swap.lab.send(correction(swap, 1))
     expect frames_seen(swap) == [28, 28, 1]
-    for person in [swap.ann, swap.bo] {
+    for person in [swap.first, swap.second] {
       expect notes_seen_by(person, swap) == ["26: Gulls/", "28: /Ferns"]
     }
   })
@@ -210,7 +210,7 @@ test "the lab corrects the number beside the scans, and the photographers see it
   stage = each(Stage.at_lab, Stage.developed)
   play(() => {
     swap = swap_at(stage)
-    tabs = [swap.lab, swap.ann, swap.bo].map(person => person.open_tab("/rolls/{swap.id}"))
+    tabs = [swap.lab, swap.first, swap.second].map(person => person.open_tab("/rolls/{swap.id}"))
     office = tabs[0]
     office.click(opener)
     expect office.value("Frames") == "36"
@@ -236,7 +236,7 @@ test "the form is only offered to those who may use it" with test_tabs {
   play(() => {
     swap = swap_with_sam(:admin, :second, :with_first)
     for stage in Stage.all[..5] + [ending] {
-      for (person, is_colleague) in [(swap.ann, false), (swap.bo, false), (swap.lab, true)] {
+      for (person, is_colleague) in [(swap.first, false), (swap.second, false), (swap.lab, true)] {
         tab = person.open_tab("/rolls/{swap.id}")
         expect tab.is_visible(opener) == (is_colleague and stage is :at_lab | :developed)
         tab.close()
@@ -336,9 +336,9 @@ test "a form is refused just when a colleague has changed the number since it wa
 test "the page says why a roll is longer than the lab counted" with test_tabs {
   play(() => {
     swap = swap_at(:at_lab)
-    _ = swap.bo.send(new_note(swap, 30, "Neon"))
+    _ = swap.second.send(new_note(swap, 30, "Neon"))
     swap.lab.send(correction(swap, 24))
-    (ann, bo) = (swap.ann.open_tab("/rolls/{swap.id}"), swap.bo.open_tab("/rolls/{swap.id}"))
+    (ann, bo) = (swap.first.open_tab("/rolls/{swap.id}"), swap.second.open_tab("/rolls/{swap.id}"))
     why = "The lab counted 24 frames. The rest are kept for the note on frame 30."
     expect film_on(bo) == "35mm · ISO 400 · 30 frames" and bo.is_visible(why)
     expect bo.texts(css(".noted span")) == ["▸ 30", "Neon"]
@@ -353,7 +353,7 @@ test "the page says why a roll is longer than the lab counted" with test_tabs {
 test "a note that's being typed isn't dropped when the lab takes its frame away" with test_tabs {
   play(() => {
     swap = swap_at(:at_lab)
-    tab = swap.bo.open_tab("/rolls/{swap.id}")
+    tab = swap.second.open_tab("/rolls/{swap.id}")
     tab.click("Frame 30")
     tab.type("What did you shoot?", "Neon in the rain")
     swap.lab.send(correction(swap, 24))

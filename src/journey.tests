@@ -25,7 +25,7 @@ table allowed_at(stage: Stage) -> Str {
 test "at each stage, the server refuses every move that isn't that person's to make" {
   play(() => {
     swap = swap_at(:with_first)
-    people = [("ann", swap.ann), ("bo", swap.bo), ("lab", swap.lab), ("cy", joined("cy"))]
+    people = [("ann", swap.first), ("bo", swap.second), ("lab", swap.lab), ("cy", joined("cy"))]
     for stage in Stage.all[..6] {
       for (name, person) in people {
         for move in Move.all.filter(it => not allowed_at(stage).contains("{name} {it.name}")) {
@@ -42,9 +42,9 @@ test "at each stage, the server refuses every move that isn't that person's to m
 test "calling a roll off takes a reason, and is final" {
   play(() => {
     swap = swap_at(:with_first)
-    expect swap.move_as(swap.ann, :with_first, :call_off, " ") fails e
+    expect swap.move_as(swap.first, :with_first, :call_off, " ") fails e
       and e.message.contains("Say why")
-    swap.move_as(swap.ann, :with_first, :call_off, "My shutter has jammed.")
+    swap.move_as(swap.first, :with_first, :call_off, "My shutter has jammed.")
     expect swap.move_on_from(:with_first) fails e and e.message == "This roll has been called off."
   })
 }
@@ -53,7 +53,7 @@ test "a second who tries to call off an unposted roll is told to step out" {
   play(() => {
     swap = swap_at(:with_first)
     why = "Only the first photographer or the lab can call this roll off. You can step out."
-    expect swap.move_as(swap.bo, :with_first, :call_off, "Sorry.") fails e and e.message == why
+    expect swap.move_as(swap.second, :with_first, :call_off, "Sorry.") fails e and e.message == why
   })
 }
 
@@ -68,7 +68,7 @@ test "the lab can't write off a roll that has arrived since its screen was drawn
 test "if one posts the roll as the lab calls it off, just one of them succeeds" {
   play(() => {
     swap = swap_at(:with_first)
-    moves = [(swap.ann, Move.send_on), (swap.lab, Move.call_off)]
+    moves = [(swap.first, Move.send_on), (swap.lab, Move.call_off)]
     seen = Seen.of(Position { id: swap.id, stage: :with_first })
     replies = simulate(
       only: [],
@@ -84,7 +84,7 @@ test "if one posts the roll as the lab calls it off, just one of them succeeds" 
 test "a move survives a restart, and its retry isn't refused" {
   play(() => {
     swap = swap_at(:with_first)
-    same_call = swap.ann.with_header("idempotency-key", "posting")
+    same_call = swap.first.with_header("idempotency-key", "posting")
     swap.move_as(same_call, :with_first, :send_on)
     kill()
     start([])
@@ -132,7 +132,8 @@ test "the page tells staff that their own roll needs a colleague, and lets them 
   stage = each(Stage.to_lab, Stage.at_lab)
   play(() => {
     swap = swap_with_sam(:staff, :second, stage)
-    (sam, office) = (swap.bo.open_tab("/rolls/{swap.id}"), swap.lab.open_tab("/rolls/{swap.id}"))
+    (sam, office) =
+      (swap.second.open_tab("/rolls/{swap.id}"), swap.lab.open_tab("/rolls/{swap.id}"))
     expect sam.has_text(css(".next-step"), "a colleague has to")
     expect not office.has_text(css(".next-step"), "a colleague has to")
     expect sam.texts(css(".moves button")) == ["Call it off"] and not sam.is_visible("Add scans")
@@ -150,7 +151,7 @@ test "the lab checks in a roll whose second photographer has gone quiet, if it s
   stage = each(Stage.with_second, Stage.to_second)
   play(() => {
     swap = swap_at(stage)
-    _ = swap.ann.send(new_note(swap, 1, "herons"))
+    _ = swap.first.send(new_note(swap, 1, "herons"))
     wait(20s)
     since = checkpoint()
     expect swap.move_as(swap.lab, stage, :check_in, " ") fails e and e.field == "message"
@@ -162,19 +163,19 @@ test "the lab checks in a roll whose second photographer has gone quiet, if it s
 
     expect since.places_reached("today's post").is_empty()
 
-    events = swap.bo.send(Server.rolls.one(swap.id)).events
+    events = swap.second.send(Server.rolls.one(swap.id)).events
     arrival = if stage is :with_second { "with_second Bo, " } else { "" }
     expect events[1..].map(it => "{it.stage.name} {it.name}").join(", ")
       == "to_second Ann, {arrival}at_lab Admin"
     expect events.last()?.message == "Came in today's post"
 
     for move in [Move.receive, Move.send_on] {
-      expect swap.move_as(swap.bo, :at_lab, move) fails e and e.kind is :forbidden
+      expect swap.move_as(swap.second, :at_lab, move) fails e and e.kind is :forbidden
     }
 
-    _ = (swap.ann.send(new_note(swap, 2, "rain")), swap.bo.send(new_note(swap, 1, "neon")))
+    _ = (swap.first.send(new_note(swap, 2, "rain")), swap.second.send(new_note(swap, 1, "neon")))
     swap.move_on_from(:at_lab)
-    expect notes_seen_by(swap.bo, swap) == ["1: herons/neon", "2: rain/"]
+    expect notes_seen_by(swap.second, swap) == ["1: herons/neon", "2: rain/"]
   })
 }
 
@@ -191,7 +192,7 @@ test "the page warns the lab, and then shows no step that nobody took" with test
     office.click("Confirm")
 
     has_arrived = stage is :with_second
-    ann = swap.ann.open_tab("/rolls/{swap.id}")
+    ann = swap.first.open_tab("/rolls/{swap.id}")
     arrival = if has_arrived { "It reached Bo, " } else { "" }
     expect ann.texts(css(".history span")).join(", ")
       == "Ann and Bo were paired, Ann posted it on, {arrival}Admin checked it in at the lab"
@@ -209,7 +210,7 @@ test "the page warns the lab, and then shows no step that nobody took" with test
 test "if the lab checks a roll in as its holder marks it sent, the history has just the one that won" {
   play(() => {
     swap = swap_at(:with_second)
-    moves = [(swap.bo, Move.send_on), (swap.lab, Move.check_in)]
+    moves = [(swap.second, Move.send_on), (swap.lab, Move.check_in)]
     seen = Seen.of(Position { id: swap.id, stage: :with_second })
     replies = simulate(
       only: [],
@@ -219,7 +220,7 @@ test "if the lab checks a roll in as its holder marks it sent, the history has j
       ),
     )
     expect replies.count(reply => reply.status() == 200) == 1
-    events = swap.ann.send(Server.rolls.one(swap.id)).events
+    events = swap.first.send(Server.rolls.one(swap.id)).events
     expect events[3..].map(it => "{it.stage.name} {it.name}")
       == [if replies[0].status() == 200 { "to_lab Bo" } else { "at_lab Admin" }]
   })

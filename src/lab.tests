@@ -23,7 +23,7 @@ test "the desk counts what's coming, what's here and what has stalled" with test
   play(() => {
     expect figures() == "0 0 0 0"
     swap = swap_at(:to_lab)
-    _ = ask_as(swap.ann, :first)
+    _ = ask_as(swap.first, :first)
     wait(24h * 14 - 1h)
     expect figures() == "0 1 0 1"
     wait(1h)
@@ -40,7 +40,7 @@ test "the desk lists the rolls, newest first, and the queue in order" with test_
   play(() => {
     swap = swap_at(:to_lab)
     _ = (ask_as(photographer("Cy", holga), :second), ask_as(photographer("Di", holga), :first))
-    _ = (ask_as(swap.bo, :either), ask_as(swap.ann, :second))
+    _ = (ask_as(swap.second, :either), ask_as(swap.first, :second))
     tab = open_desk()
     cells = tab.texts(css("tbody td"))
     expect cells[..5] == ["Roll 2", "Di", "Cy", "120 · ISO 400", "First exposure"]
@@ -60,15 +60,15 @@ test "the lab's address is on the second photographer's label" with test_tabs {
     tab.type("Where should finished rolls be sent?", "9 Silver Lane")
     tab.click("Save address")
     swap = swap_at(:with_second)
-    expect swap.bo.send(Server.rolls.one(swap.id)).send_to?.address == "9 Silver Lane"
-    expect swap.ann.send(Server.rolls.one(swap.id)).send_to is none
+    expect swap.second.send(Server.rolls.one(swap.id)).send_to?.address == "9 Silver Lane"
+    expect swap.first.send(Server.rolls.one(swap.id)).send_to is none
   })
 }
 
 test "until the lab gives an address, the label says to hand the roll in" with test_tabs {
   play(() => {
     swap = swap_at(:with_second)
-    expect swap.bo.open_tab("/rolls/{swap.id}").texts(css(".parcel-label > *"))
+    expect swap.second.open_tab("/rolls/{swap.id}").texts(css(".parcel-label > *"))
       == ["Send it to", "The lab", "Hand it in, or ask the lab for its address."]
   })
 }
@@ -104,7 +104,7 @@ test "whatever a row of the desk says finds that row, apart from times" with tes
     swap = swap_at(:to_lab)
     move_clock(24h * 14)
     _ = (ask_as(photographer("Cy", holga), :second), ask_as(photographer("Di", holga), :first))
-    _ = (ask_as(swap.bo, :either), ask_as(swap.ann, :second))
+    _ = (ask_as(swap.second, :either), ask_as(swap.first, :second))
     tab = open_desk()
     expect tab.texts(css("tbody .warning")) == ["Stalled"]
     tab.click(part)

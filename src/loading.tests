@@ -40,7 +40,7 @@ test "a new roll's frames, and the advice on winding it back, suit its size" wit
   )
   play(() => {
     swap = swap_between(photographer("Ann", camera), photographer("Bo", camera), :with_first)
-    ann = swap.ann.open_tab("/rolls/{swap.id}")
+    ann = swap.first.open_tab("/rolls/{swap.id}")
     expect ann.is_visible(film) and ann.has_text(css(".advice"), advice)
   })
 }
@@ -48,13 +48,16 @@ test "a new roll's frames, and the advice on winding it back, suit its size" wit
 test "shortening a roll can't lose a note" {
   play(() => {
     swap = swap_at(:with_first)
-    _ = swap.ann.send(new_note(swap, 25, "Gulls"))
-    expect swap.ann.send(Server.loading.change(swap.id, Edit.of(usual, Film {
+    _ = swap.first.send(new_note(swap, 25, "Gulls"))
+    expect swap.first.send(Server.loading.change(swap.id, Edit.of(usual, Film {
       ..usual,
       frames: 24,
     }))) fails e and e.message.contains("frame 25")
 
-    _ = swap.ann.send(Server.loading.change(swap.id, Edit.of(usual, Film { ..usual, frames: 25 })))
+    _ = swap.first.send(Server.loading.change(swap.id, Edit.of(usual, Film {
+      ..usual,
+      frames: 25,
+    })))
   })
 }
 
@@ -62,11 +65,11 @@ test "nobody else changes the film, and nobody does once it's posted" {
   play(() => {
     swap = swap_at(:with_first)
     changing = Server.loading.change(swap.id, Edit.of(usual, Film { ..usual, frames: 24 }))
-    for person in [swap.bo, swap.lab] {
+    for person in [swap.second, swap.lab] {
       expect person.send(changing) fails e and e.kind is :forbidden
     }
 
     swap.move_on_from(:with_first)
-    expect swap.ann.send(changing) fails e and e.kind is :forbidden
+    expect swap.first.send(changing) fails e and e.kind is :forbidden
   })
 }

@@ -38,7 +38,14 @@ fn open_form(opener: Str) -> BrowserTab {
     else => :with_first
   })
 
-  person = if is_for_lab { swap.lab } else if opener == "Step out" { swap.bo } else { swap.ann }
+  person = if is_for_lab {
+    swap.lab
+  } else if opener == "Step out" {
+    swap.second
+  } else {
+    swap.first
+  }
+
   is_in_kit = opener is "Add a camera" | "Edit Pentax K1000"
   tab = person.open_tab(if is_in_kit { "/kit" } else { "/rolls/{swap.id}" })
   tab.click(opener)
@@ -100,7 +107,7 @@ test "no text that people type is too wide for a phone" with scenarios, test_tab
     (ann, bo) = (wordy_photographer("a"), wordy_photographer("b"))
     _ = ask_as(ann, :first)
     id = ask_as(bo, :second) else panic("they suit each other")
-    swap = Swap { ann, bo, lab: signed_in("admin"), id }
+    swap = Swap { first: ann, second: bo, lab: signed_in("admin"), id }
     film = ann.send(Server.rolls.one(id)).film
     _ = ann.send(Server.loading.change(id, Edit.of(film, Film { ..film, stock: one_word(60) })))
     _ = ann.send(new_note(swap, 1, one_word(500)))
@@ -150,7 +157,7 @@ test "a change of partner is no wider than a phone" with scenarios, test_tabs {
     swap = swap_between(wordy_photographer("a"), wordy_photographer("b"), :with_first)
     _ = ask_as(wordy_photographer("c"), :second)
     var too_wide = List<Text>()
-    for (person, opener) in [(swap.bo, "Step out"), (swap.lab, "Release the second")] {
+    for (person, opener) in [(swap.second, "Step out"), (swap.lab, "Release the second")] {
       tab = person.open_tab("/rolls/{swap.id}")
       tab.resize(390, 800)
       tab.click(opener)
@@ -158,7 +165,7 @@ test "a change of partner is no wider than a phone" with scenarios, test_tabs {
     }
 
     swap.step_out(one_word(500))
-    tab = swap.ann.open_tab("/rolls/{swap.id}")
+    tab = swap.first.open_tab("/rolls/{swap.id}")
     tab.resize(390, 800)
     check_width(tab, "an unconfirmed partner", edit too_wide)
     expect too_wide == []
@@ -170,16 +177,20 @@ test "a changed address, and a roll with no partner coming, are no wider than a 
   set_time_limit(3m)
   play(() => {
     swap = swap_between(wordy_photographer("a"), wordy_photographer("b"), :with_first)
-    move_house(swap.bo, "m".repeat(300))
+    move_house(swap.second, "m".repeat(300))
     var too_wide = List<Text>()
-    tab = swap.ann.open_tab("/rolls/{swap.id}")
+    tab = swap.first.open_tab("/rolls/{swap.id}")
     tab.resize(390, 800)
     check_width(tab, "a changed address", edit too_wide)
     tab.click("Mark as sent")
     check_width(tab, "sending to it", edit too_wide)
 
     with_third_second(swap).step_out()
-    for (person, path) in [(swap.ann, "/"), (swap.ann, "/rolls/{swap.id}"), (swap.lab, "/lab")] {
+    for (person, path) in [
+      (swap.first, "/"),
+      (swap.first, "/rolls/{swap.id}"),
+      (swap.lab, "/lab"),
+    ] {
       page = person.open_tab(path)
       page.resize(390, 800)
       check_width(page, path, edit too_wide)

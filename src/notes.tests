@@ -11,19 +11,19 @@ with scenarios
 test "each sees only their own notes until development, and the lab sees none" {
   play(() => {
     swap = swap_at(:with_second)
-    _ = swap.ann.send(new_note(swap, 1, "Gulls"))
-    _ = swap.bo.send(new_note(swap, 1, "Neon"))
-    _ = swap.bo.send(new_note(swap, 36, "Ferns"))
+    _ = swap.first.send(new_note(swap, 1, "Gulls"))
+    _ = swap.second.send(new_note(swap, 1, "Neon"))
+    _ = swap.second.send(new_note(swap, 36, "Ferns"))
     for stage in [Stage.with_second, :to_lab, :at_lab] {
-      expect notes_seen_by(swap.ann, swap) == ["1: Gulls/"]
-      expect notes_seen_by(swap.bo, swap) == ["1: /Neon", "36: /Ferns"]
+      expect notes_seen_by(swap.first, swap) == ["1: Gulls/"]
+      expect notes_seen_by(swap.second, swap) == ["1: /Neon", "36: /Ferns"]
       swap.move_on_from(stage)
     }
 
     kill()
     start([])
-    expect notes_seen_by(swap.ann, swap) == ["1: Gulls/Neon", "36: /Ferns"]
-    expect notes_seen_by(swap.bo, swap) == ["1: Gulls/Neon", "36: /Ferns"]
+    expect notes_seen_by(swap.first, swap) == ["1: Gulls/Neon", "36: /Ferns"]
+    expect notes_seen_by(swap.second, swap) == ["1: Gulls/Neon", "36: /Ferns"]
     expect notes_seen_by(swap.lab, swap).is_empty()
     expect notes_seen_by(joined("cy"), swap) fails e and e.kind is :not_found
   })
@@ -32,25 +32,25 @@ test "each sees only their own notes until development, and the lab sees none" {
 test "calling a roll off reveals nothing" {
   play(() => {
     swap = swap_at(:with_second)
-    _ = swap.ann.send(new_note(swap, 1, "Gulls"))
-    swap.move_as(swap.bo, :with_second, :call_off, "I only wanted a look.")
-    expect notes_seen_by(swap.bo, swap).is_empty()
-    expect notes_seen_by(swap.ann, swap) == ["1: Gulls/"]
+    _ = swap.first.send(new_note(swap, 1, "Gulls"))
+    swap.move_as(swap.second, :with_second, :call_off, "I only wanted a look.")
+    expect notes_seen_by(swap.second, swap).is_empty()
+    expect notes_seen_by(swap.first, swap) == ["1: Gulls/"]
   })
 }
 
 test "a note needs a real frame, on a roll that has reached its author and isn't finished" {
   play(() => {
     swap = swap_at(:to_second)
-    expect swap.bo.send(new_note(swap, 1, "Neon")) fails e and e.message.contains("reached you")
+    expect swap.second.send(new_note(swap, 1, "Neon")) fails e and e.message.contains("reached you")
     expect swap.lab.send(new_note(swap, 1, "Dust")) fails e and e.kind is :forbidden
     for number in [-1, 0, 37] {
-      expect swap.ann.send(new_note(swap, number, "Gulls")) fails e
+      expect swap.first.send(new_note(swap, number, "Gulls")) fails e
         and e.message.contains("1 to 36")
     }
 
     for stage in Stage.all[1..5] { swap.move_on_from(stage) }
-    expect swap.ann.send(new_note(swap, 1, "I meant that")) fails e
+    expect swap.first.send(new_note(swap, 1, "I meant that")) fails e
       and e.message.contains("finished")
   })
 }
@@ -60,7 +60,7 @@ test "a note needs a real frame, on a roll that has reached its author and isn't
 test "a photographer writes notes frame after frame, and erases one" with test_tabs {
   play(() => {
     swap = swap_at(:with_second)
-    tab = swap.bo.open_tab("/rolls/{swap.id}")
+    tab = swap.second.open_tab("/rolls/{swap.id}")
     tab.click("Frame 35")
     tab.type("What did you shoot?", "Neon")
     tab.click("Save and wind on")
@@ -81,8 +81,8 @@ test "a photographer writes notes frame after frame, and erases one" with test_t
 test "a note from one device doesn't overwrite one from another" {
   play(() => {
     swap = swap_at(:with_first)
-    _ = swap.ann.send(new_note(swap, 1, "Gulls"))
-    expect swap.ann.send(new_note(swap, 1, "Terns")) fails e and e.code == "changed_elsewhere"
+    _ = swap.first.send(new_note(swap, 1, "Gulls"))
+    expect swap.first.send(new_note(swap, 1, "Terns")) fails e and e.code == "changed_elsewhere"
   })
 }
 
@@ -90,14 +90,14 @@ test "the notes appear side by side as the lab marks the roll developed" with te
   play(() => {
     swap = swap_at(:at_lab)
     for (number, text) in [(2, "Gulls"), (10, "Rain")] {
-      _ = swap.ann.send(new_note(swap, number, text))
+      _ = swap.first.send(new_note(swap, number, text))
     }
 
     for (number, text) in [(2, "Neon"), (3, "Ferns")] {
-      _ = swap.bo.send(new_note(swap, number, text))
+      _ = swap.second.send(new_note(swap, number, text))
     }
 
-    tab = swap.bo.open_tab("/rolls/{swap.id}")
+    tab = swap.second.open_tab("/rolls/{swap.id}")
     expect not tab.screen().contains("Gulls")
 
     swap.move_on_from(:at_lab)
@@ -111,7 +111,7 @@ test "the notes appear side by side as the lab marks the roll developed" with te
 test "a stray click beside the dialog doesn't lose a note" with test_tabs {
   play(() => {
     swap = swap_at(:with_first)
-    tab = swap.ann.open_tab("/rolls/{swap.id}")
+    tab = swap.first.open_tab("/rolls/{swap.id}")
     tab.click("Frame 3")
     tab.type("What did you shoot?", "Neon in the rain")
     tab.point_at(css("dialog"), -40.0, -40.0)

@@ -216,8 +216,8 @@ fn Model.change(edit self, change: Change, clients: [TestClient], admin: TestCli
   place = unposted[Int(change.pick) % unposted.size]
   roll = copy @rolls[place]
   swap = Swap {
-    ann: clients[Int(roll.first)],
-    bo: clients[Int(roll.second?.0.person else roll.first)],
+    first: clients[Int(roll.first)],
+    second: clients[Int(roll.second?.0.person else roll.first)],
     lab: admin,
     id: admin.send(Server.lab.desk()).rolls[place].id,
     partner_number: roll.leavers.size + 1,

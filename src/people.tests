@@ -72,7 +72,7 @@ test "nobody is told to post a roll to a disabled account" with scenarios, test_
     since = checkpoint()
     for _ in 0..2 { swap.lab.send(Server.people.set_disabled(bo_id, true)) }
     wait(20s)
-    tab = swap.ann.open_tab(path)
+    tab = swap.first.open_tab(path)
     expect not tab.received_text().contains("1 Bo Street")
     expect tab.has_text(css(".next-step"), "Bo is unavailable, so don't post the roll.")
     expect not tab.screen().contains("Load a fresh roll") and not tab.is_visible("Send it to")
@@ -100,9 +100,9 @@ test "someone whose partner is disabled can still mark the roll sent, or call it
     swap.lab.send(Server.people.set_disabled(id_of(swap.lab, "Bo"), true))
     kill()
     start([])
-    expect swap.ann.send(reading).must_not_post and swap.ann.send(reading).send_to is none
-    swap.move_as(swap.ann, :with_first, move, "That's that.")
-    expect not swap.ann.send(reading).must_not_post
+    expect swap.first.send(reading).must_not_post and swap.first.send(reading).send_to is none
+    swap.move_as(swap.first, :with_first, move, "That's that.")
+    expect not swap.first.send(reading).must_not_post
   })
 }
 
@@ -112,7 +112,12 @@ test "disabling someone warns everyone who has yet to post to them, and nobody e
   play(() => {
     swap = swap_at(stage)
     (cy, di) = (photographer("Cy"), photographer("Di"))
-    _ = (ask_as(cy, :first), ask_as(swap.bo, :second), ask_as(swap.bo, :first), ask_as(di, :second))
+    _ = (
+      ask_as(cy, :first),
+      ask_as(swap.second, :second),
+      ask_as(swap.second, :first),
+      ask_as(di, :second),
+    )
     wait(20s)
     since = checkpoint()
     swap.lab.send(Server.people.set_disabled(id_of(swap.lab, "Bo"), true))
@@ -121,7 +126,7 @@ test "disabling someone warns everyone who has yet to post to them, and nobody e
     expected = [stage is :with_first, true, false]
     expect ["Ann", "Cy", "Di"].map(name => since.outgoing_calls("MAIL {name}@example.com").size)
       == expected.map(is_warned => if is_warned { 1 } else { 0 })
-    warned = [swap.ann, cy, di].map(person => {
+    warned = [swap.first, cy, di].map(person => {
       person.send(Server.rolls.one(person.send(Server.rolls.mine())[0].id)).must_not_post
     })
 

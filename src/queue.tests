@@ -107,10 +107,10 @@ test "rolls that others call off don't keep someone out of the queue, or pair th
     bob = photographer("bob")
     swaps = ["ann", "di", "ed"].map(name => swap_between(photographer(name), bob, :with_first))
     for i, swap in swaps {
-      swap.call_off_as(if i < 2 { swap.ann } else { swap.lab })
+      swap.call_off_as(if i < 2 { swap.first } else { swap.lab })
     }
 
-    for swap in swaps { expect ask_as(swap.ann, :first) is none }
+    for swap in swaps { expect ask_as(swap.first, :first) is none }
     expect ask_as(bob, :second) is none and is_waiting(bob)
   })
 }

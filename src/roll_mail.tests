@@ -41,7 +41,7 @@ test "calling a roll off emails whoever didn't do it" with scenarios {
     swap = swap_at(:with_first)
     wait(20s)
     since = checkpoint()
-    swap.move_as(if by_lab { swap.lab } else { swap.ann }, :with_first, :call_off, "It's jammed.")
+    swap.move_as(if by_lab { swap.lab } else { swap.first }, :with_first, :call_off, "It's jammed.")
     wait(20s)
     news = "Roll 1: it has been called off."
     expect latest_mail("Bo", since)[0] == news
@@ -54,9 +54,9 @@ test "no note or address reaches an email or the log" with scenarios {
   play(() => {
     since = checkpoint()
     swap = swap_at(:with_first)
-    _ = swap.ann.send(new_note(swap, 1, "Gulls at dawn"))
+    _ = swap.first.send(new_note(swap, 1, "Gulls at dawn"))
     for stage in Stage.all[..4] { swap.move_on_from(stage) }
-    _ = swap.bo.send(new_note(swap, 1, "Neon in the rain"))
+    _ = swap.second.send(new_note(swap, 1, "Neon in the rain"))
     swap.move_as(swap.lab, :at_lab, ending, "That's that.")
     wait(20s)
     for secret in ["Gulls at dawn", "Neon in the rain", "1 Ann Street", "1 Bo Street"] {
@@ -97,7 +97,7 @@ test "after an outage, a first's last email says not to post the roll" with scen
     wait(20s)
     since = checkpoint()
     set_peer("smtp", :down)
-    swap.bo.send(Server.seconds.confirm(swap.id, 1))
+    swap.second.send(Server.seconds.confirm(swap.id, 1))
     wait(10s)
     if restarts {
       kill()
@@ -124,8 +124,8 @@ test "trouble with one person's mail holds up nobody else's" with scenarios {
     wait(20s)
     since = checkpoint()
     answer_for_ann(status)
-    swap.bo.send(Server.seconds.confirm(swap.id, 1))
-    for number in 2..12 { move_house(swap.bo, "{number} Bo Street") }
+    swap.second.send(Server.seconds.confirm(swap.id, 1))
+    for number in 2..12 { move_house(swap.second, "{number} Bo Street") }
     wait(each(0s, 20m))
     swap.move_as(swap.lab, :with_first, :call_off, "It's jammed.")
     expect becomes_true(2s, () => subjects("Bo", since) == [called_off])
@@ -140,7 +140,7 @@ test "an email that's refused for good doesn't hold up the next" with scenarios 
     wait(20s)
     since = checkpoint()
     answer_for_ann(status)
-    swap.bo.send(Server.seconds.confirm(swap.id, 1))
+    swap.second.send(Server.seconds.confirm(swap.id, 1))
     wait(20s)
     mend_relay()
     swap.step_out()
@@ -157,7 +157,7 @@ test "a refusal that may only be a sending limit is tried again, if it holds not
     wait(20s)
     since = checkpoint()
     answer_for_ann(554)
-    swap.bo.send(Server.seconds.confirm(swap.id, 1))
+    swap.second.send(Server.seconds.confirm(swap.id, 1))
     wait(20m)
     mend_relay()
     wait(20m)
@@ -174,7 +174,7 @@ test "an email that's put off is given up after three days, and the next then ha
     wait(20s)
     since = checkpoint()
     answer_for_ann(451)
-    swap.bo.send(Server.seconds.confirm(swap.id, 1))
+    swap.second.send(Server.seconds.confirm(swap.id, 1))
     swap.step_out()
     wait(1h * hours, jumps: 150)
     mend_relay()
@@ -191,11 +191,11 @@ test "news that comes while an earlier email is being tried again is sent after 
     wait(20s)
     since = checkpoint()
     answer_for_ann(451)
-    swap.bo.send(Server.seconds.confirm(swap.id, 1))
+    swap.second.send(Server.seconds.confirm(swap.id, 1))
     wait(20s)
     set_relay(:slow)
     for number in 2..5 {
-      move_house(swap.bo, "{number} Bo Street")
+      move_house(swap.second, "{number} Bo Street")
       wait(1s)
     }
 
@@ -245,8 +245,8 @@ const story: List<Text> = [
 // Takes the step that Ann hears of in this line of the story.
 fn act_out(line: Int, swap: Swap, cy: TestClient) {
   match line {
-    0 => swap.bo.send(Server.seconds.confirm(swap.id, 1))
-    1 => move_house(swap.bo, "9 New Road")
+    0 => swap.second.send(Server.seconds.confirm(swap.id, 1))
+    1 => move_house(swap.second, "9 New Road")
     2 => swap.lab.send(Server.people.set_disabled(id_of(swap.lab, "Bo"), true))
     3 => swap.release_as(swap.lab)
     4 => { _ = ask_as(cy, :second) }

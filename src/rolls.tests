@@ -43,7 +43,7 @@ test "someone waits with the cameras that they ticked, and sees their roll appea
 test "both photographers follow the roll to the lab" with test_tabs {
   play(() => {
     swap = swap_at(:with_first)
-    (ann, bo) = (swap.ann.open_tab("/"), swap.bo.open_tab("/"))
+    (ann, bo) = (swap.first.open_tab("/"), swap.second.open_tab("/"))
     var seen = List<Text>()
     for stage in Stage.all[..6] {
       stop = ann.texts(css(".track [aria-current]")).join("")
@@ -68,7 +68,8 @@ test "each holder marks their step on the page, and the journey lists them" with
   play(() => {
     swap = swap_at(:with_first)
     path = "/rolls/{swap.id}"
-    (ann, bo, lab) = (swap.ann.open_tab(path), swap.bo.open_tab(path), swap.lab.open_tab(path))
+    (ann, bo, lab) =
+      (swap.first.open_tab(path), swap.second.open_tab(path), swap.lab.open_tab(path))
     expect ann.texts(css("address")) == ["1 Bo Street"]
     expect bo.texts(css(".moves button")) == ["Step out"]
     ann.click("Mark as sent")
@@ -96,7 +97,7 @@ test "each holder marks their step on the page, and the journey lists them" with
 test "someone whose roll is called off as they post it is told why" with test_tabs {
   play(() => {
     swap = swap_at(:with_first)
-    (ann, lab) = (swap.ann.open_tab("/rolls/{swap.id}"), swap.lab.open_tab("/rolls/{swap.id}"))
+    (ann, lab) = (swap.first.open_tab("/rolls/{swap.id}"), swap.lab.open_tab("/rolls/{swap.id}"))
     ann.set_network(:late_request(2s))
     confirm_move(ann, "Mark as sent")
     lab.click("Call it off")
@@ -111,10 +112,10 @@ test "an address is only shown to the one who has to post to it" {
   play(() => {
     swap = swap_at(:with_first)
     reading = Server.rolls.one(swap.id)
-    expect swap.ann.send(reading).send_to == some(Parcel { name: "Bo", address: "1 Bo Street" })
-    expect swap.bo.send(reading).send_to is none and swap.lab.send(reading).send_to is none
+    expect swap.first.send(reading).send_to == some(Parcel { name: "Bo", address: "1 Bo Street" })
+    expect swap.second.send(reading).send_to is none and swap.lab.send(reading).send_to is none
     expect joined("cy").send(reading) fails e and e.kind is :not_found
-    swap.move_as(swap.ann, :with_first, :call_off, "Sorry.")
-    expect swap.ann.send(reading).send_to is none
+    swap.move_as(swap.first, :with_first, :call_off, "Sorry.")
+    expect swap.first.send(reading).send_to is none
   })
 }

@@ -15,10 +15,10 @@ test "the photographers get a scan once the roll is developed, and no other cust
     swap.lab.send(new_scan(swap.id, "roll1-02.gif"))
     path: Text = "/scans/{swap.id}/2?version=any"
     expect swap.lab.get(path).status() == 200
-    expect swap.ann.get(path).status() == 404 and scan_version(swap.ann, swap.id, 2) == ""
+    expect swap.first.get(path).status() == 404 and scan_version(swap.first, swap.id, 2) == ""
 
     swap.move_on_from(:at_lab)
-    expect swap.ann.get(path).status() == 200 and swap.bo.get(path).status() == 200
+    expect swap.first.get(path).status() == 200 and swap.second.get(path).status() == 200
     expect joined("cy").get(path).status() == 404 and anonymous().get(path).status() == 401
   })
 }
@@ -29,7 +29,7 @@ test "a scan is the lab's picture of a real frame, on a roll that it has" with s
     (lab, id) = (swap.lab, swap.id)
     expect lab.send(new_scan(id, "1.gif")) fails e and e.kind is :forbidden
     swap.move_on_from(:to_lab)
-    expect swap.bo.send(new_scan(id, "1.gif")) fails e and e.kind is :forbidden
+    expect swap.second.send(new_scan(id, "1.gif")) fails e and e.kind is :forbidden
     expect lab.send(new_scan(id, "37.gif")) fails e and e.message.contains("no frame 37")
     expect lab.send(new_scan(id, "scan.gif")) fails e and e.message.contains("frame number")
     expect lab.send(new_scan(id, "1.gif", concat(["<html>"]))) fails e
@@ -42,7 +42,7 @@ test "a scan can't be removed by a photographer, or from a screen that's behind"
     swap = swap_at(:developed)
     swap.lab.send(new_scan(swap.id, "1.gif"))
     removing = Server.scans.remove(swap.id, 1, scan_version(swap.lab, swap.id, 1))
-    expect swap.ann.send(removing) fails e and e.kind is :forbidden
+    expect swap.first.send(removing) fails e and e.kind is :forbidden
     swap.lab.send(new_scan(swap.id, "1.gif", replacing: scan_version(swap.lab, swap.id, 1)))
     expect swap.lab.send(removing) fails e and e.message.contains("replaced")
   })
@@ -60,7 +60,7 @@ test "the lab adds and removes scans, and a photographer enlarges one" with scen
     expect lab.has_text(css("main"), "2 of 36 frames scanned.")
     confirm_move(lab, "Mark developed")
 
-    ann = swap.ann.open_tab("/rolls/{swap.id}")
+    ann = swap.first.open_tab("/rolls/{swap.id}")
     expect ann.texts(css(".pairs .edge-print")) == ["▸ 2", "▸ 12"]
     ann.click("Enlarge frame 12")
     expect (ann.attribute(css("dialog img"), "src") else "").starts_with("/scans/{swap.id}/12?")
@@ -71,7 +71,7 @@ test "an enlarged frame stays up while the lab adds an earlier scan" with scenar
   play(() => {
     swap = swap_at(:developed)
     for name in ["5.gif", "9.gif"] { swap.lab.send(new_scan(swap.id, name)) }
-    tab = swap.ann.open_tab("/rolls/{swap.id}")
+    tab = swap.first.open_tab("/rolls/{swap.id}")
     tab.click("Enlarge frame 9")
     swap.lab.send(new_scan(swap.id, "1.gif"))
     expect becomes_true(15s, () => tab.count(css(".pairs img")) == 3)
@@ -90,7 +90,7 @@ test "whatever the lab does to the scans, only the viewer changes the enlarged f
     swap = swap_at(:developed)
     var scanned: List<Int> = [2, 3, 9]
     for number in scanned { swap.lab.send(new_scan(swap.id, "{number}.gif")) }
-    tab = swap.ann.open_tab("/rolls/{swap.id}")
+    tab = swap.first.open_tab("/rolls/{swap.id}")
     tab.click("Enlarge frame 3")
     for number in changes {
       if scanned.has(number) {
@@ -116,10 +116,10 @@ test "a link in one note doesn't push the other out of an enlarged frame"
   play(() => {
     swap = swap_at(:at_lab)
     link = "https://example.com/map?query=Tobermory+harbour&zoom=17&lon=6.0712&lat=56.6189"
-    _ = swap.ann.send(new_note(swap, 1, link))
+    _ = swap.first.send(new_note(swap, 1, link))
     swap.lab.send(new_scan(swap.id, "1.gif"))
     swap.move_on_from(:at_lab)
-    tab = swap.bo.open_tab("/rolls/{swap.id}")
+    tab = swap.second.open_tab("/rolls/{swap.id}")
     tab.resize(390, 800)
     tab.click("Enlarge frame 1")
     expect not tab.overflows_horizontally(css("dialog"))
@@ -130,7 +130,7 @@ test "a customer's upload is refused without waiting for the file" with scenario
   play(() => {
     swap = swap_at(:at_lab)
     uploading = new_scan(swap.id, "1.gif", tiny_gif() + List.filled(100_000, u8(0)))
-    slowly = swap.bo.with_slow_body(20s)
+    slowly = swap.second.with_slow_body(20s)
     began = Clock.monotonic()
     expect slowly.post_call(uploading).status() == 403
     expect Clock.monotonic() - began < 5s
@@ -409,7 +409,7 @@ test "the lab can see and remove a called-off roll's scans, and add none"
       expect lab.send(adding) fails e and e.kind is :forbidden
     }
 
-    for person in [swap.ann, swap.bo] {
+    for person in [swap.first, swap.second] {
       expect person.get("/scans/{id}/1").status() == 404 and scan_version(person, id, 1) == ""
       expect person.send(Server.scans.remove(id, 1, version)) fails e and e.kind is :forbidden
       expect not person.open_tab("/rolls/{id}").is_visible("Scans")

@@ -39,11 +39,11 @@ test "until the second confirms, their address is withheld and the roll can't be
     with test_tabs {
   play(() => {
     swap = unconfirmed_swap()
-    (ann, bo) = (swap.ann.open_tab("/rolls/{swap.id}"), swap.bo.open_tab("/"))
+    (ann, bo) = (swap.first.open_tab("/rolls/{swap.id}"), swap.second.open_tab("/"))
     expect ann.has_text(css(".next-step"), "Bo has yet to confirm")
     expect not ann.received_text().contains("1 Bo Street") and not ann.is_visible("Mark as sent")
     expect swap.move_on_from(:with_first) fails e and e.message.contains("has confirmed")
-    for other in [swap.ann, swap.lab] {
+    for other in [swap.first, swap.lab] {
       expect other.send(Server.seconds.confirm(swap.id, 1)) fails e and e.kind is :forbidden
     }
 
@@ -60,8 +60,8 @@ test "until the second confirms, their address is withheld and the roll can't be
 test "a second who is paired on asking needn't confirm" {
   play(() => {
     swap = swap_at(:with_first)
-    expect swap.ann.send(Server.rolls.one(swap.id)).send_to?.address == "1 Bo Street"
-    expect not swap.bo.send(Server.rolls.one(swap.id)).may_confirm
+    expect swap.first.send(Server.rolls.one(swap.id)).send_to?.address == "1 Bo Street"
+    expect not swap.second.send(Server.rolls.one(swap.id)).may_confirm
   })
 }
 
@@ -69,7 +69,7 @@ test "a roll isn't sent to a disabled second who never confirmed" with test_tabs
   play(() => {
     swap = unconfirmed_swap()
     swap.lab.send(Server.people.set_disabled(id_of(swap.lab, "Bo"), true))
-    ann = swap.ann.open_tab("/rolls/{swap.id}")
+    ann = swap.first.open_tab("/rolls/{swap.id}")
     expect ann.has_text(css(".next-step"), "Bo is unavailable")
     expect not ann.screen().contains("as sent")
     expect swap.move_on_from(:with_first) fails e and e.kind is :forbidden
@@ -81,7 +81,7 @@ test "a roll isn't sent to a disabled second who never confirmed" with test_tabs
 test "a second steps out with a reason, and is then like anyone else" with test_tabs {
   play(() => {
     swap = swap_at(:with_first)
-    bo = swap.bo.open_tab("/rolls/{swap.id}")
+    bo = swap.second.open_tab("/rolls/{swap.id}")
     bo.click("Step out")
     bo.type("Reason", " ")
     bo.click("Confirm")
@@ -91,11 +91,11 @@ test "a second steps out with a reason, and is then like anyone else" with test_
       == ["Ann: Roll 1: your partner has left, so don't post it."]
     expect bo.address() == "/" and bo.count(css(".roll-card")) == 0
     expect bo.is_visible("Start a swap")
-    expect swap.bo.send(Server.rolls.one(swap.id)) fails e and e.kind is :not_found
+    expect swap.second.send(Server.rolls.one(swap.id)) fails e and e.kind is :not_found
     expect swap.step_out() fails e and e.kind is :not_found
-    _ = swap.bo.send(Server.addresses.change(Edit.of("1 Bo Street", "")))
+    _ = swap.second.send(Server.addresses.change(Edit.of("1 Bo Street", "")))
 
-    ann = swap.ann.open_tab("/rolls/{swap.id}")
+    ann = swap.first.open_tab("/rolls/{swap.id}")
     expect ann.texts(css(".history span")) == ["Ann and Bo were paired", "Bo stepped out"]
     expect ann.texts(css(".history q")) == ["Moving house"]
   })
@@ -104,7 +104,7 @@ test "a second steps out with a reason, and is then like anyone else" with test_
 test "only the second steps out, and only before the roll is posted" {
   play(() => {
     swap = swap_at(:with_first)
-    for other in [swap.ann, swap.lab] {
+    for other in [swap.first, swap.lab] {
       expect other.send(Server.seconds.step_out(swap.id, 1, "Why not?")) fails e
         and e.kind is :forbidden
     }
@@ -117,9 +117,9 @@ test "only the second steps out, and only before the roll is posted" {
 test "staff who go second can step out, and can still call the roll off" with test_tabs {
   play(() => {
     swap = swap_with_sam(:staff, :second, :with_first)
-    sam = swap.bo.open_tab("/rolls/{swap.id}")
+    sam = swap.second.open_tab("/rolls/{swap.id}")
     expect sam.texts(css(".moves button")) == ["Call it off", "Step out"]
-    swap.move_as(swap.bo, :with_first, :call_off, "It's fogged.")
+    swap.move_as(swap.second, :with_first, :call_off, "It's fogged.")
     expect swap.step_out() fails e and e.kind is :forbidden
   })
 }
@@ -130,12 +130,12 @@ test "a roll that needs a partner says so, and can be worked on and called off, 
     swap = swap_between(photographer("Ann"), photographer("Bo", olympus), :with_first)
     swap.step_out()
     swap.load(3200)
-    _ = swap.ann.send(new_note(swap, 1, "herons"))
-    expect ask_as(swap.ann, :first) is none
+    _ = swap.first.send(new_note(swap, 1, "herons"))
+    expect ask_as(swap.first, :first) is none
     vacant = Swap { ..swap, partner_number: 0 }
     expect vacant.move_on_from(:with_first) fails e and e.kind is :forbidden
 
-    ann = swap.ann.open_tab("/")
+    ann = swap.first.open_tab("/")
     expect ann.texts(css(".roll-card h2, .roll-card .badge")) == ["Roll 1", "Needs a partner"]
     ann.visit("/rolls/{swap.id}")
     expect ann.is_visible("Needs a partner") and not ann.received_text().contains("1 Bo Street")
@@ -157,7 +157,7 @@ test "stepping out counts toward the three a week, whatever becomes of the roll"
     for name in ["Ann", "Cy", "Di"] {
       swap = swap_between(photographer(name), bo, :with_first)
       swap.step_out()
-      Swap { ..swap, partner_number: 0 }.move_as(swap.ann, :with_first, :call_off, "Never mind.")
+      Swap { ..swap, partner_number: 0 }.move_as(swap.first, :with_first, :call_off, "Never mind.")
     }
 
     expect ask_as(bo, :second) fails e and e.message.contains("3 rolls in a week")
@@ -171,7 +171,7 @@ test "a roll isn't sent or called off from a page that showed a partner who has 
     swap = swap_at(:with_first)
     swap.step_out()
     for move in [Move.send_on, Move.call_off] {
-      expect swap.move_as(swap.ann, :with_first, move, "Now.") fails e
+      expect swap.move_as(swap.first, :with_first, move, "Now.") fails e
         and e.message.starts_with("Your partner has changed")
     }
 
@@ -191,7 +191,7 @@ test "if the first posts the roll as the second steps out, just one of them succ
       true
     }))
 
-    roll = swap.ann.send(Server.rolls.one(swap.id)).summary
+    roll = swap.first.send(Server.rolls.one(swap.id)).summary
     expect won == [roll.stage is :to_second, roll.second is none] and won[0] != won[1]
   })
 }
@@ -254,7 +254,7 @@ test "staff release a second at any time before posting, unless they're on the r
     vacant.move_as(kim, :with_first, :call_off, "That's that.")
 
     own = swap_with_sam(:staff, turn, :with_first)
-    for person in [own.ann, own.bo] {
+    for person in [own.first, own.second] {
       expect own.release_as(person) fails e and e.kind is :forbidden
     }
 

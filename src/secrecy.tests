@@ -124,9 +124,9 @@ test "nothing that an outsider calls shows that a note exists" {
   two_worlds.run(play, worlds => {
     (swap, cy) = (swap_at(written_at), photographer("Cy", holga))
     (author, partner) = if written_at is :with_first {
-      (swap.ann, swap.bo)
+      (swap.first, swap.second)
     } else {
-      (swap.bo, swap.ann)
+      (swap.second, swap.first)
     }
 
     var outsiders: List<TestClient> = [swap.lab, cy, anonymous()]
@@ -147,11 +147,11 @@ test "nothing that an outsider calls shows a note that's past the lab's count" {
   two_worlds.run(play, worlds => {
     (swap, cy) = (swap_at(:at_lab), photographer("Cy", holga))
     var outsiders: List<TestClient> = [swap.lab, cy]
-    if stage is not :developed { outsiders.push(swap.ann) }
+    if stage is not :developed { outsiders.push(swap.first) }
     _ = worlds.secretly(
-      owner: swap.bo,
+      owner: swap.second,
       outsiders: outsiders,
-      () => swap.bo.post_call(new_note(swap, frame, "Gulls")),
+      () => swap.second.post_call(new_note(swap, frame, "Gulls")),
     )
     _ = swap.lab.post_call(Server.counting.correct(swap.id, 0, 24))
     travel(swap, :at_lab, stage, outsiders)
@@ -164,15 +164,15 @@ test "nothing that staff call shows a note on a roll that they left, even once t
   set_time_limit(20m)
   two_worlds.run(play, worlds => {
     (swap, cy) = (swap_with_sam(:staff, :second, :with_first), photographer("Cy", holga))
-    outsiders: List<TestClient> = [swap.bo, cy]
+    outsiders: List<TestClient> = [swap.second, cy]
     _ = worlds.secretly(
-      owner: swap.ann,
+      owner: swap.first,
       outsiders: outsiders,
-      () => swap.ann.post_call(new_note(swap, frame, "Gulls")),
+      () => swap.first.post_call(new_note(swap, frame, "Gulls")),
     )
     swap.step_out()
-    with_ed = Swap { ..taken_over(swap, photographer("Ed")), lab: swap.bo }
-    _ = ask_as(with_ed.bo, :second)
+    with_ed = Swap { ..taken_over(swap, photographer("Ed")), lab: swap.second }
+    _ = ask_as(with_ed.second, :second)
     travel(with_ed, :with_first, :developed, outsiders)
     go_about_other_business(cy)
   })
@@ -190,10 +190,15 @@ test "nothing that an outsider calls depends on someone's postal address" {
     from = if moved_at is :called_off { Stage.with_first } else { moved_at }
     (swap, cy) = (swap_at(from), photographer("Cy", holga))
     if moved_at is :called_off {
-      swap.move_as(swap.ann, from, :call_off, "I've changed my mind.")
+      swap.move_as(swap.first, from, :call_off, "I've changed my mind.")
     }
 
-    (owner, partner) = if name == "Ann" { (swap.ann, swap.bo) } else { (swap.bo, swap.ann) }
+    (owner, partner) = if name == "Ann" {
+      (swap.first, swap.second)
+    } else {
+      (swap.second, swap.first)
+    }
+
     var outsiders: List<TestClient> = [swap.lab, cy, anonymous()]
 
     // Ann needs Bo's address until she has posted the roll.
@@ -222,7 +227,7 @@ test "nothing that an outsider calls shows that a scan exists" {
     // A server's first upload takes a few milliseconds longer, which would shift every later id.
     swap.lab.send(new_scan(swap.id, "1.gif"))
     var outsiders: List<TestClient> = [cy, anonymous()]
-    if stage is not :developed { outsiders.extend([swap.ann, swap.bo]) }
+    if stage is not :developed { outsiders.extend([swap.first, swap.second]) }
     _ = worlds.secretly(
       owner: swap.lab,
       outsiders: outsiders,
@@ -239,7 +244,7 @@ test "nothing that staff call shows that their own roll has a scan" {
   two_worlds.run(play, worlds => {
     (swap, cy) = (swap_with_sam(:staff, :second, :at_lab), photographer("Cy", holga))
     swap.lab.send(new_scan(swap.id, "1.gif"))
-    outsiders: List<TestClient> = [swap.bo, cy]
+    outsiders: List<TestClient> = [swap.second, cy]
     _ = worlds.secretly(
       owner: swap.lab,
       outsiders: outsiders,
@@ -257,20 +262,22 @@ test "nothing that a first photographer calls depends on an address that's withh
     swap = if reason == "unconfirmed" { unconfirmed_swap() } else { swap_at(:with_first) }
     cy = photographer("Cy", holga)
     _ = worlds.secretly_either(
-      owner: swap.bo,
-      outsiders: [swap.ann, cy],
-      () => swap.bo.post_call(Server.addresses.change(Edit.of("1 Bo Street", "7 Quay Street"))),
-      () => swap.bo.post_call(
+      owner: swap.second,
+      outsiders: [swap.first, cy],
+      () => swap.second.post_call(Server.addresses.change(Edit.of("1 Bo Street", "7 Quay Street"))),
+      () => swap.second.post_call(
         Server.addresses.change(Edit.of("1 Bo Street", "The Old Mill, Mull"))
       ),
     )
-    _ = swap.bo.send(Server.addresses.mine())  // to show that the worlds differ, while he still can
+
+    // to show that the worlds differ, while he still can
+    _ = swap.second.send(Server.addresses.mine())
     if reason == "disabled" {
       swap.lab.send(Server.people.set_disabled(id_of(swap.lab, "Bo"), true))
     }
 
     if reason == "left" { swap.step_out() }
-    pry(swap.ann, swap.id, if reason == "left" { 0 } else { 1 })
+    pry(swap.first, swap.id, if reason == "left" { 0 } else { 1 })
     go_about_other_business(cy)
   })
 }
@@ -281,11 +288,11 @@ test "nothing that an outsider calls shows that an address has changed at all" {
   two_worlds.run(play, worlds => {
     swap = if is_confirmed { swap_at(:with_first) } else { unconfirmed_swap() }
     cy = photographer("Cy", holga)
-    outsiders: List<TestClient> = [if is_confirmed { swap.lab } else { swap.ann }, cy]
+    outsiders: List<TestClient> = [if is_confirmed { swap.lab } else { swap.first }, cy]
     _ = worlds.secretly(
-      owner: swap.bo,
+      owner: swap.second,
       outsiders: outsiders,
-      () => swap.bo.post_call(Server.addresses.change(Edit.of("1 Bo Street", "7 Quay Street"))),
+      () => swap.second.post_call(Server.addresses.change(Edit.of("1 Bo Street", "7 Quay Street"))),
     )
     travel(swap, :with_first, :with_first, outsiders)
     go_about_other_business(cy)

@@ -40,7 +40,7 @@ test "a roll takes the first in the queue who fits, and keeps its film and notes
   play(() => {
     swap = swap_at(:with_first)
     swap.load(100)
-    _ = swap.ann.send(new_note(swap, 1, "herons"))
+    _ = swap.first.send(new_note(swap, 1, "herons"))
     _ = (queued("Cy", Camera { ..pentax, slowest: 400, fastest: 800 }), queued("Di", holga))
     (ed, _) = (queued("Ed", olympus), queued("Flo"))
     since = checkpoint()
@@ -51,7 +51,7 @@ test "a roll takes the first in the queue who fits, and keeps its film and notes
     expect since.places_reached("Moving house").is_empty()
     expect queue_of(swap) == ["Cy", "Di", "Flo"]
 
-    tab = swap.ann.open_tab("/rolls/{swap.id}")
+    tab = swap.first.open_tab("/rolls/{swap.id}")
     expect tab.texts(css("h1")) == ["Roll 1"] and tab.has_text(css(".film-facts"), "ISO 100")
     expect tab.texts(css(".history span"))
       == ["Ann and Bo were paired", "Bo stepped out", "Ed joined"]
@@ -65,8 +65,8 @@ test "a roll takes the first in the queue who fits, and keeps its film and notes
     swap.lab.send(new_scan(swap.id, "1.gif"))
     expect notes_seen_by(ed, swap) == ["1: herons/"]
       and ed.get("/scans/{swap.id}/1").status() == 200
-    expect notes_seen_by(swap.bo, swap) fails e and e.kind is :not_found
-    expect swap.bo.get("/scans/{swap.id}/1").status() == 404
+    expect notes_seen_by(swap.second, swap) fails e and e.kind is :not_found
+    expect swap.second.get("/scans/{swap.id}/1").status() == 404
   })
 }
 
@@ -83,7 +83,7 @@ test "someone who asks gets the roll that has waited longest, ahead of anyone in
     ed = photographer("Ed")
     expect mail_about(["Cy"], () => { _ = ask_as(ed, :either) })
       == ["Cy: Roll 2: we've found you a new partner."]
-    expect two.ann.send(Server.rolls.one(two.id)).send_to?.address == "1 Ed Street"
+    expect two.first.send(Server.rolls.one(two.id)).send_to?.address == "1 Ed Street"
     expect ask_as(photographer("Flo"), :either) == one.id
     _ = ask_as(photographer("Gus"), :either)
     expect seconds_of(one) == ["Flo", "Ed", "Gus"] and queue_of(one) == []
@@ -95,13 +95,13 @@ test "changing the film finds a partner at once, but never one who left, or the 
     swap = swap_at(:with_first)
     swap.load(100)
     swap.step_out()
-    expect ask_as(swap.bo, :second) is none
+    expect ask_as(swap.second, :second) is none
     _ = queued("Cy", Camera { ..pentax, slowest: 200, fastest: 800 })
-    expect ask_as(swap.ann, :second) is none
+    expect ask_as(swap.first, :second) is none
 
     expect mail_about(["Cy"], () => swap.load(400)) == ["Cy: Roll 1: {please_confirm}"]
     expect seconds_of(swap) == ["Cy"] and queue_of(swap) == ["Bo", "Ann"]
-    expect swap.ann.send(Server.rolls.one(swap.id)).shared_speeds == [200, 400, 800]
+    expect swap.first.send(Server.rolls.one(swap.id)).shared_speeds == [200, 400, 800]
     expect swap.load(100) fails e and e.field == "speed"
   })
 }
@@ -111,7 +111,7 @@ test "a roll is only sent from a page that showed its present partner" with test
   has_heard = each(false, true)
   play(() => {
     (swap, cy) = (swap_at(:with_first), photographer("Cy"))
-    ann = swap.ann.open_tab("/rolls/{swap.id}")
+    ann = swap.first.open_tab("/rolls/{swap.id}")
     ann.click("Mark as sent")
     ann.set_network(if has_heard { :offline } else { :late_request(2s) })
     if not has_heard { ann.click("Confirm") }
@@ -121,7 +121,7 @@ test "a roll is only sent from a page that showed its present partner" with test
     expect becomes_true(40s, () => ann.texts(css("address")) == ["1 Cy Street"])
     if has_heard { ann.click("Confirm") }
     expect becomes_true(10s, () => ann.has_text(css("body"), "Your partner has changed"))
-    expect swap.ann.send(Server.rolls.one(swap.id)).summary.stage is :with_first
+    expect swap.first.send(Server.rolls.one(swap.id)).summary.stage is :with_first
 
     if ann.is_visible("Cancel") { ann.click("Cancel") }
     ann.click("Mark as sent")
@@ -165,34 +165,38 @@ test "a roll with three seconds counts once, and staff who left it can develop i
     with test_tabs {
   play(() => {
     swap = swap_at(:with_first)
-    _ = swap.ann.send(new_note(swap, 1, "herons"))
+    _ = swap.first.send(new_note(swap, 1, "herons"))
     swap.release_as(swap.lab)
     with_sam = taken_over(swap, equipped(invited("sam", :staff).0, "sam"))
-    _ = ask_as(with_sam.bo, :second)
+    _ = ask_as(with_sam.second, :second)
     with_sam.step_out("Too busy")
     with_cy = taken_over(with_sam, photographer("Cy"))
-    _ = ask_as(with_cy.bo, :second)
+    _ = ask_as(with_cy.second, :second)
 
-    for name in ["Di", "Ed"] { _ = swap_between(swap.ann, photographer(name), :with_first) }
-    expect ask_as(swap.ann, :first) fails e and e.message.contains("3 rolls in a week")
-
-    by_sam = Swap { ..with_cy, lab: with_sam.bo }
-    for stage in Stage.all[..5] {
-      by_sam.move_on_from(stage)
-      expect notes_seen_by(with_sam.bo, swap).is_empty()
+    for name in ["Di", "Ed"] {
+      _ = swap_between(swap.first, photographer(name), :with_first)
     }
 
-    expect notes_seen_by(with_cy.bo, swap) == ["1: herons/"]
-    expect with_cy.bo.open_tab("/rolls/{swap.id}").texts(css(".history span, .history q"))[..8] == [
-      "Ann and Bo were paired",
-      "Admin released Bo",
-      "No reply",
-      "sam joined",
-      "sam stepped out",
-      "Too busy",
-      "Cy joined",
-      "Ann posted it on",
-    ]
+    expect ask_as(swap.first, :first) fails e and e.message.contains("3 rolls in a week")
+
+    by_sam = Swap { ..with_cy, lab: with_sam.second }
+    for stage in Stage.all[..5] {
+      by_sam.move_on_from(stage)
+      expect notes_seen_by(with_sam.second, swap).is_empty()
+    }
+
+    expect notes_seen_by(with_cy.second, swap) == ["1: herons/"]
+    expect with_cy.second.open_tab("/rolls/{swap.id}").texts(css(".history span, .history q"))[..8]
+      == [
+        "Ann and Bo were paired",
+        "Admin released Bo",
+        "No reply",
+        "sam joined",
+        "sam stepped out",
+        "Too busy",
+        "Cy joined",
+        "Ann posted it on",
+      ]
   })
 }
 
@@ -261,7 +265,7 @@ const no_partner = "your partner has left, and no partner is coming, so call it 
 test "once three seconds have left a roll, pairing carries on without it" with test_tabs {
   play(() => {
     swap = swap_at(:with_first)
-    _ = swap.ann.send(new_note(swap, 1, "herons"))
+    _ = swap.first.send(new_note(swap, 1, "herons"))
     expect ask_as(photographer("Eve"), :first) is none
     with_di = with_third_second(swap)
     mail = mail_about(["Ann"], () => with_di.step_out())
@@ -275,8 +279,8 @@ test "once three seconds have left a roll, pairing carries on without it" with t
     expect search_for(desk, "Needs a partner") == []
     expect search_for(desk, "No partner is coming") == ["Roll 1"]
 
-    expect swap.ann.open_tab("/").texts(css(".roll-card .badge")) == ["No partner is coming"]
-    (ann, office) = (swap.ann.open_tab("/rolls/{swap.id}"), swap.lab.open_tab("/rolls/{swap.id}"))
+    expect swap.first.open_tab("/").texts(css(".roll-card .badge")) == ["No partner is coming"]
+    (ann, office) = (swap.first.open_tab("/rolls/{swap.id}"), swap.lab.open_tab("/rolls/{swap.id}"))
     for tab in [ann, office] {
       expect tab.has_text(css(".next-step"), "so no partner is coming. Call it off.")
       expect tab.texts(css(".moves button")) == ["Call it off"]
@@ -288,7 +292,8 @@ test "once three seconds have left a roll, pairing carries on without it" with t
     ann.type("Reason", "I give up.")
     ann.click("Confirm")
     expect ann.is_visible("Called off") and not ann.screen().contains("partner is coming")
-    expect seconds_of(swap) == ["Nobody", "Fay"] and notes_seen_by(swap.ann, swap) == ["1: herons/"]
+    expect seconds_of(swap) == ["Nobody", "Fay"]
+      and notes_seen_by(swap.first, swap) == ["1: herons/"]
   })
 }
 
@@ -324,8 +329,8 @@ test "a first who releases a disabled third second is told on their page, and no
   play(() => {
     swap = with_third_second(swap_at(:with_first))
     swap.lab.send(Server.people.set_disabled(id_of(swap.lab, "Di"), true))
-    expect mail_about([], () => swap.release_as(swap.ann)) == []
-    ann = swap.ann.open_tab("/rolls/{swap.id}")
+    expect mail_about([], () => swap.release_as(swap.first)) == []
+    ann = swap.first.open_tab("/rolls/{swap.id}")
     expect ann.is_visible("This roll has lost 3 partners, so no partner is coming. Call it off.")
     expect ann.texts(css(".moves button")) == ["Call it off"]
   })
@@ -334,9 +339,9 @@ test "a first who releases a disabled third second is told on their page, and no
 test "a third second who stays is sent the roll, and it's developed as usual" {
   play(() => {
     swap = with_third_second(swap_at(:with_first))
-    expect swap.ann.send(Server.rolls.one(swap.id)).send_to?.address == "1 Di Street"
+    expect swap.first.send(Server.rolls.one(swap.id)).send_to?.address == "1 Di Street"
     for stage in Stage.all[..5] { swap.move_on_from(stage) }
-    expect swap.bo.send(Server.rolls.one(swap.id)).summary.stage is :developed
+    expect swap.second.send(Server.rolls.one(swap.id)).summary.stage is :developed
   })
 }
 
@@ -344,7 +349,7 @@ test "a dialog only promises a new partner if the roll can have one" with test_t
   is_third = each(false, true)
   play(() => {
     swap = swap_at(:with_first)
-    second = if is_third { with_third_second(swap).bo } else { swap.bo }
+    second = if is_third { with_third_second(swap).second } else { swap.second }
     for (person, opener) in [(second, "Step out"), (swap.lab, "Release the second")] {
       tab = person.open_tab("/rolls/{swap.id}")
       tab.click(opener)

@@ -43,23 +43,25 @@ pub fn move_house(person: TestClient, address: Address) {
 
 // ## A roll to start from
 
-// A roll that Ann shoots first and Bo second.
+// A roll, with a client for each of its photographers and for the lab. Its calls are made as from a
+// page that showed this `partner_number`.
 pub data Swap {
-  ann: TestClient,
-  bo: TestClient,
+  first: TestClient,
+  second: TestClient,
   lab: TestClient,
   id: Text,
   partner_number: Int = 1,
 }
 
+// Ann goes first, and Bo second.
 pub fn swap_at(stage: Stage) -> Swap {
   swap_between(photographer("Ann"), photographer("Bo"), stage)
 }
 
-pub fn swap_between(ann: TestClient, bo: TestClient, stage: Stage) -> Swap {
-  _ = ask_as(ann, :first)
-  id = ask_as(bo, :second) else panic("they suit each other")
-  swap = Swap { ann, bo, lab: signed_in("admin"), id }
+pub fn swap_between(first: TestClient, second: TestClient, stage: Stage) -> Swap {
+  _ = ask_as(first, :first)
+  id = ask_as(second, :second) else panic("they suit each other")
+  swap = Swap { first, second, lab: signed_in("admin"), id }
   for earlier in Stage.all[..Int(stage)] { swap.move_on_from(earlier) }
   swap
 }
@@ -75,36 +77,36 @@ pub fn unconfirmed_swap() -> Swap {
   (ann, bo) = (photographer("Ann"), photographer("Bo"))
   _ = ask_as(bo, :second)
   id = ask_as(ann, :first) else panic("they suit each other")
-  Swap { ann, bo, lab: signed_in("admin"), id }
+  Swap { first: ann, second: bo, lab: signed_in("admin"), id }
 }
 
 // The same roll, now that this person has become its next second.
 pub fn taken_over(swap: Swap, second: TestClient) -> Swap {
-  Swap { ..swap, bo: second, partner_number: swap.partner_number + 1 }
+  Swap { ..swap, second, partner_number: swap.partner_number + 1 }
 }
 
 // Bo steps out and Cy is released, so Di is the roll's third second.
 pub fn with_third_second(swap: Swap) -> Swap {
   swap.step_out()
   with_cy = taken_over(swap, photographer("Cy"))
-  expect ask_as(with_cy.bo, :second) == swap.id
+  expect ask_as(with_cy.second, :second) == swap.id
   with_cy.release_as(swap.lab)
   with_di = taken_over(with_cy, photographer("Di"))
-  expect ask_as(with_di.bo, :second) == swap.id
+  expect ask_as(with_di.second, :second) == swap.id
   with_di
 }
 
 // ## What can be done to it
 
 pub fn Swap.taking(self, turn: Turn) -> TestClient {
-  if turn is :first { @ann } else { @bo }
+  if turn is :first { @first } else { @second }
 }
 
 pub fn Swap.move_on_from(self, stage: Stage) {
   match stage {
-    :with_first => @move_as(@ann, stage, :send_on)
-    :to_second => @move_as(@bo, stage, :receive)
-    :with_second => @move_as(@bo, stage, :send_on)
+    :with_first => @move_as(@first, stage, :send_on)
+    :to_second => @move_as(@second, stage, :receive)
+    :with_second => @move_as(@second, stage, :send_on)
     :to_lab => @move_as(@lab, stage, :check_in)
     else => @move_as(@lab, stage, :develop)
   }
@@ -117,7 +119,7 @@ pub fn Swap.move_as(self, person: TestClient, stage: Stage, move: Move, message:
 }
 
 pub fn Swap.step_out(self, reason: Str = "Moving house") {
-  @bo.send(Server.seconds.step_out(@id, @partner_number, reason))
+  @second.send(Server.seconds.step_out(@id, @partner_number, reason))
 }
 
 pub fn Swap.release_as(self, person: TestClient, reason: Str = "No reply") {
@@ -125,6 +127,6 @@ pub fn Swap.release_as(self, person: TestClient, reason: Str = "No reply") {
 }
 
 pub fn Swap.load(self, speed: Int) {
-  film = @ann.send(Server.rolls.one(@id)).film
-  _ = @ann.send(Server.loading.change(@id, Edit.of(film, Film { ..film, speed })))
+  film = @first.send(Server.rolls.one(@id)).film
+  _ = @first.send(Server.loading.change(@id, Edit.of(film, Film { ..film, speed })))
 }
