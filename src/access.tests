@@ -6,7 +6,7 @@ import ../share/film { Camera, FilmSize }
 import ../share/stages { Stage }
 import ./cameras { OwnCamera }
 import ./counting
-import ./helpers/accounts { id_of, invited, joined, signed_in }
+import ./helpers/accounts { disable, invited, joined, signed_in }
 import ./helpers/frames { new_note, new_scan, scan_version }
 import ./helpers/swaps { Swap, ask_as, holga, photographer }
 import ./loading { Film }
@@ -87,7 +87,7 @@ fn share_roll(name: Str, first: TestClient, stage: Stage) -> TestClient {
   film = first.send(Server.rolls.one(id)).film
   _ = first.send(Server.loading.change(id, Edit.of(film, Film { ..film, stock: "{name}'s film" })))
   _ = first.send(new_note(swap, 1, "{name}'s subject"))
-  for earlier in Stage.all[..Int(stage)] { swap.move_on_from(earlier) }
+  swap.move_along(from: :with_first, to: stage)
   if stage is :developed {
     for number in [1, 2] { swap.lab.send(new_scan(id, "{name}-{number}.gif")) }
     swap.lab.send(Server.scans.remove(id, 2, scan_version(swap.lab, id, 2)))
@@ -105,11 +105,11 @@ fn lose_partners(name: Str, first: TestClient) -> TestClient {
   id = ask_as(quitter, :second) else panic("they suit each other")
   quitter.send(Server.seconds.step_out(id, 1, "{name}'s reason"))
   _ = ask_as(photographer("absent-{name}", camera_for(name)), :second)
-  admin.send(Server.people.set_disabled(id_of(admin, "absent-{name}"), true))
+  disable(admin, "absent-{name}")
   first.send(Server.seconds.release(id, 2, "{name}'s other reason"))
 
   // Otherwise it would take the next second who asks.
-  vacant = Swap { first, second: quitter, lab: admin, id, partner_number: 0 }
+  vacant = Swap { first, second: quitter, lab: admin, id }.without_second()
   vacant.move_as(first, :with_first, :call_off, "{name}'s last word")
   quitter
 }

@@ -1,10 +1,10 @@
 import test_tabs { BrowserTab, css }
 import server/scenarios { becomes_true, checkpoint, kill, start, wait }
 import ../share/joining { anyone_may_join }
-import ./helpers/accounts { id_of, joined, signed_in }
+import ./helpers/accounts { disable, enable, joined, signed_in }
 import ./helpers/emails { mail_about }
 import ./helpers/swaps {
-  Swap, ask_as, move_house, photographer, swap_at, swap_between, taken_over, unconfirmed_swap,
+  Swap, ask_as, move_house, photographer, swap_at, swap_between, unconfirmed_swap,
 }
 import ./lab
 import ./main { play }
@@ -108,10 +108,10 @@ test "a first who was disabled when an address changed is warned on their page, 
   play(() => {
     swap = swap_at(:with_first)
     mail = mail_about([], () => {
-      swap.lab.send(Server.people.set_disabled(id_of(swap.lab, "Ann"), true))
+      disable(swap.lab, "Ann")
       move_house(swap.second, "9 New Road")
       wait(20s)  // so that an email's turn comes while she's disabled
-      swap.lab.send(Server.people.set_disabled(id_of(swap.lab, "Ann"), false))
+      enable(swap.lab, "Ann")
     })
 
     expect mail == []
@@ -126,7 +126,7 @@ test "the warning stays while the second is disabled, though their address is wi
   play(() => {
     swap = swap_at(:with_first)
     move_house(swap.second, "9 New Road")
-    swap.lab.send(Server.people.set_disabled(id_of(swap.lab, "Bo"), true))
+    disable(swap.lab, "Bo")
     ann = first_page(swap)
     expect ann.count(css("address")) == 0 and not ann.received_text().contains("9 New Road")
     expect ann.has_text(css(".next-step"), "Bo is unavailable, so don't post the roll.")
@@ -155,11 +155,12 @@ fn let_happen(edit swap: Swap, event: Event) {
       next = photographer("{name}o")
       _ = ask_as(next, :second)
       swap.release_as(swap.lab)
-      swap = taken_over(swap, next)
+      swap = swap.taken_over_by(next)
     }
-    :disable | :enable => {
-      swap.lab.send(Server.people.set_disabled(id_of(swap.lab, name), event is :disable))
-      if event is :enable { swap.second = signed_in(name) }
+    :disable => disable(swap.lab, name)
+    :enable => {
+      enable(swap.lab, name)
+      swap.second = signed_in(name)
     }
     :post if roll.is_confirmed => swap.move_on_from(:with_first)
     :call_off => swap.move_as(swap.first, :with_first, :call_off, "It's jammed.")

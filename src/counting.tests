@@ -6,7 +6,9 @@ import ../share/stages { Stage }
 import ./helpers/accounts { invited, joined }
 import ./helpers/emails { mail_about }
 import ./helpers/frames { new_note, new_scan, notes_seen_by, scan_version }
-import ./helpers/swaps { Swap, holga, photographer, swap_at, swap_between, swap_with_sam }
+import ./helpers/swaps {
+  Swap, holga, photographer, stages_before, swap_at, swap_between, swap_with_sam,
+}
 import ./lab
 import ./main { play }
 import ./notes
@@ -116,7 +118,7 @@ test "only staff who aren't on a roll correct it, while it's at the lab or devel
   play(() => {
     (swap, cy) = (swap_with_sam(:admin, :second, :with_first), joined("cy"))
     correcting = correction(swap, 37)
-    for stage in Stage.all[..5] {
+    for stage in stages_before(:developed) {
       expect cy.send(correcting) fails e and e.kind is :not_found
       for person in [swap.first, swap.second] {
         expect person.send(correcting) fails e and e.kind is :forbidden
@@ -235,7 +237,7 @@ test "the form is only offered to those who may use it" with test_tabs {
   ending = each(Stage.developed, Stage.called_off)
   play(() => {
     swap = swap_with_sam(:admin, :second, :with_first)
-    for stage in Stage.all[..5] + [ending] {
+    for stage in stages_before(:developed) + [ending] {
       for (person, is_colleague) in [(swap.first, false), (swap.second, false), (swap.lab, true)] {
         tab = person.open_tab("/rolls/{swap.id}")
         expect tab.is_visible(opener) == (is_colleague and stage is :at_lab | :developed)

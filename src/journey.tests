@@ -4,7 +4,7 @@ import server/scenarios { checkpoint, kill, start, wait }
 import ../share/turns { Turn }
 import ./helpers/accounts { invited, joined }
 import ./helpers/frames { new_note, new_scan, notes_seen_by, scan_version }
-import ./helpers/swaps { swap_at, swap_with_sam }
+import ./helpers/swaps { stages_through, swap_at, swap_with_sam }
 import ./main { play }
 import ./roles { Role }
 import ./rolls
@@ -26,7 +26,7 @@ test "at each stage, the server refuses every move that isn't that person's to m
   play(() => {
     swap = swap_at(:with_first)
     people = [("ann", swap.first), ("bo", swap.second), ("lab", swap.lab), ("cy", joined("cy"))]
-    for stage in Stage.all[..6] {
+    for stage in stages_through(:developed) {
       for (name, person) in people {
         for move in Move.all.filter(it => not allowed_at(stage).contains("{name} {it.name}")) {
           expect swap.move_as(person, stage, move, "Why not?") fails e

@@ -3,7 +3,7 @@ import calls { Edit }
 import test_tabs { BrowserTab, css }
 import server/scenarios { TestClient, becomes_true }
 import ../share/film { Camera }
-import ../share/stages { Move, Stage }
+import ../share/stages { Move }
 import ./addresses
 import ./cameras
 import ./helpers/accounts { joined, signed_in }
@@ -134,7 +134,7 @@ test "no text that people type is too wide for a phone" with scenarios, test_tab
     office.visit("/rolls/{id}")
     office.click("Check it in")
     check_width(office, "checking in early", edit too_wide)
-    for stage in Stage.all[1..4] { swap.move_on_from(stage) }
+    swap.move_along(from: :to_second, to: :at_lab)
     swap.lab.send(new_scan(id, "1.gif"))
     office.visit("/rolls/{id}")
     drop_scans(office, ["{one_word(200)}.gif"])

@@ -49,7 +49,7 @@ test "a note needs a real frame, on a roll that has reached its author and isn't
         and e.message.contains("1 to 36")
     }
 
-    for stage in Stage.all[1..5] { swap.move_on_from(stage) }
+    swap.move_along(from: :to_second, to: :developed)
     expect swap.first.send(new_note(swap, 1, "I meant that")) fails e
       and e.message.contains("finished")
   })

@@ -6,12 +6,11 @@ import ../share/film { Camera, speeds }
 import ../share/turns { Wish }
 import ./addresses
 import ./cameras
-import ./helpers/accounts { invited, signed_in }
+import ./helpers/accounts { disable, enable, invited, signed_in }
 import ./helpers/swaps { Swap, ask_as, holga, olympus, pentax, photographer }
 import ./journey { Position }
 import ./lab
 import ./main { play }
-import ./people
 import ./queue
 import ./rolls
 import ./seconds
@@ -183,12 +182,10 @@ fn ask_server(client: TestClient, asking: Ask) -> Text {
   if id is none { "waiting" } else { "paired" }
 }
 
-// Returns their account's id.
-fn equip(person: Person) -> Text {
-  (client, id) = invited(person.name)
+fn equip(person: Person) {
+  (client, _) = invited(person.name)
   for camera in kit { _ = client.send(Server.cameras.add(camera)) }
   _ = client.send(Server.addresses.change(Edit.of("", "1 Quay Street")))
-  id
 }
 
 fn expect_agreement(model: Model, admin: TestClient) {
@@ -245,12 +242,13 @@ fn Model.change(edit self, change: Change, clients: [TestClient], admin: TestCli
 
 fn check_against_model(rounds: [Round]) {
   play(() => {
-    (ids, admin) = (Person.all.map(equip), signed_in("admin"))
+    for person in Person.all { equip(person) }
+    admin = signed_in("admin")
     var clients = Person.all.map(person => signed_in(person.name)), model = Model {}
     for round in rounds {
       rolls_before = model.rolls.size
       if round.away is some(person) {
-        admin.send(Server.people.set_disabled(ids[Int(person)], true))
+        disable(admin, person.name)
         model.away = person
         model.waiting.retain(it => it.person != person)
       }
@@ -293,7 +291,7 @@ fn check_against_model(rounds: [Round]) {
       }
 
       if round.away is some(person) {
-        admin.send(Server.people.set_disabled(ids[Int(person)], false))
+        enable(admin, person.name)
         clients[Int(person)] = signed_in(person.name)
         model.away = none
         model.fill_rolls()
@@ -307,10 +305,8 @@ fn check_against_model(rounds: [Round]) {
           model.waiting.retain(it => it.person != person)
         }
         :disable(person) => {
-          for is_disabled in [true, false] {
-            admin.send(Server.people.set_disabled(ids[Int(person)], is_disabled))
-          }
-
+          disable(admin, person.name)
+          enable(admin, person.name)
           clients[Int(person)] = signed_in(person.name)
           model.waiting.retain(it => it.person != person)
         }

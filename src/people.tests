@@ -2,7 +2,7 @@ import test_tabs { css }
 import server/scenarios { anonymous, becomes_true, checkpoint, kill, last_as_reply, start, wait }
 import ../share/stages { Move, Stage }
 import ./account
-import ./helpers/accounts { id_of, invited, joined, mailed_code, signed_in }
+import ./helpers/accounts { disable, enable, invited, joined, mailed_code, signed_in }
 import ./helpers/swaps { ask_as, photographer, swap_at }
 import ./main { play }
 import ./people
@@ -42,10 +42,10 @@ test "staff can't give a role, or change their equals or an admin" with scenario
 
 test "an admin can disable another, even the first, but not themselves" with scenarios {
   play(() => {
-    ((ann, ann_id), first) = (invited("ann", :admin), signed_in("admin"))
-    ann.send(Server.people.set_disabled(id_of(ann, "admin"), true))
+    ((ann, _), first) = (invited("ann", :admin), signed_in("admin"))
+    disable(ann, "admin")
     expect first.send(Server.people.list()) fails e and e.kind is :signed_out
-    expect ann.send(Server.people.set_disabled(ann_id, true)) fails e and e.kind is :forbidden
+    expect disable(ann, "ann") fails e and e.kind is :forbidden
   })
 }
 
@@ -67,18 +67,17 @@ test "an admin deletes an invitation, which frees its address" with scenarios, t
 test "nobody is told to post a roll to a disabled account" with scenarios, test_tabs {
   play(() => {
     swap = swap_at(:with_first)
-    (path, bo_id) = ("/rolls/{swap.id}", id_of(swap.lab, "Bo"))
     wait(20s)
     since = checkpoint()
-    for _ in 0..2 { swap.lab.send(Server.people.set_disabled(bo_id, true)) }
+    for _ in 0..2 { disable(swap.lab, "Bo") }
     wait(20s)
-    tab = swap.first.open_tab(path)
+    tab = swap.first.open_tab("/rolls/{swap.id}")
     expect not tab.received_text().contains("1 Bo Street")
     expect tab.has_text(css(".next-step"), "Bo is unavailable, so don't post the roll.")
     expect not tab.screen().contains("Load a fresh roll") and not tab.is_visible("Send it to")
     expect tab.texts(css(".moves button")) == ["Mark as sent", "Call it off", "Release the second"]
 
-    swap.lab.send(Server.people.set_disabled(bo_id, false))
+    enable(swap.lab, "Bo")
     expect becomes_true(15s, () => tab.texts(css("address")) == ["1 Bo Street"])
     expect tab.screen().contains("Load a fresh roll") and not tab.screen().contains("unavailable")
 
@@ -97,7 +96,7 @@ test "someone whose partner is disabled can still mark the roll sent, or call it
   play(() => {
     swap = swap_at(:with_first)
     reading = Server.rolls.one(swap.id)
-    swap.lab.send(Server.people.set_disabled(id_of(swap.lab, "Bo"), true))
+    disable(swap.lab, "Bo")
     kill()
     start([])
     expect swap.first.send(reading).must_not_post and swap.first.send(reading).send_to is none
@@ -120,7 +119,7 @@ test "disabling someone warns everyone who has yet to post to them, and nobody e
     )
     wait(20s)
     since = checkpoint()
-    swap.lab.send(Server.people.set_disabled(id_of(swap.lab, "Bo"), true))
+    disable(swap.lab, "Bo")
     wait(20s)
 
     expected = [stage is :with_first, true, false]

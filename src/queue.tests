@@ -4,12 +4,11 @@ import test_tabs { BrowserTab, css }
 import server/scenarios { TestClient, becomes_true, wait }
 import ./addresses
 import ./cameras
-import ./helpers/accounts { invited, joined, sign_in_by_form, signed_in }
+import ./helpers/accounts { disable, invited, joined, sign_in_by_form, signed_in }
 import ./helpers/swaps {
   Swap, ask_as, equipped, holga, olympus, pentax, photographer, swap_between,
 }
 import ./main { play }
-import ./people
 import ./rolls
 
 with scenarios
@@ -47,11 +46,11 @@ test "two people aren't paired twice, even with their turns swapped" {
 
 test "nobody is paired after leaving the queue or being disabled" {
   play(() => {
-    (ann, (bo, bo_id)) = (photographer("ann"), invited("bo"))
+    (ann, (bo, _)) = (photographer("ann"), invited("bo"))
     _ = bo.send(Server.cameras.add(pentax))
     _ = (ask_as(ann, :first), ask_as(bo, :first))
     ann.send(Server.queue.leave())
-    signed_in("admin").send(Server.people.set_disabled(bo_id, true))
+    disable(signed_in("admin"), "bo")
     expect ask_as(photographer("cy"), :second) is none
   })
 }

@@ -3,14 +3,13 @@ import server/scenarios {
   set_peer_behavior, start, wait,
 }
 import ../share/stages { Move }
-import ./helpers/accounts { id_of }
+import ./helpers/accounts { disable }
 import ./helpers/emails { latest_mail }
 import ./helpers/frames { new_note }
 import ./helpers/swaps {
-  Swap, ask_as, move_house, photographer, swap_at, taken_over, unconfirmed_swap,
+  Swap, ask_as, move_house, photographer, stages_before, swap_at, unconfirmed_swap,
 }
 import ./main { play }
-import ./people
 import ./seconds
 
 test "each photographer is emailed the steps that concern them" with scenarios {
@@ -22,7 +21,7 @@ test "each photographer is emailed the steps that concern them" with scenarios {
       == ["Roll 1: we've found you a partner.", "", "https://app.example/rolls/{swap.id}"]
 
     var news = List<Text>()
-    for stage in Stage.all[..5] {
+    for stage in stages_before(:developed) {
       since = checkpoint()
       swap.move_on_from(stage)
       wait(20s)
@@ -55,7 +54,7 @@ test "no note or address reaches an email or the log" with scenarios {
     since = checkpoint()
     swap = swap_at(:with_first)
     _ = swap.first.send(new_note(swap, 1, "Gulls at dawn"))
-    for stage in Stage.all[..4] { swap.move_on_from(stage) }
+    swap.move_along(from: :with_first, to: :at_lab)
     _ = swap.second.send(new_note(swap, 1, "Neon in the rain"))
     swap.move_as(swap.lab, :at_lab, ending, "That's that.")
     wait(20s)
@@ -106,11 +105,7 @@ test "after an outage, a first's last email says not to post the roll" with scen
 
     wait(10s)
     mend_relay()
-    if is_disabled {
-      swap.lab.send(Server.people.set_disabled(id_of(swap.lab, "Bo"), true))
-    } else {
-      swap.step_out()
-    }
+    if is_disabled { disable(swap.lab, "Bo") } else { swap.step_out() }
 
     wait(1h)
     expect subjects("Ann", since) == [confirmed, if is_disabled { unavailable } else { left }]
@@ -247,10 +242,10 @@ fn act_out(line: Int, swap: Swap, cy: TestClient) {
   match line {
     0 => swap.second.send(Server.seconds.confirm(swap.id, 1))
     1 => move_house(swap.second, "9 New Road")
-    2 => swap.lab.send(Server.people.set_disabled(id_of(swap.lab, "Bo"), true))
+    2 => disable(swap.lab, "Bo")
     3 => swap.release_as(swap.lab)
     4 => { _ = ask_as(cy, :second) }
-    else => taken_over(swap, cy).move_as(swap.lab, :with_first, :call_off, "It's jammed.")
+    else => swap.taken_over_by(cy).move_as(swap.lab, :with_first, :call_off, "It's jammed.")
   }
 }
 

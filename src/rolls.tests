@@ -3,7 +3,7 @@ import server/scenarios { becomes_true, wait }
 import ./cameras
 import ./helpers/accounts { joined }
 import ./helpers/pages { confirm_move }
-import ./helpers/swaps { ask_as, holga, olympus, photographer, swap_at }
+import ./helpers/swaps { ask_as, holga, olympus, photographer, stages_through, swap_at }
 import ./main { play }
 import ./seconds
 
@@ -45,7 +45,7 @@ test "both photographers follow the roll to the lab" with test_tabs {
     swap = swap_at(:with_first)
     (ann, bo) = (swap.first.open_tab("/"), swap.second.open_tab("/"))
     var seen = List<Text>()
-    for stage in Stage.all[..6] {
+    for stage in stages_through(:developed) {
       stop = ann.texts(css(".track [aria-current]")).join("")
       badges = ann.texts(css(".badge")) + bo.texts(css(".badge"))
       seen.push("{ann.count(css(".reached"))} {stop}: {badges.join(" / ")}")

@@ -5,15 +5,14 @@ import server/scenarios { becomes_true, checkpoint, last_as_reply, move_clock }
 import ../share/stages { Move }
 import ../share/turns { Turn }
 import ./addresses
-import ./helpers/accounts { id_of, invited, signed_in }
+import ./helpers/accounts { disable, enable, invited, signed_in }
 import ./helpers/emails { mail_about }
 import ./helpers/frames { new_note, notes_seen_by }
 import ./helpers/pages { search_for }
 import ./helpers/swaps {
-  Swap, ask_as, olympus, photographer, swap_at, swap_between, swap_with_sam, unconfirmed_swap,
+  ask_as, olympus, photographer, swap_at, swap_between, swap_with_sam, unconfirmed_swap,
 }
 import ./main { play }
-import ./people
 import ./queue
 import ./rolls
 
@@ -68,7 +67,7 @@ test "a second who is paired on asking needn't confirm" {
 test "a roll isn't sent to a disabled second who never confirmed" with test_tabs {
   play(() => {
     swap = unconfirmed_swap()
-    swap.lab.send(Server.people.set_disabled(id_of(swap.lab, "Bo"), true))
+    disable(swap.lab, "Bo")
     ann = swap.first.open_tab("/rolls/{swap.id}")
     expect ann.has_text(css(".next-step"), "Bo is unavailable")
     expect not ann.screen().contains("as sent")
@@ -132,7 +131,7 @@ test "a roll that needs a partner says so, and can be worked on and called off, 
     swap.load(3200)
     _ = swap.first.send(new_note(swap, 1, "herons"))
     expect ask_as(swap.first, :first) is none
-    vacant = Swap { ..swap, partner_number: 0 }
+    vacant = swap.without_second()
     expect vacant.move_on_from(:with_first) fails e and e.kind is :forbidden
 
     ann = swap.first.open_tab("/")
@@ -157,7 +156,7 @@ test "stepping out counts toward the three a week, whatever becomes of the roll"
     for name in ["Ann", "Cy", "Di"] {
       swap = swap_between(photographer(name), bo, :with_first)
       swap.step_out()
-      Swap { ..swap, partner_number: 0 }.move_as(swap.first, :with_first, :call_off, "Never mind.")
+      swap.without_second().move_as(swap.first, :with_first, :call_off, "Never mind.")
     }
 
     expect ask_as(bo, :second) fails e and e.message.contains("3 rolls in a week")
@@ -229,12 +228,10 @@ test "the first can only release a confirmed second while they're disabled" {
     swap = swap_at(:with_first)
     move_clock(24h * 8)
     (ann, lab) = (signed_in("Ann"), signed_in("admin"))
-    for is_disabled in [true, false] {
-      lab.send(Server.people.set_disabled(id_of(lab, "Bo"), is_disabled))
-    }
-
+    disable(lab, "Bo")
+    enable(lab, "Bo")
     expect swap.release_as(ann) fails e and e.kind is :forbidden
-    lab.send(Server.people.set_disabled(id_of(lab, "Bo"), true))
+    disable(lab, "Bo")
     expect mail_about([], () => swap.release_as(ann)) == []
   })
 }
@@ -249,7 +246,7 @@ test "staff release a second at any time before posting, unless they're on the r
       "Di: Roll 1: your partner has left, so don't post it.",
       "Bo: Roll 1: you've been released, and are no longer on it.",
     ]
-    vacant = Swap { ..swap, partner_number: 0 }
+    vacant = swap.without_second()
     expect vacant.release_as(kim) fails e and e.kind is :forbidden
     vacant.move_as(kim, :with_first, :call_off, "That's that.")
 

@@ -5,15 +5,14 @@ import server/two_worlds
 import ../share/stages { Stage }
 import ./cameras
 import ./counting
-import ./helpers/accounts { id_of, mailed_code }
+import ./helpers/accounts { disable, mailed_code }
 import ./helpers/frames { new_note, new_scan, scan_version }
 import ./helpers/swaps {
-  Swap, ask_as, holga, photographer, swap_at, swap_with_sam, taken_over, unconfirmed_swap,
+  Swap, ask_as, holga, photographer, stages_through, swap_at, swap_with_sam, unconfirmed_swap,
 }
 import ./journey
 import ./main { play }
 import ./notes
-import ./people
 import ./queue
 import ./reset
 import ./scans
@@ -69,7 +68,7 @@ pub fn pry(outsider: TestClient, id: Str, partner_number: Int = 1) {
 // Takes the roll from `from` to `to`, and lets the outsiders pry at each stage on the way.
 fn travel(swap: Swap, from: Stage, to: Stage, outsiders: [TestClient]) {
   last = if to is :called_off { from } else { to }
-  for stage in Stage.all[Int(from)..=Int(last)] {
+  for stage in stages_through(last, from: from) {
     for outsider in outsiders { pry(outsider, swap.id, swap.partner_number) }
     if stage != last { swap.move_on_from(stage) }
   }
@@ -171,7 +170,7 @@ test "nothing that staff call shows a note on a roll that they left, even once t
       () => swap.first.post_call(new_note(swap, frame, "Gulls")),
     )
     swap.step_out()
-    with_ed = Swap { ..taken_over(swap, photographer("Ed")), lab: swap.second }
+    with_ed = Swap { ..swap.taken_over_by(photographer("Ed")), lab: swap.second }
     _ = ask_as(with_ed.second, :second)
     travel(with_ed, :with_first, :developed, outsiders)
     go_about_other_business(cy)
@@ -272,12 +271,11 @@ test "nothing that a first photographer calls depends on an address that's withh
 
     // to show that the worlds differ, while he still can
     _ = swap.second.send(Server.addresses.mine())
-    if reason == "disabled" {
-      swap.lab.send(Server.people.set_disabled(id_of(swap.lab, "Bo"), true))
-    }
+    if reason == "disabled" { disable(swap.lab, "Bo") }
 
     if reason == "left" { swap.step_out() }
-    pry(swap.first, swap.id, if reason == "left" { 0 } else { 1 })
+    shown = if reason == "left" { swap.without_second() } else { swap }
+    pry(swap.first, swap.id, shown.partner_number)
     go_about_other_business(cy)
   })
 }

@@ -2,18 +2,16 @@ import tasks
 import test_tabs { css }
 import server/scenarios { TestClient, becomes_true, checkpoint, kill, move_clock, start }
 import ../share/film { Camera }
-import ../share/stages { Stage }
-import ./helpers/accounts { id_of, invited, signed_in }
+import ./helpers/accounts { disable, enable, invited, signed_in }
 import ./helpers/emails { mail_about }
 import ./helpers/frames { new_note, new_scan, notes_seen_by }
 import ./helpers/pages { search_for }
 import ./helpers/swaps {
-  Swap, ask_as, equipped, holga, olympus, pentax, photographer, swap_at, swap_between, taken_over,
-  with_third_second,
+  Swap, ask_as, equipped, holga, olympus, pentax, photographer, stages_before, swap_at,
+  swap_between, with_third_second,
 }
 import ./lab
 import ./main { play }
-import ./people
 import ./rolls
 import ./seconds
 
@@ -58,10 +56,10 @@ test "a roll takes the first in the queue who fits, and keeps its film and notes
     expect tab.count(css("address")) == 0
     expect tab.has_text(css(".advice"), "Carry on with the same roll, which will now go to Ed.")
 
-    with_ed = taken_over(swap, ed)
+    with_ed = swap.taken_over_by(ed)
     expect with_ed.move_on_from(:with_first) fails e and e.kind is :forbidden
     ed.send(Server.seconds.confirm(swap.id, 2))
-    for stage in Stage.all[..5] { with_ed.move_on_from(stage) }
+    with_ed.move_along(from: :with_first, to: :developed)
     swap.lab.send(new_scan(swap.id, "1.gif"))
     expect notes_seen_by(ed, swap) == ["1: herons/"]
       and ed.get("/scans/{swap.id}/1").status() == 200
@@ -154,10 +152,10 @@ test "a new second's seven days, and their week, run from when they join" {
     for name in ["Di", "Ed"] { _ = swap_between(photographer(name), cy, :with_first) }
 
     move_clock(24h * 7 - 1m)
-    expect taken_over(swap, cy).release_as(signed_in("Ann")) fails e and e.kind is :forbidden
+    expect swap.taken_over_by(cy).release_as(signed_in("Ann")) fails e and e.kind is :forbidden
     expect ask_as(signed_in("Cy"), :first) fails e and e.message.contains("3 rolls in a week")
     move_clock(1m)
-    taken_over(swap, cy).release_as(signed_in("Ann"))
+    swap.taken_over_by(cy).release_as(signed_in("Ann"))
   })
 }
 
@@ -167,10 +165,10 @@ test "a roll with three seconds counts once, and staff who left it can develop i
     swap = swap_at(:with_first)
     _ = swap.first.send(new_note(swap, 1, "herons"))
     swap.release_as(swap.lab)
-    with_sam = taken_over(swap, equipped(invited("sam", :staff).0, "sam"))
+    with_sam = swap.taken_over_by(equipped(invited("sam", :staff).0, "sam"))
     _ = ask_as(with_sam.second, :second)
     with_sam.step_out("Too busy")
-    with_cy = taken_over(with_sam, photographer("Cy"))
+    with_cy = with_sam.taken_over_by(photographer("Cy"))
     _ = ask_as(with_cy.second, :second)
 
     for name in ["Di", "Ed"] {
@@ -180,7 +178,7 @@ test "a roll with three seconds counts once, and staff who left it can develop i
     expect ask_as(swap.first, :first) fails e and e.message.contains("3 rolls in a week")
 
     by_sam = Swap { ..with_cy, lab: with_sam.second }
-    for stage in Stage.all[..5] {
+    for stage in stages_before(:developed) {
       by_sam.move_on_from(stage)
       expect notes_seen_by(with_sam.second, swap).is_empty()
     }
@@ -214,24 +212,20 @@ test "if three people ask as a second steps out, just one of them gets the roll"
 
 // ## A disabled first
 
-fn set_ann_disabled(swap: Swap, is_disabled: Bool) {
-  swap.lab.send(Server.people.set_disabled(id_of(swap.lab, "Ann"), is_disabled))
-}
-
 test "a roll is passed over until its first is enabled, unless it's called off meanwhile" {
   is_called_off = each(false, true)
   play(() => {
     swap = swap_at(:with_first)
     swap.step_out()
-    set_ann_disabled(swap, true)
+    disable(swap.lab, "Ann")
     _ = queued("Cy")
     kill()
     start([])
     if is_called_off {
-      Swap { ..swap, partner_number: 0 }.move_as(swap.lab, :with_first, :call_off, "She's gone.")
+      swap.without_second().move_as(swap.lab, :with_first, :call_off, "She's gone.")
     }
 
-    mail = mail_about(["Ann", "Cy"], () => set_ann_disabled(swap, false))
+    mail = mail_about(["Ann", "Cy"], () => enable(swap.lab, "Ann"))
     if is_called_off {
       expect mail == [] and seconds_of(swap) == ["Nobody"] and queue_of(swap) == ["Cy"]
     } else {
@@ -245,11 +239,11 @@ test "enabling a first fills the rolls that have waited longest, and sends them 
   play(() => {
     ann = photographer("Ann")
     swaps = ["Bo", "Cy", "Di"].map(name => swap_between(ann, photographer(name), :with_first))
-    set_ann_disabled(swaps[0], true)
+    disable(swaps[0].lab, "Ann")
     _ = (queued("Ed"), queued("Flo"))
     for i in [2, 0, 1] { swaps[i].step_out() }
 
-    expect mail_about(["Ann", "Ed", "Flo"], () => set_ann_disabled(swaps[0], false)) == [
+    expect mail_about(["Ann", "Ed", "Flo"], () => enable(swaps[0].lab, "Ann")) == [
       "Ann: Rolls 3, 1: we've found you new partners.",
       "Ed: Roll 3: {please_confirm}",
       "Flo: Roll 1: {please_confirm}",
@@ -308,14 +302,15 @@ test "nothing gives a fourth second from the queue to a roll" {
     expect queue_of(swap) == ["Fay"] and mail[0] == "Ann: Roll 1: {no_partner}"
     later = mail_about([], () => {
       swap.load(100)
-      for is_disabled in [true, false] { set_ann_disabled(swap, is_disabled) }
+      disable(swap.lab, "Ann")
+      enable(swap.lab, "Ann")
       kill()
       start([])
     })
 
     expect later == [] and queue_of(swap) == ["Fay"]
 
-    (ann, vacant) = (signed_in("Ann"), Swap { ..swap, partner_number: 0 })
+    (ann, vacant) = (signed_in("Ann"), swap.without_second())
     details = ann.send(Server.rolls.one(swap.id))
     expect details.film.speed == 100 and details.confirmation_deadline is none
     for person in [ann, swap.lab] {
@@ -328,7 +323,7 @@ test "a first who releases a disabled third second is told on their page, and no
     with test_tabs {
   play(() => {
     swap = with_third_second(swap_at(:with_first))
-    swap.lab.send(Server.people.set_disabled(id_of(swap.lab, "Di"), true))
+    disable(swap.lab, "Di")
     expect mail_about([], () => swap.release_as(swap.first)) == []
     ann = swap.first.open_tab("/rolls/{swap.id}")
     expect ann.is_visible("This roll has lost 3 partners, so no partner is coming. Call it off.")
@@ -340,7 +335,7 @@ test "a third second who stays is sent the roll, and it's developed as usual" {
   play(() => {
     swap = with_third_second(swap_at(:with_first))
     expect swap.first.send(Server.rolls.one(swap.id)).send_to?.address == "1 Di Street"
-    for stage in Stage.all[..5] { swap.move_on_from(stage) }
+    swap.move_along(from: :with_first, to: :developed)
     expect swap.second.send(Server.rolls.one(swap.id)).summary.stage is :developed
   })
 }

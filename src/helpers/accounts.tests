@@ -44,9 +44,18 @@ pub fn invited(name: Str, role: Role = :member) -> (TestClient, Text) {
   (signed_in(name), id_of(admin, name))
 }
 
-pub fn id_of(staff: TestClient, name: Str) -> Text {
+fn id_of(staff: TestClient, name: Str) -> Text {
   everyone = staff.send(Server.people.list())
   copy (everyone.first_where(it => it.email == "{name}@example.com") else panic("not listed")).id
+}
+
+pub fn disable(staff: TestClient, name: Str) {
+  staff.send(Server.people.set_disabled(id_of(staff, name), true))
+}
+
+// Disabling signed them out, so they need `signed_in` again.
+pub fn enable(staff: TestClient, name: Str) {
+  staff.send(Server.people.set_disabled(id_of(staff, name), false))
 }
 
 pub fn join_by_form(tab: BrowserTab, name: Str) {

@@ -62,7 +62,7 @@ pub fn swap_between(first: TestClient, second: TestClient, stage: Stage) -> Swap
   _ = ask_as(first, :first)
   id = ask_as(second, :second) else panic("they suit each other")
   swap = Swap { first, second, lab: signed_in("admin"), id }
-  for earlier in Stage.all[..Int(stage)] { swap.move_on_from(earlier) }
+  swap.move_along(from: :with_first, to: stage)
   swap
 }
 
@@ -81,17 +81,20 @@ pub fn unconfirmed_swap() -> Swap {
 }
 
 // The same roll, now that this person has become its next second.
-pub fn taken_over(swap: Swap, second: TestClient) -> Swap {
-  Swap { ..swap, second, partner_number: swap.partner_number + 1 }
+pub fn Swap.taken_over_by(self, second: TestClient) -> Swap {
+  Swap { ..self, second, partner_number: @partner_number + 1 }
 }
+
+// The same roll, as a page shows it while it has no second.
+pub fn Swap.without_second(self) -> Swap { Swap { ..self, partner_number: 0 } }
 
 // Bo steps out and Cy is released, so Di is the roll's third second.
 pub fn with_third_second(swap: Swap) -> Swap {
   swap.step_out()
-  with_cy = taken_over(swap, photographer("Cy"))
+  with_cy = swap.taken_over_by(photographer("Cy"))
   expect ask_as(with_cy.second, :second) == swap.id
   with_cy.release_as(swap.lab)
-  with_di = taken_over(with_cy, photographer("Di"))
+  with_di = with_cy.taken_over_by(photographer("Di"))
   expect ask_as(with_di.second, :second) == swap.id
   with_di
 }
@@ -102,6 +105,20 @@ pub fn Swap.taking(self, turn: Turn) -> TestClient {
   if turn is :first { @first } else { @second }
 }
 
+// The stages of a journey that goes to plan, in order.
+pub fn stages_before(end: Stage, from: Stage = :with_first) -> List<Stage> {
+  Stage.all.filter(stage => Int(from) <= Int(stage) < Int(end))
+}
+
+pub fn stages_through(last: Stage, from: Stage = :with_first) -> List<Stage> {
+  stages_before(last, from: from) + [last]
+}
+
+pub fn Swap.move_along(self, from: Stage, to: Stage) {
+  for stage in stages_before(to, from: from) { @move_on_from(stage) }
+}
+
+// Makes the usual next move, as whoever usually does.
 pub fn Swap.move_on_from(self, stage: Stage) {
   match stage {
     :with_first => @move_as(@first, stage, :send_on)

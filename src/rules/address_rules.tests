@@ -24,7 +24,7 @@ test "each first who may see an address is warned of a change, and nobody else" 
   expect who_may_move(shown, "9 New Road", false) == ""
   expect who_may_move(shown, "1 Quay Street", true) == ""
 
-  var withheld = Stage.all[1..].map(with_roll)
+  var withheld = Stage.all.filter(it => it is not :with_first).map(with_roll)
   for roll in [unconfirmed(), vacant([departure("bo")]), sample_roll(:with_first, "ann", "bo")] {
     var db = State {}
     db.rolls.put("roll", roll)

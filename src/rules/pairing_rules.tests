@@ -1,7 +1,7 @@
 import system { FakeDisk }
 import server/rules
 import ../../share/stages { Stage }
-import ../helpers/swaps { olympus, pentax, taken_over }
+import ../helpers/swaps { olympus, pentax }
 import ../pairing { Pairing }
 import ../roll { Departure }
 import ../state { KitItem, Request, database, store_options }
