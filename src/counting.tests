@@ -1,11 +1,11 @@
 import calls { Edit, ExportCall }
-import tasks
 import test_tabs { BrowserTab, css }
 import server/scenarios { TestClient, becomes_true, kill, start, wait }
 import ../share/stages { Stage }
 import ./helpers/accounts { invited, joined }
 import ./helpers/emails { mail_about }
-import ./helpers/frames { new_note, new_scan, notes_seen_by, scan_version }
+import ./helpers/frames { new_note, new_scan, notes_seen_by, scan_version, scans_seen_by }
+import ./helpers/races { is_accepted, race }
 import ./helpers/swaps {
   Swap, holga, photographer, stages_before, swap_at, swap_between, swap_with_sam,
 }
@@ -32,11 +32,6 @@ fn frames_seen_by(person: TestClient, swap: Swap) -> Int {
 // Ann's, Bo's and the lab's.
 fn frames_seen(swap: Swap) -> List<Int> {
   [swap.first, swap.second, swap.lab].map(person => frames_seen_by(person, swap))
-}
-
-fn scans_seen_by(person: TestClient, swap: Swap) -> List<Int> {
-  frames = person.send(Server.notes.sheet(swap.id)).frames
-  frames.filter(frame => frame.scan is not none).map(frame => frame.number)
 }
 
 test "an added frame takes a scan, and adding it isn't news or a move" {
@@ -171,17 +166,11 @@ test "a roll isn't shortened past a note, and only those who may see the note ca
 
 // ## At the same time
 
-// Returns whether each call was accepted.
-fn race(calls: [(TestClient, ExportCall<()>)]) -> List<Bool> {
-  replies =
-    simulate(only: [], () => tasks.map_index(calls.size, i => calls[i].0.post_call(calls[i].1)))
-  replies.map(reply => reply.status() == 200)
-}
-
 test "of two corrections that are sent at once, one is saved and one refused" {
   play(() => {
     (swap, (lee, _)) = (swap_at(:at_lab), invited("lee", :staff))
-    accepted = race([(swap.lab, correction(swap, 40)), (lee, correction(swap, 38))])
+    rivals = [swap.lab.new_call(correction(swap, 40)), lee.new_call(correction(swap, 38))]
+    accepted = race(rivals).map(is_accepted)
     expect accepted[0] != accepted[1]
     expect frames_seen_by(lee, swap) == if accepted[0] { 40 } else { 38 }
   })
@@ -190,7 +179,8 @@ test "of two corrections that are sent at once, one is saved and one refused" {
 test "if a scan arrives as its frame is taken away, just one of them succeeds" {
   play(() => {
     (swap, (lee, _)) = (swap_at(:at_lab), invited("lee", :staff))
-    accepted = race([(swap.lab, correction(swap, 24)), (lee, new_scan(swap.id, "30.gif"))])
+    rivals = [swap.lab.new_call(correction(swap, 24)), lee.new_call(new_scan(swap.id, "30.gif"))]
+    accepted = race(rivals).map(is_accepted)
     expect accepted[0] != accepted[1]
     expect frames_seen_by(lee, swap) == if accepted[0] { 24 } else { 36 }
     expect scans_seen_by(lee, swap).has(30) == accepted[1]

@@ -1,9 +1,10 @@
-import tasks
 import test_tabs { css }
-import server/scenarios { checkpoint, kill, start, wait }
+import server/scenarios { checkpoint, kill, start }
 import ../share/turns { Turn }
 import ./helpers/accounts { invited, joined }
+import ./helpers/emails { mail_about }
 import ./helpers/frames { new_note, new_scan, notes_seen_by, scan_version }
+import ./helpers/races { is_accepted, race }
 import ./helpers/swaps { stages_through, swap_at, swap_with_sam }
 import ./main { play }
 import ./roles { Role }
@@ -68,16 +69,12 @@ test "the lab can't write off a roll that has arrived since its screen was drawn
 test "if one posts the roll as the lab calls it off, just one of them succeeds" {
   play(() => {
     swap = swap_at(:with_first)
-    moves = [(swap.first, Move.send_on), (swap.lab, Move.call_off)]
-    seen = Seen.of(Position { id: swap.id, stage: :with_first })
-    replies = simulate(
-      only: [],
-      () => tasks.map_index(
-        2,
-        i => moves[i].0.post_call(Server.journey.advance(seen, 1, moves[i].1, "Now.")),
-      ),
-    )
-    expect replies.count(reply => reply.status() == 200) == 1
+    replies = race([
+      swap.first.new_call(swap.moving(:with_first, :send_on, "Now.")),
+      swap.lab.new_call(swap.moving(:with_first, :call_off, "Now.")),
+    ])
+
+    expect replies.count(is_accepted) == 1
   })
 }
 
@@ -152,15 +149,14 @@ test "the lab checks in a roll whose second photographer has gone quiet, if it s
   play(() => {
     swap = swap_at(stage)
     _ = swap.first.send(new_note(swap, 1, "herons"))
-    wait(20s)
     since = checkpoint()
-    expect swap.move_as(swap.lab, stage, :check_in, " ") fails e and e.field == "message"
-    swap.move_as(swap.lab, stage, :check_in, "Came in today's post")
-    wait(20s)
-    for name in ["Ann", "Bo"] {
-      expect since.outgoing_calls("MAIL {name}@example.com").size == 1
-    }
+    mail = mail_about(["Ann", "Bo"], () => {
+      expect swap.move_as(swap.lab, stage, :check_in, " ") fails e and e.field == "message"
+      swap.move_as(swap.lab, stage, :check_in, "Came in today's post")
+    })
 
+    news = "Roll 1: the lab has checked it in, though it wasn't marked sent to them."
+    expect mail == ["Ann: {news}", "Bo: {news}"]
     expect since.places_reached("today's post").is_empty()
 
     events = swap.second.send(Server.rolls.one(swap.id)).events
@@ -210,18 +206,14 @@ test "the page warns the lab, and then shows no step that nobody took" with test
 test "if the lab checks a roll in as its holder marks it sent, the history has just the one that won" {
   play(() => {
     swap = swap_at(:with_second)
-    moves = [(swap.second, Move.send_on), (swap.lab, Move.check_in)]
-    seen = Seen.of(Position { id: swap.id, stage: :with_second })
-    replies = simulate(
-      only: [],
-      () => tasks.map_index(
-        2,
-        i => moves[i].0.post_call(Server.journey.advance(seen, 1, moves[i].1, "Now.")),
-      ),
-    )
-    expect replies.count(reply => reply.status() == 200) == 1
+    replies = race([
+      swap.second.new_call(swap.moving(:with_second, :send_on, "Now.")),
+      swap.lab.new_call(swap.moving(:with_second, :check_in, "Now.")),
+    ])
+
+    expect replies.count(is_accepted) == 1
     events = swap.first.send(Server.rolls.one(swap.id)).events
     expect events[3..].map(it => "{it.stage.name} {it.name}")
-      == [if replies[0].status() == 200 { "to_lab Bo" } else { "at_lab Admin" }]
+      == [if is_accepted(replies[0]) { "to_lab Bo" } else { "at_lab Admin" }]
   })
 }

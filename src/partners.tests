@@ -7,6 +7,7 @@ import ../share/turns { Wish }
 import ./addresses
 import ./cameras
 import ./helpers/accounts { disable, enable, invited, signed_in }
+import ./helpers/races { is_accepted, race }
 import ./helpers/swaps { Swap, ask_as, holga, olympus, pentax, photographer }
 import ./journey { Position }
 import ./lab
@@ -403,12 +404,9 @@ test "someone who leaves as a partner asks is either paired or gone, and not bot
     (ann, bo) = (photographer("ann"), photographer("bo"))
     _ = ask_as(ann, :first)
     asking = Server.queue.ask(:second, bo.send(Server.cameras.mine()).map(own => own.id))
-    replies = simulate(only: [], () => tasks.map_index(2, i => {
-      if i == 0 { ann.post_call(Server.queue.leave()) } else { bo.post_call(asking) }
-    }))
-
-    has_left = replies[0].status() == 200
-    expect replies[1].status() == 200
+    replies = race([ann.new_call(Server.queue.leave()), bo.new_call(asking)])
+    has_left = is_accepted(replies[0])
+    expect is_accepted(replies[1])
     expect ann.send(Server.rolls.mine()).is_empty() == has_left
     expect (bo.send(Server.queue.mine()) is not none) == has_left
   })

@@ -1,8 +1,9 @@
 import test_tabs { css }
-import server/scenarios { anonymous, becomes_true, checkpoint, kill, last_as_reply, start, wait }
+import server/scenarios { anonymous, becomes_true, checkpoint, kill, start }
 import ../share/stages { Move, Stage }
 import ./account
 import ./helpers/accounts { disable, enable, invited, joined, mailed_code, signed_in }
+import ./helpers/emails { checkpoint_after_mail, mail_about }
 import ./helpers/swaps { ask_as, photographer, swap_at }
 import ./main { play }
 import ./people
@@ -64,28 +65,30 @@ test "an admin deletes an invitation, which frees its address" with scenarios, t
 
 // ## A disabled partner
 
+const unavailable = "your partner is unavailable, so don't post it."
+
 test "nobody is told to post a roll to a disabled account" with scenarios, test_tabs {
   play(() => {
     swap = swap_at(:with_first)
-    wait(20s)
-    since = checkpoint()
-    for _ in 0..2 { disable(swap.lab, "Bo") }
-    wait(20s)
+    since = checkpoint_after_mail()
+    mail = mail_about(["Ann"], () => {
+      for _ in 0..2 { disable(swap.lab, "Bo") }
+    })
+
+    expect mail == ["Ann: Roll 1: {unavailable}"]
     tab = swap.first.open_tab("/rolls/{swap.id}")
     expect not tab.received_text().contains("1 Bo Street")
     expect tab.has_text(css(".next-step"), "Bo is unavailable, so don't post the roll.")
     expect not tab.screen().contains("Load a fresh roll") and not tab.is_visible("Send it to")
     expect tab.texts(css(".moves button")) == ["Mark as sent", "Call it off", "Release the second"]
 
-    enable(swap.lab, "Bo")
-    expect becomes_true(15s, () => tab.texts(css("address")) == ["1 Bo Street"])
-    expect tab.screen().contains("Load a fresh roll") and not tab.screen().contains("unavailable")
+    later = mail_about([], () => {
+      enable(swap.lab, "Bo")
+      expect becomes_true(15s, () => tab.texts(css("address")) == ["1 Bo Street"])
+    })
 
-    wait(20s)
-    mail = since.outgoing_calls("MAIL")
-    expect mail.size == 1 and since.outgoing_calls("MAIL Ann@example.com").size == 1
-    expect last_as_reply(mail).body.lines()[0]
-      == "Roll 1: your partner is unavailable, so don't post it."
+    expect tab.screen().contains("Load a fresh roll") and not tab.screen().contains("unavailable")
+    expect later == [] and since.outgoing_calls("MAIL").size == 1
     expect since.places_reached("1 Bo Street").is_empty()
   })
 }
@@ -117,18 +120,14 @@ test "disabling someone warns everyone who has yet to post to them, and nobody e
       ask_as(swap.second, :first),
       ask_as(di, :second),
     )
-    wait(20s)
-    since = checkpoint()
-    disable(swap.lab, "Bo")
-    wait(20s)
+    anns: List<Text> = if stage is :with_first { ["Ann: Roll 1: {unavailable}"] } else { [] }
+    expect mail_about(["Ann", "Cy", "Di"], () => disable(swap.lab, "Bo"))
+      == anns + ["Cy: Roll 2: {unavailable}"]
 
-    expected = [stage is :with_first, true, false]
-    expect ["Ann", "Cy", "Di"].map(name => since.outgoing_calls("MAIL {name}@example.com").size)
-      == expected.map(is_warned => if is_warned { 1 } else { 0 })
     warned = [swap.first, cy, di].map(person => {
       person.send(Server.rolls.one(person.send(Server.rolls.mine())[0].id)).must_not_post
     })
 
-    expect warned == expected
+    expect warned == [stage is :with_first, true, false]
   })
 }

@@ -4,7 +4,7 @@ import server/scenarios {
 }
 import ../share/stages { Move }
 import ./helpers/accounts { disable }
-import ./helpers/emails { latest_mail }
+import ./helpers/emails { checkpoint_after_mail, latest_mail, mail_about }
 import ./helpers/frames { new_note }
 import ./helpers/swaps {
   Swap, ask_as, move_house, photographer, stages_before, swap_at, unconfirmed_swap,
@@ -38,13 +38,11 @@ test "calling a roll off emails whoever didn't do it" with scenarios {
   by_lab = each(true, false)
   play(() => {
     swap = swap_at(:with_first)
-    wait(20s)
-    since = checkpoint()
-    swap.move_as(if by_lab { swap.lab } else { swap.first }, :with_first, :call_off, "It's jammed.")
-    wait(20s)
+    caller = if by_lab { swap.lab } else { swap.first }
+    mail =
+      mail_about(["Bo", "Ann"], () => swap.move_as(caller, :with_first, :call_off, "It's jammed."))
     news = "Roll 1: it has been called off."
-    expect latest_mail("Bo", since)[0] == news
-    expect latest_mail("Ann", since)[0] == if by_lab { news } else { "-" }
+    expect mail == if by_lab { ["Bo: {news}", "Ann: {news}"] } else { ["Bo: {news}"] }
   })
 }
 
@@ -93,8 +91,7 @@ test "after an outage, a first's last email says not to post the roll" with scen
   (is_disabled, restarts) = (each(false, true), each(false, true))
   play(() => {
     swap = unconfirmed_swap()
-    wait(20s)
-    since = checkpoint()
+    since = checkpoint_after_mail()
     set_peer("smtp", :down)
     swap.second.send(Server.seconds.confirm(swap.id, 1))
     wait(10s)
@@ -116,8 +113,7 @@ test "trouble with one person's mail holds up nobody else's" with scenarios {
   status = each(451, 421, 554)
   play(() => {
     swap = unconfirmed_swap()
-    wait(20s)
-    since = checkpoint()
+    since = checkpoint_after_mail()
     answer_for_ann(status)
     swap.second.send(Server.seconds.confirm(swap.id, 1))
     for number in 2..12 { move_house(swap.second, "{number} Bo Street") }
@@ -132,8 +128,7 @@ test "an email that's refused for good doesn't hold up the next" with scenarios 
   status = each(550, 554)
   play(() => {
     swap = unconfirmed_swap()
-    wait(20s)
-    since = checkpoint()
+    since = checkpoint_after_mail()
     answer_for_ann(status)
     swap.second.send(Server.seconds.confirm(swap.id, 1))
     wait(20s)
@@ -149,8 +144,7 @@ test "a refusal that may only be a sending limit is tried again, if it holds not
     with scenarios {
   play(() => {
     swap = unconfirmed_swap()
-    wait(20s)
-    since = checkpoint()
+    since = checkpoint_after_mail()
     answer_for_ann(554)
     swap.second.send(Server.seconds.confirm(swap.id, 1))
     wait(20m)
@@ -166,8 +160,7 @@ test "an email that's put off is given up after three days, and the next then ha
   hours = each(71, 73)
   play(() => {
     swap = unconfirmed_swap()
-    wait(20s)
-    since = checkpoint()
+    since = checkpoint_after_mail()
     answer_for_ann(451)
     swap.second.send(Server.seconds.confirm(swap.id, 1))
     swap.step_out()
@@ -183,8 +176,7 @@ test "news that comes while an earlier email is being tried again is sent after 
     with scenarios {
   play(() => {
     swap = unconfirmed_swap()
-    wait(20s)
-    since = checkpoint()
+    since = checkpoint_after_mail()
     answer_for_ann(451)
     swap.second.send(Server.seconds.confirm(swap.id, 1))
     wait(20s)
@@ -259,8 +251,7 @@ test "whatever the relay does, nobody is sent older news after newer" (
   set_time_limit(5m)
   play(() => {
     (swap, cy) = (unconfirmed_swap(), photographer("Cy"))
-    wait(20s)
-    since = checkpoint()
+    since = checkpoint_after_mail()
     for line, (relay, pause) in troubles {
       set_relay(relay)
       act_out(line, swap, cy)
@@ -288,8 +279,7 @@ test "whatever else fails, each email arrives, in order" with scenarios {
   set_time_limit(5m)
   play(() => {
     (swap, cy) = (unconfirmed_swap(), photographer("Cy"))
-    wait(20s)
-    since = checkpoint()
+    since = checkpoint_after_mail()
     set_relay(:down)
     for line in 0..3 { act_out(line, swap, cy) }
     mend_relay()

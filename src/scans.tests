@@ -1,9 +1,11 @@
-import tasks
 import test_tabs { css }
 import server/scenarios { anonymous, becomes_true, wait }
 import ./helpers/accounts { invited, joined }
-import ./helpers/frames { drop_scans, gif_marked, new_note, new_scan, scan_version, tiny_gif }
+import ./helpers/frames {
+  drop_scans, gif_marked, new_note, new_scan, scan_version, scans_seen_by, tiny_gif,
+}
 import ./helpers/pages { confirm_move }
+import ./helpers/races { is_accepted, race }
 import ./helpers/swaps { Swap, ask_as, photographer, swap_at }
 import ./main { play }
 import ./notes
@@ -147,11 +149,6 @@ fn seventh_roll() -> Swap {
   swap_at(:at_lab)
 }
 
-fn scanned_frames(swap: Swap) -> List<Int> {
-  frames = swap.lab.send(Server.notes.sheet(swap.id)).frames
-  frames.filter(frame => frame.scan is not none).map(frame => frame.number)
-}
-
 test "a scan goes to the frame that its name gives, or is refused by name" with scenarios {
   play(() => {
     swap = seventh_roll()
@@ -169,7 +166,7 @@ test "a scan goes to the frame that its name gives, or is refused by name" with 
         and e.message.contains(why)
     }
 
-    expect scanned_frames(swap) == []
+    expect scans_seen_by(swap.lab, swap) == []
     var expected = List<Int>()
     accepted = [
       ("roll7-12.jpg", 12),
@@ -181,7 +178,7 @@ test "a scan goes to the frame that its name gives, or is refused by name" with 
     for (name, number) in accepted {
       swap.lab.send(new_scan(swap.id, name))
       expected.push(number)
-      expect scanned_frames(swap) == expected.sorted()
+      expect scans_seen_by(swap.lab, swap) == expected.sorted()
     }
   })
 }
@@ -195,7 +192,7 @@ test "a misleading name is taken at its word" with scenarios {
     for (name, number) in accepted {
       swap.lab.send(new_scan(swap.id, name))
       expected.push(number)
-      expect scanned_frames(swap) == expected
+      expect scans_seen_by(swap.lab, swap) == expected
     }
 
     expect swap.lab.send(new_scan(swap.id, "stroll-12.jpg")) fails e
@@ -266,7 +263,7 @@ test "whatever a file is called, it's saved as the frame that it means or not at
     swap = swap_at(:at_lab)
     for name in names {
       reply = swap.lab.post_call(new_scan(swap.id, name.text()))
-      saved = scanned_frames(swap)
+      saved = scans_seen_by(swap.lab, swap)
       expect (name.text(), saved) == (name.text(), name.frames_on_roll_one())
       expect if saved.is_empty() { reply.contains(name.text()) } else { reply.status() == 200 }
       for number in saved {
@@ -324,11 +321,11 @@ test "of two files for one frame that are sent at once, one is saved and one ref
     (senders, marks) = ([swap.lab, invited("kim", :staff).0], ["mine", "kim's"])
     if has_scan { swap.lab.send(new_scan(swap.id, "1.gif", gif_marked("old"))) }
     replacing = swap.lab.send(Server.notes.sheet(swap.id)).frames[0].scan
-    replies = simulate(only: [], () => tasks.map_index(2, i => {
-      senders[i].post_call(new_scan(swap.id, "1.gif", gif_marked(marks[i]), replacing))
+    replies = race([0, 1].map(i => {
+      senders[i].new_call(new_scan(swap.id, "1.gif", gif_marked(marks[i]), replacing))
     }))
 
-    winner = replies.find_where(reply => reply.status() == 200) else panic("neither was saved")
+    winner = replies.find_where(is_accepted) else panic("neither was saved")
     expect mark_on(swap, 1) == marks[winner] and replies[1 - winner].contains("weren't asked about")
   })
 }

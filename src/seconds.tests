@@ -1,5 +1,4 @@
 import calls { Edit }
-import tasks
 import test_tabs { css }
 import server/scenarios { becomes_true, checkpoint, last_as_reply, move_clock }
 import ../share/stages { Move }
@@ -9,6 +8,7 @@ import ./helpers/accounts { disable, enable, invited, signed_in }
 import ./helpers/emails { mail_about }
 import ./helpers/frames { new_note, notes_seen_by }
 import ./helpers/pages { search_for }
+import ./helpers/races { is_accepted, race }
 import ./helpers/swaps {
   ask_as, olympus, photographer, swap_at, swap_between, swap_with_sam, unconfirmed_swap,
 }
@@ -182,14 +182,12 @@ test "a roll isn't sent or called off from a page that showed a partner who has 
 test "if the first posts the roll as the second steps out, just one of them succeeds" {
   play(() => {
     swap = swap_at(:with_first)
-    won = simulate(only: [], () => tasks.map_index(2, i => {
-      (if i == 0 { swap.move_on_from(:with_first) } else { swap.step_out() }) catch _ {
-        return false
-      }
+    replies = race([
+      swap.first.new_call(swap.moving(:with_first, :send_on)),
+      swap.second.new_call(Server.seconds.step_out(swap.id, 1, "Moving house")),
+    ])
 
-      true
-    }))
-
+    won = replies.map(is_accepted)
     roll = swap.first.send(Server.rolls.one(swap.id)).summary
     expect won == [roll.stage is :to_second, roll.second is none] and won[0] != won[1]
   })

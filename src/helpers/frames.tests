@@ -50,3 +50,9 @@ pub fn drop_scans(tab: BrowserTab, names: [Text]) {
 pub fn scan_version(person: TestClient, id: Str, number: Int) -> Text {
   person.send(Server.notes.sheet(id)).frames[number - 1].scan else ""
 }
+
+// The frames that have one.
+pub fn scans_seen_by(person: TestClient, swap: Swap) -> List<Int> {
+  frames = person.send(Server.notes.sheet(swap.id)).frames
+  frames.filter(frame => frame.scan is not none).map(frame => frame.number)
+}

@@ -1,5 +1,5 @@
 // Setting up a roll, and moving it along.
-import calls { Edit, Seen }
+import calls { Edit, ExportCall, Seen }
 import server/scenarios { TestClient }
 import ../../share/film { Camera }
 import ../../share/stages { Move, Stage }
@@ -130,9 +130,11 @@ pub fn Swap.move_on_from(self, stage: Stage) {
 }
 
 pub fn Swap.move_as(self, person: TestClient, stage: Stage, move: Move, message: Str = "") {
-  person.send(
-    Server.journey.advance(Seen.of(Position { id: @id, stage }), @partner_number, move, message)
-  )
+  person.send(@moving(stage, move, message))
+}
+
+pub fn Swap.moving(self, stage: Stage, move: Move, message: Str = "") -> ExportCall<()> {
+  Server.journey.advance(Seen.of(Position { id: @id, stage }), @partner_number, move, message)
 }
 
 pub fn Swap.step_out(self, reason: Str = "Moving house") {
