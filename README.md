@@ -1,138 +1,105 @@
 # Two Photographers, One Roll
 
-A film lab's double exposure exchange, written in Stet. Customers list their cameras and choose a turn, and the app pairs each with a stranger whose camera takes the same film. It follows the roll through both cameras to the lab. Each photographer keeps secret notes by frame, which appear side by side, with the lab's scans, once the roll is developed. NOTES.md has the rules.
+This web app runs a film lab's double exposure exchange. One photographer, called the *first*, shoots a roll and posts it to a stranger, the *second*, who shoots over the same frames and sends it to the lab. The app pairs people whose cameras take the same film, and follows the roll on its way. Each of them keeps secret notes by frame, which appear side by side once the roll is developed.
 
-    ADMIN_EMAIL=you@example.com ADMIN_PASSWORD=a-long-password stet run --watch
+The *lab* is everyone with the staff or admin role. Staff can invite members and disable them. Admins also give roles, and can demote or disable each other. NOTES.md has the app's rules.
 
-That serves it at http://127.0.0.1:8081, prints the mail that it would send, and needs Node 22.15 or later. The two settings are optional, and add the lab's first admin. To try a swap, join as two more people.
+## Running one swap
+You need Stet, and Node 22.15 or later. Run this in the project's folder:
 
-Staff and admins are the lab. Staff can invite members and disable them. Admins give roles, and can demote or disable each other. Staff who shoot a roll need a colleague to check it in, scan it, correct its frames and mark it developed.
+    ADMIN_EMAIL=admin@example.com ADMIN_PASSWORD=a-long-password stet run --watch
 
-Anyone can join, with no approval, and a first photographer sees their partner's postal address as soon as they're paired, or once a partner from the queue has confirmed. So anyone can be the stranger who sees it, as the address form warns. The limit of three rolls a week is for each account, and one mailbox can open many, as me+1@, me+2@ and so on. To close joining, set `anyone_may_join` to false in share/joining.stet, and build and deploy again. Staff then invite each new member from People, and existing accounts stay.
+Then open http://127.0.0.1:8081. The app saves its data in data/, and prints each email in the terminal instead of sending it. You'll play three people, so use a browser profile for each, or sign out and in again between them.
 
-## When a second drops out
-A second who is taken from the queue has to confirm before the roll can be posted to them. Until it's marked sent, they can step out or be released. The roll then keeps its number, film and notes, and goes to the next person who fits.
+1. **Ann joins.** Press "Create an account", enter ann@example.com, the name Ann and the password a-long-password, and press "Join". Copy the code that's printed under "Your code to join" into the form, and press "Join" again.
+2. **Ann lists a camera.** Open "Kit" and press "Add a camera". Enter Pentax K1000, and press "Add to my kit".
+3. **Ann asks for a partner.** Open "Rolls", choose "Go first" and press "Find me a partner". The page says "You're in the queue".
+4. **Bo joins** as bo@example.com, and lists a Nikon FM2 in the same way. The roll will be posted to him, so he also enters 1 Quay Street in his kit and presses "Save address".
+5. **Bo asks for a partner,** choosing "Go second". He's paired at once, and his page lists "Roll 1 with Ann".
+6. **Ann shoots the roll.** She opens "Roll 1 with Bo", which shows his address. She presses frame 1, writes "Gulls over the harbor" and presses "Save". Then she presses "Mark as sent" and "Confirm".
+7. **Bo shoots over it.** He opens the roll, and presses "It's arrived" and "Confirm". He writes "Neon in the rain" on frame 1, where he can't see Ann's note. Then he presses "Mark as sent" and "Confirm".
+8. **The lab develops it.** Sign in as admin@example.com with a-long-password, and open "Lab desk" and then "Roll 1". Press "Check it in" and "Confirm", and add any scans. Then press "Mark developed" and "Confirm".
 
-A roll has three seconds at most. Once three have left, it gets no other, and pairing carries on without it. It keeps its film and notes, and the first photographer and the lab are told to call it off. A roll from before this limit keeps the second that it has. If it had already lost three, only its page and the desk say so.
+Ann and Bo now see both notes under "What you both saw". The lab never sees either. src/walkthrough.tests takes these same steps.
 
-The app only knows where the film is from what people mark. If it had already gone, unmarked, to someone who then left, the roll is still offered to a new partner, and can't be marked sent to the old one or checked in. The first photographer has to call it off, and its notes then stay secret. A first who has seen an address may also remember it after its owner has left.
+Had Bo asked first and waited in the queue, he would have had to press "I'm still in" before Ann saw his address. Until the roll is posted, a second can step out or be released, and the roll then goes to the next person who fits.
 
-## When a second changes their address
-Each first who may see the address at that moment is emailed, and their page warns them until they mark the roll sent or that second leaves. A roll that's already in the post goes to the old address. Once it's marked sent, its first isn't told of a change.
-
-## Correcting the number of frames
-While a roll is at the lab or developed, staff who aren't on it can correct its number of frames, beside its scans. The number can't go below a scan. It can go below a note, since refusing would tell the lab that the note is there. The roll then still runs to that note for whoever may see it, and their page gives the lab's count too.
-
-## Naming scans
-A scan's frame is the last number in its file's name, so "roll7-12.jpg" and "IMG_0012.jpg" are both frame 12. Leading zeros don't matter. There are two exceptions:
-- A number straight after "roll", in any case and with at most one space, hyphen or underscore between, is the roll's and never the frame. The file is refused if that's another roll, or if it has no other number. "12-roll7.jpg" is frame 12.
-- A name whose last number is in round brackets is refused, as "roll7-12 (1).jpg" is.
-
-The name is all that the app goes by, which has its limits:
-- It can't tell that a file is another roll's unless the name says so in just that way. "IMG_0005.jpg", "R9-05.jpg" and "roll #9-05.jpg" are accepted on any roll.
-- Any other number at the end is taken for the frame. "roll7-12 copy 2.jpg", "roll7-12_v2.jpg" and "roll7-12 [2].jpg" all go to frame 2, and "2027-01-09 roll7.jpg" goes to frame 9.
-- "roll" counts at the end of a longer word, so "stroll-12.jpg" is refused.
-
-Scans are served as they were uploaded, at up to 10 MB each, so upload copies that suit the web.
+### Naming scans
+A scan's frame is the last number in its file's name, so "roll1-12.jpg" and "IMG_0012.jpg" are both frame 12. A number straight after "roll", in any case and with at most one space, hyphen or underscore between, is the roll's and never the frame. A file is refused if it names another roll or no frame, or if its last number is in round brackets, as in "roll1-12 (1).jpg".
 
 ## What's proved
-`stet prove` shows these of the server, taking the store's own code on trust. They're about the changes that this build makes, and don't vouch for rows that another build saved. "Where the proofs stop", below, has the gaps that they share.
+`stet prove` shows that the server keeps these rules, whatever it's asked to do.
 
-Pairing:
-- Every pairing has a film size and speed that both cameras accept, and gives nobody a turn that they ruled out. This is checked whenever a pairing is made or changed.
-- A new roll is for the person who asked and someone from the queue. Each gets a turn and a camera that they offered, and neither stays in the queue.
-- Someone who has to wait is queued with just the turn and cameras that they chose.
-- Two people who suit each other, and have never been paired, are never both left waiting. Of several who suit someone, the one who is furthest ahead in the queue gets the new roll.
-- Nobody makes a request in another's name, or rewrites one. A request only ends with a roll, or when its owner or the lab ends it.
+- **Pairing.** Nobody gets a roll without asking, or a turn or a camera that they didn't offer. Two strangers who suit each other are never both left waiting, and of several, the one who is furthest ahead in the queue is chosen. A request only ends with a roll, or when its owner or the lab ends it.
+- **Partners.** A second who is taken from the queue has to confirm for themselves before the roll is sent. A second only leaves before it's posted, by stepping out or by a release that NOTES.md allows, and the roll records who and why. A roll that three have left gets no other. No other roll waits while someone who fits it is in the queue, unless its first is disabled. Moving a roll, confirming, stepping out and releasing are refused if they were meant for an earlier partner.
+- **The journey.** Only a roll's holder marks it sent, and only its second marks it arrived. Only staff who aren't on it check it in or mark it developed. No step is undone, and none is skipped unless the lab checks the roll in early and says why. The history says truly who took each step and when, and no roll is erased.
+- **Film and frames.** Only the first changes the film, before posting it, and never so as to lose a note. After that, only the number of frames changes, and only staff who aren't on the roll change it. A correction moves no scan or note, and is refused if there has been another that it didn't know of.
+- **Scans.** Only staff who aren't on a roll change its scans, once it has reached the lab. No scan is past the last frame, and an upload only replaces the very scan that it says it may.
+- **Ownership.** Only its owner changes a camera, an address or a note, and no note changes once its roll is finished. When an address changes, a warning is saved for just those firsts who may see it.
+- **Secrets.** A roll opens only for its present photographers and the lab. Anyone who may not see a note, an address, a warning or a scan gets the same answers whatever it holds, and whether or not it exists. NOTES.md says who may see each.
 
-Changing partners:
-- A second who is taken from the queue starts out unconfirmed, and only they can confirm.
-- A second only leaves before the roll is posted. They can step out, or be released by staff who aren't on the roll. The first can only release a second who is disabled, or still unconfirmed after seven days. The roll records who, when and why, for good.
-- A new second has just asked, or uses up their place in the queue. They get one roll, with a turn and a camera that they offered.
-- A roll that three seconds have left never gets another.
-- No other roll waits for a partner while someone who fits it is in the queue, unless its first is disabled. The search for a new second picks whoever is furthest ahead, of those who fit.
-- Someone who asks gets a waiting roll if they fit any. Of several, they get the one that's first in line.
-- A roll is only marked sent to a confirmed second, and its photographers never change after that.
-- Moving a roll, confirming, stepping out and releasing are refused if the call was meant for an earlier partner.
+The proofs stop short in these ways:
+- They mostly say what can't happen, so a server that refused every change would meet nearly all of them.
+- They take Stet's store on trust, and don't vouch for rows that another build saved.
+- They go by what's saved. "Sent" and "developed" mean that someone has marked the roll so, and "disabled" means that the account is on the app's own list.
+- The proofs of secrecy cover the calls in src/secrecy.stet. They leave out joining, signing in and out, passwords, listing and inviting people, asking for your own role, and the transfer of a scan's file. They say nothing of email, the log, or how long a reply takes.
 
-Changing an address:
-- When an address changes, a warning is saved for each roll whose first may see it at that moment, and for no other. None is saved if it stays the same, and none is erased. Showing the warning and sending the email are only tested.
-
-The journey:
-- No step is undone. None is skipped, except that the lab can check in a roll that the first has marked sent and the second hasn't, if it gives a reason.
-- Only the holder marks a roll sent, and only the second marks it arrived.
-- Only staff who aren't on a roll check it in, mark it developed or change its scans.
-- No roll is erased. Its first photographer, their camera, and its number, date and past steps never change. Each move adds one step, which says truly who made it and when.
-- Only its author changes a note, and never once the roll is developed or called off.
-- Only its owner changes a camera or a postal address, and only the lab changes the lab's address.
-
-The film and its frames:
-- Only the first changes the film, and only before posting it. They can't shorten it past a note.
-- After that, only the number of frames can change. Staff who aren't on the roll correct it, while it's at the lab or developed.
-- Their correction is accepted exactly when it's in the range for the film's size, leaves no scan past the last frame, and was meant for the roll's present count of corrections. Every change to the number adds to that count, even one that changes it back, and saving the same number doesn't.
-- A correction changes no scan or note, and nothing about the roll but its frames and that count.
-- A person's sheet of frames always reaches the lab's count, each of their own notes, and their partner's once it's developed. That it goes no further, and that the film's label agrees, are only tested.
-
-Scans:
-- A scan is only added while the roll is at the lab or developed. The lab can remove one then, or after a call-off.
-- No scan is ever past the roll's last frame, going by the lab's count if there is one.
-- An upload is saved to the frame that's read from its name, and changes no other. Reading the name is only tested.
-- An upload only replaces the very scan that it says it may.
-
-Secrets:
-- A customer's list of rolls has only those that they're on. A roll and its sheet of frames open for its present photographers and the lab, and nobody else.
-- The sheet shows no note to someone who has left the roll, even if they're staff and it's developed. That they're never put back on it is checked on every change.
-- An outsider gets the same answer, or the same refusal, whatever a note, a postal address, a warning that it has changed or a scan holds, and whether or not it exists. No change copies one to another row, apart from the emails that wait to be sent, and no answer depends on those. An outsider is anyone but:
-  - for a note, its author, and their partner once the roll is developed;
-  - for an address, its owner, and a first who has a roll to post to them, while the owner is confirmed and isn't disabled;
-  - for a warning, that roll's first, until it's sent or called off, or that second leaves;
-  - for a scan, staff who aren't on the roll, and its two photographers once it's developed.
-- That covers the calls in src/secrecy.stet. It leaves out joining, signing in and out, passwords, listing and inviting people, and asking for your own role. For a scan, it covers which file is chosen and saved, and not the upload or download. It says nothing of email, the log, or how long a reply takes.
-
-### Where the proofs stop
-- **The page is only tested.** That includes sending back the partner or the count of corrections that it showed, and asking the lab before a scan is replaced.
-- **None of these rules is about email.** Who is sent what, and in what order, is only tested. The order is that in which the relay takes them, and a mailbox may get them in another.
-- **They say who may see a secret, and not that it's shown correctly.** It's only tested that a note is saved as it was typed, that each note and scan appears on its own frame, and that a parcel's label has the right partner's address.
-- **They mostly say what can't happen.** A server that refused every change would meet nearly all of them. Tests show that fair requests are accepted.
-- **They take the order of waiting as it's saved.** That the queue is in the order that people asked is checked on every change. It's only tested that waiting rolls are in the order that they lost their partners, and are filled in that order when their first is enabled.
-- **"Disabled" means on the app's own list of disabled accounts.** It's only tested that none is missing from it.
-- **"Sent" and "developed" mean that someone has marked the roll so.**
-- **They go by accounts, and not by people.** An admin could give a second account of their own the staff role, and use it to develop their own roll.
-
-## What's checked at run time
-The store refuses any change that would:
-- pair the same two people twice, even if one has left the roll;
-- put a new request ahead of an old one;
-- let the lab take someone out of the queue without disabling their account;
-- put an account on the list of disabled ones, or take it off, against the facts;
-- set someone else's name, unless it's by staff.
+Some rules are checked on every change instead, and a change that breaks one isn't saved. Both cameras have to accept a roll's film. The same two people are never paired twice, and nobody is put back on a roll that they left. A request joins the back of the queue, and the lab only ends one by disabling its account. The list of disabled accounts only changes to match them, and only staff set someone else's name.
 
 ## What's only tested
-`stet test --thorough --scripts` covers the rest, including the screens, the email, the limits, races, lost replies and restarts. It takes several minutes.
-- src/secrecy.tests plays a swap twice, with and without a note, an address, a change of address or a scan, and compares all that outsiders are sent. It finds the routes by itself, so it also covers those that are added later, and those that the proof leaves out, apart from signing out. Between them, its scenes for notes try every stage, including a roll that's called off. Others have staff on their own roll or on one that they left, a note that's past the lab's count, and a partner who is disabled, unconfirmed or gone.
-- src/partners.tests compares the real queue with a plain list, over generated requests, withdrawals, call-offs, seconds who leave, changes of film, disabled accounts, restarts and the weekly limit.
-- src/roll_mail.tests has the relay go down, stall, put mail off and refuse it, with restarts between, and checks the order of one person's emails. Its relay can only put off or refuse one person's mail, and can't stall for just them.
-- src/addresses.tests checks that a first is told of just those changes that put their label out of date.
-- src/state.tests breaks each of the store's rules on purpose, so that one can't be weakened unnoticed.
-- Other tests show that the photographers see both notes and the scans after development, that no email or log has a note or an address in it, and that anyone who may go second keeps an address.
-- src/main.tests checks that each dialog asks before it drops what was typed, and that long text fits a phone. It lists the dialogs and screens by hand.
-- Each test of a race tries only about ten orders.
+`stet test --thorough --scripts` covers the rest, and takes about a quarter of an hour.
+- The page is only tested, including that it tells the server which partner, correction and scan it was showing, and asks before a scan is replaced.
+- Email is only tested, including who is sent what, in what order, and that none holds a note or an address.
+- It's only tested that fair requests are accepted, that the weekly limit holds, and that rolls wait for a partner in the order that they lost theirs.
+- It's only tested that a scan's name is read correctly, that each note and scan appears on its own frame, and that a parcel's label has the right address.
+- It's only tested that every disabled account is on the app's list.
+- Lost replies, restarts and races are only tested, and each race is tried in about ten orders.
 
-## Reading the code
-Start with src/state.stet, for the data and its rules, which go on in src/roll_rules.stet, src/queue_rules.stet, src/address_rules.stet and src/always.stet. src/access.stet says who may see and do what. src/pairing.stet decides who suits whom, and src/partners.stet searches the queue. src/seconds.stet has confirming and leaving, and src/vacancies.stet finds a roll its new second. src/counting.stet corrects the number of frames. src/roll_mail.stet words the emails, and src/outbox.stet sends them in order. The page starts in site/src/app.stet, and share/ has what both sides use. Run `stet accept` after changing a saved type.
+src/secrecy.tests also plays swaps with and without each secret, and compares all that outsiders are sent, on every route but signing out. src/partners.tests compares the real queue with a plain list. The tests in src/rules/ break each of the store's rules on purpose.
 
-The page uses Stet's look, data table, dialogs, tabs, toasts, uploads and zoomable picture. Two parts were left out:
-- range_slider, for a camera's speeds. Its steps are even and ISO's aren't, so a screen reader would announce positions and not speeds.
-- combobox's MultiSelect, for choosing cameras. Most people have only a few, and checkboxes show each one's film without typing.
+## Known limits
+These concern privacy and trust:
+- Anyone can join, and be the stranger who sees a second's address. A roll can have three seconds in turn, and its first may remember each one's address.
+- The limit of three rolls a week is for each account, and one mailbox can open many, such as me+1@ and me+2@.
+- An admin can give a second account of their own the staff role, use it to develop their own roll, and so read their partner's notes early.
+- Staff who go first can drop a confirmed partner without a colleague, by disabling and then releasing them. They may then see the next second's address, which uses up none of their three rolls.
+
+These concern the post and email:
+- The lab can't check in a roll that its first hasn't marked sent. If the film has gone, unmarked, to a second who then leaves, the roll can only be called off, and its notes never open.
+- The lab can release a second for not confirming just after they've confirmed, since its dialog doesn't notice. Those two can never be paired again.
+- A second isn't told that their first is disabled, and stepping out still counts toward their three rolls.
+- Every change of address sends an email to each first who may see it, with no limit, so a second could pester them. A first who has already marked the roll sent isn't told.
+- A second isn't told when the lab's address changes.
+- Emails reach the mail relay in order, but a mailbox may get them in another.
+
+These concern scans and frames:
+- The app goes by a scan's name alone, and doesn't show its frame before saving it. On roll 1, "roll1-12 copy 2.jpg" goes to frame 2, "R9-05.jpg" to frame 5, and "2027-01-09 roll1.jpg" to frame 9, while "stroll-12.jpg" is refused as roll 12's.
+- A refused scan's message stays on the lab's page until it's removed, even once that scan has been added.
+- Scans are served as they were uploaded, at up to 10 MB each, even as small pictures. Large ones can hold up a roll's page for minutes on a slow link, so upload copies that suit the web.
+- If the lab corrects the number of frames to below a note, the roll's label still runs to that note for whoever may see it, with the lab's count beneath.
 
 ## Putting it online
 Stet's pages are experimental, and `stet doc KNOWN.pages` lists their known bugs.
 
 For a hosting service, run `stet release --verify --target x86_64-linux-gnu` and then `stet deploy docker`, which adds a Dockerfile and out/backup. Ship everything in out/, and give it these settings. `stet doc DEPLOY BACKUPS` has the rest.
-- HOST=0.0.0.0 serves other machines, and PORT is 8080 by default. HOSTS lists the names that people call it by, separated by commas, such as notes.example.com or a router's nas.lan or nas.fritz.box. The server refuses any other, apart from an address or a local name such as localhost.
+- HOST=0.0.0.0 serves other machines, and PORT is 8080 by default. HOSTS lists the names that people call it by, such as swap.example.com, separated by commas. The server refuses any other, apart from an address or a local name such as localhost.
 - STET_BEHIND_PROXY=https says that a proxy in front of it handles TLS. With no proxy, as on a local network, set it to `none`. Passwords and cookies then travel unencrypted.
 - DATA is the folder that it saves in, which has to be on a disk that lasts. After the first start, set DATA_THERE=1, so that it won't start empty if that disk is missing. Back it up with `out/backup --from FOLDER --to NEW_FOLDER`, and never with cp.
 - ADMIN_EMAIL and ADMIN_PASSWORD add an admin. Use an address that's yours, since its mail can reset the password. If no admin can sign in, a new address adds another.
 - SMTP is the mail relay's HOST:PORT, and SMTP_LOGIN is user:password@HOST if it needs a login. MAIL_FROM is the sender's address, and SITE_URL is where a mail's links lead. The log says "gave up on an email" if one about a roll is dropped.
 
-Once an account is disabled, a release that has no list of disabled accounts won't start on the data. Nor will one from before seconds could leave, once a second has been taken from the queue or has left, nor one from before the lab could correct a roll's frames, once it has done so. One from before emails were kept in order won't start once a first has been warned of a new address or the lab has changed a number of frames, or while an email is waiting. Take a backup before those upgrades. `stet doc STORE-MIGRATIONS.back` says how to go back.
+To close joining, set `anyone_may_join` to false in share/joining.stet, and build and deploy again. Staff then invite each new member from People, and existing accounts stay.
+
+Nobody has yet tried the Dockerfile or restored a backup, so try both before you rely on them. If the data's journal is cut short after a crash, the server starts without its last writes, and only the log says so.
+
+Take a backup before each upgrade, since an older release won't start on data that uses something newer, such as a corrected number of frames or an email that's waiting. `stet doc STORE-MIGRATIONS.back` says how to go back.
+
+## Reading the code
+- Start with the data, in src/state.stet and src/roll.stet, which explains a roll's three numbers of frames. Run `stet accept` after changing a saved type. src/upgrade.stet converts what earlier releases saved.
+- src/rules/ has the rules that every change must pass, by subject, and src/always.stet has those about all the rows together.
+- src/access.stet says who may see and do what. share/seconds_place.stet says how the second's place on a roll stands.
+- src/pairing.stet decides who suits whom, src/partners.stet searches the queue, and src/vacancies.stet finds a roll a new second.
+- src/roll_mail.stet words the emails, and src/outbox.stet sends them in order.
+- The page starts in site/src/app.stet, and share/ has what both sides use. The tests share the helpers in src/helpers/.
+
+The page uses Stet's look, data table, dialogs, tabs, toasts, uploads and zoomable picture. It leaves out range_slider for a camera's speeds, because ISO's steps aren't even, so a screen reader would announce positions and not speeds. It leaves out combobox's MultiSelect for choosing cameras, because most people have only a few, and checkboxes show each one's film without typing.

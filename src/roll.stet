@@ -102,7 +102,7 @@ pub proof fn numbers_tell_partners_apart(earlier: Roll, later: Roll) {
 // lab corrects the roll.
 // - `frame_count()` is how many frames the film has. Every scan is within it.
 // - `frame_bound` is the largest that the count has been since the roll was posted. Every note is
-//   within it, so it's how far to look for one. Nobody is shown it.
+//   within it, so it's how far to look for one. It isn't for showing.
 // - `access.last_frame_shown` is where the roll ends for one person. That's the count, or the last
 //   note that they may see if it's further. Their page, their sheet and their writing go by this.
 //
